@@ -1,0 +1,54 @@
+// A detector's pixels, and the square regions that they're divided into.
+//
+// Regions are numbered row by row, as pixels are. Those at the right and bottom edges may be
+// smaller than the rest.
+
+// A row of a region is one 32-bit word of a bitmap, and one cache line of counts.
+pub const region_side = 32
+pub const region_area = region_side * region_side
+
+// The limit lets a pixel's index fit in 32 bits.
+pub type Side = Int where 1 <= it <= 65_536
+pub type RegionSide = Int where 1 <= it <= region_side
+
+pub data Grid { width: Side, height: Side }
+
+// `first` is the index of the region's top left pixel.
+pub data Region { first: u32, width: RegionSide, height: RegionSide }
+
+pub fn Grid.pixel_count(self) -> Size { @width * @height }
+pub fn Grid.regions_across(self) -> Side { (@width + region_side - 1) / region_side }
+pub fn Grid.regions_down(self) -> Side { (@height + region_side - 1) / region_side }
+pub fn Grid.region_count(self) -> Size { @regions_across() * @regions_down() }
+
+pub fn Grid.region(self, number: Size) -> Region {
+  require number < @region_count()
+
+  left = number % @regions_across() * region_side
+  top = number / @regions_across() * region_side
+  Region {
+    first: u32(top * @width + left),
+    width: min(region_side, @width - left),
+    height: min(region_side, @height - top),
+  }
+}
+
+pub fn Region.pixel_count(self) -> Size { @width * @height }
+
+test "the regions cover each pixel once" {
+  grid = Grid { width: each(1, 31, 32, 33, 70), height: each(1, 32, 65) }
+  var visits = List.filled(grid.pixel_count(), 0)
+  for number in 0..grid.region_count() {
+    region = grid.region(number)
+    for y in 0..region.height {
+      for x in 0..region.width { visits[Int(region.first) + y * grid.width + x] += 1 }
+    }
+  }
+
+  expect visits.all(count => count == 1)
+}
+
+test "the largest grid's last region" {
+  grid = Grid { width: 65_536, height: 65_536 }
+  expect grid.region(2048 * 2048 - 1) == Region { first: 0xffe0_ffe0, width: 32, height: 32 }
+}
