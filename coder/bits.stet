@@ -13,6 +13,8 @@ pub type Width = Int where 0 <= it <= max_field
 // The lowest `width` bits of `value`. Its other bits are zeros.
 pub data Field { value: u64, width: Width }
 
+pub const nothing = Field { value: 0, width: 0 }
+
 pub inline fn Field.followed_by(self, next: Field) -> Field {
   Field { value: @value | (next.value <<% @width), width: @width + next.width }
 }

@@ -61,7 +61,7 @@ pub fn Code.of_lengths(symbol_width: SymbolWidth, lengths: [u8]) -> Code? {
   space = lengths.sum(length => if length == 0 { 0 } else { 1 << (max_length - Int(length)) })
   if space != 1 << max_length { return none }
 
-  var fields = List.filled(lengths.size, Field { value: 0, width: 0 })
+  var fields = List.filled(lengths.size, bits.nothing)
   var lookup = Box.of([u16(0); 1 << max_length]), next: u64 = 0
   for length in 1..=max_length {
     next *= 2

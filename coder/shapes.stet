@@ -11,7 +11,7 @@
 
 import arrays
 import masks
-import ./grid { Region, region_area, region_side }
+import ./grid { Grid, Region, region_area, region_side }
 import ./hits { RegionHits }
 
 pub const shape_width = 11
@@ -34,12 +34,12 @@ pub inline fn has_counts(shape: Shape) -> Bool { shape >= counts_flag }
 // Returns a bit for each of the shape's cells.
 pub inline fn cells_of(shape: Shape) -> u32 { u32(shape % counts_flag) << 2 | anchor_cell }
 
-// Calls `visit` with how far right of the anchor and how far below it each cell is, in order.
-pub inline fn each_cell(shape: Shape, visit: fn(Int, Int)) {
+// Calls `visit` with the index of each cell's pixel, in order.
+pub inline fn each_pixel(shape: Shape, anchor_pixel: Int, grid: Grid, visit: fn(Int)) {
   var cells: u64 = cells_of(shape)
   while cells != 0 {
     cell = cells.trailing_zeros()
-    visit(cell % 4 - 1, cell / 4)
+    visit(anchor_pixel + cell / 4 * grid.width + cell % 4 - 1)
     cells = masks.clear_first_set_bit(cells)
   }
 }

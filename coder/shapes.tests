@@ -1,5 +1,6 @@
 import random
-import ./grid { Grid }
+
+const one_region = Grid { width: 32, height: 32 }
 
 // Each character of the picture is a pixel's count, or a dot for none.
 fn clusters_in(picture: [Str]) -> List<(Int, Int)> {
@@ -32,9 +33,9 @@ test "every hit is in exactly one cluster" (seed: Int, density: u8) {
   var rng = random.new(seed)
   exposure = List.filled_by(region_area, _ => u16(rng.below(255) < density))
   var covered = List.filled(region_area, u16(0)), previous = -1
-  each_cluster(hits.scan(Grid { width: 32, height: 32 }, exposure)[0], (anchor, shape) => {
-    expect anchor > previous and fits(shape, anchor, Region { first: 0, width: 32, height: 32 })
-    each_cell(shape, (right, down) => covered[anchor + down * region_side + right] += 1)
+  each_cluster(hits.scan(one_region, exposure)[0], (anchor, shape) => {
+    expect anchor > previous and fits(shape, anchor, one_region.region(0))
+    each_pixel(shape, anchor, one_region, pixel => covered[pixel] += 1)
     previous = anchor
   })
 
@@ -46,8 +47,8 @@ test "a shape fits exactly where all of its cells do" {
   (x, y) = (each(0..6), each(0..4))
   for shape in 0..1 << shape_width {
     var is_inside = true
-    each_cell(shape, (right, down) => {
-      is_inside = is_inside and 0 <= x + right < region.width and y + down < region.height
+    each_pixel(shape, y * 32 + x, one_region, pixel => {
+      is_inside = is_inside and pixel % 32 < region.width and pixel / 32 < region.height
     })
 
     expect fits(shape, y * region_side + x, region) == is_inside

@@ -1,0 +1,114 @@
+// Codes the gaps between clusters.
+//
+// A region's rate gives it a scale. A gap is some whole steps of 2^scale pixels, and a remainder
+// that's written as it is. A step is always about the same share of the mean gap, so one prefix
+// code suits every scale. Its symbol, a token, also says whether the cluster is a lone hit. That
+// way a detector that sees little else pays a fraction of a bit for each shape, and not a whole
+// bit.
+
+import hint
+import ./bits { Field, Reader, Writer }
+import ./prefix { Code }
+
+pub const token_width = 5
+
+// At this scale or below, a token, a remainder and a shape fit in one field.
+pub const max_scale = 16
+
+pub type Scale = Int where 0 <= it <= max_scale
+
+// A token for this many steps means this many or more. It's followed by a width, and then that many
+// bits that say how many more.
+const many_steps = 15
+const width_width = 5
+
+// The most bits that a gap can take.
+pub const max_width = prefix.max_width + width_width + 31 + max_scale
+
+// Returns the scale at which a mean gap is 2 to 4 steps, or the nearest that there is.
+pub fn scale_for(mean_gap: Size) -> Scale {
+  claim if 2 <= mean_gap < 4 << max_scale { 2 << result <= mean_gap < 4 << result }
+
+  (u64(mean_gap).bit_width() - 2).clamp(0, max_scale)
+}
+
+// Returns the tokens' code for clusters that fall at random, of which this many were lone hits.
+pub fn learn_tokens(lone_count: Size, cluster_count: Size) -> Code {
+  require lone_count <= cluster_count
+
+  // With about 3 steps to a gap, 3 in 10 of the gaps that reach a step end in it.
+  lone_share = (lone_count + 1) * 1024 / (cluster_count + 2)
+  var weights = List<Size>(), reaching = 1 << 20
+  for steps in 0..=many_steps {
+    ending = if steps == many_steps { reaching } else { reaching * 3 / 10 }
+    weights.push(ending * lone_share)
+    weights.push(ending * (1024 - lone_share))
+    reaching -= ending
+  }
+
+  Code.learn(token_width, weights)
+}
+
+// Writes a number of steps, and then `rest`.
+pub inline fn write_steps(
+  tokens: Code,
+  steps: Size,
+  is_lone: Bool,
+  rest: Field,
+  edit writer: Writer,
+) {
+  token = tokens.field(2 * min(steps, many_steps) + Int(not is_lone))
+  if steps < many_steps {
+    writer.put(token.followed_by(rest))
+  } else {
+    hint.cold_path()
+
+    // The highest bit of this number isn't written, since the width implies it.
+    excess = u64(steps - many_steps + 1)
+    width = excess.bit_width() - 1
+    writer.put(token.followed_by(Field { value: u64(width), width: width_width }))
+    writer.put(Field { value: bits.lowest(excess, width), width })
+    writer.put(rest)
+  }
+}
+
+// `rest` has at least the next 39 bits, which the reader hasn't passed yet.
+pub data Steps { count: Size, is_lone: Bool, rest: u64 }
+
+pub inline fn read_steps(tokens: Code, edit reader: Reader) -> Steps {
+  word = reader.peek()
+  (token, width) = tokens.read(word)
+  reader.skip(width)
+  is_lone = token & 1 == 0
+  if token >> 1 < many_steps {
+    return Steps { count: token >> 1, is_lone, rest: word >> width }
+  }
+
+  hint.cold_path()
+  excess_width = Int(reader.next(width_width))
+  excess = (1 << excess_width) + Int(reader.next(excess_width))
+  Steps { count: many_steps - 1 + excess, is_lone, rest: reader.peek() }
+}
+
+test scale_for {
+  0       => 0
+  3       => 0
+  4       => 1
+  1000    => 8
+  1 << 40 => 16
+}
+
+test "steps read back, up to the most that a grid has" {
+  tokens = learn_tokens(each(0, 500, 1000), 1000)
+  (count, is_lone) = (each(0, 14, 15, 16, 17, 1000, 1 << 32), each(true, false))
+  rest = Field { value: 0x55_5555_5555, width: 39 }
+  var writer = Writer.append_to([])
+  writer.make_room(max_width + rest.width)
+  write_steps(tokens, count, is_lone, rest, edit writer)
+
+  bytes = writer.finish()
+  var reader = Reader.new(bytes)
+  expect read_steps(tokens, edit reader) == Steps { count, is_lone, rest: rest.value }
+  reader.skip(rest.width)
+  expect reader.is_finished()
+}

@@ -1,0 +1,69 @@
+import random
+
+fn learned_from(grid: Grid, exposures: [List<u16>]) -> Scheme {
+  var tally = Tally.new(grid)
+  for exposure in exposures { tally.add(hits.scan(grid, exposure), exposure) }
+  tally.learn()
+}
+
+fn Scheme.encoded(self, exposure: [u16]) -> List<u8> {
+  var writer = Writer.append_to([])
+  @write(hits.scan(@grid, exposure), exposure, edit writer)
+  writer.finish()
+}
+
+fn Scheme.decoded(self, bytes: [u8]) -> List<u16>? {
+  var reader = Reader.new(bytes), exposure = List.filled(@grid.pixel_count(), u16(0))
+  if @read(edit reader, edit exposure) and reader.is_finished() { exposure } else { none }
+}
+
+// The top 32 rows fire at one rate, and the rest at another.
+fn two_rates(grid: Grid, top: F64, bottom: F64, edit rng: random.Rng) -> List<u16> {
+  List.filled_by(grid.pixel_count(), pixel => {
+    u16(rng.chance(if pixel / grid.width < 32 { top } else { bottom }))
+  })
+}
+
+test "hits come back, whatever was learned" (seed: Int, trained: u8, actual: u8, width: u8) {
+  grid = Grid { width: 1 + Int(width) / 3, height: 40 }
+  var rng = random.new(seed)
+  scheme = learned_from(grid, [two_rates(grid, F64(trained) / 255.0, 0.002, edit rng)])
+  var exposure = two_rates(grid, F64(actual) / 255.0, 0.01, edit rng)
+  for _ in 0..5 {
+    exposure[rng.below(exposure.size)] = u16(rng.below(1 << rng.between(1, 16)))
+  }
+
+  expect scheme.decoded(scheme.encoded(exposure)) == exposure
+}
+
+test "each region learns its own rate, and the size is near the entropy" {
+  grid = Grid { width: 128, height: 96 }
+  var rng = random.new(1)
+  scheme = learned_from(grid, List.filled_by(30, _ => two_rates(grid, 0.025, 0.0014, edit rng)))
+
+  // The mean gaps are about 44 and 714.
+  expect scheme.scales == [4, 4, 4, 4, 8, 8, 8, 8, 8, 8, 8, 8]
+
+  // The entropy is 0.1687 bits for each pixel at the top, and 0.0153 below, or 102 bytes in all.
+  var total = 0
+  for _ in 0..50 {
+    total += scheme.encoded(two_rates(grid, 0.025, 0.0014, edit rng)).size
+  }
+
+  expect total < 50 * 108
+}
+
+test "a common shape has a shorter code than a rare one, or one that wasn't seen" {
+  grid = Grid { width: 16, height: 1 }
+  pairs: List<u16> = [1, 1, 0, 1, 1, 0, 1, 1, 0, 1, 1, 0, 1, 1, 1, 0]
+  code = learned_from(grid, [pairs]).codes.shapes
+  expect (code.field(0b1).width, code.field(0b11).width, code.field(0b1000).width) == (1, 2, 13)
+}
+
+test "a cluster that sticks out of the grid is refused" {
+  wide = learned_from(Grid { width: 4, height: 2 }, [])
+  bytes = wide.encoded([0, 0, 1, 1, 0, 0, 1, 0])
+  expect wide.decoded(bytes) is not none
+  expect learned_from(Grid { width: 3, height: 2 }, []).decoded(bytes) is none
+  expect learned_from(Grid { width: 4, height: 1 }, []).decoded(bytes) is none
+}
