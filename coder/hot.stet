@@ -1,0 +1,94 @@
+// The separate stream for hot pixels, which are those that fire constantly.
+//
+// It has a number for each hot pixel, which is how far its count is from its usual one. So a pixel
+// that's stuck at one count takes as little as a bit, and no position is ever written.
+
+import ./bits { Reader, Writer }
+import ./grid { Grid, region_side }
+import ./hits { RegionHits }
+import ./numbers
+import ./prefix { Code }
+
+pub type Percent = Int where 1 <= it <= 100
+
+pub data HotPixel { x: u16, y: u16, usual: u16 }
+pub data Stream { grid: Grid, pixels: List<HotPixel>, code: Code }
+
+// Returns the pixels that fired in at least this share of the exposures, given how many of them
+// each pixel fired in.
+pub fn find(firings: [Size], exposure_count: Size, percent: Percent) -> List<Int> {
+  require exposure_count > 0
+  claim every pixel in 0..firings.size {
+    result.has(pixel) == (firings[pixel] * 100 >= percent * exposure_count)
+  }
+
+  // Whatever the share, a pixel that always fired is hot, and one that never did isn't.
+  claim every pixel in 0..firings.size {
+    if firings[pixel] == exposure_count { result.has(pixel) }
+  }
+
+  claim every pixel in result { 0 <= pixel < firings.size and firings[pixel] > 0 }
+
+  fewest = (percent * exposure_count).ceil_div(100)
+  var found = List<Int>()
+  for pixel, fired in firings {
+    if fired >= fewest { found.push(pixel) }
+  }
+
+  found
+}
+
+// Learns from each hot pixel's index, and its count in every training exposure.
+pub fn Stream.learn(grid: Grid, histories: Map<Int, List<u16>>) -> Stream {
+  var pixels = List<HotPixel>(), weights = List<Size>()
+  weights.grow_by(1 << numbers.bucket_width, 0)
+  for index, counts in histories {
+    median = counts.sorted()[counts.size / 2]
+    pixels.push(HotPixel { x: u16(index % grid.width), y: u16(index / grid.width), usual: median })
+    for count in counts { weights[numbers.bucket_of(distance(count, median))] += 1 }
+  }
+
+  Stream { grid, pixels, code: Code.learn(numbers.bucket_width, weights) }
+}
+
+// Takes the hot pixels out of an exposure's hits, so that no cluster has one.
+pub fn Stream.remove_from(self, edit regions: [RegionHits]) {
+  for pixel in @pixels {
+    (x, y) = (Int(pixel.x), Int(pixel.y))
+    edit region = regions[y / region_side * @grid.regions_across() + x / region_side]
+    others = ~(u32(1) << (x % region_side))
+    region.fired[y % region_side] &= others
+    region.multiple[y % region_side] &= others
+  }
+}
+
+pub fn Stream.write(self, exposure: [u16], edit writer: Writer) {
+  writer.make_room(@pixels.size * numbers.max_width)
+  for pixel in @pixels {
+    writer.put(numbers.field(@code, distance(exposure[pixel.index(@grid)], pixel.usual)))
+  }
+}
+
+// Returns false if a number is too large.
+pub fn Stream.read(self, edit reader: Reader, edit exposure: [u16]) -> Bool {
+  for pixel in @pixels {
+    number = numbers.read(@code, edit reader) else return false
+    exposure[pixel.index(@grid)] = count_at(number, pixel.usual)
+  }
+
+  true
+}
+
+inline fn HotPixel.index(self, grid: Grid) -> Int { Int(@y) * grid.width + Int(@x) }
+
+// The differences 0, -1, 1, -2… are 0, 1, 2, 3…. They wrap, so that any of them fits in 16 bits.
+inline fn distance(count: u16, usual: u16) -> u16 {
+  claim count_at(result, usual) == count by bits
+
+  difference = count -% usual
+  (difference <<% 1) ^ (u16(0) -% (difference >> 15))
+}
+
+inline fn count_at(number: u16, usual: u16) -> u16 {
+  usual +% ((number >> 1) ^ (u16(0) -% (number & 1)))
+}

@@ -1,0 +1,43 @@
+const small = Grid { width: 40, height: 2 }
+
+// Pixel 3 is stuck, and pixel 75 wanders.
+fn learned() -> Stream {
+  var histories = Map<Int, List<u16>>()
+  histories[3] = [0xffff, 0xffff, 0xffff, 0xffff, 0xffff]
+  histories[75] = [9, 0, 11, 10, 5000]
+  Stream.learn(small, histories)
+}
+
+test "the share is exact, and a tie is hot" {
+  expect find([0, 4, 5, 10], 10, 50) == [2, 3]
+  expect find([1, 2, 3], 3, 50) == [1, 2]
+  expect find([0, 1], 1, 1) == [1]
+  expect find([99, 100], 100, 100) == [1]
+}
+
+test "a pixel's usual count is its median, which takes one bit" {
+  stream = learned()
+  expect stream.pixels
+    == [HotPixel { x: 3, y: 0, usual: 0xffff }, HotPixel { x: 35, y: 1, usual: 10 }]
+  expect stream.code.field(0).width == 1
+}
+
+test "hot pixels' counts come back, usual or not" (first: u16, second: u16) {
+  stream = learned()
+  var exposure = List.filled(80, u16(0)), writer = Writer.append_to([])
+  (exposure[3], exposure[75]) = (first, second)
+  stream.write(exposure, edit writer)
+
+  bytes = writer.finish()
+  var reader = Reader.new(bytes), decoded = List.filled(80, u16(0))
+  expect stream.read(edit reader, edit decoded) and reader.is_finished()
+  expect decoded == exposure
+}
+
+test "only the hot pixels are taken out of the hits" {
+  var exposure = List.filled(80, u16(2))
+  var regions = hits.scan(small, exposure)
+  learned().remove_from(edit regions)
+  (exposure[3], exposure[75]) = (0, 0)
+  expect regions == hits.scan(small, exposure)
+}
