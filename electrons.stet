@@ -10,7 +10,8 @@
 
 pub module
 
-import ./coder/bits { Reader, Writer }
+import ./coder/bits { Field, Reader, Writer }
+import ./coder/dense
 import ./coder/grid { Grid }
 import ./coder/hits
 import ./coder/hot
@@ -22,6 +23,11 @@ pub type Side = grid.Side
 
 // From 1 to 100.
 pub type Percent = hot.Percent
+
+// How a packet is coded, which its first bit says.
+pub type Coding = sparse | dense
+
+const coding_width = 1
 
 // An exposure doesn't have one count for each of the detector's pixels.
 pub data WrongSize { expected: Size, actual: Size }
@@ -75,20 +81,61 @@ pub fn Model.hot_pixels(self) -> List<(Int, Int)> {
   @hot_stream.pixels.map(pixel => (Int(pixel.x), Int(pixel.y)))
 }
 
-// Returns a packet from which this model alone can restore the exposure.
+// Returns a packet from which this model alone can restore the exposure. It's coded densely if
+// that makes it smaller.
 pub fn Model.encode(self, exposure: [u16]) -> List<u8> fails WrongSize {
-  check_size(@scheme.grid, exposure)
-  var regions = hits.scan(@scheme.grid, exposure), writer = Writer.append_to([])
+  detector = @scheme.grid
+  check_size(detector, exposure)
+  var regions = hits.scan(detector, exposure)
   @hot_stream.remove_from(edit regions)
+  sparse_packet = @sparse_packet(regions, exposure)
+
+  // Dense coding has to save a whole byte.
+  bit_limit = 8 * (sparse_packet.size - 1) - coding_width
+  if dense.may_fit_in(bit_limit, detector, regions) {
+    plan = dense.plan(detector, exposure)
+    if plan.bit_count <= bit_limit { return @dense_packet(plan, exposure) }
+  }
+
+  sparse_packet
+}
+
+fn Model.sparse_packet(self, regions: [hits.RegionHits], exposure: [u16]) -> List<u8> {
+  var writer = start_packet(:sparse)
   @hot_stream.write(exposure, edit writer)
   @scheme.write(regions, exposure, edit writer)
   writer.finish()
 }
 
+fn Model.dense_packet(self, plan: dense.Plan, exposure: [u16]) -> List<u8> {
+  var writer = start_packet(:dense)
+  dense.write(@scheme.grid, exposure, plan, edit writer)
+  writer.finish()
+}
+
+fn start_packet(coding: Coding) -> Writer {
+  var writer = Writer.append_to([])
+  writer.make_room(coding_width)
+  writer.put(Field { value: u64(coding == :dense), width: coding_width })
+  writer
+}
+
+// Returns how a packet says that it's coded, or none if it's empty. It doesn't check the packet.
+pub fn coding_of(packet: [u8]) -> Coding? {
+  first = try packet.first()
+  if first & 1 == 1 { :dense } else { :sparse }
+}
+
 pub fn Model.decode(self, packet: [u8]) -> List<u16> fails BadPacket {
+  coding = coding_of(packet) else fail :malformed
   var exposure = List.filled(@scheme.grid.pixel_count(), u16(0)), reader = Reader.new(packet)
-  is_valid =
-    @hot_stream.read(edit reader, edit exposure) and @scheme.read(edit reader, edit exposure)
+  reader.skip(coding_width)
+  is_valid = match coding {
+    :sparse =>
+      @hot_stream.read(edit reader, edit exposure) and @scheme.read(edit reader, edit exposure)
+    :dense => dense.read(@scheme.grid, edit reader, edit exposure)
+  }
+
   if not is_valid or not reader.is_finished() { fail :malformed }
   exposure
 }

@@ -76,3 +76,37 @@ test "an exposure of the wrong size is refused, and isn't learned from" {
   expect trainer.model() fails NoExposures {}
   expect trained(2, 1, [[0, 0]]).encode([]) fails WrongSize { expected: 2, actual: 0 }
 }
+
+// Returns the sparse packet and the dense one.
+fn Model.both_packets(self, exposure: [u16]) -> (List<u8>, List<u8>) {
+  var regions = hits.scan(@scheme.grid, exposure)
+  @hot_stream.remove_from(edit regions)
+  (@sparse_packet(regions, exposure), @dense_packet(dense.plan(@scheme.grid, exposure), exposure))
+}
+
+test "as an exposure fills up, it's dense exactly when that's smaller" {
+  (width, height) = each((9, 7), (34, 33))
+  model = trained(width, height, [exposure_with(width, height, [:pixel(5, 900)])])
+  var rng = random.new(1), margins = Set<Int>()
+  for _ in 0..6 {
+    var exposure = List.filled(width * height, u16(0))
+    for _ in 0..200 {
+      exposure[rng.below(exposure.size)] += 1
+      (sparse_packet, dense_packet) = model.both_packets(exposure)
+      expect model.decode(sparse_packet) == exposure and model.decode(dense_packet) == exposure
+
+      margin = sparse_packet.size - dense_packet.size
+      expect model.encode(exposure) == if margin > 0 { dense_packet } else { sparse_packet }
+      margins.add(margin)
+    }
+  }
+
+  // It came through a tie, and a byte's difference each way.
+  expect margins.has(-1) and margins.has(0) and margins.has(1)
+}
+
+test "an exposure of pure noise is hardly larger than its counts" {
+  model = trained(64, 64, [List.filled(64 * 64, u16(0))])
+  packet = model.encode(exposure_with(64, 64, [:noise(255, 15)]))
+  expect coding_of(packet) == :dense and packet.size == 2 * 64 * 64 + 3
+}

@@ -6,6 +6,7 @@
 
 import ./bits { Field, Reader, Writer }
 import ./grid { Grid, Region, region_area }
+import ./hits { RegionHits }
 
 const mode_width = 4
 const empty_mode = 0
@@ -21,8 +22,8 @@ const escape_zeros = 12
 const count_width = 16
 const longest_code = escape_zeros + count_width
 
-// The regions' modes, and the exact number of bytes that writing with them takes.
-pub type Plan { modes: List<Mode>, pub readonly size: Size }
+// The regions' modes, and the exact number of bits that writing with them takes.
+pub type Plan { modes: List<Mode>, pub readonly bit_count: Size }
 
 pub fn plan(grid: Grid, exposure: [u16]) -> Plan {
   var modes = List<Mode>(), bit_count = 0, buffer = [u16(0); region_area]
@@ -34,11 +35,24 @@ pub fn plan(grid: Grid, exposure: [u16]) -> Plan {
     bit_count += mode_width + cost
   }
 
-  Plan { modes, size: (bit_count + 7) / 8 }
+  Plan { modes, bit_count }
+}
+
+// Returns false if dense coding is sure to take more than this many bits, judging by some or all of
+// the exposure's hits. That settles a nearly empty exposure without reading it again.
+pub fn may_fit_in(bit_limit: Int, grid: Grid, regions: [RegionHits]) -> Bool {
+  // Every pixel of a region that isn't empty takes at least a bit.
+  var at_least = mode_width * regions.size
+  for number, region in regions {
+    if at_least > bit_limit { return false }
+    if region.busy_rows() != 0 { at_least += grid.region(number).pixel_count() }
+  }
+
+  at_least <= bit_limit
 }
 
 pub fn write(grid: Grid, exposure: [u16], chosen: Plan, edit writer: Writer) {
-  writer.make_room(chosen.size * 8)
+  writer.make_room(chosen.bit_count)
   var buffer = [u16(0); region_area]
   for number, mode in chosen.modes {
     writer.put(Field { value: u64(mode), width: mode_width })

@@ -29,7 +29,9 @@ test "counts of every width come back, in the planned size" {
     if width % 3 == 2 { exposure[rng.below(exposure.size)] = 0xffff }
     bytes = encoded(grid, exposure)
     expect decoded(grid, bytes) == exposure
-    expect bytes.size == plan(grid, exposure).size
+    bit_count = plan(grid, exposure).bit_count
+    expect bytes.size == bit_count.ceil_div(8)
+    expect may_fit_in(bit_count, grid, hits.scan(grid, exposure))
     expect bytes.size <= 2 * exposure.size + (grid.region_count() + 1) / 2
   }
 }
