@@ -15,6 +15,7 @@ import ./coder/dense
 import ./coder/grid { Grid }
 import ./coder/hits
 import ./coder/hot
+import ./coder/model_file
 import ./coder/sparse
 import ./coder/training
 
@@ -44,6 +45,9 @@ NoExposures is Shown {
   fn text(self) -> Text { "a model needs at least one training exposure" }
 }
 
+// Why `Model.from_bytes` refused: `:not_a_model`, `:unknown_version(n)` or `:damaged`.
+pub type BadModel = model_file.BadModel
+
 pub type BadPacket = malformed
 
 BadPacket is Shown {
@@ -72,6 +76,13 @@ pub fn Trainer.model(self, hot_percent: Percent = 50) -> Model fails NoExposures
 
 // What an encoder and a decoder share. It never changes, so many threads can use one at once.
 pub type Model { scheme: sparse.Scheme, hot_stream: hot.Stream }
+
+pub fn Model.to_bytes(self) -> List<u8> { model_file.save(@scheme, @hot_stream) }
+
+pub fn Model.from_bytes(bytes: [u8]) -> Model fails BadModel {
+  (scheme, hot_stream) = model_file.load(bytes)
+  Model { scheme, hot_stream }
+}
 
 pub fn Model.width(self) -> Side { @scheme.grid.width }
 pub fn Model.height(self) -> Side { @scheme.grid.height }

@@ -1,3 +1,4 @@
+import crc
 import random
 
 fn trained(width: Side, height: Side, exposures: [List<u16>], hot_percent: Percent = 50) -> Model {
@@ -32,7 +33,7 @@ fn exposure_with(width: Side, height: Side, marks: [Mark]) -> List<u16> {
 
 type SmallSide = Int where 1 <= it <= 70
 
-test "any exposure comes back from any model" (
+test "any exposure comes back from any model, or from a saved copy of it" (
   width: SmallSide,
   height: SmallSide,
   samples: [List<Mark>; 3],
@@ -42,7 +43,11 @@ test "any exposure comes back from any model" (
   model =
     trained(width, height, samples.map(each => exposure_with(width, height, each)), hot_percent)
   exposure = exposure_with(width, height, marks)
-  expect model.decode(model.encode(exposure)) == exposure
+  packet = model.encode(exposure)
+  expect model.decode(packet) == exposure
+
+  loaded = Model.from_bytes(model.to_bytes())
+  expect loaded.decode(packet) == exposure and loaded.encode(exposure) == packet
 }
 
 test "a pixel is hot by how often it fired, and not by how brightly" {
@@ -109,4 +114,55 @@ test "an exposure of pure noise is hardly larger than its counts" {
   model = trained(64, 64, [List.filled(64 * 64, u16(0))])
   packet = model.encode(exposure_with(64, 64, [:noise(255, 15)]))
   expect coding_of(packet) == :dense and packet.size == 2 * 64 * 64 + 3
+}
+
+// It has two regions with different scales, two hot pixels, and some shapes and counts.
+fn sample_model() -> Model {
+  trained(40, 6, List.filled_by(4, n => sample_exposure(u16(n))))
+}
+
+fn sample_exposure(n: u16) -> List<u16> {
+  exposure_with(40, 6, [
+    :pixel(3, 0xffff),
+    :pixel(239, 20 + n),
+    :pixel(10 + n, 1),
+    :pixel(20 + n, 300),
+    :patch(45 + 4 * n, 0b1_1011),
+    :patch(125 + 4 * n, 0b11),
+  ])
+}
+
+// Adds the checksum that makes these bytes look undamaged.
+fn sealed(seed: u32, body: [u8]) -> List<u8> { concat([body, crc.crc32c(seed, body).le_bytes()]) }
+
+test "a saved model that's cut short, extended or changed is refused" {
+  bytes = sample_model().to_bytes()
+  expect Model.from_bytes("P5 40 6") fails :not_a_model
+  expect Model.from_bytes(concat(["SECC", [2]])) fails :unknown_version(2)
+  expect Model.from_bytes(concat([bytes, [0]])) fails :damaged
+  for size in 4..bytes.size { expect Model.from_bytes(bytes[..size]) fails :damaged }
+  for at in 5..bytes.size {
+    var changed = copy bytes
+    changed[at] ^= u8(1) << (at % 8)
+    expect Model.from_bytes(changed) fails :damaged
+  }
+}
+
+test "an impossible model is refused, even with the right checksum" {
+  (at, byte) = each(
+    (5, u8(0)),  // The width is 0.
+    (7, 1),      // The width is over 65,536.
+    (10, 0xff),  // There are fewer scales than regions.
+    (13, 17),    // A scale is too large.
+    (15, 0xff),  // There are fewer hot pixels than it says.
+    (16, 40),    // A hot pixel is right of the grid.
+    (24, 6),     // One is below it.
+    (28, 0),     // The tokens' code is incomplete.
+  )
+
+  model = sample_model()
+  var body = model_file.body(model.scheme, model.hot_stream)
+  expect Model.from_bytes(sealed(0, body)).hot_pixels() == [(3, 0), (39, 5)]
+  body[at] = byte
+  expect Model.from_bytes(sealed(0, body)) fails :damaged
 }
