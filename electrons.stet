@@ -10,6 +10,7 @@
 
 pub module
 
+import crc
 import ./coder/bits { Field, Reader, Writer }
 import ./coder/dense
 import ./coder/grid { Grid }
@@ -29,6 +30,7 @@ pub type Percent = hot.Percent
 pub type Coding = sparse | dense
 
 const coding_width = 1
+const checksum_size = 4
 
 // An exposure doesn't have one count for each of the detector's pixels.
 pub data WrongSize { expected: Size, actual: Size }
@@ -48,10 +50,17 @@ NoExposures is Shown {
 // Why `Model.from_bytes` refused: `:not_a_model`, `:unknown_version(n)` or `:damaged`.
 pub type BadModel = model_file.BadModel
 
-pub type BadPacket = malformed
+// `:wrong_checksum` means that a packet is damaged, or was made with another model. `:malformed`
+// means that its checksum is right, but no encoder would have written it.
+pub type BadPacket = wrong_checksum | malformed
 
 BadPacket is Shown {
-  fn text(self) -> Text { "the packet doesn't follow the format" }
+  fn text(self) -> Text {
+    match self {
+      :wrong_checksum => "the packet is damaged, or was made with another model"
+      :malformed => "the packet doesn't follow the format"
+    }
+  }
 }
 
 // Collects training exposures. It keeps only their hits, at 8 bytes each.
@@ -71,17 +80,28 @@ pub fn Trainer.add(edit self, exposure: [u16]) fails WrongSize {
 pub fn Trainer.model(self, hot_percent: Percent = 50) -> Model fails NoExposures {
   if @samples.is_empty() { fail NoExposures {} }
   hot_stream = @samples.learn_hot(hot_percent)
-  Model { scheme: @samples.learn_sparse(hot_stream), hot_stream }
+  model_of(@samples.learn_sparse(hot_stream), hot_stream)
 }
 
 // What an encoder and a decoder share. It never changes, so many threads can use one at once.
-pub type Model { scheme: sparse.Scheme, hot_stream: hot.Stream }
+pub type Model {
+  scheme: sparse.Scheme,
+  hot_stream: hot.Stream,
+
+  // Each packet's checksum starts from this, which ties it to the model at no cost in size.
+  fingerprint: u32,
+}
+
+fn model_of(take scheme: sparse.Scheme, take hot_stream: hot.Stream) -> Model {
+  fingerprint = model_file.checksum(scheme, hot_stream)
+  Model { scheme, hot_stream, fingerprint }
+}
 
 pub fn Model.to_bytes(self) -> List<u8> { model_file.save(@scheme, @hot_stream) }
 
 pub fn Model.from_bytes(bytes: [u8]) -> Model fails BadModel {
   (scheme, hot_stream) = model_file.load(bytes)
-  Model { scheme, hot_stream }
+  model_of(scheme, hot_stream)
 }
 
 pub fn Model.width(self) -> Side { @scheme.grid.width }
@@ -102,7 +122,7 @@ pub fn Model.encode(self, exposure: [u16]) -> List<u8> fails WrongSize {
   sparse_packet = @sparse_packet(regions, exposure)
 
   // Dense coding has to save a whole byte.
-  bit_limit = 8 * (sparse_packet.size - 1) - coding_width
+  bit_limit = 8 * (sparse_packet.size - checksum_size - 1) - coding_width
   if dense.may_fit_in(bit_limit, detector, regions) {
     plan = dense.plan(detector, exposure)
     if plan.bit_count <= bit_limit { return @dense_packet(plan, exposure) }
@@ -115,13 +135,13 @@ fn Model.sparse_packet(self, regions: [hits.RegionHits], exposure: [u16]) -> Lis
   var writer = start_packet(:sparse)
   @hot_stream.write(exposure, edit writer)
   @scheme.write(regions, exposure, edit writer)
-  writer.finish()
+  @finish_packet(writer)
 }
 
 fn Model.dense_packet(self, plan: dense.Plan, exposure: [u16]) -> List<u8> {
   var writer = start_packet(:dense)
   dense.write(@scheme.grid, exposure, plan, edit writer)
-  writer.finish()
+  @finish_packet(writer)
 }
 
 fn start_packet(coding: Coding) -> Writer {
@@ -131,6 +151,12 @@ fn start_packet(coding: Coding) -> Writer {
   writer
 }
 
+fn Model.finish_packet(self, take writer: Writer) -> List<u8> {
+  var packet = writer.finish()
+  packet.put_le32(crc.crc32c(@fingerprint, packet))
+  packet
+}
+
 // Returns how a packet says that it's coded, or none if it's empty. It doesn't check the packet.
 pub fn coding_of(packet: [u8]) -> Coding? {
   first = try packet.first()
@@ -138,8 +164,43 @@ pub fn coding_of(packet: [u8]) -> Coding? {
 }
 
 pub fn Model.decode(self, packet: [u8]) -> List<u16> fails BadPacket {
-  coding = coding_of(packet) else fail :malformed
-  var exposure = List.filled(@scheme.grid.pixel_count(), u16(0)), reader = Reader.new(packet)
+  claim if succeeds {
+    @has_checksum(packet) and result.size == @width() * @height()
+  }
+
+  body = @checked_body(packet)
+  var exposure = List.filled(@scheme.grid.pixel_count(), u16(0))
+  @read_body(body, edit exposure)
+  exposure
+}
+
+// Decodes into a buffer that's reused, whatever it held. If this fails with `:malformed`, the
+// buffer may have been partly written. Any other failure leaves it alone.
+pub fn Model.decode_into(self, packet: [u8], edit exposure: [u16]) fails BadPacket | WrongSize {
+  claim if succeeds { @has_checksum(packet) }
+  claim if not @has_checksum(packet) { exposure == old exposure }
+
+  check_size(@scheme.grid, exposure)
+  body = @checked_body(packet)
+  exposure.fill(0)
+  @read_body(body, edit exposure)
+}
+
+spec fn Model.has_checksum(self, packet: [u8]) -> Bool {
+  packet.size >= 4
+    and packet.le32(packet.size - 4) == crc.crc32c(@fingerprint, packet[..packet.size - 4])
+}
+
+fn Model.checked_body(self, packet: [u8]) -> [u8] fails BadPacket {
+  body = packet.slice(0, packet.size - checksum_size) else fail :wrong_checksum
+  if packet.load_le32(body.size) != crc.crc32c(@fingerprint, body) { fail :wrong_checksum }
+  body
+}
+
+// Reads into an exposure of zeros.
+fn Model.read_body(self, body: [u8], edit exposure: [u16]) fails BadPacket {
+  coding = coding_of(body) else fail :malformed
+  var reader = Reader.new(body)
   reader.skip(coding_width)
   is_valid = match coding {
     :sparse =>
@@ -148,7 +209,6 @@ pub fn Model.decode(self, packet: [u8]) -> List<u16> fails BadPacket {
   }
 
   if not is_valid or not reader.is_finished() { fail :malformed }
-  exposure
 }
 
 fn check_size(detector: Grid, exposure: [u16]) fails WrongSize {

@@ -1,4 +1,4 @@
-import crc
+import parallel
 import random
 
 fn trained(width: Side, height: Side, exposures: [List<u16>], hot_percent: Percent = 50) -> Model {
@@ -113,7 +113,7 @@ test "as an exposure fills up, it's dense exactly when that's smaller" {
 test "an exposure of pure noise is hardly larger than its counts" {
   model = trained(64, 64, [List.filled(64 * 64, u16(0))])
   packet = model.encode(exposure_with(64, 64, [:noise(255, 15)]))
-  expect coding_of(packet) == :dense and packet.size == 2 * 64 * 64 + 3
+  expect coding_of(packet) == :dense and packet.size == 2 * 64 * 64 + 3 + checksum_size
 }
 
 // It has two regions with different scales, two hot pixels, and some shapes and counts.
@@ -165,4 +165,94 @@ test "an impossible model is refused, even with the right checksum" {
   expect Model.from_bytes(sealed(0, body)).hot_pixels() == [(3, 0), (39, 5)]
   body[at] = byte
   expect Model.from_bytes(sealed(0, body)) fails :damaged
+}
+
+// One that's coded sparsely, and one that's coded densely.
+fn sample_exposures() -> [List<u16>; 2] {
+  [sample_exposure(9), exposure_with(40, 6, [:noise(200, 1)])]
+}
+
+test "a packet that's cut short, extended or has a bit flipped is refused" {
+  model = sample_model()
+  packets = sample_exposures().map(exposure => model.encode(exposure))
+  expect packets.map(packet => coding_of(packet)) == [:sparse, :dense]
+  for packet in packets {
+    expect model.decode(concat([packet, [0]])) fails :wrong_checksum
+    for size in 0..packet.size { expect model.decode(packet[..size]) fails :wrong_checksum }
+    for bit in 0..8 * packet.size {
+      var changed = copy packet
+      changed[bit / 8] ^= u8(1) << (bit % 8)
+      expect model.decode(changed) fails :wrong_checksum
+    }
+  }
+}
+
+test "another model's packet is refused" {
+  other = trained(40, 6, [sample_exposure(0)])
+  for exposure in sample_exposures() {
+    expect sample_model().decode(other.encode(exposure)) fails :wrong_checksum
+  }
+}
+
+test "a packet of the wrong length is refused, even with the right checksum" {
+  model = sample_model()
+  for exposure in sample_exposures() {
+    body = copy model.checked_body(model.encode(exposure))
+    expect model.decode(sealed(model.fingerprint, concat([body, [0]]))) fails :malformed
+    for size in 0..body.size {
+      expect model.decode(sealed(model.fingerprint, body[..size])) fails :malformed
+    }
+  }
+}
+
+// A checksum would stop generated damage before it reached the readers, so these put it right.
+test "a forged packet can't cause a panic" (changes: List<(u8, u8)>, noise: List<u8>) {
+  model = sample_model()
+  var bodies = sample_exposures().map(exposure => copy model.checked_body(model.encode(exposure)))
+  for edit body in bodies {
+    for (at, byte) in changes { body[Int(at) % body.size] = byte }
+  }
+
+  for body in bodies + [noise] {
+    exposure = model.decode(sealed(model.fingerprint, body)) catch e {
+      expect e == :malformed
+      continue
+    }
+
+    expect exposure.size == 240
+  }
+}
+
+test "a forged model is refused, or is lossless" (at: u16, byte: u8, is_near_start: Bool) {
+  model = sample_model()
+  var body = model_file.body(model.scheme, model.hot_stream)
+  body[5 + Int(at) % if is_near_start { 23 } else { body.size - 5 }] = byte
+  forged = Model.from_bytes(sealed(0, body)) catch e {
+    expect e == :damaged
+    return
+  }
+
+  exposure = exposure_with(forged.width(), forged.height(), [:noise(5, 2)])
+  expect forged.decode(forged.encode(exposure)) == exposure
+}
+
+test "a buffer is reused for packets in any order" {
+  model = sample_model()
+  exposures = sample_exposures()
+  packets = exposures.map(exposure => model.encode(exposure))
+  var buffer = List.filled(240, u16(7))
+  for number in [1, 0, 0, 1] {
+    model.decode_into(packets[number], edit buffer)
+    expect buffer == exposures[number]
+  }
+
+  expect model.decode_into(packets[0], edit buffer[1..]) fails WrongSize { .. }
+  expect buffer == exposures[1]
+}
+
+test "many threads share one model" {
+  model = sample_model()
+  exposures = List.filled_by(32, n => sample_exposure(u16(n)))
+  packets = parallel.map(exposures, exposure => model.encode(exposure))
+  expect parallel.map(packets, packet => model.decode(packet)) == exposures
 }

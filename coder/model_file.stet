@@ -45,6 +45,11 @@ pub fn body(scheme: Scheme, hot_stream: hot.Stream) -> List<u8> {
   out
 }
 
+// Returns the checksum that ends the file.
+pub fn checksum(scheme: Scheme, hot_stream: hot.Stream) -> u32 {
+  crc.crc32c(0, body(scheme, hot_stream))
+}
+
 pub fn save(scheme: Scheme, hot_stream: hot.Stream) -> List<u8> {
   var out = body(scheme, hot_stream)
   out.put_le32(crc.crc32c(0, out))
