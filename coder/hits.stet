@@ -7,6 +7,9 @@ import ./grid { Grid, region_side }
 // whose count isn't 0, and `multiple` those whose count is over 1.
 pub data RegionHits { fired: [u32; region_side], multiple: [u32; region_side] }
 
+// The processor's own prefetching stops at each page's end, so the scan asks for a page ahead.
+const prefetch_distance = 2048
+
 const no_hits = RegionHits { fired: [0; region_side], multiple: [0; region_side] }
 
 // Reads the exposure once and in order, with no branch that depends on its counts.
@@ -22,9 +25,12 @@ pub simd fn scan(grid: Grid, exposure: [u16]) -> List<RegionHits> {
     edit band = regions.last_items(grid.regions_across())
     row = exposure[y * grid.width..(y + 1) * grid.width]
     for word in 0..whole_words {
+      exposure.prefetch(y * grid.width + word * region_side + prefetch_distance)
       counts = row[word * region_side..(word + 1) * region_side]
-      band[word].fired[line] = masks.bitmask_x32(x => counts[x] > 0)
-      band[word].multiple[line] = masks.bitmask_x32(x => counts[x] > 1)
+
+      // These are negated because vectors test for equality in fewer instructions.
+      band[word].fired[line] = ~masks.bitmask_x32(x => counts[x] == 0)
+      band[word].multiple[line] = ~masks.bitmask_x32(x => counts[x] >> 1 == 0)
     }
 
     for x, count in row[whole_words * region_side..] {

@@ -45,6 +45,8 @@ pub simd fn Scheme.write(self, regions: [RegionHits], exposure: [u16], edit writ
     scale = group.scale
     var next_slot = 0
     for position, member in group.members {
+      // A group's regions are scattered, so the processor can't guess which comes next.
+      if group.members.get(position + 4) is some(later) { regions.prefetch(later.number) }
       shapes.each_cluster(regions[member.number], (anchor, shape) => {
         slot = position * region_area + anchor
         gap = slot - next_slot
@@ -52,7 +54,7 @@ pub simd fn Scheme.write(self, regions: [RegionHits], exposure: [u16], edit writ
 
         is_lone = shape == shapes.lone_hit
         remainder = Field { value: bits.lowest(u64(gap), scale), width: scale }
-        shape_field = if is_lone { bits.nothing } else { @codes.shapes.field(shape) }
+        shape_field = @codes.shapes.field(shape).unless(is_lone)
         writer.make_room(max_cluster_width)
         rest = remainder.followed_by(shape_field)
         gaps.write_steps(@codes.tokens, gap >> scale, is_lone, rest, edit writer)
