@@ -1,0 +1,67 @@
+# The format, version 1
+Bits fill each byte from its lowest, and a number of n bits is written lowest bit first. Numbers of
+several bytes are little-endian. The checksum is CRC-32C.
+
+The detector is divided into *regions* of 32 by 32 pixels, which are numbered row by row. Those at
+the right and bottom edges may be smaller.
+
+## A model
+| Bytes | What |
+|-|-|
+| 5 | `SECC`, and the version, 1 |
+| 4, 4 | The width and the height, each from 1 to 65,536 |
+| 1 for each region | Its *scale*, from 0 to 16 |
+| LEB128 | The number of hot pixels |
+| 2, 2, 2 for each | Its x, its y and its usual count. They're in order of y and then x |
+| 17, 1025, 33, 33 | The codes for tokens, shapes, counts and hot pixels, whose symbols have 5, 11, 6 and 6 bits |
+| 4 | The checksum of all the above, which is the model's *fingerprint* |
+
+A **code** is a length from 0 to 12 for each symbol, two to a byte with the low half first, and then
+a byte with the length of the *escape*. They make a complete canonical prefix code, as in DEFLATE,
+in which the escape is the last symbol. Each code is written highest bit first. A symbol of length 0
+is written as the escape, and then the symbol's own bits.
+
+A **number** of 16 bits is written with a code as follows. Let d be how many low bits must be dropped
+to bring it under 8. Write the symbol 4d plus what's left, and then the d bits.
+
+## A packet
+A packet is one bit, which is 0 for sparse or 1 for dense, then that coding, then zeros to fill the
+last byte. It ends with the checksum of those bytes, continued from the model's fingerprint. An
+encoder uses dense coding if that takes fewer bytes.
+
+### Sparse coding
+First is the **hot stream**. For each hot pixel, take its count minus its usual count, wrapped to a
+signed 16 bits. The differences 0, -1, 1, -2… are written as the numbers 0, 1, 2, 3…, in the hot
+pixels' code. For all that follows, hot pixels aren't hits.
+
+Then there's a **group** for each scale that some region has, from the lowest. Pixel (x, y) of a
+group's region n, counting from 0, is its *slot* 1024n + 32y + x. Each hit, in order of slots, that
+isn't in an earlier cluster is the anchor of a new one. The cluster also has the hits in this window
+that are in the same region and in no earlier cluster, and are joined to the anchor through such
+hits, by sides or corners.
+
+      anchor  0  1
+    2    3    4  5
+    6    7    8  9
+
+Its *shape* has those bits, and bit 10 if any of its counts is over 1. Its *gap* is the number of
+slots between the last anchor, or the group's start, and its own. A cluster is written as:
+1. Its *steps*, which is `gap >> scale`, as the token `2 * min(steps, 15)`, plus 1 unless the shape is
+   0. For 15 or more, `steps - 14` follows: the position of its highest bit in 5 bits, and then the
+   bits below that.
+2. The gap's lowest `scale` bits.
+3. The shape, unless it's 0.
+4. If the shape has bit 10, each pixel's count as a number, the anchor's first.
+
+A group ends with part 1 alone, as for shape 0, with the fewest steps that pass all its remaining
+slots.
+
+### Dense coding
+Each region has a mode of 4 bits, and then its counts row by row, including those of hot pixels. An
+encoder picks the lowest mode that takes the fewest bits.
+
+| Mode | Each count |
+|-|-|
+| 0 | Is 0, and isn't written |
+| 1 to 14 | With k as the mode minus 1, is `count >> k` zeros, a one, and its lowest k bits. If that would be 12 zeros or more, it's 12 zeros and then its 16 bits |
+| 15 | Is its 16 bits |
