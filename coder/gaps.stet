@@ -6,7 +6,6 @@
 // way a detector that sees little else pays a fraction of a bit for each shape, and not a whole
 // bit.
 
-import hint
 import ./bits { Field, Reader, Writer }
 import ./prefix { Code }
 
@@ -61,8 +60,6 @@ pub inline fn write_steps(
   if steps < many_steps {
     writer.put(token.followed_by(rest))
   } else {
-    hint.cold_path()
-
     // The highest bit of this number isn't written, since the width implies it.
     excess = u64(steps - many_steps + 1)
     width = excess.bit_width() - 1
@@ -84,7 +81,6 @@ pub inline fn read_steps(tokens: Code, edit reader: Reader) -> Steps {
     return Steps { count: token >> 1, is_lone, rest: word >> width }
   }
 
-  hint.cold_path()
   excess_width = Int(reader.next(width_width))
   excess = (1 << excess_width) + Int(reader.next(excess_width))
   Steps { count: many_steps - 1 + excess, is_lone, rest: reader.peek() }

@@ -3,7 +3,6 @@
 // A code is for the symbols that fit in some number of bits. One that's too rare to have a code of
 // its own is written as an escape code and then those bits, so every symbol can always be written.
 
-import hint
 import ./bits { Field }
 
 // One lookup in a table of this many bits reads any code.
@@ -97,7 +96,6 @@ pub inline fn Code.read(self, word: u64) -> (Int, Int) {
   (symbol, length) = (entry >> 4, entry & 15)
   if symbol < @fields.size { return (symbol, length) }
 
-  hint.cold_path()
   (Int(bits.lowest(word >> length, @symbol_width)), length + @symbol_width)
 }
 

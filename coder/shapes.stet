@@ -9,7 +9,6 @@
 //
 // A larger patch of hits becomes several clusters, as does one that crosses a region's edge.
 
-import arrays
 import masks
 import ./grid { Grid, Region, region_area, region_side }
 import ./hits { RegionHits }
@@ -86,7 +85,13 @@ inline fn window(rows: [u64; region_side + 2], x: Int, y: Int) -> u64 {
 }
 
 // For each pattern of hits in cells 2 to 11, the cells that are joined to the anchor.
-const joined: [u16; counts_flag] = arrays.filled_by(shape => joined_cells(cells_of(shape)))
+const joined = joined_table()
+
+fn joined_table() -> [u16; counts_flag] {
+  var entries = [u16(0); counts_flag]
+  for shape in 0..counts_flag { entries[shape] = joined_cells(cells_of(shape)) }
+  entries
+}
 
 fn joined_cells(cells: u32) -> u16 {
   var reached: u32 = anchor_cell
