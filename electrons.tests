@@ -256,3 +256,17 @@ test "many threads share one model" {
   packets = parallel.map(exposures, exposure => model.encode(exposure))
   expect parallel.map(packets, packet => model.decode(packet)) == exposures
 }
+
+test "a model with bytes left over is refused, even with the right checksum" {
+  model = sample_model()
+  body = model_file.body(model.scheme, model.hot_stream)
+  expect Model.from_bytes(sealed(0, concat([body, [0]]))) fails :damaged
+}
+
+test "failures say what went wrong" {
+  expect "{WrongSize { expected: 4, actual: 3 }}"
+    == "the exposure has 3 pixels, and the detector has 4"
+  expect "{NoExposures {}}" == "a model needs at least one training exposure"
+  expect "{BadPacket.wrong_checksum}" == "the packet is damaged, or was made with another model"
+  expect "{BadModel.unknown_version(2)}" == "the model is of version 2, and only 1 can be read"
+}
