@@ -16,4 +16,11 @@
    other reason.
 4. An exposure is coded densely exactly when that's smaller.
 5. Damaged bytes, or the wrong model, get me an error and not a crash or a wrong picture.
-6. A shape never has a longer code than one that was rarer in training.
+6. A shape never has a longer code than one that was rarer in training. (A lone hit has no shape
+   code, and is told by its gap's.)
+
+## Other rules
+- With one or two training exposures, every pixel that fired is hot at the default share.
+- A region's rate is pulled toward the whole detector's until it has seen a few clusters.
+- A model doesn't adapt after training. If the dose or the faulty pixels change, train a new one.
+- A packet is never larger than the raw counts, plus half a byte for each region, plus 5 bytes.
