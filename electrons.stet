@@ -14,7 +14,6 @@ import crc
 import ./coder/bits { Field, Reader, Writer }
 import ./coder/dense
 import ./coder/grid { Grid }
-import ./coder/hits
 import ./coder/hot
 import ./coder/model_file
 import ./coder/sparse
@@ -87,6 +86,7 @@ pub fn Trainer.model(self, hot_percent: Percent = 50) -> Model fails NoExposures
 pub type Model {
   scheme: sparse.Scheme,
   hot_stream: hot.Stream,
+  hot_places: hot.Places,
 
   // Each packet's checksum starts from this, which ties it to the model at no cost in size.
   fingerprint: u32,
@@ -94,7 +94,7 @@ pub type Model {
 
 fn model_of(take scheme: sparse.Scheme, take hot_stream: hot.Stream) -> Model {
   fingerprint = model_file.checksum(scheme, hot_stream)
-  Model { scheme, hot_stream, fingerprint }
+  Model { scheme, hot_places: hot_stream.places(), hot_stream, fingerprint }
 }
 
 pub fn Model.to_bytes(self) -> List<u8> { model_file.save(@scheme, @hot_stream) }
@@ -117,36 +117,48 @@ pub fn Model.hot_pixels(self) -> List<(Int, Int)> {
 pub fn Model.encode(self, exposure: [u16]) -> List<u8> fails WrongSize {
   detector = @scheme.grid
   check_size(detector, exposure)
-  var regions = hits.scan(detector, exposure)
-  @hot_stream.remove_from(edit regions)
-  sparse_packet = @sparse_packet(regions, exposure)
+  coded = @sparse_coding(exposure)
 
   // Dense coding has to save a whole byte.
-  bit_limit = 8 * (sparse_packet.size - checksum_size - 1) - coding_width
-  if dense.may_fit_in(bit_limit, detector, regions) {
+  bit_limit = 8 * (coded.bit_count().ceil_div(8) - 1) - coding_width
+  if dense.fewest_bits(detector, coded.clusters.busy_area) <= bit_limit {
     plan = dense.plan(detector, exposure)
     if plan.bit_count <= bit_limit { return @dense_packet(plan, exposure) }
   }
 
-  sparse_packet
+  @sparse_packet(coded)
 }
 
-fn Model.sparse_packet(self, regions: [hits.RegionHits], exposure: [u16]) -> List<u8> {
-  var writer = start_packet(:sparse)
-  @hot_stream.write(exposure, edit writer)
-  @scheme.write(regions, exposure, edit writer)
+// The pieces of a sparse packet, which are only joined if it's the smaller.
+type SparseCoding { hot_counts: Writer, clusters: sparse.Coded }
+
+fn SparseCoding.bit_count(self) -> Size {
+  coding_width + @hot_counts.bit_count() + @clusters.bit_count()
+}
+
+fn Model.sparse_coding(self, exposure: [u16]) -> SparseCoding {
+  clusters = @scheme.code(exposure, @hot_places)
+  var hot_counts = Writer.append_to([])
+  @hot_stream.write(exposure, edit hot_counts)
+  SparseCoding { hot_counts, clusters }
+}
+
+fn Model.sparse_packet(self, coded: SparseCoding) -> List<u8> {
+  var writer = start_packet(:sparse, coded.bit_count())
+  writer.append(coded.hot_counts)
+  coded.clusters.write(edit writer)
   @finish_packet(writer)
 }
 
 fn Model.dense_packet(self, plan: dense.Plan, exposure: [u16]) -> List<u8> {
-  var writer = start_packet(:dense)
+  var writer = start_packet(:dense, coding_width + plan.bit_count)
   dense.write(@scheme.grid, exposure, plan, edit writer)
   @finish_packet(writer)
 }
 
-fn start_packet(coding: Coding) -> Writer {
-  var writer = Writer.append_to([])
-  writer.make_room(coding_width)
+// A writer's spare bytes hold the checksum, so a packet is allocated once, at nearly its own size.
+fn start_packet(coding: Coding, bit_count: Size) -> Writer {
+  var writer = Writer.with_room(bit_count)
   writer.put(Field { value: u64(coding == :dense), width: coding_width })
   writer
 }

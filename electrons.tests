@@ -84,9 +84,8 @@ test "an exposure of the wrong size is refused, and isn't learned from" {
 
 // Returns the sparse packet and the dense one.
 fn Model.both_packets(self, exposure: [u16]) -> (List<u8>, List<u8>) {
-  var regions = hits.scan(@scheme.grid, exposure)
-  @hot_stream.remove_from(edit regions)
-  (@sparse_packet(regions, exposure), @dense_packet(dense.plan(@scheme.grid, exposure), exposure))
+  plan = dense.plan(@scheme.grid, exposure)
+  (@sparse_packet(@sparse_coding(exposure)), @dense_packet(plan, exposure))
 }
 
 test "as an exposure fills up, it's dense exactly when that's smaller" {

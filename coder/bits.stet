@@ -13,6 +13,14 @@ pub type Width = Int where 0 <= it <= max_field
 // The lowest `width` bits of `value`. Its other bits are zeros.
 pub data Field { value: u64, width: Width }
 
+// A field of up to 28 bits, which takes half the room in a table.
+pub data ShortField { value: u32, width: ShortWidth }
+
+type ShortWidth = u32 where it <= max_field / 2
+
+pub fn Field.shortened(self) -> ShortField { ShortField { value: u32(@value), width: u32(@width) } }
+pub inline fn ShortField.field(self) -> Field { Field { value: @value, width: @width } }
+
 pub const nothing = Field { value: 0, width: 0 }
 
 pub inline fn Field.followed_by(self, next: Field) -> Field {
@@ -33,11 +41,16 @@ type Pending = Int where 0 <= it < 8
 
 pub fn Writer.append_to(take bytes: List<u8>) -> Writer { Writer { at: bytes.size, bytes } }
 
+// Returns a writer that allocates just once, if it's given no more than this many bits.
+pub fn Writer.with_room(bit_count: Size) -> Writer {
+  Writer { bytes: List.filled(bit_count / 8 + 17, u8(0)), at: 0 }
+}
+
 // Makes room for this many more bits. Every `put` has to be covered by an earlier call.
 pub inline fn Writer.make_room(edit self, bit_count: Size) {
   // A `put` stores a whole word, however few of its bytes it finishes.
   needed = @at + bit_count / 8 + 16
-  if @bytes.size < needed { @bytes.grow_to(needed, 0) }
+  if @bytes.size < needed { @bytes.grow_to(needed + @at / 8, 0) }
 }
 
 pub inline fn Writer.put(edit self, field: Field) {
@@ -48,6 +61,25 @@ pub inline fn Writer.put(edit self, field: Field) {
   @word = word >> (count & 56)
   @pending = count & 7
 }
+
+// Writes all the bits that another writer has.
+pub simd fn Writer.append(edit self, other: Writer) {
+  @make_room(other.bit_count())
+  whole = other.at / 8
+  (shift, start) = (@pending, @at)
+  var carry = @word
+  for word in 0..whole {
+    next = other.bytes.load_le64(8 * word)
+    @bytes.store_le64(start + 8 * word, carry | next <<% shift)
+    carry = next >> 1 >> (63 - shift)
+  }
+
+  (@at, @word) = (start + 8 * whole, carry)
+  for byte in other.bytes[8 * whole..other.at] { @put(Field { value: byte, width: 8 }) }
+  @put(Field { value: other.word, width: other.pending })
+}
+
+pub inline fn Writer.bit_count(self) -> Size { 8 * @at + @pending }
 
 // The number of bytes so far, including one that's partly written.
 pub inline fn Writer.size(self) -> Int { @at + Int(@pending > 0) }

@@ -21,3 +21,18 @@ test "a reader is finished only in the last byte, with zeros left" {
     expect Reader { bytes, position }.is_finished() == (11 <= position <= 16)
   }
 }
+
+test "appending a writer is the same as writing its fields" (
+  first: List<(u64, Width)>,
+  second: List<(u64, Width)>,
+) {
+  var joined = writer_of(first)
+  joined.append(writer_of(second))
+  expect joined.finish() == writer_of(first + second).finish()
+}
+
+fn writer_of(drawn: [(u64, Width)]) -> Writer {
+  var writer = Writer.with_room(drawn.sum(((_, width)) => Int(width)))
+  for (word, width) in drawn { writer.put(Field { value: lowest(word, width), width }) }
+  writer
+}

@@ -6,7 +6,6 @@
 
 import ./bits { Field, Reader, Writer }
 import ./grid { Grid, Region, region_area }
-import ./hits { RegionHits }
 
 const mode_width = 4
 const empty_mode = 0
@@ -38,17 +37,10 @@ pub fn plan(grid: Grid, exposure: [u16]) -> Plan {
   Plan { modes, bit_count }
 }
 
-// Returns false if dense coding is sure to take more than this many bits, judging by some or all of
-// the exposure's hits. That settles a nearly empty exposure without reading it again.
-pub fn may_fit_in(bit_limit: Int, grid: Grid, regions: [RegionHits]) -> Bool {
-  // Every pixel of a region that isn't empty takes at least a bit.
-  var at_least = mode_width * regions.size
-  for number, region in regions {
-    if at_least > bit_limit { return false }
-    if region.busy_rows() != 0 { at_least += grid.region(number).pixel_count() }
-  }
-
-  at_least <= bit_limit
+// Returns a number of bits that dense coding is sure to take, given that regions with this many
+// pixels in all aren't empty. That settles a nearly empty exposure without reading it again.
+pub fn fewest_bits(grid: Grid, busy_area: Size) -> Size {
+  mode_width * grid.region_count() + busy_area
 }
 
 pub fn write(grid: Grid, exposure: [u16], chosen: Plan, edit writer: Writer) {
@@ -85,9 +77,9 @@ pub fn read(grid: Grid, edit reader: Reader, edit exposure: [u16]) -> Bool {
     }
 
     if not fits { return false }
-    for y in 0..region.height {
+    for y in 0..Int(region.height) {
       start = Int(region.first) + y * grid.width
-      exposure[start..start + region.width].copy_from(counts.chunk(y, region.width))
+      exposure[start..start + region.width].copy_from(counts.chunk(y, Int(region.width)))
     }
   }
 
@@ -96,9 +88,9 @@ pub fn read(grid: Grid, edit reader: Reader, edit exposure: [u16]) -> Bool {
 
 // Copies a region's rows to the start of the buffer, end to end.
 fn gather(grid: Grid, region: Region, exposure: [u16], edit buffer: [u16; region_area]) {
-  for y in 0..region.height {
+  for y in 0..Int(region.height) {
     start = Int(region.first) + y * grid.width
-    buffer.chunk(y, region.width).copy_from(exposure[start..start + region.width])
+    buffer.chunk(y, Int(region.width)).copy_from(exposure[start..start + region.width])
   }
 }
 

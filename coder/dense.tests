@@ -1,4 +1,5 @@
 import random
+import ./hits
 
 fn encoded(grid: Grid, exposure: [u16]) -> List<u8> {
   var writer = Writer.append_to([])
@@ -9,6 +10,15 @@ fn encoded(grid: Grid, exposure: [u16]) -> List<u8> {
 fn decoded(grid: Grid, bytes: [u8]) -> List<u16>? {
   var reader = Reader.new(bytes), exposure = List.filled(grid.pixel_count(), u16(0))
   if read(grid, edit reader, edit exposure) and reader.is_finished() { exposure } else { none }
+}
+
+fn busy_area(grid: Grid, exposure: [u16]) -> Size {
+  var area = 0
+  hits.each_region(grid, exposure, (_, region, edit found) => {
+    if found.busy_rows() != 0 { area += region.pixel_count() }
+  })
+
+  area
 }
 
 test "each kind of mode, worked by hand" {
@@ -31,7 +41,7 @@ test "counts of every width come back, in the planned size" {
     expect decoded(grid, bytes) == exposure
     bit_count = plan(grid, exposure).bit_count
     expect bytes.size == bit_count.ceil_div(8)
-    expect may_fit_in(bit_count, grid, hits.scan(grid, exposure))
+    expect fewest_bits(grid, busy_area(grid, exposure)) <= bit_count
     expect bytes.size <= 2 * exposure.size + (grid.region_count() + 1) / 2
   }
 }

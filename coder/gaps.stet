@@ -14,7 +14,7 @@ pub const token_width = 5
 // At this scale or below, a token, a remainder and a shape fit in one field.
 pub const max_scale = 16
 
-pub type Scale = Int where 0 <= it <= max_scale
+pub type Scale = u8 where it <= max_scale
 
 // A token for this many steps means this many or more. It's followed by a width, and then that many
 // bits that say how many more.
@@ -26,9 +26,9 @@ pub const max_width = prefix.max_width + width_width + 31 + max_scale
 
 // Returns the scale at which a mean gap is 2 to 4 steps, or the nearest that there is.
 pub fn scale_for(mean_gap: Size) -> Scale {
-  claim if 2 <= mean_gap < 4 << max_scale { 2 << result <= mean_gap < 4 << result }
+  tested claim if 2 <= mean_gap < 4 << max_scale { 2 << Int(result) <= mean_gap < 4 << Int(result) }
 
-  (u64(mean_gap).bit_width() - 2).clamp(0, max_scale)
+  u8((u64(mean_gap).bit_width() - 2).clamp(0, max_scale))
 }
 
 // Returns the tokens' code for clusters that fall at random, of which this many were lone hits.
@@ -48,25 +48,17 @@ pub fn learn_tokens(lone_count: Size, cluster_count: Size) -> Code {
   Code.learn(token_width, weights)
 }
 
-// Writes a number of steps, and then `rest`.
-pub inline fn write_steps(
-  tokens: Code,
-  steps: Size,
-  is_lone: Bool,
-  rest: Field,
-  edit writer: Writer,
-) {
+// Returns all that's written for a number of steps.
+pub fn steps_field(tokens: Code, steps: Size, is_lone: Bool) -> Field {
   token = tokens.field(2 * min(steps, many_steps) + Int(not is_lone))
-  if steps < many_steps {
-    writer.put(token.followed_by(rest))
-  } else {
-    // The highest bit of this number isn't written, since the width implies it.
-    excess = u64(steps - many_steps + 1)
-    width = excess.bit_width() - 1
-    writer.put(token.followed_by(Field { value: u64(width), width: width_width }))
-    writer.put(Field { value: bits.lowest(excess, width), width })
-    writer.put(rest)
-  }
+  if steps < many_steps { return token }
+
+  // The highest bit of this number isn't written, since the width implies it.
+  excess = u64(steps - many_steps + 1)
+  width = excess.bit_width() - 1
+  token
+    .followed_by(Field { value: u64(width), width: width_width })
+    .followed_by(Field { value: bits.lowest(excess, width), width })
 }
 
 // `rest` has at least the next 39 bits, which the reader hasn't passed yet.
@@ -100,7 +92,8 @@ test "steps read back, up to the most that a grid has" {
   rest = Field { value: 0x55_5555_5555, width: 39 }
   var writer = Writer.append_to([])
   writer.make_room(max_width + rest.width)
-  write_steps(tokens, count, is_lone, rest, edit writer)
+  writer.put(steps_field(tokens, count, is_lone))
+  writer.put(rest)
 
   bytes = writer.finish()
   var reader = Reader.new(bytes)

@@ -9,7 +9,7 @@ pub const region_area = region_side * region_side
 
 // The limit lets a pixel's index fit in 32 bits.
 pub type Side = Int where 1 <= it <= 65_536
-pub type RegionSide = Int where 1 <= it <= region_side
+pub type RegionSide = u8 where 1 <= it <= region_side
 
 pub data Grid { width: Side, height: Side }
 
@@ -24,16 +24,28 @@ pub fn Grid.region_count(self) -> Size { @regions_across() * @regions_down() }
 pub fn Grid.region(self, number: Size) -> Region {
   require number < @region_count()
 
-  left = number % @regions_across() * region_side
-  top = number / @regions_across() * region_side
+  @region_at(number % @regions_across() * region_side, number / @regions_across() * region_side)
+}
+
+inline fn Grid.region_at(self, left: Int, top: Int) -> Region {
   Region {
     first: u32(top * @width + left),
-    width: min(region_side, @width - left),
-    height: min(region_side, @height - top),
+    width: u8(min(region_side, @width - left)),
+    height: u8(min(region_side, @height - top)),
   }
 }
 
-pub fn Region.pixel_count(self) -> Size { @width * @height }
+// Calls `visit` with each region's number, its column and the region, in order.
+pub inline fn Grid.each_region(self, visit: fn(Size, Size, Region)) {
+  across = @regions_across()
+  for down in 0..@regions_down() {
+    for column in 0..across {
+      visit(down * across + column, column, @region_at(column * region_side, down * region_side))
+    }
+  }
+}
+
+pub fn Region.pixel_count(self) -> Size { Int(@width) * Int(@height) }
 
 test "the regions cover each pixel once" {
   grid = Grid { width: each(1, 31, 32, 33, 70), height: each(1, 32, 65) }

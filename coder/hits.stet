@@ -1,52 +1,133 @@
-// Finds an exposure's hits, as a bitmap for each region.
+// Finds a region's hits, as a bitmap.
 
 import masks
-import ./grid { Grid, region_side }
+import ./grid { Grid, Region, RegionSide, Side, region_area, region_side }
+
+// Two spare rows, which are always empty, keep every cluster's window inside the bitmap.
+const row_count = region_side + 2
 
 // A word for each row of a region, whose lowest bit is the leftmost pixel. `fired` has the pixels
 // whose count isn't 0, and `multiple` those whose count is over 1.
-pub data RegionHits { fired: [u32; region_side], multiple: [u32; region_side] }
+pub data RegionHits { fired: [u32; row_count], multiple: [u32; row_count] }
 
-// The processor's own prefetching stops at each page's end, so the scan asks for a page ahead.
-const prefetch_distance = 2048
+pub const no_hits = RegionHits { fired: [0; row_count], multiple: [0; row_count] }
 
-const no_hits = RegionHits { fired: [0; region_side], multiple: [0; region_side] }
-
-// Reads the exposure once and in order, with no branch that depends on its counts.
-pub simd fn scan(grid: Grid, exposure: [u16]) -> List<RegionHits> {
+// Calls `visit` with each region's number, the region and its hits, in order.
+//
+// Going a region at a time lets memory keep delivering while the caller works on the hits. The scan
+// stays one region ahead of the caller, so that neither has to wait for the other to finish.
+pub inline fn each_region(grid: Grid, exposure: [u16], visit: fn(Size, Region, edit RegionHits)) {
   require exposure.size == grid.pixel_count()
 
-  var regions = List<RegionHits>()
-  regions.reserve_exact(grid.region_count())
-  whole_words = grid.width / region_side
-  for y in 0..grid.height {
-    line = y % region_side
-    if line == 0 { regions.grow_by(grid.regions_across(), no_hits) }
-    edit band = regions.last_items(grid.regions_across())
-    row = exposure[y * grid.width..(y + 1) * grid.width]
-    for word in 0..whole_words {
-      exposure.prefetch(y * grid.width + word * region_side + prefetch_distance)
-      counts = row[word * region_side..(word + 1) * region_side]
+  ahead = Lookahead.of(grid)
+  var both = [no_hits; 2], previous = grid.region(0)
+  grid.each_region((number, column, region) => {
+    both[number % 2].scan(grid, region, exposure, ahead, column)
+    if number > 0 { visit(number - 1, previous, edit both[(number - 1) % 2]) }
+    previous = region
+  })
 
-      // These are negated because vectors test for equality in fewer instructions.
-      band[word].fired[line] = ~masks.bitmask_x32(x => counts[x] == 0)
-      band[word].multiple[line] = ~masks.bitmask_x32(x => counts[x] >> 1 == 0)
-    }
+  last = grid.region_count() - 1
+  visit(last, previous, edit both[last % 2])
+}
 
-    for x, count in row[whole_words * region_side..] {
-      band[whole_words].fired[line] |= u32(count > 0) << x
-      band[whole_words].multiple[line] |= u32(count > 1) << x
-    }
+// The 32 cache lines to prefetch while a region is scanned. Each is some way past the region's
+// first pixel: its own offset, plus `start`, plus `gain` for each region to the left.
+//
+// The processor's own prefetcher follows one stream in each page, and is fastest with several
+// streams. In a wide exposure, a band's rows are those streams. In a narrow one they share pages,
+// so the next band is fetched whole instead, as a few long strands.
+data Lookahead { offsets: [u32; region_side], start: u32, gain: u32 }
+
+fn Lookahead.of(grid: Grid) -> Lookahead {
+  var offsets = [u32(0); region_side]
+  if grid.width >= 2048 {
+    for y, edit offset in offsets { offset = u32(y * grid.width) }
+    return Lookahead { offsets, start: 3 * region_side, gain: 0 }
   }
 
-  regions
+  band = region_side * grid.width
+  for line, edit offset in offsets {
+    offset = u32(line % strands * (band / strands) + line / strands * region_side)
+  }
+
+  Lookahead { offsets, start: u32(band), gain: region_area / strands - region_side }
+}
+
+const strands = 4
+
+inline fn RegionHits.scan(
+  edit self,
+  grid: Grid,
+  region: Region,
+  exposure: [u16],
+  ahead: Lookahead,
+  column: Size,
+) {
+  pixels = exposure[Int(region.first)..]
+  if (Int(region.height) - 1) * grid.width + region_side <= pixels.size {
+    distance = Int(ahead.start) + column * Int(ahead.gain)
+    @scan_rows(pixels, grid.width, region.height, distance, ahead.offsets)
+  } else {
+    @scan_by_pixel(grid, region, exposure)
+  }
+
+  if region.pixel_count() < region_area { @trim(region) }
+}
+
+// Its callers aren't `simd`, or it would be inlined there and lose its version for AVX-512.
+simd fn RegionHits.scan_rows(
+  edit self,
+  pixels: [u16],
+  stride: Side,
+  height: RegionSide,
+  distance: Size,
+  offsets: [u32; region_side],
+) {
+  require (Int(height) - 1) * stride + region_side <= pixels.size
+
+  var start = 0
+  for y in 0..Int(height) {
+    invariant start == y * stride
+
+    pixels.prefetch(distance + Int(offsets[y]))
+    var counts = [u16(0); region_side]
+    for x in 0..region_side { counts[x] = pixels[start + x] }
+    @fired[y] = masks.bitmask_x32(x => counts[x] != 0)
+    @multiple[y] = masks.bitmask_x32(x => counts[x] > 1)
+    start += stride
+  }
+}
+
+// Clears what's outside a region at the edge, since a narrow one's rows run on into the next.
+fn RegionHits.trim(edit self, region: Region) {
+  columns = u32.max_value() >> (region_side - Int(region.width))
+  for y in 0..region_side {
+    @fired[y] &= columns
+    @multiple[y] &= columns
+  }
+
+  @fired[Int(region.height)..].fill(0)
+  @multiple[Int(region.height)..].fill(0)
+}
+
+// This is for a region so near the exposure's end that its last row has no 32 counts to load.
+fn RegionHits.scan_by_pixel(edit self, grid: Grid, region: Region, exposure: [u16]) {
+  for y in 0..Int(region.height) {
+    start = Int(region.first) + y * grid.width
+    (@fired[y], @multiple[y]) = (0, 0)
+    for x, count in exposure[start..start + Int(region.width)] {
+      @fired[y] |= u32(count > 0) << x
+      @multiple[y] |= u32(count > 1) << x
+    }
+  }
 }
 
 // Returns a bit for each row that has a hit.
 pub inline fn RegionHits.busy_rows(self) -> u32 { masks.bitmask_x32(y => @fired[y] != 0) }
 
 test "each pixel has its own bit" {
-  grid = Grid { width: each(1, 32, 70), height: each(1, 33) }
+  grid = Grid { width: each(1, 32, 70), height: each(1, 33, 64) }
   counts: [u16; 7] = [0, 1, 2, 0, 256, 0x8000, 0xffff]
   exposure = List.filled_by(grid.pixel_count(), pixel => counts[(pixel + 1) % 7])
   var expected = List.filled(grid.region_count(), no_hits)
@@ -57,5 +138,7 @@ test "each pixel has its own bit" {
     if count > 1 { region.multiple[y % 32] |= u32(1) << (x % 32) }
   }
 
-  expect scan(grid, exposure) == expected
+  var found = List<RegionHits>()
+  each_region(grid, exposure, (_, _, edit hits) => found.push(hits))
+  expect found == expected
 }

@@ -51,14 +51,29 @@ pub fn Stream.learn(grid: Grid, histories: Map<Int, List<u16>>) -> Stream {
   Stream { grid, pixels, code: Code.learn(numbers.bucket_width, weights) }
 }
 
-// Takes the hot pixels out of an exposure's hits, so that no cluster has one.
-pub fn Stream.remove_from(self, edit regions: [RegionHits]) {
-  for pixel in @pixels {
+// Where the hot pixels are in each region. Those of region n are from `starts[n]` to
+// `starts[n + 1]`.
+pub type Places { starts: List<Size>, places: List<u16> }
+
+pub fn Stream.places(self) -> Places {
+  across = @grid.regions_across()
+  var pairs = @pixels.map(pixel => {
     (x, y) = (Int(pixel.x), Int(pixel.y))
-    edit region = regions[y / region_side * @grid.regions_across() + x / region_side]
-    others = ~(u32(1) << (x % region_side))
-    region.fired[y % region_side] &= others
-    region.multiple[y % region_side] &= others
+    (y / region_side * across + x / region_side, y % region_side * region_side + x % region_side)
+  })
+
+  pairs.sort_by_int(pair => pair.0)
+  var starts = List<Size>()
+  starts.reserve_exact(@grid.region_count() + 1)
+  for at, (number, _) in pairs { starts.grow_to(number + 1, at) }
+  starts.grow_to(@grid.region_count() + 1, pairs.size)
+  Places { starts, places: pairs.map(pair => u16(pair.1)) }
+}
+
+// Takes a region's hot pixels out of `hits.fired`, so that no cluster has one.
+pub inline fn Places.remove_from(self, number: Size, edit hits: RegionHits) {
+  for place in @places[@starts[number]..@starts[number + 1]] {
+    hits.fired[Int(place / region_side)] &= ~(u32(1) << Int(place % region_side))
   }
 }
 

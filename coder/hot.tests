@@ -34,10 +34,19 @@ test "hot pixels' counts come back, usual or not" (first: u16, second: u16) {
   expect decoded == exposure
 }
 
+fn fired_rows(exposure: [u16], hot_places: Places) -> List<List<u32>> {
+  var regions = List<List<u32>>()
+  hits.each_region(small, exposure, (number, _, edit found) => {
+    hot_places.remove_from(number, edit found)
+    regions.push(found.fired.list())
+  })
+
+  regions
+}
+
 test "only the hot pixels are taken out of the hits" {
   var exposure = List.filled(80, u16(2))
-  var regions = hits.scan(small, exposure)
-  learned().remove_from(edit regions)
+  removed = fired_rows(exposure, learned().places())
   (exposure[3], exposure[75]) = (0, 0)
-  expect regions == hits.scan(small, exposure)
+  expect removed == fired_rows(exposure, Stream.learn(small, Map()).places())
 }

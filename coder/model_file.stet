@@ -31,7 +31,7 @@ pub fn body(scheme: Scheme, hot_stream: hot.Stream) -> List<u8> {
   var out = concat([magic, [version]])
   out.put_le32(u32(scheme.grid.width))
   out.put_le32(u32(scheme.grid.height))
-  for scale in scheme.scales { out.push(u8(scale)) }
+  for scale in scheme.scales { out.push(scale) }
 
   leb128.put(edit out, u64(hot_stream.pixels.size))
   for pixel in hot_stream.pixels {

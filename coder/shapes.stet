@@ -53,43 +53,47 @@ pub inline fn fits(shape: Shape, anchor: Place, region: Region) -> Bool {
   ((x > 0) | (columns & 1 == 0)) & (right <= region.width) & (bottom <= region.height)
 }
 
-// Calls `visit` with each cluster's anchor and shape, in order. Empty rows are never looked at.
-pub inline fn each_cluster(region: RegionHits, visit: fn(Place, Shape)) {
-  var busy: u64 = region.busy_rows()
-  if busy == 0 { return }
-
-  // A spare column on the left and two spare rows keep every window inside these.
-  var free = [u64(0); region_side + 2], multiple = [u64(0); region_side + 2]
-  for y in 0..region_side {
-    free[y] = u64(region.fired[y]) << 1
-    multiple[y] = u64(region.multiple[y]) << 1
-  }
-
+// Takes each cluster out of `hits.fired`, in order, and calls `visit` with its anchor and shape.
+// Empty rows are never looked at, and nothing here branches on a shape.
+pub inline fn take_clusters(edit hits: RegionHits, visit: fn(Place, Shape)) {
+  var busy = hits.busy_rows()
   while busy != 0 {
     y = busy.trailing_zeros()
-    x = free[y].trailing_zeros() - 1
-    cells = u64(joined[Int(window(free, x, y) >> 2)])
-    for row in 0..3 {
-      rest = free[y + row] ^ (((cells >> (4 * row)) & 15) <<% x)
-      free[y + row] = rest
-      busy &= ~(u64(rest == 0) <<% (y + row))
-    }
+    (top, middle, bottom) = (hits.fired[y], hits.fired[y + 1], hits.fired[y + 2])
 
-    flag = if window(multiple, x, y) & cells != 0 { counts_flag } else { 0 }
-    visit(y * region_side + x, Int(cells >> 2) + flag)
+    // A busy row has a hit, so the mask changes nothing.
+    x = top.trailing_zeros() & 31
+    pattern =
+      (u64(top >> 1) >> x) & 0x3 | (u64(middle) << 3 >> x) & 0x3c | (u64(bottom) << 7 >> x) & 0x3c0
+    shape = u64(joined[Int(pattern)])
+
+    // Only a hit is joined, so no cell is shifted out of its row.
+    (first, second, third) = (
+      u32.wrap((2 * (shape & 0x3) + 1) << x),
+      u32.wrap((shape & 0x3c) << x >> 3),
+      u32.wrap((shape & 0x3c0) << x >> 7),
+    )
+
+    (hits.fired[y], hits.fired[y + 1], hits.fired[y + 2]) =
+      (top ^ first, middle ^ second, bottom ^ third)
+    emptied = u32(top == first) + 2 * u32(middle == second) + 4 * u32(bottom == third)
+    busy &= ~(emptied <<% y)
+
+    multiple =
+      hits.multiple[y] & first | hits.multiple[y + 1] & second | hits.multiple[y + 2] & third
+    visit(y * region_side + x, Int(if multiple != 0 { shape + counts_flag } else { shape }))
   }
 }
 
-inline fn window(rows: [u64; region_side + 2], x: Int, y: Int) -> u64 {
-  ((rows[y] >> x) & 15) | ((rows[y + 1] >> x) & 15) << 4 | ((rows[y + 2] >> x) & 15) << 8
-}
+type PlainShape = u16 where it < counts_flag
 
-// For each pattern of hits in cells 2 to 11, the cells that are joined to the anchor.
+// For each pattern of hits in cells 2 to 11, those that are joined to the anchor. It's kept small,
+// since an exposure that streams past pushes it out of the nearest cache.
 const joined = joined_table()
 
-fn joined_table() -> [u16; counts_flag] {
-  var entries = [u16(0); counts_flag]
-  for shape in 0..counts_flag { entries[shape] = joined_cells(cells_of(shape)) }
+fn joined_table() -> [PlainShape; counts_flag] {
+  var entries: [PlainShape; counts_flag] = [0; counts_flag]
+  for pattern in 0..counts_flag { entries[pattern] = joined_cells(cells_of(pattern)) >> 2 }
   entries
 }
 

@@ -5,9 +5,15 @@ const one_region = Grid { width: 32, height: 32 }
 // Each character of the picture is a pixel's count, or a dot for none.
 fn clusters_in(picture: [Str]) -> List<(Int, Int)> {
   exposure = picture.flat_map(row => row.bytes.map(c => u16(c.to_digit(10) else 0)))
+  clusters_of(Grid { width: picture[0].size, height: picture.size }, exposure)
+}
+
+fn clusters_of(grid: Grid, exposure: [u16]) -> List<(Int, Int)> {
   var found = List<(Int, Int)>()
-  regions = hits.scan(Grid { width: picture[0].size, height: picture.size }, exposure)
-  each_cluster(regions[0], (anchor, shape) => found.push((anchor, shape)))
+  hits.each_region(grid, exposure, (_, _, edit region_hits) => {
+    take_clusters(edit region_hits, (anchor, shape) => found.push((anchor, shape)))
+  })
+
   found
 }
 
@@ -33,11 +39,11 @@ test "every hit is in exactly one cluster" (seed: Int, density: u8) {
   var rng = random.new(seed)
   exposure = List.filled_by(region_area, _ => u16(rng.below(255) < density))
   var covered = List.filled(region_area, u16(0)), previous = -1
-  each_cluster(hits.scan(one_region, exposure)[0], (anchor, shape) => {
+  for (anchor, shape) in clusters_of(one_region, exposure) {
     expect anchor > previous and fits(shape, anchor, one_region.region(0))
     each_pixel(shape, anchor, one_region, pixel => covered[pixel] += 1)
     previous = anchor
-  })
+  }
 
   expect covered == exposure
 }

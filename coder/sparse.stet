@@ -4,10 +4,11 @@
 // its slots. So a gap runs on from one region to the next that has a similar rate, and an empty
 // region costs nothing.
 
-import ./bits { Field, Reader, Writer }
+import ./bits { Field, Reader, ShortField, Writer }
 import ./gaps { Scale }
 import ./grid { Grid, Region, region_area, region_side }
 import ./hits { RegionHits }
+import ./hot
 import ./numbers
 import ./prefix { Code }
 import ./shapes { Shape }
@@ -18,66 +19,150 @@ pub type Scheme {
   pub readonly scales: List<Scale>,
   pub readonly codes: Codes,
   groups: List<Group>,
+  fields: Box<Fields>,
 }
 
 pub data Codes { tokens: Code, shapes: Code, counts: Code }
 
-data Group { scale: Scale, members: List<Member> }
-data Member { number: Size, region: Region }
+data Group { scale: Scale, members: List<Region> }
 
-const max_cluster_width = gaps.max_width + prefix.max_width + shapes.max_cells * numbers.max_width
+// What to write, worked out ahead for every shape and for the common steps and counts. `steps` has
+// two for each number, of which a lone hit's is the first.
+data Fields {
+  steps: [ShortField; 2 * listed_steps],
+  shapes: [ShortField; 1 << shapes.shape_width],
+  counts: [ShortField; listed_counts],
+}
+
+const listed_steps = 128
+const listed_counts = 64
+
+// Even a row in which each pixel was a cluster would take no more than this.
+const max_row_width = region_side * (gaps.max_width + prefix.max_width + numbers.max_width)
 
 pub fn Scheme.new(grid: Grid, take scales: List<Scale>, take codes: Codes) -> Scheme {
   require scales.size == grid.region_count()
 
-  var groups = List.filled_by(gaps.max_scale + 1, scale => Group { scale, members: [] })
-  for number, scale in scales {
-    groups[scale].members.push(Member { number, region: grid.region(number) })
-  }
-
+  var groups = List.filled_by(gaps.max_scale + 1, scale => Group { scale: u8(scale), members: [] })
+  grid.each_region((number, _, region) => groups[scales[number]].members.push(region))
   groups.retain(group => not group.members.is_empty())
-  Scheme { grid, scales, codes, groups }
+  Scheme { grid, scales, groups, fields: fields_of(codes), codes }
 }
 
-// Writes the hits in `regions`, whose counts are in `exposure`.
-pub simd fn Scheme.write(self, regions: [RegionHits], exposure: [u16], edit writer: Writer) {
-  for group in @groups {
-    scale = group.scale
-    var next_slot = 0
-    for position, member in group.members {
-      // A group's regions are scattered, so the processor can't guess which comes next.
-      if group.members.get(position + 4) is some(later) { regions.prefetch(later.number) }
-      shapes.each_cluster(regions[member.number], (anchor, shape) => {
-        slot = position * region_area + anchor
-        gap = slot - next_slot
-        next_slot = slot + 1
+fn fields_of(codes: Codes) -> Box<Fields> {
+  var fields = Box.of(Fields {
+    steps: [bits.nothing.shortened(); 2 * listed_steps],
+    shapes: [bits.nothing.shortened(); 1 << shapes.shape_width],
+    counts: [bits.nothing.shortened(); listed_counts],
+  })
 
-        is_lone = shape == shapes.lone_hit
-        remainder = Field { value: bits.lowest(u64(gap), scale), width: scale }
-        shape_field = @codes.shapes.field(shape).unless(is_lone)
-        writer.make_room(max_cluster_width)
-        rest = remainder.followed_by(shape_field)
-        gaps.write_steps(@codes.tokens, gap >> scale, is_lone, rest, edit writer)
-        if shapes.has_counts(shape) {
-          shapes.each_pixel(shape, pixel_at(@grid, member.region, anchor), @grid, pixel => {
-            writer.put(numbers.field(@codes.counts, exposure[pixel]))
-          })
-        }
-      })
+  for at, edit field in fields.steps {
+    field = gaps.steps_field(codes.tokens, at / 2, at % 2 == 0).shortened()
+  }
+
+  for shape in 1..1 << shapes.shape_width {
+    fields.shapes[shape] = codes.shapes.field(shape).shortened()
+  }
+
+  for count, edit field in fields.counts {
+    field = numbers.field(codes.counts, u16(count)).shortened()
+  }
+
+  fields
+}
+
+// An exposure's clusters, with each group's bits kept apart. `busy_area` is the number of pixels in
+// the regions that have a cluster.
+pub type Coded { parts: List<Part>, pub readonly busy_area: Size }
+
+// `passed` is the number of slots since the group's last anchor.
+data Part { writer: Writer = Writer.append_to([]), passed: Size = 0 }
+
+pub fn Coded.bit_count(self) -> Size { @parts.sum(part => part.writer.bit_count()) }
+
+pub fn Coded.write(self, edit writer: Writer) {
+  for part in @parts {
+    if part.writer.bit_count() > 0 { writer.append(part.writer) }
+  }
+}
+
+// Codes every hit but the hot pixels. It reads the exposure once, and writes all the groups at
+// once.
+pub fn Scheme.code(self, exposure: [u16], hot_places: hot.Places) -> Coded {
+  var parts = List.filled_by(gaps.max_scale + 1, _ => Part {})
+  var busy_area = 0
+  hits.each_region(@grid, exposure, (number, region, edit found) => {
+    hot_places.remove_from(number, edit found)
+    scale = @scales[number]
+    if @code_region(edit found, scale, exposure[Int(region.first)..], edit parts[scale]) {
+      busy_area += region.pixel_count()
+    }
+  })
+
+  // A group ends with enough steps to pass its last slot.
+  for group in @groups {
+    edit part = parts[group.scale]
+    part.writer.make_room(gaps.max_width)
+    steps = part.passed.ceil_div(1 << Int(group.scale))
+    part.writer.put(gaps.steps_field(@codes.tokens, steps, true))
+  }
+
+  Coded { parts, busy_area }
+}
+
+// Returns false if the region has no cluster. `pixels` starts at its first pixel.
+simd fn Scheme.code_region(
+  self,
+  edit found: RegionHits,
+  group_scale: Scale,
+  pixels: [u16],
+  edit part: Part,
+) -> Bool {
+  busy = found.busy_rows()
+  if busy == 0 {
+    part.passed += region_area
+    return false
+  }
+
+  part.writer.make_room(busy.count_ones() * max_row_width)
+  scale = Int(group_scale)
+  var next_place = -part.passed
+  shapes.take_clusters(edit found, (anchor, shape) => {
+    gap = u64(anchor - next_place)
+    next_place = anchor + 1
+
+    steps = gap >> scale
+    remainder = Field { value: bits.lowest(gap, scale), width: scale }
+    rest = remainder.followed_by(@fields.shapes[shape].field())
+    token = @fields.steps[2 * Int(steps % listed_steps) + Int(shape != shapes.lone_hit)]
+    if steps < listed_steps and Int(token.width) + rest.width <= bits.max_field {
+      part.writer.put(token.field().followed_by(rest))
+    } else {
+      part.writer.put(gaps.steps_field(@codes.tokens, Int(steps), shape == shapes.lone_hit))
+      part.writer.put(rest)
     }
 
-    // The group ends with enough steps to pass its last slot.
-    steps = (group.slot_count() - next_slot).ceil_div(1 << scale)
-    writer.make_room(gaps.max_width)
-    gaps.write_steps(@codes.tokens, steps, true, bits.nothing, edit writer)
-  }
+    if shapes.has_counts(shape) {
+      shapes.each_pixel(shape, offset_of(@grid, anchor), @grid, pixel => {
+        part.writer.put(@count_field(pixels[pixel]))
+      })
+    }
+  })
+
+  part.passed = region_area - next_place
+  true
+}
+
+inline fn Scheme.count_field(self, count: u16) -> Field {
+  if count < listed_counts { return @fields.counts[count].field() }
+  numbers.field(@codes.counts, count)
 }
 
 // Reads into an exposure of zeros. Returns false if a cluster is outside its region, or if a count
 // is too large.
 pub simd fn Scheme.read(self, edit reader: Reader, edit exposure: [u16]) -> Bool {
   for group in @groups {
-    scale = group.scale
+    scale = Int(group.scale)
     var next_slot = 0
     loop {
       steps = gaps.read_steps(@codes.tokens, edit reader)
@@ -93,12 +178,12 @@ pub simd fn Scheme.read(self, edit reader: Reader, edit exposure: [u16]) -> Bool
       }
 
       reader.skip(scale + shape_width)
-      member = group.members.get(slot / region_area) else return false
+      region = group.members.get(slot / region_area) else return false
       anchor = slot % region_area
-      if not shapes.fits(shape, anchor, member.region) { return false }
+      if not shapes.fits(shape, anchor, region) { return false }
 
       var counts_fit = true
-      shapes.each_pixel(shape, pixel_at(@grid, member.region, anchor), @grid, pixel => {
+      shapes.each_pixel(shape, pixel_at(@grid, region, anchor), @grid, pixel => {
         count = if shapes.has_counts(shape) { numbers.read(@codes.counts, edit reader) } else { 1 }
         if count is some(found) { exposure[pixel] = found } else { counts_fit = false }
       })
@@ -113,7 +198,11 @@ pub simd fn Scheme.read(self, edit reader: Reader, edit exposure: [u16]) -> Bool
 fn Group.slot_count(self) -> Int { @members.size * region_area }
 
 inline fn pixel_at(grid: Grid, region: Region, place: shapes.Place) -> Int {
-  Int(region.first) + place / region_side * grid.width + place % region_side
+  Int(region.first) + offset_of(grid, place)
+}
+
+inline fn offset_of(grid: Grid, place: shapes.Place) -> Int {
+  place / region_side * grid.width + place % region_side
 }
 
 // What has been seen in the training exposures so far.
@@ -134,20 +223,21 @@ pub fn Tally.new(grid: Grid) -> Tally {
   }
 }
 
-pub simd fn Tally.add(edit self, regions: [RegionHits], exposure: [u16]) {
+pub fn Tally.add(edit self, exposure: [u16], hot_places: hot.Places) {
   @exposure_count += 1
   grid = @grid
-  for number, region in regions {
-    shapes.each_cluster(region, (anchor, shape) => {
+  hits.each_region(grid, exposure, (number, region, edit found) => {
+    hot_places.remove_from(number, edit found)
+    shapes.take_clusters(edit found, (anchor, shape) => {
       @clusters_by_region[number] += 1
       @clusters_by_shape[shape] += 1
       if shapes.has_counts(shape) {
-        shapes.each_pixel(shape, pixel_at(grid, grid.region(number), anchor), grid, pixel => {
+        shapes.each_pixel(shape, pixel_at(grid, region, anchor), grid, pixel => {
           @counts_by_bucket[numbers.bucket_of(exposure[pixel])] += 1
         })
       }
     })
-  }
+  })
 }
 
 pub fn Tally.learn(self) -> Scheme {

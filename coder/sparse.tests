@@ -1,14 +1,16 @@
 import random
 
+fn no_hot_places(grid: Grid) -> hot.Places { hot.Stream.learn(grid, Map()).places() }
+
 fn learned_from(grid: Grid, exposures: [List<u16>]) -> Scheme {
   var tally = Tally.new(grid)
-  for exposure in exposures { tally.add(hits.scan(grid, exposure), exposure) }
+  for exposure in exposures { tally.add(exposure, no_hot_places(grid)) }
   tally.learn()
 }
 
 fn Scheme.encoded(self, exposure: [u16]) -> List<u8> {
   var writer = Writer.append_to([])
-  @write(hits.scan(@grid, exposure), exposure, edit writer)
+  @code(exposure, no_hot_places(@grid)).write(edit writer)
   writer.finish()
 }
 
@@ -66,4 +68,26 @@ test "a cluster that sticks out of the grid is refused" {
   expect wide.decoded(bytes) is not none
   expect learned_from(Grid { width: 3, height: 2 }, []).decoded(bytes) is none
   expect learned_from(Grid { width: 4, height: 1 }, []).decoded(bytes) is none
+}
+
+// Returns a code in which every symbol but the first twelve takes as many bits as any can.
+fn longest_code(symbol_width: prefix.SymbolWidth) -> Code {
+  var lengths = List.filled((1 << symbol_width) + 1, u8(0))
+  for symbol in 0..12 { lengths[symbol] = u8(symbol + 1) }
+  lengths[1 << symbol_width] = 12
+  Code.of_lengths(symbol_width, lengths) else panic("the code is complete")
+}
+
+test "the longest codes come back, after short gaps and long ones" {
+  set_time_limit(120s)
+  grid = Grid { width: 1024, height: 1024 }
+  codes = Codes { tokens: longest_code(5), shapes: longest_code(11), counts: longest_code(6) }
+  scheme = Scheme.new(grid, List.filled(grid.region_count(), each(u8(0), 13, 16)), codes)
+  var exposure = List.filled(grid.pixel_count(), u16(0))
+  for y in 0..32 {
+    for x in 0..32 { exposure[y * 1024 + x] = 0xffff }
+  }
+
+  exposure[exposure.size - 2..].fill(0xffff)
+  expect scheme.decoded(scheme.encoded(exposure)) == exposure
 }

@@ -4,7 +4,6 @@
 // keeps each exposure's hits, and goes over them again at the end.
 
 import ./grid { Grid }
-import ./hits
 import ./hot
 import ./sparse
 
@@ -49,12 +48,11 @@ pub fn Samples.learn_hot(self, percent: hot.Percent) -> hot.Stream {
 }
 
 pub fn Samples.learn_sparse(self, hot_stream: hot.Stream) -> sparse.Scheme {
+  hot_places = hot_stream.places()
   var tally = sparse.Tally.new(@grid), counts = List.filled(@grid.pixel_count(), u16(0))
   for exposure in @exposures {
     for hit in exposure { counts[hit.pixel] = hit.count }
-    var regions = hits.scan(@grid, counts)
-    hot_stream.remove_from(edit regions)
-    tally.add(regions, counts)
+    tally.add(counts, hot_places)
     for hit in exposure { counts[hit.pixel] = 0 }
   }
 
