@@ -12,12 +12,15 @@ pub module
 
 import crc
 import ./coder/bits { Field, Reader, Writer }
+import ./coder/canvas { Canvas }
 import ./coder/dense
 import ./coder/grid { Grid }
 import ./coder/hot
+import ./coder/lookups { Lookups }
 import ./coder/model_file
 import ./coder/sparse
 import ./coder/training
+import ./coder/unpacking
 
 // A width or a height, from 1 to 65,536 pixels.
 pub type Side = grid.Side
@@ -87,6 +90,7 @@ pub type Model {
   scheme: sparse.Scheme,
   hot_stream: hot.Stream,
   hot_places: hot.Places,
+  tables: Box<Lookups>,
 
   // Each packet's checksum starts from this, which ties it to the model at no cost in size.
   fingerprint: u32,
@@ -94,7 +98,13 @@ pub type Model {
 
 fn model_of(take scheme: sparse.Scheme, take hot_stream: hot.Stream) -> Model {
   fingerprint = model_file.checksum(scheme, hot_stream)
-  Model { scheme, hot_places: hot_stream.places(), hot_stream, fingerprint }
+  Model {
+    tables: Lookups.of(scheme),
+    hot_places: hot_stream.places(),
+    scheme,
+    hot_stream,
+    fingerprint,
+  }
 }
 
 pub fn Model.to_bytes(self) -> List<u8> { model_file.save(@scheme, @hot_stream) }
@@ -176,26 +186,25 @@ pub fn coding_of(packet: [u8]) -> Coding? {
 }
 
 pub fn Model.decode(self, packet: [u8]) -> List<u16> fails BadPacket {
-  claim if succeeds {
+  tested claim if succeeds {
     @has_checksum(packet) and result.size == @width() * @height()
   }
 
   body = @checked_body(packet)
   var exposure = List.filled(@scheme.grid.pixel_count(), u16(0))
-  @read_body(body, edit exposure)
+  @read_body(body, edit exposure, is_blank: true)
   exposure
 }
 
 // Decodes into a buffer that's reused, whatever it held. If this fails with `:malformed`, the
 // buffer may have been partly written. Any other failure leaves it alone.
 pub fn Model.decode_into(self, packet: [u8], edit exposure: [u16]) fails BadPacket | WrongSize {
-  claim if succeeds { @has_checksum(packet) }
-  claim if not @has_checksum(packet) { exposure == old exposure }
+  tested claim if succeeds { @has_checksum(packet) }
+  tested claim if not @has_checksum(packet) { exposure == old exposure }
 
   check_size(@scheme.grid, exposure)
   body = @checked_body(packet)
-  exposure.fill(0)
-  @read_body(body, edit exposure)
+  @read_body(body, edit exposure, is_blank: false)
 }
 
 spec fn Model.has_checksum(self, packet: [u8]) -> Bool {
@@ -209,15 +218,26 @@ fn Model.checked_body(self, packet: [u8]) -> [u8] fails BadPacket {
   body
 }
 
-// Reads into an exposure of zeros.
-fn Model.read_body(self, body: [u8], edit exposure: [u16]) fails BadPacket {
+// `is_blank` says that the exposure has only zeros, and needn't be cleared.
+fn Model.read_body(self, body: [u8], edit exposure: [u16], is_blank: Bool) fails BadPacket {
   coding = coding_of(body) else fail :malformed
   var reader = Reader.new(body)
   reader.skip(coding_width)
   is_valid = match coding {
-    :sparse =>
-      @hot_stream.read(edit reader, edit exposure) and @scheme.read(edit reader, edit exposure)
-    :dense => dense.read(@scheme.grid, edit reader, edit exposure)
+    :sparse => {
+      hot_hits = @hot_stream.read(edit reader) else fail :malformed
+      var buffer = if is_blank {
+        Canvas.blank(hot_hits, exposure.size)
+      } else {
+        Canvas.reused(hot_hits, exposure.size, body.size)
+      }
+
+      unpacking.read(@scheme, @tables, edit reader, edit buffer, edit exposure)
+    }
+    :dense => {
+      if not is_blank { exposure.fill(0) }
+      dense.read(@scheme.grid, edit reader, edit exposure)
+    }
   }
 
   if not is_valid or not reader.is_finished() { fail :malformed }

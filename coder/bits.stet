@@ -93,7 +93,7 @@ pub fn Writer.finish(take self) -> List<u8> {
 }
 
 // Past the end of its bytes, a reader sees zeros.
-pub type Reader { bytes: [u8], position: Size = 0 }
+pub type Reader { pub readonly bytes: [u8], pub readonly position: Size = 0 }
 
 pub fn Reader.new(bytes: [u8]) -> Reader { Reader { bytes } }
 
@@ -105,6 +105,8 @@ pub inline fn Reader.next(edit self, width: Width) -> u64 {
   @skip(width)
   value
 }
+
+pub inline fn Reader.has_overrun(self) -> Bool { @position > 8 * @bytes.size }
 
 // Whether the reader has used all of its bytes and no more, apart from a writer's padding.
 pub fn Reader.is_finished(self) -> Bool { (@position + 7) / 8 == @bytes.size and @peek() == 0 }

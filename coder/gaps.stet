@@ -18,7 +18,7 @@ pub type Scale = u8 where it <= max_scale
 
 // A token for this many steps means this many or more. It's followed by a width, and then that many
 // bits that say how many more.
-const many_steps = 15
+pub const many_steps = 15
 const width_width = 5
 
 // The most bits that a gap can take.

@@ -45,6 +45,11 @@ pub inline fn Grid.each_region(self, visit: fn(Size, Size, Region)) {
   }
 }
 
+// Returns the first pixel after the rows that a region is in.
+pub fn Grid.band_end(self, region: Region) -> Size {
+  (Int(region.first) / @width + Int(region.height)) * @width
+}
+
 pub fn Region.pixel_count(self) -> Size { Int(@width) * Int(@height) }
 
 test "the regions cover each pixel once" {

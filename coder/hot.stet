@@ -84,14 +84,18 @@ pub fn Stream.write(self, exposure: [u16], edit writer: Writer) {
   }
 }
 
-// Returns false if a number is too large.
-pub fn Stream.read(self, edit reader: Reader, edit exposure: [u16]) -> Bool {
+pub data Hit { pixel: u32, count: u16 }
+
+// Returns each hot pixel's count, in order, or none if a number is too large.
+pub fn Stream.read(self, edit reader: Reader) -> List<Hit>? {
+  var found = List<Hit>()
+  found.reserve_exact(@pixels.size)
   for pixel in @pixels {
-    number = numbers.read(@code, edit reader) else return false
-    exposure[pixel.index(@grid)] = count_at(number, pixel.usual)
+    number = try numbers.read(@code, edit reader)
+    found.push(Hit { pixel: u32(pixel.index(@grid)), count: count_at(number, pixel.usual) })
   }
 
-  true
+  found
 }
 
 inline fn HotPixel.index(self, grid: Grid) -> Int { Int(@y) * grid.width + Int(@x) }

@@ -30,8 +30,9 @@ test "hot pixels' counts come back, usual or not" (first: u16, second: u16) {
 
   bytes = writer.finish()
   var reader = Reader.new(bytes), decoded = List.filled(80, u16(0))
-  expect stream.read(edit reader, edit decoded) and reader.is_finished()
-  expect decoded == exposure
+  found = stream.read(edit reader) else panic("the numbers fit")
+  for hit in found { decoded[hit.pixel] = hit.count }
+  expect reader.is_finished() and decoded == exposure
 }
 
 fn fired_rows(exposure: [u16], hot_places: Places) -> List<List<u32>> {

@@ -26,7 +26,7 @@ pub const lone_hit: Shape = 0
 pub type Place = Int where 0 <= it < region_area
 
 const anchor_cell = 0b10
-const counts_flag = 1 << 10
+pub const counts_flag = 1 << 10
 
 pub inline fn has_counts(shape: Shape) -> Bool { shape >= counts_flag }
 
@@ -43,14 +43,24 @@ pub inline fn each_pixel(shape: Shape, anchor_pixel: Int, grid: Grid, visit: fn(
   }
 }
 
-// Whether every cell is inside the region.
-pub inline fn fits(shape: Shape, anchor: Place, region: Region) -> Bool {
-  (x, y) = (anchor % region_side, anchor / region_side)
+// How many columns a shape has to the left of its anchor, and how many columns and rows it has from
+// its anchor on.
+pub data Reach { left: u8, right: u8, down: u8 }
+
+pub fn reach_of(shape: Shape) -> Reach {
   cells = u64(cells_of(shape))
   columns = (cells | cells >> 4 | cells >> 8) & 15
-  right = x - 1 + columns.bit_width()
-  bottom = y + (cells.bit_width() + 3) / 4
-  ((x > 0) | (columns & 1 == 0)) & (right <= region.width) & (bottom <= region.height)
+  Reach {
+    left: u8(columns & 1),
+    right: u8(columns.bit_width() - 1),
+    down: u8((cells.bit_width() + 3) / 4),
+  }
+}
+
+// Whether every cell is inside the region.
+pub inline fn Reach.fits(self, anchor: Place, region: Region) -> Bool {
+  (x, y) = (anchor % region_side, anchor / region_side)
+  x >= @left and x + @right <= region.width and y + @down <= region.height
 }
 
 // Takes each cluster out of `hits.fired`, in order, and calls `visit` with its anchor and shape.

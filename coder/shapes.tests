@@ -40,7 +40,7 @@ test "every hit is in exactly one cluster" (seed: Int, density: u8) {
   exposure = List.filled_by(region_area, _ => u16(rng.below(255) < density))
   var covered = List.filled(region_area, u16(0)), previous = -1
   for (anchor, shape) in clusters_of(one_region, exposure) {
-    expect anchor > previous and fits(shape, anchor, one_region.region(0))
+    expect anchor > previous and reach_of(shape).fits(anchor, one_region.region(0))
     each_pixel(shape, anchor, one_region, pixel => covered[pixel] += 1)
     previous = anchor
   }
@@ -57,6 +57,6 @@ test "a shape fits exactly where all of its cells do" {
       is_inside = is_inside and pixel % 32 < region.width and pixel / 32 < region.height
     })
 
-    expect fits(shape, y * region_side + x, region) == is_inside
+    expect reach_of(shape).fits(y * region_side + x, region) == is_inside
   }
 }

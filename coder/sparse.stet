@@ -4,7 +4,7 @@
 // its slots. So a gap runs on from one region to the next that has a similar rate, and an empty
 // region costs nothing.
 
-import ./bits { Field, Reader, ShortField, Writer }
+import ./bits { Field, ShortField, Writer }
 import ./gaps { Scale }
 import ./grid { Grid, Region, region_area, region_side }
 import ./hits { RegionHits }
@@ -18,13 +18,13 @@ pub type Scheme {
   pub readonly grid: Grid,
   pub readonly scales: List<Scale>,
   pub readonly codes: Codes,
-  groups: List<Group>,
+  pub readonly groups: List<Group>,
   fields: Box<Fields>,
 }
 
 pub data Codes { tokens: Code, shapes: Code, counts: Code }
 
-data Group { scale: Scale, members: List<Region> }
+pub data Group { scale: Scale, members: List<Region> }
 
 // What to write, worked out ahead for every shape and for the common steps and counts. `steps` has
 // two for each number, of which a lone hit's is the first.
@@ -158,46 +158,9 @@ inline fn Scheme.count_field(self, count: u16) -> Field {
   numbers.field(@codes.counts, count)
 }
 
-// Reads into an exposure of zeros. Returns false if a cluster is outside its region, or if a count
-// is too large.
-pub simd fn Scheme.read(self, edit reader: Reader, edit exposure: [u16]) -> Bool {
-  for group in @groups {
-    scale = Int(group.scale)
-    var next_slot = 0
-    loop {
-      steps = gaps.read_steps(@codes.tokens, edit reader)
-      stepped_to = next_slot + (steps.count << scale)
-      if stepped_to >= group.slot_count() { break }
+pub fn Group.slot_count(self) -> Size { @members.size * region_area }
 
-      slot = stepped_to + Int(bits.lowest(steps.rest, scale))
-      next_slot = slot + 1
-      (shape, shape_width) = if steps.is_lone {
-        (shapes.lone_hit, 0)
-      } else {
-        @codes.shapes.read(steps.rest >> scale)
-      }
-
-      reader.skip(scale + shape_width)
-      region = group.members.get(slot / region_area) else return false
-      anchor = slot % region_area
-      if not shapes.fits(shape, anchor, region) { return false }
-
-      var counts_fit = true
-      shapes.each_pixel(shape, pixel_at(@grid, region, anchor), @grid, pixel => {
-        count = if shapes.has_counts(shape) { numbers.read(@codes.counts, edit reader) } else { 1 }
-        if count is some(found) { exposure[pixel] = found } else { counts_fit = false }
-      })
-
-      if not counts_fit { return false }
-    }
-  }
-
-  true
-}
-
-fn Group.slot_count(self) -> Int { @members.size * region_area }
-
-inline fn pixel_at(grid: Grid, region: Region, place: shapes.Place) -> Int {
+pub inline fn pixel_at(grid: Grid, region: Region, place: shapes.Place) -> Int {
   Int(region.first) + offset_of(grid, place)
 }
 

@@ -1,4 +1,8 @@
 import random
+import ./bits { Reader }
+import ./canvas { Canvas }
+import ./lookups { Lookups }
+import ./unpacking
 
 fn no_hot_places(grid: Grid) -> hot.Places { hot.Stream.learn(grid, Map()).places() }
 
@@ -16,7 +20,9 @@ fn Scheme.encoded(self, exposure: [u16]) -> List<u8> {
 
 fn Scheme.decoded(self, bytes: [u8]) -> List<u16>? {
   var reader = Reader.new(bytes), exposure = List.filled(@grid.pixel_count(), u16(0))
-  if @read(edit reader, edit exposure) and reader.is_finished() { exposure } else { none }
+  var buffer = Canvas.blank([], exposure.size)
+  is_valid = unpacking.read(self, Lookups.of(self), edit reader, edit buffer, edit exposure)
+  if is_valid and reader.is_finished() { exposure } else { none }
 }
 
 // The top 32 rows fire at one rate, and the rest at another.

@@ -1,0 +1,78 @@
+// Gets a decoder's buffer ready for clusters, from the top down.
+//
+// Clearing a buffer takes longer than reading a packet, but waits for memory and not for the
+// processor. So the two are done together, and a band's clusters are drawn while it's in the cache.
+
+import ./hot
+
+// The number of pixels in a cache line, and how far ahead of the clearing to prefetch.
+const line_size = 32
+const prefetch_distance = 1024
+
+// The first `cleared` pixels no longer hold what the buffer came with, and the first `hot_drawn` of
+// the hot pixels have been drawn. `pace` is the number of lines to clear for each cluster.
+pub type Canvas { hot_hits: [hot.Hit], cleared: Size, pace: Pace, hot_drawn: Size = 0 }
+
+const max_pace = 16
+
+type Pace = Int where 0 <= it <= max_pace
+
+// For a buffer of zeros.
+pub fn Canvas.blank(hot_hits: [hot.Hit], pixel_count: Size) -> Canvas {
+  Canvas { hot_hits, cleared: pixel_count, pace: 0 }
+}
+
+// For a buffer that may hold anything. The packet's size only affects the speed.
+pub fn Canvas.reused(hot_hits: [hot.Hit], pixel_count: Size, packet_size: Size) -> Canvas {
+  // A cluster takes about 12 bits.
+  likely_clusters = packet_size * 2 / 3 + 1
+  Canvas { hot_hits, cleared: 0, pace: min(pixel_count / line_size / likely_clusters, max_pace) }
+}
+
+pub inline fn Canvas.is_cleared(self, exposure: [u16]) -> Bool { @cleared == exposure.size }
+
+// Does one cluster's share of the clearing.
+pub inline fn Canvas.clear_more(edit self, edit exposure: [u16]) {
+  if @cleared + @pace * line_size <= exposure.size { @clear_lines(@pace, edit exposure) }
+}
+
+// Leaves the pixels before `end` with only zeros, hot pixels and the clusters drawn so far.
+pub simd fn Canvas.prepare(edit self, end: Size, edit exposure: [u16]) {
+  if @cleared < end {
+    @clear_lines((end - @cleared) / line_size, edit exposure)
+    exposure[@cleared..end].fill(0)
+    @cleared = end
+  }
+
+  while @hot_hits.get(@hot_drawn) is some(hit) and hit.pixel < end {
+    exposure[hit.pixel] = hit.count
+    @hot_drawn += 1
+  }
+}
+
+// With the prefetch, this is a fifth faster than `fill` on a buffer that's too large for the cache.
+inline fn Canvas.clear_lines(edit self, line_count: Size, edit exposure: [u16]) {
+  edit pixels = exposure[@cleared..@cleared + line_count * line_size]
+  for line in 0..line_count {
+    pixels.prefetch(line * line_size + prefetch_distance)
+    for x in 0..line_size { pixels[line * line_size + x] = 0 }
+  }
+
+  @cleared += line_count * line_size
+}
+
+test "a buffer is cleared just once, and gets its hot pixels" (ends: List<u8>, packet_size: u8) {
+  hot_hits = [hot.Hit { pixel: 0, count: 5 }, hot.Hit { pixel: 100, count: 6 }]
+  var exposure = List.filled(255, u16(9)), expected = List.filled(255, u16(0))
+  (expected[0], expected[100]) = (5, 6)
+  var buffer = Canvas.reused(hot_hits, exposure.size, packet_size % 16)
+  for end in ends {
+    buffer.clear_more(edit exposure)
+    buffer.prepare(end, edit exposure)
+    expect exposure[..end] == expected[..end]
+    if end > 0 { (exposure[end - 1], expected[end - 1]) = (1, 1) }
+  }
+
+  buffer.prepare(exposure.size, edit exposure)
+  expect exposure == expected
+}

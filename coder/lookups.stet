@@ -1,0 +1,122 @@
+// Tables that decode the common tokens, shapes and counts in one lookup each.
+//
+// They're small because each exposure pushes them out of the nearest cache. A code that's too long
+// for them has to be read by its own module.
+
+import ./bits { Reader }
+import ./gaps
+import ./grid { Grid }
+import ./numbers
+import ./prefix { Code }
+import ./shapes { Reach, Shape, counts_flag }
+import ./sparse { Scheme }
+
+// A *short* cluster has at most this many cells, and its counts are from 1 to 255.
+pub const short_cells = 4
+
+pub type ShortCounts = [u8; short_cells]
+pub type ShortShape = u16 where it < 1 << shapes.shape_width
+
+const token_bits = 9
+const shape_bits = 10
+const count_bits = 8
+
+type CodeWidth = u8 where it <= shape_bits
+
+// The width is 0 for a token that isn't listed. The mask is 0 for a lone hit, and otherwise full.
+pub data Token { width: CodeWidth = 0, steps: u8 = 0, shape_mask: ShapeMask = 0 }
+
+type ShapeMask = u16 where it < 2 << shape_bits
+
+// There are no cells for a shape that isn't listed.
+pub data ShapeCode { shape: ShortShape = 0, width: CodeWidth = 0, cell_count: CellCount = 0 }
+
+type CellCount = u8 where it <= short_cells
+
+// The next few counts, and the bits up to the end of each, or 0 for one that isn't listed.
+pub data Counts {
+  counts: ShortCounts = [0; short_cells],
+  ends: [u8; short_cells] = [0; short_cells],
+}
+
+// How far a short shape's other pixels are from its anchor. Those that it lacks are at 0.
+pub data Stamp { offsets: [u32; short_cells - 1], reach: Reach }
+
+pub type Lookups {
+  tokens: [Token; 1 << token_bits],
+
+  // The lone hit is first, and the upper half has the codes.
+  shape_codes: [ShapeCode; 2 << shape_bits],
+  counts: [Counts; 1 << count_bits],
+  stamps: [Stamp; counts_flag],
+}
+
+pub inline fn Lookups.token(self, word: u64) -> Token {
+  @tokens[Int(bits.lowest(word, token_bits))]
+}
+
+// It has no branch, since whether a hit is alone is hard to predict.
+pub inline fn Lookups.shape_code(self, token: Token, word: u64) -> ShapeCode {
+  @shape_codes[Int((word | 1 << shape_bits) & u64(token.shape_mask))]
+}
+
+pub inline fn Lookups.next_counts(self, word: u64) -> Counts {
+  @counts[Int(bits.lowest(word, count_bits))]
+}
+
+pub inline fn Lookups.stamp(self, shape: Shape) -> Stamp { @stamps[shape % counts_flag] }
+
+pub fn Lookups.of(scheme: Scheme) -> Box<Lookups> {
+  var lookups = Box.of(Lookups {
+    tokens: [Token {}; 1 << token_bits],
+    shape_codes: [ShapeCode {}; 2 << shape_bits],
+    counts: [Counts {}; 1 << count_bits],
+    stamps: [stamp_of(shapes.lone_hit, scheme.grid); counts_flag],
+  })
+
+  for word, edit entry in lookups.tokens { entry = token_at(u64(word), scheme.codes.tokens) }
+  lookups.shape_codes[0] = ShapeCode { shape: u16(shapes.lone_hit), width: 0, cell_count: 1 }
+  for word, edit entry in lookups.shape_codes[1 << shape_bits..] {
+    entry = shape_at(u64(word), scheme.codes.shapes)
+  }
+
+  for word, edit entry in lookups.counts { entry = counts_at(u64(word), scheme.codes.counts) }
+  for shape, edit entry in lookups.stamps { entry = stamp_of(shape, scheme.grid) }
+  lookups
+}
+
+fn token_at(word: u64, code: Code) -> Token {
+  (token, width) = code.read(word)
+  if width > token_bits or token / 2 >= gaps.many_steps { return Token {} }
+  shape_mask = if token % 2 == 0 { 0 } else { (2 << shape_bits) - 1 }
+  Token { width: u8(width), steps: u8(token / 2), shape_mask: u16(shape_mask) }
+}
+
+fn shape_at(word: u64, code: Code) -> ShapeCode {
+  (shape, width) = code.read(word)
+  cell_count = shapes.cells_of(shape).count_ones()
+  if width > shape_bits or cell_count > short_cells { return ShapeCode {} }
+  ShapeCode { shape: u16(shape), width: u8(width), cell_count: u8(cell_count) }
+}
+
+fn counts_at(word: u64, code: Code) -> Counts {
+  bytes = word.le_bytes()
+  var reader = Reader.new(bytes), found = Counts {}
+  for cell in 0..short_cells {
+    count = numbers.read(code, edit reader) else break
+    if reader.position > count_bits or count is not 1..=255 { break }
+    (found.counts[cell], found.ends[cell]) = (u8(count), u8(reader.position))
+  }
+
+  found
+}
+
+fn stamp_of(shape: Shape, grid: Grid) -> Stamp {
+  var offsets = [u32(0); short_cells - 1], cell = 0
+  shapes.each_pixel(shape, 0, grid, pixel => {
+    if 0 < cell < short_cells { offsets[cell - 1] = u32(pixel) }
+    cell += 1
+  })
+
+  Stamp { offsets, reach: shapes.reach_of(shape) }
+}
