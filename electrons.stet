@@ -234,10 +234,7 @@ fn Model.read_body(self, body: [u8], edit exposure: [u16], is_blank: Bool) fails
 
       unpacking.read(@scheme, @tables, edit reader, edit buffer, edit exposure)
     }
-    :dense => {
-      if not is_blank { exposure.fill(0) }
-      dense.read(@scheme.grid, edit reader, edit exposure)
-    }
+    :dense => dense.read(@scheme.grid, edit reader, edit exposure)
   }
 
   if not is_valid or not reader.is_finished() { fail :malformed }

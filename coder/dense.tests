@@ -8,7 +8,7 @@ fn encoded(grid: Grid, exposure: [u16]) -> List<u8> {
 }
 
 fn decoded(grid: Grid, bytes: [u8]) -> List<u16>? {
-  var reader = Reader.new(bytes), exposure = List.filled(grid.pixel_count(), u16(0))
+  var reader = Reader.new(bytes), exposure = List.filled(grid.pixel_count(), u16(9))
   if read(grid, edit reader, edit exposure) and reader.is_finished() { exposure } else { none }
 }
 
@@ -57,4 +57,82 @@ test "a code for a count over 65,535 is refused" {
   grid = Grid { width: 1, height: 1 }
   expect decoded(grid, [14, 0b1000, 0, 0]) == [57_344]
   expect decoded(grid, [14, 0b1_0000, 0, 0]) is none
+}
+
+// The plain versions, which take one count at a time.
+fn plain_encoded(grid: Grid, exposure: [u16]) -> List<u8> {
+  var writer = Writer.with_room(20 * exposure.size + 4)
+  for number in 0..grid.region_count() {
+    counts = pixels_of(grid, number).map(pixel => exposure[pixel])
+    var choices = List<(Int, List<Field>)>()
+    if counts.all(count => count == 0) { choices.push((empty_mode, [])) }
+    for kept in 0..=13 {
+      choices.push((kept + 1, counts.map(count => rice_code(count, kept))))
+    }
+
+    choices.push((raw_mode, counts.map(count => Field { value: count, width: 16 })))
+    (mode, fields) =
+      choices.min_by(choice => choice.1.sum(field => Int(field.width))) else panic("there's one")
+    writer.put(Field { value: u64(mode), width: 4 })
+    for field in fields { writer.put(field) }
+  }
+
+  writer.finish()
+}
+
+fn plain_decoded(grid: Grid, bytes: [u8]) -> List<u16>? {
+  var reader = Reader.new(bytes), exposure = List.filled(grid.pixel_count(), u16(0))
+  for number in 0..grid.region_count() {
+    mode = Int(reader.next(4))
+    if mode == empty_mode { continue }
+    for pixel in pixels_of(grid, number) {
+      word = reader.peek()
+      (count, width) = if mode == raw_mode {
+        (word & 0xffff, 16)
+      } else {
+        read_rice_code(word, mode - 1)
+      }
+
+      exposure[pixel] = try u16.of(count)
+      reader.skip(width)
+    }
+  }
+
+  if reader.is_finished() { exposure } else { none }
+}
+
+fn pixels_of(grid: Grid, number: Size) -> List<Int> {
+  region = grid.region(number)
+  List.filled_by(region.pixel_count(), at => {
+    Int(region.first) + at / Int(region.width) * grid.width + at % Int(region.width)
+  })
+}
+
+test "crowded and forged regions code as the plain version's do" (seed: Int) {
+  set_time_limit(120s)
+  var rng = random.new(seed)
+  grid = Grid { width: rng.between(1, 70), height: rng.between(1, 40) }
+  (density, bright_share) = (rng.float(), rng.float().powi(4))
+
+  // Counts near 12 are on both sides of the escape, and a few together overfill a field.
+  exposure = List.filled_by(grid.pixel_count(), _ => {
+    if rng.chance(0.002) { return 0xffff }
+    u16(if rng.chance(bright_share) { rng.between(8, 13) } else { Int(rng.chance(density)) })
+  })
+
+  var bytes = encoded(grid, exposure)
+  expect bytes == plain_encoded(grid, exposure) and decoded(grid, bytes) == exposure
+  for _ in 0..5 {
+    bytes.swap(rng.below(bytes.size), rng.below(bytes.size))
+    expect decoded(grid, bytes) == plain_decoded(grid, bytes)
+  }
+}
+
+test "a run of unary codes may just fill a field, or just overfill it" {
+  grid = Grid { width: 32, height: 32 }
+  var exposure = List.filled(region_area, u16(0))
+  exposure[16..20].copy_from([11, 11, 11, each(6, 7, 8, 11, 12)])
+  bytes = encoded(grid, exposure)
+  expect bytes[0] & 15 == unary_mode
+  expect bytes == plain_encoded(grid, exposure) and decoded(grid, bytes) == exposure
 }

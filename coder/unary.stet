@@ -1,0 +1,89 @@
+// Writes and reads many unary codes at once. A count's code is that many zeros, and then a one.
+
+import ./bits
+import ./grid { region_area }
+
+// A count has to be under this, since this many zeros mean something else.
+pub const limit = 12
+
+pub const run_size = 16
+pub const run_count = region_area / run_size
+
+// Codes that are joined end to end. A value means nothing if its width is over `bits.max_field`.
+pub data Joined<n> { values: [u64; n], widths: [u64; n] }
+
+// Joins the codes of each run of counts. A run with a count that isn't under the limit is too wide.
+pub simd fn join(counts: [u16; region_area]) -> Joined<run_count> {
+  var values = [u32(0); region_area / 2], widths = [u32(0); region_area / 2]
+  for pair in 0..region_area / 2 {
+    (first, second) = (u32(counts[2 * pair]), u32(counts[2 * pair + 1]))
+    values[pair] = u32(1) <<% Int(first & 31) | u32(2) <<% Int((first + second) & 31)
+    widths[pair] = if max(first, second) < limit { first + second + 2 } else { bits.max_field + 1 }
+  }
+
+  fours = join_pairs<4 * run_count>(at => (u64(values[at]), u64(widths[at])))
+  eights = join_pairs<2 * run_count>(at => (fours.values[at], fours.widths[at]))
+  join_pairs<run_count>(at => (eights.values[at], eights.widths[at]))
+}
+
+// A shift only wraps in a code that's too wide, and no width reaches 512.
+inline fn join_pairs<n>(code_at: fn(Int) -> (u64, u64)) -> Joined<n> {
+  var joined = Joined<n> { values: [0; n], widths: [0; n] }
+  for pair in 0..n {
+    (first, first_width) = code_at(2 * pair)
+    (second, second_width) = code_at(2 * pair + 1)
+    joined.values[pair] = first | second <<% Int(first_width & 63)
+    joined.widths[pair] = first_width +% second_width
+  }
+
+  joined
+}
+
+// Returns the word's bits below its first run of `limit` zeros.
+pub inline fn within_limit(word: u64) -> u64 {
+  two = ~word & ~word >> 1
+  four = two & two >> 2
+  twelve = four & four >> 4 & four >> 8
+  word & (twelve -% 1) & ~twelve
+}
+
+// Stores the counts of the codes in a field, and returns how many there are. The rest of `counts`
+// is left with anything.
+pub inline fn split(field: u64, edit counts: [u16]) -> Size {
+  require counts.size == bits.max_field
+
+  var found = 0, zeros: u16 = 0
+  for at in 0..bits.max_field / 8 {
+    byte = u8.wrap(field >> (8 * at))
+    entry = by_byte[byte]
+    for k in 0..8 { counts[found + k] = entry[k] }
+    counts[found] = entry[0] + zeros
+    found += byte.count_ones()
+    zeros = zeros * u16(byte == 0) + u16(byte.leading_zeros())
+  }
+
+  found
+}
+
+// For each byte, the number of zeros before each of its ones.
+const by_byte = by_byte_table()
+
+fn by_byte_table() -> [[u16; 8]; 256] {
+  var entries = [[u16(0); 8]; 256]
+  for byte, edit counts in entries {
+    var found = 0
+    for bit in 0..8 {
+      if (byte >> bit) & 1 == 1 { found += 1 } else { counts[found] += 1 }
+    }
+  }
+
+  entries
+}
+
+test within_limit {
+  0                        => 0
+  0b1000_0000_0000         => 0b1000_0000_0000
+  0b1_0000_0000_0000       => 0
+  0b11_0000_0000_0000_0101 => 0b101
+  u64.max_value()          => u64.max_value()
+}
