@@ -65,7 +65,7 @@ BadPacket is Shown {
   }
 }
 
-// Collects training exposures. It keeps only their hits, at 8 bytes each.
+// Collects training exposures. It keeps only their hits, at about 2 bytes each.
 pub type Trainer { samples: training.Samples }
 
 pub fn Trainer.new(width: Side, height: Side) -> Trainer {
@@ -81,8 +81,8 @@ pub fn Trainer.add(edit self, exposure: [u16]) fails WrongSize {
 // over 0 in at least `hot_percent` percent of them.
 pub fn Trainer.model(self, hot_percent: Percent = 50) -> Model fails NoExposures {
   if @samples.is_empty() { fail NoExposures {} }
-  hot_stream = @samples.learn_hot(hot_percent)
-  model_of(@samples.learn_sparse(hot_stream), hot_stream)
+  (scheme, hot_stream) = @samples.learn(hot_percent)
+  model_of(scheme, hot_stream)
 }
 
 // What an encoder and a decoder share. It never changes, so many threads can use one at once.

@@ -123,6 +123,23 @@ fn RegionHits.scan_by_pixel(edit self, grid: Grid, region: Region, exposure: [u1
   }
 }
 
+// `place` is y * 32 + x.
+pub inline fn RegionHits.add(edit self, place: Size, count: u16) {
+  require place < region_area
+
+  @fired[place / region_side] |= u32(1) << (place % region_side)
+  @multiple[place / region_side] |= u32(count > 1) << (place % region_side)
+}
+
+// Takes a pixel out of `fired`, and returns whether it was there.
+pub inline fn RegionHits.remove(edit self, place: Size) -> ignorable Bool {
+  require place < region_area
+
+  bit = @fired[place / region_side] & u32(1) << (place % region_side)
+  @fired[place / region_side] ^= bit
+  bit != 0
+}
+
 // Returns a bit for each row that has a hit.
 pub inline fn RegionHits.busy_rows(self) -> u32 { masks.bitmask_x32(y => @fired[y] != 0) }
 

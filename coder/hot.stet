@@ -38,7 +38,8 @@ pub fn find(firings: [Size], exposure_count: Size, percent: Percent) -> List<Int
   found
 }
 
-// Learns from each hot pixel's index, and its count in every training exposure.
+// Learns from each hot pixel's index, and its count in every training exposure. Neither has to be
+// in order.
 pub fn Stream.learn(grid: Grid, histories: Map<Int, List<u16>>) -> Stream {
   var pixels = List<HotPixel>(), weights = List<Size>()
   weights.grow_by(1 << numbers.bucket_width, 0)
@@ -48,6 +49,7 @@ pub fn Stream.learn(grid: Grid, histories: Map<Int, List<u16>>) -> Stream {
     for count in counts { weights[numbers.bucket_of(distance(count, median))] += 1 }
   }
 
+  pixels.sort_by_int(pixel => pixel.index(grid))
   Stream { grid, pixels, code: Code.learn(numbers.bucket_width, weights) }
 }
 
@@ -72,9 +74,7 @@ pub fn Stream.places(self) -> Places {
 
 // Takes a region's hot pixels out of `hits.fired`, so that no cluster has one.
 pub inline fn Places.remove_from(self, number: Size, edit hits: RegionHits) {
-  for place in @places[@starts[number]..@starts[number + 1]] {
-    hits.fired[Int(place / region_side)] &= ~(u32(1) << Int(place % region_side))
-  }
+  for place in @places[@starts[number]..@starts[number + 1]] { hits.remove(place) }
 }
 
 pub fn Stream.write(self, exposure: [u16], edit writer: Writer) {

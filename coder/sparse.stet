@@ -171,7 +171,6 @@ inline fn offset_of(grid: Grid, place: shapes.Place) -> Int {
 // What has been seen in the training exposures so far.
 pub type Tally {
   grid: Grid,
-  exposure_count: Size = 0,
   clusters_by_region: List<Size>,
   clusters_by_shape: List<Size>,
   counts_by_bucket: List<Size>,
@@ -186,26 +185,32 @@ pub fn Tally.new(grid: Grid) -> Tally {
   }
 }
 
-pub fn Tally.add(edit self, exposure: [u16], hot_places: hot.Places) {
-  @exposure_count += 1
-  grid = @grid
-  hits.each_region(grid, exposure, (number, region, edit found) => {
-    hot_places.remove_from(number, edit found)
-    shapes.take_clusters(edit found, (anchor, shape) => {
-      @clusters_by_region[number] += 1
-      @clusters_by_shape[shape] += 1
-      if shapes.has_counts(shape) {
-        shapes.each_pixel(shape, pixel_at(grid, region, anchor), grid, pixel => {
-          @counts_by_bucket[numbers.bucket_of(exposure[pixel])] += 1
-        })
-      }
-    })
+// Takes the clusters out of a region's hits. Its counts are in `pixels`, from the first one on, in
+// rows as wide as `layout`'s.
+pub simd fn Tally.add(
+  edit self,
+  number: Size,
+  edit found: RegionHits,
+  pixels: [u16],
+  layout: Grid,
+) {
+  var cluster_count = 0
+  shapes.take_clusters(edit found, (anchor, shape) => {
+    cluster_count += 1
+    @clusters_by_shape[shape] += 1
+    if shapes.has_counts(shape) {
+      shapes.each_pixel(shape, offset_of(layout, anchor), layout, pixel => {
+        @counts_by_bucket[numbers.bucket_of(pixels[pixel])] += 1
+      })
+    }
   })
+
+  @clusters_by_region[number] += cluster_count
 }
 
-pub fn Tally.learn(self) -> Scheme {
+pub fn Tally.learn(self, exposure_count: Size) -> Scheme {
   cluster_count = @clusters_by_region.sum()
-  slots_seen = @exposure_count * region_area
+  slots_seen = exposure_count * region_area
   overall_gap = slots_seen * @grid.region_count() / (cluster_count + 1)
 
   // Each region is given one more cluster, after the whole detector's mean gap. So one that saw few

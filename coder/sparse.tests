@@ -8,8 +8,13 @@ fn no_hot_places(grid: Grid) -> hot.Places { hot.Stream.learn(grid, Map()).place
 
 fn learned_from(grid: Grid, exposures: [List<u16>]) -> Scheme {
   var tally = Tally.new(grid)
-  for exposure in exposures { tally.add(exposure, no_hot_places(grid)) }
-  tally.learn()
+  for exposure in exposures {
+    hits.each_region(grid, exposure, (number, region, edit found) => {
+      tally.add(number, edit found, exposure[Int(region.first)..], grid)
+    })
+  }
+
+  tally.learn(exposures.size)
 }
 
 fn Scheme.encoded(self, exposure: [u16]) -> List<u8> {

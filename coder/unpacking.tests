@@ -1,6 +1,7 @@
 import random
 import ./bits { Writer }
 import ./hot
+import ./training
 
 // The plain version, which reads and draws one cluster at a time, into zeros and hot pixels.
 fn plain_read(scheme: Scheme, edit reader: Reader, edit exposure: [u16]) -> Bool {
@@ -60,9 +61,10 @@ test "real and forged bits read as the plain version's do, whatever the buffer h
   grid = Grid { width: rng.between(1, 130), height: rng.between(1, 70) }
   rates = List.filled_by(3, _ => rng.float().powi(3))
   no_places = hot.Stream.learn(grid, Map()).places()
-  var tally = sparse.Tally.new(grid)
-  tally.add(exposure_of(grid, rates, edit rng), no_places)
-  scheme = tally.learn()
+  var samples = training.Samples.new(grid)
+  samples.add(exposure_of(grid, rates, edit rng))
+  samples.add(exposure_of(grid, [0.0], edit rng))
+  (scheme, _) = samples.learn(100)
   tables = Lookups.of(scheme)
 
   dose = rng.choice([0.02, 1.0, 1.0, 3.0]) else panic("there are choices")

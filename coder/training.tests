@@ -1,0 +1,53 @@
+import random
+
+// The plain version, which keeps whole exposures and counts every pixel's firings at once.
+fn plain_learn(
+  grid: Grid,
+  exposures: [List<u16>],
+  percent: hot.Percent,
+) -> (sparse.Scheme, hot.Stream) {
+  firings = List.filled_by(grid.pixel_count(), pixel => {
+    Size(exposures.count(exposure => exposure[pixel] > 0))
+  })
+
+  hot_pixels = hot.find(firings, exposures.size, percent)
+  histories = Map.of(hot_pixels, pixel => (pixel, exposures.map(exposure => exposure[pixel])))
+  var tally = sparse.Tally.new(grid)
+  for exposure in exposures {
+    var cold = copy exposure
+    for pixel in hot_pixels { cold[pixel] = 0 }
+    hits.each_region(grid, cold, (number, region, edit found) => {
+      tally.add(number, edit found, cold[Int(region.first)..], grid)
+    })
+  }
+
+  (tally.learn(exposures.size), hot.Stream.learn(grid, histories))
+}
+
+test "what's learned is what the plain version learns" (seed: Int, percent: hot.Percent) {
+  set_time_limit(120s)
+  var rng = random.new(seed)
+  grid = Grid { width: rng.between(1, 100), height: rng.between(1, 70) }
+  density = rng.float().powi(3)
+  counts: [u16; 8] = [1, 1, 1, 2, large_count - 1, large_count, large_count + 1, 0xffff]
+  exposures = List.filled_by(rng.between(1, 7), _ => {
+    List.filled_by(grid.pixel_count(), pixel => {
+      fires = rng.chance(if pixel % 211 == 5 { 0.7 } else { density })
+      if fires { counts[rng.below(counts.size)] } else { 0 }
+    })
+  })
+
+  var samples = Samples.new(grid)
+  for exposure in exposures { samples.add(exposure) }
+  (scheme, hot_stream) = samples.learn(percent)
+  (plain_scheme, plain_hot_stream) = plain_learn(grid, exposures, percent)
+  expect scheme == plain_scheme and hot_stream == plain_hot_stream
+}
+
+test "a region that's full of large counts is kept whole" {
+  var samples = Samples.new(Grid { width: 33, height: 32 })
+  samples.add(List.filled_by(33 * 32, pixel => u16(0xffff - pixel)))
+  (_, hot_stream) = samples.learn(100)
+  expect hot_stream.pixels.map(pixel => 0xffff - Int(pixel.usual))
+    == List.filled_by(33 * 32, n => n)
+}
