@@ -140,22 +140,22 @@ pub fn Model.encode(self, exposure: [u16]) -> List<u8> fails WrongSize {
 }
 
 // The pieces of a sparse packet, which are only joined if it's the smaller.
-type SparseCoding { hot_counts: Writer, clusters: sparse.Coded }
+type SparseCoding { hot_bits: Writer, clusters: sparse.Coded }
 
 fn SparseCoding.bit_count(self) -> Size {
-  coding_width + @hot_counts.bit_count() + @clusters.bit_count()
+  coding_width + @hot_bits.bit_count() + @clusters.bit_count()
 }
 
 fn Model.sparse_coding(self, exposure: [u16]) -> SparseCoding {
   clusters = @scheme.code(exposure, @hot_places)
-  var hot_counts = Writer.append_to([])
-  @hot_stream.write(exposure, edit hot_counts)
-  SparseCoding { hot_counts, clusters }
+  var hot_bits = Writer.append_to([])
+  @hot_stream.write(clusters.hot_counts, edit hot_bits)
+  SparseCoding { hot_bits, clusters }
 }
 
 fn Model.sparse_packet(self, coded: SparseCoding) -> List<u8> {
   var writer = start_packet(:sparse, coded.bit_count())
-  writer.append(coded.hot_counts)
+  writer.append(coded.hot_bits)
   coded.clusters.write(edit writer)
   @finish_packet(writer)
 }

@@ -4,7 +4,7 @@
 // that's stuck at one count takes as little as a bit, and no position is ever written.
 
 import ./bits { Reader, Writer }
-import ./grid { Grid, region_side }
+import ./grid { Grid, region_area, region_side }
 import ./hits { RegionHits }
 import ./numbers
 import ./prefix { Code }
@@ -55,13 +55,21 @@ pub fn Stream.learn(grid: Grid, histories: Map<Int, List<u16>>) -> Stream {
 
 // Where the hot pixels are in each region. Those of region n are from `starts[n]` to
 // `starts[n + 1]`.
-pub type Places { starts: List<Size>, places: List<u16> }
+pub type Places { starts: List<Size>, entries: List<Entry> }
+
+// `rank` is the pixel's position in the stream, and `offset` is how far it is from its region's
+// first.
+data Entry { rank: u32, offset: u32, place: Place }
+
+type Place = u16 where it < region_area
 
 pub fn Stream.places(self) -> Places {
-  across = @grid.regions_across()
-  var pairs = @pixels.map(pixel => {
-    (x, y) = (Int(pixel.x), Int(pixel.y))
-    (y / region_side * across + x / region_side, y % region_side * region_side + x % region_side)
+  var pairs = List.filled_by(@pixels.size, rank => {
+    (x, y) = (Int(@pixels[rank].x), Int(@pixels[rank].y))
+    (right, down) = (x % region_side, y % region_side)
+    offset = u32(down * @grid.width + right)
+    entry = Entry { rank: u32(rank), offset, place: u16(down * region_side + right) }
+    (y / region_side * @grid.regions_across() + x / region_side, entry)
   })
 
   pairs.sort_by_int(pair => pair.0)
@@ -69,25 +77,40 @@ pub fn Stream.places(self) -> Places {
   starts.reserve_exact(@grid.region_count() + 1)
   for at, (number, _) in pairs { starts.grow_to(number + 1, at) }
   starts.grow_to(@grid.region_count() + 1, pairs.size)
-  Places { starts, places: pairs.map(pair => u16(pair.1)) }
+  Places { starts, entries: pairs.map(pair => pair.1) }
 }
 
-// Takes a region's hot pixels out of `hits.fired`, so that no cluster has one.
-pub inline fn Places.remove_from(self, number: Size, edit hits: RegionHits) {
-  for place in @places[@starts[number]..@starts[number + 1]] { hits.remove(place) }
+pub fn Places.size(self) -> Size { @entries.size }
+
+// Takes a region's hot pixels out of `hits.fired`, so that no cluster has one, and stores their
+// counts in the stream's order while they're in the cache. `pixels` starts at the region's first.
+pub inline fn Places.take_out(
+  self,
+  number: Size,
+  pixels: [u16],
+  edit hits: RegionHits,
+  edit counts: [u16],
+) {
+  for entry in @entries[@starts[number]..@starts[number + 1]] {
+    hits.remove(entry.place)
+    counts[entry.rank] = pixels[entry.offset]
+  }
 }
 
-pub fn Stream.write(self, exposure: [u16], edit writer: Writer) {
+// Writes the hot pixels' counts, which are in order.
+pub simd fn Stream.write(self, counts: [u16], edit writer: Writer) {
+  require counts.size == @pixels.size
+
   writer.make_room(@pixels.size * numbers.max_width)
-  for pixel in @pixels {
-    writer.put(numbers.field(@code, distance(exposure[pixel.index(@grid)], pixel.usual)))
+  for rank, pixel in @pixels {
+    writer.put(numbers.field(@code, distance(counts[rank], pixel.usual)))
   }
 }
 
 pub data Hit { pixel: u32, count: u16 }
 
 // Returns each hot pixel's count, in order, or none if a number is too large.
-pub fn Stream.read(self, edit reader: Reader) -> List<Hit>? {
+pub simd fn Stream.read(self, edit reader: Reader) -> List<Hit>? {
   var found = List<Hit>()
   found.reserve_exact(@pixels.size)
   for pixel in @pixels {

@@ -26,7 +26,7 @@ test "hot pixels' counts come back, usual or not" (first: u16, second: u16) {
   stream = learned()
   var exposure = List.filled(80, u16(0)), writer = Writer.append_to([])
   (exposure[3], exposure[75]) = (first, second)
-  stream.write(exposure, edit writer)
+  stream.write([first, second], edit writer)
 
   bytes = writer.finish()
   var reader = Reader.new(bytes), decoded = List.filled(80, u16(0))
@@ -35,19 +35,20 @@ test "hot pixels' counts come back, usual or not" (first: u16, second: u16) {
   expect reader.is_finished() and decoded == exposure
 }
 
-fn fired_rows(exposure: [u16], hot_places: Places) -> List<List<u32>> {
-  var regions = List<List<u32>>()
-  hits.each_region(small, exposure, (number, _, edit found) => {
-    hot_places.remove_from(number, edit found)
+// Returns each region's rows of hits, and the hot pixels' counts.
+fn taken_out(exposure: [u16], hot_places: Places) -> (List<List<u32>>, List<u16>) {
+  var regions = List<List<u32>>(), counts = List.filled(hot_places.size(), u16(0))
+  hits.each_region(small, exposure, (number, region, edit found) => {
+    hot_places.take_out(number, exposure[Int(region.first)..], edit found, edit counts)
     regions.push(found.fired.list())
   })
 
-  regions
+  (regions, counts)
 }
 
 test "only the hot pixels are taken out of the hits" {
-  var exposure = List.filled(80, u16(2))
-  removed = fired_rows(exposure, learned().places())
+  var exposure = List.filled_by(80, pixel => u16(pixel + 1))
+  (rows, counts) = taken_out(exposure, learned().places())
   (exposure[3], exposure[75]) = (0, 0)
-  expect removed == fired_rows(exposure, Stream.learn(small, Map()).places())
+  expect rows == taken_out(exposure, Stream.learn(small, Map()).places()).0 and counts == [4, 76]
 }

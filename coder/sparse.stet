@@ -71,9 +71,13 @@ fn fields_of(codes: Codes) -> Box<Fields> {
   fields
 }
 
-// An exposure's clusters, with each group's bits kept apart. `busy_area` is the number of pixels in
-// the regions that have a cluster.
-pub type Coded { parts: List<Part>, pub readonly busy_area: Size }
+// An exposure's clusters, with each group's bits kept apart, and its hot pixels' counts.
+// `busy_area` is the number of pixels in the regions that have a cluster.
+pub type Coded {
+  parts: List<Part>,
+  pub readonly hot_counts: List<u16>,
+  pub readonly busy_area: Size,
+}
 
 // `passed` is the number of slots since the group's last anchor.
 data Part { writer: Writer = Writer.append_to([]), passed: Size = 0 }
@@ -90,11 +94,12 @@ pub fn Coded.write(self, edit writer: Writer) {
 // once.
 pub fn Scheme.code(self, exposure: [u16], hot_places: hot.Places) -> Coded {
   var parts = List.filled_by(gaps.max_scale + 1, _ => Part {})
-  var busy_area = 0
+  var hot_counts = List.filled(hot_places.size(), u16(0)), busy_area = 0
   hits.each_region(@grid, exposure, (number, region, edit found) => {
-    hot_places.remove_from(number, edit found)
+    pixels = exposure[Int(region.first)..]
+    hot_places.take_out(number, pixels, edit found, edit hot_counts)
     scale = @scales[number]
-    if @code_region(edit found, scale, exposure[Int(region.first)..], edit parts[scale]) {
+    if @code_region(edit found, scale, pixels, edit parts[scale]) {
       busy_area += region.pixel_count()
     }
   })
@@ -107,7 +112,7 @@ pub fn Scheme.code(self, exposure: [u16], hot_places: hot.Places) -> Coded {
     part.writer.put(gaps.steps_field(@codes.tokens, steps, true))
   }
 
-  Coded { parts, busy_area }
+  Coded { parts, hot_counts, busy_area }
 }
 
 // Returns false if the region has no cluster. `pixels` starts at its first pixel.
