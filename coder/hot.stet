@@ -64,20 +64,24 @@ data Entry { rank: u32, offset: u32, place: Place }
 type Place = u16 where it < region_area
 
 pub fn Stream.places(self) -> Places {
-  var pairs = List.filled_by(@pixels.size, rank => {
-    (x, y) = (Int(@pixels[rank].x), Int(@pixels[rank].y))
-    (right, down) = (x % region_side, y % region_side)
-    offset = u32(down * @grid.width + right)
-    entry = Entry { rank: u32(rank), offset, place: u16(down * region_side + right) }
-    (y / region_side * @grid.regions_across() + x / region_side, entry)
-  })
+  // Each start begins as its region's end, and moves back as the region's entries are placed.
+  var starts: List<Size> = List.filled(@grid.region_count() + 1, 0)
+  for pixel in @pixels { starts[pixel.region_number(@grid)] += 1 }
+  for number in 1..starts.size { starts[number] += starts[number - 1] }
 
-  pairs.sort_by_int(pair => pair.0)
-  var starts = List<Size>()
-  starts.reserve_exact(@grid.region_count() + 1)
-  for at, (number, _) in pairs { starts.grow_to(number + 1, at) }
-  starts.grow_to(@grid.region_count() + 1, pairs.size)
-  Places { starts, entries: pairs.map(pair => pair.1) }
+  var entries = List.filled(@pixels.size, Entry { rank: 0, offset: 0, place: 0 })
+  for rank, pixel in reverse @pixels {
+    (x, y) = (Int(pixel.x) % region_side, Int(pixel.y) % region_side)
+    edit start = starts[pixel.region_number(@grid)]
+    start -= 1
+    entries[start] = Entry {
+      rank: u32(rank),
+      offset: u32(y * @grid.width + x),
+      place: u16(y * region_side + x),
+    }
+  }
+
+  Places { starts, entries }
 }
 
 pub fn Places.size(self) -> Size { @entries.size }
@@ -119,6 +123,10 @@ pub simd fn Stream.read(self, edit reader: Reader) -> List<Hit>? {
   }
 
   found
+}
+
+inline fn HotPixel.region_number(self, grid: Grid) -> Int {
+  Int(@y) / region_side * grid.regions_across() + Int(@x) / region_side
 }
 
 inline fn HotPixel.index(self, grid: Grid) -> Int { Int(@y) * grid.width + Int(@x) }
