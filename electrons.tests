@@ -48,6 +48,10 @@ test "any exposure comes back from any model, or from a saved copy of it" (
 
   loaded = Model.from_bytes(model.to_bytes())
   expect loaded.decode(packet) == exposure and loaded.encode(exposure) == packet
+
+  var buffer = List.filled(exposure.size, u16(7))
+  loaded.decode_into(packet, edit buffer)
+  expect buffer == exposure
 }
 
 test "a pixel is hot by how often it fired, and not by how brightly" {
@@ -220,6 +224,13 @@ test "a forged packet can't cause a panic" (changes: List<(u8, u8)>, noise: List
 
     expect exposure.size == 240
   }
+}
+
+test "a hot pixel's number that's too large is refused" {
+  model = sample_model()
+  var writer = start_packet(:sparse, 100)
+  writer.put(model.hot_stream.code.field(60))
+  expect model.decode(model.finish_packet(writer)) fails :malformed
 }
 
 test "a forged model is refused, or is lossless" (at: u16, byte: u8, is_near_start: Bool) {

@@ -22,10 +22,13 @@ fn check(width: electrons.Side, height: electrons.Side) {
   if model.hot_pixels() != [(width - 1, height - 1)] { panic("the wrong pixels are hot") }
 
   receiver = electrons.Model.from_bytes(model.to_bytes())
+  var buffer = List.filled(pixel_count, u16(7))
   for hit_count in [0, 1, pixel_count / 1000, pixel_count / 2] {
     exposure = exposure_of(pixel_count, hit_count, edit rng)
     packet = model.encode(exposure)
     if receiver.decode(packet) != exposure { panic("an exposure didn't come back") }
+    receiver.decode_into(packet, edit buffer)
+    if buffer != exposure { panic("an exposure didn't come back in a reused buffer") }
     if (electrons.coding_of(packet) == :dense) != (hit_count == pixel_count / 2) {
       panic("only the crowded exposure should be dense")
     }
