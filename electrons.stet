@@ -186,7 +186,7 @@ pub fn coding_of(packet: [u8]) -> Coding? {
 }
 
 pub fn Model.decode(self, packet: [u8]) -> List<u16> fails BadPacket {
-  tested claim if succeeds {
+  claim if succeeds {
     @has_checksum(packet) and result.size == @width() * @height()
   }
 
@@ -199,8 +199,8 @@ pub fn Model.decode(self, packet: [u8]) -> List<u16> fails BadPacket {
 // Decodes into a buffer that's reused, whatever it held. If this fails with `:malformed`, the
 // buffer may have been partly written. Any other failure leaves it alone.
 pub fn Model.decode_into(self, packet: [u8], edit exposure: [u16]) fails BadPacket | WrongSize {
-  tested claim if succeeds { @has_checksum(packet) }
-  tested claim if not @has_checksum(packet) { exposure == old exposure }
+  claim if succeeds { @has_checksum(packet) }
+  claim if not @has_checksum(packet) { exposure == old exposure }
 
   check_size(@scheme.grid, exposure)
   body = @checked_body(packet)

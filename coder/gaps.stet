@@ -26,7 +26,7 @@ pub const max_width = prefix.max_width + width_width + 31 + max_scale
 
 // Returns the scale at which a mean gap is 2 to 4 steps, or the nearest that there is.
 pub fn scale_for(mean_gap: Size) -> Scale {
-  tested claim if 2 <= mean_gap < 4 << max_scale { 2 << Int(result) <= mean_gap < 4 << Int(result) }
+  claim if 2 <= mean_gap < 4 << max_scale { 2 << Int(result) <= mean_gap < 4 << Int(result) }
 
   u8((u64(mean_gap).bit_width() - 2).clamp(0, max_scale))
 }
