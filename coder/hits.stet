@@ -88,6 +88,7 @@ simd fn RegionHits.scan_rows(
 
   var start = 0
   for y in 0..Int(height) {
+    // With the `require`, this shows that each row's loads are in range.
     invariant start == y * stride
 
     pixels.prefetch(distance + Int(offsets[y]))
