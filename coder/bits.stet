@@ -27,11 +27,6 @@ pub inline fn Field.followed_by(self, next: Field) -> Field {
   Field { value: @value | (next.value <<% @width), width: @width + next.width }
 }
 
-// Returns no bits if the condition holds. It has no branch, for a condition that's hard to predict.
-pub inline fn Field.unless(self, is_left_out: Bool) -> Field {
-  Field { value: @value * u64(not is_left_out), width: @width * Int(not is_left_out) }
-}
-
 pub inline fn lowest(word: u64, width: Width) -> u64 { word & ((u64(1) << width) - 1) }
 
 // The first `at` bytes are finished, and `pending` more bits wait in `word`.

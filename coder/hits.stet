@@ -145,7 +145,7 @@ pub inline fn RegionHits.remove(edit self, place: Size) -> ignorable Bool {
 pub inline fn RegionHits.busy_rows(self) -> u32 { masks.bitmask_x32(y => @fired[y] != 0) }
 
 test "each pixel has its own bit" {
-  grid = Grid { width: each(1, 32, 70), height: each(1, 33, 64) }
+  grid = Grid { width: each(1, 32, 70, 2050), height: each(1, 33, 64) }
   counts: [u16; 7] = [0, 1, 2, 0, 256, 0x8000, 0xffff]
   exposure = List.filled_by(grid.pixel_count(), pixel => counts[(pixel + 1) % 7])
   var expected = List.filled(grid.region_count(), no_hits)
