@@ -170,6 +170,25 @@ test "an impossible model is refused, even with the right checksum" {
   expect Model.from_bytes(sealed(0, body)) fails :damaged
 }
 
+test "a model's hot pixels have to be in order, with none twice" {
+  (first, second, is_in_order) = each(
+    ((3, 0), (4, 0), true),
+    ((39, 0), (0, 1), true),
+    ((3, 0), (3, 0), false),
+    ((4, 0), (3, 0), false),
+    ((0, 1), (39, 0), false),
+  )
+
+  model = sample_model()
+  var body = model_file.body(model.scheme, model.hot_stream)
+  (body[16], body[18], body[22], body[24]) = (u8(first.0), u8(first.1), u8(second.0), u8(second.1))
+  if is_in_order {
+    expect Model.from_bytes(sealed(0, body)).hot_pixels() == [first, second]
+  } else {
+    expect Model.from_bytes(sealed(0, body)) fails :damaged
+  }
+}
+
 // One that's coded sparsely, and one that's coded densely.
 fn sample_exposures() -> [List<u16>; 2] {
   [sample_exposure(9), exposure_with(40, 6, [:noise(200, 1)])]
@@ -278,5 +297,8 @@ test "failures say what went wrong" {
     == "the exposure has 3 pixels, and the detector has 4"
   expect "{NoExposures {}}" == "a model needs at least one training exposure"
   expect "{BadPacket.wrong_checksum}" == "the packet is damaged, or was made with another model"
+  expect "{BadPacket.malformed}" == "the packet doesn't follow the format"
+  expect "{BadModel.not_a_model}" == "the bytes aren't a saved model"
+  expect "{BadModel.damaged}" == "the model is damaged"
   expect "{BadModel.unknown_version(2)}" == "the model is of version 2, and only 1 can be read"
 }

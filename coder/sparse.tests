@@ -102,3 +102,91 @@ test "the longest codes come back, after short gaps and long ones" {
   exposure[exposure.size - 2..].fill(0xffff)
   expect scheme.decoded(scheme.encoded(exposure)) == exposure
 }
+
+// The tests below go across each limit of the coder's tables and batches, one value at a time.
+
+// Its codes have every length, so each table has some that just fit and some that just don't. It's
+// one region wide, so a pixel's index is its slot.
+fn column_scheme(height: Int, scale: Scale) -> Scheme {
+  grid = Grid { width: region_side, height }
+  codes = Codes { tokens: longest_code(5), shapes: longest_code(11), counts: longest_code(6) }
+  Scheme.new(grid, List.filled(grid.region_count(), scale), codes)
+}
+
+test "every number of steps comes back, to just past those that are listed" {
+  set_time_limit(120s)
+
+  // With the longest token and shape, a scale of 5 just fills a field, and one of 6 overfills it.
+  (scale, count) = (each(0, 5, 6), each(u16(1), 2))
+  var exposure = List<u16>()
+  for steps in 0..=listed_steps + 1 {
+    exposure.grow_by(steps << scale, 0)
+    exposure.push(count)
+  }
+
+  exposure.grow_to(exposure.size.round_up(region_side), 0)
+  scheme = column_scheme(exposure.size / region_side, u8(scale))
+  expect scheme.decoded(scheme.encoded(exposure)) == exposure
+}
+
+test "every shape comes back, with counts and without" {
+  set_time_limit(120s)
+  scheme = column_scheme(4 * shapes.counts_flag, 5)
+  is_counted = each(false, true)
+  var exposure = List.filled(scheme.grid.pixel_count(), u16(0))
+  for shape in 0..shapes.counts_flag {
+    shapes.each_pixel(shape, shape * 4 * region_side + 1, scheme.grid, pixel => {
+      exposure[pixel] = if is_counted { u16(1 + (pixel + shape) % 3) } else { 1 }
+    })
+  }
+
+  expect scheme.decoded(scheme.encoded(exposure)) == exposure
+}
+
+test "every count comes back, to just past those that are listed" {
+  set_time_limit(120s)
+  grid = Grid { width: region_side, height: 64 }
+  exposure = List.filled_by(grid.pixel_count(), pixel => {
+    if pixel % 2 == 0 and pixel / region_side % 2 == 0 {
+      u16(pixel / 64 * 16 + pixel % region_side / 2)
+    } else {
+      0
+    }
+  })
+
+  // A model that has seen just one count gives it the shortest code that there is.
+  common = each(u16(2), listed_counts - 1, listed_counts, 255, 256)
+  scheme = learned_from(grid, [exposure.map(count => if count > 0 { common } else { 0 })])
+  expect scheme.decoded(scheme.encoded(exposure)) == exposure
+}
+
+test "a group may end just before a batch does, or with it, or just after" {
+  set_time_limit(120s)
+  grid = Grid { width: region_side, height: 7 * region_side }
+  codes = learned_from(grid, []).codes
+
+  // The last four regions are the larger group, and are read either first or second.
+  (upper, lower) = each((u8(2), u8(3)), (3, 2))
+  scheme = Scheme.new(grid, [upper, upper, upper, lower, lower, lower, lower], codes)
+  var exposure = List.filled(grid.pixel_count(), u16(0))
+  for cluster in 0..each(255, 256, 257, 512, 513) {
+    pixel = cluster / 16 * 2 * region_side + cluster % 16 * 2
+    count = u16(1 + cluster % 2 * cluster)
+    (exposure[pixel], exposure[3 * region_area + pixel]) = (count, count)
+  }
+
+  expect scheme.decoded(scheme.encoded(exposure)) == exposure
+}
+
+test "a hit may be in a group's last slot, and not in the one after" {
+  scale = each(u8(0), 1, 4, 10, 11)
+  (short, long) = (column_scheme(region_side, scale), column_scheme(2 * region_side, scale))
+  var exposure = List.filled(region_area, u16(0))
+  exposure[region_area - 1] = 1
+  expect short.decoded(short.encoded(exposure)) == exposure
+
+  // The hits that follow keep the first one away from the packet's end, where no table is used.
+  exposure.grow_by(region_area, 1)
+  exposure[region_area - 1] = each(u16(0), 1)
+  expect short.decoded(long.encoded(exposure)) is none
+}
