@@ -136,3 +136,9 @@ test "a run of unary codes may just fill a field, or just overfill it" {
   expect bytes[0] & 15 == unary_mode
   expect bytes == plain_encoded(grid, exposure) and decoded(grid, bytes) == exposure
 }
+
+test "of two modes that tie, the lower is chosen" {
+  // A count of 1 takes two bits in modes 1 and 2, and one of 16,384 takes 16 in modes 14 and 15.
+  grid = Grid { width: 1, height: 1 }
+  expect plan(grid, [1]).modes == [1] and plan(grid, [16_384]).modes == [14]
+}
