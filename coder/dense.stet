@@ -177,7 +177,7 @@ simd fn cheapest_mode(counts: [u16]) -> (Mode, Int) {
 }
 
 inline fn rice_code(count: u16, kept: KeptBits) -> Field {
-  claim result.width <= longest_code
+  claim result.width <= longest_code and result.is_clean()
   claim read_rice_code(result.value, kept) == (u64(count), result.width)
 
   zeros = Int(count >> kept)

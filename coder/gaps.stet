@@ -50,6 +50,8 @@ pub fn learn_tokens(lone_count: Size, cluster_count: Size) -> Code {
 
 // Returns all that's written for a number of steps.
 pub fn steps_field(tokens: Code, steps: Size, is_lone: Bool) -> Field {
+  claim result.is_clean()
+
   token = tokens.field(2 * min(steps, many_steps) + Int(not is_lone))
   if steps < many_steps { return token }
 

@@ -28,6 +28,8 @@ inline fn bucket_start(bucket: Bucket) -> u64 {
 }
 
 pub inline fn field(code: Code, number: u16) -> Field {
+  claim result.is_clean()
+
   bucket = bucket_of(number)
   width = low_width(bucket)
   code.field(bucket).followed_by(Field { value: bits.lowest(number, width), width })

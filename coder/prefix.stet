@@ -28,6 +28,7 @@ pub type Code {
   // code's length. The escape counts as the symbol after the last.
   lookup: Box<[u16; 1 << max_length]>,
 }
+  claim every field in @fields { field.is_clean() }
 
 // Returns the best code for symbols that were seen this many times.
 pub fn Code.learn(symbol_width: SymbolWidth, weights: [Size]) -> Code {
@@ -63,8 +64,12 @@ pub fn Code.of_lengths(symbol_width: SymbolWidth, lengths: [u8]) -> Code? {
   var fields = List.filled(lengths.size, bits.nothing)
   var lookup = Box.of([u16(0); 1 << max_length]), next: u64 = 0
   for length in 1..=max_length {
+    invariant every field in fields { field.is_clean() }
+
     next *= 2
     for symbol in 0..lengths.size {
+      invariant every field in fields { field.is_clean() }
+
       if lengths[symbol] != length { continue }
 
       // A code is written starting from its highest bit.
@@ -80,6 +85,8 @@ pub fn Code.of_lengths(symbol_width: SymbolWidth, lengths: [u8]) -> Code? {
 
   escape_field = fields.remove(escape)
   for symbol in 0..escape {
+    invariant every field in fields { field.is_clean() }
+
     if lengths[symbol] == 0 {
       fields[symbol] = escape_field.followed_by(Field { value: u64(symbol), width: symbol_width })
     }

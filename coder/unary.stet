@@ -12,10 +12,18 @@ pub const run_count = region_area / run_size
 // Codes that are joined end to end. A value means nothing if its width is over `bits.max_field`.
 pub data Joined<n> { values: [u64; n], widths: [u64; n] }
 
+pub spec fn is_clean(value: u64, width: u64) -> Bool {
+  width > bits.max_field or value >> Int(width) == 0
+}
+
 // Joins the codes of each run of counts. A run with a count that isn't under the limit is too wide.
 pub simd fn join(counts: [u16; region_area]) -> Joined<run_count> {
+  claim every run in 0..run_count { is_clean(result.values[run], result.widths[run]) }
+
   var values = [u32(0); region_area / 2], widths = [u32(0); region_area / 2]
   for pair in 0..region_area / 2 {
+    invariant every at in 0..pair { widths[at] <= 57 and is_clean(values[at], widths[at]) }
+
     (first, second) = (u32(counts[2 * pair]), u32(counts[2 * pair + 1]))
     values[pair] = u32(1) <<% Int(first & 31) | u32(2) <<% Int((first + second) & 31)
     widths[pair] = if max(first, second) < limit { first + second + 2 } else { bits.max_field + 1 }
@@ -28,15 +36,29 @@ pub simd fn join(counts: [u16; region_area]) -> Joined<run_count> {
 
 // A shift only wraps in a code that's too wide, and no width reaches 512.
 inline fn join_pairs<n>(code_at: fn(Int) -> (u64, u64)) -> Joined<n> {
+  claim every pair in 0..n {
+    (result.values[pair], result.widths[pair])
+      == joined_pair(code_at(2 * pair), code_at(2 * pair + 1))
+  }
+
   var joined = Joined<n> { values: [0; n], widths: [0; n] }
   for pair in 0..n {
-    (first, first_width) = code_at(2 * pair)
-    (second, second_width) = code_at(2 * pair + 1)
-    joined.values[pair] = first | second <<% Int(first_width & 63)
-    joined.widths[pair] = first_width +% second_width
+    (joined.values[pair], joined.widths[pair]) =
+      joined_pair(code_at(2 * pair), code_at(2 * pair + 1))
   }
 
   joined
+}
+
+inline fn joined_pair(first: (u64, u64), second: (u64, u64)) -> (u64, u64) {
+  claim if first.1 < 512
+      and second.1 < 512
+      and is_clean(first.0, first.1)
+      and is_clean(second.0, second.1) {
+    result.1 == first.1 + second.1 and is_clean(result.0, result.1)
+  } by bits
+
+  (first.0 | second.0 <<% Int(first.1 & 63), first.1 +% second.1)
 }
 
 // Returns the word's bits below its first run of `limit` zeros.

@@ -1,0 +1,170 @@
+part of bits
+
+spec fn low_bits_of(word: u64, count: Int) -> [Int] {
+  opaque
+
+  require count >= 0
+  claim result.size == count
+  claim every at in 0..count { result[at] == Int(has_bit(word, at)) }
+
+  range_list(0, count).map(at => Int(has_bit(word, at)))
+}
+
+spec fn bits_of(bytes: [u8]) -> [Int] {
+  opaque
+
+  claim result.size == 8 * bytes.size
+  claim every at in 0..8 * bytes.size { result[at] == low_bits.bit_at(bytes, at) }
+
+  range_list(0, 8 * bytes.size).map(at => low_bits.bit_at(bytes, at))
+}
+
+proof fn joined_bit(low: u64, low_width: Int, high: u64, at: Int) {
+  require 0 <= low_width < 64, 0 <= at < 64, low >> low_width == 0
+  claim has_bit(low | high <<% low_width, at)
+    == if at < low_width { has_bit(low, at) } else { has_bit(high, at - low_width) } by bits
+}
+
+proof fn joined_words(low: u64, low_width: Int, high: u64, high_width: Int) {
+  require 0 <= low_width, 0 <= high_width, low_width + high_width < 64
+  require low >> low_width == 0, high >> high_width == 0
+  claim (low | high <<% low_width) >> (low_width + high_width) == 0 by bits
+  claim low_bits_of(low | high <<% low_width, low_width + high_width)
+    == low_bits_of(low, low_width) + low_bits_of(high, high_width)
+
+  prove every at in 0..low_width + high_width {
+    has_bit(low | high <<% low_width, at)
+      == if at < low_width { has_bit(low, at) } else { has_bit(high, at - low_width) }
+  } by {
+    joined_bit(low, low_width, high, at)
+  }
+}
+
+proof fn joined_bits(first: Field, second: Field, joined: Field) {
+  require first.is_clean(), second.is_clean(), joined.width == first.width + second.width
+  require joined.value == first.value | second.value <<% first.width
+  claim joined.is_clean() and joined.bits() == first.bits() + second.bits()
+
+  joined_words(first.value, first.width, second.value, second.width)
+}
+
+proof fn shifted_bit(word: u64, shift: Int, at: Int) {
+  require 0 <= shift < 64, 0 <= at < 64
+  claim has_bit(word >> shift, at) == has_bit(word, at + shift) by bits
+}
+
+proof fn split_word(word: u64, low_width: Int, high_width: Int) {
+  require 0 <= low_width < 64, 0 <= high_width <= 64
+  claim low_bits_of(word, low_width + high_width)
+    == low_bits_of(word, low_width) + low_bits_of(word >> low_width, high_width)
+
+  prove every at in 0..high_width {
+    has_bit(word >> low_width, at) == has_bit(word, at + low_width)
+  } by {
+    shifted_bit(word, low_width, at)
+  }
+}
+
+// Some bytes that were stored as a word have that word's bits.
+proof fn stored_bits(bytes: [u8], at: Int, word: u64, count: Int) {
+  require has_le64(bytes, at, word), 0 <= count <= 8
+  claim bits_of(bytes[..at + count]) == bits_of(bytes[..at]) + low_bits_of(word, 8 * count)
+
+  low_bits.stored_word_matches(word, bytes, at)
+  first_bits(bytes, at + count)
+  first_bits(bytes, at)
+  prove every bit in 8 * at..8 * (at + count) {
+    low_bits.bit_at(bytes, bit) == Int(has_bit(word, bit - 8 * at))
+  }
+}
+
+proof fn first_bits(bytes: [u8], size: Int) {
+  require 0 <= size <= bytes.size
+  claim every at in 0..8 * size { bits_of(bytes[..size])[at] == low_bits.bit_at(bytes, at) }
+}
+
+proof fn flushed_bits(before: [u8], after: [u8], at: Int, word: u64, count: Int) {
+  require has_le64(after, at, word), at <= before.size, after[..at] == before[..at]
+  require 0 <= count < 64
+  claim bits_of(after[..at + (count >> 3)]) + low_bits_of(word >> (count & 56), count & 7)
+    == bits_of(before[..at]) + low_bits_of(word, count)
+
+  prove count & 56 == 8 * (count >> 3)
+
+  stored_bits(after, at, word, count >> 3)
+  split_word(word, count & 56, count & 7)
+}
+
+proof fn one_more_byte(bytes: [u8], at: Int) {
+  require 0 <= at < bytes.size
+  claim bits_of(bytes[..at + 1]) == bits_of(bytes[..at]) + low_bits_of(bytes[at], 8)
+
+  first_bits(bytes, at + 1)
+  first_bits(bytes, at)
+  prove every bit in 8 * at..8 * at + 8 {
+    low_bits.bit_at(bytes, bit) == Int(has_bit(bytes[at], bit - 8 * at))
+  }
+}
+
+// One pass of `Writer.append`'s first loop.
+proof fn copied_word(
+  before: [u8],
+  after: [u8],
+  at: Int,
+  carry: u64,
+  shift: Int,
+  source: [u8],
+  from: Int,
+) {
+  require 0 <= shift < 8, carry >> shift == 0, 0 <= from, from + 8 <= source.size
+
+  spec next = source.load_le64(from)
+
+  require has_le64(after, at, carry | next <<% shift),
+    at <= before.size,
+    after[..at] == before[..at]
+
+  claim (next >> 1 >> (63 - shift)) >> shift == 0
+  claim bits_of(after[..at + 8]) + low_bits_of(next >> 1 >> (63 - shift), shift)
+    == bits_of(before[..at]) + low_bits_of(carry, shift) + low_bits_of(next, 64)
+  claim bits_of(source[..from + 8]) == bits_of(source[..from]) + low_bits_of(next, 64)
+
+  stored_bits(after, at, carry | next <<% shift, 8)
+  stored_bits(source, from, next, 8)
+  carried_bits(carry, shift, next)
+}
+
+proof fn carried_bits(carry: u64, shift: Int, next: u64) {
+  require 0 <= shift < 8, carry >> shift == 0
+  claim low_bits_of(carry | next <<% shift, 64) + low_bits_of(next >> 1 >> (63 - shift), shift)
+    == low_bits_of(carry, shift) + low_bits_of(next, 64)
+
+  prove every at in 0..64 {
+    has_bit(carry | next <<% shift, at)
+      == if at < shift { has_bit(carry, at) } else { has_bit(next, at - shift) }
+  } by {
+    joined_bit(carry, shift, next, at)
+  }
+
+  prove every at in 0..shift {
+    has_bit(next >> 1 >> (63 - shift), at) == has_bit(next, at + 64 - shift)
+  } by {
+    shifted_bit(next >> 1, 63 - shift, at)
+    shifted_bit(next, 1, at + 63 - shift)
+  }
+}
+
+proof fn finished_bits(writer: Writer, bytes: [u8]) {
+  require bytes
+    == writer.bytes[..writer.at] + if writer.pending > 0 { [u8.wrap(writer.word)] } else { [] }
+  claim is_padded(bytes, writer.bits())
+
+  first_bits(bytes, writer.at)
+  prove bytes[..writer.at] == writer.bytes[..writer.at]
+  prove every bit in 8 * writer.at..8 * bytes.size {
+    low_bits.bit_at(bytes, bit) == Int(has_bit(writer.word, bit - 8 * writer.at))
+  }
+
+  prove every at in writer.pending..8 { not has_bit(writer.word, at) }
+  unfold has_bits(bytes, 0, writer.bits())
+}
