@@ -168,3 +168,13 @@ proof fn finished_bits(writer: Writer, bytes: [u8]) {
   prove every at in writer.pending..8 { not has_bit(writer.word, at) }
   unfold has_bits(bytes, 0, writer.bits())
 }
+
+pub proof fn lowest_twice(word: u64, width: Width, fewer: Width) {
+  require fewer <= width
+  claim lowest(lowest(word, width), fewer) == lowest(word, fewer) by bits
+}
+
+pub proof fn agree_in_part(word: u64, other: u64, width: Width, start: Width, part: Width) {
+  require lowest(word, width) == lowest(other, width), start + part <= width
+  claim lowest(word >> start, part) == lowest(other >> start, part) by bits
+}
