@@ -155,9 +155,12 @@ pub fn Writer.finish(take self) -> List<u8> {
 
 // Whether the bytes have these bits, and then only the zeros that fill the last byte.
 pub spec fn is_padded(bytes: [u8], bits: [Int]) -> Bool {
-  bytes.size == (bits.size + 7) / 8
-    and has_bits(bytes, 0, bits)
-    and every at in bits.size..8 * bytes.size { low_bits.bit_at(bytes, at) == 0 }
+  has_bits(bytes, 0, bits) and is_padding_from(bytes, bits.size)
+}
+
+pub spec fn is_padding_from(bytes: [u8], position: Int) -> Bool {
+  bytes.size == (position + 7) / 8
+    and every at in position..8 * bytes.size { low_bits.bit_at(bytes, at) == 0 }
 }
 
 // Past the end of its bytes, a reader sees zeros.
@@ -169,17 +172,28 @@ pub fn Reader.new(bytes: [u8]) -> Reader { Reader { bytes } }
 pub spec fn Reader.is_at(self, bits: [Int]) -> Bool { has_bits(@bytes, @position, bits) }
 
 pub inline fn Reader.peek(self) -> u64 {
-  claim low_bits.word_matches(result, @bytes, @position, 0, max_field)
+  claim @is_shown_by(result, max_field)
 
   low_bits.peek_at(@bytes, @position)
 }
 
 pub inline fn Reader.skip(edit self, bit_count: Size) { @position += bit_count }
 
+// Whether a word's lowest bits, this many of them, are those that come next.
+pub spec fn Reader.is_shown_by(self, word: u64, count: Int) -> Bool {
+  low_bits.word_matches(word, @bytes, @position, 0, count)
+}
+
 pub inline fn Reader.next(edit self, width: Width) -> u64 {
   claim @position == old @position + width and @bytes == old @bytes
-  claim Field { value: result, width }.is_clean()
-  claim (old self).is_at(Field { value: result, width }.bits())
+  claim result >> width == 0
+
+  // A field that was written here is what's read.
+  claim every value: u64 {
+    if value >> width == 0 and (old self).is_at(Field { value, width }.bits()) { result == value }
+  } by {
+    starts_word(Field { value, width }, @bytes, old @position, (old self).peek(), max_field)
+  }
 
   value = lowest(@peek(), width)
   @skip(width)
@@ -189,4 +203,8 @@ pub inline fn Reader.next(edit self, width: Width) -> u64 {
 pub inline fn Reader.has_overrun(self) -> Bool { @position > 8 * @bytes.size }
 
 // Whether the reader has used all of its bytes and no more, apart from a writer's padding.
-pub fn Reader.is_finished(self) -> Bool { (@position + 7) / 8 == @bytes.size and @peek() == 0 }
+pub fn Reader.is_finished(self) -> Bool {
+  claim if is_padding_from(@bytes, @position) { result } by { peeks_zeros(@bytes, @position) }
+
+  (@position + 7) / 8 == @bytes.size and @peek() == 0
+}

@@ -6,6 +6,7 @@
 // way a detector that sees little else pays a fraction of a bit for each shape, and not a whole
 // bit.
 
+import cursor/low_bits
 import ./bits { Field, Reader, Writer }
 import ./prefix { Code }
 
@@ -15,6 +16,10 @@ pub const token_width = 5
 pub const max_scale = 16
 
 pub type Scale = u8 where it <= max_scale
+pub type TokenCode = Code where it.symbol_width == token_width
+
+// The largest grid has this many slots.
+pub const max_steps = 1 << 32
 
 // A token for this many steps means this many or more. It's followed by a width, and then that many
 // bits that say how many more.
@@ -49,8 +54,11 @@ pub fn learn_tokens(lone_count: Size, cluster_count: Size) -> Code {
 }
 
 // Returns all that's written for a number of steps.
-pub fn steps_field(tokens: Code, steps: Size, is_lone: Bool) -> Field {
-  claim result.is_clean()
+pub fn steps_field(tokens: TokenCode, steps: Size, is_lone: Bool) -> Field {
+  require steps <= max_steps
+  claim never panics
+  claim result.is_clean() and 1 <= result.width
+  claim if steps < 128 { result.width <= bits.max_field / 2 }
 
   token = tokens.field(2 * min(steps, many_steps) + Int(not is_lone))
   if steps < many_steps { return token }
@@ -66,18 +74,70 @@ pub fn steps_field(tokens: Code, steps: Size, is_lone: Bool) -> Field {
 // `rest` has at least the next 39 bits, which the reader hasn't passed yet.
 pub data Steps { count: Size, is_lone: Bool, rest: u64 }
 
-pub inline fn read_steps(tokens: Code, edit reader: Reader) -> Steps {
+pub inline fn read_steps(tokens: TokenCode, edit reader: Reader) -> Steps {
+  claim reader.bytes == old reader.bytes and reader.is_shown_by(result.rest, 39)
+  claim old reader.position < reader.position <= old reader.position + bits.max_field
+  claim result.count < 2 * max_steps
+
+  // Every number of steps reads back, with any code.
+  claim every steps in 0..max_steps + 1, is_lone: Bool {
+    if (old reader).is_at(steps_field(tokens, steps, is_lone).bits()) {
+      result.count == steps
+        and result.is_lone == is_lone
+        and reader.position == old reader.position + steps_field(tokens, steps, is_lone).width
+    }
+  } by {
+    has_parts(tokens, steps, is_lone, old reader)
+  }
+
   word = reader.peek()
   (token, width) = tokens.read(word)
   reader.skip(width)
   is_lone = token & 1 == 0
   if token >> 1 < many_steps {
+    proof low_bits.right_shift_matches(
+      word,
+      reader.bytes,
+      old reader.position,
+      bits.max_field,
+      width,
+    )
     return Steps { count: token >> 1, is_lone, rest: word >> width }
   }
 
   excess_width = Int(reader.next(width_width))
   excess = (1 << excess_width) + Int(reader.next(excess_width))
   Steps { count: many_steps - 1 + excess, is_lone, rest: reader.peek() }
+}
+
+// What a reader finds where some steps were written.
+proof fn has_parts(tokens: TokenCode, steps: Size, is_lone: Bool, reader: Reader) {
+  require steps <= max_steps
+
+  spec symbol = 2 * min(steps, many_steps) + Int(not is_lone)
+  spec token = tokens.field(symbol)
+  spec excess = u64(max(steps - many_steps + 1, 1))
+  spec width = excess.bit_width() - 1
+  spec prefix_bits = Field { value: u64(width), width: width_width }.bits()
+  spec excess_bits = Field { value: bits.lowest(excess, width), width }.bits()
+  claim 0 <= width < 32 and (1 << width) + bits.lowest(excess, width) == excess
+  claim if reader.is_at(steps_field(tokens, steps, is_lone).bits()) {
+    tokens.read(reader.peek()) == (symbol, token.width)
+      and if steps >= many_steps {
+        bits.has_bits(reader.bytes, reader.position + token.width, prefix_bits)
+          and bits.has_bits(reader.bytes, reader.position + token.width + width_width, excess_bits)
+      }
+  }
+
+  if reader.is_at(steps_field(tokens, steps, is_lone).bits()) {
+    if steps >= many_steps {
+      bits.has_both(reader.bytes, reader.position, token.bits() + prefix_bits, excess_bits)
+      bits.has_both(reader.bytes, reader.position, token.bits(), prefix_bits)
+    }
+
+    bits.starts_word(token, reader.bytes, reader.position, reader.peek(), bits.max_field)
+    prefix.reads_back(tokens, symbol, reader.peek())
+  }
 }
 
 test scale_for {

@@ -12,7 +12,7 @@ import ./prefix { Code }
 pub type Percent = Int where 1 <= it <= 100
 
 pub data HotPixel { x: u16, y: u16, usual: u16 }
-pub data Stream { grid: Grid, pixels: List<HotPixel>, code: Code }
+pub data Stream { grid: Grid, pixels: List<HotPixel>, code: numbers.NumberCode }
 
 // Returns the pixels that fired in at least this share of the exposures, given how many of them
 // each pixel fired in.
@@ -101,12 +101,24 @@ pub inline fn Places.take_out(
   }
 }
 
+// What's written for the counts of the first few hot pixels.
+pub spec fn Stream.bits(self, counts: [u16]) -> [Int] {
+  require counts.size <= @pixels.size
+
+  last = counts.last() else return []
+  @bits(counts[..counts.size - 1])
+    + numbers.field(@code, distance(last, @pixels[counts.size - 1].usual)).bits()
+}
+
 // Writes the hot pixels' counts, which are in order.
 pub simd fn Stream.write(self, counts: [u16], edit writer: Writer) {
   require counts.size == @pixels.size
+  claim writer.bits() == (old writer).bits() + @bits(counts)
 
   writer.make_room(@pixels.size * numbers.max_width)
   for rank, pixel in @pixels {
+    invariant writer.bits() == (old writer).bits() + @bits(counts[..rank])
+
     writer.put(numbers.field(@code, distance(counts[rank], pixel.usual)))
   }
 }
@@ -115,14 +127,56 @@ pub data Hit { pixel: u32, count: u16 }
 
 // Returns each hot pixel's count, in order, or none if a number is too large.
 pub simd fn Stream.read(self, edit reader: Reader) -> List<Hit>? {
+  claim reader.bytes == old reader.bytes
+
+  // Each hot pixel gets back the count that was written for it.
+  claim every counts: List<u16> {
+    if counts.size == @pixels.size and (old reader).is_at(@bits(counts)) {
+      result is some(found)
+        and found.map(hit => hit.count) == counts
+        and reader.position == old reader.position + @bits(counts).size
+    }
+  }
+
   var found = List<Hit>()
   found.reserve_exact(@pixels.size)
-  for pixel in @pixels {
+  for rank, pixel in @pixels {
+    invariant reader.bytes == old reader.bytes and found.size == rank
+    invariant every counts: List<u16> {
+      if counts.size == @pixels.size and (old reader).is_at(@bits(counts)) {
+        found.map(hit => hit.count) == counts[..rank]
+          and reader.position == old reader.position + @bits(counts[..rank]).size
+      }
+    }
+
+    prove every counts: List<u16> {
+      if counts.size == @pixels.size and (old reader).is_at(@bits(counts)) {
+        reader.is_at(numbers.field(@code, distance(counts[rank], pixel.usual)).bits())
+      }
+    } by {
+      has_count(self, counts, rank, old reader)
+    }
+
     number = try numbers.read(@code, edit reader)
     found.push(Hit { pixel: u32(pixel.index(@grid)), count: count_at(number, pixel.usual) })
   }
 
   found
+}
+
+proof fn has_count(stream: Stream, counts: [u16], rank: Int, reader: Reader) {
+  require 0 <= rank < counts.size <= stream.pixels.size, reader.is_at(stream.bits(counts))
+  decreases counts.size
+  claim bits.has_bits(
+    reader.bytes,
+    reader.position + stream.bits(counts[..rank]).size,
+    numbers.field(stream.code, distance(counts[rank], stream.pixels[rank].usual)).bits(),
+  )
+
+  last = counts.size - 1
+  field = numbers.field(stream.code, distance(counts[last], stream.pixels[last].usual))
+  bits.has_both(reader.bytes, reader.position, stream.bits(counts[..last]), field.bits())
+  if rank < last { has_count(stream, counts[..last], rank, reader) }
 }
 
 inline fn HotPixel.region_number(self, grid: Grid) -> Int {

@@ -152,6 +152,8 @@ fn fill_lookup(code: Field, entry: u16, edit lookup: [u16; lookup_size]) {
 }
 
 pub inline fn Code.field(self, symbol: Int) -> Field {
+  require 0 <= symbol < 1 << @symbol_width
+  claim never panics
   claim result.is_clean() and 1 <= result.width <= max_length + @symbol_width
   claim @read(result.value) == (symbol, result.width)
 

@@ -22,7 +22,9 @@ pub type Scheme {
   fields: Box<Fields>,
 }
 
-pub data Codes { tokens: Code, shapes: Code, counts: Code }
+pub data Codes { tokens: gaps.TokenCode, shapes: ShapeCode, counts: numbers.NumberCode }
+
+type ShapeCode = Code where it.symbol_width == shapes.shape_width
 
 pub data Group { scale: Scale, members: List<Region> }
 

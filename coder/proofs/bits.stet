@@ -178,3 +178,54 @@ pub proof fn agree_in_part(word: u64, other: u64, width: Width, start: Width, pa
   require lowest(word, width) == lowest(other, width), start + part <= width
   claim lowest(word >> start, part) == lowest(other >> start, part) by bits
 }
+
+// Bits that were joined are found one after the other.
+pub proof fn has_both(bytes: [u8], position: Int, first: [Int], second: [Int]) {
+  require has_bits(bytes, position, first + second)
+  claim has_bits(bytes, position, first) and has_bits(bytes, position + first.size, second)
+
+  unfold has_bits(bytes, position, first + second)
+  prove every at in 0..first.size {
+    low_bits.bit_at(bytes, position + at) == (first + second)[at]
+  }
+
+  prove every at in 0..second.size {
+    low_bits.bit_at(bytes, position + (first.size + at)) == (first + second)[first.size + at]
+  }
+
+  unfold has_bits(bytes, position, first)
+  unfold has_bits(bytes, position + first.size, second)
+}
+
+// A field that the bytes have at some position starts a word that was loaded from there.
+pub proof fn starts_word(field: Field, bytes: [u8], position: Int, word: u64, count: Int) {
+  require low_bits.word_matches(word, bytes, position, 0, count), field.width <= count
+  claim if field.is_clean() and has_bits(bytes, position, field.bits()) { field.starts(word) }
+
+  if field.is_clean() and has_bits(bytes, position, field.bits()) {
+    unfold has_bits(bytes, position, field.bits())
+    prove every at in 0..field.width { field.bits()[at] == Int(has_bit(field.value, at)) }
+    prove low_bits.word_matches(field.value, bytes, position, 0, field.width)
+    low_bits.field_is_number(word, bytes, position, 0, field.width)
+    low_bits.field_is_number(field.value, bytes, position, 0, field.width)
+    prove field.value & low_bits.low_mask(field.width) == field.value
+  }
+}
+
+pub proof fn both_start(first: Field, second: Field, word: u64) {
+  require first.is_clean(), second.is_clean(), first.width + second.width <= max_field
+  require first.followed_by(second).starts(word)
+  claim first.starts(word) by bits
+  claim second.starts(word >> first.width) by bits
+}
+
+proof fn peeks_zeros(bytes: [u8], position: Int) {
+  require position >= 0
+  claim if is_padding_from(bytes, position) { low_bits.peek_at(bytes, position) == 0 }
+
+  if is_padding_from(bytes, position) {
+    prove low_bits.word_matches(0, bytes, position, 0, 64)
+    low_bits.matching_word_is_unique(0, bytes, position)
+    low_bits.shift_advances_word(bytes, 8 * (position >> 3), position & 7)
+  }
+}
