@@ -110,6 +110,10 @@ fn model_of(take scheme: sparse.Scheme, take hot_stream: hot.Stream) -> Model {
 pub fn Model.to_bytes(self) -> List<u8> { model_file.save(@scheme, @hot_stream) }
 
 pub fn Model.from_bytes(bytes: [u8]) -> Model fails BadModel {
+  // Any bytes at all get a model or an error.
+  claim never panics
+  claim terminates
+
   (scheme, hot_stream) = model_file.load(bytes)
   model_of(scheme, hot_stream)
 }

@@ -21,13 +21,25 @@ pub fn Grid.regions_across(self) -> Side { (@width + region_side - 1) / region_s
 pub fn Grid.regions_down(self) -> Side { (@height + region_side - 1) / region_side }
 pub fn Grid.region_count(self) -> Size { @regions_across() * @regions_down() }
 
+// Whether all of a region's pixels are the grid's.
+pub spec fn Grid.holds(self, region: Region) -> Bool {
+  Int(region.first) % @width + region.width <= @width
+    and Int(region.first) / @width + region.height <= @height
+}
+
 pub fn Grid.region(self, number: Size) -> Region {
   require number < @region_count()
+  claim never panics
+  claim @holds(result)
 
   @region_at(number % @regions_across() * region_side, number / @regions_across() * region_side)
 }
 
 inline fn Grid.region_at(self, left: Int, top: Int) -> Region {
+  proved require 0 <= left < @width and 0 <= top < @height
+  claim never panics
+  claim Int(result.first) % @width == left and Int(result.first) / @width == top
+
   Region {
     first: u32(top * @width + left),
     width: u8(min(region_side, @width - left)),
@@ -40,6 +52,10 @@ pub inline fn Grid.each_region(self, visit: fn(Size, Size, Region)) {
   across = @regions_across()
   for down in 0..@regions_down() {
     for column in 0..across {
+      prove (down * across + column) / across == down
+        and (down * across + column) % across == column
+      prove down * across + column < @region_count()
+      prove @region_at(column * region_side, down * region_side) == @region(down * across + column)
       visit(down * across + column, column, @region_at(column * region_side, down * region_side))
     }
   }

@@ -3,6 +3,8 @@
 // It has a number for each hot pixel, which is how far its count is from its usual one. So a pixel
 // that's stuck at one count takes as little as a bit, and no position is ever written.
 
+part proofs/hot
+
 import ./bits { Reader, Writer }
 import ./grid { Grid, region_area, region_side }
 import ./hits { RegionHits }
@@ -12,7 +14,24 @@ import ./prefix { Code }
 pub type Percent = Int where 1 <= it <= 100
 
 pub data HotPixel { x: u16, y: u16, usual: u16 }
+
+// The pixels are in the grid and in order, so none is there twice.
 pub data Stream { grid: Grid, pixels: List<HotPixel>, code: numbers.NumberCode }
+  where are_in_order(grid, pixels)
+
+pub fn are_in_order(grid: Grid, pixels: [HotPixel]) -> Bool {
+  claim never panics
+  claim result
+    == ((every pixel in pixels { pixel.x < grid.width and pixel.y < grid.height })
+      and every rank in 1..pixels.size { pixels[rank - 1].index(grid) < pixels[rank].index(grid) })
+
+  for rank, pixel in pixels {
+    if pixel.x >= grid.width or pixel.y >= grid.height { return false }
+    if rank > 0 and pixels[rank - 1].index(grid) >= pixel.index(grid) { return false }
+  }
+
+  true
+}
 
 // Returns the pixels that fired in at least this share of the exposures, given how many of them
 // each pixel fired in.
@@ -64,13 +83,41 @@ data Entry { rank: u32, offset: u32, place: Place }
 type Place = u16 where it < region_area
 
 pub fn Stream.places(self) -> Places {
+  claim never panics
+
+  prove every rank in 0..@pixels.size { rank <= @pixels[rank].index(@grid) < 1 << 32 }
+  prove every pixel in @pixels { 0 <= pixel.region_number(@grid) < @grid.region_count() }
+
   // Each start begins as its region's end, and moves back as the region's entries are placed.
   var starts: List<Size> = List.filled(@grid.region_count() + 1, 0)
-  for pixel in @pixels { starts[pixel.region_number(@grid)] += 1 }
-  for number in 1..starts.size { starts[number] += starts[number - 1] }
+  spec regions = @pixels.map(pixel => pixel.region_number(@grid))
+  for rank, pixel in @pixels {
+    invariant every at in 0..starts.size { starts[at] == regions[..rank].count_of(at) }
+
+    starts[pixel.region_number(@grid)] += 1
+  }
+
+  prove count_below(regions, 0) == 0
+  for number in 1..starts.size {
+    invariant every at in 0..starts.size {
+      starts[at] == regions.count_of(at) + if at < number { count_below(regions, at) } else { 0 }
+    }
+
+    proof one_more_region(regions, number - 1)
+    proof one_more_region(regions, number)
+    starts[number] += starts[number - 1]
+  }
 
   var entries = List.filled(@pixels.size, Entry { rank: 0, offset: 0, place: 0 })
   for rank, pixel in reverse @pixels {
+    invariant every at in 0..starts.size {
+      starts[at] == count_below(regions, at) + regions[..rank].count_of(at)
+    }
+
+    proof one_more_region(regions, regions[rank])
+    prove regions[..rank].count_of(regions[rank]) + 1
+      == regions[..rank + 1].count_of(regions[rank])
+      <= regions.count_of(regions[rank])
     (x, y) = (Int(pixel.x) % region_side, Int(pixel.y) % region_side)
     edit start = starts[pixel.region_number(@grid)]
     start -= 1
@@ -162,21 +209,6 @@ pub simd fn Stream.read(self, edit reader: Reader) -> List<Hit>? {
   }
 
   found
-}
-
-proof fn has_count(stream: Stream, counts: [u16], rank: Int, reader: Reader) {
-  require 0 <= rank < counts.size <= stream.pixels.size, reader.is_at(stream.bits(counts))
-  decreases counts.size
-  claim bits.has_bits(
-    reader.bytes,
-    reader.position + stream.bits(counts[..rank]).size,
-    numbers.field(stream.code, distance(counts[rank], stream.pixels[rank].usual)).bits(),
-  )
-
-  last = counts.size - 1
-  field = numbers.field(stream.code, distance(counts[last], stream.pixels[last].usual))
-  bits.has_both(reader.bytes, reader.position, stream.bits(counts[..last]), field.bits())
-  if rank < last { has_count(stream, counts[..last], rank, reader) }
 }
 
 inline fn HotPixel.region_number(self, grid: Grid) -> Int {

@@ -3,11 +3,10 @@
 // They're small because each exposure pushes them out of the nearest cache. A code that's too long
 // for them has to be read by its own module.
 
-import ./bits { Reader }
+import ./bits
 import ./gaps
 import ./grid { Grid }
 import ./numbers
-import ./prefix { Code }
 import ./shapes { Reach, Shape, counts_flag }
 import ./sparse { Scheme }
 
@@ -67,6 +66,8 @@ pub inline fn Lookups.next_counts(self, word: u64) -> Counts {
 pub inline fn Lookups.stamp(self, shape: Shape) -> Stamp { @stamps[shape % counts_flag] }
 
 pub fn Lookups.of(scheme: Scheme) -> Box<Lookups> {
+  claim never panics
+
   var lookups = Box.of(Lookups {
     tokens: [Token {}; 1 << token_bits],
     shape_codes: [ShapeCode {}; 2 << shape_bits],
@@ -85,37 +86,44 @@ pub fn Lookups.of(scheme: Scheme) -> Box<Lookups> {
   lookups
 }
 
-fn token_at(word: u64, code: Code) -> Token {
+fn token_at(word: u64, code: gaps.TokenCode) -> Token {
+  claim never panics
+
   (token, width) = code.read(word)
   if width > token_bits or token / 2 >= gaps.many_steps { return Token {} }
   shape_mask = if token % 2 == 0 { 0 } else { (2 << shape_bits) - 1 }
   Token { width: u8(width), steps: u8(token / 2), shape_mask: u16(shape_mask) }
 }
 
-fn shape_at(word: u64, code: Code) -> ShapeCode {
+fn shape_at(word: u64, code: sparse.ShapeCode) -> ShapeCode {
+  claim never panics
+
   (shape, width) = code.read(word)
-  cell_count = shapes.cells_of(shape).count_ones()
+  cell_count = shapes.cell_count(shape)
   if width > shape_bits or cell_count > short_cells { return ShapeCode {} }
   ShapeCode { shape: u16(shape), width: u8(width), cell_count: u8(cell_count) }
 }
 
-fn counts_at(word: u64, code: Code) -> Counts {
-  bytes = word.le_bytes()
-  var reader = Reader.new(bytes), found = Counts {}
+fn counts_at(word: u64, code: numbers.NumberCode) -> Counts {
+  claim never panics
+
+  var found = Counts {}, end = 0
   for cell in 0..short_cells {
-    count = numbers.read(code, edit reader) else break
-    if reader.position > count_bits or count is not 1..=255 { break }
-    (found.counts[cell], found.ends[cell]) = (u8(count), u8(reader.position))
+    (count, width) = numbers.first_in(code, word >> end)
+    end += width
+    if end > count_bits or count is not 1..=255 { break }
+    (found.counts[cell], found.ends[cell]) = (u8(count), u8(end))
   }
 
   found
 }
 
 fn stamp_of(shape: Shape, grid: Grid) -> Stamp {
-  var offsets = [u32(0); short_cells - 1], cell = 0
-  shapes.each_pixel(shape, 0, grid, pixel => {
-    if 0 < cell < short_cells { offsets[cell - 1] = u32(pixel) }
-    cell += 1
+  claim never panics
+
+  var offsets = [u32(0); short_cells - 1]
+  shapes.each_pixel(shape, 0, grid, (rank, pixel) => {
+    if 0 < rank < short_cells { offsets[rank - 1] = u32(pixel) }
   })
 
   Stamp { offsets, reach: shapes.reach_of(shape) }

@@ -57,6 +57,9 @@ pub fn save(scheme: Scheme, hot_stream: hot.Stream) -> List<u8> {
 }
 
 pub fn load(bytes: [u8]) -> (Scheme, hot.Stream) fails BadModel {
+  claim never panics
+  claim if succeeds { result.0.grid == result.1.grid }
+
   if not bytes.starts_with(magic) { fail :not_a_model }
   found_version = bytes.get(magic.size) else fail :damaged
   if found_version != version { fail :unknown_version(found_version) }
@@ -78,16 +81,10 @@ fn read_fields(fields: [u8]) -> (Scheme, hot.Stream) {
 
   var pixels = List<HotPixel>()
   for _ in 0..input.varint_size() {
-    pixel = HotPixel { x: input.le16(), y: input.le16(), usual: input.le16() }
-    is_in_order = if pixels.last() is some(last) {
-      (last.y, last.x) < (pixel.y, pixel.x)
-    } else {
-      true
-    }
-
-    if pixel.x >= width or pixel.y >= height or not is_in_order { fail BadModel.damaged }
-    pixels.push(pixel)
+    pixels.push(HotPixel { x: input.le16(), y: input.le16(), usual: input.le16() })
   }
+
+  if not hot.are_in_order(detector, pixels) { fail BadModel.damaged }
 
   codes = Codes {
     tokens: read_code(gaps.token_width, edit input),
@@ -102,10 +99,15 @@ fn read_fields(fields: [u8]) -> (Scheme, hot.Stream) {
 
 // Two lengths go in each byte. The escape's comes last, in a byte of its own.
 fn put_code(code: Code, edit out: List<u8>) {
+  claim never panics
+
   for pair in code.lengths.chunks(2) { out.push(pair[0] | (pair.get(1) else 0) << 4) }
 }
 
 fn read_code(symbol_width: SymbolWidth, edit input: Cursor) -> Code {
+  claim never panics
+  claim if succeeds { result.symbol_width == symbol_width }
+
   var lengths = List<u8>()
   for byte in input.bytes((1 << symbol_width) / 2) { lengths.extend([byte & 15, byte >> 4]) }
   lengths.push(input.u8())

@@ -32,6 +32,7 @@ pub type Code {
   lookup: Box<[u16; lookup_size]>,
 }
   claim @fields.size == 1 << @symbol_width and @lengths.size == @fields.size + 1
+  claim every length in @lengths { length <= max_length }
   claim is_prefix_table(@lookup)
   claim every symbol in 0..@fields.size {
     is_code_of(symbol, @fields[symbol], @lookup, @symbol_width)

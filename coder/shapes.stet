@@ -9,6 +9,8 @@
 //
 // A larger patch of hits becomes several clusters, as does one that crosses a region's edge.
 
+part proofs/shapes
+
 import masks
 import ./grid { Grid, Region, region_area, region_side }
 import ./hits { RegionHits }
@@ -33,12 +35,41 @@ pub inline fn has_counts(shape: Shape) -> Bool { shape >= counts_flag }
 // Returns a bit for each of the shape's cells.
 pub inline fn cells_of(shape: Shape) -> u32 { u32(shape % counts_flag) << 2 | anchor_cell }
 
-// Calls `visit` with the index of each cell's pixel, in order.
-pub inline fn each_pixel(shape: Shape, anchor_pixel: Int, grid: Grid, visit: fn(Int)) {
+pub inline fn cell_count(shape: Shape) -> Int {
+  claim 1 <= result <= max_cells
+
+  cells_of(shape).count_ones()
+}
+
+// The shape's cell of this rank, counting from 0 for the anchor.
+pub spec fn cell_at(shape: Shape, rank: Int) -> Int {
+  opaque
+
+  require 0 <= rank < cell_count(shape)
+  claim 1 <= result <= 11 and has_bit(cells_of(shape), result)
+  claim if rank == 0 { result == 1 }
+
+  proof has_cell_at(shape, rank)
+
+  cells_from(shape, rank).trailing_zeros()
+}
+
+// How far that cell's pixel is from the anchor's, in rows of this width.
+pub spec fn offset_at(shape: Shape, rank: Int, width: Int) -> Int {
+  require 0 <= rank < cell_count(shape)
+
+  cell_at(shape, rank) / 4 * width + cell_at(shape, rank) % 4 - 1
+}
+
+// Calls `visit` with each cell's rank and the index of its pixel, in order.
+pub inline fn each_pixel(shape: Shape, anchor_pixel: Int, grid: Grid, visit: fn(Int, Int)) {
   var cells: u64 = cells_of(shape)
-  while cells != 0 {
+  for rank in 0..cell_count(shape) {
+    invariant cells == cells_from(shape, rank)
+
     cell = cells.trailing_zeros()
-    visit(anchor_pixel + cell / 4 * grid.width + cell % 4 - 1)
+    prove cell == cell_at(shape, rank) by { unfold cell_at(shape, rank) }
+    visit(rank, anchor_pixel + cell / 4 * grid.width + cell % 4 - 1)
     cells = masks.clear_first_set_bit(cells)
   }
 }
@@ -48,6 +79,8 @@ pub inline fn each_pixel(shape: Shape, anchor_pixel: Int, grid: Grid, visit: fn(
 pub data Reach { left: u8, right: u8, down: u8 }
 
 pub fn reach_of(shape: Shape) -> Reach {
+  claim never panics
+
   cells = u64(cells_of(shape))
   columns = (cells | cells >> 4 | cells >> 8) & 15
   Reach {

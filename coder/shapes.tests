@@ -41,7 +41,7 @@ test "every hit is in exactly one cluster" (seed: Int, density: u8) {
   var covered = List.filled(region_area, u16(0)), previous = -1
   for (anchor, shape) in clusters_of(one_region, exposure) {
     expect anchor > previous and reach_of(shape).fits(anchor, one_region.region(0))
-    each_pixel(shape, anchor, one_region, pixel => covered[pixel] += 1)
+    each_pixel(shape, anchor, one_region, (_, pixel) => covered[pixel] += 1)
     previous = anchor
   }
 
@@ -53,7 +53,7 @@ test "a shape fits exactly where all of its cells do" {
   (x, y) = (each(0..6), each(0..4))
   for shape in 0..1 << shape_width {
     var is_inside = true
-    each_pixel(shape, y * 32 + x, one_region, pixel => {
+    each_pixel(shape, y * 32 + x, one_region, (_, pixel) => {
       is_inside = is_inside and pixel % 32 < region.width and pixel / 32 < region.height
     })
 

@@ -21,10 +21,11 @@ pub type Scheme {
   pub readonly groups: List<Group>,
   fields: Box<Fields>,
 }
+  claim @scales.size == @grid.region_count()
 
 pub data Codes { tokens: gaps.TokenCode, shapes: ShapeCode, counts: numbers.NumberCode }
 
-type ShapeCode = Code where it.symbol_width == shapes.shape_width
+pub type ShapeCode = Code where it.symbol_width == shapes.shape_width
 
 pub data Group { scale: Scale, members: List<Region> }
 
@@ -44,6 +45,8 @@ const max_row_width = region_side * (gaps.max_width + prefix.max_width + numbers
 
 pub fn Scheme.new(grid: Grid, take scales: List<Scale>, take codes: Codes) -> Scheme {
   require scales.size == grid.region_count()
+  claim never panics
+  claim result.grid == grid and result.scales == scales and result.codes == codes
 
   var groups = List.filled_by(gaps.max_scale + 1, scale => Group { scale: u8(scale), members: [] })
   grid.each_region((number, _, region) => groups[scales[number]].members.push(region))
@@ -52,6 +55,8 @@ pub fn Scheme.new(grid: Grid, take scales: List<Scale>, take codes: Codes) -> Sc
 }
 
 fn fields_of(codes: Codes) -> Box<Fields> {
+  claim never panics
+
   var fields = Box.of(Fields {
     steps: [bits.nothing.shortened(); 2 * listed_steps],
     shapes: [bits.nothing.shortened(); 1 << shapes.shape_width],
@@ -150,7 +155,7 @@ simd fn Scheme.code_region(
     }
 
     if shapes.has_counts(shape) {
-      shapes.each_pixel(shape, offset_of(@grid, anchor), @grid, pixel => {
+      shapes.each_pixel(shape, offset_of(@grid, anchor), @grid, (_, pixel) => {
         part.writer.put(@count_field(pixels[pixel]))
       })
     }
@@ -206,7 +211,7 @@ pub simd fn Tally.add(
     cluster_count += 1
     @clusters_by_shape[shape] += 1
     if shapes.has_counts(shape) {
-      shapes.each_pixel(shape, offset_of(layout, anchor), layout, pixel => {
+      shapes.each_pixel(shape, offset_of(layout, anchor), layout, (_, pixel) => {
         @counts_by_bucket[numbers.bucket_of(pixels[pixel])] += 1
       })
     }

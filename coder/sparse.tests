@@ -135,7 +135,7 @@ test "every shape comes back, with counts and without" {
   is_counted = each(false, true)
   var exposure = List.filled(scheme.grid.pixel_count(), u16(0))
   for shape in 0..shapes.counts_flag {
-    shapes.each_pixel(shape, shape * 4 * region_side + 1, scheme.grid, pixel => {
+    shapes.each_pixel(shape, shape * 4 * region_side + 1, scheme.grid, (_, pixel) => {
       exposure[pixel] = if is_counted { u16(1 + (pixel + shape) % 3) } else { 1 }
     })
   }

@@ -109,7 +109,7 @@ simd fn Batch.refill(
     }
 
     reader.skip(width)
-    cell_count = shapes.cells_of(shape).count_ones()
+    cell_count = shapes.cell_count(shape)
     is_short = cell_count <= short_cells and not shapes.has_counts(shape)
     counts = if is_short { ones } else { elsewhere }
     @clusters[@size] = Cluster { slot: u32(slot), shape: u16(shape), counts }
@@ -188,11 +188,11 @@ simd fn Batch.draw(
 
     anchor = sparse.pixel_at(grid, region, place)
     if cluster.counts[0] == 0 {
-      shapes.each_pixel(Int(cluster.shape), anchor, grid, pixel => {
-        exposure[pixel] = @long_counts[long_at]
-        long_at += 1
+      shapes.each_pixel(Int(cluster.shape), anchor, grid, (rank, pixel) => {
+        exposure[pixel] = @long_counts[long_at + rank]
       })
 
+      long_at += shapes.cell_count(Int(cluster.shape))
       continue
     }
 
