@@ -72,6 +72,11 @@ pub simd fn write(grid: Grid, exposure: [u16], chosen: Plan, edit writer: Writer
 inline fn write_unary(counts: [u16; region_area], edit writer: Writer) {
   runs = unary.join(counts)
   for run in 0..unary.run_count {
+    proof unfold unary.is_joined(
+      counts[run * 16..(run + 1) * 16],
+      runs.values[run],
+      runs.widths[run],
+    )
     if runs.widths[run] <= bits.max_field {
       writer.put(Field { value: runs.values[run], width: Int(runs.widths[run]) })
     } else {

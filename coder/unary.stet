@@ -1,5 +1,7 @@
 // Writes and reads many unary codes at once. A count's code is that many zeros, and then a one.
 
+part proofs/unary
+
 import ./bits
 import ./grid { region_area }
 
@@ -12,33 +14,79 @@ pub const run_count = region_area / run_size
 // Codes that are joined end to end. A value means nothing if its width is over `bits.max_field`.
 pub data Joined<n> { values: [u64; n], widths: [u64; n] }
 
-pub spec fn is_clean(value: u64, width: u64) -> Bool {
-  width > bits.max_field or value >> Int(width) == 0
+pub spec fn zeros(count: Int) -> [Int] {
+  opaque
+
+  require count >= 0
+  claim result.size == count and every bit in result { bit == 0 }
+
+  range_list(0, count).map(_ => 0)
+}
+
+pub spec fn codes(counts: [u16]) -> [Int] { counts.flat_map(count => zeros(count) + [1]) }
+
+// Whether a value and a width are these counts' codes, unless they're too wide for a field.
+pub spec fn is_joined(counts: [u16], value: u64, width: u64) -> Bool {
+  opaque
+  width <= 32 * counts.size
+    and if width <= bits.max_field {
+      value >> Int(width) == 0
+        and counts.all(count => count < limit)
+        and bits.low_bits_of(value, width) == codes(counts)
+    }
 }
 
 // Joins the codes of each run of counts. A run with a count that isn't under the limit is too wide.
 pub simd fn join(counts: [u16; region_area]) -> Joined<run_count> {
-  claim every run in 0..run_count { is_clean(result.values[run], result.widths[run]) }
+  claim every run in 0..run_count {
+    is_joined(counts[run * run_size..(run + 1) * run_size], result.values[run], result.widths[run])
+  }
 
   var values = [u32(0); region_area / 2], widths = [u32(0); region_area / 2]
   for pair in 0..region_area / 2 {
-    invariant every at in 0..pair { widths[at] <= 57 and is_clean(values[at], widths[at]) }
+    invariant every at in 0..pair {
+      is_joined(counts[2 * at..2 * at + 2], values[at], widths[at])
+    }
 
     (first, second) = (u32(counts[2 * pair]), u32(counts[2 * pair + 1]))
     values[pair] = u32(1) <<% Int(first & 31) | u32(2) <<% Int((first + second) & 31)
     widths[pair] = if max(first, second) < limit { first + second + 2 } else { bits.max_field + 1 }
+    proof two_are_joined(counts[2 * pair..2 * pair + 2], values[pair], widths[pair])
   }
 
   fours = join_pairs<4 * run_count>(at => (u64(values[at]), u64(widths[at])))
+  prove every at in 0..4 * run_count {
+    is_joined(counts[4 * at..4 * at + 4], fours.values[at], fours.widths[at])
+  } by {
+    halves_are_joined(
+      counts,
+      4 * at,
+      2,
+      (values[2 * at], widths[2 * at]),
+      (values[2 * at + 1], widths[2 * at + 1]),
+    )
+  }
+
   eights = join_pairs<2 * run_count>(at => (fours.values[at], fours.widths[at]))
-  join_pairs<run_count>(at => (eights.values[at], eights.widths[at]))
+  prove every at in 0..2 * run_count {
+    is_joined(counts[8 * at..8 * at + 8], eights.values[at], eights.widths[at])
+  } by {
+    halves_are_joined(counts, 8 * at, 4, fours.at(2 * at), fours.at(2 * at + 1))
+  }
+
+  runs = join_pairs<run_count>(at => (eights.values[at], eights.widths[at]))
+  prove every at in 0..run_count {
+    is_joined(counts[16 * at..16 * at + 16], runs.values[at], runs.widths[at])
+  } by {
+    halves_are_joined(counts, 16 * at, 8, eights.at(2 * at), eights.at(2 * at + 1))
+  }
+
+  runs
 }
 
-// A shift only wraps in a code that's too wide, and no width reaches 512.
 inline fn join_pairs<n>(code_at: fn(Int) -> (u64, u64)) -> Joined<n> {
   claim every pair in 0..n {
-    (result.values[pair], result.widths[pair])
-      == joined_pair(code_at(2 * pair), code_at(2 * pair + 1))
+    result.at(pair) == joined_pair(code_at(2 * pair), code_at(2 * pair + 1))
   }
 
   var joined = Joined<n> { values: [0; n], widths: [0; n] }
@@ -50,19 +98,19 @@ inline fn join_pairs<n>(code_at: fn(Int) -> (u64, u64)) -> Joined<n> {
   joined
 }
 
+// A shift only wraps in a code that's too wide, and no width is over 512.
 inline fn joined_pair(first: (u64, u64), second: (u64, u64)) -> (u64, u64) {
-  claim if first.1 < 512
-      and second.1 < 512
-      and is_clean(first.0, first.1)
-      and is_clean(second.0, second.1) {
-    result.1 == first.1 + second.1 and is_clean(result.0, result.1)
-  } by bits
-
   (first.0 | second.0 <<% Int(first.1 & 63), first.1 +% second.1)
 }
 
 // Returns the word's bits below its first run of `limit` zeros.
 pub inline fn within_limit(word: u64) -> u64 {
+  claim if word >> bits.max_field == 0 {
+    result >> bits.max_field == 0 and result == bits.lowest(word, result.bit_width())
+  } by bits
+
+  claim has_no_long_run(result) by bits
+
   two = ~word & ~word >> 1
   four = two & two >> 2
   twelve = four & four >> 4 & four >> 8
@@ -73,22 +121,36 @@ pub inline fn within_limit(word: u64) -> u64 {
 // is left with anything.
 pub inline fn split(field: u64, edit counts: [u16]) -> Size {
   require counts.size == bits.max_field
+  proved require field >> bits.max_field == 0
+  claim never panics
+  claim result <= counts.size
+    and codes(counts[..result]) == bits.low_bits_of(field, field.bit_width())
 
-  var found = 0, zeros: u16 = 0
+  var found = 0, run: u16 = 0
   for at in 0..bits.max_field / 8 {
+    invariant 0 <= found and found + run <= 8 * at
+    invariant codes(counts[..found]) + zeros(run) == bits.low_bits_of(field, 8 * at)
+
+    spec before = counts
     byte = u8.wrap(field >> (8 * at))
     entry = by_byte[byte]
+    proof entry_is_right(byte)
     for k in 0..8 { counts[found + k] = entry[k] }
-    counts[found] = entry[0] + zeros
+    counts[found] = entry[0] + run
+    proof split_byte(field, at, before[..found], run, counts[..found + byte.count_ones()])
     found += byte.count_ones()
-    zeros = zeros * u16(byte == 0) + u16(byte.leading_zeros())
+    run = run * u16(byte == 0) + u16(byte.leading_zeros())
   }
 
+  proof ends_at_last_one(field, counts[..found], run)
   found
 }
 
 // For each byte, the number of zeros before each of its ones.
-const by_byte = by_byte_table()
+const by_byte: ByteTable = by_byte_table()
+
+// The build tests this, and proofs rely on it.
+type ByteTable = [[u16; 8]; 256] where every byte in 0..256 { is_entry_for(u8(byte), it[byte]) }
 
 fn by_byte_table() -> [[u16; 8]; 256] {
   var entries = [[u16(0); 8]; 256]

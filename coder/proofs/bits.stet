@@ -1,6 +1,6 @@
 part of bits
 
-spec fn low_bits_of(word: u64, count: Int) -> [Int] {
+pub spec fn low_bits_of(word: u64, count: Int) -> [Int] {
   opaque
 
   require count >= 0
@@ -25,7 +25,7 @@ proof fn joined_bit(low: u64, low_width: Int, high: u64, at: Int) {
     == if at < low_width { has_bit(low, at) } else { has_bit(high, at - low_width) } by bits
 }
 
-proof fn joined_words(low: u64, low_width: Int, high: u64, high_width: Int) {
+pub proof fn joined_words(low: u64, low_width: Int, high: u64, high_width: Int) {
   require 0 <= low_width, 0 <= high_width, low_width + high_width < 64
   require low >> low_width == 0, high >> high_width == 0
   claim (low | high <<% low_width) >> (low_width + high_width) == 0 by bits
@@ -53,7 +53,7 @@ proof fn shifted_bit(word: u64, shift: Int, at: Int) {
   claim has_bit(word >> shift, at) == has_bit(word, at + shift) by bits
 }
 
-proof fn split_word(word: u64, low_width: Int, high_width: Int) {
+pub proof fn split_word(word: u64, low_width: Int, high_width: Int) {
   require 0 <= low_width < 64, 0 <= high_width <= 64
   claim low_bits_of(word, low_width + high_width)
     == low_bits_of(word, low_width) + low_bits_of(word >> low_width, high_width)
