@@ -165,6 +165,8 @@ fn Model.sparse_packet(self, coded: SparseCoding) -> List<u8> {
 }
 
 fn Model.dense_packet(self, plan: dense.Plan, exposure: [u16]) -> List<u8> {
+  proved require plan.is_for(@scheme.grid, exposure)
+
   var writer = start_packet(:dense, coding_width + plan.bit_count)
   dense.write(@scheme.grid, exposure, plan, edit writer)
   @finish_packet(writer)

@@ -4,8 +4,10 @@
 // Each region has a mode, which is whichever makes it smallest: empty, raw, or a Rice code that
 // keeps some number of each count's low bits as they are.
 
+part proofs/dense
+
 import ./bits { Field, Reader, Writer }
-import ./grid { Grid, Region, region_area, region_side }
+import ./grid { Grid, Region, is_inside, region_area, region_side }
 import ./unary
 
 const mode_width = 4
@@ -14,7 +16,7 @@ const unary_mode = 1
 const raw_mode = 15
 
 // Modes 1 to 14 are Rice codes, which keep one bit fewer than the mode's number.
-type Mode = Int where 0 <= it <= raw_mode
+pub type Mode = Int where 0 <= it <= raw_mode
 type KeptBits = Int where 0 <= it <= 13
 
 // A Rice code with this many zeros is followed by a raw count. So one faulty pixel costs 28 bits,
@@ -26,12 +28,58 @@ const longest_code = escape_zeros + count_width
 // Reading a region may store a field's worth of counts past its end.
 const read_room = region_area + bits.max_field
 
+// What FORMAT.md has for a count, for a region's counts, and for the first few regions.
+spec fn code_of(count: u16, mode: Mode) -> [Int] {
+  if mode == empty_mode { return [] }
+  if mode == raw_mode { return Field { value: count, width: count_width }.bits() }
+  rice_code(count, mode - 1).bits()
+}
+
+spec fn codes_of(counts: [u16], mode: Mode) -> [Int] {
+  counts.flat_map(count => code_of(count, mode))
+}
+
+pub spec fn bits_of(grid: Grid, exposure: [u16], modes: [Mode]) -> [Int] {
+  require exposure.size == grid.pixel_count(), modes.size <= grid.region_count()
+
+  mode = modes.last() else return []
+  bits_of(grid, exposure, modes[..modes.size - 1])
+    + Field { value: u64(mode), width: mode_width }.bits()
+    + codes_of(grid.counts_in(modes.size - 1, exposure), mode)
+}
+
+spec fn can_code(counts: [u16], mode: Mode) -> Bool {
+  mode != empty_mode or counts.all(count => count == 0)
+}
+
+spec fn is_cheapest(counts: [u16], mode: Mode) -> Bool {
+  can_code(counts, mode) and every other: Mode {
+    if can_code(counts, other) { codes_of(counts, mode).size <= codes_of(counts, other).size }
+  }
+}
+
+// Whether the plan has each region's cheapest mode, and the size that those give.
+pub spec fn Plan.is_for(self, grid: Grid, exposure: [u16]) -> Bool {
+  exposure.size == grid.pixel_count()
+    and @modes.size == grid.region_count()
+    and @bit_count == bits_of(grid, exposure, @modes).size
+    and every number, mode in @modes { is_cheapest(grid.counts_in(number, exposure), mode) }
+}
+
 // The regions' modes, and the exact number of bits that writing with them takes.
-pub type Plan { modes: List<Mode>, pub readonly bit_count: Size }
+pub type Plan { pub readonly modes: List<Mode>, pub readonly bit_count: Size }
 
 pub simd fn plan(grid: Grid, exposure: [u16]) -> Plan {
+  require exposure.size == grid.pixel_count()
+  claim never panics
+  claim result.is_for(grid, exposure)
+
   var modes = List<Mode>(), bit_count = 0, buffer = [u16(0); region_area]
   for number in 0..grid.region_count() {
+    invariant modes.size == number and bit_count == bits_of(grid, exposure, modes).size
+    invariant bit_count <= number * (mode_width + count_width * region_area)
+    invariant every at, mode in modes { is_cheapest(grid.counts_in(at, exposure), mode) }
+
     region = grid.region(number)
     gather(grid, region, exposure, edit buffer)
     (mode, cost) = cheapest_mode(buffer[..region.pixel_count()])
@@ -49,9 +97,14 @@ pub fn fewest_bits(grid: Grid, busy_area: Size) -> Size {
 }
 
 pub simd fn write(grid: Grid, exposure: [u16], chosen: Plan, edit writer: Writer) {
+  proved require chosen.is_for(grid, exposure)
+  claim writer.bits() == (old writer).bits() + bits_of(grid, exposure, chosen.modes)
+
   writer.make_room(chosen.bit_count)
   var buffer = [u16(0); region_area]
   for number, mode in chosen.modes {
+    invariant writer.bits() == (old writer).bits() + bits_of(grid, exposure, chosen.modes[..number])
+
     writer.put(Field { value: u64(mode), width: mode_width })
     if mode == empty_mode { continue }
 
@@ -59,28 +112,35 @@ pub simd fn write(grid: Grid, exposure: [u16], chosen: Plan, edit writer: Writer
     gather(grid, region, exposure, edit buffer)
     counts = buffer[..region.pixel_count()]
     if mode == raw_mode {
-      write_codes(counts, edit writer, count => Field { value: count, width: count_width })
+      write_codes(counts, raw_mode, edit writer)
     } else if mode == unary_mode and counts.size == region_area {
       write_unary(buffer, edit writer)
     } else {
-      write_codes(counts, edit writer, count => rice_code(count, mode - 1))
+      write_codes(counts, mode, edit writer)
     }
   }
 }
 
 // Writes a full region in the Rice code that keeps no bits, 16 counts at a time where they fit.
 inline fn write_unary(counts: [u16; region_area], edit writer: Writer) {
+  claim writer.bits() == (old writer).bits() + codes_of(counts, unary_mode)
+
   runs = unary.join(counts)
   for run in 0..unary.run_count {
+    invariant writer.bits()
+      == (old writer).bits() + codes_of(counts[..run * unary.run_size], unary_mode)
+
     proof unfold unary.is_joined(
       counts[run * 16..(run + 1) * 16],
       runs.values[run],
       runs.widths[run],
     )
+    proof codes_join(counts[..run * 16], counts[run * 16..(run + 1) * 16], unary_mode)
     if runs.widths[run] <= bits.max_field {
+      proof small_codes_are_unary(counts[run * 16..(run + 1) * 16])
       writer.put(Field { value: runs.values[run], width: Int(runs.widths[run]) })
     } else {
-      write_codes(counts.chunk(run, unary.run_size), edit writer, count => rice_code(count, 0))
+      write_codes(counts.chunk(run, unary.run_size), unary_mode, edit writer)
     }
   }
 }
@@ -102,8 +162,8 @@ pub simd fn read(grid: Grid, edit reader: Reader, edit exposure: [u16]) -> Bool 
       return false
     }
 
-    each_row(grid, region, (at, start, width) => {
-      exposure[start..start + width].copy_from(buffer[at..at + width])
+    each_row(grid, region, (y, start, width) => {
+      exposure[start..start + width].copy_from(buffer[y * width..y * width + width])
     })
   }
 
@@ -134,43 +194,65 @@ inline fn read_unary(size: Size, edit reader: Reader, edit buffer: [u16; read_ro
   }
 }
 
-// Calls `visit` for each of a region's rows, with its place in a buffer that has them end to end,
-// its place in the exposure, and its width. That's a constant if it's full, so a copy needs no
-// call.
-inline fn each_row(grid: Grid, region: Region, visit: fn(Size, Size, Size)) {
+// Calls `visit` for each of a region's rows, with its y, its place in the exposure, and its width.
+// That's a constant if it's full, so a copy needs no call.
+inline fn each_row(grid: Grid, region: Region, visit: fn(Int, Size, Size)) {
   for y in 0..Int(region.height) {
     start = Int(region.first) + y * grid.width
     if region.width == region_side {
-      visit(y * region_side, start, region_side)
+      visit(y, start, region_side)
     } else {
-      visit(y * Int(region.width), start, Int(region.width))
+      visit(y, start, Int(region.width))
     }
   }
 }
 
 // Copies a region's rows to the start of the buffer, end to end.
 inline fn gather(grid: Grid, region: Region, exposure: [u16], edit buffer: [u16; region_area]) {
-  each_row(grid, region, (at, start, width) => {
-    buffer[at..at + width].copy_from(exposure[start..start + width])
+  proved require grid.holds(region) and exposure.size == grid.pixel_count()
+  claim never panics
+  claim buffer[..region.pixel_count()] == grid.rows_of(region, exposure, region.height)
+
+  each_row(grid, region, (y, start, width) => {
+    invariant buffer[..y * region.width] == grid.rows_of(region, exposure, y)
+
+    proof is_inside(grid, region, width - 1, y)
+    buffer[y * width..y * width + width].copy_from(exposure[start..start + width])
   })
 }
 
 // Returns the lowest mode that takes the fewest bits for these counts, and that number of bits.
 simd fn cheapest_mode(counts: [u16]) -> (Mode, Int) {
   require counts.size <= region_area
+  claim never panics
+  claim is_cheapest(counts, result.0) and result.1 == codes_of(counts, result.0).size
+  claim 0 <= result.1 <= count_width * counts.size
 
+  proof plain_sizes(counts)
   var used_bits: u16 = 0
-  for count in counts { used_bits |= count }
+  for at, count in counts {
+    invariant every earlier in counts[..at] { earlier <= used_bits }
+    invariant used_bits == 0 or any earlier in counts[..at] { earlier != 0 }
+
+    used_bits |= count
+  }
+
   if used_bits == 0 { return (empty_mode, 0) }
 
   var best: Mode = raw_mode, best_cost = count_width * counts.size + 1
   for kept in 0..min(u64(used_bits).bit_width(), raw_mode - 1) {
+    invariant best != empty_mode and 0 <= best_cost <= count_width * counts.size + 1
+    invariant min(best_cost, count_width * counts.size) == codes_of(counts, best).size
+    invariant every mode in 1..kept + 1 { best_cost <= codes_of(counts, mode).size }
+
     // Every count takes more bits than are kept, so no later mode can do better either.
     if (kept + 1) * counts.size >= best_cost { break }
 
     // This can't wrap, since a region's codes take at most 28 * 1,024 bits.
     var cost: u16 = 0
-    for count in counts {
+    for at, count in counts {
+      invariant cost == codes_of(counts[..at], kept + 1).size <= longest_code * at
+
       zeros = count >> kept
       cost = cost +% if zeros < escape_zeros { zeros + u16(kept + 1) } else { longest_code }
     }
@@ -178,10 +260,14 @@ simd fn cheapest_mode(counts: [u16]) -> (Mode, Int) {
     if cost < best_cost { (best, best_cost) = (kept + 1, cost) }
   }
 
+  proof more_kept_bits_cost_more(counts, used_bits)
   (best, min(best_cost, count_width * counts.size))
 }
 
 inline fn rice_code(count: u16, kept: KeptBits) -> Field {
+  claim never panics
+  claim result.width
+    == if count >> kept < escape_zeros { Int(count >> kept) + 1 + kept } else { longest_code }
   claim result.width <= longest_code and result.is_clean()
   claim read_rice_code(result.value, kept) == (u64(count), result.width)
 
@@ -204,12 +290,30 @@ inline fn read_rice_code(word: u64, kept: KeptBits) -> (u64, Int) {
 }
 
 // Two codes always fit in one field, so this and read_codes go a pair at a time.
-inline fn write_codes(counts: [u16], edit writer: Writer, code_of: fn(u16) -> Field) {
+inline fn write_codes(counts: [u16], mode: Mode, edit writer: Writer) {
+  proved require mode != empty_mode
+  claim writer.bits() == (old writer).bits() + codes_of(counts, mode)
+
   for pair in 0..counts.size / 2 {
-    writer.put(code_of(counts[2 * pair]).followed_by(code_of(counts[2 * pair + 1])))
+    invariant writer.bits() == (old writer).bits() + codes_of(counts[..2 * pair], mode)
+
+    writer.put(field_of(counts[2 * pair], mode).followed_by(field_of(counts[2 * pair + 1], mode)))
+    proof one_more_code(counts, 2 * pair, mode)
+    proof one_more_code(counts, 2 * pair + 1, mode)
   }
 
-  if counts.size % 2 == 1 { writer.put(code_of(counts[counts.size - 1])) }
+  if counts.size % 2 == 1 {
+    writer.put(field_of(counts[counts.size - 1], mode))
+    proof one_more_code(counts, counts.size - 1, mode)
+  }
+}
+
+inline fn field_of(count: u16, mode: Mode) -> Field {
+  if mode == raw_mode {
+    Field { value: count, width: count_width }
+  } else {
+    rice_code(count, mode - 1)
+  }
 }
 
 inline fn read_codes(edit reader: Reader, edit counts: [u16], kept: KeptBits) -> Bool {

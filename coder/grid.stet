@@ -68,6 +68,36 @@ pub fn Grid.band_end(self, region: Region) -> Size {
 
 pub fn Region.pixel_count(self) -> Size { Int(@width) * Int(@height) }
 
+// A region's first few rows of counts, end to end.
+pub spec fn Grid.rows_of(self, region: Region, exposure: [u16], row_count: Int) -> [u16] {
+  require @holds(region), exposure.size == @pixel_count(), 0 <= row_count <= region.height
+  decreases row_count
+  claim result.size == row_count * region.width
+
+  if row_count == 0 { return [] }
+  proof is_inside(self, region, Int(region.width) - 1, row_count - 1)
+  start = Int(region.first) + (row_count - 1) * @width
+  @rows_of(region, exposure, row_count - 1) + exposure[start..start + region.width]
+}
+
+// All the counts of the region that has this number.
+pub spec fn Grid.counts_in(self, number: Int, exposure: [u16]) -> [u16] {
+  require 0 <= number < @region_count(), exposure.size == @pixel_count()
+  claim result.size == @region(number).pixel_count()
+
+  @rows_of(@region(number), exposure, @region(number).height)
+}
+
+// Where a region's pixel is in the grid.
+pub proof fn is_inside(grid: Grid, region: Region, x: Int, y: Int) {
+  require grid.holds(region), 0 <= x < region.width, 0 <= y < region.height
+
+  spec pixel = Int(region.first) + y * grid.width + x
+  claim 0 <= pixel < grid.pixel_count()
+  claim pixel / grid.width == Int(region.first) / grid.width + y
+  claim pixel % grid.width == Int(region.first) % grid.width + x
+}
+
 test "the regions cover each pixel once" {
   grid = Grid { width: each(1, 31, 32, 33, 70), height: each(1, 32, 65) }
   var visits = List.filled(grid.pixel_count(), 0)
