@@ -186,7 +186,7 @@ pub spec fn Reader.is_shown_by(self, word: u64, count: Int) -> Bool {
 
 pub inline fn Reader.next(edit self, width: Width) -> u64 {
   claim @position == old @position + width and @bytes == old @bytes
-  claim result >> width == 0
+  claim result >> width == 0 and result == lowest((old self).peek(), width)
 
   // A field that was written here is what's read.
   claim every value: u64 {

@@ -6,8 +6,11 @@
 
 part proofs/dense
 
+import cursor/low_bits
 import ./bits { Field, Reader, Writer }
-import ./grid { Grid, Region, is_inside, region_area, region_side }
+import ./grid {
+  Grid, Region, has_one_region, is_in_row, is_inside, rows_have_pixel, region_area, region_side,
+}
 import ./unary
 
 const mode_width = 4
@@ -24,6 +27,9 @@ type KeptBits = Int where 0 <= it <= 13
 const escape_zeros = unary.limit
 const count_width = 16
 const longest_code = escape_zeros + count_width
+
+// Even a forged region has no more bits than this.
+const max_region_width = mode_width + bits.max_field * region_area
 
 // Reading a region may store a field's worth of counts past its end.
 const read_room = region_area + bits.max_field
@@ -147,47 +153,166 @@ inline fn write_unary(counts: [u16; region_area], edit writer: Writer) {
 
 // Overwrites the whole exposure. Returns false if a code stands for a count that's too large.
 pub simd fn read(grid: Grid, edit reader: Reader, edit exposure: [u16]) -> Bool {
+  require exposure.size == grid.pixel_count()
+  proved require reader.position <= 8
+  claim never panics
+  claim reader.bytes == old reader.bytes
+
+  // Whatever was written comes back, in any modes that can code it.
+  claim every sent: List<u16>, modes: List<Mode> {
+    if are_next(old reader, grid, sent, modes) {
+      result
+        and exposure == sent
+        and reader.position == old reader.position + bits_of(grid, sent, modes).size
+    }
+  } by {
+    if are_next(old reader, grid, sent, modes) { has_read_all(grid, sent, exposure) }
+  }
+
   var buffer = [u16(0); read_room]
   for number in 0..grid.region_count() {
-    mode = Int(reader.next(mode_width))
-    region = grid.region(number)
-    size = region.pixel_count()
-    if mode == empty_mode {
-      buffer[..size].fill(0)
-    } else if mode == unary_mode {
-      read_unary(size, edit reader, edit buffer)
-    } else if mode == raw_mode {
-      for edit count in buffer[..size] { count = u16(reader.next(count_width)) }
-    } else if not read_codes(edit reader, edit buffer[..size], mode - 1) {
-      return false
+    invariant reader.bytes == old reader.bytes
+    invariant reader.position <= 8 + number * max_region_width
+    invariant every sent: List<u16>, modes: List<Mode> {
+      if are_next(old reader, grid, sent, modes) {
+        has_regions(grid, exposure, sent, number)
+          and reader.position == old reader.position + bits_of(grid, sent, modes[..number]).size
+      }
     }
 
-    each_row(grid, region, (y, start, width) => {
-      exposure[start..start + width].copy_from(buffer[y * width..y * width + width])
-    })
+    spec before = (reader, exposure)
+    region = grid.region(number)
+    is_valid = read_region(region.pixel_count(), edit reader, edit buffer)
+    prove every sent: List<u16>, modes: List<Mode> {
+      if are_next(old reader, grid, sent, modes) {
+        is_valid
+          and buffer[..region.pixel_count()] == grid.counts_in(number, sent)
+          and reader.position == old reader.position + bits_of(grid, sent, modes[..number + 1]).size
+      }
+    } by {
+      has_region(old reader, grid, sent, modes, number)
+    }
+
+    if not is_valid { return false }
+    scatter(grid, region, buffer, edit exposure)
+    prove every sent: List<u16>, modes: List<Mode> {
+      if are_next(old reader, grid, sent, modes) { has_regions(grid, exposure, sent, number + 1) }
+    } by {
+      one_more_region(grid, before.1, exposure, buffer, sent, number)
+    }
   }
 
   true
 }
 
+// Whether a reader is at the dense coding of an exposure.
+pub spec fn are_next(reader: Reader, grid: Grid, sent: [u16], modes: [Mode]) -> Bool {
+  sent.size == grid.pixel_count()
+    and modes.size == grid.region_count()
+    and (every number, mode in modes { can_code(grid.counts_in(number, sent), mode) })
+    and reader.is_at(bits_of(grid, sent, modes))
+}
+
+// Reads a region's mode, and then its counts into the start of the buffer.
+inline fn read_region(size: Size, edit reader: Reader, edit buffer: [u16; read_room]) -> Bool {
+  require size <= region_area
+  proved require reader.position < 1 << 50
+  claim never panics
+  claim reader.bytes == old reader.bytes
+    and reader.position <= old reader.position + max_region_width
+  claim every counts: List<u16>, mode: Mode {
+    if counts.size == size and is_region_next(old reader, counts, mode) {
+      result
+        and buffer[..size] == counts
+        and reader.position == old reader.position + mode_width + codes_of(counts, mode).size
+    }
+  }
+
+  found_mode = Int(reader.next(mode_width))
+  spec start = reader
+  var is_valid = true
+  if found_mode == empty_mode {
+    buffer[..size].fill(0)
+    proof read_empty(start, buffer[..size])
+  } else if found_mode == unary_mode {
+    read_unary(size, edit reader, edit buffer)
+  } else if found_mode == raw_mode {
+    read_raw(edit reader, edit buffer[..size])
+  } else {
+    is_valid = read_codes(edit reader, edit buffer[..size], found_mode - 1)
+  }
+
+  prove has_read(start, found_mode, size, buffer[..size], reader.position, is_valid)
+  proof unfold has_read(start, found_mode, size, buffer[..size], reader.position, is_valid)
+  is_valid
+}
+
+inline fn read_raw(edit reader: Reader, edit counts: [u16]) {
+  proved require counts.size <= region_area and reader.position < 1 << 51
+  claim never panics
+  claim reader.bytes == old reader.bytes
+    and reader.position == old reader.position + count_width * counts.size
+  claim has_read(old reader, raw_mode, counts.size, counts, reader.position, true)
+
+  proof read_none(reader, raw_mode, counts.size)
+  for at in 0..counts.size {
+    invariant reader.bytes == old reader.bytes
+      and reader.position == old reader.position + count_width * at
+    invariant has_read(old reader, raw_mode, counts.size, counts[..at], reader.position, true)
+
+    spec found = counts[..at]
+    proof read_one(old reader, raw_mode, counts.size, found, reader.position, true, reader.peek())
+    counts[at] = u16(reader.next(count_width))
+    prove counts[..at + 1] == found + [counts[at]]
+  }
+}
+
 // Reads a region in which every count is that many zeros and a one, as most crowded regions are.
 inline fn read_unary(size: Size, edit reader: Reader, edit buffer: [u16; read_room]) {
   require size <= region_area
+  proved require reader.position < 1 << 51
+  claim never panics
+  claim reader.bytes == old reader.bytes
+    and reader.position <= old reader.position + bits.max_field * size
+  claim has_read(old reader, unary_mode, size, buffer[..size], reader.position, true)
 
+  proof read_none(reader, unary_mode, size)
   var found = 0
   while found < size {
+    invariant found >= 0 and reader.bytes == old reader.bytes
+    invariant reader.position <= old reader.position + bits.max_field * min(found, size)
+    invariant has_read(
+      old reader,
+      unary_mode,
+      size,
+      buffer[..min(found, size)],
+      reader.position,
+      true,
+    )
+    decreases size - found
+
+    spec before = buffer[..found]
     word = bits.lowest(reader.peek(), bits.max_field)
+    proof bits.keeps_lowest(reader.peek(), reader.bytes, reader.position, bits.max_field)
     plain = unary.within_limit(word)
     if plain == 0 {
+      proof read_one(old reader, unary_mode, size, before, reader.position, true, word)
       (count, width) = read_rice_code(word, 0)
       buffer[found] = u16(count)
       found += 1
+      prove buffer[..found] == before + [u16(count)]
       reader.skip(width)
     } else {
       found += unary.split(plain, edit buffer[found..found + bits.max_field])
       var width = plain.bit_width()
 
       // The last word may run on into the next region.
+      spec more = buffer[before.size..min(found, size)]
+      spec excess = buffer[min(found, size)..found]
+      prove buffer[before.size..found] == more + excess
+        and buffer[..min(found, size)] == before + more
+      proof split_codes_are_next(reader, word, plain, more, excess)
+      proof read_more(old reader, unary_mode, size, before, reader.position, more)
       if found > size { width -= buffer[size..found].sum(count => Int(count) + 1) }
       reader.skip(width)
     }
@@ -218,6 +343,22 @@ inline fn gather(grid: Grid, region: Region, exposure: [u16], edit buffer: [u16;
 
     proof is_inside(grid, region, width - 1, y)
     buffer[y * width..y * width + width].copy_from(exposure[start..start + width])
+  })
+}
+
+// Copies a region's rows back from the buffer.
+inline fn scatter(grid: Grid, region: Region, buffer: [u16; read_room], edit exposure: [u16]) {
+  proved require grid.holds(region) and exposure.size == grid.pixel_count()
+  claim never panics
+  claim has_rows(grid, region, buffer, region.height, old exposure, exposure)
+
+  each_row(grid, region, (y, start, width) => {
+    invariant has_rows(grid, region, buffer, y, old exposure, exposure)
+
+    spec before = exposure
+    proof is_inside(grid, region, width - 1, y)
+    exposure[start..start + width].copy_from(buffer[y * width..y * width + width])
+    proof one_more_row(grid, region, buffer, y, old exposure, before, exposure)
   })
 }
 
@@ -269,7 +410,9 @@ inline fn rice_code(count: u16, kept: KeptBits) -> Field {
   claim result.width
     == if count >> kept < escape_zeros { Int(count >> kept) + 1 + kept } else { longest_code }
   claim result.width <= longest_code and result.is_clean()
-  claim read_rice_code(result.value, kept) == (u64(count), result.width)
+  claim read_rice_code(result.value, kept) == (u64(count), result.width) by {
+    if count >> kept < escape_zeros { short_code_reads_back(count, kept, result.value) }
+  }
 
   zeros = Int(count >> kept)
   if zeros >= escape_zeros {
@@ -281,6 +424,9 @@ inline fn rice_code(count: u16, kept: KeptBits) -> Field {
 
 // Returns the number whose code starts the word, and the code's width.
 inline fn read_rice_code(word: u64, kept: KeptBits) -> (u64, Int) {
+  claim never panics
+  claim 1 <= result.1 <= longest_code
+
   zeros = word.trailing_zeros()
   if zeros >= escape_zeros {
     return (bits.lowest(word >> escape_zeros, count_width), longest_code)
@@ -317,22 +463,55 @@ inline fn field_of(count: u16, mode: Mode) -> Field {
 }
 
 inline fn read_codes(edit reader: Reader, edit counts: [u16], kept: KeptBits) -> Bool {
+  proved require counts.size <= region_area and reader.position < 1 << 51
+  claim never panics
+  claim reader.bytes == old reader.bytes
+    and reader.position <= old reader.position + longest_code * counts.size
+  claim has_read(old reader, kept + 1, counts.size, counts, reader.position, result)
+
+  proof read_none(reader, kept + 1, counts.size)
   var used_bits: u64 = 0
   for pair in 0..counts.size / 2 {
+    invariant reader.bytes == old reader.bytes
+      and reader.position <= old reader.position + longest_code * 2 * pair
+    invariant has_read(
+      old reader,
+      kept + 1,
+      counts.size,
+      counts[..2 * pair],
+      reader.position,
+      used_bits <= 0xffff,
+    )
+
     word = reader.peek()
     (first, first_width) = read_rice_code(word, kept)
     (second, second_width) = read_rice_code(word >> first_width, kept)
+    spec found = counts[..2 * pair]
+    proof read_pair(old reader, kept, counts.size, found, reader.position, used_bits, word)
     reader.skip(first_width + second_width)
     used_bits |= first | second
     counts[2 * pair] = u16.wrap(first)
     counts[2 * pair + 1] = u16.wrap(second)
+    prove counts[..2 * pair + 2] == found + [u16.wrap(first)] + [u16.wrap(second)]
   }
 
   if counts.size % 2 == 1 {
     (last, width) = read_rice_code(reader.peek(), kept)
+    spec found = counts[..counts.size - 1]
+    proof read_one(
+      old reader,
+      kept + 1,
+      counts.size,
+      found,
+      reader.position,
+      used_bits <= 0xffff,
+      reader.peek(),
+    )
+    prove (used_bits | last <= 0xffff) == (used_bits <= 0xffff and last <= 0xffff)
     reader.skip(width)
     used_bits |= last
     counts[counts.size - 1] = u16.wrap(last)
+    prove counts == found + [u16.wrap(last)]
   }
 
   used_bits <= 0xffff

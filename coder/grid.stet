@@ -3,6 +3,8 @@
 // Regions are numbered row by row, as pixels are. Those at the right and bottom edges may be
 // smaller than the rest.
 
+part proofs/grid
+
 // A row of a region is one 32-bit word of a bitmap, and one cache line of counts.
 pub const region_side = 32
 pub const region_area = region_side * region_side
@@ -88,14 +90,23 @@ pub spec fn Grid.counts_in(self, number: Int, exposure: [u16]) -> [u16] {
   @rows_of(@region(number), exposure, @region(number).height)
 }
 
-// Where a region's pixel is in the grid.
-pub proof fn is_inside(grid: Grid, region: Region, x: Int, y: Int) {
-  require grid.holds(region), 0 <= x < region.width, 0 <= y < region.height
+// A pixel's column and row, counted from a region's first.
+pub spec fn Grid.x_in(self, region: Region, pixel: Int) -> Int {
+  pixel % @width - Int(region.first) % @width
+}
 
-  spec pixel = Int(region.first) + y * grid.width + x
-  claim 0 <= pixel < grid.pixel_count()
-  claim pixel / grid.width == Int(region.first) / grid.width + y
-  claim pixel % grid.width == Int(region.first) % grid.width + x
+pub spec fn Grid.y_in(self, region: Region, pixel: Int) -> Int {
+  pixel / @width - Int(region.first) / @width
+}
+
+pub spec fn Grid.is_in(self, region: Region, pixel: Int) -> Bool {
+  0 <= @x_in(region, pixel) < region.width and 0 <= @y_in(region, pixel) < region.height
+}
+
+// The number of the region that a pixel is in.
+pub spec fn Grid.number_at(self, pixel: Int) -> Int {
+  opaque
+  pixel / @width / region_side * @regions_across() + pixel % @width / region_side
 }
 
 test "the regions cover each pixel once" {

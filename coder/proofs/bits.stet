@@ -229,3 +229,17 @@ proof fn peeks_zeros(bytes: [u8], position: Int) {
     low_bits.shift_advances_word(bytes, 8 * (position >> 3), position & 7)
   }
 }
+
+pub proof fn keeps_lowest(word: u64, bytes: [u8], position: Int, width: Width) {
+  require low_bits.word_matches(word, bytes, position, 0, width)
+  claim low_bits.word_matches(lowest(word, width), bytes, position, 0, width)
+
+  prove every at in 0..width { has_bit(lowest(word, width), at) == has_bit(word, at) } by {
+    lowest_bit(word, width, at)
+  }
+}
+
+proof fn lowest_bit(word: u64, width: Width, at: Int) {
+  require 0 <= at < width
+  claim has_bit(lowest(word, width), at) == has_bit(word, at) by bits
+}

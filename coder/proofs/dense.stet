@@ -64,3 +64,381 @@ proof fn takes_at_most(counts: [u16], limit: u16, mode: Mode) {
     prove last >> (mode - 1) <= 1
   }
 }
+
+// If `start` was at the codes of `size` counts, then `found` are the first of them, `position` is
+// just after those, and the reader hasn't given up.
+spec fn has_read(
+  start: Reader,
+  mode: Mode,
+  size: Int,
+  found: [u16],
+  position: Int,
+  is_valid: Bool,
+) -> Bool {
+  opaque
+  found.size <= size and every counts: List<u16> {
+    if counts.size == size and can_code(counts, mode) and start.is_at(codes_of(counts, mode)) {
+      is_valid
+        and found == counts[..found.size]
+        and position == start.position + codes_of(found, mode).size
+    }
+  }
+}
+
+proof fn read_none(start: Reader, mode: Mode, size: Size) {
+  claim has_read(start, mode, size, [], start.position, true)
+
+  unfold has_read(start, mode, size, [], start.position, true)
+}
+
+proof fn read_empty(start: Reader, found: [u16]) {
+  require found.all(count => count == 0)
+  claim has_read(start, empty_mode, found.size, found, start.position, true)
+
+  plain_sizes(found)
+  unfold has_read(start, empty_mode, found.size, found, start.position, true)
+}
+
+// The number whose code starts the word, and that code's width.
+spec fn first_in(word: u64, mode: Mode) -> (u64, Int) {
+  if 0 < mode < raw_mode {
+    read_rice_code(word, mode - 1)
+  } else {
+    (bits.lowest(word, count_width), count_width)
+  }
+}
+
+proof fn rice_code_reads_back(count: u16, kept: KeptBits, word: u64) {
+  require rice_code(count, kept).starts(word)
+  claim read_rice_code(word, kept) == (u64(count), rice_code(count, kept).width)
+
+  if count >> kept < escape_zeros {
+    short_code_reads_back(count, kept, word)
+  } else {
+    escape_reads_back(count, kept, word)
+  }
+}
+
+proof fn escape_reads_back(count: u16, kept: KeptBits, word: u64) {
+  require bits.lowest(word, longest_code) == u64(count) << escape_zeros
+  claim read_rice_code(word, kept) == (u64(count), longest_code)
+
+  prove word.trailing_zeros() >= escape_zeros by bits
+  prove bits.lowest(word >> escape_zeros, count_width) == count by bits
+}
+
+proof fn short_code_reads_back(count: u16, kept: KeptBits, word: u64) {
+  spec zeros = Int(count >> kept)
+
+  require zeros < escape_zeros
+  require bits.lowest(word, zeros + 1 + kept) == (bits.lowest(count, kept) * 2 + 1) << zeros
+
+  claim read_rice_code(word, kept) == (u64(count), zeros + 1 + kept)
+
+  prove word.trailing_zeros() == zeros by bits
+  prove bits.lowest(word >> (zeros + 1), kept) == bits.lowest(count, kept) by bits
+  prove (u64(zeros) << kept) | bits.lowest(count, kept) == count by bits
+}
+
+proof fn code_reads_back(bytes: [u8], position: Int, count: u16, mode: Mode, word: u64) {
+  require mode != empty_mode, bits.has_bits(bytes, position, code_of(count, mode))
+  require low_bits.word_matches(word, bytes, position, 0, longest_code)
+  claim first_in(word, mode) == (u64(count), code_of(count, mode).size)
+
+  bits.starts_word(field_of(count, mode), bytes, position, word, longest_code)
+  if mode != raw_mode { rice_code_reads_back(count, mode - 1, word) }
+}
+
+proof fn has_code(bytes: [u8], position: Int, counts: [u16], mode: Mode, at: Int) {
+  require 0 <= at < counts.size, bits.has_bits(bytes, position, codes_of(counts, mode))
+  claim bits.has_bits(
+    bytes,
+    position + codes_of(counts[..at], mode).size,
+    code_of(counts[at], mode),
+  )
+
+  prove counts == counts[..at + 1] + counts[at + 1..]
+
+  codes_join(counts[..at + 1], counts[at + 1..], mode)
+  one_more_code(counts, at, mode)
+  bits.has_both(bytes, position, codes_of(counts[..at + 1], mode), codes_of(counts[at + 1..], mode))
+  bits.has_both(bytes, position, codes_of(counts[..at], mode), code_of(counts[at], mode))
+}
+
+proof fn read_one(
+  start: Reader,
+  mode: Mode,
+  size: Int,
+  found: [u16],
+  position: Int,
+  is_valid: Bool,
+  word: u64,
+) {
+  require mode != empty_mode,
+    found.size < size,
+    has_read(start, mode, size, found, position, is_valid)
+  require low_bits.word_matches(word, start.bytes, position, 0, longest_code)
+
+  spec number = first_in(word, mode).0
+  spec width = first_in(word, mode).1
+  claim has_read(
+    start,
+    mode,
+    size,
+    found + [u16.wrap(number)],
+    position + width,
+    is_valid and number <= 0xffff,
+  )
+
+  unfold has_read(start, mode, size, found, position, is_valid)
+  prove every counts: List<u16> {
+    if counts.size == size and start.is_at(codes_of(counts, mode)) {
+      is_valid
+        and number <= 0xffff
+        and found + [u16.wrap(number)] == counts[..found.size + 1]
+        and position + width == start.position + codes_of(counts[..found.size + 1], mode).size
+    }
+  } by {
+    prove found == counts[..found.size]
+    has_code(start.bytes, start.position, counts, mode, found.size)
+    code_reads_back(start.bytes, position, counts[found.size], mode, word)
+    one_more_code(counts, found.size, mode)
+  }
+
+  unfold has_read(
+    start,
+    mode,
+    size,
+    found + [u16.wrap(number)],
+    position + width,
+    is_valid and number <= 0xffff,
+  )
+}
+
+proof fn read_pair(
+  start: Reader,
+  kept: KeptBits,
+  size: Int,
+  found: [u16],
+  position: Int,
+  used_bits: u64,
+  word: u64,
+) {
+  require found.size + 2 <= size,
+    has_read(start, kept + 1, size, found, position, used_bits <= 0xffff)
+  require low_bits.word_matches(word, start.bytes, position, 0, bits.max_field)
+
+  spec first = read_rice_code(word, kept)
+  spec second = read_rice_code(word >> first.1, kept)
+  claim has_read(
+    start,
+    kept + 1,
+    size,
+    found + [u16.wrap(first.0)] + [u16.wrap(second.0)],
+    position + first.1 + second.1,
+    used_bits | (first.0 | second.0) <= 0xffff,
+  )
+
+  is_valid = used_bits <= 0xffff and first.0 <= 0xffff
+  read_one(start, kept + 1, size, found, position, used_bits <= 0xffff, word)
+  low_bits.right_shift_matches(word, start.bytes, position, bits.max_field, first.1)
+  read_one(
+    start,
+    kept + 1,
+    size,
+    found + [u16.wrap(first.0)],
+    position + first.1,
+    is_valid,
+    word >> first.1,
+  )
+  prove (used_bits | (first.0 | second.0) <= 0xffff) == (is_valid and second.0 <= 0xffff)
+}
+
+// Any counts whose codes come next are the next counts.
+proof fn read_more(start: Reader, mode: Mode, size: Int, found: [u16], position: Int, more: [u16]) {
+  require mode != empty_mode, found.size + more.size <= size
+  require has_read(start, mode, size, found, position, true)
+  require bits.has_bits(start.bytes, position, codes_of(more, mode))
+  decreases more.size
+  claim has_read(start, mode, size, found + more, position + codes_of(more, mode).size, true)
+
+  if more.last() is some(last) {
+    rest = more[..more.size - 1]
+    at = position + codes_of(rest, mode).size
+    one_more_code(more, rest.size, mode)
+    bits.has_both(start.bytes, position, codes_of(rest, mode), code_of(last, mode))
+    read_more(start, mode, size, found, position, rest)
+    low_bits.word_at_matches(start.bytes, at)
+    code_reads_back(start.bytes, at, last, mode, low_bits.word_at(start.bytes, at))
+    read_one(start, mode, size, found + rest, at, true, low_bits.word_at(start.bytes, at))
+    prove found + rest + [last] == found + more
+  } else {
+    prove found + more == found
+  }
+}
+
+proof fn split_codes_are_next(reader: Reader, word: u64, plain: u64, more: [u16], excess: [u16]) {
+  spec width = plain.bit_width()
+
+  require reader.is_shown_by(word, bits.max_field), width <= bits.max_field
+  require plain == bits.lowest(word, width), unary.has_no_long_run(plain)
+  require unary.codes(more + excess) == bits.low_bits_of(plain, width)
+
+  claim reader.is_at(codes_of(more, unary_mode))
+  claim codes_of(more, unary_mode).size == width - excess.sum(count => Int(count) + 1)
+  claim 0 <= excess.sum(count => Int(count) + 1) <= width
+
+  unary.are_under_limit(plain, 0, more + excess)
+  prove every at in 0..more.size { more[at] == (more + excess)[at] }
+  small_codes_are_unary(more)
+  unary.codes_join(more, excess)
+  unary.codes_size(excess)
+  bits.keeps_lowest(word, reader.bytes, reader.position, width)
+  prove reader.is_at(bits.low_bits_of(plain, width)) by {
+    unfold bits.has_bits(reader.bytes, reader.position, bits.low_bits_of(plain, width))
+  }
+
+  bits.has_both(reader.bytes, reader.position, unary.codes(more), unary.codes(excess))
+}
+
+spec fn is_region_next(reader: Reader, counts: [u16], mode: Mode) -> Bool {
+  can_code(counts, mode)
+    and reader.is_at(Field { value: u64(mode), width: mode_width }.bits())
+    and bits.has_bits(reader.bytes, reader.position + mode_width, codes_of(counts, mode))
+}
+
+proof fn has_region(start: Reader, grid: Grid, sent: [u16], modes: [Mode], number: Int) {
+  require sent.size == grid.pixel_count(), 0 <= number < modes.size <= grid.region_count()
+  require start.is_at(bits_of(grid, sent, modes))
+  decreases modes.size
+
+  spec at = start.position + bits_of(grid, sent, modes[..number]).size
+  spec codes = codes_of(grid.counts_in(number, sent), modes[number])
+  claim bits.has_bits(
+    start.bytes,
+    at,
+    Field { value: u64(modes[number]), width: mode_width }.bits(),
+  )
+  claim bits.has_bits(start.bytes, at + mode_width, codes)
+  claim start.position + bits_of(grid, sent, modes[..number + 1]).size
+    == at + mode_width + codes.size
+
+  last = modes.size - 1
+  earlier = bits_of(grid, sent, modes[..last])
+  header = Field { value: u64(modes[last]), width: mode_width }.bits()
+  bits.has_both(
+    start.bytes,
+    start.position,
+    earlier + header,
+    codes_of(grid.counts_in(last, sent), modes[last]),
+  )
+  bits.has_both(start.bytes, start.position, earlier, header)
+  if number < last { has_region(start, grid, sent, modes[..last], number) }
+}
+
+// Whether `after` is `before`, with the region's first few rows taken from the buffer.
+spec fn has_rows(
+  grid: Grid,
+  region: Region,
+  buffer: [u16],
+  row_count: Int,
+  before: [u16],
+  after: [u16],
+) -> Bool {
+  after.size == before.size and every pixel in 0..after.size {
+    if grid.is_in(region, pixel) and grid.y_in(region, pixel) < row_count {
+      buffer.get(grid.y_in(region, pixel) * region.width + grid.x_in(region, pixel)) == after[pixel]
+    } else {
+      after[pixel] == before[pixel]
+    }
+  }
+}
+
+proof fn one_more_row(
+  grid: Grid,
+  region: Region,
+  buffer: [u16],
+  y: Int,
+  first: [u16],
+  before: [u16],
+  after: [u16],
+) {
+  require grid.holds(region),
+    0 <= y < region.height,
+    has_rows(grid, region, buffer, y, first, before)
+
+  spec start = Int(region.first) + y * grid.width
+
+  require after.size == before.size,
+    every pixel in 0..after.size {
+      if start <= pixel < start + region.width {
+        buffer.get(y * region.width + pixel - start) == after[pixel]
+      } else {
+        after[pixel] == before[pixel]
+      }
+    }
+
+  claim has_rows(grid, region, buffer, y + 1, first, after)
+
+  prove every pixel in 0..after.size {
+    (start <= pixel < start + region.width)
+        == (grid.is_in(region, pixel) and grid.y_in(region, pixel) == y)
+      and if start <= pixel < start + region.width { grid.x_in(region, pixel) == pixel - start }
+  } by {
+    is_in_row(grid, region, y, pixel)
+  }
+}
+
+// Whether the first few regions are as they were sent.
+spec fn has_regions(grid: Grid, exposure: [u16], sent: [u16], count: Int) -> Bool {
+  exposure.size == sent.size and every pixel in 0..sent.size {
+    if 0 <= grid.number_at(pixel) < count { exposure[pixel] == sent[pixel] }
+  }
+}
+
+proof fn one_more_region(
+  grid: Grid,
+  before: [u16],
+  after: [u16],
+  buffer: [u16],
+  sent: [u16],
+  number: Int,
+) {
+  require 0 <= number < grid.region_count(),
+    sent.size == grid.pixel_count(),
+    has_regions(grid, before, sent, number)
+
+  spec region = grid.region(number)
+
+  require has_rows(grid, region, buffer, region.height, before, after)
+  require region.pixel_count() <= buffer.size,
+    buffer[..region.pixel_count()] == grid.counts_in(number, sent)
+
+  claim has_regions(grid, after, sent, number + 1)
+
+  prove every pixel in 0..sent.size {
+    if 0 <= grid.number_at(pixel) <= number { after[pixel] == sent[pixel] }
+  } by {
+    has_one_region(grid, pixel, number)
+    if grid.is_in(region, pixel) {
+      is_in_row(grid, region, 0, pixel)
+      rows_have_pixel(
+        grid,
+        region,
+        sent,
+        region.height,
+        grid.x_in(region, pixel),
+        grid.y_in(region, pixel),
+      )
+    }
+  }
+}
+
+proof fn has_read_all(grid: Grid, sent: [u16], exposure: [u16]) {
+  require sent.size == grid.pixel_count()
+  claim if has_regions(grid, exposure, sent, grid.region_count()) { exposure == sent }
+
+  prove every pixel in 0..sent.size { 0 <= grid.number_at(pixel) < grid.region_count() } by {
+    has_one_region(grid, pixel, 0)
+  }
+}

@@ -1,0 +1,57 @@
+part of grid
+
+// Where a region's pixel is in the grid.
+pub proof fn is_inside(grid: Grid, region: Region, x: Int, y: Int) {
+  require grid.holds(region), 0 <= x < region.width, 0 <= y < region.height
+
+  spec pixel = Int(region.first) + y * grid.width + x
+  claim 0 <= pixel < grid.pixel_count()
+  claim pixel / grid.width == Int(region.first) / grid.width + y
+  claim pixel % grid.width == Int(region.first) % grid.width + x
+}
+
+// Each pixel is in exactly one region.
+pub proof fn has_one_region(grid: Grid, pixel: Int, number: Int) {
+  require 0 <= pixel < grid.pixel_count(), 0 <= number < grid.region_count()
+  claim 0 <= grid.number_at(pixel) < grid.region_count()
+  claim grid.is_in(grid.region(number), pixel) == (grid.number_at(pixel) == number)
+
+  unfold grid.number_at(pixel)
+  across = grid.regions_across()
+  prove pixel / grid.width < grid.height
+  prove pixel % grid.width / region_side < across
+  prove grid.number_at(pixel) / across == pixel / grid.width / region_side
+  prove grid.number_at(pixel) % across == pixel % grid.width / region_side
+}
+
+// The pixels of one of a region's rows are next to each other.
+pub proof fn is_in_row(grid: Grid, region: Region, y: Int, pixel: Int) {
+  require grid.holds(region), 0 <= y < region.height, 0 <= pixel
+
+  spec start = Int(region.first) + y * grid.width
+  claim (start <= pixel < start + region.width)
+    == (grid.is_in(region, pixel) and grid.y_in(region, pixel) == y)
+  claim pixel
+    == Int(region.first) + grid.y_in(region, pixel) * grid.width + grid.x_in(region, pixel)
+
+  if start <= pixel < start + region.width { is_inside(grid, region, pixel - start, y) }
+}
+
+pub proof fn rows_have_pixel(
+  grid: Grid,
+  region: Region,
+  exposure: [u16],
+  row_count: Int,
+  x: Int,
+  y: Int,
+) {
+  require grid.holds(region), exposure.size == grid.pixel_count()
+  require 0 <= x < region.width, 0 <= y < row_count <= region.height
+  decreases row_count
+  claim y * region.width + x < row_count * region.width
+  claim exposure.get(Int(region.first) + y * grid.width + x)
+    == grid.rows_of(region, exposure, row_count)[y * region.width + x]
+
+  is_inside(grid, region, x, y)
+  if y < row_count - 1 { rows_have_pixel(grid, region, exposure, row_count - 1, x, y) }
+}
