@@ -37,7 +37,7 @@ pub fn Grid.region(self, number: Size) -> Region {
   @region_at(number % @regions_across() * region_side, number / @regions_across() * region_side)
 }
 
-inline fn Grid.region_at(self, left: Int, top: Int) -> Region {
+pub inline fn Grid.region_at(self, left: Int, top: Int) -> Region {
   proved require 0 <= left < @width and 0 <= top < @height
   claim never panics
   claim Int(result.first) % @width == left and Int(result.first) / @width == top
@@ -46,20 +46,6 @@ inline fn Grid.region_at(self, left: Int, top: Int) -> Region {
     first: u32(top * @width + left),
     width: u8(min(region_side, @width - left)),
     height: u8(min(region_side, @height - top)),
-  }
-}
-
-// Calls `visit` with each region's number, its column and the region, in order.
-pub inline fn Grid.each_region(self, visit: fn(Size, Size, Region)) {
-  across = @regions_across()
-  for down in 0..@regions_down() {
-    for column in 0..across {
-      prove (down * across + column) / across == down
-        and (down * across + column) % across == column
-      prove down * across + column < @region_count()
-      prove @region_at(column * region_side, down * region_side) == @region(down * across + column)
-      visit(down * across + column, column, @region_at(column * region_side, down * region_side))
-    }
   }
 }
 
@@ -88,6 +74,22 @@ pub spec fn Grid.counts_in(self, number: Int, exposure: [u16]) -> [u16] {
   claim result.size == @region(number).pixel_count()
 
   @rows_of(@region(number), exposure, @region(number).height)
+}
+
+// A region's counts, in rows of 32 even if it's smaller. What's outside it is 0.
+pub spec fn Grid.tile(self, region: Region, exposure: [u16]) -> [u16] {
+  opaque
+
+  claim result.size == region_area
+  claim every place in 0..region_area { result[place] == @count_at(region, exposure, place) }
+
+  range_list(0, region_area).map(place => @count_at(region, exposure, place))
+}
+
+pub spec fn Grid.count_at(self, region: Region, exposure: [u16], place: Int) -> u16 {
+  (x, y) = (place % region_side, place / region_side)
+  if x >= region.width or y >= region.height { return 0 }
+  exposure.get(Int(region.first) + y * @width + x) else 0
 }
 
 // A pixel's column and row, counted from a region's first.

@@ -1,7 +1,7 @@
 // Finds a region's hits, as a bitmap.
 
 import masks
-import ./grid { Grid, Region, RegionSide, Side, region_area, region_side }
+import ./grid { Grid, Region, RegionSide, Side, is_inside, is_numbered, region_area, region_side }
 
 // Two spare rows, which are always empty, keep every cluster's window inside the bitmap.
 const row_count = region_side + 2
@@ -12,6 +12,37 @@ pub data RegionHits { fired: [u32; row_count], multiple: [u32; row_count] }
 
 pub const no_hits = RegionHits { fired: [0; row_count], multiple: [0; row_count] }
 
+// `place` is y * 32 + x.
+pub spec fn RegionHits.has(self, place: Int) -> Bool {
+  0 <= place < region_area and has_bit(@fired[place / region_side], place % region_side)
+}
+
+pub spec fn RegionHits.is_multiple(self, place: Int) -> Bool {
+  0 <= place < region_area and has_bit(@multiple[place / region_side], place % region_side)
+}
+
+pub spec fn RegionHits.has_spare_rows(self) -> Bool {
+  @fired[region_side] == 0 and @fired[region_side + 1] == 0
+}
+
+// Whether these are just the hits in a region's counts.
+pub spec fn RegionHits.are_of(self, tile: [u16]) -> Bool {
+  tile.size == region_area and @has_spare_rows() and every place in 0..region_area {
+    @has(place) == (tile[place] > 0) and if @has(place) { @is_multiple(place) == (tile[place] > 1) }
+  }
+}
+
+// Whether a row's first few bits are those of the counts from `start` on, and it has no others.
+spec fn RegionHits.has_row(self, y: Int, pixels: [u16], start: Int, width: Int) -> Bool {
+  0 <= y < region_side
+    and 0 <= start
+    and start + width <= pixels.size
+    and every x in 0..region_side {
+      has_bit(@fired[y], x) == (x < width and pixels[start + x] > 0)
+        and has_bit(@multiple[y], x) == (x < width and pixels[start + x] > 1)
+    }
+}
+
 // Calls `visit` with each region's number, the region and its hits, in order.
 //
 // Going a region at a time lets memory keep delivering while the caller works on the hits. The scan
@@ -20,15 +51,31 @@ pub inline fn each_region(grid: Grid, exposure: [u16], visit: fn(Size, Region, e
   require exposure.size == grid.pixel_count()
 
   ahead = Lookahead.of(grid)
-  var both = [no_hits; 2], previous = grid.region(0)
-  grid.each_region((number, column, region) => {
-    both[number % 2].scan(grid, region, exposure, ahead, column)
-    if number > 0 { visit(number - 1, previous, edit both[(number - 1) % 2]) }
-    previous = region
-  })
+  var both = [no_hits; 2], next = grid.region(0), column = 0, down = 0
+  both[0].scan(grid, next, exposure, ahead, column)
+  for number in 0..grid.region_count() {
+    invariant 0 <= column < grid.regions_across() and down >= 0
+    invariant if number < grid.region_count() {
+      down * grid.regions_across() + column == number
+        and next == grid.region(number)
+        and both[number % 2].are_of(grid.tile(next, exposure))
+    }
 
-  last = grid.region_count() - 1
-  visit(last, previous, edit both[last % 2])
+    region = next
+    if number + 1 < grid.region_count() {
+      (column, down) = if column + 1 < grid.regions_across() {
+        (column + 1, down)
+      } else {
+        (0, down + 1)
+      }
+
+      proof is_numbered(grid, column, down)
+      next = grid.region_at(column * region_side, down * region_side)
+      both[(number + 1) % 2].scan(grid, next, exposure, ahead, column)
+    }
+
+    visit(number, region, edit both[number % 2])
+  }
 }
 
 // The 32 cache lines to prefetch while a region is scanned. Each is some way past the region's
@@ -64,6 +111,9 @@ inline fn RegionHits.scan(
   ahead: Lookahead,
   column: Size,
 ) {
+  proved require grid.holds(region) and exposure.size == grid.pixel_count()
+  claim @are_of(grid.tile(region, exposure))
+
   pixels = exposure[Int(region.first)..]
   if (Int(region.height) - 1) * grid.width + region_side <= pixels.size {
     distance = Int(ahead.start) + column * Int(ahead.gain)
@@ -72,7 +122,15 @@ inline fn RegionHits.scan(
     @scan_by_pixel(grid, region, exposure)
   }
 
+  prove every place in 0..region_area {
+    if place % region_side < region.width and place / region_side < region.height {
+      @has(place) == (grid.count_at(region, exposure, place) > 0)
+        and @is_multiple(place) == (grid.count_at(region, exposure, place) > 1)
+    }
+  }
+
   if region.pixel_count() < region_area { @trim(region) }
+  @fired[region_side..].fill(0)
 }
 
 // Its callers aren't `simd`, or it would be inlined there and lose its version for AVX-512.
@@ -85,11 +143,13 @@ simd fn RegionHits.scan_rows(
   offsets: [u32; region_side],
 ) {
   require (Int(height) - 1) * stride + region_side <= pixels.size
+  claim every y in 0..Int(height) { @has_row(y, pixels, y * stride, region_side) }
 
   var start = 0
   for y in 0..Int(height) {
     // With the `require`, this shows that each row's loads are in range.
     invariant start == y * stride
+    invariant every row in 0..y { @has_row(row, pixels, row * stride, region_side) }
 
     pixels.prefetch(distance + Int(offsets[y]))
     var counts = [u16(0); region_side]
@@ -102,8 +162,22 @@ simd fn RegionHits.scan_rows(
 
 // Clears what's outside a region at the edge, since a narrow one's rows run on into the next.
 fn RegionHits.trim(edit self, region: Region) {
+  claim every place in 0..region_area {
+    @has(place)
+        == ((old self).has(place)
+          and place % region_side < region.width
+          and place / region_side < region.height)
+      and if @has(place) { @is_multiple(place) == (old self).is_multiple(place) }
+  }
+
   columns = u32.max_value() >> (region_side - Int(region.width))
   for y in 0..region_side {
+    invariant every row in 0..region_side {
+      @fired[row] == (if row < y { (old @fired)[row] & columns } else { (old @fired)[row] })
+        and @multiple[row]
+          == (if row < y { (old @multiple)[row] & columns } else { (old @multiple)[row] })
+    }
+
     @fired[y] &= columns
     @multiple[y] &= columns
   }
@@ -114,17 +188,22 @@ fn RegionHits.trim(edit self, region: Region) {
 
 // This is for a region so near the exposure's end that its last row has no 32 counts to load.
 fn RegionHits.scan_by_pixel(edit self, grid: Grid, region: Region, exposure: [u16]) {
+  claim every y in 0..Int(region.height) {
+    @has_row(y, exposure, Int(region.first) + y * grid.width, region.width)
+  }
+
   for y in 0..Int(region.height) {
-    start = Int(region.first) + y * grid.width
-    (@fired[y], @multiple[y]) = (0, 0)
-    for x, count in exposure[start..start + Int(region.width)] {
-      @fired[y] |= u32(count > 0) << x
-      @multiple[y] |= u32(count > 1) << x
+    invariant every row in 0..y {
+      @has_row(row, exposure, Int(region.first) + row * grid.width, region.width)
     }
+
+    start = Int(region.first) + y * grid.width
+    counts = exposure[start..start + Int(region.width)]
+    @fired[y] = masks.bitmask_x32(x => x < counts.size and counts[x] > 0)
+    @multiple[y] = masks.bitmask_x32(x => x < counts.size and counts[x] > 1)
   }
 }
 
-// `place` is y * 32 + x.
 pub inline fn RegionHits.add(edit self, place: Size, count: u16) {
   require place < region_area
 
@@ -135,6 +214,9 @@ pub inline fn RegionHits.add(edit self, place: Size, count: u16) {
 // Takes a pixel out of `fired`, and returns whether it was there.
 pub inline fn RegionHits.remove(edit self, place: Size) -> ignorable Bool {
   require place < region_area
+  claim result == (old self).has(place) and @multiple == old @multiple
+  claim @has_spare_rows() == (old self).has_spare_rows()
+  claim every other in 0..region_area { @has(other) == ((old self).has(other) and other != place) }
 
   bit = @fired[place / region_side] & u32(1) << (place % region_side)
   @fired[place / region_side] ^= bit
@@ -142,7 +224,11 @@ pub inline fn RegionHits.remove(edit self, place: Size) -> ignorable Bool {
 }
 
 // Returns a bit for each row that has a hit.
-pub inline fn RegionHits.busy_rows(self) -> u32 { masks.bitmask_x32(y => @fired[y] != 0) }
+pub inline fn RegionHits.busy_rows(self) -> u32 {
+  claim every y in 0..region_side { has_bit(result, y) == (@fired[y] != 0) }
+
+  masks.bitmask_x32(y => @fired[y] != 0)
+}
 
 test "each pixel has its own bit" {
   grid = Grid { width: each(1, 32, 70, 2050), height: each(1, 33, 64) }

@@ -49,7 +49,7 @@ pub fn Scheme.new(grid: Grid, take scales: List<Scale>, take codes: Codes) -> Sc
   claim result.grid == grid and result.scales == scales and result.codes == codes
 
   var groups = List.filled_by(gaps.max_scale + 1, scale => Group { scale: u8(scale), members: [] })
-  grid.each_region((number, _, region) => groups[scales[number]].members.push(region))
+  for number, scale in scales { groups[scale].members.push(grid.region(number)) }
   groups.retain(group => not group.members.is_empty())
   Scheme { grid, scales, groups, fields: fields_of(codes), codes }
 }

@@ -135,9 +135,15 @@ proof fn short_code_reads_back(count: u16, kept: KeptBits, word: u64) {
 
   claim read_rice_code(word, kept) == (u64(count), zeros + 1 + kept)
 
-  prove word.trailing_zeros() == zeros by bits
-  prove bits.lowest(word >> (zeros + 1), kept) == bits.lowest(count, kept) by bits
+  unary_then_bits(word, zeros, bits.lowest(count, kept), kept)
   prove (u64(zeros) << kept) | bits.lowest(count, kept) == count by bits
+}
+
+proof fn unary_then_bits(word: u64, zeros: Int, low: u64, kept: KeptBits) {
+  require 0 <= zeros < escape_zeros, low >> kept == 0, low < 1 << 13
+  require bits.lowest(word, zeros + 1 + kept) == (low * 2 + 1) << zeros
+  claim word.trailing_zeros() == zeros by { cases zeros }
+  claim bits.lowest(word >> (zeros + 1), kept) == low by { cases zeros }
 }
 
 proof fn code_reads_back(bytes: [u8], position: Int, count: u16, mode: Mode, word: u64) {

@@ -55,3 +55,14 @@ pub proof fn rows_have_pixel(
   is_inside(grid, region, x, y)
   if y < row_count - 1 { rows_have_pixel(grid, region, exposure, row_count - 1, x, y) }
 }
+
+pub proof fn is_numbered(grid: Grid, column: Int, down: Int) {
+  spec number = down * grid.regions_across() + column
+
+  require 0 <= column < grid.regions_across(), 0 <= down, number < grid.region_count()
+
+  claim column * region_side < grid.width and down * region_side < grid.height
+  claim grid.region_at(column * region_side, down * region_side) == grid.region(number)
+
+  prove number / grid.regions_across() == down and number % grid.regions_across() == column
+}
