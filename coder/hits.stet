@@ -223,9 +223,13 @@ pub inline fn RegionHits.remove(edit self, place: Size) -> ignorable Bool {
   bit != 0
 }
 
+pub spec fn RegionHits.are_busy(self, rows: u32) -> Bool {
+  every y in 0..region_side { has_bit(rows, y) == (@fired[y] != 0) }
+}
+
 // Returns a bit for each row that has a hit.
 pub inline fn RegionHits.busy_rows(self) -> u32 {
-  claim every y in 0..region_side { has_bit(result, y) == (@fired[y] != 0) }
+  claim @are_busy(result)
 
   masks.bitmask_x32(y => @fired[y] != 0)
 }

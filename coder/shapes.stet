@@ -96,43 +96,96 @@ pub inline fn Reach.fits(self, anchor: Place, region: Region) -> Bool {
   x >= @left and x + @right <= region.width and y + @down <= region.height
 }
 
+// Whether a cluster has the pixel at this place.
+pub spec fn covers(anchor: Place, shape: Shape, place: Int) -> Bool {
+  (column, row) =
+    (place % region_side - anchor % region_side + 1, place / region_side - anchor / region_side)
+  0 <= column < 4 and 0 <= row < 3 and has_bit(cells_of(shape), 4 * row + column)
+}
+
+// Whether each of a cluster's cells is one of the hits, and has a count of 1 unless the shape says
+// that it has counts.
+pub spec fn is_among(anchor: Place, shape: Shape, hits: RegionHits) -> Bool {
+  every cell in 0..12 {
+    place = anchor + cell / 4 * region_side + cell % 4 - 1
+    if has_bit(cells_of(shape), cell) {
+      0 <= anchor % region_side + cell % 4 - 1 < region_side
+        and hits.has(place)
+        and (has_counts(shape) or not hits.is_multiple(place))
+    }
+  }
+}
+
 // Takes each cluster out of `hits.fired`, in order, and calls `visit` with its anchor and shape.
-// Empty rows are never looked at, and nothing here branches on a shape.
 pub inline fn take_clusters(edit hits: RegionHits, visit: fn(Place, Shape)) {
+  proved require hits.has_spare_rows()
+
   var busy = hits.busy_rows()
   while busy != 0 {
-    y = busy.trailing_zeros()
-    (top, middle, bottom) = (hits.fired[y], hits.fired[y + 1], hits.fired[y + 2])
+    invariant hits.has_spare_rows() and hits.are_busy(busy)
 
-    // A busy row has a hit, so the mask changes nothing.
-    x = top.trailing_zeros() & 31
-    pattern =
-      (u64(top >> 1) >> x) & 0x3 | (u64(middle) << 3 >> x) & 0x3c | (u64(bottom) << 7 >> x) & 0x3c0
-    shape = u64(joined[Int(pattern)])
-
-    // Only a hit is joined, so no cell is shifted out of its row.
-    (first, second, third) = (
-      u32.wrap((2 * (shape & 0x3) + 1) << x),
-      u32.wrap((shape & 0x3c) << x >> 3),
-      u32.wrap((shape & 0x3c0) << x >> 7),
-    )
-
-    (hits.fired[y], hits.fired[y + 1], hits.fired[y + 2]) =
-      (top ^ first, middle ^ second, bottom ^ third)
-    emptied = u32(top == first) + 2 * u32(middle == second) + 4 * u32(bottom == third)
-    busy &= ~(emptied <<% y)
-
-    multiple =
-      hits.multiple[y] & first | hits.multiple[y + 1] & second | hits.multiple[y + 2] & third
-    visit(y * region_side + x, Int(if multiple != 0 { shape + counts_flag } else { shape }))
+    (anchor, shape) = take_cluster(edit hits, edit busy)
+    visit(anchor, shape)
   }
+}
+
+// Takes the first cluster out of `hits.fired`, and returns its anchor and shape. `busy` has a bit
+// for each row with a hit, so empty rows are never looked at. Nothing here branches on a shape.
+pub inline fn take_cluster(edit hits: RegionHits, edit busy: u32) -> (Place, Shape) {
+  proved require busy != 0 and hits.has_spare_rows() and hits.are_busy(busy)
+  claim hits.has_spare_rows() and hits.are_busy(busy) and hits.multiple == old hits.multiple
+
+  // The anchor is the first hit that was left.
+  claim every place in 0..result.0 { not (old hits).has(place) }
+
+  // The cluster has only hits, and just those are taken. So each hit ends up in exactly one.
+  claim is_among(result.0, result.1, old hits)
+  claim every place in 0..region_area {
+    hits.has(place) == ((old hits).has(place) and not covers(result.0, result.1, place))
+  }
+
+  y = busy.trailing_zeros()
+  (top, middle, bottom) = (hits.fired[y], hits.fired[y + 1], hits.fired[y + 2])
+
+  // A busy row has a hit, so the mask changes nothing.
+  x = top.trailing_zeros() & 31
+  cells = u64(joined[Int(pattern_at(x, top, middle, bottom))])
+  (first, second, third) = rows_of(cells, x)
+  (hits.fired[y], hits.fired[y + 1], hits.fired[y + 2]) =
+    (top ^ first, middle ^ second, bottom ^ third)
+  emptied = u32(top == first) + 2 * u32(middle == second) + 4 * u32(bottom == third)
+  busy &= ~(emptied <<% y)
+
+  multiple = hits.multiple[y] & first | hits.multiple[y + 1] & second | hits.multiple[y + 2] & third
+  shape = Int(if multiple != 0 { cells + counts_flag } else { cells })
+  proof took_cluster(old hits, hits, old busy, busy, x, y, cells, shape)
+  (y * region_side + x, shape)
+}
+
+// Returns the hits in cells 2 to 11, for an anchor in column x of the top row.
+inline fn pattern_at(x: Int, top: u32, middle: u32, bottom: u32) -> u64 {
+  (u64(top >> 1) >> x) & 0x3 | (u64(middle) << 3 >> x) & 0x3c | (u64(bottom) << 7 >> x) & 0x3c0
+}
+
+// Returns the three rows that have the anchor and these cells. Only a hit is joined, so no cell is
+// shifted out of its row.
+inline fn rows_of(cells: u64, x: Int) -> (u32, u32, u32) {
+  (
+    u32.wrap((2 * (cells & 0x3) + 1) << x),
+    u32.wrap((cells & 0x3c) << x >> 3),
+    u32.wrap((cells & 0x3c0) << x >> 7),
+  )
 }
 
 type PlainShape = u16 where it < counts_flag
 
 // For each pattern of hits in cells 2 to 11, those that are joined to the anchor. It's kept small,
 // since an exposure that streams past pushes it out of the nearest cache.
-const joined = joined_table()
+const joined: JoinedTable = joined_table()
+
+// The build tests this, and proofs rely on it.
+type JoinedTable = [PlainShape; counts_flag]
+  where every pattern in 0..counts_flag { Int(it[pattern]) & pattern == it[pattern] }
 
 fn joined_table() -> [PlainShape; counts_flag] {
   var entries: [PlainShape; counts_flag] = [0; counts_flag]

@@ -130,6 +130,8 @@ simd fn Scheme.code_region(
   pixels: [u16],
   edit part: Part,
 ) -> Bool {
+  proved require found.has_spare_rows()
+
   busy = found.busy_rows()
   if busy == 0 {
     part.passed += region_area
@@ -206,6 +208,8 @@ pub simd fn Tally.add(
   pixels: [u16],
   layout: Grid,
 ) {
+  proved require found.has_spare_rows()
+
   var cluster_count = 0
   shapes.take_clusters(edit found, (anchor, shape) => {
     cluster_count += 1

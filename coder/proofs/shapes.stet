@@ -34,3 +34,137 @@ proof fn has_cell_at(shape: Shape, rank: Int) {
 
   cells_left(shape, rank)
 }
+
+spec fn row_at(rows: (u32, u32, u32), row: Int) -> u32 {
+  if row == 0 { rows.0 } else if row == 1 { rows.1 } else if row == 2 { rows.2 } else { 0 }
+}
+
+proof fn rows_have_cells(cells: u64, x: Int, row: Int, column: Int) {
+  require cells < counts_flag, 0 <= x < region_side, 0 <= row < 3, 0 <= column < region_side
+  claim has_bit(row_at(rows_of(cells, x), row), column)
+    == (0 <= column - x + 1 < 4
+      and has_bit(cells << 2 | anchor_cell, 4 * row + column - x + 1)) by bits
+}
+
+proof fn rows_are_hits(cells: u64, x: Int, top: u32, middle: u32, bottom: u32) {
+  require 0 <= x < region_side, has_bit(top, x), cells & pattern_at(x, top, middle, bottom) == cells
+
+  spec rows = rows_of(cells, x)
+  claim rows.0 & top == rows.0 and rows.1 & middle == rows.1 and rows.2 & bottom == rows.2 by bits
+  claim every cell in 0..12 {
+    if has_bit(cells << 2 | anchor_cell, cell) { 0 <= x + cell % 4 - 1 < region_side }
+  } by bits
+}
+
+proof fn takes_bits(row: u32, taken: u32, other: u32, at: Int) {
+  require taken & row == taken, 0 <= at < region_side
+  claim has_bit(row ^ taken, at) == (has_bit(row, at) and not has_bit(taken, at)) by bits
+  claim if has_bit(taken, at) {
+    has_bit(row, at) and row != 0 and (other & taken != 0 or not has_bit(other, at))
+  } by bits
+}
+
+proof fn empties_row(row: u32, taken: u32) {
+  require taken & row == taken
+  claim (row ^ taken == 0) == (row == 0 or row == taken) by bits
+}
+
+proof fn stays_busy(busy: u32, y: Int, first: Bool, second: Bool, third: Bool, row: Int) {
+  require 0 <= y < region_side, 0 <= row < region_side
+  claim has_bit(busy & ~((u32(first) + 2 * u32(second) + 4 * u32(third)) <<% y), row)
+    == (has_bit(busy, row)
+      and not (row == y and first or row == y + 1 and second or row == y + 2 and third)) by bits
+}
+
+// What `take_cluster` does to its three rows.
+proof fn took_cluster(
+  before: RegionHits,
+  after: RegionHits,
+  was_busy: u32,
+  busy: u32,
+  x: Int,
+  y: Int,
+  cells: u64,
+  shape: Shape,
+) {
+  require was_busy != 0,
+    before.has_spare_rows(),
+    before.are_busy(was_busy),
+    y == was_busy.trailing_zeros()
+
+  spec top = before.fired[y]
+  spec middle = before.fired[y + 1]
+  spec bottom = before.fired[y + 2]
+
+  require x == top.trailing_zeros() & 31, cells & pattern_at(x, top, middle, bottom) == cells
+
+  spec rows = rows_of(cells, x)
+
+  require every row in 0..region_side + 2 {
+    after.fired[row] == before.fired[row] ^ row_at(rows, row - y)
+  }
+
+  require busy
+    == was_busy
+      & ~((u32(top == rows.0) + 2 * u32(middle == rows.1) + 4 * u32(bottom == rows.2)) <<% y)
+  require shape
+    == cells
+      + if before.multiple[y] & rows.0 | before.multiple[y + 1] & rows.1
+            | before.multiple[y + 2] & rows.2
+          != 0 {
+            counts_flag
+          } else {
+            0
+          }
+
+  spec anchor = y * region_side + x
+  claim after.has_spare_rows() and after.are_busy(busy)
+  claim every place in 0..anchor { not before.has(place) }
+  claim is_among(anchor, shape, before)
+  claim every place in 0..region_area {
+    after.has(place) == (before.has(place) and not covers(anchor, shape, place))
+  }
+
+  prove has_bit(was_busy, y) and top != 0 and x == top.trailing_zeros() and has_bit(top, x)
+  prove every row in 0..y { not has_bit(was_busy, row) }
+  prove every column in 0..x { not has_bit(top, column) }
+  prove cells < counts_flag and cells_of(shape) == cells << 2 | anchor_cell
+  rows_are_hits(cells, x, top, middle, bottom)
+  prove every row in 0..region_side + 2 {
+    (after.fired[row] == 0)
+      == (before.fired[row] == 0 or before.fired[row] == row_at(rows, row - y))
+  } by {
+    prove row_at(rows, row - y) & before.fired[row] == row_at(rows, row - y)
+    empties_row(before.fired[row], row_at(rows, row - y))
+  }
+
+  prove every row in 0..region_side { has_bit(busy, row) == (after.fired[row] != 0) } by {
+    stays_busy(was_busy, y, top == rows.0, middle == rows.1, bottom == rows.2, row)
+    prove has_bit(was_busy, row) == (before.fired[row] != 0)
+  }
+
+  prove every place in 0..region_area {
+    after.has(place) == (before.has(place) and not covers(anchor, shape, place))
+  } by {
+    row = place / region_side - y
+    if 0 <= row < 3 {
+      rows_have_cells(cells, x, row, place % region_side)
+      takes_bits(before.fired[y + row], row_at(rows, row), 0, place % region_side)
+    }
+  }
+
+  prove every cell in 0..12 {
+    if has_bit(cells_of(shape), cell) {
+      before.has(anchor + cell / 4 * region_side + cell % 4 - 1)
+        and (has_counts(shape)
+          or not before.is_multiple(anchor + cell / 4 * region_side + cell % 4 - 1))
+    }
+  } by {
+    row = cell / 4
+    column = x + cell % 4 - 1
+    rows_have_cells(cells, x, row, column)
+    takes_bits(before.fired[y + row], row_at(rows, row), before.multiple[y + row], column)
+    prove has_bit(row_at(rows, row), column) and y + row < region_side
+    prove has_counts(shape) or before.multiple[y + row] & row_at(rows, row) == 0
+  }
+}
