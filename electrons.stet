@@ -129,6 +129,19 @@ pub fn Model.hot_pixels(self) -> List<(Int, Int)> {
 // Returns a packet from which this model alone can restore the exposure. It's coded densely if
 // that makes it smaller.
 pub fn Model.encode(self, exposure: [u16]) -> List<u8> fails WrongSize {
+  claim fails == (exposure.size != @width() * @height())
+
+  // Despite the shortcuts, it's the smaller of the two codings, and is sparse if they tie.
+  spec sparse_size = packet_size(@sparse_coding(exposure).bits())
+  spec dense_size = packet_size(@dense_bits(exposure, dense.plan(@scheme.grid, exposure).modes))
+  claim if succeeds { result.size == min(sparse_size, dense_size) }
+  claim if succeeds { (coding_of(result) == :dense) == (dense_size < sparse_size) }
+
+  // It's never larger than the raw counts, plus half a byte for each region, plus 5 bytes.
+  claim if succeeds {
+    result.size <= 2 * exposure.size + @width().ceil_div(32) * @height().ceil_div(32) / 2 + 5
+  }
+
   detector = @scheme.grid
   check_size(detector, exposure)
   coded = @sparse_coding(exposure)
@@ -146,7 +159,11 @@ pub fn Model.encode(self, exposure: [u16]) -> List<u8> fails WrongSize {
 // The pieces of a sparse packet, which are only joined if it's the smaller.
 type SparseCoding { hot_bits: Writer, clusters: sparse.Coded }
 
+spec fn SparseCoding.bits(self) -> [Int] { [0] + @hot_bits.bits() + @clusters.bits() }
+
 fn SparseCoding.bit_count(self) -> Size {
+  claim result == @bits().size
+
   coding_width + @hot_bits.bit_count() + @clusters.bit_count()
 }
 
@@ -158,14 +175,27 @@ fn Model.sparse_coding(self, exposure: [u16]) -> SparseCoding {
 }
 
 fn Model.sparse_packet(self, coded: SparseCoding) -> List<u8> {
+  claim @is_packet_of(result, coded.bits())
+  claim coding_of(result) == :sparse by { starts_with_coding(result, coded.bits()) }
+
   var writer = start_packet(:sparse, coded.bit_count())
   writer.append(coded.hot_bits)
   coded.clusters.write(edit writer)
   @finish_packet(writer)
 }
 
+spec fn Model.dense_bits(self, exposure: [u16], modes: [dense.Mode]) -> [Int] {
+  require exposure.size == @scheme.grid.pixel_count(), modes.size == @scheme.grid.region_count()
+
+  [1] + dense.bits_of(@scheme.grid, exposure, modes)
+}
+
 fn Model.dense_packet(self, plan: dense.Plan, exposure: [u16]) -> List<u8> {
   proved require plan.is_for(@scheme.grid, exposure)
+  claim @is_packet_of(result, @dense_bits(exposure, plan.modes))
+  claim coding_of(result) == :dense by {
+    starts_with_coding(result, @dense_bits(exposure, plan.modes))
+  }
 
   var writer = start_packet(:dense, coding_width + plan.bit_count)
   dense.write(@scheme.grid, exposure, plan, edit writer)
@@ -174,12 +204,16 @@ fn Model.dense_packet(self, plan: dense.Plan, exposure: [u16]) -> List<u8> {
 
 // A writer's spare bytes hold the checksum, so a packet is allocated once, at nearly its own size.
 fn start_packet(coding: Coding, bit_count: Size) -> Writer {
+  claim result.bits() == [Int(coding == :dense)]
+
   var writer = Writer.with_room(bit_count)
   writer.put(Field { value: u64(coding == :dense), width: coding_width })
   writer
 }
 
 fn Model.finish_packet(self, take writer: Writer) -> List<u8> {
+  claim @is_packet_of(result, writer.bits())
+
   var packet = writer.finish()
   packet.put_le32(crc.crc32c(@fingerprint, packet))
   packet
@@ -216,6 +250,20 @@ pub fn Model.decode_into(self, packet: [u8], edit exposure: [u16]) fails BadPack
 spec fn Model.has_checksum(self, packet: [u8]) -> Bool {
   packet.size >= 4
     and packet.le32(packet.size - 4) == crc.crc32c(@fingerprint, packet[..packet.size - 4])
+}
+
+// Whether a packet is just these bits, the zeros that fill a byte, and the checksum.
+spec fn Model.is_packet_of(self, packet: [u8], written: [Int]) -> Bool {
+  @has_checksum(packet) and bits.is_padded(packet[..packet.size - 4], written)
+}
+
+spec fn packet_size(written: [Int]) -> Int { written.size.ceil_div(8) + 4 }
+
+proof fn starts_with_coding(packet: [u8], written: [Int]) {
+  require written.size > 0, packet.size >= 4, bits.is_padded(packet[..packet.size - 4], written)
+  claim packet.size > 4 and packet[0] & 1 == written[0]
+
+  unfold bits.has_bits(packet[..packet.size - 4], 0, written)
 }
 
 fn Model.checked_body(self, packet: [u8]) -> [u8] fails BadPacket {

@@ -9,7 +9,8 @@ part proofs/dense
 import cursor/low_bits
 import ./bits { Field, Reader, Writer }
 import ./grid {
-  Grid, Region, has_one_region, is_in_row, is_inside, rows_have_pixel, region_area, region_side,
+  Grid, Region, has_one_region, has_whole_area, is_in_row, is_inside, rows_have_pixel, region_area,
+  region_side,
 }
 import ./unary
 
@@ -79,6 +80,10 @@ pub simd fn plan(grid: Grid, exposure: [u16]) -> Plan {
   require exposure.size == grid.pixel_count()
   claim never panics
   claim result.is_for(grid, exposure)
+  claim result.bit_count <= mode_width * grid.region_count() + count_width * grid.pixel_count() by {
+    has_size_limits(grid, exposure, result.modes)
+    has_whole_area(grid)
+  }
 
   var modes = List<Mode>(), bit_count = 0, buffer = [u16(0); region_area]
   for number in 0..grid.region_count() {
@@ -99,6 +104,15 @@ pub simd fn plan(grid: Grid, exposure: [u16]) -> Plan {
 // Returns a number of bits that dense coding is sure to take, given that regions with this many
 // pixels in all aren't empty. That settles a nearly empty exposure without reading it again.
 pub fn fewest_bits(grid: Grid, busy_area: Size) -> Size {
+  claim every exposure: List<u16>, chosen: Plan {
+    if chosen.is_for(grid, exposure)
+        and busy_area <= grid.busy_area_of(grid.region_count(), exposure) {
+      result <= chosen.bit_count
+    }
+  } by {
+    if chosen.is_for(grid, exposure) { has_size_limits(grid, exposure, chosen.modes) }
+  }
+
   mode_width * grid.region_count() + busy_area
 }
 

@@ -76,6 +76,21 @@ pub spec fn Grid.counts_in(self, number: Int, exposure: [u16]) -> [u16] {
   @rows_of(@region(number), exposure, @region(number).height)
 }
 
+// The number of pixels in the first few regions, and in those of them that aren't empty.
+pub spec fn Grid.area_of(self, count: Int) -> Int {
+  require 0 <= count <= @region_count()
+
+  if count == 0 { 0 } else { @area_of(count - 1) + @region(count - 1).pixel_count() }
+}
+
+pub spec fn Grid.busy_area_of(self, count: Int, exposure: [u16]) -> Int {
+  require 0 <= count <= @region_count(), exposure.size == @pixel_count()
+
+  if count == 0 { return 0 }
+  counts = @counts_in(count - 1, exposure)
+  @busy_area_of(count - 1, exposure) + if counts.all(each => each == 0) { 0 } else { counts.size }
+}
+
 // A region's counts, in rows of 32 even if it's smaller. What's outside it is 0.
 pub spec fn Grid.tile(self, region: Region, exposure: [u16]) -> [u16] {
   opaque

@@ -47,7 +47,7 @@ spec fn RegionHits.has_row(self, y: Int, pixels: [u16], start: Int, width: Int) 
 //
 // Going a region at a time lets memory keep delivering while the caller works on the hits. The scan
 // stays one region ahead of the caller, so that neither has to wait for the other to finish.
-pub inline fn each_region(grid: Grid, exposure: [u16], visit: fn(Size, Region, edit RegionHits)) {
+pub inline fn each_region(grid: Grid, exposure: [u16], visit: fn(Int, Region, edit RegionHits)) {
   require exposure.size == grid.pixel_count()
 
   ahead = Lookahead.of(grid)
@@ -225,6 +225,15 @@ pub inline fn RegionHits.remove(edit self, place: Size) -> ignorable Bool {
 
 pub spec fn RegionHits.are_busy(self, rows: u32) -> Bool {
   every y in 0..region_side { has_bit(rows, y) == (@fired[y] != 0) }
+}
+
+pub spec fn RegionHits.first_hit(self) -> Int {
+  require @busy_rows() != 0
+  claim @has(result)
+
+  y = @busy_rows().trailing_zeros()
+  prove has_bit(@busy_rows(), y)
+  y * region_side + @fired[y].trailing_zeros()
 }
 
 // Returns a bit for each row that has a hit.

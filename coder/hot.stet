@@ -142,7 +142,18 @@ pub inline fn Places.take_out(
   edit hits: RegionHits,
   edit counts: [u16],
 ) {
+  claim hits.multiple == old hits.multiple and hits.has_spare_rows() == (old hits).has_spare_rows()
+  claim every place in 0..region_area {
+    if hits.has(place) { (old hits).has(place) }
+  }
+
   for entry in @entries[@starts[number]..@starts[number + 1]] {
+    invariant hits.multiple == old hits.multiple
+      and hits.has_spare_rows() == (old hits).has_spare_rows()
+    invariant every place in 0..region_area {
+      if hits.has(place) { (old hits).has(place) }
+    }
+
     hits.remove(entry.place)
     counts[entry.rank] = pixels[entry.offset]
   }

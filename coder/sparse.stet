@@ -6,7 +6,7 @@
 
 import ./bits { Field, ShortField, Writer }
 import ./gaps { Scale }
-import ./grid { Grid, Region, region_area, region_side }
+import ./grid { Grid, Region, has_count, region_area, region_side }
 import ./hits { RegionHits }
 import ./hot
 import ./numbers
@@ -89,10 +89,29 @@ pub type Coded {
 // `passed` is the number of slots since the group's last anchor.
 data Part { writer: Writer = Writer.append_to([]), passed: Size = 0 }
 
-pub fn Coded.bit_count(self) -> Size { @parts.sum(part => part.writer.bit_count()) }
+pub spec fn Coded.bits(self) -> [Int] { bits_in(@parts) }
+
+spec fn bits_in(parts: [Part]) -> [Int] { parts.flat_map(part => part.writer.bits()) }
+
+pub fn Coded.bit_count(self) -> Size {
+  claim result == @bits().size
+
+  var total = 0
+  for at, part in @parts {
+    invariant total == bits_in(@parts[..at]).size
+
+    total += part.writer.bit_count()
+  }
+
+  total
+}
 
 pub fn Coded.write(self, edit writer: Writer) {
-  for part in @parts {
+  claim writer.bits() == (old writer).bits() + @bits()
+
+  for at, part in @parts {
+    invariant writer.bits() == (old writer).bits() + bits_in(@parts[..at])
+
     if part.writer.bit_count() > 0 { writer.append(part.writer) }
   }
 }
@@ -100,12 +119,23 @@ pub fn Coded.write(self, edit writer: Writer) {
 // Codes every hit but the hot pixels. It reads the exposure once, and writes all the groups at
 // once.
 pub fn Scheme.code(self, exposure: [u16], hot_places: hot.Places) -> Coded {
+  require exposure.size == @grid.pixel_count()
+  claim result.busy_area <= @grid.busy_area_of(@grid.region_count(), exposure)
+
   var parts = List.filled_by(gaps.max_scale + 1, _ => Part {})
   var hot_counts = List.filled(hot_places.size(), u16(0)), busy_area = 0
   hits.each_region(@grid, exposure, (number, region, edit found) => {
+    invariant busy_area <= @grid.busy_area_of(number, exposure)
+
     pixels = exposure[Int(region.first)..]
     hot_places.take_out(number, pixels, edit found, edit hot_counts)
     scale = @scales[number]
+    prove if found.busy_rows() != 0 {
+      not @grid.counts_in(number, exposure).all(count => count == 0)
+    } by {
+      has_count(@grid, number, exposure, found.first_hit())
+    }
+
     if @code_region(edit found, scale, pixels, edit parts[scale]) {
       busy_area += region.pixel_count()
     }
@@ -131,6 +161,7 @@ simd fn Scheme.code_region(
   edit part: Part,
 ) -> Bool {
   proved require found.has_spare_rows()
+  claim result == ((old found).busy_rows() != 0)
 
   busy = found.busy_rows()
   if busy == 0 {

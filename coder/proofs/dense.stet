@@ -448,3 +448,21 @@ proof fn has_read_all(grid: Grid, sent: [u16], exposure: [u16]) {
     has_one_region(grid, pixel, 0)
   }
 }
+
+proof fn has_size_limits(grid: Grid, exposure: [u16], modes: [Mode]) {
+  require exposure.size == grid.pixel_count(), modes.size <= grid.region_count()
+  require every number, mode in modes { is_cheapest(grid.counts_in(number, exposure), mode) }
+  decreases modes.size
+
+  spec size = bits_of(grid, exposure, modes).size - mode_width * modes.size
+  claim grid.busy_area_of(modes.size, exposure) <= size <= count_width * grid.area_of(modes.size)
+
+  if modes.last() is some(mode) {
+    counts = grid.counts_in(modes.size - 1, exposure)
+    has_size_limits(grid, exposure, modes[..modes.size - 1])
+    takes_at_least(counts, mode)
+    plain_sizes(counts)
+    prove is_cheapest(counts, mode) and can_code(counts, raw_mode)
+    prove codes_of(counts, mode).size <= count_width * counts.size
+  }
+}

@@ -66,3 +66,47 @@ pub proof fn is_numbered(grid: Grid, column: Int, down: Int) {
 
   prove number / grid.regions_across() == down and number % grid.regions_across() == column
 }
+
+pub proof fn has_count(grid: Grid, number: Int, exposure: [u16], place: Int) {
+  require 0 <= number < grid.region_count(), exposure.size == grid.pixel_count()
+  require 0 <= place, grid.count_at(grid.region(number), exposure, place) > 0
+  claim not grid.counts_in(number, exposure).all(count => count == 0)
+
+  region = grid.region(number)
+  rows_have_pixel(grid, region, exposure, region.height, place % region_side, place / region_side)
+}
+
+// The regions have as many pixels as the grid.
+pub proof fn has_whole_area(grid: Grid) {
+  claim grid.area_of(grid.region_count()) == grid.pixel_count()
+
+  bands_have_area(grid, grid.regions_down())
+}
+
+proof fn bands_have_area(grid: Grid, down: Int) {
+  require 0 <= down <= grid.regions_down()
+  decreases down
+  claim grid.area_of(down * grid.regions_across())
+    == min(down * region_side, grid.height) * grid.width
+
+  if down > 0 {
+    bands_have_area(grid, down - 1)
+    band_has_area(grid, down - 1, grid.regions_across())
+  }
+}
+
+proof fn band_has_area(grid: Grid, down: Int, column: Int) {
+  require 0 <= down < grid.regions_down(), 0 <= column <= grid.regions_across()
+  decreases column
+
+  spec first = down * grid.regions_across()
+  claim first + column <= grid.region_count()
+  claim grid.area_of(first + column)
+    == grid.area_of(first)
+      + min(column * region_side, grid.width) * min(region_side, grid.height - down * region_side)
+
+  if column > 0 {
+    band_has_area(grid, down, column - 1)
+    is_numbered(grid, column - 1, down)
+  }
+}
