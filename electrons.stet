@@ -95,8 +95,12 @@ pub type Model {
   // Each packet's checksum starts from this, which ties it to the model at no cost in size.
   fingerprint: u32,
 }
+  claim @hot_stream.grid == @scheme.grid and @tables.is_for(@scheme)
 
 fn model_of(take scheme: sparse.Scheme, take hot_stream: hot.Stream) -> Model {
+  proved require hot_stream.grid == scheme.grid
+  claim result.scheme == scheme and result.hot_stream == hot_stream
+
   fingerprint = model_file.checksum(scheme, hot_stream)
   Model {
     tables: Lookups.of(scheme),

@@ -3,10 +3,13 @@
 // They're small because each exposure pushes them out of the nearest cache. A code that's too long
 // for them has to be read by its own module.
 
+part proofs/lookups
+
 import ./bits
 import ./gaps
 import ./grid { Grid }
 import ./numbers
+import ./prefix
 import ./shapes { Reach, Shape, counts_flag }
 import ./sparse { Scheme }
 
@@ -30,6 +33,8 @@ type ShapeMask = u16 where it < 2 << shape_bits
 // There are no cells for a shape that isn't listed.
 pub data ShapeCode { shape: ShortShape = 0, width: CodeWidth = 0, cell_count: CellCount = 0 }
 
+const lone_code = ShapeCode { shape: u16(shapes.lone_hit), width: 0, cell_count: 1 }
+
 type CellCount = u8 where it <= short_cells
 
 // The next few counts, and the bits up to the end of each, or 0 for one that isn't listed.
@@ -50,6 +55,40 @@ pub type Lookups {
   stamps: [Stamp; counts_flag],
 }
 
+// Whether these are the scheme's tables. proofs/lookups.stet shows that each one then gives just
+// what the code that it stands in for does.
+pub spec fn Lookups.is_for(self, scheme: Scheme) -> Bool {
+  opaque
+  (every at, entry in @tokens { entry == token_at(u64(at), scheme.codes.tokens) })
+    and @shape_codes[0] == lone_code
+    and (every at in 0..1 << shape_bits {
+      @shape_codes[(1 << shape_bits) + at] == shape_at(u64(at), scheme.codes.shapes)
+    })
+    and (every at, entry in @counts { entry.is_start_of(u64(at), scheme.codes.counts) })
+    and every shape, entry in @stamps { entry.is_for(shape, scheme.grid) }
+}
+
+// Whether each count that's listed is the next that `numbers.first_in` finds in the word.
+pub spec fn Counts.is_start_of(self, word: u64, code: numbers.NumberCode) -> Bool {
+  every cell in 0..short_cells {
+    start = if cell == 0 { 0 } else { Int(@ends[cell - 1]) }
+    @ends[cell] <= count_bits
+      and if @ends[cell] != 0 {
+        (cell == 0 or start != 0)
+          and start < @ends[cell]
+          and @counts[cell] != 0
+          and numbers.first_in(code, word >> start) == (u64(@counts[cell]), @ends[cell] - start)
+      }
+  }
+}
+
+pub spec fn Stamp.is_for(self, shape: Shape, grid: Grid) -> Bool {
+  @reach == shapes.reach_of(shape) and every rank in 1..short_cells {
+    @offsets[rank - 1]
+      == if rank < shapes.cell_count(shape) { shapes.offset_at(shape, rank, grid.width) } else { 0 }
+  }
+}
+
 pub inline fn Lookups.token(self, word: u64) -> Token {
   @tokens[Int(bits.lowest(word, token_bits))]
 }
@@ -67,6 +106,7 @@ pub inline fn Lookups.stamp(self, shape: Shape) -> Stamp { @stamps[shape % count
 
 pub fn Lookups.of(scheme: Scheme) -> Box<Lookups> {
   claim never panics
+  claim result.is_for(scheme) by { unfold result.is_for(scheme) }
 
   var lookups = Box.of(Lookups {
     tokens: [Token {}; 1 << token_bits],
@@ -76,7 +116,7 @@ pub fn Lookups.of(scheme: Scheme) -> Box<Lookups> {
   })
 
   for word, edit entry in lookups.tokens { entry = token_at(u64(word), scheme.codes.tokens) }
-  lookups.shape_codes[0] = ShapeCode { shape: u16(shapes.lone_hit), width: 0, cell_count: 1 }
+  lookups.shape_codes[0] = lone_code
   for word, edit entry in lookups.shape_codes[1 << shape_bits..] {
     entry = shape_at(u64(word), scheme.codes.shapes)
   }
@@ -106,9 +146,14 @@ fn shape_at(word: u64, code: sparse.ShapeCode) -> ShapeCode {
 
 fn counts_at(word: u64, code: numbers.NumberCode) -> Counts {
   claim never panics
+  claim result.is_start_of(word, code)
 
   var found = Counts {}, end = 0
   for cell in 0..short_cells {
+    invariant found.is_start_of(word, code)
+      and every later in cell..short_cells { found.ends[later] == 0 }
+    invariant end == (if cell == 0 { 0 } else { Int(found.ends[cell - 1]) }) and end >= cell
+
     (count, width) = numbers.first_in(code, word >> end)
     end += width
     if end > count_bits or count is not 1..=255 { break }
@@ -120,9 +165,15 @@ fn counts_at(word: u64, code: numbers.NumberCode) -> Counts {
 
 fn stamp_of(shape: Shape, grid: Grid) -> Stamp {
   claim never panics
+  claim result.is_for(shape, grid)
 
   var offsets = [u32(0); short_cells - 1]
   shapes.each_pixel(shape, 0, grid, (rank, pixel) => {
+    invariant every other in 1..short_cells {
+      offsets[other - 1]
+        == if other < rank { shapes.offset_at(shape, other, grid.width) } else { 0 }
+    }
+
     if 0 < rank < short_cells { offsets[rank - 1] = u32(pixel) }
   })
 

@@ -78,6 +78,20 @@ pub inline fn first_in(code: NumberCode, word: u64) -> (u64, Int) {
   (bucket_start(bucket) + bits.lowest(word >> width, low_width(bucket)), width + low_width(bucket))
 }
 
+// What's read depends only on the bits that it takes.
+pub proof fn ignores_later_bits(code: NumberCode, word: u64, other: u64) {
+  spec width = first_in(code, word).1
+
+  require bits.lowest(word, width) == bits.lowest(other, width)
+
+  claim first_in(code, other) == first_in(code, word)
+
+  (bucket, bucket_bits) = code.read(word)
+  bits.agree_in_part(word, other, width, 0, bucket_bits)
+  bits.agree_in_part(word, other, width, bucket_bits, low_width(bucket))
+  prefix.ignores_later_bits(code, word, other)
+}
+
 pub proof fn reads_back(code: NumberCode, number: u16, word: u64) {
   require field(code, number).starts(word)
   claim first_in(code, word) == (u64(number), field(code, number).width)

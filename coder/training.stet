@@ -85,6 +85,7 @@ inline fn each_hit(record: [u16], visit: fn(Place, u16)) {
 // A pixel is hot if it fired in at least this share of the exposures.
 pub simd fn Samples.learn(self, percent: hot.Percent) -> (sparse.Scheme, hot.Stream) {
   require not @is_empty()
+  claim result.0.grid == @grid and result.1.grid == @grid
 
   var tally = sparse.Tally.new(@grid), histories = Map<Int, List<u16>>()
   var starts = List.filled(@exposures.size, 0), records = List<[u16]>()

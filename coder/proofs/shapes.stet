@@ -168,3 +168,13 @@ proof fn took_cluster(
     prove has_counts(shape) or before.multiple[y + row] & row_at(rows, row) == 0
   }
 }
+
+pub proof fn ignores_counts(shape: Shape, rank: Int) {
+  require 0 <= rank < cell_count(shape)
+  claim cell_at(shape, rank) == cell_at(shape % counts_flag, rank)
+
+  prove every at in 0..rank + 1 { cells_from(shape, at) == cells_from(shape % counts_flag, at) }
+
+  unfold cell_at(shape, rank)
+  unfold cell_at(shape % counts_flag, rank)
+}
