@@ -230,6 +230,9 @@ pub fn coding_of(packet: [u8]) -> Coding? {
 }
 
 pub fn Model.decode(self, packet: [u8]) -> List<u16> fails BadPacket {
+  // Any bytes at all get an exposure or an error, with any model.
+  claim never panics
+  claim terminates
   claim if succeeds {
     @has_checksum(packet) and result.size == @width() * @height()
   }
@@ -243,6 +246,8 @@ pub fn Model.decode(self, packet: [u8]) -> List<u16> fails BadPacket {
 // Decodes into a buffer that's reused, whatever it held. If this fails with `:malformed`, the
 // buffer may have been partly written. Any other failure leaves it alone.
 pub fn Model.decode_into(self, packet: [u8], edit exposure: [u16]) fails BadPacket | WrongSize {
+  claim never panics
+  claim terminates
   claim if succeeds { @has_checksum(packet) }
   claim if not @has_checksum(packet) { exposure == old exposure }
 
@@ -278,6 +283,9 @@ fn Model.checked_body(self, packet: [u8]) -> [u8] fails BadPacket {
 
 // `is_blank` says that the exposure has only zeros, and needn't be cleared.
 fn Model.read_body(self, body: [u8], edit exposure: [u16], is_blank: Bool) fails BadPacket {
+  proved require exposure.size == @scheme.grid.pixel_count()
+  claim never panics
+
   coding = coding_of(body) else fail :malformed
   var reader = Reader.new(body)
   reader.skip(coding_width)

@@ -38,6 +38,9 @@ pub inline fn Canvas.clear_more(edit self, edit exposure: [u16]) {
 
 // Leaves the pixels before `end` with only zeros, hot pixels and the clusters drawn so far.
 pub simd fn Canvas.prepare(edit self, end: Size, edit exposure: [u16]) {
+  require end <= exposure.size
+  claim never panics
+
   if @cleared < end {
     @clear_lines((end - @cleared) / line_size, edit exposure)
     exposure[@cleared..end].fill(0)

@@ -51,6 +51,8 @@ pub inline fn Grid.region_at(self, left: Int, top: Int) -> Region {
 
 // Returns the first pixel after the rows that a region is in.
 pub fn Grid.band_end(self, region: Region) -> Size {
+  claim if @holds(region) { result <= @pixel_count() }
+
   (Int(region.first) / @width + Int(region.height)) * @width
 }
 

@@ -85,7 +85,7 @@ type Place = u16 where it < region_area
 pub fn Stream.places(self) -> Places {
   claim never panics
 
-  prove every rank in 0..@pixels.size { rank <= @pixels[rank].index(@grid) < 1 << 32 }
+  proof are_few(self)
   prove every pixel in @pixels { 0 <= pixel.region_number(@grid) < @grid.region_count() }
 
   // Each start begins as its region's end, and moves back as the region's entries are placed.
@@ -185,7 +185,9 @@ pub data Hit { pixel: u32, count: u16 }
 
 // Returns each hot pixel's count, in order, or none if a number is too large.
 pub simd fn Stream.read(self, edit reader: Reader) -> List<Hit>? {
-  claim reader.bytes == old reader.bytes
+  proved require reader.position <= 8
+  claim never panics
+  claim reader.bytes == old reader.bytes and reader.position < 1 << 40
 
   // Each hot pixel gets back the count that was written for it.
   claim every counts: List<u16> {
@@ -196,10 +198,12 @@ pub simd fn Stream.read(self, edit reader: Reader) -> List<Hit>? {
     }
   }
 
+  proof are_few(self)
   var found = List<Hit>()
   found.reserve_exact(@pixels.size)
   for rank, pixel in @pixels {
     invariant reader.bytes == old reader.bytes and found.size == rank
+    invariant reader.position <= 8 + 32 * rank
     invariant every counts: List<u16> {
       if counts.size == @pixels.size and (old reader).is_at(@bits(counts)) {
         found.map(hit => hit.count) == counts[..rank]

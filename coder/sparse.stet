@@ -21,12 +21,26 @@ pub type Scheme {
   pub readonly groups: List<Group>,
   fields: Box<Fields>,
 }
-  claim @scales.size == @grid.region_count()
+  claim @scales.size == @grid.region_count() and @groups.size == gaps.max_scale + 1
+  claim every scale, group in @groups {
+    group.scale == scale and group.members == members_of(@grid, @scales, scale)
+  }
+
+// Those of the first few regions that have this scale.
+pub spec fn members_of(grid: Grid, scales: [Scale], scale: Int) -> [Region] {
+  require scales.size <= grid.region_count()
+  claim result.size <= scales.size and every region in result { grid.holds(region) }
+
+  last = scales.last() else return []
+  earlier = members_of(grid, scales[..scales.size - 1], scale)
+  if last == scale { earlier + [grid.region(scales.size - 1)] } else { earlier }
+}
 
 pub data Codes { tokens: gaps.TokenCode, shapes: ShapeCode, counts: numbers.NumberCode }
 
 pub type ShapeCode = Code where it.symbol_width == shapes.shape_width
 
+// There's a group for each scale. Nothing is written for one that has no members.
 pub data Group { scale: Scale, members: List<Region> }
 
 // What to write, worked out ahead for every shape and for the common steps and counts. `steps` has
@@ -49,8 +63,15 @@ pub fn Scheme.new(grid: Grid, take scales: List<Scale>, take codes: Codes) -> Sc
   claim result.grid == grid and result.scales == scales and result.codes == codes
 
   var groups = List.filled_by(gaps.max_scale + 1, scale => Group { scale: u8(scale), members: [] })
-  for number, scale in scales { groups[scale].members.push(grid.region(number)) }
-  groups.retain(group => not group.members.is_empty())
+  for number, scale in scales {
+    invariant groups.size == gaps.max_scale + 1
+    invariant every at, group in groups {
+      group.scale == at and group.members == members_of(grid, scales[..number], at)
+    }
+
+    groups[scale].members.push(grid.region(number))
+  }
+
   Scheme { grid, scales, groups, fields: fields_of(codes), codes }
 }
 
@@ -143,6 +164,7 @@ pub fn Scheme.code(self, exposure: [u16], hot_places: hot.Places) -> Coded {
 
   // A group ends with enough steps to pass its last slot.
   for group in @groups {
+    if group.members.is_empty() { continue }
     edit part = parts[group.scale]
     part.writer.make_room(gaps.max_width)
     steps = part.passed.ceil_div(1 << Int(group.scale))

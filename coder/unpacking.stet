@@ -3,11 +3,13 @@
 // Each cluster's code starts where the last one's ended, so reading is one long chain of table
 // lookups. It's kept short by leaving the rest to a second loop, which draws a batch of clusters.
 
+part proofs/unpacking
+
 import cursor/low_bits
 import ./bits { Reader }
 import ./canvas { Canvas }
 import ./gaps
-import ./grid { Grid, Region, region_area }
+import ./grid { Grid, Region, is_inside, region_area, region_side }
 import ./lookups { Lookups, ShortCounts, ShortShape, short_cells }
 import ./numbers
 import ./shapes
@@ -38,14 +40,27 @@ pub fn read(
   edit buffer: Canvas,
   edit exposure: [u16],
 ) -> Bool {
+  proved require tables.is_for(scheme) and exposure.size == scheme.grid.pixel_count()
+  proved require reader.position < max_position
+  claim never panics
+  claim reader.bytes == old reader.bytes and reader.position < max_position
+
   // Drawing a group prepares the buffer as far down as it goes. That's best left to the largest
   // group, so the batches of those before it wait until the end.
   grid = scheme.grid
-  largest = scheme.groups.find_max_by(group => group.members.size) else panic("a grid has a region")
+  largest = scheme.groups.find_max_by(group => group.members.size) else never
   var batch = Batch {}, waiting = List<(Size, Batch)>()
   for number, group in scheme.groups {
+    invariant reader.bytes == old reader.bytes and reader.position < max_position
+    invariant are_sound(scheme, waiting)
+
+    if group.members.is_empty() { continue }
     batch.next_slot = 0
     loop {
+      invariant reader.bytes == old reader.bytes and reader.position < max_position
+      invariant are_sound(scheme, waiting) and batch.next_slot <= group.slot_count()
+      decreases group.slot_count() - batch.next_slot
+
       if not batch.refill(scheme, tables, group, edit reader, edit buffer, edit exposure) {
         return false
       }
@@ -55,7 +70,7 @@ pub fn read(
         waiting.push((number, batch))
       } else {
         buffer.prepare(grid.band_end(group.members[Int(last.slot) / region_area]), edit exposure)
-        if not batch.draw(tables, grid, group.members, edit exposure) { return false }
+        if not batch.draw(scheme, tables, group, edit exposure) { return false }
       }
 
       if batch.size < batch_size { break }
@@ -63,9 +78,11 @@ pub fn read(
   }
 
   buffer.prepare(exposure.size, edit exposure)
-  waiting.all(
-    ((number, late)) => late.draw(tables, grid, scheme.groups[number].members, edit exposure)
-  )
+  for (number, late) in waiting {
+    if not late.draw(scheme, tables, scheme.groups[number], edit exposure) { return false }
+  }
+
+  true
 }
 
 // Reads the next clusters, until the batch is full or the group ends. Returns false if one is past
@@ -79,19 +96,23 @@ simd fn Batch.refill(
   edit buffer: Canvas,
   edit exposure: [u16],
 ) -> Bool {
-  (grid, codes) = (scheme.grid, scheme.codes)
+  proved require tables.is_for(scheme) and is_group_of(scheme, group)
+  proved require reader.position < max_position and @next_slot <= group.slot_count()
+  claim never panics
+  claim reader.bytes == old reader.bytes and reader.position < max_position
+  claim if result {
+    @is_sound(group) and old @next_slot + @size <= @next_slot <= group.slot_count()
+  }
+
+  codes = scheme.codes
   @size = 0
   @long_counts.clear()
   loop {
-    @read_listed(tables, group, edit reader, slot => {
-      if buffer.is_cleared(exposure) {
-        region = group.members[slot / region_area]
-        exposure.prefetch(sparse.pixel_at(grid, region, slot % region_area))
-      } else {
-        buffer.clear_more(edit exposure)
-      }
-    })
+    invariant reader.bytes == old reader.bytes and reader.position < max_position
+    invariant @is_sound(group) and old @next_slot + @size <= @next_slot <= group.slot_count()
+    decreases batch_size - @size
 
+    @read_listed(scheme, tables, group, edit reader, edit buffer, edit exposure)
     if @size == batch_size { return true }
     if reader.has_overrun() { return false }
 
@@ -112,26 +133,42 @@ simd fn Batch.refill(
     cell_count = shapes.cell_count(shape)
     is_short = cell_count <= short_cells and not shapes.has_counts(shape)
     counts = if is_short { ones } else { elsewhere }
+    spec earlier = @clusters[..@size]
     @clusters[@size] = Cluster { slot: u32(slot), shape: u16(shape), counts }
+    prove @clusters[..@size + 1] == earlier + [@clusters[@size]]
     @size += 1
     if is_short { continue }
 
-    for _ in 0..cell_count {
+    spec before = @long_counts
+    for rank in 0..cell_count {
+      invariant reader.bytes == old reader.bytes
+        and reader.position <= 8 * reader.bytes.size + 128 + 32 * rank
+      invariant @long_counts.size == before.size + rank
+
       count = if shapes.has_counts(shape) { numbers.read(codes.counts, edit reader) } else { 1 }
       @long_counts.push(count else return false)
     }
   }
 }
 
-// Reads clusters for as long as the tables list them, and calls `meanwhile` with each one's slot.
-// It leaves the last few bytes, and anything wrong, to its caller.
+// Reads clusters for as long as the tables list them, and gets the buffer ready meanwhile. It
+// leaves the last few bytes, and anything wrong, to its caller.
 inline fn Batch.read_listed(
   edit self,
+  scheme: Scheme,
   tables: Lookups,
   group: Group,
   edit reader: Reader,
-  meanwhile: fn(Size),
+  edit buffer: Canvas,
+  edit exposure: [u16],
 ) {
+  proved require tables.is_for(scheme) and is_group_of(scheme, group) and @is_sound(group)
+  proved require reader.position < max_position and @next_slot <= group.slot_count()
+  claim never panics
+  claim reader.bytes == old reader.bytes and reader.position < max_position
+  claim @is_sound(group) and @size >= old @size
+  claim old @next_slot + @size - old @size <= @next_slot <= group.slot_count()
+
   (bytes, scale, slot_count) = (reader.bytes, Int(group.scale), group.slot_count())
   var next_byte = reader.position / 8, word: u64 = 0, held = 0
   if next_byte + 8 > bytes.size { return }
@@ -141,8 +178,16 @@ inline fn Batch.read_listed(
 
   var size = @size, next_slot = @next_slot
   while size < batch_size and next_byte + 8 <= bytes.size {
+    invariant 0 <= held < 64
+      and 0 <= next_byte <= bytes.size
+      and reader.position <= 8 * next_byte - held
+    invariant @size <= size <= batch_size and are_within(@clusters[..size], @long_counts, group)
+    invariant @next_slot + size - @size <= next_slot <= slot_count
+    decreases batch_size - size
+
     // A listed cluster leaves enough bits for a token, so this needn't wait for the refill.
     token = tables.token(word)
+    proof lookups.token_is_right(tables, scheme, word, word)
     low_bits.refill(bytes, edit next_byte, edit word, edit held)
     if token.width == 0 { break }
 
@@ -156,6 +201,7 @@ inline fn Batch.read_listed(
     rest >>= Int(code.width)
     if shapes.has_counts(Int(code.shape)) {
       listed = tables.next_counts(rest)
+      proof lookups.counts_are_right(tables, scheme, rest)
       counts_width = Int(listed.ends[code.cell_count - 1])
       if counts_width == 0 { break }
       counts = listed.counts
@@ -163,9 +209,16 @@ inline fn Batch.read_listed(
       rest >>= counts_width
     }
 
+    spec before = @clusters[..size]
     @clusters[size] = Cluster { slot: u32(slot), shape: code.shape, counts }
+    prove counts[0] != 0 and @clusters[..size + 1] == before + [@clusters[size]]
     (size, next_slot, word, held) = (size + 1, slot + 1, rest, held - width)
-    meanwhile(slot)
+    if buffer.is_cleared(exposure) {
+      region = group.members[slot / region_area]
+      exposure.prefetch(sparse.pixel_at(scheme.grid, region, slot % region_area))
+    } else {
+      buffer.clear_more(edit exposure)
+    }
   }
 
   (@size, @next_slot) = (size, next_slot)
@@ -175,18 +228,28 @@ inline fn Batch.read_listed(
 // Returns false if a cluster is outside its region.
 simd fn Batch.draw(
   self,
+  scheme: Scheme,
   tables: Lookups,
-  grid: Grid,
-  members: [Region],
+  group: Group,
   edit exposure: [u16],
 ) -> Bool {
+  proved require tables.is_for(scheme) and is_group_of(scheme, group) and @is_sound(group)
+  proved require exposure.size == scheme.grid.pixel_count()
+  claim never panics
+
+  (grid, members) = (scheme.grid, group.members[..])
   var long_at = 0
-  for cluster in @clusters[..@size] {
+  for at, cluster in @clusters[..@size] {
+    invariant long_at == long_total(@clusters[..at])
+
+    proof has_long_counts(@clusters[..@size], at)
+    proof lookups.stamp_is_right(tables, scheme, Int(cluster.shape))
     (region, place) = (members[Int(cluster.slot) / region_area], Int(cluster.slot) % region_area)
     stamp = tables.stamp(Int(cluster.shape))
     if not stamp.reach.fits(place, region) { return false }
 
     anchor = sparse.pixel_at(grid, region, place)
+    proof pixels_are_inside(grid, region, place, Int(cluster.shape))
     if cluster.counts[0] == 0 {
       shapes.each_pixel(Int(cluster.shape), anchor, grid, (rank, pixel) => {
         exposure[pixel] = @long_counts[long_at + rank]

@@ -6,6 +6,7 @@ import ./training
 // The plain version, which reads and draws one cluster at a time, into zeros and hot pixels.
 fn plain_read(scheme: Scheme, edit reader: Reader, edit exposure: [u16]) -> Bool {
   for group in scheme.groups {
+    if group.members.is_empty() { continue }
     scale = Int(group.scale)
     var next_slot = 0
     loop {

@@ -24,3 +24,15 @@ spec fn count_below(regions: [Int], number: Int) -> Int {
 proof fn one_more_region(regions: [Int], number: Int) {
   claim count_below(regions, number + 1) == count_below(regions, number) + regions.count_of(number)
 }
+
+proof fn are_few(stream: Stream) {
+  claim every rank, pixel in stream.pixels {
+    rank <= pixel.index(stream.grid) < stream.grid.pixel_count()
+  }
+
+  claim stream.pixels.size <= 1 << 32
+
+  prove every rank in 0..stream.pixels.size {
+    rank <= stream.pixels[rank].index(stream.grid) < stream.grid.pixel_count()
+  }
+}

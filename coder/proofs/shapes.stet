@@ -178,3 +178,19 @@ pub proof fn ignores_counts(shape: Shape, rank: Int) {
   unfold cell_at(shape, rank)
   unfold cell_at(shape % counts_flag, rank)
 }
+
+// Each pixel of a shape that fits is in the region.
+pub proof fn fits_inside(shape: Shape, anchor: Place, region: Region, rank: Int) {
+  require reach_of(shape).fits(anchor, region), 0 <= rank < cell_count(shape)
+  claim 0 <= anchor % region_side + cell_at(shape, rank) % 4 - 1 < region.width
+  claim anchor / region_side + cell_at(shape, rank) / 4 < region.height
+
+  reaches_cell(shape, cell_at(shape, rank))
+}
+
+proof fn reaches_cell(shape: Shape, cell: Int) {
+  require has_bit(cells_of(shape), cell)
+
+  spec reach = reach_of(shape)
+  claim 1 - reach.left <= cell % 4 <= reach.right and cell / 4 < reach.down by bits
+}

@@ -1,0 +1,81 @@
+part of unpacking
+
+// A reader only goes a little past the end of its bytes, so its position can't overflow.
+const max_position = 1 << 53
+
+spec fn is_group_of(scheme: Scheme, group: Group) -> Bool {
+  group.members.size <= 1 << 22 and every region in group.members { scheme.grid.holds(region) }
+}
+
+// How many of a batch's long counts these clusters have.
+spec fn long_total(clusters: [Cluster]) -> Int {
+  claim result >= 0
+
+  clusters.sum(cluster => if cluster.counts[0] == 0 {
+    shapes.cell_count(Int(cluster.shape))
+  } else {
+    0
+  })
+}
+
+spec fn are_within(clusters: [Cluster], long_counts: [u16], group: Group) -> Bool {
+  long_counts.size == long_total(clusters)
+    and every cluster in clusters { cluster.slot < group.members.size * region_area }
+}
+
+// Whether a batch is safe to draw, whatever bits it was read from.
+spec fn Batch.is_sound(self, group: Group) -> Bool {
+  are_within(@clusters[..@size], @long_counts, group)
+}
+
+spec fn are_sound(scheme: Scheme, waiting: [(Size, Batch)]) -> Bool {
+  every (number, batch) in waiting {
+    number < scheme.groups.size and batch.is_sound(scheme.groups[number])
+  }
+}
+
+proof fn has_long_counts(clusters: [Cluster], at: Int) {
+  require 0 <= at < clusters.size
+  claim long_total(clusters[..at + 1])
+    == long_total(clusters[..at]) + long_total([clusters[at]])
+    <= long_total(clusters)
+
+  prove clusters == clusters[..at + 1] + clusters[at + 1..]
+  prove long_total(clusters) == long_total(clusters[..at + 1]) + long_total(clusters[at + 1..])
+}
+
+proof fn pixels_are_inside(grid: Grid, region: Region, place: shapes.Place, shape: shapes.Shape) {
+  require grid.holds(region), shapes.reach_of(shape).fits(place, region)
+  claim 0 <= sparse.pixel_at(grid, region, place) < grid.pixel_count() by {
+    pixel_is_inside(grid, region, place, shape, 0)
+  }
+
+  claim every rank in 0..shapes.cell_count(shape) {
+    0
+      <= sparse.pixel_at(grid, region, place) + shapes.offset_at(shape, rank, grid.width)
+      < grid.band_end(region)
+      <= grid.pixel_count()
+  } by {
+    pixel_is_inside(grid, region, place, shape, rank)
+  }
+}
+
+proof fn pixel_is_inside(
+  grid: Grid,
+  region: Region,
+  place: shapes.Place,
+  shape: shapes.Shape,
+  rank: Int,
+) {
+  require grid.holds(region),
+    shapes.reach_of(shape).fits(place, region),
+    0 <= rank < shapes.cell_count(shape)
+  claim 0
+    <= sparse.pixel_at(grid, region, place) + shapes.offset_at(shape, rank, grid.width)
+    < grid.band_end(region)
+    <= grid.pixel_count()
+
+  cell = shapes.cell_at(shape, rank)
+  shapes.fits_inside(shape, place, region, rank)
+  is_inside(grid, region, place % region_side + cell % 4 - 1, place / region_side + cell / 4)
+}
