@@ -96,6 +96,7 @@ pub type Model {
   fingerprint: u32,
 }
   claim @hot_stream.grid == @scheme.grid and @tables.is_for(@scheme)
+  claim @hot_places.stream == @hot_stream
 
 fn model_of(take scheme: sparse.Scheme, take hot_stream: hot.Stream) -> Model {
   proved require hot_stream.grid == scheme.grid

@@ -13,6 +13,9 @@ pub const region_area = region_side * region_side
 pub type Side = Int where 1 <= it <= 65_536
 pub type RegionSide = u8 where 1 <= it <= region_side
 
+// A pixel's position in its region, which is y * 32 + x even in a narrow one.
+pub type Place = Int where 0 <= it < region_area
+
 pub data Grid { width: Side, height: Side }
 
 // `first` is the index of the region's top left pixel.
@@ -101,6 +104,14 @@ pub spec fn Grid.tile(self, region: Region, exposure: [u16]) -> [u16] {
   claim every place in 0..region_area { result[place] == @count_at(region, exposure, place) }
 
   range_list(0, region_area).map(place => @count_at(region, exposure, place))
+}
+
+pub inline fn Grid.pixel_at(self, region: Region, place: Place) -> Int {
+  Int(region.first) + @offset_of(place)
+}
+
+pub inline fn Grid.offset_of(self, place: Place) -> Int {
+  place / region_side * @width + place % region_side
 }
 
 pub spec fn Grid.count_at(self, region: Region, exposure: [u16], place: Int) -> u16 {

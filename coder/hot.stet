@@ -6,7 +6,7 @@
 part proofs/hot
 
 import ./bits { Reader, Writer }
-import ./grid { Grid, region_area, region_side }
+import ./grid { Grid, Region, is_numbered, region_area, region_side }
 import ./hits { RegionHits }
 import ./numbers
 import ./prefix { Code }
@@ -18,6 +18,10 @@ pub data HotPixel { x: u16, y: u16, usual: u16 }
 // The pixels are in the grid and in order, so none is there twice.
 pub data Stream { grid: Grid, pixels: List<HotPixel>, code: numbers.NumberCode }
   where are_in_order(grid, pixels)
+
+pub spec fn Stream.has(self, index: Int) -> Bool {
+  any pixel in @pixels { pixel.index(@grid) == index }
+}
 
 pub fn are_in_order(grid: Grid, pixels: [HotPixel]) -> Bool {
   claim never panics
@@ -74,7 +78,10 @@ pub fn Stream.learn(grid: Grid, histories: Map<Int, List<u16>>) -> Stream {
 
 // Where the hot pixels are in each region. Those of region n are from `starts[n]` to
 // `starts[n + 1]`.
-pub type Places { starts: List<Size>, entries: List<Entry> }
+pub type Places { starts: List<Size>, entries: List<Entry>, pub readonly stream: ProofOnly<Stream> }
+  claim @starts.size == @stream.grid.region_count() + 1 and @entries.size == @stream.pixels.size
+  claim every number, start in @starts { start == count_below(regions_of(@stream), number) }
+  claim has_entries(@stream, @entries, 0)
 
 // `rank` is the pixel's position in the stream, and `offset` is how far it is from its region's
 // first.
@@ -84,13 +91,14 @@ type Place = u16 where it < region_area
 
 pub fn Stream.places(self) -> Places {
   claim never panics
+  claim result.stream == self
 
   proof are_few(self)
   prove every pixel in @pixels { 0 <= pixel.region_number(@grid) < @grid.region_count() }
 
   // Each start begins as its region's end, and moves back as the region's entries are placed.
   var starts: List<Size> = List.filled(@grid.region_count() + 1, 0)
-  spec regions = @pixels.map(pixel => pixel.region_number(@grid))
+  spec regions = regions_of(self)
   for rank, pixel in @pixels {
     invariant every at in 0..starts.size { starts[at] == regions[..rank].count_of(at) }
 
@@ -114,21 +122,26 @@ pub fn Stream.places(self) -> Places {
       starts[at] == count_below(regions, at) + regions[..rank].count_of(at)
     }
 
+    invariant has_entries(self, entries, rank)
+
+    proof has_own_slot(regions, rank)
     proof one_more_region(regions, regions[rank])
     prove regions[..rank].count_of(regions[rank]) + 1
       == regions[..rank + 1].count_of(regions[rank])
       <= regions.count_of(regions[rank])
-    (x, y) = (Int(pixel.x) % region_side, Int(pixel.y) % region_side)
     edit start = starts[pixel.region_number(@grid)]
     start -= 1
-    entries[start] = Entry {
-      rank: u32(rank),
-      offset: u32(y * @grid.width + x),
-      place: u16(y * region_side + x),
-    }
+    entries[start] = entry_of(@grid, pixel, rank)
   }
 
-  Places { starts, entries }
+  Places { starts, entries, stream: proof_only(self) }
+}
+
+inline fn entry_of(grid: Grid, pixel: HotPixel, rank: Size) -> Entry {
+  require rank < 1 << 32
+
+  (x, y) = (Int(pixel.x) % region_side, Int(pixel.y) % region_side)
+  Entry { rank: u32(rank), offset: u32(y * grid.width + x), place: u16(y * region_side + x) }
 }
 
 pub fn Places.size(self) -> Size { @entries.size }
@@ -142,20 +155,55 @@ pub inline fn Places.take_out(
   edit hits: RegionHits,
   edit counts: [u16],
 ) {
+  spec region = @stream.grid.region(number)
+  proved require number < @stream.grid.region_count() and counts.size == @stream.pixels.size
   claim hits.multiple == old hits.multiple and hits.has_spare_rows() == (old hits).has_spare_rows()
-  claim every place in 0..region_area {
-    if hits.has(place) { (old hits).has(place) }
+
+  // Nothing is taken out but a hot pixel.
+  claim has_all_but_hot(@stream, region, old hits, hits)
+  claim every rank, pixel in @stream.pixels {
+    if pixel.region_number(@stream.grid) == number {
+      pixels.get(pixel.index(@stream.grid) - region.first) == counts[rank]
+    } else {
+      counts[rank] == (old counts)[rank]
+    }
   }
 
-  for entry in @entries[@starts[number]..@starts[number + 1]] {
+  spec regions = regions_of(@stream)
+  proof has_slots(regions, number)
+  for at, entry in @entries[@starts[number]..@starts[number + 1]] {
     invariant hits.multiple == old hits.multiple
       and hits.has_spare_rows() == (old hits).has_spare_rows()
-    invariant every place in 0..region_area {
-      if hits.has(place) { (old hits).has(place) }
+    invariant has_all_but_hot(@stream, region, old hits, hits)
+    invariant every rank, pixel in @stream.pixels {
+      if regions[rank] == number and slot_of(regions, rank) < @starts[number] + at {
+        pixels.get(pixel.index(@stream.grid) - region.first) == counts[rank]
+      } else {
+        counts[rank] == (old counts)[rank]
+      }
     }
 
+    spec found = rank_at(regions, number, at)
+    proof has_own_slot(regions, found)
+    proof is_placed(@stream.grid, @stream.pixels[found])
+    prove entry == entry_of(@stream.grid, @stream.pixels[found], found)
     hits.remove(entry.place)
     counts[entry.rank] = pixels[entry.offset]
+  }
+}
+
+pub spec fn has_all_but_hot(
+  stream: Stream,
+  region: Region,
+  before: RegionHits,
+  after: RegionHits,
+) -> Bool {
+  every place in 0..region_area {
+    if after.has(place) {
+      before.has(place)
+    } else {
+      not before.has(place) or stream.has(stream.grid.pixel_at(region, place))
+    }
   }
 }
 
@@ -226,11 +274,11 @@ pub simd fn Stream.read(self, edit reader: Reader) -> List<Hit>? {
   found
 }
 
-inline fn HotPixel.region_number(self, grid: Grid) -> Int {
+pub inline fn HotPixel.region_number(self, grid: Grid) -> Int {
   Int(@y) / region_side * grid.regions_across() + Int(@x) / region_side
 }
 
-inline fn HotPixel.index(self, grid: Grid) -> Int { Int(@y) * grid.width + Int(@x) }
+pub inline fn HotPixel.index(self, grid: Grid) -> Int { Int(@y) * grid.width + Int(@x) }
 
 // The differences 0, -1, 1, -2… are 0, 1, 2, 3…. They wrap, so that any of them fits in 16 bits.
 inline fn distance(count: u16, usual: u16) -> u16 {

@@ -12,7 +12,7 @@
 part proofs/shapes
 
 import masks
-import ./grid { Grid, Region, region_area, region_side }
+import ./grid { Grid, Place, Region, region_area, region_side }
 import ./hits { RegionHits }
 
 pub const shape_width = 11
@@ -23,9 +23,6 @@ pub type Shape = Int where 0 <= it < 1 << shape_width
 
 // One pixel with a count of 1.
 pub const lone_hit: Shape = 0
-
-// A pixel's position in its region, which is y * 32 + x even in a narrow one.
-pub type Place = Int where 0 <= it < region_area
 
 const anchor_cell = 0b10
 pub const counts_flag = 1 << 10

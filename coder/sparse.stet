@@ -141,11 +141,13 @@ pub fn Coded.write(self, edit writer: Writer) {
 // once.
 pub fn Scheme.code(self, exposure: [u16], hot_places: hot.Places) -> Coded {
   require exposure.size == @grid.pixel_count()
+  proved require hot_places.stream.grid == @grid
   claim result.busy_area <= @grid.busy_area_of(@grid.region_count(), exposure)
 
   var parts = List.filled_by(gaps.max_scale + 1, _ => Part {})
   var hot_counts = List.filled(hot_places.size(), u16(0)), busy_area = 0
   hits.each_region(@grid, exposure, (number, region, edit found) => {
+    invariant hot_counts.size == hot_places.stream.pixels.size
     invariant busy_area <= @grid.busy_area_of(number, exposure)
 
     pixels = exposure[Int(region.first)..]
@@ -210,7 +212,7 @@ simd fn Scheme.code_region(
     }
 
     if shapes.has_counts(shape) {
-      shapes.each_pixel(shape, offset_of(@grid, anchor), @grid, (_, pixel) => {
+      shapes.each_pixel(shape, @grid.offset_of(anchor), @grid, (_, pixel) => {
         part.writer.put(@count_field(pixels[pixel]))
       })
     }
@@ -226,14 +228,6 @@ inline fn Scheme.count_field(self, count: u16) -> Field {
 }
 
 pub fn Group.slot_count(self) -> Size { @members.size * region_area }
-
-pub inline fn pixel_at(grid: Grid, region: Region, place: shapes.Place) -> Int {
-  Int(region.first) + offset_of(grid, place)
-}
-
-inline fn offset_of(grid: Grid, place: shapes.Place) -> Int {
-  place / region_side * grid.width + place % region_side
-}
 
 // What has been seen in the training exposures so far.
 pub type Tally {
@@ -268,7 +262,7 @@ pub simd fn Tally.add(
     cluster_count += 1
     @clusters_by_shape[shape] += 1
     if shapes.has_counts(shape) {
-      shapes.each_pixel(shape, offset_of(layout, anchor), layout, (_, pixel) => {
+      shapes.each_pixel(shape, layout.offset_of(anchor), layout, (_, pixel) => {
         @counts_by_bucket[numbers.bucket_of(pixels[pixel])] += 1
       })
     }

@@ -5,10 +5,9 @@
 // for all the exposures, so nothing needs to be as large as the detector.
 
 import masks
-import ./grid { Grid, region_area, region_side }
+import ./grid { Grid, Place, region_area, region_side }
 import ./hits { RegionHits }
 import ./hot
-import ./shapes { Place }
 import ./sparse
 
 // An exposure is kept as a *record* for each region, after that record's size. A record has a word
@@ -117,7 +116,7 @@ pub simd fn Samples.learn(self, percent: hot.Percent) -> (sparse.Scheme, hot.Str
 
     region = @grid.region(number)
     for which, history in take hot_counts {
-      histories[sparse.pixel_at(@grid, region, hot_places[which])] = history
+      histories[@grid.pixel_at(region, hot_places[which])] = history
     }
   }
 

@@ -9,7 +9,7 @@ import cursor/low_bits
 import ./bits { Reader }
 import ./canvas { Canvas }
 import ./gaps
-import ./grid { Grid, Region, is_inside, region_area, region_side }
+import ./grid { Grid, Place, Region, is_inside, region_area, region_side }
 import ./lookups { Lookups, ShortCounts, ShortShape, short_cells }
 import ./numbers
 import ./shapes
@@ -215,7 +215,7 @@ inline fn Batch.read_listed(
     (size, next_slot, word, held) = (size + 1, slot + 1, rest, held - width)
     if buffer.is_cleared(exposure) {
       region = group.members[slot / region_area]
-      exposure.prefetch(sparse.pixel_at(scheme.grid, region, slot % region_area))
+      exposure.prefetch(scheme.grid.pixel_at(region, slot % region_area))
     } else {
       buffer.clear_more(edit exposure)
     }
@@ -248,7 +248,7 @@ simd fn Batch.draw(
     stamp = tables.stamp(Int(cluster.shape))
     if not stamp.reach.fits(place, region) { return false }
 
-    anchor = sparse.pixel_at(grid, region, place)
+    anchor = grid.pixel_at(region, place)
     proof pixels_are_inside(grid, region, place, Int(cluster.shape))
     if cluster.counts[0] == 0 {
       shapes.each_pixel(Int(cluster.shape), anchor, grid, (rank, pixel) => {

@@ -28,20 +28,15 @@ fn plain_read(scheme: Scheme, edit reader: Reader, edit exposure: [u16]) -> Bool
       if not shapes.reach_of(shape).fits(anchor, region) { return false }
 
       var counts_fit = true
-      shapes.each_pixel(
-        shape,
-        sparse.pixel_at(scheme.grid, region, anchor),
-        scheme.grid,
-        (_, pixel) => {
-          count = if shapes.has_counts(shape) {
-            numbers.read(scheme.codes.counts, edit reader)
-          } else {
-            1
-          }
+      shapes.each_pixel(shape, scheme.grid.pixel_at(region, anchor), scheme.grid, (_, pixel) => {
+        count = if shapes.has_counts(shape) {
+          numbers.read(scheme.codes.counts, edit reader)
+        } else {
+          1
+        }
 
-          if count is some(found) { exposure[pixel] = found } else { counts_fit = false }
-        },
-      )
+        if count is some(found) { exposure[pixel] = found } else { counts_fit = false }
+      })
 
       if not counts_fit { return false }
     }

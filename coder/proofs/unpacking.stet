@@ -44,15 +44,15 @@ proof fn has_long_counts(clusters: [Cluster], at: Int) {
   prove long_total(clusters) == long_total(clusters[..at + 1]) + long_total(clusters[at + 1..])
 }
 
-proof fn pixels_are_inside(grid: Grid, region: Region, place: shapes.Place, shape: shapes.Shape) {
+proof fn pixels_are_inside(grid: Grid, region: Region, place: Place, shape: shapes.Shape) {
   require grid.holds(region), shapes.reach_of(shape).fits(place, region)
-  claim 0 <= sparse.pixel_at(grid, region, place) < grid.pixel_count() by {
+  claim 0 <= grid.pixel_at(region, place) < grid.pixel_count() by {
     pixel_is_inside(grid, region, place, shape, 0)
   }
 
   claim every rank in 0..shapes.cell_count(shape) {
     0
-      <= sparse.pixel_at(grid, region, place) + shapes.offset_at(shape, rank, grid.width)
+      <= grid.pixel_at(region, place) + shapes.offset_at(shape, rank, grid.width)
       < grid.band_end(region)
       <= grid.pixel_count()
   } by {
@@ -60,18 +60,12 @@ proof fn pixels_are_inside(grid: Grid, region: Region, place: shapes.Place, shap
   }
 }
 
-proof fn pixel_is_inside(
-  grid: Grid,
-  region: Region,
-  place: shapes.Place,
-  shape: shapes.Shape,
-  rank: Int,
-) {
+proof fn pixel_is_inside(grid: Grid, region: Region, place: Place, shape: shapes.Shape, rank: Int) {
   require grid.holds(region),
     shapes.reach_of(shape).fits(place, region),
     0 <= rank < shapes.cell_count(shape)
   claim 0
-    <= sparse.pixel_at(grid, region, place) + shapes.offset_at(shape, rank, grid.width)
+    <= grid.pixel_at(region, place) + shapes.offset_at(shape, rank, grid.width)
     < grid.band_end(region)
     <= grid.pixel_count()
 
