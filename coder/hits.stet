@@ -43,38 +43,69 @@ spec fn RegionHits.has_row(self, y: Int, pixels: [u16], start: Int, width: Int) 
     }
 }
 
-// Calls `visit` with each region's number, the region and its hits, in order.
+// Goes through an exposure's regions in order.
 //
 // Going a region at a time lets memory keep delivering while the caller works on the hits. The scan
 // stays one region ahead of the caller, so that neither has to wait for the other to finish.
+pub data Scanner {
+  ahead: Lookahead,
+  both: [RegionHits; 2],
+  next: Region,
+  column: Size = 0,
+  down: Size = 0,
+}
+
+// Whether the region with this number is the one that was scanned last.
+pub spec fn Scanner.is_at(self, grid: Grid, exposure: [u16], number: Size) -> Bool {
+  if number >= grid.region_count() { return true }
+  @column < grid.regions_across()
+    and @down * grid.regions_across() + @column == number
+    and @next == grid.region(number)
+    and @both[number % 2].are_of(grid.tile(@next, exposure))
+}
+
+pub inline fn Scanner.new(grid: Grid, exposure: [u16]) -> Scanner {
+  require exposure.size == grid.pixel_count()
+  claim result.is_at(grid, exposure, 0)
+
+  var scanner = Scanner { ahead: Lookahead.of(grid), both: [no_hits; 2], next: grid.region(0) }
+  scanner.both[0].scan(grid, scanner.next, exposure, scanner.ahead, 0)
+  scanner
+}
+
+// Returns the region that has this number, whose hits are then `both[number % 2]`.
+pub inline fn Scanner.advance(edit self, grid: Grid, exposure: [u16], number: Size) -> Region {
+  proved require exposure.size == grid.pixel_count() and number < grid.region_count()
+  proved require @is_at(grid, exposure, number)
+  claim result == grid.region(number) and @both[number % 2].are_of(grid.tile(result, exposure))
+  claim @is_at(grid, exposure, number + 1)
+
+  region = @next
+  if number + 1 < grid.region_count() {
+    (@column, @down) = if @column + 1 < grid.regions_across() {
+      (@column + 1, @down)
+    } else {
+      (0, @down + 1)
+    }
+
+    proof is_numbered(grid, @column, @down)
+    @next = grid.region_at(@column * region_side, @down * region_side)
+    @both[(number + 1) % 2].scan(grid, @next, exposure, @ahead, @column)
+  }
+
+  region
+}
+
+// Calls `visit` with each region's number, the region and its hits, in order.
 pub inline fn each_region(grid: Grid, exposure: [u16], visit: fn(Int, Region, edit RegionHits)) {
   require exposure.size == grid.pixel_count()
 
-  ahead = Lookahead.of(grid)
-  var both = [no_hits; 2], next = grid.region(0), column = 0, down = 0
-  both[0].scan(grid, next, exposure, ahead, column)
+  var scanner = Scanner.new(grid, exposure)
   for number in 0..grid.region_count() {
-    invariant 0 <= column < grid.regions_across() and down >= 0
-    invariant if number < grid.region_count() {
-      down * grid.regions_across() + column == number
-        and next == grid.region(number)
-        and both[number % 2].are_of(grid.tile(next, exposure))
-    }
+    invariant scanner.is_at(grid, exposure, number)
 
-    region = next
-    if number + 1 < grid.region_count() {
-      (column, down) = if column + 1 < grid.regions_across() {
-        (column + 1, down)
-      } else {
-        (0, down + 1)
-      }
-
-      proof is_numbered(grid, column, down)
-      next = grid.region_at(column * region_side, down * region_side)
-      both[(number + 1) % 2].scan(grid, next, exposure, ahead, column)
-    }
-
-    visit(number, region, edit both[number % 2])
+    region = scanner.advance(grid, exposure, number)
+    visit(number, region, edit scanner.both[number % 2])
   }
 }
 
@@ -84,7 +115,7 @@ pub inline fn each_region(grid: Grid, exposure: [u16], visit: fn(Int, Region, ed
 // The processor's own prefetcher follows one stream in each page, and is fastest with several
 // streams. In a wide exposure, a band's rows are those streams. In a narrow one they share pages,
 // so the next band is fetched whole instead, as a few long strands.
-data Lookahead { offsets: [u32; region_side], start: u32, gain: u32 }
+pub data Lookahead { offsets: [u32; region_side], start: u32, gain: u32 }
 
 fn Lookahead.of(grid: Grid) -> Lookahead {
   var offsets = [u32(0); region_side]

@@ -23,6 +23,15 @@ pub spec fn Stream.has(self, index: Int) -> Bool {
   any pixel in @pixels { pixel.index(@grid) == index }
 }
 
+// Whether these are the exposure's counts, for the hot pixels that are in the first few regions.
+pub spec fn Stream.has_counts(self, counts: [u16], exposure: [u16], region_count: Int) -> Bool {
+  counts.size == @pixels.size and every rank, pixel in @pixels {
+    if pixel.region_number(@grid) < region_count {
+      exposure.get(pixel.index(@grid)) == counts[rank]
+    }
+  }
+}
+
 pub fn are_in_order(grid: Grid, pixels: [HotPixel]) -> Bool {
   claim never panics
   claim result

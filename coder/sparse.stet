@@ -4,11 +4,14 @@
 // its slots. So a gap runs on from one region to the next that has a similar rate, and an empty
 // region costs nothing.
 
+part proofs/sparse
+
 import ./bits { Field, ShortField, Writer }
 import ./gaps { Scale }
-import ./grid { Grid, Region, has_count, region_area, region_side }
+import ./grid { Grid, Place, Region, has_count, region_area, region_side }
 import ./hits { RegionHits }
 import ./hot
+import ./layout { Cluster, Layout }
 import ./numbers
 import ./prefix { Code }
 import ./shapes { Shape }
@@ -25,6 +28,7 @@ pub type Scheme {
   claim every scale, group in @groups {
     group.scale == scale and group.members == members_of(@grid, @scales, scale)
   }
+  claim @fields.are_for(@codes)
 
 // Those of the first few regions that have this scale.
 pub spec fn members_of(grid: Grid, scales: [Scale], scale: Int) -> [Region] {
@@ -49,6 +53,14 @@ data Fields {
   steps: [ShortField; 2 * listed_steps],
   shapes: [ShortField; 1 << shapes.shape_width],
   counts: [ShortField; listed_counts],
+}
+
+spec fn Fields.are_for(self, codes: Codes) -> Bool {
+  (every at, each in @steps {
+    each.field() == gaps.steps_field(codes.tokens, at / 2, at % 2 == 0)
+  })
+    and (every shape, each in @shapes { each.field() == layout.shape_field(codes, shape) })
+    and every count, each in @counts { each.field() == numbers.field(codes.counts, u16(count)) }
 }
 
 const listed_steps = 128
@@ -77,6 +89,7 @@ pub fn Scheme.new(grid: Grid, take scales: List<Scale>, take codes: Codes) -> Sc
 
 fn fields_of(codes: Codes) -> Box<Fields> {
   claim never panics
+  claim result.are_for(codes)
 
   var fields = Box.of(Fields {
     steps: [bits.nothing.shortened(); 2 * listed_steps],
@@ -107,8 +120,16 @@ pub type Coded {
   pub readonly busy_area: Size,
 }
 
-// `passed` is the number of slots since the group's last anchor.
-data Part { writer: Writer = Writer.append_to([]), passed: Size = 0 }
+// `passed` is the number of slots since the group's last anchor. Proofs also keep the regions and
+// the clusters that it has had so far.
+data Part {
+  writer: Writer = Writer.append_to([]),
+  passed: Size = 0,
+  members: ProofOnly<List<Region>> = proof_only([]),
+  clusters: ProofOnly<List<Cluster>> = proof_only([]),
+}
+
+pub spec fn Coded.layout(self) -> Layout { Layout { groups: @parts.map(part => part.clusters) } }
 
 pub spec fn Coded.bits(self) -> [Int] { bits_in(@parts) }
 
@@ -142,32 +163,56 @@ pub fn Coded.write(self, edit writer: Writer) {
 pub fn Scheme.code(self, exposure: [u16], hot_places: hot.Places) -> Coded {
   require exposure.size == @grid.pixel_count()
   proved require hot_places.stream.grid == @grid
+  spec hot_stream = hot_places.stream
+  claim result.layout().is_true_of(self, hot_stream, exposure)
+  claim result.bits() == result.layout().bits(self, @groups.size) by {
+    parts_have_bits(self, result, @groups.size)
+  }
+
+  claim hot_stream.has_counts(result.hot_counts, exposure, @grid.region_count())
   claim result.busy_area <= @grid.busy_area_of(@grid.region_count(), exposure)
 
   var parts = List.filled_by(gaps.max_scale + 1, _ => Part {})
   var hot_counts = List.filled(hot_places.size(), u16(0)), busy_area = 0
-  hits.each_region(@grid, exposure, (number, region, edit found) => {
-    invariant hot_counts.size == hot_places.stream.pixels.size
+  proof parts_start(self, hot_stream, parts, exposure)
+  var scanner = hits.Scanner.new(@grid, exposure)
+  for number in 0..@grid.region_count() {
+    invariant scanner.is_at(@grid, exposure, number)
+    invariant have_regions(self, hot_stream, parts, exposure, number)
+    invariant hot_stream.has_counts(hot_counts, exposure, number)
     invariant busy_area <= @grid.busy_area_of(number, exposure)
 
-    pixels = exposure[Int(region.first)..]
-    hot_places.take_out(number, pixels, edit found, edit hot_counts)
+    region = scanner.advance(@grid, exposure, number)
+    edit found = scanner.both[number % 2]
+    spec scanned = found
+    hot_places.take_out(number, exposure[Int(region.first)..], edit found, edit hot_counts)
+    spec before = (parts, found)
     scale = @scales[number]
-    prove if found.busy_rows() != 0 {
-      not @grid.counts_in(number, exposure).all(count => count == 0)
-    } by {
-      has_count(@grid, number, exposure, found.first_hit())
-    }
-
-    if @code_region(edit found, scale, pixels, edit parts[scale]) {
+    proof region_starts(self, hot_stream, parts, exposure, number, scanned, found)
+    if @code_region(edit found, scale, region, exposure, edit parts[scale]) {
       busy_area += region.pixel_count()
     }
-  })
+
+    proof region_ends(self, hot_stream, before.0, parts, exposure, number, scanned, before.1)
+  }
 
   // A group ends with enough steps to pass its last slot.
-  for group in @groups {
+  spec open = parts
+  proof parts_end(self, hot_stream, open, exposure)
+  for scale, group in @groups {
+    invariant parts.size == open.size
+    invariant every at, part in parts {
+      part.clusters == open[at].clusters
+        and if at < scale {
+          part.writer.bits() == layout.group_bits(@codes, @groups[at], part.clusters)
+        } else {
+          part == open[at]
+        }
+    }
+
+    proof unfold layout.group_bits(@codes, group, open[scale].clusters)
     if group.members.is_empty() { continue }
-    edit part = parts[group.scale]
+    edit part = parts[scale]
     part.writer.make_room(gaps.max_width)
     steps = part.passed.ceil_div(1 << Int(group.scale))
     part.writer.put(gaps.steps_field(@codes.tokens, steps, true))
@@ -176,53 +221,112 @@ pub fn Scheme.code(self, exposure: [u16], hot_places: hot.Places) -> Coded {
   Coded { parts, hot_counts, busy_area }
 }
 
-// Returns false if the region has no cluster. `pixels` starts at its first pixel.
+// Returns false if the region has no cluster.
 simd fn Scheme.code_region(
   self,
   edit found: RegionHits,
-  group_scale: Scale,
-  pixels: [u16],
+  scale: Scale,
+  region: Region,
+  exposure: [u16],
   edit part: Part,
 ) -> Bool {
-  proved require found.has_spare_rows()
+  proved require are_among(found, @grid, region, exposure)
+  proved require part.is_for(self, scale, exposure) and part.members.size < max_regions
   claim result == ((old found).busy_rows() != 0)
+  claim part.is_for(self, scale, exposure) and part.members == old part.members + [region]
+  claim have_taken(old part.clusters, part.clusters, region, old found, hits.no_hits)
 
-  busy = found.busy_rows()
+  proof joins_group(@grid, part.members, region, part.clusters, exposure)
+  part.members = proof_only(part.members + [region])
+  var busy = found.busy_rows()
   if busy == 0 {
     part.passed += region_area
     return false
   }
 
   part.writer.make_room(busy.count_ones() * max_row_width)
-  scale = Int(group_scale)
+  spec first_slot = old part.members.size * region_area
   var next_place = -part.passed
-  shapes.take_clusters(edit found, (anchor, shape) => {
-    gap = u64(anchor - next_place)
+  while busy != 0 {
+    invariant are_among(found, @grid, region, exposure) and found.are_busy(busy)
+    invariant part.members == old part.members + [region]
+      and part.has_clusters(self, scale, exposure)
+    invariant first_slot + next_place == layout.end_of(part.clusters) and next_place <= region_area
+    invariant every place in 0..next_place { not found.has(place) }
+    invariant have_taken(old part.clusters, part.clusters, region, old found, found)
+
+    spec before = found
+    (anchor, shape) = shapes.take_cluster(edit found, edit busy)
+    prove before.has(anchor) and shapes.covers(anchor, shape, anchor) by {
+      shapes.has_anchor(anchor, shape, before)
+    }
+
+    @write_cluster(
+      scale,
+      u64(anchor - next_place),
+      shape,
+      @grid.pixel_at(region, anchor),
+      exposure,
+      edit part.writer,
+    )
     next_place = anchor + 1
 
-    steps = gap >> scale
-    remainder = Field { value: bits.lowest(gap, scale), width: scale }
-    rest = remainder.followed_by(@fields.shapes[shape].field())
-    token = @fields.steps[2 * Int(steps % listed_steps) + Int(shape != shapes.lone_hit)]
-    if steps < listed_steps and Int(token.width) + rest.width <= bits.max_field {
-      part.writer.put(token.field().followed_by(rest))
-    } else {
-      part.writer.put(gaps.steps_field(@codes.tokens, Int(steps), shape == shapes.lone_hit))
-      part.writer.put(rest)
-    }
-
-    if shapes.has_counts(shape) {
-      shapes.each_pixel(shape, @grid.offset_of(anchor), @grid, (_, pixel) => {
-        part.writer.put(@count_field(pixels[pixel]))
-      })
-    }
-  })
+    spec cluster = cluster_at(@grid, exposure, region, u32(first_slot + anchor), shape)
+    proof adds_cluster(@grid, part.members, part.clusters, cluster, before, exposure)
+    proof takes_cluster(old part.clusters, part.clusters, cluster, old found, before, found)
+    part.clusters = proof_only(part.clusters + [cluster])
+  }
 
   part.passed = region_area - next_place
   true
 }
 
+inline fn Scheme.write_cluster(
+  self,
+  group_scale: Scale,
+  gap: u64,
+  shape: Shape,
+  anchor_pixel: Int,
+  exposure: [u16],
+  edit writer: Writer,
+) {
+  proved require gap < gaps.max_steps
+  spec counts = layout.counts_at(@grid, exposure, anchor_pixel, shape)
+  claim writer.bits()
+    == (old writer).bits() + layout.cluster_bits(@codes, group_scale, u32(gap), shape, counts)
+
+  scale = Int(group_scale)
+  steps = gap >> scale
+  remainder = Field { value: bits.lowest(gap, scale), width: scale }
+  rest = remainder.followed_by(@fields.shapes[shape].field())
+  token = @fields.steps[2 * Int(steps % listed_steps) + Int(shape != shapes.lone_hit)]
+  if steps < listed_steps and Int(token.width) + rest.width <= bits.max_field {
+    writer.put(token.field().followed_by(rest))
+  } else {
+    writer.put(gaps.steps_field(@codes.tokens, Int(steps), shape == shapes.lone_hit))
+    writer.put(rest)
+  }
+
+  spec head = writer.bits()
+  prove head
+    == (old writer).bits()
+      + gaps.steps_field(@codes.tokens, Int(steps), shape == shapes.lone_hit).bits()
+      + remainder.bits()
+      + layout.shape_field(@codes, shape).bits()
+  if shapes.has_counts(shape) {
+    shapes.each_pixel(shape, anchor_pixel, @grid, (rank, pixel) => {
+      invariant writer.bits() == head + layout.counts_bits(@codes, counts[..rank])
+
+      writer.put(@count_field(exposure[pixel]))
+    })
+  }
+
+  proof unfold layout.cluster_bits(@codes, group_scale, u32(gap), shape, counts)
+}
+
 inline fn Scheme.count_field(self, count: u16) -> Field {
+  claim result == numbers.field(@codes.counts, count)
+
   if count < listed_counts { return @fields.counts[count].field() }
   numbers.field(@codes.counts, count)
 }

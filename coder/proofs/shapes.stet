@@ -194,3 +194,22 @@ proof fn reaches_cell(shape: Shape, cell: Int) {
   spec reach = reach_of(shape)
   claim 1 - reach.left <= cell % 4 <= reach.right and cell / 4 < reach.down by bits
 }
+
+pub proof fn has_anchor(anchor: Place, shape: Shape, hits: RegionHits) {
+  require is_among(anchor, shape, hits)
+  claim hits.has(anchor) and covers(anchor, shape, anchor)
+
+  prove has_bit(cells_of(shape), 1)
+}
+
+// A shape fits if each of its cells is in the region.
+pub proof fn fits_if_inside(shape: Shape, anchor: Place, region: Region) {
+  require every cell in 0..12 {
+    if has_bit(cells_of(shape), cell) {
+      0 <= anchor % region_side + cell % 4 - 1 < region.width
+        and anchor / region_side + cell / 4 < region.height
+    }
+  }
+
+  claim reach_of(shape).fits(anchor, region) by bits
+}
