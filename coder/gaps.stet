@@ -110,6 +110,32 @@ pub inline fn read_steps(tokens: TokenCode, edit reader: Reader) -> Steps {
   Steps { count: many_steps - 1 + excess, is_lone, rest: reader.peek() }
 }
 
+// A token that was written at some position reads back from a word that was loaded from there.
+pub proof fn token_reads_back(
+  tokens: TokenCode,
+  steps: Size,
+  is_lone: Bool,
+  bytes: [u8],
+  position: Int,
+  word: u64,
+) {
+  require steps <= max_steps,
+    bits.has_bits(bytes, position, steps_field(tokens, steps, is_lone).bits())
+  require low_bits.word_matches(word, bytes, position, 0, bits.max_field)
+  claim tokens.read(word).0 == 2 * min(steps, many_steps) + Int(not is_lone)
+  claim if steps < many_steps {
+    tokens.read(word).1 == steps_field(tokens, steps, is_lone).width
+  }
+
+  symbol = 2 * min(steps, many_steps) + Int(not is_lone)
+  token = tokens.field(symbol)
+  all = steps_field(tokens, steps, is_lone).bits()
+  prove all == token.bits() + all[token.width..]
+  bits.has_both(bytes, position, token.bits(), all[token.width..])
+  bits.starts_word(token, bytes, position, word, bits.max_field)
+  prefix.reads_back(tokens, symbol, word)
+}
+
 // What a reader finds where some steps were written.
 proof fn has_parts(tokens: TokenCode, steps: Size, is_lone: Bool, reader: Reader) {
   require steps <= max_steps

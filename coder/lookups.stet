@@ -19,9 +19,9 @@ pub const short_cells = 4
 pub type ShortCounts = [u8; short_cells]
 pub type ShortShape = u16 where it < 1 << shapes.shape_width
 
-const token_bits = 9
+pub const token_bits = 9
 const shape_bits = 10
-const count_bits = 8
+pub const count_bits = 8
 
 type CodeWidth = u8 where it <= shape_bits
 

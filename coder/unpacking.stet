@@ -3,17 +3,19 @@
 // Each cluster's code starts where the last one's ended, so reading is one long chain of table
 // lookups. It's kept short by leaving the rest to a second loop, which draws a batch of clusters.
 
-part proofs/unpacking
+part proofs/reading, proofs/unpacking
 
 import cursor/low_bits
-import ./bits { Reader }
+import ./bits { Field, Reader }
 import ./canvas { Canvas }
-import ./gaps
+import ./gaps { Scale }
 import ./grid { Grid, Place, Region, is_inside, region_area, region_side }
-import ./lookups { Lookups, ShortCounts, ShortShape, short_cells }
+import ./layout
+import ./lookups { Lookups, ShortCounts, ShortShape, Token, short_cells }
 import ./numbers
-import ./shapes
-import ./sparse { Group, Scheme }
+import ./prefix
+import ./shapes { Shape }
+import ./sparse { Codes, Group, Scheme }
 
 // A cluster whose counts are `elsewhere` has them in its batch's `long_counts`.
 data Cluster { slot: u32, shape: ShortShape, counts: ShortCounts }
@@ -31,6 +33,10 @@ data Batch {
 }
 
 type BatchSize = Int where 0 <= it <= batch_size
+
+// How reading stopped. A group is invalid if a cluster is past its slots, a count is too large or
+// the bits run out.
+type Outcome = more | ended | invalid
 
 // Returns false if a cluster is outside its region, a count is too large or the bits run out.
 pub fn read(
@@ -52,18 +58,17 @@ pub fn read(
   var batch = Batch {}, waiting = List<(Size, Batch)>()
   for number, group in scheme.groups {
     invariant reader.bytes == old reader.bytes and reader.position < max_position
-    invariant are_sound(scheme, waiting)
+    invariant can_wait(scheme, waiting)
 
     if group.members.is_empty() { continue }
     batch.next_slot = 0
     loop {
       invariant reader.bytes == old reader.bytes and reader.position < max_position
-      invariant are_sound(scheme, waiting) and batch.next_slot <= group.slot_count()
+      invariant can_wait(scheme, waiting) and batch.next_slot <= group.slot_count()
       decreases group.slot_count() - batch.next_slot
 
-      if not batch.refill(scheme, tables, group, edit reader, edit buffer, edit exposure) {
-        return false
-      }
+      outcome = batch.refill(scheme, tables, group, edit reader, edit buffer, edit exposure)
+      if outcome == :invalid { return false }
 
       last = batch.clusters[..batch.size].last() else break
       if number < largest {
@@ -73,7 +78,7 @@ pub fn read(
         if not batch.draw(scheme, tables, group, edit exposure) { return false }
       }
 
-      if batch.size < batch_size { break }
+      if outcome == :ended { break }
     }
   }
 
@@ -85,8 +90,7 @@ pub fn read(
   true
 }
 
-// Reads the next clusters, until the batch is full or the group ends. Returns false if one is past
-// the group's slots, a count is too large or the bits run out.
+// Reads the next clusters, until the batch is full or the group ends.
 simd fn Batch.refill(
   edit self,
   scheme: Scheme,
@@ -95,64 +99,178 @@ simd fn Batch.refill(
   edit reader: Reader,
   edit buffer: Canvas,
   edit exposure: [u16],
-) -> Bool {
+) -> Outcome {
   proved require tables.is_for(scheme) and is_group_of(scheme, group)
   proved require reader.position < max_position and @next_slot <= group.slot_count()
+  spec source = source_of(scheme, group, old reader)
+  spec start = (old self).point(old reader)
   claim never panics
   claim reader.bytes == old reader.bytes and reader.position < max_position
-  claim if result {
-    @is_sound(group) and old @next_slot + @size <= @next_slot <= group.slot_count()
-  }
+  claim result == :invalid
+    or (@is_sound() and old @next_slot + @size <= @next_slot <= group.slot_count())
+  claim if result == :more { @size == batch_size }
 
-  codes = scheme.codes
+  // If clusters were written here, it reads just those, and finds where they end.
+  claim leads(source, start, @unpacked(group), @point(reader), result)
+
   @size = 0
   @long_counts.clear()
+  proof leads_nowhere(source, start)
   loop {
     invariant reader.bytes == old reader.bytes and reader.position < max_position
-    invariant @is_sound(group) and old @next_slot + @size <= @next_slot <= group.slot_count()
+    invariant @is_sound() and old @next_slot + @size <= @next_slot <= group.slot_count()
+    invariant leads(source, start, @unpacked(group), @point(reader), :more)
     decreases batch_size - @size
 
-    @read_listed(scheme, tables, group, edit reader, edit buffer, edit exposure)
-    if @size == batch_size { return true }
-    if reader.has_overrun() { return false }
+    @read_listed(scheme, tables, group, edit reader, edit buffer, edit exposure, proof_only(start))
+    if @size == batch_size { return :more }
 
-    steps = gaps.read_steps(codes.tokens, edit reader)
-    stepped_to = @next_slot + (steps.count << Int(group.scale))
-    if stepped_to >= group.slot_count() { return true }
-
-    slot = stepped_to + Int(reader.next(Int(group.scale)))
-    if slot >= group.slot_count() { return false }
-    @next_slot = slot + 1
-    (shape, width) = if steps.is_lone {
-      (shapes.lone_hit, 0)
-    } else {
-      codes.shapes.read(steps.rest >> Int(group.scale))
-    }
-
-    reader.skip(width)
-    cell_count = shapes.cell_count(shape)
-    is_short = cell_count <= short_cells and not shapes.has_counts(shape)
-    counts = if is_short { ones } else { elsewhere }
-    spec earlier = @clusters[..@size]
-    @clusters[@size] = Cluster { slot: u32(slot), shape: u16(shape), counts }
-    prove @clusters[..@size + 1] == earlier + [@clusters[@size]]
-    @size += 1
-    if is_short { continue }
-
-    spec before = @long_counts
-    for rank in 0..cell_count {
-      invariant reader.bytes == old reader.bytes
-        and reader.position <= 8 * reader.bytes.size + 128 + 32 * rank
-      invariant @long_counts.size == before.size + rank
-
-      count = if shapes.has_counts(shape) { numbers.read(codes.counts, edit reader) } else { 1 }
-      @long_counts.push(count else return false)
-    }
+    spec before = (@unpacked(group), @point(reader))
+    outcome = @read_one(scheme, group, edit reader)
+    proof leads_on(source, start, before.0, before.1, @unpacked(group), @point(reader), outcome)
+    if outcome != :more { return outcome }
   }
 }
 
+// Reads one cluster without the tables, or else the group's end.
+inline fn Batch.read_one(edit self, scheme: Scheme, group: Group, edit reader: Reader) -> Outcome {
+  proved require is_group_of(scheme, group) and @is_sound() and @size < batch_size
+  proved require reader.position < max_position and @next_slot <= group.slot_count()
+  spec source = source_of(scheme, group, old reader)
+  spec start = (old self).point(old reader)
+  claim never panics
+  claim reader.bytes == old reader.bytes and reader.position < max_position
+  claim result == :invalid or (@is_sound() and @next_slot <= group.slot_count())
+  claim if result == :more { @size == old @size + 1 and @next_slot > old @next_slot }
+  claim if result == :ended { self == old self }
+  claim is_step(source, start, (old self).unpacked(group), @unpacked(group), @point(reader), result)
+
+  if reader.has_overrun() { return :invalid }
+  (outcome, slot, shape) = read_head(scheme, group, @next_slot, edit reader)
+  if outcome != :more { return outcome }
+
+  cell_count = shapes.cell_count(shape)
+  is_short = cell_count <= short_cells and not shapes.has_counts(shape)
+  if shapes.has_counts(shape) {
+    if not read_counts(scheme.codes, cell_count, edit reader, edit @long_counts) { return :invalid }
+  } else if not is_short {
+    @long_counts.grow_by(cell_count, 1)
+  }
+
+  counts = if is_short { ones } else { elsewhere }
+  @clusters[@size] = Cluster { slot: u32(slot), shape: u16(shape), counts }
+  proof unpacks_one_more(old @clusters, @clusters, @size, old @long_counts, @long_counts, group)
+  (@size, @next_slot) = (@size + 1, slot + 1)
+  :more
+}
+
+// Reads a cluster's gap and shape, and returns its slot and that shape.
+inline fn read_head(
+  scheme: Scheme,
+  group: Group,
+  next_slot: Size,
+  edit reader: Reader,
+) -> (Outcome, Size, Shape) {
+  proved require is_group_of(scheme, group)
+    and next_slot <= group.slot_count()
+    and not reader.has_overrun()
+  spec source = source_of(scheme, group, old reader)
+  spec start = Point { position: old reader.position, next_slot }
+  claim never panics
+  claim reader.bytes == old reader.bytes and reader.position <= old reader.position + 128
+  claim if result.0 == :more { next_slot <= result.1 < group.slot_count() }
+  claim if is_end(source, start) {
+    result.0 == :ended and reader.position == after_end(source, start)
+  }
+
+  claim every sent: layout.Cluster {
+    if is_next(source, start, sent) {
+      result.0 == :more
+        and result.1 == sent.slot
+        and result.2 == sent.shape
+        and reader.position == counts_start(source, start, sent)
+    }
+  }
+
+  scale = Int(group.scale)
+  steps = gaps.read_steps(scheme.codes.tokens, edit reader)
+  proof passes_end(source, start)
+  prove every sent: layout.Cluster {
+    if is_next(source, start, sent) {
+      steps.count == gap_of(start, sent) >> scale
+        and steps.is_lone == (sent.shape == shapes.lone_hit)
+        and reader.position == remainder_start(source, start, sent)
+        and next_slot + (steps.count << scale) + bits.lowest(reader.peek(), scale) == sent.slot
+        and (steps.is_lone
+          or scheme.codes.shapes.read(steps.rest >> scale)
+            == (sent.shape, layout.shape_field(scheme.codes, sent.shape).width))
+    }
+  } by {
+    rest_reads_back(source, start, sent, reader.peek())
+    rest_reads_back(source, start, sent, steps.rest)
+  }
+
+  stepped_to = next_slot + (steps.count << scale)
+  if stepped_to >= group.slot_count() { return (:ended, 0, 0) }
+  slot = stepped_to + Int(reader.next(scale))
+  if slot >= group.slot_count() { return (:invalid, 0, 0) }
+  if steps.is_lone { return (:more, slot, shapes.lone_hit) }
+
+  (shape, width) = scheme.codes.shapes.read(steps.rest >> scale)
+  reader.skip(width)
+  (:more, slot, shape)
+}
+
+// Adds this many counts to the list. Returns false if one is too large.
+inline fn read_counts(
+  codes: Codes,
+  size: Size,
+  edit reader: Reader,
+  edit found: List<u16>,
+) -> Bool {
+  proved require size <= shapes.max_cells and reader.position < max_position
+  proved require found.size <= batch_size * shapes.max_cells
+  claim never panics
+  claim reader.bytes == old reader.bytes and reader.position <= old reader.position + 32 * size
+  claim if result {
+    found.size == old found.size + size and (old found).is_prefix_of(found)
+  }
+
+  claim every sent: List<u16> {
+    if sent.size == size and (old reader).is_at(layout.counts_bits(codes, sent)) {
+      result
+        and found == old found + sent
+        and reader.position == old reader.position + layout.counts_bits(codes, sent).size
+    }
+  }
+
+  for rank in 0..size {
+    invariant reader.bytes == old reader.bytes
+      and reader.position <= old reader.position + 32 * rank
+    invariant found.size == old found.size + rank and (old found).is_prefix_of(found)
+    invariant every sent: List<u16> {
+      if sent.size == size and (old reader).is_at(layout.counts_bits(codes, sent)) {
+        found == old found + sent[..rank]
+          and reader.position == old reader.position + layout.counts_bits(codes, sent[..rank]).size
+      }
+    }
+
+    prove every sent: List<u16> {
+      if sent.size == size and (old reader).is_at(layout.counts_bits(codes, sent)) {
+        reader.is_at(numbers.field(codes.counts, sent[rank]).bits())
+      }
+    } by {
+      has_count(codes, reader.bytes, old reader.position, sent, rank)
+    }
+
+    found.push(numbers.read(codes.counts, edit reader) else return false)
+  }
+
+  true
+}
+
 // Reads clusters for as long as the tables list them, and gets the buffer ready meanwhile. It
-// leaves the last few bytes, and anything wrong, to its caller.
+// leaves the last few bytes, and anything wrong, to its caller. `start` is where the batch began.
 inline fn Batch.read_listed(
   edit self,
   scheme: Scheme,
@@ -161,58 +279,65 @@ inline fn Batch.read_listed(
   edit reader: Reader,
   edit buffer: Canvas,
   edit exposure: [u16],
+  start: ProofOnly<Point>,
 ) {
-  proved require tables.is_for(scheme) and is_group_of(scheme, group) and @is_sound(group)
+  spec source = source_of(scheme, group, old reader)
+  proved require tables.is_for(scheme) and is_group_of(scheme, group) and @is_sound()
   proved require reader.position < max_position and @next_slot <= group.slot_count()
+  proved require leads(source, start, @unpacked(group), @point(reader), :more)
   claim never panics
   claim reader.bytes == old reader.bytes and reader.position < max_position
-  claim @is_sound(group) and @size >= old @size
+  claim @is_sound() and @size >= old @size
   claim old @next_slot + @size - old @size <= @next_slot <= group.slot_count()
+  claim leads(source, start, @unpacked(group), @point(reader), :more)
 
-  (bytes, scale, slot_count) = (reader.bytes, Int(group.scale), group.slot_count())
+  (bytes, slot_count) = (reader.bytes, group.slot_count())
   var next_byte = reader.position / 8, word: u64 = 0, held = 0
   if next_byte + 8 > bytes.size { return }
+  proof low_bits.empty_buffer_is_valid(bytes, 8 * next_byte)
   low_bits.refill(bytes, edit next_byte, edit word, edit held)
+  proof low_bits.shift_keeps_buffer(word, bytes, 8 * next_byte - held, held, reader.position % 8)
   word >>= reader.position % 8
   held -= reader.position % 8
 
   var size = @size, next_slot = @next_slot
   while size < batch_size and next_byte + 8 <= bytes.size {
-    invariant 0 <= held < 64
-      and 0 <= next_byte <= bytes.size
-      and reader.position <= 8 * next_byte - held
-    invariant @size <= size <= batch_size and are_within(@clusters[..size], @long_counts, group)
+    spec here = Point { position: 8 * next_byte - held, next_slot }
+
+    invariant lookups.token_bits <= held < 64 and 0 <= next_byte <= bytes.size
+    invariant reader.position <= here.position
+      and low_bits.is_buffer_at(word, bytes, here.position, held)
+    invariant @size <= size <= batch_size and are_sound(@clusters[..size], @long_counts, next_slot)
     invariant @next_slot + size - @size <= next_slot <= slot_count
+    invariant leads(source, start, unpacked(@clusters[..size], @long_counts, group), here, :more)
     decreases batch_size - size
 
     // A listed cluster leaves enough bits for a token, so this needn't wait for the refill.
     token = tables.token(word)
-    proof lookups.token_is_right(tables, scheme, word, word)
+    spec before = (here, @clusters, word, held)
     low_bits.refill(bytes, edit next_byte, edit word, edit held)
-    if token.width == 0 { break }
+    proof has_same_token(tables, bytes, before.0.position, before.2, before.3, word, held)
+    listed = first_listed(scheme, tables, token, group.scale, word) else break
+    slot = next_slot + listed.gap
+    if slot >= slot_count { break }
 
-    remainder = bits.lowest(word >> Int(token.width), scale)
-    slot = next_slot + (Int(token.steps) << scale) + Int(remainder)
-    var rest = word >> scale >> Int(token.width)
-    code = tables.shape_code(token, rest)
-    if code.cell_count == 0 or slot >= slot_count { break }
-
-    var width = Int(token.width) + scale + Int(code.width), counts = ones
-    rest >>= Int(code.width)
-    if shapes.has_counts(Int(code.shape)) {
-      listed = tables.next_counts(rest)
-      proof lookups.counts_are_right(tables, scheme, rest)
-      counts_width = Int(listed.ends[code.cell_count - 1])
-      if counts_width == 0 { break }
-      counts = listed.counts
-      width += counts_width
-      rest >>= counts_width
+    @clusters[size] = Cluster { slot: u32(slot), shape: listed.shape, counts: listed.counts }
+    proof {
+      unpacks_one_more(before.1, @clusters, size, @long_counts, @long_counts, group)
+      listed_leads_on(
+        scheme,
+        tables,
+        source,
+        start,
+        unpacked(before.1[..size], @long_counts, group),
+        before.0,
+        word,
+        listed,
+      )
+      low_bits.shift_keeps_buffer(word, bytes, before.0.position, held, listed.width)
     }
 
-    spec before = @clusters[..size]
-    @clusters[size] = Cluster { slot: u32(slot), shape: code.shape, counts }
-    prove counts[0] != 0 and @clusters[..size + 1] == before + [@clusters[size]]
-    (size, next_slot, word, held) = (size + 1, slot + 1, rest, held - width)
+    (size, next_slot, word, held) = (size + 1, slot + 1, listed.rest, held - listed.width)
     if buffer.is_cleared(exposure) {
       region = group.members[slot / region_area]
       exposure.prefetch(scheme.grid.pixel_at(region, slot % region_area))
@@ -225,6 +350,49 @@ inline fn Batch.read_listed(
   reader.skip(8 * next_byte - held - reader.position)
 }
 
+// A cluster that takes `width` bits of a word, and leaves `rest`.
+data Listed { gap: Size, shape: ShortShape, counts: ShortCounts, width: Size, rest: u64 }
+
+// Returns the cluster that starts the word, if the tables list all of it.
+inline fn first_listed(
+  scheme: Scheme,
+  tables: Lookups,
+  token: Token,
+  scale: Scale,
+  word: u64,
+) -> Listed? {
+  proved require tables.is_for(scheme) and token == tables.token(word)
+  claim never panics
+  claim if result is some(listed) {
+    listed.counts[0] != 0
+      and listed.gap < 1 << 32
+      and listed.width <= 43
+      and listed.rest == word >> listed.width
+  }
+
+  proof lookups.token_is_right(tables, scheme, word, word)
+  if token.width == 0 { return none }
+  gap = (Int(token.steps) << Int(scale)) + Int(bits.lowest(word >> Int(token.width), scale))
+  var rest = word >> Int(scale) >> Int(token.width)
+  code = tables.shape_code(token, rest)
+  if code.cell_count == 0 { return none }
+
+  var width = Int(token.width) + scale + Int(code.width), counts = ones
+  rest >>= Int(code.width)
+  prove rest == word >> width by bits
+  if shapes.has_counts(Int(code.shape)) {
+    listed = tables.next_counts(rest)
+    proof lookups.counts_are_right(tables, scheme, rest)
+    counts_width = Int(listed.ends[code.cell_count - 1])
+    if counts_width == 0 { return none }
+    counts = listed.counts
+    width += counts_width
+    rest >>= counts_width
+  }
+
+  Listed { gap, shape: code.shape, counts, width, rest }
+}
+
 // Returns false if a cluster is outside its region.
 simd fn Batch.draw(
   self,
@@ -233,7 +401,8 @@ simd fn Batch.draw(
   group: Group,
   edit exposure: [u16],
 ) -> Bool {
-  proved require tables.is_for(scheme) and is_group_of(scheme, group) and @is_sound(group)
+  proved require tables.is_for(scheme) and is_group_of(scheme, group)
+  proved require @is_sound() and @next_slot <= group.slot_count()
   proved require exposure.size == scheme.grid.pixel_count()
   claim never panics
 

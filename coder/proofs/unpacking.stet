@@ -9,7 +9,7 @@ spec fn is_group_of(scheme: Scheme, group: Group) -> Bool {
 
 // How many of a batch's long counts these clusters have.
 spec fn long_total(clusters: [Cluster]) -> Int {
-  claim result >= 0
+  claim 0 <= result <= clusters.size * shapes.max_cells
 
   clusters.sum(cluster => if cluster.counts[0] == 0 {
     shapes.cell_count(Int(cluster.shape))
@@ -18,19 +18,20 @@ spec fn long_total(clusters: [Cluster]) -> Int {
   })
 }
 
-spec fn are_within(clusters: [Cluster], long_counts: [u16], group: Group) -> Bool {
+spec fn are_sound(clusters: [Cluster], long_counts: [u16], next_slot: Int) -> Bool {
   long_counts.size == long_total(clusters)
-    and every cluster in clusters { cluster.slot < group.members.size * region_area }
+    and (every cluster in clusters { cluster.slot < next_slot })
+    and if clusters.last() is some(last) { last.slot + 1 == next_slot }
 }
 
 // Whether a batch is safe to draw, whatever bits it was read from.
-spec fn Batch.is_sound(self, group: Group) -> Bool {
-  are_within(@clusters[..@size], @long_counts, group)
-}
+spec fn Batch.is_sound(self) -> Bool { are_sound(@clusters[..@size], @long_counts, @next_slot) }
 
-spec fn are_sound(scheme: Scheme, waiting: [(Size, Batch)]) -> Bool {
+spec fn can_wait(scheme: Scheme, waiting: [(Size, Batch)]) -> Bool {
   every (number, batch) in waiting {
-    number < scheme.groups.size and batch.is_sound(scheme.groups[number])
+    number < scheme.groups.size
+      and batch.is_sound()
+      and batch.next_slot <= scheme.groups[number].members.size * region_area
   }
 }
 
