@@ -285,6 +285,7 @@ fn Model.checked_body(self, packet: [u8]) -> [u8] fails BadPacket {
 // `is_blank` says that the exposure has only zeros, and needn't be cleared.
 fn Model.read_body(self, body: [u8], edit exposure: [u16], is_blank: Bool) fails BadPacket {
   proved require exposure.size == @scheme.grid.pixel_count()
+  proved require if is_blank { exposure.all(count => count == 0) }
   claim never panics
 
   coding = coding_of(body) else fail :malformed

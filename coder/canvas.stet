@@ -11,7 +11,49 @@ const prefetch_distance = 1024
 
 // The first `cleared` pixels no longer hold what the buffer came with, and the first `hot_drawn` of
 // the hot pixels have been drawn. `pace` is the number of lines to clear for each cluster.
-pub type Canvas { hot_hits: [hot.Hit], cleared: Size, pace: Pace, hot_drawn: Size = 0 }
+pub type Canvas {
+  pub readonly hot_hits: [hot.Hit],
+  pub readonly cleared: Size,
+  pace: Pace,
+  pub readonly hot_drawn: Size = 0,
+}
+
+// What a buffer will hold once the rest of it is cleared.
+pub spec fn Canvas.view(self, exposure: [u16]) -> [u16] {
+  opaque
+
+  claim result.size == exposure.size
+  claim every pixel, count in result {
+    count == if pixel < @cleared { exposure[pixel] } else { 0 }
+  }
+
+  range_list(0, exposure.size).map(pixel => if pixel < @cleared { exposure[pixel] } else { 0 })
+}
+
+// Whether the only change is that some pixels now have the counts that were sent.
+pub spec fn improves(sent: [u16], before: [u16], after: [u16]) -> Bool {
+  sent.size == before.size == after.size
+    and every pixel, count in after { count == before[pixel] or count == sent[pixel] }
+}
+
+pub spec fn has_hits(exposure: [u16], hits: [hot.Hit]) -> Bool {
+  every hit in hits { exposure.get(hit.pixel) == hit.count }
+}
+
+// Whether each pixel is 0 or has the count that was sent, as the hot pixels so far do.
+pub spec fn Canvas.is_part_of(self, exposure: [u16], sent: [u16]) -> Bool {
+  view = @view(exposure)
+  view.size == sent.size
+    and (every pixel, count in view { count == 0 or count == sent[pixel] })
+    and @hot_drawn <= @hot_hits.size
+    and has_hits(view, @hot_hits[..@hot_drawn])
+}
+
+pub spec fn Canvas.looks_like(self, exposure: [u16], other: Canvas, other_exposure: [u16]) -> Bool {
+  @hot_hits == other.hot_hits
+    and @hot_drawn == other.hot_drawn
+    and @view(exposure) == other.view(other_exposure)
+}
 
 const max_pace = 16
 
@@ -33,6 +75,9 @@ pub inline fn Canvas.is_cleared(self, exposure: [u16]) -> Bool { @cleared == exp
 
 // Does one cluster's share of the clearing.
 pub inline fn Canvas.clear_more(edit self, edit exposure: [u16]) {
+  claim never panics
+  claim @looks_like(exposure, old self, old exposure)
+
   if @cleared + @pace * line_size <= exposure.size { @clear_lines(@pace, edit exposure) }
 }
 
@@ -40,6 +85,13 @@ pub inline fn Canvas.clear_more(edit self, edit exposure: [u16]) {
 pub simd fn Canvas.prepare(edit self, end: Size, edit exposure: [u16]) {
   require end <= exposure.size
   claim never panics
+  claim @hot_hits == old @hot_hits and @cleared >= end
+  claim @hot_hits.get(@hot_drawn) is none or @hot_hits[@hot_drawn].pixel >= end
+  claim every sent: List<u16> {
+    if has_hits(sent, @hot_hits) and (old self).is_part_of(old exposure, sent) {
+      @is_part_of(exposure, sent) and improves(sent, (old self).view(old exposure), @view(exposure))
+    }
+  }
 
   if @cleared < end {
     @clear_lines((end - @cleared) / line_size, edit exposure)
@@ -47,7 +99,16 @@ pub simd fn Canvas.prepare(edit self, end: Size, edit exposure: [u16]) {
     @cleared = end
   }
 
+  prove @looks_like(exposure, old self, old exposure)
   while @hot_hits.get(@hot_drawn) is some(hit) and hit.pixel < end {
+    invariant @hot_hits == old @hot_hits and @cleared >= end
+    invariant every sent: List<u16> {
+      if has_hits(sent, @hot_hits) and (old self).is_part_of(old exposure, sent) {
+        @is_part_of(exposure, sent)
+          and improves(sent, (old self).view(old exposure), @view(exposure))
+      }
+    }
+
     exposure[hit.pixel] = hit.count
     @hot_drawn += 1
   }
@@ -55,8 +116,16 @@ pub simd fn Canvas.prepare(edit self, end: Size, edit exposure: [u16]) {
 
 // With the prefetch, this is a fifth faster than `fill` on a buffer that's too large for the cache.
 inline fn Canvas.clear_lines(edit self, line_count: Size, edit exposure: [u16]) {
+  proved require @cleared + line_count * line_size <= exposure.size
+  claim never panics
+  claim @cleared == old @cleared + line_count * line_size
+    and @looks_like(exposure, old self, old exposure)
+
   edit pixels = exposure[@cleared..@cleared + line_count * line_size]
   for line in 0..line_count {
+    invariant exposure[..@cleared] == (old exposure)[..@cleared]
+    invariant every at in 0..line * line_size { pixels[at] == 0 }
+
     pixels.prefetch(line * line_size + prefetch_distance)
     for x in 0..line_size { pixels[line * line_size + x] = 0 }
   }

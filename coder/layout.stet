@@ -81,6 +81,14 @@ pub spec fn Layout.bits(self, scheme: Scheme, count: Int) -> [Int] {
 
 // ## What they mean
 
+// The clusters of the first few groups.
+pub spec fn Layout.clusters(self, count: Int) -> [Cluster] {
+  require 0 <= count <= @groups.size
+  decreases count
+
+  if count == 0 { [] } else { @clusters(count - 1) + @groups[count - 1] }
+}
+
 // Whether the clusters are in order in a group's slots, and each has the counts that its shape
 // says.
 pub spec fn are_in_group(members: [Region], clusters: [Cluster]) -> Bool {

@@ -8,7 +8,7 @@ part proofs/sparse
 
 import ./bits { Field, ShortField, Writer }
 import ./gaps { Scale }
-import ./grid { Grid, Place, Region, has_count, region_area, region_side }
+import ./grid { Grid, Place, Region, goes_down, has_count, region_area, region_side }
 import ./hits { RegionHits }
 import ./hot
 import ./layout { Cluster, Layout }

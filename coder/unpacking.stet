@@ -3,15 +3,16 @@
 // Each cluster's code starts where the last one's ended, so reading is one long chain of table
 // lookups. It's kept short by leaving the rest to a second loop, which draws a batch of clusters.
 
-part proofs/reading, proofs/unpacking
+part proofs/reading, proofs/drawing, proofs/unpacking
 
 import cursor/low_bits
 import ./bits { Field, Reader }
 import ./canvas { Canvas }
 import ./gaps { Scale }
 import ./grid { Grid, Place, Region, is_inside, region_area, region_side }
-import ./layout
-import ./lookups { Lookups, ShortCounts, ShortShape, Token, short_cells }
+import ./hot
+import ./layout { Layout }
+import ./lookups { Lookups, ShortCounts, ShortShape, Stamp, Token, short_cells }
 import ./numbers
 import ./prefix
 import ./shapes { Shape }
@@ -48,46 +49,166 @@ pub fn read(
 ) -> Bool {
   proved require tables.is_for(scheme) and exposure.size == scheme.grid.pixel_count()
   proved require reader.position < max_position
+  proved require buffer.hot_drawn == 0 and buffer.view(exposure).all(count => count == 0)
   claim never panics
   claim reader.bytes == old reader.bytes and reader.position < max_position
 
+  // If a layout was written here, it reads all of that, and draws it.
+  claim every sent: Layout {
+    if is_written(scheme, old reader, sent) {
+      result
+        and reader.position == old reader.position + sent.bits(scheme, scheme.groups.size).size
+        and is_drawn(scheme.grid, old buffer.hot_hits, sent.clusters(scheme.groups.size), exposure)
+    }
+  }
+
   // Drawing a group prepares the buffer as far down as it goes. That's best left to the largest
   // group, so the batches of those before it wait until the end.
-  grid = scheme.grid
   largest = scheme.groups.find_max_by(group => group.members.size) else never
   var batch = Batch {}, waiting = List<(Size, Batch)>()
+  spec var earlier: List<layout.Cluster> = []
+  proof shows_nothing(scheme.grid, buffer, exposure)
   for number, group in scheme.groups {
     invariant reader.bytes == old reader.bytes and reader.position < max_position
-    invariant can_wait(scheme, waiting)
+    invariant can_wait(scheme, waiting) and buffer.hot_hits == old buffer.hot_hits
+    invariant has_groups(scheme, old reader, number, earlier, reader.position)
+    invariant shows(scheme.grid, buffer, exposure, late_clusters(scheme, waiting), earlier)
 
-    if group.members.is_empty() { continue }
+    if group.members.is_empty() {
+      proof skips_group(scheme, old reader, number, earlier, reader.position)
+      continue
+    }
+
     batch.next_slot = 0
+    spec source = source_of(scheme, group, reader)
+    spec start = batch.point(reader)
+    spec var found: List<layout.Cluster> = []
+    proof leads_nowhere(source, start)
     loop {
       invariant reader.bytes == old reader.bytes and reader.position < max_position
-      invariant can_wait(scheme, waiting) and batch.next_slot <= group.slot_count()
+      invariant can_wait(scheme, waiting) and buffer.hot_hits == old buffer.hot_hits
+      invariant batch.next_slot <= group.slot_count()
+      invariant leads(source, start, found, batch.point(reader), :more)
+      invariant shows(
+        scheme.grid,
+        buffer,
+        exposure,
+        late_clusters(scheme, waiting),
+        earlier + found,
+      )
       decreases group.slot_count() - batch.next_slot
 
+      spec before = (batch.point(reader), buffer, exposure, earlier + found)
       outcome = batch.refill(scheme, tables, group, edit reader, edit buffer, edit exposure)
-      if outcome == :invalid { return false }
+      spec more = batch.unpacked(group)
+      proof {
+        leads_further(source, start, found, before.0, more, batch.point(reader), outcome)
+        follows_layout(
+          scheme,
+          old reader,
+          number,
+          earlier,
+          start,
+          found,
+          more,
+          batch.point(reader),
+          outcome,
+        )
+        still_shows(
+          scheme.grid,
+          before.1,
+          before.2,
+          buffer,
+          exposure,
+          late_clusters(scheme, waiting),
+          before.3,
+        )
+      }
 
-      last = batch.clusters[..batch.size].last() else break
+      spec found = found + more
+      prove earlier + found == before.3 + more
+      if outcome == :invalid { return false }
+      if batch.size == 0 { break }
       if number < largest {
+        proof shows_later(scheme, buffer, exposure, waiting, before.3, number, batch)
         waiting.push((number, batch))
       } else {
-        buffer.prepare(grid.band_end(group.members[Int(last.slot) / region_area]), edit exposure)
+        spec unprepared = (buffer, exposure)
+        last = group.members[Int(batch.clusters[batch.size - 1].slot) / region_area]
+        buffer.prepare(scheme.grid.band_end(last), edit exposure)
+        spec prepared = exposure
         if not batch.draw(scheme, tables, group, edit exposure) { return false }
+        proof {
+          spec late = late_clusters(scheme, waiting)
+          shows_prepared(scheme.grid, unprepared.0, unprepared.1, buffer, prepared, late, before.3)
+          are_above(scheme, number, batch)
+          shows_drawn(scheme.grid, buffer, prepared, exposure, late, before.3, more)
+        }
       }
 
       if outcome == :ended { break }
     }
+
+    spec earlier = earlier + found
   }
 
+  spec unfinished = (buffer, exposure)
   buffer.prepare(exposure.size, edit exposure)
-  for (number, late) in waiting {
-    if not late.draw(scheme, tables, scheme.groups[number], edit exposure) { return false }
+  proof shows_prepared(
+    scheme.grid,
+    unfinished.0,
+    unfinished.1,
+    buffer,
+    exposure,
+    late_clusters(scheme, waiting),
+    earlier,
+  )
+  proof has_all_groups(scheme, old reader, earlier, reader.position)
+  for at, (number, late) in waiting {
+    invariant shows(scheme.grid, buffer, exposure, late_clusters(scheme, waiting[at..]), earlier)
+
+    spec before = exposure
+    is_inside_regions = late.draw(scheme, tables, scheme.groups[number], edit exposure)
+    proof shows_late(scheme, buffer, before, exposure, waiting[at..], earlier, is_inside_regions)
+    if not is_inside_regions { return false }
   }
 
+  proof shows_all(scheme.grid, buffer, exposure, earlier)
   true
+}
+
+// Whether a reader is at the bits of a layout, whose clusters are all inside their regions.
+pub spec fn is_written(scheme: Scheme, reader: Reader, sent: Layout) -> Bool {
+  opaque
+
+  claim if result { sent.groups.size == scheme.groups.size }
+
+  sent.groups.size == scheme.groups.size
+    and (every scale, group in scheme.groups {
+      layout.are_in_group(group.members, sent.groups[scale]) and all_fit(sent.groups[scale])
+    })
+    and reader.is_at(sent.bits(scheme, scheme.groups.size))
+    and reader.position + sent.bits(scheme, scheme.groups.size).size <= 8 * reader.bytes.size
+}
+
+// Whether the buffer agrees with any exposure that has these hot pixels and clusters: it has them
+// too, and each other pixel is either the same or 0.
+pub spec fn is_drawn(
+  grid: Grid,
+  hot_hits: [hot.Hit],
+  clusters: [layout.Cluster],
+  exposure: [u16],
+) -> Bool {
+  opaque
+  every sent: List<u16> {
+    if sent.size == exposure.size
+        and canvas.has_hits(sent, hot_hits)
+        and all_true(grid, clusters, sent) {
+      canvas.has_hits(exposure, hot_hits)
+        and all_true(grid, clusters, exposure)
+        and every pixel, count in exposure { count == 0 or count == sent[pixel] }
+    }
+  }
 }
 
 // Reads the next clusters, until the batch is full or the group ends.
@@ -109,6 +230,7 @@ simd fn Batch.refill(
   claim result == :invalid
     or (@is_sound() and old @next_slot + @size <= @next_slot <= group.slot_count())
   claim if result == :more { @size == batch_size }
+  claim buffer.looks_like(exposure, old buffer, old exposure)
 
   // If clusters were written here, it reads just those, and finds where they end.
   claim leads(source, start, @unpacked(group), @point(reader), result)
@@ -120,6 +242,7 @@ simd fn Batch.refill(
     invariant reader.bytes == old reader.bytes and reader.position < max_position
     invariant @is_sound() and old @next_slot + @size <= @next_slot <= group.slot_count()
     invariant leads(source, start, @unpacked(group), @point(reader), :more)
+    invariant buffer.looks_like(exposure, old buffer, old exposure)
     decreases batch_size - @size
 
     @read_listed(scheme, tables, group, edit reader, edit buffer, edit exposure, proof_only(start))
@@ -287,7 +410,7 @@ inline fn Batch.read_listed(
   proved require leads(source, start, @unpacked(group), @point(reader), :more)
   claim never panics
   claim reader.bytes == old reader.bytes and reader.position < max_position
-  claim @is_sound() and @size >= old @size
+  claim @is_sound() and @size >= old @size and buffer.looks_like(exposure, old buffer, old exposure)
   claim old @next_slot + @size - old @size <= @next_slot <= group.slot_count()
   claim leads(source, start, @unpacked(group), @point(reader), :more)
 
@@ -310,6 +433,7 @@ inline fn Batch.read_listed(
     invariant @size <= size <= batch_size and are_sound(@clusters[..size], @long_counts, next_slot)
     invariant @next_slot + size - @size <= next_slot <= slot_count
     invariant leads(source, start, unpacked(@clusters[..size], @long_counts, group), here, :more)
+    invariant buffer.looks_like(exposure, old buffer, old exposure)
     decreases batch_size - size
 
     // A listed cluster leaves enough bits for a token, so this needn't wait for the refill.
@@ -365,6 +489,7 @@ inline fn first_listed(
   claim never panics
   claim if result is some(listed) {
     listed.counts[0] != 0
+      and shapes.cell_count(Int(listed.shape)) <= short_cells
       and listed.gap < 1 << 32
       and listed.width <= 43
       and listed.rest == word >> listed.width
@@ -375,6 +500,7 @@ inline fn first_listed(
   gap = (Int(token.steps) << Int(scale)) + Int(bits.lowest(word >> Int(token.width), scale))
   var rest = word >> Int(scale) >> Int(token.width)
   code = tables.shape_code(token, rest)
+  proof lookups.shape_is_right(tables, scheme, token, rest)
   if code.cell_count == 0 { return none }
 
   var width = Int(token.width) + scale + Int(code.width), counts = ones
@@ -404,36 +530,83 @@ simd fn Batch.draw(
   proved require tables.is_for(scheme) and is_group_of(scheme, group)
   proved require @is_sound() and @next_slot <= group.slot_count()
   proved require exposure.size == scheme.grid.pixel_count()
+  spec clusters = @unpacked(group)
   claim never panics
+  claim result == all_fit(clusters)
+  claim if result { adds(scheme.grid, old exposure, exposure, clusters) }
 
   (grid, members) = (scheme.grid, group.members[..])
   var long_at = 0
+  proof adds_nothing(grid, exposure)
   for at, cluster in @clusters[..@size] {
     invariant long_at == long_total(@clusters[..at])
+    invariant all_fit(clusters[..at]) and adds(grid, old exposure, exposure, clusters[..at])
 
     proof has_long_counts(@clusters[..@size], at)
-    proof lookups.stamp_is_right(tables, scheme, Int(cluster.shape))
+    proof unpacks_at(@clusters[..@size], @long_counts, group, at)
+    shape = Int(cluster.shape)
     (region, place) = (members[Int(cluster.slot) / region_area], Int(cluster.slot) % region_area)
-    stamp = tables.stamp(Int(cluster.shape))
+    stamp = tables.stamp(shape)
+    proof lookups.stamp_is_right(tables, scheme, shape)
     if not stamp.reach.fits(place, region) { return false }
 
     anchor = grid.pixel_at(region, place)
-    proof pixels_are_inside(grid, region, place, Int(cluster.shape))
+    proof pixels_are_inside(grid, region, place, shape)
+    spec before = exposure
     if cluster.counts[0] == 0 {
-      shapes.each_pixel(Int(cluster.shape), anchor, grid, (rank, pixel) => {
-        exposure[pixel] = @long_counts[long_at + rank]
-      })
-
-      long_at += shapes.cell_count(Int(cluster.shape))
-      continue
+      counts = @long_counts[long_at..long_at + shapes.cell_count(shape)]
+      draw_long(grid, anchor, shape, counts, edit exposure)
+      long_at += counts.size
+    } else {
+      draw_short(grid, anchor, shape, stamp, cluster.counts, edit exposure)
     }
 
-    // Every short shape takes the same four stores. The anchor's is last, and covers the spare
-    // ones.
-    exposure.prefetch(anchor)
-    for cell, offset in stamp.offsets { exposure[anchor + Int(offset)] = cluster.counts[cell + 1] }
-    exposure[anchor] = cluster.counts[0]
+    proof adds_one_more(grid, old exposure, before, exposure, clusters[..at], clusters[at])
+    prove clusters[..at + 1] == clusters[..at] + [clusters[at]]
   }
 
   true
+}
+
+inline fn draw_long(grid: Grid, anchor: Int, shape: Shape, counts: [u16], edit exposure: [u16]) {
+  proved require is_within(grid, anchor, shape, exposure)
+    and counts.size == shapes.cell_count(shape)
+  claim never panics
+  claim has_cells(grid, anchor, shape, counts, old exposure, exposure, counts.size)
+
+  shapes.each_pixel(shape, anchor, grid, (rank, pixel) => {
+    invariant has_cells(grid, anchor, shape, counts, old exposure, exposure, rank)
+
+    exposure[pixel] = counts[rank]
+  })
+}
+
+// Every short shape takes the same four stores. The anchor's is last, and covers the spare ones.
+inline fn draw_short(
+  grid: Grid,
+  anchor: Int,
+  shape: Shape,
+  stamp: Stamp,
+  counts: ShortCounts,
+  edit exposure: [u16],
+) {
+  proved require is_within(grid, anchor, shape, exposure) and stamp.is_for(shape, grid)
+  proved require shapes.cell_count(shape) <= short_cells
+  claim never panics
+  claim has_cells(
+    grid,
+    anchor,
+    shape,
+    widened(counts, shape),
+    old exposure,
+    exposure,
+    shapes.cell_count(shape),
+  )
+
+  prove shapes.offset_at(shape, 0, grid.width) == 0
+  exposure.prefetch(anchor)
+  exposure[anchor + Int(stamp.offsets[0])] = counts[1]
+  exposure[anchor + Int(stamp.offsets[1])] = counts[2]
+  exposure[anchor + Int(stamp.offsets[2])] = counts[3]
+  exposure[anchor] = counts[0]
 }

@@ -110,3 +110,19 @@ proof fn band_has_area(grid: Grid, down: Int, column: Int) {
     is_numbered(grid, column - 1, down)
   }
 }
+
+pub proof fn goes_down(grid: Grid, number: Int) {
+  require 0 <= number, number + 1 < grid.region_count()
+  claim grid.band_end(grid.region(number)) <= grid.band_end(grid.region(number + 1))
+
+  across = grid.regions_across()
+  prove number / across <= (number + 1) / across
+  ends_band(grid, number)
+  ends_band(grid, number + 1)
+}
+
+proof fn ends_band(grid: Grid, number: Int) {
+  require 0 <= number < grid.region_count()
+  claim grid.band_end(grid.region(number))
+    == min((number / grid.regions_across() + 1) * region_side, grid.height) * grid.width
+}

@@ -250,7 +250,285 @@ proof fn leads_on(
   unfold leads(source, start, found, to, outcome)
 }
 
+proof fn leads_further(
+  source: Source,
+  start: Point,
+  found: [layout.Cluster],
+  from: Point,
+  more: [layout.Cluster],
+  to: Point,
+  outcome: Outcome,
+) {
+  require leads(source, start, found, from, :more), leads(source, from, more, to, outcome)
+  claim leads(source, start, found + more, to, outcome)
+
+  unfold leads(source, start, found, from, :more)
+  prove every sent: Remaining {
+    if are_next(source, start, sent.clusters, sent.end) {
+      has_led(source, sent, found + more, to, outcome)
+    }
+  } by {
+    prove has_led(source, sent, found, from, :more)
+    rest = Remaining { clusters: sent.clusters[found.size..], end: sent.end }
+    leads_to(source, from, more, to, outcome, rest)
+    prove sent.clusters == found + rest.clusters
+    if outcome == :more {
+      prove rest.clusters[more.size..] == sent.clusters[found.size + more.size..]
+    }
+  }
+
+  unfold leads(source, start, found + more, to, outcome)
+}
+
+proof fn leads_to(
+  source: Source,
+  from: Point,
+  found: [layout.Cluster],
+  to: Point,
+  outcome: Outcome,
+  sent: Remaining,
+) {
+  require leads(source, from, found, to, outcome), are_next(source, from, sent.clusters, sent.end)
+  claim has_led(source, sent, found, to, outcome)
+
+  unfold leads(source, from, found, to, outcome)
+}
+
+// ## Whole layouts
+
+spec fn point_at(source: Source, position: Int, clusters: [layout.Cluster]) -> Point {
+  Point {
+    position: position + layout.clusters_bits(source.codes, source.group.scale, clusters).size,
+    next_slot: layout.end_of(clusters),
+  }
+}
+
+// The first few clusters of a group come before the rest.
+proof fn clusters_are_next(
+  source: Source,
+  position: Int,
+  clusters: [layout.Cluster],
+  count: Int,
+  end: Int,
+) {
+  require 0 <= count <= clusters.size, layout.are_in_group(source.group.members, clusters)
+  require bits.has_bits(
+    source.bytes,
+    position,
+    layout.clusters_bits(source.codes, source.group.scale, clusters[..count]),
+  )
+  require point_at(source, position, clusters[..count]).position <= 8 * source.bytes.size
+  require are_next(source, point_at(source, position, clusters[..count]), clusters[count..], end)
+  decreases count
+  claim are_next(source, Point { position, next_slot: 0 }, clusters, end)
+
+  if count > 0 {
+    sent = clusters[count - 1]
+    at = point_at(source, position, clusters[..count - 1])
+    own = layout.cluster_bits(
+      source.codes,
+      source.group.scale,
+      gap_of(at, sent),
+      sent.shape,
+      sent.counts,
+    )
+    bits.has_both(
+      source.bytes,
+      position,
+      layout.clusters_bits(source.codes, source.group.scale, clusters[..count - 1]),
+      own,
+    )
+    cluster_is_next(source, at, sent)
+    prove clusters[count - 1..][1..] == clusters[count..]
+    prove after(source, at, sent) == point_at(source, position, clusters[..count])
+    unfold are_next(source, at, clusters[count - 1..], end)
+    clusters_are_next(source, position, clusters, count - 1, end)
+  }
+}
+
+proof fn cluster_is_next(source: Source, at: Point, sent: layout.Cluster) {
+  spec own =
+    layout.cluster_bits(source.codes, source.group.scale, gap_of(at, sent), sent.shape, sent.counts)
+
+  require 0 <= at.next_slot <= sent.slot,
+    at.position <= 8 * source.bytes.size,
+    layout.are_in_group(source.group.members, [sent])
+  require bits.has_bits(source.bytes, at.position, own)
+
+  claim is_next(source, at, sent) and after(source, at, sent).position == at.position + own.size
+
+  steps = steps_of(source, at, sent).bits()
+  remainder = remainder_of(source, at, sent).bits()
+  shape = layout.shape_field(source.codes, sent.shape).bits()
+  prove own == steps + remainder + shape + written_counts(source, sent) by {
+    unfold layout.cluster_bits(
+      source.codes,
+      source.group.scale,
+      gap_of(at, sent),
+      sent.shape,
+      sent.counts,
+    )
+  }
+
+  bits.has_both(source.bytes, at.position, steps + remainder + shape, written_counts(source, sent))
+  bits.has_both(source.bytes, at.position, steps + remainder, shape)
+  bits.has_both(source.bytes, at.position, steps, remainder)
+}
+
+proof fn group_is_next(source: Source, position: Int, clusters: [layout.Cluster]) {
+  spec written = layout.group_bits(source.codes, source.group, clusters)
+
+  require not source.group.members.is_empty(), layout.are_in_group(source.group.members, clusters)
+  require bits.has_bits(source.bytes, position, written),
+    position + written.size <= 8 * source.bytes.size
+
+  claim are_next(source, Point { position, next_slot: 0 }, clusters, position + written.size)
+
+  at = point_at(source, position, clusters)
+  unfold layout.group_bits(source.codes, source.group, clusters)
+  prove end_of(source, at) == layout.end_field(source.codes, source.group, clusters) by {
+    unfold end_steps(source, at)
+  }
+
+  bits.has_both(
+    source.bytes,
+    position,
+    layout.clusters_bits(source.codes, source.group.scale, clusters),
+    end_of(source, at).bits(),
+  )
+  unfold are_next(source, at, [], position + written.size)
+  prove clusters[clusters.size..] == [] and clusters[..clusters.size] == clusters
+  clusters_are_next(source, position, clusters, clusters.size, position + written.size)
+}
+
+proof fn has_group(scheme: Scheme, reader: Reader, sent: Layout, number: Int, count: Int) {
+  require 0 <= number < count <= sent.groups.size == scheme.groups.size,
+    reader.is_at(sent.bits(scheme, count))
+  decreases count
+  claim bits.has_bits(
+    reader.bytes,
+    reader.position + sent.bits(scheme, number).size,
+    layout.group_bits(scheme.codes, scheme.groups[number], sent.groups[number]),
+  )
+  claim sent.bits(scheme, number + 1).size <= sent.bits(scheme, count).size
+
+  last = layout.group_bits(scheme.codes, scheme.groups[count - 1], sent.groups[count - 1])
+  bits.has_both(reader.bytes, reader.position, sent.bits(scheme, count - 1), last)
+  if number < count - 1 { has_group(scheme, reader, sent, number, count - 1) }
+}
+
+// If a layout was written at `start`, these are the clusters of its first few groups, and
+// `position` is after them.
+spec fn has_groups(
+  scheme: Scheme,
+  start: Reader,
+  count: Int,
+  clusters: [layout.Cluster],
+  position: Int,
+) -> Bool {
+  0 <= count <= scheme.groups.size and every sent: Layout {
+    if is_written(scheme, start, sent) {
+      clusters == sent.clusters(count)
+        and position == start.position + sent.bits(scheme, count).size
+    }
+  }
+}
+
+proof fn skips_group(
+  scheme: Scheme,
+  start: Reader,
+  number: Int,
+  earlier: [layout.Cluster],
+  position: Int,
+) {
+  require has_groups(scheme, start, number, earlier, position),
+    number < scheme.groups.size,
+    scheme.groups[number].members.is_empty()
+  claim has_groups(scheme, start, number + 1, earlier, position)
+
+  prove every sent: Layout {
+    if is_written(scheme, start, sent) {
+      sent.groups[number].size == 0
+        and layout.group_bits(scheme.codes, scheme.groups[number], sent.groups[number]) == []
+    }
+  } by {
+    unfold is_written(scheme, start, sent)
+    prove layout.are_in_group([], sent.groups[number])
+    if sent.groups[number].size > 0 {
+      prove scheme.groups[number].members.get(Int(sent.groups[number][0].slot) / region_area)
+        is not none
+    }
+
+    unfold layout.group_bits(scheme.codes, scheme.groups[number], sent.groups[number])
+  }
+}
+
+proof fn follows_layout(
+  scheme: Scheme,
+  start: Reader,
+  number: Int,
+  earlier: [layout.Cluster],
+  from: Point,
+  found: [layout.Cluster],
+  more: [layout.Cluster],
+  to: Point,
+  outcome: Outcome,
+) {
+  require has_groups(scheme, start, number, earlier, from.position), from.next_slot == 0
+  require number < scheme.groups.size, not scheme.groups[number].members.is_empty()
+
+  spec source = source_of(scheme, scheme.groups[number], start)
+
+  require leads(source, from, found + more, to, outcome)
+
+  claim every sent: Layout {
+    if is_written(scheme, start, sent) { outcome != :invalid and all_fit(more) }
+  }
+
+  claim if outcome == :ended {
+    has_groups(scheme, start, number + 1, earlier + (found + more), to.position)
+  }
+
+  prove every sent: Layout {
+    if is_written(scheme, start, sent) {
+      outcome != :invalid
+        and all_fit(more)
+        and if outcome == :ended {
+          found + more == sent.groups[number]
+            and to.position == start.position + sent.bits(scheme, number + 1).size
+        }
+    }
+  } by {
+    unfold is_written(scheme, start, sent)
+    has_group(scheme, start, sent, number, scheme.groups.size)
+    group_is_next(source, from.position, sent.groups[number])
+    leads_to(source, from, found + more, to, outcome, Remaining {
+      clusters: sent.groups[number],
+      end: start.position + sent.bits(scheme, number + 1).size,
+    })
+
+    prove all_fit(sent.groups[number]) and (found + more).is_prefix_of(sent.groups[number])
+    prove every at in 0..more.size {
+      more[at] == (found + more)[found.size + at] == sent.groups[number][found.size + at]
+    }
+  }
+}
+
+proof fn has_all_groups(scheme: Scheme, start: Reader, clusters: [layout.Cluster], position: Int) {
+  require has_groups(scheme, start, scheme.groups.size, clusters, position)
+  claim every sent: Layout {
+    if is_written(scheme, start, sent) { all_fit(clusters) }
+  } by {
+    unfold is_written(scheme, start, sent)
+    prove every count in 0..scheme.groups.size + 1 { all_fit(sent.clusters(count)) }
+  }
+}
+
 // ## What a batch stands for
+
+spec fn widened(counts: ShortCounts, shape: Shape) -> [u16] {
+  range_list(0, shapes.cell_count(shape)).map(rank => u16(counts.get(rank) else 0))
+}
 
 spec fn unpack(
   slot: u32,
@@ -260,8 +538,12 @@ spec fn unpack(
   group: Group,
 ) -> layout.Cluster {
   region = group.members.get(Int(slot) / region_area) else Region { first: 0, width: 1, height: 1 }
-  short = range_list(0, shapes.cell_count(shape)).map(rank => u16(counts.get(rank) else 0))
-  layout.Cluster { region, slot, shape, counts: if counts[0] == 0 { long_counts } else { short } }
+  layout.Cluster {
+    region,
+    slot,
+    shape,
+    counts: if counts[0] == 0 { long_counts } else { widened(counts, shape) },
+  }
 }
 
 spec fn unpacked(clusters: [Cluster], long_counts: [u16], group: Group) -> [layout.Cluster] {
@@ -299,6 +581,29 @@ proof fn unpacks_one_more(
 
   has_long_counts(clusters, size)
   unfold unpacked(clusters[..size + 1], long_counts, group)
+}
+
+proof fn unpacks_at(clusters: [Cluster], long_counts: [u16], group: Group, at: Int) {
+  require 0 <= at < clusters.size, long_counts.size == long_total(clusters)
+  decreases clusters.size
+
+  spec cluster = clusters[at]
+  claim long_total(clusters[..at]) <= long_total(clusters[..at + 1]) <= long_counts.size
+  claim unpacked(clusters, long_counts, group)[at] == unpack(
+    cluster.slot,
+    Int(cluster.shape),
+    cluster.counts,
+    long_counts[long_total(clusters[..at])..long_total(clusters[..at + 1])],
+    group,
+  )
+
+  earlier = clusters[..clusters.size - 1]
+  has_long_counts(clusters, at)
+  has_long_counts(clusters, earlier.size)
+  unfold unpacked(clusters, long_counts, group)
+  if at < earlier.size {
+    unpacks_at(earlier, long_counts[..long_total(earlier)], group, at)
+  }
 }
 
 // ## The tables

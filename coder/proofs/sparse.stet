@@ -296,3 +296,22 @@ proof fn parts_have_bits(scheme: Scheme, coded: Coded, count: Int) {
 
   if count > 0 { parts_have_bits(scheme, coded, count - 1) }
 }
+
+// A group's regions are in order from the top down.
+pub proof fn members_go_down(grid: Grid, scales: [Scale], scale: Int, first: Int, second: Int) {
+  spec members = members_of(grid, scales, scale)
+
+  require scales.size <= grid.region_count(), 0 <= first <= second < members.size
+  decreases scales.size
+
+  claim grid.band_end(members[first])
+    <= grid.band_end(members[second])
+    <= grid.band_end(grid.region(scales.size - 1))
+
+  earlier = scales[..scales.size - 1]
+  size = members_of(grid, earlier, scale).size
+  if first < size {
+    members_go_down(grid, earlier, scale, first, min(second, size - 1))
+    goes_down(grid, scales.size - 2)
+  }
+}

@@ -20,7 +20,10 @@ spec fn long_total(clusters: [Cluster]) -> Int {
 
 spec fn are_sound(clusters: [Cluster], long_counts: [u16], next_slot: Int) -> Bool {
   long_counts.size == long_total(clusters)
-    and (every cluster in clusters { cluster.slot < next_slot })
+    and (every cluster in clusters {
+      cluster.slot < next_slot
+        and (cluster.counts[0] == 0 or shapes.cell_count(Int(cluster.shape)) <= short_cells)
+    })
     and if clusters.last() is some(last) { last.slot + 1 == next_slot }
 }
 
