@@ -10,14 +10,18 @@
 
 pub module
 
+part proofs/packets
+
 import crc
 import ./coder/bits { Field, Reader, Writer }
 import ./coder/canvas { Canvas }
 import ./coder/dense
 import ./coder/grid { Grid }
 import ./coder/hot
+import ./coder/layout { Layout }
 import ./coder/lookups { Lookups }
 import ./coder/model_file
+import ./coder/shapes
 import ./coder/sparse
 import ./coder/training
 import ./coder/unpacking
@@ -135,6 +139,7 @@ pub fn Model.hot_pixels(self) -> List<(Int, Int)> {
 // that makes it smaller.
 pub fn Model.encode(self, exposure: [u16]) -> List<u8> fails WrongSize {
   claim fails == (exposure.size != @width() * @height())
+  claim if succeeds { @is_coding_of(result, exposure) }
 
   // Despite the shortcuts, it's the smaller of the two codings, and is sparse if they tie.
   spec sparse_size = packet_size(@sparse_coding(exposure).bits())
@@ -158,7 +163,9 @@ pub fn Model.encode(self, exposure: [u16]) -> List<u8> fails WrongSize {
     if plan.bit_count <= bit_limit { return @dense_packet(plan, exposure) }
   }
 
-  @sparse_packet(coded)
+  packet = @sparse_packet(coded)
+  proof codes_sparsely(self, packet, exposure, coded.clusters.hot_counts, coded.clusters.layout())
+  packet
 }
 
 // The pieces of a sparse packet, which are only joined if it's the smaller.
@@ -173,6 +180,14 @@ fn SparseCoding.bit_count(self) -> Size {
 }
 
 fn Model.sparse_coding(self, exposure: [u16]) -> SparseCoding {
+  require exposure.size == @scheme.grid.pixel_count()
+  spec found = result.clusters
+  claim found.layout().is_true_of(@scheme, @hot_stream, exposure)
+  claim @hot_stream.has_counts(found.hot_counts, exposure, @scheme.grid.region_count())
+  claim result.bits()
+    == [0] + @hot_stream.bits(found.hot_counts) + found.layout().bits(@scheme, @scheme.groups.size)
+  claim found.busy_area <= @scheme.grid.busy_area_of(@scheme.grid.region_count(), exposure)
+
   clusters = @scheme.code(exposure, @hot_places)
   var hot_bits = Writer.append_to([])
   @hot_stream.write(clusters.hot_counts, edit hot_bits)
@@ -198,6 +213,7 @@ spec fn Model.dense_bits(self, exposure: [u16], modes: [dense.Mode]) -> [Int] {
 fn Model.dense_packet(self, plan: dense.Plan, exposure: [u16]) -> List<u8> {
   proved require plan.is_for(@scheme.grid, exposure)
   claim @is_packet_of(result, @dense_bits(exposure, plan.modes))
+  claim @is_coding_of(result, exposure) by { codes_densely(self, result, exposure, plan.modes) }
   claim coding_of(result) == :dense by {
     starts_with_coding(result, @dense_bits(exposure, plan.modes))
   }
@@ -238,9 +254,15 @@ pub fn Model.decode(self, packet: [u8]) -> List<u16> fails BadPacket {
     @has_checksum(packet) and result.size == @width() * @height()
   }
 
-  body = @checked_body(packet)
+  claim every sent: List<u16> {
+    if @is_coding_of(packet, sent) { succeeds and result == sent }
+  } by {
+    is_sound(self, packet, sent)
+  }
+
+  @check_checksum(packet)
   var exposure = List.filled(@scheme.grid.pixel_count(), u16(0))
-  @read_body(body, edit exposure, is_blank: true)
+  @read_packet(packet, edit exposure, is_blank: true)
   exposure
 }
 
@@ -251,10 +273,15 @@ pub fn Model.decode_into(self, packet: [u8], edit exposure: [u16]) fails BadPack
   claim terminates
   claim if succeeds { @has_checksum(packet) }
   claim if not @has_checksum(packet) { exposure == old exposure }
+  claim every sent: List<u16> {
+    if @is_coding_of(packet, sent) and exposure.size == sent.size { succeeds and exposure == sent }
+  } by {
+    is_sound(self, packet, sent)
+  }
 
   check_size(@scheme.grid, exposure)
-  body = @checked_body(packet)
-  @read_body(body, edit exposure, is_blank: false)
+  @check_checksum(packet)
+  @read_packet(packet, edit exposure, is_blank: false)
 }
 
 spec fn Model.has_checksum(self, packet: [u8]) -> Bool {
@@ -269,43 +296,94 @@ spec fn Model.is_packet_of(self, packet: [u8], written: [Int]) -> Bool {
 
 spec fn packet_size(written: [Int]) -> Int { written.size.ceil_div(8) + 4 }
 
-proof fn starts_with_coding(packet: [u8], written: [Int]) {
-  require written.size > 0, packet.size >= 4, bits.is_padded(packet[..packet.size - 4], written)
-  claim packet.size > 4 and packet[0] & 1 == written[0]
-
-  unfold bits.has_bits(packet[..packet.size - 4], 0, written)
+// Whether a packet is one of this exposure's codings, as FORMAT.md describes them.
+spec fn Model.is_coding_of(self, packet: [u8], exposure: [u16]) -> Bool {
+  opaque
+  (any modes: List<dense.Mode> { @is_dense_coding(packet, exposure, modes) })
+    or any hot_counts: List<u16>, clusters: Layout {
+      @is_sparse_coding(packet, exposure, hot_counts, clusters)
+    }
 }
 
-fn Model.checked_body(self, packet: [u8]) -> [u8] fails BadPacket {
+spec fn Model.is_dense_coding(self, packet: [u8], exposure: [u16], modes: [dense.Mode]) -> Bool {
+  opaque
+  dense.can_use(@scheme.grid, exposure, modes)
+    and @is_packet_of(packet, @dense_bits(exposure, modes))
+}
+
+spec fn Model.is_sparse_coding(
+  self,
+  packet: [u8],
+  exposure: [u16],
+  hot_counts: [u16],
+  clusters: Layout,
+) -> Bool {
+  opaque
+  @hot_stream.has_counts(hot_counts, exposure, @scheme.grid.region_count())
+    and clusters.is_true_of(@scheme, @hot_stream, exposure)
+    and @is_packet_of(
+      packet,
+      [0] + @hot_stream.bits(hot_counts) + clusters.bits(@scheme, @scheme.groups.size),
+    )
+}
+
+fn Model.check_checksum(self, packet: [u8]) fails BadPacket {
+  claim fails == not @has_checksum(packet)
+
   body = packet.slice(0, packet.size - checksum_size) else fail :wrong_checksum
   if packet.load_le32(body.size) != crc.crc32c(@fingerprint, body) { fail :wrong_checksum }
-  body
 }
 
 // `is_blank` says that the exposure has only zeros, and needn't be cleared.
-fn Model.read_body(self, body: [u8], edit exposure: [u16], is_blank: Bool) fails BadPacket {
-  proved require exposure.size == @scheme.grid.pixel_count()
+fn Model.read_packet(self, packet: [u8], edit exposure: [u16], is_blank: Bool) fails BadPacket {
+  proved require exposure.size == @scheme.grid.pixel_count() and @has_checksum(packet)
   proved require if is_blank { exposure.all(count => count == 0) }
   claim never panics
+  claim every sent: List<u16> {
+    if @is_coding_of(packet, sent) { succeeds and exposure == sent }
+  } by {
+    unfold @is_coding_of(packet, sent)
+  }
 
-  coding = coding_of(body) else fail :malformed
+  body = packet[..packet.size - checksum_size]
   var reader = Reader.new(body)
   reader.skip(coding_width)
+  proof starts_reading(self, packet, reader)
+  coding = coding_of(body) else fail :malformed
   is_valid = match coding {
-    :sparse => {
-      hot_hits = @hot_stream.read(edit reader) else fail :malformed
-      var buffer = if is_blank {
-        Canvas.blank(hot_hits, exposure.size)
-      } else {
-        Canvas.reused(hot_hits, exposure.size, body.size)
-      }
-
-      unpacking.read(@scheme, @tables, edit reader, edit buffer, edit exposure)
-    }
+    :sparse => @read_sparse(edit reader, edit exposure, is_blank)
     :dense => dense.read(@scheme.grid, edit reader, edit exposure)
   }
 
   if not is_valid or not reader.is_finished() { fail :malformed }
+}
+
+fn Model.read_sparse(self, edit reader: Reader, edit exposure: [u16], is_blank: Bool) -> Bool {
+  proved require exposure.size == @scheme.grid.pixel_count() and reader.position == coding_width
+  proved require if is_blank { exposure.all(count => count == 0) }
+  claim never panics
+  claim reader.bytes == old reader.bytes and reader.position < 1 << 53
+  claim every sent: List<u16>, hot_counts: List<u16>, clusters: Layout {
+    if @is_sparse_next(old reader, sent, hot_counts, clusters) {
+      result and exposure == sent and bits.is_padding_from(reader.bytes, reader.position)
+    }
+  }
+
+  hot_hits = @hot_stream.read(edit reader) else return false
+  var buffer = if is_blank {
+    Canvas.blank(hot_hits, exposure.size)
+  } else {
+    Canvas.reused(hot_hits, exposure.size, reader.bytes.size)
+  }
+
+  is_valid = unpacking.read(@scheme, @tables, edit reader, edit buffer, edit exposure)
+  prove every sent: List<u16>, hot_counts: List<u16>, clusters: Layout {
+    if @is_sparse_next(old reader, sent, hot_counts, clusters) { is_valid and exposure == sent }
+  } by {
+    is_restored(self, sent, hot_hits, clusters, exposure)
+  }
+
+  is_valid
 }
 
 fn check_size(detector: Grid, exposure: [u16]) fails WrongSize {

@@ -138,6 +138,8 @@ fn sample_exposure(n: u16) -> List<u16> {
 // Adds the checksum that makes these bytes look undamaged.
 fn sealed(seed: u32, body: [u8]) -> List<u8> { concat([body, crc.crc32c(seed, body).le_bytes()]) }
 
+fn body_of(packet: [u8]) -> List<u8> { copy packet[..packet.size - checksum_size] }
+
 test "a saved model that's cut short, extended or changed is refused" {
   bytes = sample_model().to_bytes()
   expect Model.from_bytes("P5 40 6") fails :not_a_model
@@ -219,7 +221,7 @@ test "another model's packet is refused" {
 test "a packet of the wrong length is refused, even with the right checksum" {
   model = sample_model()
   for exposure in sample_exposures() {
-    body = copy model.checked_body(model.encode(exposure))
+    body = body_of(model.encode(exposure))
     expect model.decode(sealed(model.fingerprint, concat([body, [0]]))) fails :malformed
     for size in 0..body.size {
       expect model.decode(sealed(model.fingerprint, body[..size])) fails :malformed
@@ -230,7 +232,7 @@ test "a packet of the wrong length is refused, even with the right checksum" {
 // A checksum would stop generated damage before it reached the readers, so these put it right.
 test "a forged packet can't cause a panic" (changes: List<(u8, u8)>, noise: List<u8>) {
   model = sample_model()
-  var bodies = sample_exposures().map(exposure => copy model.checked_body(model.encode(exposure)))
+  var bodies = sample_exposures().map(exposure => body_of(model.encode(exposure)))
   for edit body in bodies {
     for (at, byte) in changes { body[Int(at) % body.size] = byte }
   }

@@ -59,6 +59,12 @@ spec fn can_code(counts: [u16], mode: Mode) -> Bool {
   mode != empty_mode or counts.all(count => count == 0)
 }
 
+pub spec fn can_use(grid: Grid, exposure: [u16], modes: [Mode]) -> Bool {
+  exposure.size == grid.pixel_count()
+    and modes.size == grid.region_count()
+    and every number, mode in modes { can_code(grid.counts_in(number, exposure), mode) }
+}
+
 spec fn is_cheapest(counts: [u16], mode: Mode) -> Bool {
   can_code(counts, mode) and every other: Mode {
     if can_code(counts, other) { codes_of(counts, mode).size <= codes_of(counts, other).size }
@@ -170,7 +176,7 @@ pub simd fn read(grid: Grid, edit reader: Reader, edit exposure: [u16]) -> Bool 
   require exposure.size == grid.pixel_count()
   proved require reader.position <= 8
   claim never panics
-  claim reader.bytes == old reader.bytes
+  claim reader.bytes == old reader.bytes and reader.position < 1 << 53
 
   // Whatever was written comes back, in any modes that can code it.
   claim every sent: List<u16>, modes: List<Mode> {
@@ -221,10 +227,7 @@ pub simd fn read(grid: Grid, edit reader: Reader, edit exposure: [u16]) -> Bool 
 
 // Whether a reader is at the dense coding of an exposure.
 pub spec fn are_next(reader: Reader, grid: Grid, sent: [u16], modes: [Mode]) -> Bool {
-  sent.size == grid.pixel_count()
-    and modes.size == grid.region_count()
-    and (every number, mode in modes { can_code(grid.counts_in(number, sent), mode) })
-    and reader.is_at(bits_of(grid, sent, modes))
+  can_use(grid, sent, modes) and reader.is_at(bits_of(grid, sent, modes))
 }
 
 // Reads a region's mode, and then its counts into the start of the buffer.

@@ -246,6 +246,11 @@ pub simd fn Stream.read(self, edit reader: Reader) -> List<Hit>? {
   claim never panics
   claim reader.bytes == old reader.bytes and reader.position < 1 << 40
 
+  claim if result is some(found) {
+    found.size == @pixels.size
+      and every rank, hit in found { hit.pixel == @pixels[rank].index(@grid) }
+  }
+
   // Each hot pixel gets back the count that was written for it.
   claim every counts: List<u16> {
     if counts.size == @pixels.size and (old reader).is_at(@bits(counts)) {
@@ -260,6 +265,7 @@ pub simd fn Stream.read(self, edit reader: Reader) -> List<Hit>? {
   found.reserve_exact(@pixels.size)
   for rank, pixel in @pixels {
     invariant reader.bytes == old reader.bytes and found.size == rank
+    invariant every at, hit in found { hit.pixel == @pixels[at].index(@grid) }
     invariant reader.position <= 8 + 32 * rank
     invariant every counts: List<u16> {
       if counts.size == @pixels.size and (old reader).is_at(@bits(counts)) {

@@ -55,7 +55,7 @@ pub fn read(
 
   // If a layout was written here, it reads all of that, and draws it.
   claim every sent: Layout {
-    if is_written(scheme, old reader, sent) {
+    if is_written(scheme, reader.bytes, old reader.position, sent) {
       result
         and reader.position == old reader.position + sent.bits(scheme, scheme.groups.size).size
         and is_drawn(scheme.grid, old buffer.hot_hits, sent.clusters(scheme.groups.size), exposure)
@@ -177,8 +177,8 @@ pub fn read(
   true
 }
 
-// Whether a reader is at the bits of a layout, whose clusters are all inside their regions.
-pub spec fn is_written(scheme: Scheme, reader: Reader, sent: Layout) -> Bool {
+// Whether the bytes have a layout at this position, whose clusters are all inside their regions.
+pub spec fn is_written(scheme: Scheme, bytes: [u8], position: Int, sent: Layout) -> Bool {
   opaque
 
   claim if result { sent.groups.size == scheme.groups.size }
@@ -187,8 +187,8 @@ pub spec fn is_written(scheme: Scheme, reader: Reader, sent: Layout) -> Bool {
     and (every scale, group in scheme.groups {
       layout.are_in_group(group.members, sent.groups[scale]) and all_fit(sent.groups[scale])
     })
-    and reader.is_at(sent.bits(scheme, scheme.groups.size))
-    and reader.position + sent.bits(scheme, scheme.groups.size).size <= 8 * reader.bytes.size
+    and bits.has_bits(bytes, position, sent.bits(scheme, scheme.groups.size))
+    and position + sent.bits(scheme, scheme.groups.size).size <= 8 * bytes.size
 }
 
 // Whether the buffer agrees with any exposure that has these hot pixels and clusters: it has them

@@ -81,7 +81,7 @@ proof fn all_stay_true(
   }
 }
 
-proof fn true_of_both(
+pub proof fn true_of_both(
   grid: Grid,
   first: [layout.Cluster],
   second: [layout.Cluster],

@@ -427,7 +427,7 @@ spec fn has_groups(
   position: Int,
 ) -> Bool {
   0 <= count <= scheme.groups.size and every sent: Layout {
-    if is_written(scheme, start, sent) {
+    if is_written(scheme, start.bytes, start.position, sent) {
       clusters == sent.clusters(count)
         and position == start.position + sent.bits(scheme, count).size
     }
@@ -447,12 +447,12 @@ proof fn skips_group(
   claim has_groups(scheme, start, number + 1, earlier, position)
 
   prove every sent: Layout {
-    if is_written(scheme, start, sent) {
+    if is_written(scheme, start.bytes, start.position, sent) {
       sent.groups[number].size == 0
         and layout.group_bits(scheme.codes, scheme.groups[number], sent.groups[number]) == []
     }
   } by {
-    unfold is_written(scheme, start, sent)
+    unfold is_written(scheme, start.bytes, start.position, sent)
     prove layout.are_in_group([], sent.groups[number])
     if sent.groups[number].size > 0 {
       prove scheme.groups[number].members.get(Int(sent.groups[number][0].slot) / region_area)
@@ -482,7 +482,9 @@ proof fn follows_layout(
   require leads(source, from, found + more, to, outcome)
 
   claim every sent: Layout {
-    if is_written(scheme, start, sent) { outcome != :invalid and all_fit(more) }
+    if is_written(scheme, start.bytes, start.position, sent) {
+      outcome != :invalid and all_fit(more)
+    }
   }
 
   claim if outcome == :ended {
@@ -490,7 +492,7 @@ proof fn follows_layout(
   }
 
   prove every sent: Layout {
-    if is_written(scheme, start, sent) {
+    if is_written(scheme, start.bytes, start.position, sent) {
       outcome != :invalid
         and all_fit(more)
         and if outcome == :ended {
@@ -499,7 +501,7 @@ proof fn follows_layout(
         }
     }
   } by {
-    unfold is_written(scheme, start, sent)
+    unfold is_written(scheme, start.bytes, start.position, sent)
     has_group(scheme, start, sent, number, scheme.groups.size)
     group_is_next(source, from.position, sent.groups[number])
     leads_to(source, from, found + more, to, outcome, Remaining {
@@ -517,9 +519,9 @@ proof fn follows_layout(
 proof fn has_all_groups(scheme: Scheme, start: Reader, clusters: [layout.Cluster], position: Int) {
   require has_groups(scheme, start, scheme.groups.size, clusters, position)
   claim every sent: Layout {
-    if is_written(scheme, start, sent) { all_fit(clusters) }
+    if is_written(scheme, start.bytes, start.position, sent) { all_fit(clusters) }
   } by {
-    unfold is_written(scheme, start, sent)
+    unfold is_written(scheme, start.bytes, start.position, sent)
     prove every count in 0..scheme.groups.size + 1 { all_fit(sent.clusters(count)) }
   }
 }

@@ -213,3 +213,20 @@ pub proof fn fits_if_inside(shape: Shape, anchor: Place, region: Region) {
 
   claim reach_of(shape).fits(anchor, region) by bits
 }
+
+// Each of a shape's cells has a rank.
+pub spec fn rank_of(shape: Shape, cell: Int, from: Int) -> Int {
+  require 0 <= from <= cell_count(shape), has_bit(cells_from(shape, from), cell)
+  decreases cell_count(shape) - from
+  claim 0 <= result < cell_count(shape) and cell_at(shape, result) == cell
+
+  proof cells_left(shape, from)
+  prove from < cell_count(shape)
+  proof unfold cell_at(shape, from)
+
+  if cells_from(shape, from).trailing_zeros() == cell {
+    from
+  } else {
+    rank_of(shape, cell, from + 1)
+  }
+}

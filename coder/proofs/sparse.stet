@@ -315,3 +315,12 @@ pub proof fn members_go_down(grid: Grid, scales: [Scale], scale: Int, first: Int
     goes_down(grid, scales.size - 2)
   }
 }
+
+// Each region is in the group for its scale.
+pub proof fn is_member(grid: Grid, scales: [Scale], number: Int) {
+  require 0 <= number < scales.size <= grid.region_count()
+  decreases scales.size
+  claim members_of(grid, scales, scales[number]).has(grid.region(number))
+
+  if number < scales.size - 1 { is_member(grid, scales[..scales.size - 1], number) }
+}

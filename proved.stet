@@ -1,0 +1,20 @@
+// The package's promises that take several calls to state. This file has no `pub module` line, so
+// the package's users can't import it.
+
+import ./electrons { Model }
+
+// Every count comes back, from any model, however unlike its training the exposure is.
+pub fn round_trip(model: Model, exposure: [u16]) -> List<u16> {
+  require exposure.size == model.width() * model.height()
+  claim succeeds and result == exposure
+
+  model.decode(model.encode(exposure))
+}
+
+// So it does in a buffer that's reused, whatever that held.
+pub fn round_trip_into(model: Model, exposure: [u16], edit buffer: [u16]) {
+  require exposure.size == buffer.size == model.width() * model.height()
+  claim succeeds and buffer == exposure
+
+  model.decode_into(model.encode(exposure), edit buffer)
+}
