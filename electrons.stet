@@ -99,11 +99,13 @@ pub type Model {
   // Each packet's checksum starts from this, which ties it to the model at no cost in size.
   fingerprint: u32,
 }
-  claim @hot_stream.grid == @scheme.grid and @tables.is_for(@scheme)
-  claim @hot_places.stream == @hot_stream
+  // All of it follows from what's saved.
+  claim model_file.can_save(@scheme, @hot_stream)
+  claim @tables == Lookups.of(@scheme) and @hot_places == @hot_stream.places()
+  claim @fingerprint == model_file.checksum(@scheme, @hot_stream)
 
 fn model_of(take scheme: sparse.Scheme, take hot_stream: hot.Stream) -> Model {
-  proved require hot_stream.grid == scheme.grid
+  proved require model_file.can_save(scheme, hot_stream)
   claim result.scheme == scheme and result.hot_stream == hot_stream
 
   fingerprint = model_file.checksum(scheme, hot_stream)
@@ -116,12 +118,24 @@ fn model_of(take scheme: sparse.Scheme, take hot_stream: hot.Stream) -> Model {
   }
 }
 
-pub fn Model.to_bytes(self) -> List<u8> { model_file.save(@scheme, @hot_stream) }
+pub fn Model.to_bytes(self) -> List<u8> {
+  claim @is_saved_as(result)
+
+  model_file.save(@scheme, @hot_stream)
+}
+
+spec fn Model.is_saved_as(self, bytes: [u8]) -> Bool {
+  model_file.is_file_of(bytes, @scheme, @hot_stream)
+}
 
 pub fn Model.from_bytes(bytes: [u8]) -> Model fails BadModel {
   // Any bytes at all get a model or an error.
   claim never panics
   claim terminates
+  claim if succeeds { model_file.has_checksum(bytes) }
+  claim every model: Model {
+    if model.is_saved_as(bytes) { succeeds and identical(result, model) }
+  }
 
   (scheme, hot_stream) = model_file.load(bytes)
   model_of(scheme, hot_stream)

@@ -18,3 +18,18 @@ pub fn round_trip_into(model: Model, exposure: [u16], edit buffer: [u16]) {
 
   model.decode_into(model.encode(exposure), edit buffer)
 }
+
+// A saved model loads as the same model, down to its last table.
+pub fn reloaded(model: Model) -> Model {
+  claim succeeds and identical(result, model)
+
+  Model.from_bytes(model.to_bytes())
+}
+
+// So a receiver needs nothing but the saved model and the packet.
+pub fn sent_with_model(model: Model, exposure: [u16]) -> List<u16> {
+  require exposure.size == model.width() * model.height()
+  claim succeeds and result == exposure
+
+  reloaded(model).decode(model.encode(exposure))
+}

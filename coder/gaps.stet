@@ -39,6 +39,7 @@ pub fn scale_for(mean_gap: Size) -> Scale {
 // Returns the tokens' code for clusters that fall at random, of which this many were lone hits.
 pub fn learn_tokens(lone_count: Size, cluster_count: Size) -> Code {
   require lone_count <= cluster_count
+  claim result.is_canonical()
 
   // With about 3 steps to a gap, 3 in 10 of the gaps that reach a step end in it.
   lone_share = (lone_count + 1) * 1024 / (cluster_count + 2)

@@ -73,6 +73,8 @@ pub fn find(firings: [Size], exposure_count: Size, percent: Percent) -> List<Int
 // Learns from each hot pixel's index, and its count in every training exposure. Neither has to be
 // in order.
 pub fn Stream.learn(grid: Grid, histories: Map<Int, List<u16>>) -> Stream {
+  claim result.grid == grid and result.code.is_canonical()
+
   var pixels = List<HotPixel>(), weights = List<Size>()
   weights.grow_by(1 << numbers.bucket_width, 0)
   for index, counts in histories {
@@ -100,6 +102,7 @@ type Place = u16 where it < region_area
 
 pub fn Stream.places(self) -> Places {
   claim never panics
+  claim terminates
   claim result.stream == self
 
   proof are_few(self)

@@ -106,6 +106,7 @@ pub inline fn Lookups.stamp(self, shape: Shape) -> Stamp { @stamps[shape % count
 
 pub fn Lookups.of(scheme: Scheme) -> Box<Lookups> {
   claim never panics
+  claim terminates
   claim result.is_for(scheme) by { unfold result.is_for(scheme) }
 
   var lookups = Box.of(Lookups {

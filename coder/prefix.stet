@@ -38,9 +38,13 @@ pub type Code {
     is_code_of(symbol, @fields[symbol], @lookup, @symbol_width)
   }
 
+// Whether it's the code that its lengths make, so that those are all that has to be saved.
+pub spec fn Code.is_canonical(self) -> Bool { Code.of_lengths(@symbol_width, @lengths) == self }
+
 // Returns the best code for symbols that were seen this many times.
 pub fn Code.learn(symbol_width: SymbolWidth, weights: [Size]) -> Code {
   require weights.size == 1 << symbol_width
+  claim result.symbol_width == symbol_width and result.is_canonical()
 
   // The commonest symbol always passes this test, and if nothing was seen then all of them do.
   total = weights.sum()

@@ -30,6 +30,15 @@ pub type Scheme {
   }
   claim @fields.are_for(@codes)
 
+// Whether it follows from its grid, its scales and the lengths of its codes.
+pub spec fn Scheme.is_canonical(self) -> Bool {
+  Scheme.new(@grid, @scales, @codes) == self and @codes.are_canonical()
+}
+
+pub spec fn Codes.are_canonical(self) -> Bool {
+  @tokens.is_canonical() and @shapes.is_canonical() and @counts.is_canonical()
+}
+
 // Those of the first few regions that have this scale.
 pub spec fn members_of(grid: Grid, scales: [Scale], scale: Int) -> [Region] {
   require scales.size <= grid.region_count()
@@ -72,6 +81,7 @@ const max_row_width = region_side * (gaps.max_width + prefix.max_width + numbers
 pub fn Scheme.new(grid: Grid, take scales: List<Scale>, take codes: Codes) -> Scheme {
   require scales.size == grid.region_count()
   claim never panics
+  claim terminates
   claim result.grid == grid and result.scales == scales and result.codes == codes
 
   var groups = List.filled_by(gaps.max_scale + 1, scale => Group { scale: u8(scale), members: [] })
@@ -376,6 +386,8 @@ pub simd fn Tally.add(
 }
 
 pub fn Tally.learn(self, exposure_count: Size) -> Scheme {
+  claim result.grid == @grid and result.is_canonical()
+
   cluster_count = @clusters_by_region.sum()
   slots_seen = exposure_count * region_area
   overall_gap = slots_seen * @grid.region_count() / (cluster_count + 1)

@@ -85,6 +85,7 @@ inline fn each_hit(record: [u16], visit: fn(Place, u16)) {
 pub simd fn Samples.learn(self, percent: hot.Percent) -> (sparse.Scheme, hot.Stream) {
   require not @is_empty()
   claim result.0.grid == @grid and result.1.grid == @grid
+  claim result.0.is_canonical() and result.1.code.is_canonical()
 
   var tally = sparse.Tally.new(@grid), histories = Map<Int, List<u16>>()
   var starts = List.filled(@exposures.size, 0), records = List<[u16]>()
