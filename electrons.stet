@@ -72,11 +72,21 @@ BadPacket is Shown {
 // Collects training exposures. It keeps only their hits, at about 2 bytes each.
 pub type Trainer { samples: training.Samples }
 
+// The exposures that it has been given, which only claims can see.
+pub spec fn Trainer.exposures(self) -> [List<u16>] { @samples.exposures() }
+
 pub fn Trainer.new(width: Side, height: Side) -> Trainer {
+  claim result.exposures() == [] and result.samples.grid == Grid { width, height }
+
   Trainer { samples: training.Samples.new(Grid { width, height }) }
 }
 
 pub fn Trainer.add(edit self, exposure: [u16]) fails WrongSize {
+  claim fails == (exposure.size != @samples.grid.pixel_count())
+    and @samples.grid == old @samples.grid
+  claim @exposures()
+    == if succeeds { (old self).exposures() + [exposure] } else { (old self).exposures() }
+
   check_size(@samples.grid, exposure)
   @samples.add(exposure)
 }
@@ -84,6 +94,15 @@ pub fn Trainer.add(edit self, exposure: [u16]) fails WrongSize {
 // Returns a model of the exposures so far. A pixel is hot, or constantly firing, if its count was
 // over 0 in at least `hot_percent` percent of them.
 pub fn Trainer.model(self, hot_percent: Percent = 50) -> Model fails NoExposures {
+  claim fails == @exposures().is_empty()
+  claim if succeeds { result.scheme.grid == @samples.grid }
+  claim if succeeds {
+    every y in 0..result.height(), x in 0..result.width() {
+      result.hot_pixels().has((x, y))
+        == training.fires_often(@exposures(), y * result.width() + x, hot_percent)
+    }
+  }
+
   if @samples.is_empty() { fail NoExposures {} }
   (scheme, hot_stream) = @samples.learn(hot_percent)
   model_of(scheme, hot_stream)
@@ -146,6 +165,12 @@ pub fn Model.height(self) -> Side { @scheme.grid.height }
 
 // Returns the x and y of each constantly firing pixel, row by row.
 pub fn Model.hot_pixels(self) -> List<(Int, Int)> {
+  claim never panics
+  claim every (x, y) in result { 0 <= x < @width() and 0 <= y < @height() }
+  claim every y in 0..@height(), x in 0..@width() {
+    result.has((x, y)) == @hot_stream.has(y * @width() + x)
+  }
+
   @hot_stream.pixels.map(pixel => (Int(pixel.x), Int(pixel.y)))
 }
 

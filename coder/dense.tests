@@ -1,5 +1,5 @@
 import random
-import ./hits
+import ./helpers
 
 fn encoded(grid: Grid, exposure: [u16]) -> List<u8> {
   var writer = Writer.append_to([])
@@ -14,7 +14,7 @@ fn decoded(grid: Grid, bytes: [u8]) -> List<u16>? {
 
 fn busy_area(grid: Grid, exposure: [u16]) -> Size {
   var area = 0
-  hits.each_region(grid, exposure, (_, region, edit found) => {
+  helpers.each_region(grid, exposure, (_, region, edit found) => {
     if found.busy_rows() != 0 { area += region.pixel_count() }
   })
 

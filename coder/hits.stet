@@ -96,19 +96,6 @@ pub inline fn Scanner.advance(edit self, grid: Grid, exposure: [u16], number: Si
   region
 }
 
-// Calls `visit` with each region's number, the region and its hits, in order.
-pub inline fn each_region(grid: Grid, exposure: [u16], visit: fn(Int, Region, edit RegionHits)) {
-  require exposure.size == grid.pixel_count()
-
-  var scanner = Scanner.new(grid, exposure)
-  for number in 0..grid.region_count() {
-    invariant scanner.is_at(grid, exposure, number)
-
-    region = scanner.advance(grid, exposure, number)
-    visit(number, region, edit scanner.both[number % 2])
-  }
-}
-
 // The 32 cache lines to prefetch while a region is scanned. Each is some way past the region's
 // first pixel: its own offset, plus `start`, plus `gain` for each region to the left.
 //
@@ -254,6 +241,23 @@ pub inline fn RegionHits.remove(edit self, place: Size) -> ignorable Bool {
   bit != 0
 }
 
+// Takes the first hit out of `fired`, and returns its x and y. `busy` has a bit for each row with a
+// hit.
+pub inline fn RegionHits.take_first(edit self, edit busy: u32) -> (Size, Size) {
+  proved require busy != 0 and @are_busy(busy)
+  spec taken = result.1 * region_side + result.0
+  claim result.0 < region_side and (old self).has(taken) and @are_busy(busy)
+  claim every place in 0..region_area { @has(place) == ((old self).has(place) and place != taken) }
+
+  y = busy.trailing_zeros()
+  row = @fired[y]
+  prove has_bit(busy, y) and row != 0
+  rest = u32(masks.clear_first_set_bit(row))
+  @fired[y] = rest
+  busy ^= u32(rest == 0) << y
+  (row.trailing_zeros(), y)
+}
+
 pub spec fn RegionHits.are_busy(self, rows: u32) -> Bool {
   every y in 0..region_side { has_bit(rows, y) == (@fired[y] != 0) }
 }
@@ -272,21 +276,4 @@ pub inline fn RegionHits.busy_rows(self) -> u32 {
   claim @are_busy(result)
 
   masks.bitmask_x32(y => @fired[y] != 0)
-}
-
-test "each pixel has its own bit" {
-  grid = Grid { width: each(1, 32, 70, 2050), height: each(1, 33, 64) }
-  counts: [u16; 7] = [0, 1, 2, 0, 256, 0x8000, 0xffff]
-  exposure = List.filled_by(grid.pixel_count(), pixel => counts[(pixel + 1) % 7])
-  var expected = List.filled(grid.region_count(), no_hits)
-  for pixel, count in exposure {
-    (x, y) = (pixel % grid.width, pixel / grid.width)
-    edit region = expected[y / 32 * grid.regions_across() + x / 32]
-    if count > 0 { region.fired[y % 32] |= u32(1) << (x % 32) }
-    if count > 1 { region.multiple[y % 32] |= u32(1) << (x % 32) }
-  }
-
-  var found = List<RegionHits>()
-  each_region(grid, exposure, (_, _, edit hits) => found.push(hits))
-  expect found == expected
 }

@@ -74,10 +74,16 @@ pub fn find(firings: [Size], exposure_count: Size, percent: Percent) -> List<Int
 // in order.
 pub fn Stream.learn(grid: Grid, histories: Map<Int, List<u16>>) -> Stream {
   claim result.grid == grid and result.code.is_canonical()
+  claim every index: Int { result.has(index) == histories.has(index) }
 
   var pixels = List<HotPixel>(), weights = List<Size>()
   weights.grow_by(1 << numbers.bucket_width, 0)
   for index, counts in histories {
+    invariant every other: Int {
+      (any pixel in pixels { pixel.index(grid) == other })
+        == (histories.has(other) and not _rest.has(other))
+    }
+
     median = counts.sorted()[counts.size / 2]
     pixels.push(HotPixel { x: u16(index % grid.width), y: u16(index / grid.width), usual: median })
     for count in counts { weights[numbers.bucket_of(distance(count, median))] += 1 }

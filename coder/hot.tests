@@ -1,3 +1,5 @@
+import ./helpers
+
 const small = Grid { width: 40, height: 2 }
 
 // Pixel 3 is stuck, and pixel 75 wanders.
@@ -38,7 +40,7 @@ test "hot pixels' counts come back, usual or not" (first: u16, second: u16) {
 // Returns each region's rows of hits, and the hot pixels' counts.
 fn taken_out(exposure: [u16], hot_places: Places) -> (List<List<u32>>, List<u16>) {
   var regions = List<List<u32>>(), counts = List.filled(hot_places.size(), u16(0))
-  hits.each_region(small, exposure, (number, region, edit found) => {
+  helpers.each_region(small, exposure, (number, region, edit found) => {
     hot_places.take_out(number, exposure[Int(region.first)..], edit found, edit counts)
     regions.push(found.fired.list())
   })

@@ -1,4 +1,5 @@
 import random
+import ./helpers
 
 const one_region = Grid { width: 32, height: 32 }
 
@@ -10,7 +11,7 @@ fn clusters_in(picture: [Str]) -> List<(Int, Int)> {
 
 fn clusters_of(grid: Grid, exposure: [u16]) -> List<(Int, Int)> {
   var found = List<(Int, Int)>()
-  hits.each_region(grid, exposure, (_, _, edit region_hits) => {
+  helpers.each_region(grid, exposure, (_, _, edit region_hits) => {
     take_clusters(edit region_hits, (anchor, shape) => found.push((anchor, shape)))
   })
 

@@ -345,7 +345,7 @@ pub fn Group.slot_count(self) -> Size { @members.size * region_area }
 
 // What has been seen in the training exposures so far.
 pub type Tally {
-  grid: Grid,
+  pub readonly grid: Grid,
   clusters_by_region: List<Size>,
   clusters_by_shape: List<Size>,
   counts_by_bucket: List<Size>,

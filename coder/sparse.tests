@@ -1,6 +1,7 @@
 import random
 import ./bits { Reader }
 import ./canvas { Canvas }
+import ./helpers
 import ./lookups { Lookups }
 import ./unpacking
 
@@ -9,7 +10,7 @@ fn no_hot_places(grid: Grid) -> hot.Places { hot.Stream.learn(grid, Map()).place
 fn learned_from(grid: Grid, exposures: [List<u16>]) -> Scheme {
   var tally = Tally.new(grid)
   for exposure in exposures {
-    hits.each_region(grid, exposure, (number, region, edit found) => {
+    helpers.each_region(grid, exposure, (number, region, edit found) => {
       tally.add(number, edit found, exposure[Int(region.first)..], grid)
     })
   }

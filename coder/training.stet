@@ -4,8 +4,11 @@
 // keeps each exposure's hits, and goes over them again at the end. That's done a region at a time,
 // for all the exposures, so nothing needs to be as large as the detector.
 
-import masks
-import ./grid { Grid, Place, region_area, region_side }
+part proofs/training
+
+import ./grid {
+  Grid, Place, Region, has_one_region, is_in_row, is_inside, region_area, region_side,
+}
 import ./hits { RegionHits }
 import ./hot
 import ./sparse
@@ -13,7 +16,11 @@ import ./sparse
 // An exposure is kept as a *record* for each region, after that record's size. A record has a word
 // for each hit, which is its count times 1,024, plus its place. For a large count, the word has
 // `large_count`, and the next word is the count.
-pub type Samples { pub readonly grid: Grid, exposures: List<List<u16>> = [] }
+pub type Samples { pub readonly grid: Grid, kept: List<Sample> = [] }
+  claim every sample in @kept { sample.has_records(@grid, @grid.region_count()) }
+
+// Proofs also keep the exposure, and where each region's words start.
+data Sample { words: List<u16>, exposure: ProofOnly<List<u16>>, starts: ProofOnly<List<Size>> }
 
 const large_count = 63
 const max_record_size = 2 * region_area
@@ -21,64 +28,89 @@ const max_record_size = 2 * region_area
 // A region, as an exposure of its own.
 const one_region = Grid { width: region_side, height: region_side }
 
-pub fn Samples.new(grid: Grid) -> Samples { Samples { grid } }
+// The exposures that have been added.
+pub spec fn Samples.exposures(self) -> [List<u16>] { @kept.map(sample => sample.exposure) }
 
-pub fn Samples.is_empty(self) -> Bool { @exposures.is_empty() }
+// Whether a pixel's count was over 0 in at least this share of the exposures.
+pub spec fn fires_often(exposures: [List<u16>], pixel: Int, percent: Int) -> Bool {
+  exposures.count(exposure => exposure.get(pixel) is some(count) and count > 0) * 100
+    >= percent * exposures.size
+}
+
+pub fn Samples.new(grid: Grid) -> Samples {
+  claim result.grid == grid and result.exposures() == []
+
+  Samples { grid }
+}
+
+pub fn Samples.is_empty(self) -> Bool { @kept.is_empty() }
 
 pub fn Samples.add(edit self, exposure: [u16]) {
   require exposure.size == @grid.pixel_count()
+  claim @grid == old @grid and @exposures() == (old self).exposures() + [exposure]
 
-  grid = @grid
-  var words = List<u16>(), record = [u16(0); max_record_size]
-  hits.each_region(grid, exposure, (_, region, edit found) => {
-    size = write_record(edit found, exposure[Int(region.first)..], grid, edit record)
-    words.push(u16(size))
-    words.extend(record[..size])
-  })
-
-  words.shrink_to_fit()
-  @exposures.push(words)
+  @kept.push(sample_of(@grid, exposure))
 }
 
-// Takes the hits out of `found.fired`, and returns the record's size. `pixels` starts at the
-// region's first pixel.
+fn sample_of(grid: Grid, exposure: [u16]) -> Sample {
+  require exposure.size == grid.pixel_count()
+  claim result.exposure == exposure and result.has_records(grid, grid.region_count())
+
+  var sample = Sample { words: [], exposure: proof_only(exposure), starts: proof_only([0]) }
+  var scanner = hits.Scanner.new(grid, exposure), record = [u16(0); max_record_size]
+  for number in 0..grid.region_count() {
+    invariant scanner.is_at(grid, exposure, number)
+    invariant sample.exposure == exposure and sample.has_records(grid, number)
+
+    region = scanner.advance(grid, exposure, number)
+    size = write_record(edit scanner.both[number % 2], grid, region, exposure, edit record)
+    spec before = sample
+    sample.words.push(u16(size))
+    sample.words.extend(record[..size])
+    sample.starts = proof_only(sample.starts + [sample.words.size])
+    proof has_one_more_record(grid, before, sample, number, record[..size])
+  }
+
+  sample.words.shrink_to_fit()
+  sample
+}
+
+// Takes the hits out of `found.fired`, and returns the record's size.
 simd fn write_record(
   edit found: RegionHits,
-  pixels: [u16],
   grid: Grid,
+  region: Region,
+  exposure: [u16],
   edit record: [u16; max_record_size],
 ) -> Size {
+  proved require found.are_of(grid.tile(region, exposure))
+  claim result <= max_record_size and is_record_of(record[..result], grid, region, exposure)
+
+  pixels = exposure[Int(region.first)..]
   var busy = found.busy_rows(), size = 0
   while busy != 0 {
-    y = busy.trailing_zeros()
-    row = found.fired[y]
-    x = row.trailing_zeros()
-    rest = u32(masks.clear_first_set_bit(row))
-    found.fired[y] = rest
-    busy ^= u32(rest == 0) << y
+    invariant found.are_busy(busy) and 0 <= size <= max_record_size and is_whole(record[..size])
+    invariant every place in 0..region_area {
+      firings_in(record[..size], place) + Int(found.has(place)) == Int((old found).has(place))
+    }
 
+    spec before = record[..size]
+    (x, y) = found.take_first(edit busy)
     count = pixels[y * grid.width + x]
-    record[size] = min(count, large_count) * region_area + u16(y * region_side + x)
-    record[size + 1] = count
+    word = min(count, large_count) * region_area + u16(y * region_side + x)
+    (record[size], record[size + 1]) = (word, count)
     size += 1 + Int(count >= large_count)
+    proof has_one_more_hit(before, record[..size], word, count)
   }
 
   size
 }
 
-inline fn each_hit(record: [u16], visit: fn(Place, u16)) {
-  var at = 0
-  while at < record.size {
-    word = record[at]
-    var count = word / region_area
-    if count == large_count {
-      at += 1
-      count = record[at]
-    }
-
-    visit(Int(word % region_area), count)
-    at += 1
-  }
+// Returns the place and count of the hit at this position in a record, and where the next one is.
+inline fn hit_at(record: [u16], at: Size) -> (Place, u16, Size) {
+  word = record[at]
+  (place, count) = (Int(word % region_area), word / region_area)
+  if count == large_count { (place, record[at + 1], at + 2) } else { (place, count, at + 1) }
 }
 
 // A pixel is hot if it fired in at least this share of the exposures.
@@ -86,49 +118,135 @@ pub simd fn Samples.learn(self, percent: hot.Percent) -> (sparse.Scheme, hot.Str
   require not @is_empty()
   claim result.0.grid == @grid and result.1.grid == @grid
   claim result.0.is_canonical() and result.1.code.is_canonical()
-
-  var tally = sparse.Tally.new(@grid), histories = Map<Int, List<u16>>()
-  var starts = List.filled(@exposures.size, 0), records = List<[u16]>()
-  var counts = [u16(0); region_area]
-  for number in 0..@grid.region_count() {
-    records.clear()
-    for exposure, words in @exposures {
-      start = starts[exposure] + 1
-      starts[exposure] = start + Int(words[start - 1])
-      if starts[exposure] > start { records.push(words[start..starts[exposure]]) }
-    }
-
-    if records.is_empty() { continue }
-    hot_places = find_hot(records, @exposures.size, percent)
-    var hot_counts = hot_places.map(_ => List.filled(@exposures.size, u16(0)))
-    for at, record in records {
-      var found = hits.no_hits
-      each_hit(record, (place, count) => {
-        found.add(place, count)
-        counts[place] = count
-      })
-
-      for which, place in hot_places {
-        if found.remove(place) { hot_counts[which][at] = counts[place] }
-      }
-
-      tally.add(number, edit found, counts, one_region)
-    }
-
-    region = @grid.region(number)
-    for which, history in take hot_counts {
-      histories[@grid.pixel_at(region, hot_places[which])] = history
-    }
+  claim every pixel in 0..@grid.pixel_count() {
+    result.1.has(pixel) == fires_often(@exposures(), pixel, percent)
+  } by {
+    has_one_region(@grid, pixel, 0)
   }
 
-  (tally.learn(@exposures.size), hot.Stream.learn(@grid, histories))
+  var tally = sparse.Tally.new(@grid), histories = Map<Int, List<u16>>()
+  var starts = List.filled(@kept.size, 0), records = List<[u16]>()
+  var counts = [u16(0); region_area]
+  proof has_no_regions(self, percent, histories)
+  for number in 0..@grid.region_count() {
+    invariant tally.grid == @grid and starts.size == @kept.size
+    invariant every at, sample in @kept { starts[at] == sample.starts[number] }
+    invariant has_hot_pixels(self, percent, histories, number)
+
+    region = @grid.region(number)
+    records.clear()
+    for at, sample in @kept {
+      invariant starts.size == @kept.size
+      invariant every other, each in @kept {
+        starts[other] == each.starts[number + Int(other < at)]
+      }
+
+      invariant have_firings(records, @kept[..at], @grid, region)
+
+      start = starts[at] + 1
+      starts[at] = start + Int(sample.words[start - 1])
+      proof have_more_firings(records, @kept[..at], sample, @grid, number)
+      prove @kept[..at + 1] == @kept[..at] + [sample]
+      if starts[at] > start { records.push(sample.words[start..starts[at]]) }
+    }
+
+    hot_places = if records.is_empty() {
+      List<Int>()
+    } else {
+      find_hot(records, @kept.size, percent)
+    }
+
+    hot_counts = tally_region(records, hot_places, @kept.size, number, edit counts, edit tally)
+    spec before = histories
+    add_histories(@grid, region, hot_places, hot_counts, edit histories)
+    proof has_one_more_region(self, percent, before, histories, number, records, hot_places)
+  }
+
+  (tally.learn(@kept.size), hot.Stream.learn(@grid, histories))
 }
 
 // Returns the places of a region's hot pixels, given its records that aren't empty.
 fn find_hot(records: [[u16]], exposure_count: Size, percent: hot.Percent) -> List<Int> {
   require exposure_count > 0
+  claim are_hot(result, records, exposure_count, percent)
 
   var firings: [Size; region_area] = [0; region_area]
-  for record in records { each_hit(record, (place, _) => firings[place] += 1) }
+  for done, record in records {
+    invariant every place in 0..region_area {
+      firings[place] == total_firings(records[..done], place)
+    }
+
+    var at = 0
+    while at < record.size {
+      invariant 0 <= at <= record.size
+      invariant every place in 0..region_area {
+        firings[place] + firings_in(record[at..], place)
+          == total_firings(records[..done], place) + firings_in(record, place)
+      }
+
+      (found, _, next) = hit_at(record, at)
+      prove record[at..][next - at..] == record[next..]
+      firings[found] += 1
+      at = next
+    }
+  }
+
   hot.find(firings, exposure_count, percent)
+}
+
+// Adds a region's clusters to the tally, and returns each hot pixel's count in every exposure.
+// `counts` is scratch space.
+inline fn tally_region(
+  records: [[u16]],
+  hot_places: [Int],
+  exposure_count: Size,
+  number: Size,
+  edit counts: [u16; region_area],
+  edit tally: sparse.Tally,
+) -> List<List<u16>> {
+  claim tally.grid == old tally.grid
+
+  var hot_counts = hot_places.map(_ => List.filled(exposure_count, u16(0)))
+  for rank, record in records {
+    var found = hits.no_hits, at = 0
+    while at < record.size {
+      (place, count, next) = hit_at(record, at)
+      found.add(place, count)
+      counts[place] = count
+      at = next
+    }
+
+    for which, place in hot_places {
+      if found.remove(place) { hot_counts[which][rank] = counts[place] }
+    }
+
+    tally.add(number, edit found, counts, one_region)
+  }
+
+  hot_counts
+}
+
+inline fn add_histories(
+  grid: Grid,
+  region: Region,
+  hot_places: [Int],
+  take hot_counts: List<List<u16>>,
+  edit histories: Map<Int, List<u16>>,
+) {
+  proved require every place in hot_places { 0 <= place < region_area }
+  claim every pixel: Int {
+    histories.has(pixel)
+      == ((old histories).has(pixel)
+        or any place in hot_places { grid.pixel_at(region, place) == pixel })
+  }
+
+  for which, place in hot_places {
+    invariant every pixel: Int {
+      histories.has(pixel)
+        == ((old histories).has(pixel)
+          or any earlier in hot_places[..which] { grid.pixel_at(region, earlier) == pixel })
+    }
+
+    histories[grid.pixel_at(region, place)] = replace(edit hot_counts[which], [])
+  }
 }

@@ -1,4 +1,5 @@
 import random
+import ./helpers
 
 // The plain version, which keeps whole exposures and counts every pixel's firings at once.
 fn plain_learn(
@@ -16,7 +17,7 @@ fn plain_learn(
   for exposure in exposures {
     var cold = copy exposure
     for pixel in hot_pixels { cold[pixel] = 0 }
-    hits.each_region(grid, cold, (number, region, edit found) => {
+    helpers.each_region(grid, cold, (number, region, edit found) => {
       tally.add(number, edit found, cold[Int(region.first)..], grid)
     })
   }
