@@ -41,26 +41,44 @@ pub type Code {
 // Whether it's the code that its lengths make, so that those are all that has to be saved.
 pub spec fn Code.is_canonical(self) -> Bool { Code.of_lengths(@symbol_width, @lengths) == self }
 
+// Whether no symbol has a longer code than one that has less weight.
+pub spec fn Code.follows(self, weights: [Int]) -> Bool {
+  weights.size == 1 << @symbol_width
+    and every commoner in 0..weights.size, rarer in 0..weights.size {
+      if weights[commoner] > weights[rarer] { @field(commoner).width <= @field(rarer).width }
+    }
+}
+
 // Returns the best code for symbols that were seen this many times.
 pub fn Code.learn(symbol_width: SymbolWidth, weights: [Size]) -> Code {
   require weights.size == 1 << symbol_width
   claim result.symbol_width == symbol_width and result.is_canonical()
 
+  // An escape and 11 bits are as long as any code, so then a commoner symbol's is never longer.
+  claim if symbol_width == max_symbol_width { result.follows(weights) }
+
   // The commonest symbol always passes this test, and if nothing was seen then all of them do.
-  total = weights.sum()
+  least = weights.sum().ceil_div(1 << max_symbol_width)
   var leaves = List<(Int, Int)>(), escape_weight = 0
   for symbol, weight in weights {
-    if weight >= total.ceil_div(1 << max_symbol_width) {
-      leaves.push((max(weight, 1), symbol))
-    } else {
-      escape_weight += weight
-    }
+    invariant are_leaves(leaves, weights, least, symbol)
+
+    if weight >= least { leaves.push((max(weight, 1), symbol)) } else { escape_weight += weight }
   }
 
   leaves.push((escape_weight, weights.size))
+  spec unsorted = leaves
   leaves.sort()
+  proof stay_leaves(unsorted, leaves, weights, least)
   var lengths = List.filled(weights.size + 1, u8(0))
-  for rank, length in best_lengths(leaves.map(leaf => leaf.0)) { lengths[leaves[rank].1] = length }
+  best = best_lengths(leaves.map(leaf => leaf.0))
+  for rank, length in best {
+    invariant lengths.size == weights.size + 1 and have_lengths(leaves[..rank], best, lengths)
+
+    lengths[leaves[rank].1] = length
+  }
+
+  proof lengths_follow(leaves, best, lengths, weights, least)
   Code.of_lengths(symbol_width, lengths) else panic("package-merge makes a complete code")
 }
 
@@ -71,6 +89,17 @@ pub fn Code.of_lengths(symbol_width: SymbolWidth, lengths: [u8]) -> Code? {
   claim terminates
   claim if result is some(code) {
     code.symbol_width == symbol_width and code.lengths == lengths
+  }
+
+  claim if result is some(code) {
+    lengths[1 << symbol_width] > 0 and every symbol in 0..1 << symbol_width {
+      code.field(symbol).width
+        == if lengths[symbol] > 0 {
+          Int(lengths[symbol])
+        } else {
+          lengths[1 << symbol_width] + symbol_width
+        }
+    }
   }
 
   escape = 1 << symbol_width
@@ -197,11 +226,12 @@ pub proof fn reads_back(code: Code, symbol: Int, word: u64) {
 // Returns the lengths that take the fewest bits in all, by Larmore and Hirschberg's package-merge.
 fn best_lengths(weights: [Int]) -> List<Length> {
   require 2 <= weights.size <= 1 << max_length, weights.is_sorted()
+  claim result.size == weights.size and never_grow(result)
 
   // Each level has the weights, and the items of the level before in pairs, from lightest up.
   leaves = weights.map(weight => Item { weight, is_pair: false })
   var levels: List<List<Item>> = [leaves]
-  for level in 1..max_length {
+  for level in 1..max_length - 1 {
     below = levels[level - 1]
     pairs = List.filled_by(below.size / 2, i => {
       Item { weight: below[2 * i].weight + below[2 * i + 1].weight, is_pair: true }
@@ -210,12 +240,22 @@ fn best_lengths(weights: [Int]) -> List<Length> {
     levels.push((leaves + pairs).sorted_by(item => item.weight))
   }
 
-  // A symbol's length is the number of levels in which it's among the items that are used.
-  var lengths = List<Length>(), used = 2 * weights.size - 2
-  lengths.grow_by(weights.size, 0)
+  // A symbol's length is the number of levels in which it's among the items that are used. One more
+  // level would use every symbol, and two pairs fewer than that, so it isn't built.
+  var lengths = List<Length>(), used = 2 * (weights.size - 2)
+  lengths.grow_by(weights.size, 1)
   for items in reverse levels {
+    invariant lengths.size == weights.size and never_grow(lengths)
+
     pair_count = items[..used].count(item => item.is_pair)
-    for rank in 0..used - pair_count { lengths[rank] += 1 }
+    spec before = lengths
+    for rank in 0..used - pair_count {
+      invariant lengths.size == before.size
+        and every at, length in lengths { length == before[at] + Int(at < rank) }
+
+      lengths[rank] += 1
+    }
+
     used = 2 * pair_count
   }
 

@@ -1,3 +1,5 @@
+import random
+
 fn code_for(symbol_width: SymbolWidth, first_weights: [Size]) -> Code {
   var weights = copy first_weights
   weights.grow_to(1 << symbol_width, 0)
@@ -54,4 +56,35 @@ test "lengths that don't make a complete code with an escape are refused" {
   expect Code.of_lengths(1, [2, 2, 2]) is none
   expect Code.of_lengths(1, [1, 13, 1]) is none
   expect Code.of_lengths(1, [1, 1]) is none
+}
+
+// The plain version of package-merge, which builds the last level too.
+fn plain_lengths(weights: [Int]) -> List<Length> {
+  leaves = weights.map(weight => Item { weight, is_pair: false })
+  var levels: List<List<Item>> = [leaves]
+  for level in 1..max_length {
+    below = levels[level - 1]
+    pairs = List.filled_by(below.size / 2, i => {
+      Item { weight: below[2 * i].weight + below[2 * i + 1].weight, is_pair: true }
+    })
+
+    levels.push((leaves + pairs).sorted_by(item => item.weight))
+  }
+
+  var lengths = List<Length>(), used = 2 * weights.size - 2
+  lengths.grow_by(weights.size, 0)
+  for items in reverse levels {
+    pair_count = items[..used].count(item => item.is_pair)
+    for rank in 0..used - pair_count { lengths[rank] += 1 }
+    used = 2 * pair_count
+  }
+
+  lengths
+}
+
+test "lengths are the plain version's" (seed: Int) {
+  var rng = random.new(seed)
+  (count, widest) = (rng.between(2, if rng.chance(0.05) { 2049 } else { 30 }), rng.between(1, 30))
+  weights = List.filled_by(count, _ => rng.below(1 << rng.between(0, widest))).sorted()
+  expect best_lengths(weights) == plain_lengths(weights)
 }

@@ -388,6 +388,13 @@ pub simd fn Tally.add(
 pub fn Tally.learn(self, exposure_count: Size) -> Scheme {
   claim result.grid == @grid and result.is_canonical()
 
+  // No shape has a longer code than one that was seen less often.
+  claim every commoner in 1..1 << shapes.shape_width, rarer in 1..1 << shapes.shape_width {
+    if @clusters_by_shape[commoner] > @clusters_by_shape[rarer] {
+      result.codes.shapes.field(commoner).width <= result.codes.shapes.field(rarer).width
+    }
+  }
+
   cluster_count = @clusters_by_region.sum()
   slots_seen = exposure_count * region_area
   overall_gap = slots_seen * @grid.region_count() / (cluster_count + 1)

@@ -265,3 +265,58 @@ proof fn only_string(code: Field, rest: Int) {
     cases code.width
   }
 }
+
+// ## Why a commoner symbol's code is never longer
+
+spec fn never_grow(lengths: [u8]) -> Bool {
+  every later in 0..lengths.size, at in 0..later + 1 { 1 <= lengths[later] <= lengths[at] }
+}
+
+// Whether each of the first few symbols has a leaf just if its weight is at least `least`.
+spec fn are_leaves(leaves: [(Int, Int)], weights: [Int], least: Int, count: Int) -> Bool {
+  count <= weights.size
+    and (every (weight, symbol) in leaves {
+      symbol == weights.size
+        or (0 <= symbol < count and weights[symbol] >= least and weight == max(weights[symbol], 1))
+    })
+    and every symbol in 0..count {
+      if weights[symbol] >= least { leaves.has((max(weights[symbol], 1), symbol)) }
+    }
+}
+
+proof fn stay_leaves(before: [(Int, Int)], after: [(Int, Int)], weights: [Int], least: Int) {
+  require are_leaves(before, weights, least, weights.size), is_permutation(after, before)
+  claim are_leaves(after, weights, least, weights.size)
+}
+
+// Whether each symbol has the best length for one of its leaves, or 0 if it has none.
+spec fn have_lengths(leaves: [(Int, Int)], best: [u8], lengths: [u8]) -> Bool {
+  leaves.size <= best.size
+    and (every (_, symbol) in leaves { lengths.get(symbol) is some(length) and length > 0 })
+    and every symbol, length in lengths {
+      length == 0 or any rank, leaf in leaves { leaf.1 == symbol and best[rank] == length }
+    }
+}
+
+proof fn lengths_follow(
+  leaves: [(Int, Int)],
+  best: [u8],
+  lengths: [u8],
+  weights: [Size],
+  least: Int,
+) {
+  require are_leaves(leaves, weights, least, weights.size),
+    have_lengths(leaves, best, lengths),
+    never_grow(best)
+  require lengths.size > weights.size, least == weights.sum().ceil_div(1 << max_symbol_width)
+  require every later in 0..leaves.size, at in 0..later { leaves[at].0 <= leaves[later].0 }
+  claim every commoner in 0..weights.size, rarer in 0..weights.size {
+    if weights[commoner] > weights[rarer] and lengths[rarer] > 0 {
+      0 < lengths[commoner] <= lengths[rarer]
+    }
+  } by {
+    prove weights.sum() >= weights[commoner] and least >= 1
+    prove weights[rarer] >= least
+    prove leaves.has((Int(weights[commoner]), commoner)) and lengths[commoner] > 0
+  }
+}
