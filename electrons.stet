@@ -177,6 +177,8 @@ pub fn Model.hot_pixels(self) -> List<(Int, Int)> {
 // Returns a packet from which this model alone can restore the exposure. It's coded densely if
 // that makes it smaller.
 pub fn Model.encode(self, exposure: [u16]) -> List<u8> fails WrongSize {
+  claim never panics
+  claim terminates
   claim fails == (exposure.size != @width() * @height())
   claim if succeeds { @is_coding_of(result, exposure) }
 
@@ -221,6 +223,8 @@ fn SparseCoding.bit_count(self) -> Size {
 fn Model.sparse_coding(self, exposure: [u16]) -> SparseCoding {
   require exposure.size == @scheme.grid.pixel_count()
   spec found = result.clusters
+  claim never panics
+  claim terminates
   claim found.layout().is_true_of(@scheme, @hot_stream, exposure)
   claim @hot_stream.has_counts(found.hot_counts, exposure, @scheme.grid.region_count())
   claim result.bits()
@@ -250,7 +254,7 @@ spec fn Model.dense_bits(self, exposure: [u16], modes: [dense.Mode]) -> [Int] {
 }
 
 fn Model.dense_packet(self, plan: dense.Plan, exposure: [u16]) -> List<u8> {
-  proved require plan.is_for(@scheme.grid, exposure)
+  proved require plan.is_for(@scheme.grid, exposure) and plan.bit_count < 1 << 40
   claim @is_packet_of(result, @dense_bits(exposure, plan.modes))
   claim @is_coding_of(result, exposure) by { codes_densely(self, result, exposure, plan.modes) }
   claim coding_of(result) == :dense by {
@@ -264,6 +268,7 @@ fn Model.dense_packet(self, plan: dense.Plan, exposure: [u16]) -> List<u8> {
 
 // A writer's spare bytes hold the checksum, so a packet is allocated once, at nearly its own size.
 fn start_packet(coding: Coding, bit_count: Size) -> Writer {
+  claim never panics
   claim result.bits() == [Int(coding == :dense)]
 
   var writer = Writer.with_room(bit_count)

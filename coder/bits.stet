@@ -44,6 +44,8 @@ pub inline fn ShortField.field(self) -> Field { Field { value: @value, width: @w
 pub const nothing = Field { value: 0, width: 0 }
 
 pub inline fn Field.followed_by(self, next: Field) -> Field {
+  require @width + next.width <= max_field
+  claim never panics
   claim result.width == @width + next.width
   claim if @is_clean() and next.is_clean() {
     result.is_clean() and result.bits() == @bits() + next.bits()
@@ -69,6 +71,14 @@ pub spec fn Writer.bits(self) -> [Int] {
 
 type Pending = Int where 0 <= it < 8
 
+// How many more bits can be put. A `put` stores a whole word, however few of its bytes it finishes.
+pub spec fn Writer.room(self) -> Int { 8 * (@bytes.size - 8 - @at) - @pending }
+
+// Whether a writer has had just these bits put in the room that it had.
+pub spec fn has_added(before: Writer, after: Writer, bits: [Int]) -> Bool {
+  after.bits() == before.bits() + bits and after.room() == before.room() - bits.size
+}
+
 pub fn Writer.append_to(take bytes: List<u8>) -> Writer {
   claim if bytes.is_empty() { result.bits() == [] }
 
@@ -77,23 +87,24 @@ pub fn Writer.append_to(take bytes: List<u8>) -> Writer {
 
 // Returns a writer that allocates just once, if it's given no more than this many bits.
 pub fn Writer.with_room(bit_count: Size) -> Writer {
-  claim result.bits() == []
+  claim result.bits() == [] and result.room() > bit_count
 
   Writer { bytes: List.filled(bit_count / 8 + 17, u8(0)), at: 0 }
 }
 
 // Makes room for this many more bits. Every `put` has to be covered by an earlier call.
 pub inline fn Writer.make_room(edit self, bit_count: Size) {
-  claim @bits() == (old self).bits()
+  claim never panics
+  claim @bits() == (old self).bits() and @room() >= bit_count
 
-  // A `put` stores a whole word, however few of its bytes it finishes.
   needed = @at + bit_count / 8 + 16
   if @bytes.size < needed { @bytes.grow_to(needed + @at / 8, 0) }
 }
 
 pub inline fn Writer.put(edit self, field: Field) {
-  proved require field.is_clean()
-  claim @bits() == (old self).bits() + field.bits()
+  proved require field.is_clean() and @room() >= field.width
+  claim never panics
+  claim has_added(old self, self, field.bits())
 
   word = @word | (field.value <<% @pending)
   count = @pending + field.width
@@ -107,14 +118,16 @@ pub inline fn Writer.put(edit self, field: Field) {
 
 // Writes all the bits that another writer has.
 pub simd fn Writer.append(edit self, other: Writer) {
+  claim never panics
   claim @bits() == (old self).bits() + other.bits()
 
   @make_room(other.bit_count())
+  spec capacity = @bytes.size
   whole = other.at / 8
   (shift, start) = (@pending, @at)
   var carry = @word
   for word in 0..whole {
-    invariant carry >> shift == 0 and start + 8 * word <= @bytes.size
+    invariant carry >> shift == 0 and @bytes.size == capacity
     invariant bits_of(@bytes[..start + 8 * word]) + low_bits_of(carry, shift)
       == (old self).bits() + bits_of(other.bytes[..8 * word])
 
@@ -128,6 +141,7 @@ pub simd fn Writer.append(edit self, other: Writer) {
   (@at, @word) = (start + 8 * whole, carry)
   for at in 8 * whole..other.at {
     invariant @bits() == (old self).bits() + bits_of(other.bytes[..at])
+    invariant @room() >= 8 * (other.at - at) + other.pending
 
     @put(Field { value: other.bytes[at], width: 8 })
     proof one_more_byte(other.bytes, at)

@@ -7,7 +7,7 @@
 part proofs/dense
 
 import cursor/low_bits
-import ./bits { Field, Reader, Writer }
+import ./bits { Field, Reader, Writer, has_added }
 import ./grid {
   Grid, Region, has_one_region, has_whole_area, is_in_row, is_inside, rows_have_pixel, region_area,
   region_side,
@@ -124,13 +124,17 @@ pub fn fewest_bits(grid: Grid, busy_area: Size) -> Size {
 
 pub simd fn write(grid: Grid, exposure: [u16], chosen: Plan, edit writer: Writer) {
   proved require chosen.is_for(grid, exposure)
+  claim never panics
   claim writer.bits() == (old writer).bits() + bits_of(grid, exposure, chosen.modes)
 
   writer.make_room(chosen.bit_count)
   var buffer = [u16(0); region_area]
   for number, mode in chosen.modes {
     invariant writer.bits() == (old writer).bits() + bits_of(grid, exposure, chosen.modes[..number])
+    invariant writer.room()
+      >= chosen.bit_count - bits_of(grid, exposure, chosen.modes[..number]).size
 
+    proof fits_in_plan(grid, exposure, chosen.modes, number + 1)
     writer.put(Field { value: u64(mode), width: mode_width })
     if mode == empty_mode { continue }
 
@@ -149,18 +153,20 @@ pub simd fn write(grid: Grid, exposure: [u16], chosen: Plan, edit writer: Writer
 
 // Writes a full region in the Rice code that keeps no bits, 16 counts at a time where they fit.
 inline fn write_unary(counts: [u16; region_area], edit writer: Writer) {
-  claim writer.bits() == (old writer).bits() + codes_of(counts, unary_mode)
+  proved require writer.room() >= codes_of(counts, unary_mode).size
+  claim never panics
+  claim has_added(old writer, writer, codes_of(counts, unary_mode))
 
   runs = unary.join(counts)
   for run in 0..unary.run_count {
-    invariant writer.bits()
-      == (old writer).bits() + codes_of(counts[..run * unary.run_size], unary_mode)
+    invariant has_added(old writer, writer, codes_of(counts[..run * unary.run_size], unary_mode))
 
     proof unfold unary.is_joined(
       counts[run * 16..(run + 1) * 16],
       runs.values[run],
       runs.widths[run],
     )
+    proof fits_in_codes(counts, (run + 1) * 16, unary_mode)
     proof codes_join(counts[..run * 16], counts[run * 16..(run + 1) * 16], unary_mode)
     if runs.widths[run] <= bits.max_field {
       proof small_codes_are_unary(counts[run * 16..(run + 1) * 16])
@@ -454,20 +460,22 @@ inline fn read_rice_code(word: u64, kept: KeptBits) -> (u64, Int) {
 
 // Two codes always fit in one field, so this and read_codes go a pair at a time.
 inline fn write_codes(counts: [u16], mode: Mode, edit writer: Writer) {
-  proved require mode != empty_mode
-  claim writer.bits() == (old writer).bits() + codes_of(counts, mode)
+  proved require mode != empty_mode and writer.room() >= codes_of(counts, mode).size
+  claim never panics
+  claim has_added(old writer, writer, codes_of(counts, mode))
 
   for pair in 0..counts.size / 2 {
-    invariant writer.bits() == (old writer).bits() + codes_of(counts[..2 * pair], mode)
+    invariant has_added(old writer, writer, codes_of(counts[..2 * pair], mode))
 
-    writer.put(field_of(counts[2 * pair], mode).followed_by(field_of(counts[2 * pair + 1], mode)))
     proof one_more_code(counts, 2 * pair, mode)
     proof one_more_code(counts, 2 * pair + 1, mode)
+    proof fits_in_codes(counts, 2 * pair + 2, mode)
+    writer.put(field_of(counts[2 * pair], mode).followed_by(field_of(counts[2 * pair + 1], mode)))
   }
 
   if counts.size % 2 == 1 {
-    writer.put(field_of(counts[counts.size - 1], mode))
     proof one_more_code(counts, counts.size - 1, mode)
+    writer.put(field_of(counts[counts.size - 1], mode))
   }
 }
 

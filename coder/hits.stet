@@ -130,8 +130,11 @@ inline fn RegionHits.scan(
   column: Size,
 ) {
   proved require grid.holds(region) and exposure.size == grid.pixel_count()
+  proved require column < grid.regions_across()
+  claim never panics
   claim @are_of(grid.tile(region, exposure))
 
+  proof is_inside(grid, region, Int(region.width) - 1, Int(region.height) - 1)
   pixels = exposure[Int(region.first)..]
   if (Int(region.height) - 1) * grid.width + region_side <= pixels.size {
     distance = Int(ahead.start) + column * Int(ahead.gain)

@@ -175,6 +175,8 @@ pub inline fn Places.take_out(
 ) {
   spec region = @stream.grid.region(number)
   proved require number < @stream.grid.region_count() and counts.size == @stream.pixels.size
+  proved require region.first + pixels.size == @stream.grid.pixel_count()
+  claim never panics
   claim hits.multiple == old hits.multiple and hits.has_spare_rows() == (old hits).has_spare_rows()
 
   // Nothing is taken out but a hot pixel.
@@ -237,11 +239,14 @@ pub spec fn Stream.bits(self, counts: [u16]) -> [Int] {
 // Writes the hot pixels' counts, which are in order.
 pub simd fn Stream.write(self, counts: [u16], edit writer: Writer) {
   require counts.size == @pixels.size
+  claim never panics
   claim writer.bits() == (old writer).bits() + @bits(counts)
 
+  proof are_few(self)
   writer.make_room(@pixels.size * numbers.max_width)
   for rank, pixel in @pixels {
     invariant writer.bits() == (old writer).bits() + @bits(counts[..rank])
+    invariant writer.room() >= (@pixels.size - rank) * numbers.max_width
 
     writer.put(numbers.field(@code, distance(counts[rank], pixel.usual)))
   }

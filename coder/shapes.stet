@@ -12,7 +12,8 @@
 part proofs/shapes
 
 import masks
-import ./grid { Grid, Place, Region, region_area, region_side }
+import ./bits
+import ./grid { Grid, Place, Region, is_inside, region_area, region_side }
 import ./hits { RegionHits }
 
 pub const shape_width = 11
@@ -56,6 +57,12 @@ pub spec fn offset_at(shape: Shape, rank: Int, width: Int) -> Int {
   require 0 <= rank < cell_count(shape)
 
   cell_at(shape, rank) / 4 * width + cell_at(shape, rank) % 4 - 1
+}
+
+pub spec fn is_within(grid: Grid, anchor: Int, shape: Shape, exposure: [u16]) -> Bool {
+  every rank in 0..cell_count(shape) {
+    0 <= anchor + offset_at(shape, rank, grid.width) < exposure.size
+  }
 }
 
 // Calls `visit` with each cell's rank and the index of its pixel, in order.
@@ -130,6 +137,7 @@ pub inline fn take_clusters(edit hits: RegionHits, visit: fn(Place, Shape)) {
 // for each row with a hit, so empty rows are never looked at. Nothing here branches on a shape.
 pub inline fn take_cluster(edit hits: RegionHits, edit busy: u32) -> (Place, Shape) {
   proved require busy != 0 and hits.has_spare_rows() and hits.are_busy(busy)
+  claim never panics
   claim hits.has_spare_rows() and hits.are_busy(busy) and hits.multiple == old hits.multiple
 
   // The anchor is the first hit that was left.

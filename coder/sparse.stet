@@ -8,7 +8,7 @@ part proofs/sparse
 
 import ./bits { Field, ShortField, Writer }
 import ./gaps { Scale }
-import ./grid { Grid, Place, Region, goes_down, has_count, region_area, region_side }
+import ./grid { Grid, Place, Region, goes_down, has_count, is_inside, region_area, region_side }
 import ./hits { RegionHits }
 import ./hot
 import ./layout { Cluster, Layout }
@@ -75,8 +75,8 @@ spec fn Fields.are_for(self, codes: Codes) -> Bool {
 const listed_steps = 128
 const listed_counts = 64
 
-// Even a row in which each pixel was a cluster would take no more than this.
-const max_row_width = region_side * (gaps.max_width + prefix.max_width + numbers.max_width)
+// Even a hit that's a cluster of its own takes no more than this.
+const max_hit_width = gaps.max_width + prefix.max_width + numbers.max_width
 
 pub fn Scheme.new(grid: Grid, take scales: List<Scale>, take codes: Codes) -> Scheme {
   require scales.size == grid.region_count()
@@ -129,6 +129,7 @@ pub type Coded {
   pub readonly hot_counts: List<u16>,
   pub readonly busy_area: Size,
 }
+  claim @parts.size == gaps.max_scale + 1 and @busy_area <= 1 << 32
 
 // `passed` is the number of slots since the group's last anchor. Proofs also keep the regions and
 // the clusters that it has had so far.
@@ -146,11 +147,12 @@ pub spec fn Coded.bits(self) -> [Int] { bits_in(@parts) }
 spec fn bits_in(parts: [Part]) -> [Int] { parts.flat_map(part => part.writer.bits()) }
 
 pub fn Coded.bit_count(self) -> Size {
-  claim result == @bits().size
+  claim never panics
+  claim result == @bits().size and result < 20 << 51
 
   var total = 0
   for at, part in @parts {
-    invariant total == bits_in(@parts[..at]).size
+    invariant total == bits_in(@parts[..at]).size and total <= at * ((1 << 51) + 8)
 
     total += part.writer.bit_count()
   }
@@ -174,6 +176,7 @@ pub fn Scheme.code(self, exposure: [u16], hot_places: hot.Places) -> Coded {
   require exposure.size == @grid.pixel_count()
   proved require hot_places.stream.grid == @grid
   spec hot_stream = hot_places.stream
+  claim never panics
   claim result.layout().is_true_of(self, hot_stream, exposure)
   claim result.bits() == result.layout().bits(self, @groups.size) by {
     parts_have_bits(self, result, @groups.size)
@@ -190,11 +193,12 @@ pub fn Scheme.code(self, exposure: [u16], hot_places: hot.Places) -> Coded {
     invariant scanner.is_at(@grid, exposure, number)
     invariant have_regions(self, hot_stream, parts, exposure, number)
     invariant hot_stream.has_counts(hot_counts, exposure, number)
-    invariant busy_area <= @grid.busy_area_of(number, exposure)
+    invariant busy_area <= min(@grid.busy_area_of(number, exposure), number * region_area)
 
     region = scanner.advance(@grid, exposure, number)
     edit found = scanner.both[number % 2]
     spec scanned = found
+    proof is_inside(@grid, region, 0, 0)
     hot_places.take_out(number, exposure[Int(region.first)..], edit found, edit hot_counts)
     spec before = (parts, found)
     scale = @scales[number]
@@ -242,6 +246,8 @@ simd fn Scheme.code_region(
 ) -> Bool {
   proved require are_among(found, @grid, region, exposure)
   proved require part.is_for(self, scale, exposure) and part.members.size < max_regions
+  proved require @grid.holds(region) and exposure.size == @grid.pixel_count()
+  claim never panics
   claim result == ((old found).busy_rows() != 0)
   claim part.is_for(self, scale, exposure) and part.members == old part.members + [region]
   claim have_taken(old part.clusters, part.clusters, region, old found, hits.no_hits)
@@ -254,7 +260,8 @@ simd fn Scheme.code_region(
     return false
   }
 
-  part.writer.make_room(busy.count_ones() * max_row_width)
+  part.writer.make_room(busy.count_ones() * region_side * max_hit_width)
+  proof shapes.busy_rows_have_all(found, busy, region_side)
   spec first_slot = old part.members.size * region_area
   var next_place = -part.passed
   while busy != 0 {
@@ -264,6 +271,8 @@ simd fn Scheme.code_region(
     invariant first_slot + next_place == layout.end_of(part.clusters) and next_place <= region_area
     invariant every place in 0..next_place { not found.has(place) }
     invariant have_taken(old part.clusters, part.clusters, region, old found, found)
+    invariant part.writer.room() >= shapes.hits_before(found, region_area) * max_hit_width
+    decreases region_area - next_place
 
     spec before = found
     (anchor, shape) = shapes.take_cluster(edit found, edit busy)
@@ -271,18 +280,13 @@ simd fn Scheme.code_region(
       shapes.has_anchor(anchor, shape, before)
     }
 
-    @write_cluster(
-      scale,
-      u64(anchor - next_place),
-      shape,
-      @grid.pixel_at(region, anchor),
-      exposure,
-      edit part.writer,
-    )
-    next_place = anchor + 1
-
     spec cluster = cluster_at(@grid, exposure, region, u32(first_slot + anchor), shape)
     proof adds_cluster(@grid, part.members, part.clusters, cluster, before, exposure)
+    proof shapes.pixels_are_inside(@grid, region, anchor, shape)
+    proof shapes.takes_cells(before, found, anchor, shape, shapes.cell_count(shape) - 1)
+    gap = u64(anchor - next_place)
+    @write_cluster(scale, gap, shape, @grid.pixel_at(region, anchor), exposure, edit part.writer)
+    next_place = anchor + 1
     proof takes_cluster(old part.clusters, part.clusters, cluster, old found, before, found)
     part.clusters = proof_only(part.clusters + [cluster])
   }
@@ -300,7 +304,10 @@ inline fn Scheme.write_cluster(
   exposure: [u16],
   edit writer: Writer,
 ) {
-  proved require gap < gaps.max_steps
+  proved require gap < gaps.max_steps and shapes.is_within(@grid, anchor_pixel, shape, exposure)
+  proved require writer.room() >= shapes.cell_count(shape) * max_hit_width
+  claim never panics
+  claim writer.room() >= (old writer).room() - shapes.cell_count(shape) * max_hit_width
   spec counts = layout.counts_at(@grid, exposure, anchor_pixel, shape)
   claim writer.bits()
     == (old writer).bits() + layout.cluster_bits(@codes, group_scale, u32(gap), shape, counts)
@@ -326,6 +333,8 @@ inline fn Scheme.write_cluster(
   if shapes.has_counts(shape) {
     shapes.each_pixel(shape, anchor_pixel, @grid, (rank, pixel) => {
       invariant writer.bits() == head + layout.counts_bits(@codes, counts[..rank])
+      invariant writer.room()
+        >= (old writer).room() - gaps.max_width - prefix.max_width - rank * numbers.max_width
 
       writer.put(@count_field(exposure[pixel]))
     })

@@ -38,6 +38,7 @@ pub spec fn is_joined(counts: [u16], value: u64, width: u64) -> Bool {
 
 // Joins the codes of each run of counts. A run with a count that isn't under the limit is too wide.
 pub simd fn join(counts: [u16; region_area]) -> Joined<run_count> {
+  claim never panics
   claim every run in 0..run_count {
     is_joined(counts[run * run_size..(run + 1) * run_size], result.values[run], result.widths[run])
   }

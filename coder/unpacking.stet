@@ -9,7 +9,7 @@ import cursor/low_bits
 import ./bits { Field, Reader }
 import ./canvas { Canvas }
 import ./gaps { Scale }
-import ./grid { Grid, Place, Region, is_inside, region_area, region_side }
+import ./grid { Grid, Place, Region, region_area, region_side }
 import ./hot
 import ./layout { Layout }
 import ./lookups { Lookups, ShortCounts, ShortShape, Stamp, Token, short_cells }
@@ -551,7 +551,7 @@ simd fn Batch.draw(
     if not stamp.reach.fits(place, region) { return false }
 
     anchor = grid.pixel_at(region, place)
-    proof pixels_are_inside(grid, region, place, shape)
+    proof shapes.pixels_are_inside(grid, region, place, shape)
     spec before = exposure
     if cluster.counts[0] == 0 {
       counts = @long_counts[long_at..long_at + shapes.cell_count(shape)]
@@ -569,7 +569,7 @@ simd fn Batch.draw(
 }
 
 inline fn draw_long(grid: Grid, anchor: Int, shape: Shape, counts: [u16], edit exposure: [u16]) {
-  proved require is_within(grid, anchor, shape, exposure)
+  proved require shapes.is_within(grid, anchor, shape, exposure)
     and counts.size == shapes.cell_count(shape)
   claim never panics
   claim has_cells(grid, anchor, shape, counts, old exposure, exposure, counts.size)
@@ -590,7 +590,7 @@ inline fn draw_short(
   counts: ShortCounts,
   edit exposure: [u16],
 ) {
-  proved require is_within(grid, anchor, shape, exposure) and stamp.is_for(shape, grid)
+  proved require shapes.is_within(grid, anchor, shape, exposure) and stamp.is_for(shape, grid)
   proved require shapes.cell_count(shape) <= short_cells
   claim never panics
   claim has_cells(

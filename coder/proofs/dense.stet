@@ -9,6 +9,21 @@ proof fn one_more_code(counts: [u16], at: Int, mode: Mode) {
   claim codes_of(counts[..at + 1], mode) == codes_of(counts[..at], mode) + code_of(counts[at], mode)
 }
 
+proof fn fits_in_codes(counts: [u16], count: Int, mode: Mode) {
+  require 0 <= count <= counts.size
+  claim codes_of(counts[..count], mode).size <= codes_of(counts, mode).size
+
+  codes_join(counts[..count], counts[count..], mode)
+}
+
+proof fn fits_in_plan(grid: Grid, exposure: [u16], modes: [Mode], count: Int) {
+  require exposure.size == grid.pixel_count(), 0 <= count <= modes.size <= grid.region_count()
+  decreases modes.size
+  claim bits_of(grid, exposure, modes[..count]).size <= bits_of(grid, exposure, modes).size
+
+  if count < modes.size { fits_in_plan(grid, exposure, modes[..modes.size - 1], count) }
+}
+
 proof fn small_codes_are_unary(counts: [u16]) {
   require counts.all(count => count < escape_zeros)
   decreases counts.size

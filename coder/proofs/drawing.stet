@@ -14,12 +14,6 @@ pub spec fn all_true(grid: Grid, clusters: [layout.Cluster], exposure: [u16]) ->
 
 // ## One batch
 
-spec fn is_within(grid: Grid, anchor: Int, shape: Shape, exposure: [u16]) -> Bool {
-  every rank in 0..shapes.cell_count(shape) {
-    0 <= anchor + shapes.offset_at(shape, rank, grid.width) < exposure.size
-  }
-}
-
 // For any exposure that has these counts, `after` is `before` with its first few cells drawn.
 spec fn has_cells(
   grid: Grid,
@@ -310,7 +304,7 @@ proof fn is_in_view(grid: Grid, buffer: Canvas, exposure: [u16], cluster: layout
   claim cluster.is_true_of(grid, buffer.view(exposure))
 
   unfold cluster.is_true_of(grid, exposure)
-  pixels_are_inside(grid, cluster.region, cluster.anchor(), cluster.shape)
+  shapes.pixels_are_inside(grid, cluster.region, cluster.anchor(), cluster.shape)
   unfold cluster.is_true_of(grid, buffer.view(exposure))
 }
 

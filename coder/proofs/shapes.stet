@@ -230,3 +230,121 @@ pub spec fn rank_of(shape: Shape, cell: Int, from: Int) -> Int {
     rank_of(shape, cell, from + 1)
   }
 }
+
+pub proof fn pixels_are_inside(grid: Grid, region: Region, place: Place, shape: Shape) {
+  require grid.holds(region), reach_of(shape).fits(place, region)
+  claim 0 <= grid.pixel_at(region, place) < grid.pixel_count() by {
+    pixel_is_inside(grid, region, place, shape, 0)
+  }
+
+  claim every rank in 0..cell_count(shape) {
+    0
+      <= grid.pixel_at(region, place) + offset_at(shape, rank, grid.width)
+      < grid.band_end(region)
+      <= grid.pixel_count()
+  } by {
+    pixel_is_inside(grid, region, place, shape, rank)
+  }
+}
+
+proof fn pixel_is_inside(grid: Grid, region: Region, place: Place, shape: Shape, rank: Int) {
+  require grid.holds(region), reach_of(shape).fits(place, region), 0 <= rank < cell_count(shape)
+  claim 0
+    <= grid.pixel_at(region, place) + offset_at(shape, rank, grid.width)
+    < grid.band_end(region)
+    <= grid.pixel_count()
+
+  cell = cell_at(shape, rank)
+  fits_inside(shape, place, region, rank)
+  is_inside(grid, region, place % region_side + cell % 4 - 1, place / region_side + cell / 4)
+}
+
+// ## How many hits are left, which says how much room their codes could need
+
+pub spec fn hits_before(hits: RegionHits, end: Int) -> Int {
+  decreases end
+  claim result >= 0
+
+  if end <= 0 { 0 } else { hits_before(hits, end - 1) + Int(hits.has(end - 1)) }
+}
+
+pub proof fn busy_rows_have_all(hits: RegionHits, busy: u32, rows: Int) {
+  require hits.are_busy(busy), 0 <= rows <= region_side
+  decreases rows
+  claim hits_before(hits, rows * region_side) <= region_side * bits.lowest(busy, rows).count_ones()
+
+  if rows > 0 {
+    y = rows - 1
+    busy_rows_have_all(hits, busy, y)
+    prove every x in 0..region_side + 1 {
+      hits_before(hits, y * region_side + x)
+        <= hits_before(hits, y * region_side) + x * Int(has_bit(busy, y))
+    }
+
+    one_more_row(busy, y)
+  }
+}
+
+proof fn one_more_row(busy: u32, y: Int) {
+  require 0 <= y < region_side
+  claim bits.lowest(busy, y + 1).count_ones()
+      == bits.lowest(busy, y).count_ones() + Int(has_bit(busy, y)) by {
+    cases y
+  }
+}
+
+proof fn cells_ascend(shape: Shape, rank: Int) {
+  require 0 < rank < cell_count(shape)
+  claim cell_at(shape, rank - 1) < cell_at(shape, rank)
+
+  unfold cell_at(shape, rank - 1)
+  unfold cell_at(shape, rank)
+  cells_left(shape, rank)
+}
+
+proof fn stay_taken(before: RegionHits, after: RegionHits, start: Int, end: Int) {
+  require start <= end,
+    every place in 0..region_area {
+      if after.has(place) { before.has(place) }
+    }
+
+  decreases end - start
+  claim hits_before(before, end) - hits_before(after, end)
+    >= hits_before(before, start) - hits_before(after, start)
+
+  if start < end { stay_taken(before, after, start, end - 1) }
+}
+
+// Taking a cluster takes a hit for each of its cells from this rank back.
+pub proof fn takes_cells(
+  before: RegionHits,
+  after: RegionHits,
+  anchor: Place,
+  shape: Shape,
+  rank: Int,
+) {
+  require 0 <= rank < cell_count(shape), is_among(anchor, shape, before)
+  require every place in 0..region_area {
+    after.has(place) == (before.has(place) and not covers(anchor, shape, place))
+  }
+
+  decreases rank
+
+  spec own = anchor + offset_at(shape, rank, region_side)
+  claim hits_before(before, own + 1) - hits_before(after, own + 1) > rank
+  claim hits_before(before, region_area) - hits_before(after, region_area) > rank
+
+  prove before.has(own) and covers(anchor, shape, own)
+  if rank > 0 {
+    takes_cells(before, after, anchor, shape, rank - 1)
+    cells_ascend(shape, rank)
+  }
+
+  stay_taken(
+    before,
+    after,
+    if rank > 0 { anchor + offset_at(shape, rank - 1, region_side) + 1 } else { 0 },
+    own,
+  )
+  stay_taken(before, after, own + 1, region_area)
+}

@@ -73,6 +73,7 @@ proof fn adds_cluster(
   require are_among(found, grid, cluster.region, exposure),
     shapes.is_among(cluster.anchor(), cluster.shape, found)
   claim layout.are_true_of(grid, members, clusters + [cluster], exposure)
+  claim shapes.reach_of(cluster.shape).fits(cluster.anchor(), cluster.region)
 
   anchor = cluster.anchor()
   prove every cell in 0..12 {

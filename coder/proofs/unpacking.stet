@@ -47,33 +47,3 @@ proof fn has_long_counts(clusters: [Cluster], at: Int) {
   prove clusters == clusters[..at + 1] + clusters[at + 1..]
   prove long_total(clusters) == long_total(clusters[..at + 1]) + long_total(clusters[at + 1..])
 }
-
-proof fn pixels_are_inside(grid: Grid, region: Region, place: Place, shape: shapes.Shape) {
-  require grid.holds(region), shapes.reach_of(shape).fits(place, region)
-  claim 0 <= grid.pixel_at(region, place) < grid.pixel_count() by {
-    pixel_is_inside(grid, region, place, shape, 0)
-  }
-
-  claim every rank in 0..shapes.cell_count(shape) {
-    0
-      <= grid.pixel_at(region, place) + shapes.offset_at(shape, rank, grid.width)
-      < grid.band_end(region)
-      <= grid.pixel_count()
-  } by {
-    pixel_is_inside(grid, region, place, shape, rank)
-  }
-}
-
-proof fn pixel_is_inside(grid: Grid, region: Region, place: Place, shape: shapes.Shape, rank: Int) {
-  require grid.holds(region),
-    shapes.reach_of(shape).fits(place, region),
-    0 <= rank < shapes.cell_count(shape)
-  claim 0
-    <= grid.pixel_at(region, place) + shapes.offset_at(shape, rank, grid.width)
-    < grid.band_end(region)
-    <= grid.pixel_count()
-
-  cell = shapes.cell_at(shape, rank)
-  shapes.fits_inside(shape, place, region, rank)
-  is_inside(grid, region, place % region_side + cell % 4 - 1, place / region_side + cell / 4)
-}
