@@ -285,7 +285,7 @@ simd fn Scheme.code_region(
     proof shapes.pixels_are_inside(@grid, region, anchor, shape)
     proof shapes.takes_cells(before, found, anchor, shape, shapes.cell_count(shape) - 1)
     gap = u64(anchor - next_place)
-    @write_cluster(scale, gap, shape, @grid.pixel_at(region, anchor), exposure, edit part.writer)
+    @write_cluster(scale, gap, shape, region, anchor, exposure, edit part.writer)
     next_place = anchor + 1
     proof takes_cluster(old part.clusters, part.clusters, cluster, old found, before, found)
     part.clusters = proof_only(part.clusters + [cluster])
@@ -300,10 +300,12 @@ inline fn Scheme.write_cluster(
   group_scale: Scale,
   gap: u64,
   shape: Shape,
-  anchor_pixel: Int,
+  region: Region,
+  anchor: Place,
   exposure: [u16],
   edit writer: Writer,
 ) {
+  spec anchor_pixel = @grid.pixel_at(region, anchor)
   proved require gap < gaps.max_steps and shapes.is_within(@grid, anchor_pixel, shape, exposure)
   proved require writer.room() >= shapes.cell_count(shape) * max_hit_width
   claim never panics
@@ -331,7 +333,7 @@ inline fn Scheme.write_cluster(
       + remainder.bits()
       + layout.shape_field(@codes, shape).bits()
   if shapes.has_counts(shape) {
-    shapes.each_pixel(shape, anchor_pixel, @grid, (rank, pixel) => {
+    shapes.each_pixel(shape, @grid.pixel_at(region, anchor), @grid, (rank, pixel) => {
       invariant writer.bits() == head + layout.counts_bits(@codes, counts[..rank])
       invariant writer.room()
         >= (old writer).room() - gaps.max_width - prefix.max_width - rank * numbers.max_width
