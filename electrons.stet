@@ -300,8 +300,6 @@ pub fn Model.decode(self, packet: [u8]) -> List<u16> fails BadPacket {
 
   claim every sent: List<u16> {
     if @is_coding_of(packet, sent) { succeeds and result == sent }
-  } by {
-    is_sound(self, packet, sent)
   }
 
   @check_checksum(packet)

@@ -122,12 +122,10 @@ pub simd fn Writer.append(edit self, other: Writer) {
   claim @bits() == (old self).bits() + other.bits()
 
   @make_room(other.bit_count())
-  spec capacity = @bytes.size
   whole = other.at / 8
   (shift, start) = (@pending, @at)
   var carry = @word
   for word in 0..whole {
-    invariant carry >> shift == 0 and @bytes.size == capacity
     invariant bits_of(@bytes[..start + 8 * word]) + low_bits_of(carry, shift)
       == (old self).bits() + bits_of(other.bytes[..8 * word])
 
@@ -141,7 +139,6 @@ pub simd fn Writer.append(edit self, other: Writer) {
   (@at, @word) = (start + 8 * whole, carry)
   for at in 8 * whole..other.at {
     invariant @bits() == (old self).bits() + bits_of(other.bytes[..at])
-    invariant @room() >= 8 * (other.at - at) + other.pending
 
     @put(Field { value: other.bytes[at], width: 8 })
     proof one_more_byte(other.bytes, at)
@@ -159,7 +156,7 @@ pub inline fn Writer.bit_count(self) -> Size {
 // Returns the bytes, the last of which is padded with zeros.
 pub fn Writer.finish(take self) -> List<u8> {
   claim result.size == (@bits().size + 7) / 8
-  claim is_padded(result, @bits()) by { finished_bits(self, result) }
+  claim is_padded(result, @bits())
 
   var bytes = take @bytes
   bytes.truncate(@at)
@@ -218,7 +215,7 @@ pub inline fn Reader.has_overrun(self) -> Bool { @position > 8 * @bytes.size }
 
 // Whether the reader has used all of its bytes and no more, apart from a writer's padding.
 pub fn Reader.is_finished(self) -> Bool {
-  claim if is_padding_from(@bytes, @position) { result } by { peeks_zeros(@bytes, @position) }
+  claim if is_padding_from(@bytes, @position) { result }
 
   (@position + 7) / 8 == @bytes.size and @peek() == 0
 }

@@ -99,16 +99,7 @@ pub simd fn Canvas.prepare(edit self, end: Size, edit exposure: [u16]) {
     @cleared = end
   }
 
-  prove @looks_like(exposure, old self, old exposure)
   while @hot_hits.get(@hot_drawn) is some(hit) and hit.pixel < end {
-    invariant @hot_hits == old @hot_hits and @cleared >= end
-    invariant every sent: List<u16> {
-      if has_hits(sent, @hot_hits) and (old self).is_part_of(old exposure, sent) {
-        @is_part_of(exposure, sent)
-          and improves(sent, (old self).view(old exposure), @view(exposure))
-      }
-    }
-
     exposure[hit.pixel] = hit.count
     @hot_drawn += 1
   }
@@ -123,9 +114,6 @@ inline fn Canvas.clear_lines(edit self, line_count: Size, edit exposure: [u16]) 
 
   edit pixels = exposure[@cleared..@cleared + line_count * line_size]
   for line in 0..line_count {
-    invariant exposure[..@cleared] == (old exposure)[..@cleared]
-    invariant every at in 0..line * line_size { pixels[at] == 0 }
-
     pixels.prefetch(line * line_size + prefetch_distance)
     for x in 0..line_size { pixels[line * line_size + x] = 0 }
   }

@@ -94,7 +94,8 @@ pub simd fn plan(grid: Grid, exposure: [u16]) -> Plan {
   var modes = List<Mode>(), bit_count = 0, buffer = [u16(0); region_area]
   for number in 0..grid.region_count() {
     invariant modes.size == number and bit_count == bits_of(grid, exposure, modes).size
-    invariant bit_count <= number * (mode_width + count_width * region_area)
+
+    // A region's mode doesn't affect the others' sizes, so each is chosen alone.
     invariant every at, mode in modes { is_cheapest(grid.counts_in(at, exposure), mode) }
 
     region = grid.region(number)
@@ -167,7 +168,6 @@ inline fn write_unary(counts: [u16; region_area], edit writer: Writer) {
       runs.widths[run],
     )
     proof fits_in_codes(counts, (run + 1) * 16, unary_mode)
-    proof codes_join(counts[..run * 16], counts[run * 16..(run + 1) * 16], unary_mode)
     if runs.widths[run] <= bits.max_field {
       proof small_codes_are_unary(counts[run * 16..(run + 1) * 16])
       writer.put(Field { value: runs.values[run], width: Int(runs.widths[run]) })
@@ -197,7 +197,6 @@ pub simd fn read(grid: Grid, edit reader: Reader, edit exposure: [u16]) -> Bool 
 
   var buffer = [u16(0); read_room]
   for number in 0..grid.region_count() {
-    invariant reader.bytes == old reader.bytes
     invariant reader.position <= 8 + number * max_region_width
     invariant every sent: List<u16>, modes: List<Mode> {
       if are_next(old reader, grid, sent, modes) {
@@ -265,8 +264,6 @@ inline fn read_region(size: Size, edit reader: Reader, edit buffer: [u16; read_r
     is_valid = read_codes(edit reader, edit buffer[..size], found_mode - 1)
   }
 
-  prove has_read(start, found_mode, size, buffer[..size], reader.position, is_valid)
-  proof unfold has_read(start, found_mode, size, buffer[..size], reader.position, is_valid)
   is_valid
 }
 
@@ -277,16 +274,10 @@ inline fn read_raw(edit reader: Reader, edit counts: [u16]) {
     and reader.position == old reader.position + count_width * counts.size
   claim has_read(old reader, raw_mode, counts.size, counts, reader.position, true)
 
-  proof read_none(reader, raw_mode, counts.size)
   for at in 0..counts.size {
-    invariant reader.bytes == old reader.bytes
-      and reader.position == old reader.position + count_width * at
-    invariant has_read(old reader, raw_mode, counts.size, counts[..at], reader.position, true)
-
     spec found = counts[..at]
     proof read_one(old reader, raw_mode, counts.size, found, reader.position, true, reader.peek())
     counts[at] = u16(reader.next(count_width))
-    prove counts[..at + 1] == found + [counts[at]]
   }
 }
 
@@ -299,10 +290,8 @@ inline fn read_unary(size: Size, edit reader: Reader, edit buffer: [u16; read_ro
     and reader.position <= old reader.position + bits.max_field * size
   claim has_read(old reader, unary_mode, size, buffer[..size], reader.position, true)
 
-  proof read_none(reader, unary_mode, size)
   var found = 0
   while found < size {
-    invariant found >= 0 and reader.bytes == old reader.bytes
     invariant reader.position <= old reader.position + bits.max_field * min(found, size)
     invariant has_read(
       old reader,
@@ -316,14 +305,12 @@ inline fn read_unary(size: Size, edit reader: Reader, edit buffer: [u16; read_ro
 
     spec before = buffer[..found]
     word = bits.lowest(reader.peek(), bits.max_field)
-    proof bits.keeps_lowest(reader.peek(), reader.bytes, reader.position, bits.max_field)
     plain = unary.within_limit(word)
     if plain == 0 {
       proof read_one(old reader, unary_mode, size, before, reader.position, true, word)
       (count, width) = read_rice_code(word, 0)
       buffer[found] = u16(count)
       found += 1
-      prove buffer[..found] == before + [u16(count)]
       reader.skip(width)
     } else {
       found += unary.split(plain, edit buffer[found..found + bits.max_field])
@@ -362,9 +349,6 @@ inline fn gather(grid: Grid, region: Region, exposure: [u16], edit buffer: [u16;
   claim buffer[..region.pixel_count()] == grid.rows_of(region, exposure, region.height)
 
   each_row(grid, region, (y, start, width) => {
-    invariant buffer[..y * region.width] == grid.rows_of(region, exposure, y)
-
-    proof is_inside(grid, region, width - 1, y)
     buffer[y * width..y * width + width].copy_from(exposure[start..start + width])
   })
 }
@@ -376,12 +360,7 @@ inline fn scatter(grid: Grid, region: Region, buffer: [u16; read_room], edit exp
   claim has_rows(grid, region, buffer, region.height, old exposure, exposure)
 
   each_row(grid, region, (y, start, width) => {
-    invariant has_rows(grid, region, buffer, y, old exposure, exposure)
-
-    spec before = exposure
-    proof is_inside(grid, region, width - 1, y)
     exposure[start..start + width].copy_from(buffer[y * width..y * width + width])
-    proof one_more_row(grid, region, buffer, y, old exposure, before, exposure)
   })
 }
 
@@ -395,7 +374,6 @@ simd fn cheapest_mode(counts: [u16]) -> (Mode, Int) {
   proof plain_sizes(counts)
   var used_bits: u16 = 0
   for at, count in counts {
-    invariant every earlier in counts[..at] { earlier <= used_bits }
     invariant used_bits == 0 or any earlier in counts[..at] { earlier != 0 }
 
     used_bits |= count
@@ -494,7 +472,6 @@ inline fn read_codes(edit reader: Reader, edit counts: [u16], kept: KeptBits) ->
     and reader.position <= old reader.position + longest_code * counts.size
   claim has_read(old reader, kept + 1, counts.size, counts, reader.position, result)
 
-  proof read_none(reader, kept + 1, counts.size)
   var used_bits: u64 = 0
   for pair in 0..counts.size / 2 {
     invariant reader.bytes == old reader.bytes
@@ -517,7 +494,6 @@ inline fn read_codes(edit reader: Reader, edit counts: [u16], kept: KeptBits) ->
     used_bits |= first | second
     counts[2 * pair] = u16.wrap(first)
     counts[2 * pair + 1] = u16.wrap(second)
-    prove counts[..2 * pair + 2] == found + [u16.wrap(first)] + [u16.wrap(second)]
   }
 
   if counts.size % 2 == 1 {
@@ -532,11 +508,9 @@ inline fn read_codes(edit reader: Reader, edit counts: [u16], kept: KeptBits) ->
       used_bits <= 0xffff,
       reader.peek(),
     )
-    prove (used_bits | last <= 0xffff) == (used_bits <= 0xffff and last <= 0xffff)
     reader.skip(width)
     used_bits |= last
     counts[counts.size - 1] = u16.wrap(last)
-    prove counts == found + [u16.wrap(last)]
   }
 
   used_bits <= 0xffff

@@ -96,13 +96,6 @@ pub inline fn read_steps(tokens: TokenCode, edit reader: Reader) -> Steps {
   reader.skip(width)
   is_lone = token & 1 == 0
   if token >> 1 < many_steps {
-    proof low_bits.right_shift_matches(
-      word,
-      reader.bytes,
-      old reader.position,
-      bits.max_field,
-      width,
-    )
     return Steps { count: token >> 1, is_lone, rest: word >> width }
   }
 

@@ -88,7 +88,6 @@ pub inline fn Scanner.advance(edit self, grid: Grid, exposure: [u16], number: Si
       (0, @down + 1)
     }
 
-    proof is_numbered(grid, @column, @down)
     @next = grid.region_at(@column * region_side, @down * region_side)
     @both[(number + 1) % 2].scan(grid, @next, exposure, @ahead, @column)
   }
@@ -143,13 +142,6 @@ inline fn RegionHits.scan(
     @scan_by_pixel(grid, region, exposure)
   }
 
-  prove every place in 0..region_area {
-    if place % region_side < region.width and place / region_side < region.height {
-      @has(place) == (grid.count_at(region, exposure, place) > 0)
-        and @is_multiple(place) == (grid.count_at(region, exposure, place) > 1)
-    }
-  }
-
   if region.pixel_count() < region_area { @trim(region) }
   @fired[region_side..].fill(0)
 }
@@ -170,7 +162,6 @@ simd fn RegionHits.scan_rows(
   for y in 0..Int(height) {
     // With the `require`, this shows that each row's loads are in range.
     invariant start == y * stride
-    invariant every row in 0..y { @has_row(row, pixels, row * stride, region_side) }
 
     pixels.prefetch(distance + Int(offsets[y]))
     var counts = [u16(0); region_side]
@@ -193,12 +184,6 @@ fn RegionHits.trim(edit self, region: Region) {
 
   columns = u32.max_value() >> (region_side - Int(region.width))
   for y in 0..region_side {
-    invariant every row in 0..region_side {
-      @fired[row] == (if row < y { (old @fired)[row] & columns } else { (old @fired)[row] })
-        and @multiple[row]
-          == (if row < y { (old @multiple)[row] & columns } else { (old @multiple)[row] })
-    }
-
     @fired[y] &= columns
     @multiple[y] &= columns
   }
@@ -214,10 +199,6 @@ fn RegionHits.scan_by_pixel(edit self, grid: Grid, region: Region, exposure: [u1
   }
 
   for y in 0..Int(region.height) {
-    invariant every row in 0..y {
-      @has_row(row, exposure, Int(region.first) + row * grid.width, region.width)
-    }
-
     start = Int(region.first) + y * grid.width
     counts = exposure[start..start + Int(region.width)]
     @fired[y] = masks.bitmask_x32(x => x < counts.size and counts[x] > 0)
@@ -254,7 +235,6 @@ pub inline fn RegionHits.take_first(edit self, edit busy: u32) -> (Size, Size) {
 
   y = busy.trailing_zeros()
   row = @fired[y]
-  prove has_bit(busy, y) and row != 0
   rest = u32(masks.clear_first_set_bit(row))
   @fired[y] = rest
   busy ^= u32(rest == 0) << y

@@ -130,7 +130,6 @@ pub fn Stream.places(self) -> Places {
     }
 
     proof one_more_region(regions, number - 1)
-    proof one_more_region(regions, number)
     starts[number] += starts[number - 1]
   }
 
@@ -143,7 +142,6 @@ pub fn Stream.places(self) -> Places {
     invariant has_entries(self, entries, rank)
 
     proof has_own_slot(regions, rank)
-    proof one_more_region(regions, regions[rank])
     prove regions[..rank].count_of(regions[rank]) + 1
       == regions[..rank + 1].count_of(regions[rank])
       <= regions.count_of(regions[rank])
@@ -242,10 +240,8 @@ pub simd fn Stream.write(self, counts: [u16], edit writer: Writer) {
   claim never panics
   claim writer.bits() == (old writer).bits() + @bits(counts)
 
-  proof are_few(self)
   writer.make_room(@pixels.size * numbers.max_width)
   for rank, pixel in @pixels {
-    invariant writer.bits() == (old writer).bits() + @bits(counts[..rank])
     invariant writer.room() >= (@pixels.size - rank) * numbers.max_width
 
     writer.put(numbers.field(@code, distance(counts[rank], pixel.usual)))
@@ -278,8 +274,6 @@ pub simd fn Stream.read(self, edit reader: Reader) -> List<Hit>? {
   var found = List<Hit>()
   found.reserve_exact(@pixels.size)
   for rank, pixel in @pixels {
-    invariant reader.bytes == old reader.bytes and found.size == rank
-    invariant every at, hit in found { hit.pixel == @pixels[at].index(@grid) }
     invariant reader.position <= 8 + 32 * rank
     invariant every counts: List<u16> {
       if counts.size == @pixels.size and (old reader).is_at(@bits(counts)) {

@@ -107,7 +107,7 @@ pub inline fn Lookups.stamp(self, shape: Shape) -> Stamp { @stamps[shape % count
 pub fn Lookups.of(scheme: Scheme) -> Box<Lookups> {
   claim never panics
   claim terminates
-  claim result.is_for(scheme) by { unfold result.is_for(scheme) }
+  claim result.is_for(scheme)
 
   var lookups = Box.of(Lookups {
     tokens: [Token {}; 1 << token_bits],
@@ -151,8 +151,6 @@ fn counts_at(word: u64, code: numbers.NumberCode) -> Counts {
 
   var found = Counts {}, end = 0
   for cell in 0..short_cells {
-    invariant found.is_start_of(word, code)
-      and every later in cell..short_cells { found.ends[later] == 0 }
     invariant end == (if cell == 0 { 0 } else { Int(found.ends[cell - 1]) }) and end >= cell
 
     (count, width) = numbers.first_in(code, word >> end)

@@ -80,8 +80,6 @@ pub fn load(bytes: [u8]) -> (Scheme, hot.Stream) fails BadModel {
     if can_save(scheme, hot_stream) and is_file_of(bytes, scheme, hot_stream) {
       succeeds and result.0 == scheme and result.1 == hot_stream
     }
-  } by {
-    has_header(bytes, fields_of(scheme, hot_stream))
   }
 
   if not bytes.starts_with(magic) { fail :not_a_model }
@@ -120,11 +118,6 @@ fn read_fields(fields: [u8]) -> (Scheme, hot.Stream) {
   if not hot.are_in_order(detector, pixels) { fail BadModel.damaged }
   codes = read_codes(edit input)
   hot_code = read_code(numbers.bucket_width, edit input)
-  prove every scheme: Scheme, hot_stream: hot.Stream {
-    if can_save(scheme, hot_stream) and fields == fields_of(scheme, hot_stream) {
-      codes == scheme.codes and hot_code == hot_stream.code and input.rest == []
-    }
-  }
 
   if not input.is_at_end() { fail BadModel.damaged }
   (Scheme.new(detector, scales, codes), hot.Stream { grid: detector, pixels, code: hot_code })
@@ -190,8 +183,6 @@ fn read_scales(count: Size, edit input: Cursor) -> List<Scale> {
   bytes = input.bytes(count)
   var found = List<Scale>()
   for at, byte in bytes {
-    invariant found == bytes[..at]
-
     prove every scales: List<Scale> {
       if scales.size == count and (old input.rest).starts_with(scales) {
         byte == scales[at] <= gaps.max_scale
@@ -285,11 +276,7 @@ fn put_code(code: Code, edit out: List<u8>) {
   claim never panics
   claim out == old out + code_bytes(code)
 
-  for at in 0..code.lengths.size / 2 + 1 {
-    invariant out == old out + code_bytes(code)[..at]
-
-    out.push(pair_at(code, at))
-  }
+  for at in 0..code.lengths.size / 2 + 1 { out.push(pair_at(code, at)) }
 }
 
 fn read_code(symbol_width: SymbolWidth, edit input: Cursor) -> Code {
@@ -313,10 +300,6 @@ fn read_code(symbol_width: SymbolWidth, edit input: Cursor) -> Code {
     if symbol == escape { pair } else if symbol % 2 == 0 { pair % 16 } else { pair / 16 }
   })
 
-  prove every code: Code {
-    if code.symbol_width == symbol_width and pairs == code_bytes(code) { lengths == code.lengths }
-  }
-
   Code.of_lengths(symbol_width, lengths) else fail BadModel.damaged
 }
 
@@ -338,10 +321,4 @@ fn read_codes(edit input: Cursor) -> Codes {
     shapes: read_code(shapes.shape_width, edit input),
     counts: read_code(numbers.bucket_width, edit input),
   }
-}
-
-proof fn has_header(bytes: [u8], fields: [u8]) {
-  require bytes.size >= 4, bytes[..bytes.size - 4] == magic.bytes + [version] + fields
-  claim bytes.starts_with(magic) and bytes.get(magic.size) == version
-  claim bytes.slice(magic.size + 1, bytes.size - 4) == fields
 }

@@ -67,9 +67,7 @@ pub fn Code.learn(symbol_width: SymbolWidth, weights: [Size]) -> Code {
   }
 
   leaves.push((escape_weight, weights.size))
-  spec unsorted = leaves
   leaves.sort()
-  proof stay_leaves(unsorted, leaves, weights, least)
   var lengths = List.filled(weights.size + 1, u8(0))
   best = best_lengths(leaves.map(leaf => leaf.0))
   for rank, length in best {
@@ -110,8 +108,6 @@ pub fn Code.of_lengths(symbol_width: SymbolWidth, lengths: [u8]) -> Code? {
   var fields = List.filled(lengths.size, bits.nothing)
   var lookup = Box.of([u16(0); lookup_size]), used = 0
   for length in 1..max_length + 1 {
-    invariant is_partly_assigned(lengths, fields, lookup, used, length, 0)
-
     for symbol in 0..lengths.size {
       invariant is_partly_assigned(lengths, fields, lookup, used, length, symbol)
 
@@ -132,18 +128,7 @@ pub fn Code.of_lengths(symbol_width: SymbolWidth, lengths: [u8]) -> Code? {
   if used != lookup_size { return none }
   proof assigned_all(lengths, fields, lookup)
   escape_field = fields.remove(escape)
-  spec own_fields = fields
   for symbol in 0..escape {
-    invariant fields.size == escape
-    invariant every at in 0..escape {
-      fields[at]
-        == if at < symbol and lengths[at] == 0 {
-          escape_field.followed_by(Field { value: u64(at), width: symbol_width })
-        } else {
-          own_fields[at]
-        }
-    }
-
     if lengths[symbol] == 0 {
       fields[symbol] = escape_field.followed_by(Field { value: u64(symbol), width: symbol_width })
     }
@@ -245,16 +230,8 @@ fn best_lengths(weights: [Int]) -> List<Length> {
   var lengths = List<Length>(), used = 2 * (weights.size - 2)
   lengths.grow_by(weights.size, 1)
   for items in reverse levels {
-    invariant lengths.size == weights.size and never_grow(lengths)
-
     pair_count = items[..used].count(item => item.is_pair)
-    spec before = lengths
-    for rank in 0..used - pair_count {
-      invariant lengths.size == before.size
-        and every at, length in lengths { length == before[at] + Int(at < rank) }
-
-      lengths[rank] += 1
-    }
+    for rank in 0..used - pair_count { lengths[rank] += 1 }
 
     used = 2 * pair_count
   }

@@ -126,8 +126,6 @@ pub inline fn take_clusters(edit hits: RegionHits, visit: fn(Place, Shape)) {
 
   var busy = hits.busy_rows()
   while busy != 0 {
-    invariant hits.has_spare_rows() and hits.are_busy(busy)
-
     (anchor, shape) = take_cluster(edit hits, edit busy)
     visit(anchor, shape)
   }

@@ -85,14 +85,7 @@ pub fn Scheme.new(grid: Grid, take scales: List<Scale>, take codes: Codes) -> Sc
   claim result.grid == grid and result.scales == scales and result.codes == codes
 
   var groups = List.filled_by(gaps.max_scale + 1, scale => Group { scale: u8(scale), members: [] })
-  for number, scale in scales {
-    invariant groups.size == gaps.max_scale + 1
-    invariant every at, group in groups {
-      group.scale == at and group.members == members_of(grid, scales[..number], at)
-    }
-
-    groups[scale].members.push(grid.region(number))
-  }
+  for number, scale in scales { groups[scale].members.push(grid.region(number)) }
 
   Scheme { grid, scales, groups, fields: fields_of(codes), codes }
 }
@@ -163,9 +156,7 @@ pub fn Coded.bit_count(self) -> Size {
 pub fn Coded.write(self, edit writer: Writer) {
   claim writer.bits() == (old writer).bits() + @bits()
 
-  for at, part in @parts {
-    invariant writer.bits() == (old writer).bits() + bits_in(@parts[..at])
-
+  for part in @parts {
     if part.writer.bit_count() > 0 { writer.append(part.writer) }
   }
 }
@@ -252,7 +243,6 @@ simd fn Scheme.code_region(
   claim part.is_for(self, scale, exposure) and part.members == old part.members + [region]
   claim have_taken(old part.clusters, part.clusters, region, old found, hits.no_hits)
 
-  proof joins_group(@grid, part.members, region, part.clusters, exposure)
   part.members = proof_only(part.members + [region])
   var busy = found.busy_rows()
   if busy == 0 {
@@ -266,8 +256,6 @@ simd fn Scheme.code_region(
   var next_place = -part.passed
   while busy != 0 {
     invariant are_among(found, @grid, region, exposure) and found.are_busy(busy)
-    invariant part.members == old part.members + [region]
-      and part.has_clusters(self, scale, exposure)
     invariant first_slot + next_place == layout.end_of(part.clusters) and next_place <= region_area
     invariant every place in 0..next_place { not found.has(place) }
     invariant have_taken(old part.clusters, part.clusters, region, old found, found)
@@ -287,7 +275,6 @@ simd fn Scheme.code_region(
     gap = u64(anchor - next_place)
     @write_cluster(scale, gap, shape, region, anchor, exposure, edit part.writer)
     next_place = anchor + 1
-    proof takes_cluster(old part.clusters, part.clusters, cluster, old found, before, found)
     part.clusters = proof_only(part.clusters + [cluster])
   }
 

@@ -60,15 +60,12 @@ fn sample_of(grid: Grid, exposure: [u16]) -> Sample {
   var scanner = hits.Scanner.new(grid, exposure), record = [u16(0); max_record_size]
   for number in 0..grid.region_count() {
     invariant scanner.is_at(grid, exposure, number)
-    invariant sample.exposure == exposure and sample.has_records(grid, number)
 
     region = scanner.advance(grid, exposure, number)
     size = write_record(edit scanner.both[number % 2], grid, region, exposure, edit record)
-    spec before = sample
     sample.words.push(u16(size))
     sample.words.extend(record[..size])
     sample.starts = proof_only(sample.starts + [sample.words.size])
-    proof has_one_more_record(grid, before, sample, number, record[..size])
   }
 
   sample.words.shrink_to_fit()
@@ -89,7 +86,6 @@ simd fn write_record(
   pixels = exposure[Int(region.first)..]
   var busy = found.busy_rows(), size = 0
   while busy != 0 {
-    invariant found.are_busy(busy) and 0 <= size <= max_record_size and is_whole(record[..size])
     invariant every place in 0..region_area {
       firings_in(record[..size], place) + Int(found.has(place)) == Int((old found).has(place))
     }
@@ -129,24 +125,17 @@ pub simd fn Samples.learn(self, percent: hot.Percent) -> (sparse.Scheme, hot.Str
   var counts = [u16(0); region_area]
   proof has_no_regions(self, percent, histories)
   for number in 0..@grid.region_count() {
-    invariant tally.grid == @grid and starts.size == @kept.size
     invariant every at, sample in @kept { starts[at] == sample.starts[number] }
+
+    // The pixels with a history are just the hot ones of the regions so far.
     invariant has_hot_pixels(self, percent, histories, number)
 
     region = @grid.region(number)
     records.clear()
     for at, sample in @kept {
-      invariant starts.size == @kept.size
-      invariant every other, each in @kept {
-        starts[other] == each.starts[number + Int(other < at)]
-      }
-
-      invariant have_firings(records, @kept[..at], @grid, region)
-
       start = starts[at] + 1
       starts[at] = start + Int(sample.words[start - 1])
       proof have_more_firings(records, @kept[..at], sample, @grid, number)
-      prove @kept[..at + 1] == @kept[..at] + [sample]
       if starts[at] > start { records.push(sample.words[start..starts[at]]) }
     }
 
@@ -172,20 +161,14 @@ fn find_hot(records: [[u16]], exposure_count: Size, percent: hot.Percent) -> Lis
 
   var firings: [Size; region_area] = [0; region_area]
   for done, record in records {
-    invariant every place in 0..region_area {
-      firings[place] == total_firings(records[..done], place)
-    }
-
     var at = 0
     while at < record.size {
-      invariant 0 <= at <= record.size
       invariant every place in 0..region_area {
         firings[place] + firings_in(record[at..], place)
           == total_firings(records[..done], place) + firings_in(record, place)
       }
 
       (found, _, next) = hit_at(record, at)
-      prove record[at..][next - at..] == record[next..]
       firings[found] += 1
       at = next
     }
@@ -241,12 +224,6 @@ inline fn add_histories(
   }
 
   for which, place in hot_places {
-    invariant every pixel: Int {
-      histories.has(pixel)
-        == ((old histories).has(pixel)
-          or any earlier in hot_places[..which] { grid.pixel_at(region, earlier) == pixel })
-    }
-
     histories[grid.pixel_at(region, place)] = replace(edit hot_counts[which], [])
   }
 }

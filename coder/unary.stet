@@ -45,10 +45,6 @@ pub simd fn join(counts: [u16; region_area]) -> Joined<run_count> {
 
   var values = [u32(0); region_area / 2], widths = [u32(0); region_area / 2]
   for pair in 0..region_area / 2 {
-    invariant every at in 0..pair {
-      is_joined(counts[2 * at..2 * at + 2], values[at], widths[at])
-    }
-
     (first, second) = (u32(counts[2 * pair]), u32(counts[2 * pair + 1]))
     values[pair] = u32(1) <<% Int(first & 31) | u32(2) <<% Int((first + second) & 31)
     widths[pair] = if max(first, second) < limit { first + second + 2 } else { bits.max_field + 1 }
@@ -135,7 +131,6 @@ pub inline fn split(field: u64, edit counts: [u16]) -> Size {
     spec before = counts
     byte = u8.wrap(field >> (8 * at))
     entry = by_byte[byte]
-    proof entry_is_right(byte)
     for k in 0..8 { counts[found + k] = entry[k] }
     counts[found] = entry[0] + run
     proof split_byte(field, at, before[..found], run, counts[..found + byte.count_ones()])

@@ -237,12 +237,9 @@ simd fn Batch.refill(
 
   @size = 0
   @long_counts.clear()
-  proof leads_nowhere(source, start)
   loop {
-    invariant reader.bytes == old reader.bytes and reader.position < max_position
-    invariant @is_sound() and old @next_slot + @size <= @next_slot <= group.slot_count()
+    // Whichever path read them, the batch has the clusters that were written from `start` to here.
     invariant leads(source, start, @unpacked(group), @point(reader), :more)
-    invariant buffer.looks_like(exposure, old buffer, old exposure)
     decreases batch_size - @size
 
     @read_listed(scheme, tables, group, edit reader, edit buffer, edit exposure, proof_only(start))
@@ -370,7 +367,6 @@ inline fn read_counts(
   for rank in 0..size {
     invariant reader.bytes == old reader.bytes
       and reader.position <= old reader.position + 32 * rank
-    invariant found.size == old found.size + rank and (old found).is_prefix_of(found)
     invariant every sent: List<u16> {
       if sent.size == size and (old reader).is_at(layout.counts_bits(codes, sent)) {
         found == old found + sent[..rank]
@@ -427,13 +423,9 @@ inline fn Batch.read_listed(
   while size < batch_size and next_byte + 8 <= bytes.size {
     spec here = Point { position: 8 * next_byte - held, next_slot }
 
-    invariant lookups.token_bits <= held < 64 and 0 <= next_byte <= bytes.size
     invariant reader.position <= here.position
       and low_bits.is_buffer_at(word, bytes, here.position, held)
     invariant @size <= size <= batch_size and are_sound(@clusters[..size], @long_counts, next_slot)
-    invariant @next_slot + size - @size <= next_slot <= slot_count
-    invariant leads(source, start, unpacked(@clusters[..size], @long_counts, group), here, :more)
-    invariant buffer.looks_like(exposure, old buffer, old exposure)
     decreases batch_size - size
 
     // A listed cluster leaves enough bits for a token, so this needn't wait for the refill.
@@ -447,7 +439,6 @@ inline fn Batch.read_listed(
 
     @clusters[size] = Cluster { slot: u32(slot), shape: listed.shape, counts: listed.counts }
     proof {
-      unpacks_one_more(before.1, @clusters, size, @long_counts, @long_counts, group)
       listed_leads_on(
         scheme,
         tables,
@@ -537,12 +528,10 @@ simd fn Batch.draw(
 
   (grid, members) = (scheme.grid, group.members[..])
   var long_at = 0
-  proof adds_nothing(grid, exposure)
   for at, cluster in @clusters[..@size] {
     invariant long_at == long_total(@clusters[..at])
     invariant all_fit(clusters[..at]) and adds(grid, old exposure, exposure, clusters[..at])
 
-    proof has_long_counts(@clusters[..@size], at)
     proof unpacks_at(@clusters[..@size], @long_counts, group, at)
     shape = Int(cluster.shape)
     (region, place) = (members[Int(cluster.slot) / region_area], Int(cluster.slot) % region_area)
@@ -562,7 +551,6 @@ simd fn Batch.draw(
     }
 
     proof adds_one_more(grid, old exposure, before, exposure, clusters[..at], clusters[at])
-    prove clusters[..at + 1] == clusters[..at] + [clusters[at]]
   }
 
   true

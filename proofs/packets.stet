@@ -5,20 +5,12 @@ part of electrons
 proof fn starts_with_coding(packet: [u8], written: [Int]) {
   require written.size > 0, packet.size >= 4, bits.is_padded(packet[..packet.size - 4], written)
   claim packet.size > 4 and packet[0] & 1 == written[0]
-
-  unfold bits.has_bits(packet[..packet.size - 4], 0, written)
 }
 
 proof fn codes_densely(model: Model, packet: [u8], exposure: [u16], modes: List<dense.Mode>) {
   require dense.can_use(model.scheme.grid, exposure, modes),
     model.is_packet_of(packet, model.dense_bits(exposure, modes))
   claim model.is_coding_of(packet, exposure)
-
-  prove model.is_dense_coding(packet, exposure, modes) by {
-    unfold model.is_dense_coding(packet, exposure, modes)
-  }
-
-  unfold model.is_coding_of(packet, exposure)
 }
 
 proof fn codes_sparsely(
@@ -30,16 +22,12 @@ proof fn codes_sparsely(
 ) {
   require model.is_sparse_coding(packet, exposure, hot_counts, clusters)
   claim model.is_coding_of(packet, exposure)
-
-  unfold model.is_coding_of(packet, exposure)
 }
 
 proof fn is_sound(model: Model, packet: [u8], sent: [u16]) {
   claim if model.is_coding_of(packet, sent) {
     model.has_checksum(packet) and sent.size == model.scheme.grid.pixel_count()
   }
-
-  unfold model.is_coding_of(packet, sent)
 }
 
 // Whether a reader is at a hot stream, a layout and the padding.
@@ -73,8 +61,6 @@ proof fn starts_reading(model: Model, packet: [u8], reader: Reader) {
         )
     }
   } by {
-    unfold model.is_dense_coding(packet, sent, modes)
-    starts_with_coding(packet, model.dense_bits(sent, modes))
     bits.has_both(reader.bytes, 0, [1], dense.bits_of(model.scheme.grid, sent, modes))
   }
 
@@ -84,14 +70,10 @@ proof fn starts_reading(model: Model, packet: [u8], reader: Reader) {
         and model.is_sparse_next(reader, sent, hot_counts, clusters)
     }
   } by {
-    unfold model.is_sparse_coding(packet, sent, hot_counts, clusters)
     hot_bits = model.hot_stream.bits(hot_counts)
     cluster_bits = clusters.bits(model.scheme, model.scheme.groups.size)
     starts_with_coding(packet, [0] + hot_bits + cluster_bits)
-    bits.has_both(reader.bytes, 0, [0] + hot_bits, cluster_bits)
-    bits.has_both(reader.bytes, 0, [0], hot_bits)
     groups_are_true(model, clusters, sent)
-    unfold unpacking.is_written(model.scheme, reader.bytes, coding_width + hot_bits.size, clusters)
   }
 }
 
@@ -103,9 +85,6 @@ proof fn groups_are_true(model: Model, clusters: Layout, sent: [u16]) {
       and unpacking.all_true(model.scheme.grid, clusters.groups[scale], sent)
   } by {
     unfold layout.are_true_of(model.scheme.grid, group.members, clusters.groups[scale], sent)
-    prove every cluster in clusters.groups[scale] { unpacking.all_fit([cluster]) } by {
-      unfold cluster.is_true_of(model.scheme.grid, sent)
-    }
   }
 }
 
@@ -117,15 +96,7 @@ proof fn true_of_each_group(detector: Grid, clusters: Layout, count: Int, exposu
       unpacking.all_true(detector, clusters.groups[scale], exposure)
     }
 
-  if count > 0 {
-    true_of_each_group(detector, clusters, count - 1, exposure)
-    unpacking.true_of_both(
-      detector,
-      clusters.clusters(count - 1),
-      clusters.groups[count - 1],
-      exposure,
-    )
-  }
+  if count > 0 { true_of_each_group(detector, clusters, count - 1, exposure) }
 }
 
 // A buffer that has a true layout and the hot pixels, and otherwise zeros, is the exposure.
@@ -152,8 +123,6 @@ proof fn is_restored(
   groups_are_true(model, clusters, sent)
   true_of_each_group(detector, clusters, count, sent)
   unfold unpacking.is_drawn(detector, hot_hits, clusters.clusters(count), exposure)
-  prove canvas.has_hits(sent, hot_hits) and canvas.has_hits(exposure, hot_hits)
-  true_of_each_group(detector, clusters, count, exposure)
   prove every pixel in 0..sent.size { exposure[pixel] == sent[pixel] } by {
     if sent[pixel] != 0 and not model.hot_stream.has(pixel) {
       hit_is_restored(model, sent, clusters, exposure, pixel)
@@ -219,6 +188,5 @@ proof fn cell_is_restored(
       + shapes.offset_at(cluster.shape, rank, detector.width)
     == pixel
   unfold cluster.is_true_of(detector, sent)
-  unfold cluster.is_true_of(detector, exposure)
   prove cluster.counts[rank] == sent[pixel]
 }

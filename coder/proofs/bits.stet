@@ -19,25 +19,12 @@ spec fn bits_of(bytes: [u8]) -> [Int] {
   range_list(0, 8 * bytes.size).map(at => low_bits.bit_at(bytes, at))
 }
 
-proof fn joined_bit(low: u64, low_width: Int, high: u64, at: Int) {
-  require 0 <= low_width < 64, 0 <= at < 64, low >> low_width == 0
-  claim has_bit(low | high <<% low_width, at)
-    == if at < low_width { has_bit(low, at) } else { has_bit(high, at - low_width) } by bits
-}
-
 pub proof fn joined_words(low: u64, low_width: Int, high: u64, high_width: Int) {
   require 0 <= low_width, 0 <= high_width, low_width + high_width < 64
   require low >> low_width == 0, high >> high_width == 0
   claim (low | high <<% low_width) >> (low_width + high_width) == 0 by bits
   claim low_bits_of(low | high <<% low_width, low_width + high_width)
     == low_bits_of(low, low_width) + low_bits_of(high, high_width)
-
-  prove every at in 0..low_width + high_width {
-    has_bit(low | high <<% low_width, at)
-      == if at < low_width { has_bit(low, at) } else { has_bit(high, at - low_width) }
-  } by {
-    joined_bit(low, low_width, high, at)
-  }
 }
 
 proof fn joined_bits(first: Field, second: Field, joined: Field) {
@@ -48,21 +35,10 @@ proof fn joined_bits(first: Field, second: Field, joined: Field) {
   joined_words(first.value, first.width, second.value, second.width)
 }
 
-proof fn shifted_bit(word: u64, shift: Int, at: Int) {
-  require 0 <= shift < 64, 0 <= at < 64
-  claim has_bit(word >> shift, at) == has_bit(word, at + shift) by bits
-}
-
 pub proof fn split_word(word: u64, low_width: Int, high_width: Int) {
   require 0 <= low_width < 64, 0 <= high_width <= 64
   claim low_bits_of(word, low_width + high_width)
     == low_bits_of(word, low_width) + low_bits_of(word >> low_width, high_width)
-
-  prove every at in 0..high_width {
-    has_bit(word >> low_width, at) == has_bit(word, at + low_width)
-  } by {
-    shifted_bit(word, low_width, at)
-  }
 }
 
 // Some bytes that were stored as a word have that word's bits.
@@ -71,16 +47,6 @@ proof fn stored_bits(bytes: [u8], at: Int, word: u64, count: Int) {
   claim bits_of(bytes[..at + count]) == bits_of(bytes[..at]) + low_bits_of(word, 8 * count)
 
   low_bits.stored_word_matches(word, bytes, at)
-  first_bits(bytes, at + count)
-  first_bits(bytes, at)
-  prove every bit in 8 * at..8 * (at + count) {
-    low_bits.bit_at(bytes, bit) == Int(has_bit(word, bit - 8 * at))
-  }
-}
-
-proof fn first_bits(bytes: [u8], size: Int) {
-  require 0 <= size <= bytes.size
-  claim every at in 0..8 * size { bits_of(bytes[..size])[at] == low_bits.bit_at(bytes, at) }
 }
 
 proof fn flushed_bits(before: [u8], after: [u8], at: Int, word: u64, count: Int) {
@@ -89,21 +55,12 @@ proof fn flushed_bits(before: [u8], after: [u8], at: Int, word: u64, count: Int)
   claim bits_of(after[..at + (count >> 3)]) + low_bits_of(word >> (count & 56), count & 7)
     == bits_of(before[..at]) + low_bits_of(word, count)
 
-  prove count & 56 == 8 * (count >> 3)
-
   stored_bits(after, at, word, count >> 3)
-  split_word(word, count & 56, count & 7)
 }
 
 proof fn one_more_byte(bytes: [u8], at: Int) {
   require 0 <= at < bytes.size
   claim bits_of(bytes[..at + 1]) == bits_of(bytes[..at]) + low_bits_of(bytes[at], 8)
-
-  first_bits(bytes, at + 1)
-  first_bits(bytes, at)
-  prove every bit in 8 * at..8 * at + 8 {
-    low_bits.bit_at(bytes, bit) == Int(has_bit(bytes[at], bit - 8 * at))
-  }
 }
 
 // One pass of `Writer.append`'s first loop.
@@ -131,42 +88,6 @@ proof fn copied_word(
 
   stored_bits(after, at, carry | next <<% shift, 8)
   stored_bits(source, from, next, 8)
-  carried_bits(carry, shift, next)
-}
-
-proof fn carried_bits(carry: u64, shift: Int, next: u64) {
-  require 0 <= shift < 8, carry >> shift == 0
-  claim low_bits_of(carry | next <<% shift, 64) + low_bits_of(next >> 1 >> (63 - shift), shift)
-    == low_bits_of(carry, shift) + low_bits_of(next, 64)
-
-  prove every at in 0..64 {
-    has_bit(carry | next <<% shift, at)
-      == if at < shift { has_bit(carry, at) } else { has_bit(next, at - shift) }
-  } by {
-    joined_bit(carry, shift, next, at)
-  }
-
-  prove every at in 0..shift {
-    has_bit(next >> 1 >> (63 - shift), at) == has_bit(next, at + 64 - shift)
-  } by {
-    shifted_bit(next >> 1, 63 - shift, at)
-    shifted_bit(next, 1, at + 63 - shift)
-  }
-}
-
-proof fn finished_bits(writer: Writer, bytes: [u8]) {
-  require bytes
-    == writer.bytes[..writer.at] + if writer.pending > 0 { [u8.wrap(writer.word)] } else { [] }
-  claim is_padded(bytes, writer.bits())
-
-  first_bits(bytes, writer.at)
-  prove bytes[..writer.at] == writer.bytes[..writer.at]
-  prove every bit in 8 * writer.at..8 * bytes.size {
-    low_bits.bit_at(bytes, bit) == Int(has_bit(writer.word, bit - 8 * writer.at))
-  }
-
-  prove every at in writer.pending..8 { not has_bit(writer.word, at) }
-  unfold has_bits(bytes, 0, writer.bits())
 }
 
 pub proof fn lowest_twice(word: u64, width: Width, fewer: Width) {
@@ -183,18 +104,6 @@ pub proof fn agree_in_part(word: u64, other: u64, width: Width, start: Width, pa
 pub proof fn has_both(bytes: [u8], position: Int, first: [Int], second: [Int]) {
   require has_bits(bytes, position, first + second)
   claim has_bits(bytes, position, first) and has_bits(bytes, position + first.size, second)
-
-  unfold has_bits(bytes, position, first + second)
-  prove every at in 0..first.size {
-    low_bits.bit_at(bytes, position + at) == (first + second)[at]
-  }
-
-  prove every at in 0..second.size {
-    low_bits.bit_at(bytes, position + (first.size + at)) == (first + second)[first.size + at]
-  }
-
-  unfold has_bits(bytes, position, first)
-  unfold has_bits(bytes, position + first.size, second)
 }
 
 // A field that the bytes have at some position starts a word that was loaded from there.
@@ -203,12 +112,8 @@ pub proof fn starts_word(field: Field, bytes: [u8], position: Int, word: u64, co
   claim if field.is_clean() and has_bits(bytes, position, field.bits()) { field.starts(word) }
 
   if field.is_clean() and has_bits(bytes, position, field.bits()) {
-    unfold has_bits(bytes, position, field.bits())
-    prove every at in 0..field.width { field.bits()[at] == Int(has_bit(field.value, at)) }
-    prove low_bits.word_matches(field.value, bytes, position, 0, field.width)
     low_bits.field_is_number(word, bytes, position, 0, field.width)
     low_bits.field_is_number(field.value, bytes, position, 0, field.width)
-    prove field.value & low_bits.low_mask(field.width) == field.value
   }
 }
 
@@ -219,27 +124,7 @@ pub proof fn both_start(first: Field, second: Field, word: u64) {
   claim second.starts(word >> first.width) by bits
 }
 
-proof fn peeks_zeros(bytes: [u8], position: Int) {
-  require position >= 0
-  claim if is_padding_from(bytes, position) { low_bits.peek_at(bytes, position) == 0 }
-
-  if is_padding_from(bytes, position) {
-    prove low_bits.word_matches(0, bytes, position, 0, 64)
-    low_bits.matching_word_is_unique(0, bytes, position)
-    low_bits.shift_advances_word(bytes, 8 * (position >> 3), position & 7)
-  }
-}
-
 pub proof fn keeps_lowest(word: u64, bytes: [u8], position: Int, width: Width) {
   require low_bits.word_matches(word, bytes, position, 0, width)
   claim low_bits.word_matches(lowest(word, width), bytes, position, 0, width)
-
-  prove every at in 0..width { has_bit(lowest(word, width), at) == has_bit(word, at) } by {
-    lowest_bit(word, width, at)
-  }
-}
-
-proof fn lowest_bit(word: u64, width: Width, at: Int) {
-  require 0 <= at < width
-  claim has_bit(lowest(word, width), at) == has_bit(word, at) by bits
 }

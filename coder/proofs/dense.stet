@@ -1,9 +1,5 @@
 part of dense
 
-proof fn codes_join(first: [u16], second: [u16], mode: Mode) {
-  claim codes_of(first + second, mode) == codes_of(first, mode) + codes_of(second, mode)
-}
-
 proof fn one_more_code(counts: [u16], at: Int, mode: Mode) {
   require 0 <= at < counts.size
   claim codes_of(counts[..at + 1], mode) == codes_of(counts[..at], mode) + code_of(counts[at], mode)
@@ -12,8 +8,6 @@ proof fn one_more_code(counts: [u16], at: Int, mode: Mode) {
 proof fn fits_in_codes(counts: [u16], count: Int, mode: Mode) {
   require 0 <= count <= counts.size
   claim codes_of(counts[..count], mode).size <= codes_of(counts, mode).size
-
-  codes_join(counts[..count], counts[count..], mode)
 }
 
 proof fn fits_in_plan(grid: Grid, exposure: [u16], modes: [Mode], count: Int) {
@@ -29,30 +23,20 @@ proof fn small_codes_are_unary(counts: [u16]) {
   decreases counts.size
   claim codes_of(counts, unary_mode) == unary.codes(counts)
 
-  if counts.last() is some(last) {
-    small_codes_are_unary(counts[..counts.size - 1])
-    unary.one_code(last)
-    prove rice_code(last, 0) == Field { value: u64(1) << last, width: last + 1 }
-    prove counts == counts[..counts.size - 1] + [last]
-  }
+  if counts.last() is some(last) { small_codes_are_unary(counts[..counts.size - 1]) }
 }
 
 proof fn plain_sizes(counts: [u16]) {
   claim codes_of(counts, empty_mode) == []
   claim codes_of(counts, raw_mode).size == count_width * counts.size
-  claim every mode in 1..raw_mode { codes_of(counts, mode).size >= mode * counts.size } by {
-    takes_at_least(counts, mode)
-  }
+  claim every mode in 1..raw_mode { codes_of(counts, mode).size >= mode * counts.size }
 }
 
 proof fn takes_at_least(counts: [u16], mode: Mode) {
   decreases counts.size
   claim codes_of(counts, mode).size >= mode * counts.size
 
-  if counts.size > 0 {
-    takes_at_least(counts[..counts.size - 1], mode)
-    one_more_code(counts, counts.size - 1, mode)
-  }
+  if counts.size > 0 { takes_at_least(counts[..counts.size - 1], mode) }
 }
 
 // Once a mode keeps all but the highest bit of every count, no later Rice code is shorter.
@@ -73,11 +57,7 @@ proof fn takes_at_most(counts: [u16], limit: u16, mode: Mode) {
   decreases counts.size
   claim codes_of(counts, mode).size <= (mode + 1) * counts.size
 
-  if counts.last() is some(last) {
-    takes_at_most(counts[..counts.size - 1], limit, mode)
-    one_more_code(counts, counts.size - 1, mode)
-    prove last >> (mode - 1) <= 1
-  }
+  if counts.last() is some(last) { takes_at_most(counts[..counts.size - 1], limit, mode) }
 }
 
 // If `start` was at the codes of `size` counts, then `found` are the first of them, `position` is
@@ -100,18 +80,9 @@ spec fn has_read(
   }
 }
 
-proof fn read_none(start: Reader, mode: Mode, size: Size) {
-  claim has_read(start, mode, size, [], start.position, true)
-
-  unfold has_read(start, mode, size, [], start.position, true)
-}
-
 proof fn read_empty(start: Reader, found: [u16]) {
   require found.all(count => count == 0)
   claim has_read(start, empty_mode, found.size, found, start.position, true)
-
-  plain_sizes(found)
-  unfold has_read(start, empty_mode, found.size, found, start.position, true)
 }
 
 // The number whose code starts the word, and that code's width.
@@ -139,7 +110,6 @@ proof fn escape_reads_back(count: u16, kept: KeptBits, word: u64) {
   claim read_rice_code(word, kept) == (u64(count), longest_code)
 
   prove word.trailing_zeros() >= escape_zeros by bits
-  prove bits.lowest(word >> escape_zeros, count_width) == count by bits
 }
 
 proof fn short_code_reads_back(count: u16, kept: KeptBits, word: u64) {
@@ -158,7 +128,7 @@ proof fn unary_then_bits(word: u64, zeros: Int, low: u64, kept: KeptBits) {
   require 0 <= zeros < escape_zeros, low >> kept == 0, low < 1 << 13
   require bits.lowest(word, zeros + 1 + kept) == (low * 2 + 1) << zeros
   claim word.trailing_zeros() == zeros by { cases zeros }
-  claim bits.lowest(word >> (zeros + 1), kept) == low by { cases zeros }
+  claim bits.lowest(word >> (zeros + 1), kept) == low
 }
 
 proof fn code_reads_back(bytes: [u8], position: Int, count: u16, mode: Mode, word: u64) {
@@ -168,22 +138,6 @@ proof fn code_reads_back(bytes: [u8], position: Int, count: u16, mode: Mode, wor
 
   bits.starts_word(field_of(count, mode), bytes, position, word, longest_code)
   if mode != raw_mode { rice_code_reads_back(count, mode - 1, word) }
-}
-
-proof fn has_code(bytes: [u8], position: Int, counts: [u16], mode: Mode, at: Int) {
-  require 0 <= at < counts.size, bits.has_bits(bytes, position, codes_of(counts, mode))
-  claim bits.has_bits(
-    bytes,
-    position + codes_of(counts[..at], mode).size,
-    code_of(counts[at], mode),
-  )
-
-  prove counts == counts[..at + 1] + counts[at + 1..]
-
-  codes_join(counts[..at + 1], counts[at + 1..], mode)
-  one_more_code(counts, at, mode)
-  bits.has_both(bytes, position, codes_of(counts[..at + 1], mode), codes_of(counts[at + 1..], mode))
-  bits.has_both(bytes, position, codes_of(counts[..at], mode), code_of(counts[at], mode))
 }
 
 proof fn read_one(
@@ -211,7 +165,6 @@ proof fn read_one(
     is_valid and number <= 0xffff,
   )
 
-  unfold has_read(start, mode, size, found, position, is_valid)
   prove every counts: List<u16> {
     if counts.size == size and start.is_at(codes_of(counts, mode)) {
       is_valid
@@ -221,19 +174,8 @@ proof fn read_one(
     }
   } by {
     prove found == counts[..found.size]
-    has_code(start.bytes, start.position, counts, mode, found.size)
     code_reads_back(start.bytes, position, counts[found.size], mode, word)
-    one_more_code(counts, found.size, mode)
   }
-
-  unfold has_read(
-    start,
-    mode,
-    size,
-    found + [u16.wrap(number)],
-    position + width,
-    is_valid and number <= 0xffff,
-  )
 }
 
 proof fn read_pair(
@@ -262,7 +204,6 @@ proof fn read_pair(
 
   is_valid = used_bits <= 0xffff and first.0 <= 0xffff
   read_one(start, kept + 1, size, found, position, used_bits <= 0xffff, word)
-  low_bits.right_shift_matches(word, start.bytes, position, bits.max_field, first.1)
   read_one(
     start,
     kept + 1,
@@ -272,7 +213,6 @@ proof fn read_pair(
     is_valid,
     word >> first.1,
   )
-  prove (used_bits | (first.0 | second.0) <= 0xffff) == (is_valid and second.0 <= 0xffff)
 }
 
 // Any counts whose codes come next are the next counts.
@@ -286,15 +226,10 @@ proof fn read_more(start: Reader, mode: Mode, size: Int, found: [u16], position:
   if more.last() is some(last) {
     rest = more[..more.size - 1]
     at = position + codes_of(rest, mode).size
-    one_more_code(more, rest.size, mode)
-    bits.has_both(start.bytes, position, codes_of(rest, mode), code_of(last, mode))
     read_more(start, mode, size, found, position, rest)
     low_bits.word_at_matches(start.bytes, at)
     code_reads_back(start.bytes, at, last, mode, low_bits.word_at(start.bytes, at))
     read_one(start, mode, size, found + rest, at, true, low_bits.word_at(start.bytes, at))
-    prove found + rest + [last] == found + more
-  } else {
-    prove found + more == found
   }
 }
 
@@ -310,16 +245,8 @@ proof fn split_codes_are_next(reader: Reader, word: u64, plain: u64, more: [u16]
   claim 0 <= excess.sum(count => Int(count) + 1) <= width
 
   unary.are_under_limit(plain, 0, more + excess)
-  prove every at in 0..more.size { more[at] == (more + excess)[at] }
   small_codes_are_unary(more)
-  unary.codes_join(more, excess)
   unary.codes_size(excess)
-  bits.keeps_lowest(word, reader.bytes, reader.position, width)
-  prove reader.is_at(bits.low_bits_of(plain, width)) by {
-    unfold bits.has_bits(reader.bytes, reader.position, bits.low_bits_of(plain, width))
-  }
-
-  bits.has_both(reader.bytes, reader.position, unary.codes(more), unary.codes(excess))
 }
 
 spec fn is_region_next(reader: Reader, counts: [u16], mode: Mode) -> Bool {
@@ -345,15 +272,6 @@ proof fn has_region(start: Reader, grid: Grid, sent: [u16], modes: [Mode], numbe
     == at + mode_width + codes.size
 
   last = modes.size - 1
-  earlier = bits_of(grid, sent, modes[..last])
-  header = Field { value: u64(modes[last]), width: mode_width }.bits()
-  bits.has_both(
-    start.bytes,
-    start.position,
-    earlier + header,
-    codes_of(grid.counts_in(last, sent), modes[last]),
-  )
-  bits.has_both(start.bytes, start.position, earlier, header)
   if number < last { has_region(start, grid, sent, modes[..last], number) }
 }
 
@@ -372,41 +290,6 @@ spec fn has_rows(
     } else {
       after[pixel] == before[pixel]
     }
-  }
-}
-
-proof fn one_more_row(
-  grid: Grid,
-  region: Region,
-  buffer: [u16],
-  y: Int,
-  first: [u16],
-  before: [u16],
-  after: [u16],
-) {
-  require grid.holds(region),
-    0 <= y < region.height,
-    has_rows(grid, region, buffer, y, first, before)
-
-  spec start = Int(region.first) + y * grid.width
-
-  require after.size == before.size,
-    every pixel in 0..after.size {
-      if start <= pixel < start + region.width {
-        buffer.get(y * region.width + pixel - start) == after[pixel]
-      } else {
-        after[pixel] == before[pixel]
-      }
-    }
-
-  claim has_rows(grid, region, buffer, y + 1, first, after)
-
-  prove every pixel in 0..after.size {
-    (start <= pixel < start + region.width)
-        == (grid.is_in(region, pixel) and grid.y_in(region, pixel) == y)
-      and if start <= pixel < start + region.width { grid.x_in(region, pixel) == pixel - start }
-  } by {
-    is_in_row(grid, region, y, pixel)
   }
 }
 
@@ -440,9 +323,7 @@ proof fn one_more_region(
   prove every pixel in 0..sent.size {
     if 0 <= grid.number_at(pixel) <= number { after[pixel] == sent[pixel] }
   } by {
-    has_one_region(grid, pixel, number)
     if grid.is_in(region, pixel) {
-      is_in_row(grid, region, 0, pixel)
       rows_have_pixel(
         grid,
         region,
@@ -458,10 +339,6 @@ proof fn one_more_region(
 proof fn has_read_all(grid: Grid, sent: [u16], exposure: [u16]) {
   require sent.size == grid.pixel_count()
   claim if has_regions(grid, exposure, sent, grid.region_count()) { exposure == sent }
-
-  prove every pixel in 0..sent.size { 0 <= grid.number_at(pixel) < grid.region_count() } by {
-    has_one_region(grid, pixel, 0)
-  }
 }
 
 proof fn has_size_limits(grid: Grid, exposure: [u16], modes: [Mode]) {
@@ -475,9 +352,6 @@ proof fn has_size_limits(grid: Grid, exposure: [u16], modes: [Mode]) {
   if modes.last() is some(mode) {
     counts = grid.counts_in(modes.size - 1, exposure)
     has_size_limits(grid, exposure, modes[..modes.size - 1])
-    takes_at_least(counts, mode)
     plain_sizes(counts)
-    prove is_cheapest(counts, mode) and can_code(counts, raw_mode)
-    prove codes_of(counts, mode).size <= count_width * counts.size
   }
 }

@@ -43,23 +43,6 @@ spec fn adds(grid: Grid, before: [u16], after: [u16], clusters: [layout.Cluster]
   }
 }
 
-proof fn adds_nothing(grid: Grid, exposure: [u16]) {
-  claim adds(grid, exposure, exposure, [])
-
-  unfold adds(grid, exposure, exposure, [])
-}
-
-proof fn stays_true(grid: Grid, cluster: layout.Cluster, sent: [u16], before: [u16], after: [u16]) {
-  require canvas.improves(sent, before, after)
-  claim if cluster.is_true_of(grid, sent) and cluster.is_true_of(grid, before) {
-    cluster.is_true_of(grid, after)
-  }
-
-  unfold cluster.is_true_of(grid, sent)
-  unfold cluster.is_true_of(grid, before)
-  unfold cluster.is_true_of(grid, after)
-}
-
 proof fn all_stay_true(
   grid: Grid,
   clusters: [layout.Cluster],
@@ -70,8 +53,6 @@ proof fn all_stay_true(
   require canvas.improves(sent, before, after), all_true(grid, clusters, sent)
   claim every cluster in clusters {
     if cluster.is_true_of(grid, before) { cluster.is_true_of(grid, after) }
-  } by {
-    stays_true(grid, cluster, sent, before, after)
   }
 }
 
@@ -83,9 +64,6 @@ pub proof fn true_of_both(
 ) {
   claim all_true(grid, first + second, exposure)
     == (all_true(grid, first, exposure) and all_true(grid, second, exposure))
-
-  prove every at in 0..first.size { first[at] == (first + second)[at] }
-  prove every at in 0..second.size { second[at] == (first + second)[first.size + at] }
 }
 
 proof fn adds_one_more(
@@ -111,22 +89,14 @@ proof fn adds_one_more(
 
   claim adds(grid, first, after, clusters + [cluster])
 
-  unfold adds(grid, first, before, clusters)
   prove every sent: List<u16> {
     if sent.size == first.size and all_true(grid, clusters + [cluster], sent) {
       canvas.improves(sent, first, after) and all_true(grid, clusters + [cluster], after)
     }
   } by {
-    true_of_both(grid, clusters, [cluster], sent)
     prove cluster.is_true_of(grid, sent)
-    unfold cluster.is_true_of(grid, sent)
-    prove canvas.improves(sent, before, after)
-    prove cluster.is_true_of(grid, after) by { unfold cluster.is_true_of(grid, after) }
     all_stay_true(grid, clusters, sent, before, after)
-    true_of_both(grid, clusters, [cluster], after)
   }
-
-  unfold adds(grid, first, after, clusters + [cluster])
 }
 
 // ## The whole buffer
@@ -177,8 +147,6 @@ proof fn shows_nothing(grid: Grid, buffer: Canvas, exposure: [u16]) {
     buffer.hot_drawn == 0,
     buffer.view(exposure).all(count => count == 0)
   claim shows(grid, buffer, exposure, [], [])
-
-  unfold shows(grid, buffer, exposure, [], [])
 }
 
 proof fn still_shows(
@@ -192,9 +160,6 @@ proof fn still_shows(
 ) {
   require shows(grid, earlier, before, late, clusters), buffer.looks_like(exposure, earlier, before)
   claim shows(grid, buffer, exposure, late, clusters)
-
-  unfold shows(grid, earlier, before, late, clusters)
-  unfold shows(grid, buffer, exposure, late, clusters)
 }
 
 proof fn shows_prepared(
@@ -215,18 +180,6 @@ proof fn shows_prepared(
   }
 
   claim shows(grid, buffer, exposure, late, clusters)
-
-  unfold shows(grid, earlier, before, late, clusters)
-  prove every sent: List<u16> {
-    if could_be_sent(grid, buffer, clusters, sent) {
-      shows_for(grid, buffer, exposure, late, clusters, sent)
-    }
-  } by {
-    prove shows_for(grid, earlier, before, late, clusters, sent)
-    all_stay_true(grid, clusters, sent, earlier.view(before), buffer.view(exposure))
-  }
-
-  unfold shows(grid, buffer, exposure, late, clusters)
 }
 
 proof fn shows_later(
@@ -252,17 +205,6 @@ proof fn shows_later(
   )
 
   prove late_clusters(scheme, waiting + [(number, batch)]) == late + more
-  unfold shows(scheme.grid, buffer, exposure, late, clusters)
-  prove every sent: List<u16> {
-    if could_be_sent(scheme.grid, buffer, clusters + more, sent) {
-      shows_for(scheme.grid, buffer, exposure, late + more, clusters + more, sent)
-    }
-  } by {
-    true_of_both(scheme.grid, clusters, more, sent)
-    prove shows_for(scheme.grid, buffer, exposure, late, clusters, sent)
-  }
-
-  unfold shows(scheme.grid, buffer, exposure, late + more, clusters + more)
 }
 
 spec fn are_cleared(grid: Grid, clusters: [layout.Cluster], end: Int) -> Bool {
@@ -303,9 +245,7 @@ proof fn is_in_view(grid: Grid, buffer: Canvas, exposure: [u16], cluster: layout
     grid.band_end(cluster.region) <= buffer.cleared
   claim cluster.is_true_of(grid, buffer.view(exposure))
 
-  unfold cluster.is_true_of(grid, exposure)
   shapes.pixels_are_inside(grid, cluster.region, cluster.anchor(), cluster.shape)
-  unfold cluster.is_true_of(grid, buffer.view(exposure))
 }
 
 // Drawing some of the clusters that were sent loses nothing that the buffer showed.
@@ -331,9 +271,6 @@ proof fn draws_more(
     }
   }
 
-  unfold adds(grid, before, after, more)
-  prove canvas.improves(sent, before, after) and all_true(grid, more, after)
-  prove canvas.improves(sent, buffer.view(before), buffer.view(after))
   all_stay_true(grid, clusters, sent, buffer.view(before), buffer.view(after))
   prove every cluster in more { cluster.is_true_of(grid, buffer.view(after)) } by {
     is_in_view(grid, buffer, after, cluster)
@@ -354,18 +291,13 @@ proof fn shows_drawn(
     are_cleared(grid, more, buffer.cleared)
   claim shows(grid, buffer, after, late, clusters + more)
 
-  unfold shows(grid, buffer, before, late, clusters)
   prove every sent: List<u16> {
     if could_be_sent(grid, buffer, clusters + more, sent) {
       shows_for(grid, buffer, after, late, clusters + more, sent)
     }
   } by {
-    true_of_both(grid, clusters, more, sent)
-    prove shows_for(grid, buffer, before, late, clusters, sent)
     draws_more(grid, buffer, before, after, clusters, more, sent)
   }
-
-  unfold shows(grid, buffer, after, late, clusters + more)
 }
 
 // The first batch that waited is drawn, and no longer late.
@@ -389,27 +321,18 @@ proof fn shows_late(
   claim if all_fit(clusters) { all_fit(more) }
   claim if fits { shows(scheme.grid, buffer, after, late, clusters) }
 
-  prove waiting == [waiting[0]] + waiting[1..]
   prove late_clusters(scheme, waiting) == more + late
   unfold shows(scheme.grid, buffer, before, more + late, clusters)
-  prove every at in 0..more.size { clusters.has((more + late)[at]) and clusters.has(more[at]) }
-  prove every at in 0..late.size {
-    clusters.has((more + late)[more.size + at]) and clusters.has(late[at])
-  }
 
   if fits {
     if more.size > 0 { are_above(scheme, waiting[0].0, waiting[0].1) }
-    prove are_cleared(scheme.grid, more, buffer.cleared)
     prove every sent: List<u16> {
       if could_be_sent(scheme.grid, buffer, clusters, sent) {
         shows_for(scheme.grid, buffer, after, late, clusters, sent)
       }
     } by {
-      prove shows_for(scheme.grid, buffer, before, more + late, clusters, sent)
       draws_more(scheme.grid, buffer, before, after, clusters, more, sent)
     }
-
-    unfold shows(scheme.grid, buffer, after, late, clusters)
   }
 }
 
@@ -419,16 +342,4 @@ proof fn shows_all(grid: Grid, buffer: Canvas, exposure: [u16], clusters: [layou
   require buffer.hot_hits.get(buffer.hot_drawn) is none
     or buffer.hot_hits[buffer.hot_drawn].pixel >= exposure.size
   claim is_drawn(grid, buffer.hot_hits, clusters, exposure)
-
-  prove buffer.view(exposure) == exposure
-
-  unfold shows(grid, buffer, exposure, [], clusters)
-  prove every sent: List<u16> {
-    if could_be_sent(grid, buffer, clusters, sent) {
-      shows_for(grid, buffer, exposure, [], clusters, sent)
-        and buffer.hot_drawn == buffer.hot_hits.size
-    }
-  }
-
-  unfold is_drawn(grid, buffer.hot_hits, clusters, exposure)
 }

@@ -15,13 +15,6 @@ pub proof fn has_one_region(grid: Grid, pixel: Int, number: Int) {
   require 0 <= pixel < grid.pixel_count(), 0 <= number < grid.region_count()
   claim 0 <= grid.number_at(pixel) < grid.region_count()
   claim grid.is_in(grid.region(number), pixel) == (grid.number_at(pixel) == number)
-
-  unfold grid.number_at(pixel)
-  across = grid.regions_across()
-  prove pixel / grid.width < grid.height
-  prove pixel % grid.width / region_side < across
-  prove grid.number_at(pixel) / across == pixel / grid.width / region_side
-  prove grid.number_at(pixel) % across == pixel % grid.width / region_side
 }
 
 // The pixels of one of a region's rows are next to each other.
@@ -33,8 +26,6 @@ pub proof fn is_in_row(grid: Grid, region: Region, y: Int, pixel: Int) {
     == (grid.is_in(region, pixel) and grid.y_in(region, pixel) == y)
   claim pixel
     == Int(region.first) + grid.y_in(region, pixel) * grid.width + grid.x_in(region, pixel)
-
-  if start <= pixel < start + region.width { is_inside(grid, region, pixel - start, y) }
 }
 
 pub proof fn rows_have_pixel(
@@ -52,7 +43,6 @@ pub proof fn rows_have_pixel(
   claim exposure.get(Int(region.first) + y * grid.width + x)
     == grid.rows_of(region, exposure, row_count)[y * region.width + x]
 
-  is_inside(grid, region, x, y)
   if y < row_count - 1 { rows_have_pixel(grid, region, exposure, row_count - 1, x, y) }
 }
 
@@ -63,8 +53,6 @@ pub proof fn is_numbered(grid: Grid, column: Int, down: Int) {
 
   claim column * region_side < grid.width and down * region_side < grid.height
   claim grid.region_at(column * region_side, down * region_side) == grid.region(number)
-
-  prove number / grid.regions_across() == down and number % grid.regions_across() == column
 }
 
 pub proof fn has_count(grid: Grid, number: Int, exposure: [u16], place: Int) {
@@ -114,15 +102,4 @@ proof fn band_has_area(grid: Grid, down: Int, column: Int) {
 pub proof fn goes_down(grid: Grid, number: Int) {
   require 0 <= number, number + 1 < grid.region_count()
   claim grid.band_end(grid.region(number)) <= grid.band_end(grid.region(number + 1))
-
-  across = grid.regions_across()
-  prove number / across <= (number + 1) / across
-  ends_band(grid, number)
-  ends_band(grid, number + 1)
-}
-
-proof fn ends_band(grid: Grid, number: Int) {
-  require 0 <= number < grid.region_count()
-  claim grid.band_end(grid.region(number))
-    == min((number / grid.regions_across() + 1) * region_side, grid.height) * grid.width
 }

@@ -10,8 +10,6 @@ proof fn has_count(stream: Stream, counts: [u16], rank: Int, reader: Reader) {
   )
 
   last = counts.size - 1
-  field = numbers.field(stream.code, distance(counts[last], stream.pixels[last].usual))
-  bits.has_both(reader.bytes, reader.position, stream.bits(counts[..last]), field.bits())
   if rank < last { has_count(stream, counts[..last], rank, reader) }
 }
 
@@ -31,10 +29,6 @@ proof fn are_few(stream: Stream) {
   }
 
   claim stream.pixels.size <= 1 << 32
-
-  prove every rank in 0..stream.pixels.size {
-    rank <= stream.pixels[rank].index(stream.grid) < stream.grid.pixel_count()
-  }
 }
 
 spec fn regions_of(stream: Stream) -> [Int] {
@@ -81,11 +75,7 @@ proof fn has_slots(regions: [Int], number: Int) {
     if regions[rank] == number {
       count_below(regions, number) <= slot_of(regions, rank) < count_below(regions, number + 1)
     }
-  } by {
-    slot_is_inside(regions, rank)
   }
-
-  one_more_region(regions, number)
 }
 
 proof fn slot_is_inside(regions: [Int], rank: Int) {
@@ -93,9 +83,6 @@ proof fn slot_is_inside(regions: [Int], rank: Int) {
   claim count_below(regions, regions[rank])
     <= slot_of(regions, rank)
     < count_below(regions, regions[rank] + 1)
-
-  one_more_region(regions, regions[rank])
-  prove regions == regions[..rank] + [regions[rank]] + regions[rank + 1..]
 }
 
 proof fn has_own_slot(regions: [Int], rank: Int) {
@@ -112,7 +99,6 @@ proof fn slots_differ(regions: [Int], first: Int, second: Int) {
   claim slot_of(regions, first) != slot_of(regions, second)
 
   slot_is_inside(regions, first)
-  slot_is_inside(regions, second)
   low = min(regions[first], regions[second])
   high = max(regions[first], regions[second])
   if low < high {
@@ -130,7 +116,4 @@ pub proof fn is_placed(grid: Grid, pixel: HotPixel) {
   spec entry = entry_of(grid, pixel, 0)
   claim 0 <= pixel.region_number(grid) < grid.region_count()
   claim region.first + entry.offset == pixel.index(grid) == grid.pixel_at(region, entry.place)
-
-  prove pixel.region_number(grid) < grid.region_count()
-  is_numbered(grid, Int(pixel.x) / region_side, Int(pixel.y) / region_side)
 }

@@ -13,13 +13,8 @@ pub proof fn token_is_right(tables: Lookups, scheme: Scheme, word: u64, other: u
         == (2 * Int(token.steps) + Int(token.shape_mask != 0), Int(token.width))
   }
 
-  unfold tables.is_for(scheme)
   index = bits.lowest(word, token_bits)
-  prove token == token_at(index, scheme.codes.tokens)
-  if token.width != 0 {
-    bits.lowest_twice(other, token_bits, token.width)
-    prefix.ignores_later_bits(scheme.codes.tokens, index, other)
-  }
+  if token.width != 0 { prefix.ignores_later_bits(scheme.codes.tokens, index, other) }
 }
 
 // So is a listed shape.
@@ -33,15 +28,10 @@ pub proof fn shape_is_right(tables: Lookups, scheme: Scheme, token: Token, word:
         == if token.shape_mask == 0 { (0, 0) } else { scheme.codes.shapes.read(word) }
   }
 
-  unfold tables.is_for(scheme)
   index = bits.lowest(word, shape_bits)
   if token.shape_mask != 0 {
     prove (word | 1 << shape_bits) & u64(token.shape_mask) == (1 << shape_bits) + index
-    prove code == shape_at(index, scheme.codes.shapes)
-    if code.cell_count != 0 {
-      bits.lowest_twice(word, shape_bits, code.width)
-      prefix.ignores_later_bits(scheme.codes.shapes, index, word)
-    }
+    if code.cell_count != 0 { prefix.ignores_later_bits(scheme.codes.shapes, index, word) }
   }
 }
 
@@ -52,10 +42,8 @@ pub proof fn counts_are_right(tables: Lookups, scheme: Scheme, word: u64) {
   spec listed = tables.next_counts(word)
   claim listed.is_start_of(word, scheme.codes.counts)
 
-  unfold tables.is_for(scheme)
   index = bits.lowest(word, count_bits)
   prove listed.is_start_of(index, scheme.codes.counts)
-  bits.lowest_twice(word, count_bits, count_bits)
   prove every cell in 0..short_cells {
     start = if cell == 0 { 0 } else { Int(listed.ends[cell - 1]) }
     if listed.ends[cell] != 0 {
@@ -75,10 +63,7 @@ pub proof fn stamp_is_right(tables: Lookups, scheme: Scheme, shape: Shape) {
   require tables.is_for(scheme)
   claim tables.stamp(shape).is_for(shape, scheme.grid)
 
-  unfold tables.is_for(scheme)
   plain = shape % counts_flag
-  prove tables.stamp(shape).is_for(plain, scheme.grid)
-  prove shapes.cells_of(shape) == shapes.cells_of(plain)
   prove every rank in 0..shapes.cell_count(shape) {
     shapes.cell_at(shape, rank) == shapes.cell_at(plain, rank)
   } by {

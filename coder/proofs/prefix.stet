@@ -51,8 +51,6 @@ proof fn same_symbol_at(
   bits.agree_in_part(word, other, width, 0, length)
   bits.lowest_twice(word, max_length, length)
   bits.lowest_twice(other, max_length, length)
-  unfold is_consistent(lookup)
-  prove entry_at(other, lookup) == entry_at(word, lookup)
   if width > length { bits.agree_in_part(word, other, width, length, symbol_width) }
 }
 
@@ -72,9 +70,6 @@ proof fn escaped_reads_back(
   prove bits.lowest(field.value, escape.width) == bits.lowest(escape.value, escape.width) by bits
   prove bits.lowest(field.value >> escape.width, symbol_width) == symbol by bits
   bits.lowest_twice(field.value, max_length, escape.width)
-  bits.lowest_twice(escape.value, max_length, escape.width)
-  unfold is_consistent(lookup)
-  prove entry_at(field.value, lookup) == entry_at(escape.value, lookup)
 }
 
 // Whether `Code.of_lengths` has passed a symbol, when it's at `length` and `next`.
@@ -158,7 +153,6 @@ proof fn code_takes_next_strings(used: Int, length: Int, at: Int) {
   claim Field { value: reversed(used), width: length }.starts(u64(at))
     == (used <= rank_of(at) < used + (lookup_size >> length))
 
-  unfold rank_of(at)
   prove used & ((lookup_size >> length) - 1) == 0 by { cases length }
   prove (bits.lowest(u64(at), length) == reversed(used))
     == (used <= reversed(at) < used + (lookup_size >> length)) by bits
@@ -167,10 +161,8 @@ proof fn code_takes_next_strings(used: Int, length: Int, at: Int) {
 proof fn next_code_fits(used: Int, length: Int) {
   require 0 <= used < lookup_size, 1 <= length <= max_length, used % (lookup_size >> length) == 0
   claim reversed(used) >> length == 0
-  claim used + (lookup_size >> length) <= lookup_size by { cases length }
-  claim (used + (lookup_size >> length)) % (lookup_size >> length) == 0 by { cases length }
-
-  prove used & ((lookup_size >> length) - 1) == 0 by { cases length }
+  claim used + (lookup_size >> length) <= lookup_size
+  claim (used + (lookup_size >> length)) % (lookup_size >> length) == 0
 }
 
 proof fn assigned_one(
@@ -210,7 +202,6 @@ proof fn assigned_one(
     code_takes_next_strings(used, length, at)
   }
 
-  prove has_entries(lengths, fields, lookup, used + (lookup_size >> length), length, symbol + 1)
   prove has_codes(lengths, fields, lookup, used + (lookup_size >> length), length, symbol + 1)
 }
 
@@ -224,8 +215,6 @@ proof fn assigned_length(
   require is_partly_assigned(lengths, fields, lookup, used, length, lengths.size),
     length <= max_length
   claim is_partly_assigned(lengths, fields, lookup, used, length + 1, 0)
-
-  prove used % max(lookup_size >> (length + 1), 1) == 0 by { cases length }
 }
 
 proof fn assigned_all(lengths: [u8], fields: [Field], lookup: [u16; lookup_size]) {
@@ -239,21 +228,10 @@ proof fn assigned_all(lengths: [u8], fields: [Field], lookup: [u16; lookup_size]
         and entry_at(fields[symbol].value, lookup) == symbol * 16 + lengths[symbol]
     }
   } by {
-    prove is_assigned(lengths, symbol, max_length + 1, 0)
     prove fields[symbol].value < lookup_size
       and bits.lowest(fields[symbol].value, max_length) == fields[symbol].value
       and fields[symbol].starts(fields[symbol].value)
   }
-
-  prove every at in 0..lookup_size {
-    rank_of(at) < lookup_size
-      and lookup[at] / 16 < fields.size
-      and 1 <= lookup[at] % 16 <= max_length
-      and fields[lookup[at] / 16]
-        == Field { value: bits.lowest(u64(at), lookup[at] % 16), width: lookup[at] % 16 }
-  }
-
-  prove is_consistent(lookup) by { unfold is_consistent(lookup) }
 }
 
 proof fn only_string(code: Field, rest: Int) {
@@ -261,8 +239,6 @@ proof fn only_string(code: Field, rest: Int) {
   claim every at in 0..lookup_size {
     (code.starts(u64(at)) and at >> code.width == rest)
       == (at == Int(code.value) | rest << code.width)
-  } by {
-    cases code.width
   }
 }
 
@@ -282,11 +258,6 @@ spec fn are_leaves(leaves: [(Int, Int)], weights: [Int], least: Int, count: Int)
     and every symbol in 0..count {
       if weights[symbol] >= least { leaves.has((max(weights[symbol], 1), symbol)) }
     }
-}
-
-proof fn stay_leaves(before: [(Int, Int)], after: [(Int, Int)], weights: [Int], least: Int) {
-  require are_leaves(before, weights, least, weights.size), is_permutation(after, before)
-  claim are_leaves(after, weights, least, weights.size)
 }
 
 // Whether each symbol has the best length for one of its leaves, or 0 if it has none.
@@ -314,9 +285,5 @@ proof fn lengths_follow(
     if weights[commoner] > weights[rarer] and lengths[rarer] > 0 {
       0 < lengths[commoner] <= lengths[rarer]
     }
-  } by {
-    prove weights.sum() >= weights[commoner] and least >= 1
-    prove weights[rarer] >= least
-    prove leaves.has((Int(weights[commoner]), commoner)) and lengths[commoner] > 0
   }
 }

@@ -98,8 +98,6 @@ proof fn passes_end(source: Source, at: Point) {
   require 0 <= at.next_slot, source.group.members.size <= 1 << 22
   claim at.next_slot + (end_steps(source, at) << Int(source.group.scale))
     >= source.group.members.size * region_area
-
-  unfold end_steps(source, at)
 }
 
 // The remainder and the shape read back from a word that was loaded after the steps.
@@ -120,13 +118,6 @@ proof fn rest_reads_back(source: Source, at: Point, sent: layout.Cluster, word: 
   splits_gap(gap_of(at, sent), source.group.scale)
   if sent.shape != shapes.lone_hit {
     low_bits.right_shift_matches(word, source.bytes, start, 39, scale)
-    bits.starts_word(
-      source.codes.shapes.field(sent.shape),
-      source.bytes,
-      start + scale,
-      word >> scale,
-      39 - scale,
-    )
     prefix.reads_back(source.codes.shapes, sent.shape, word >> scale)
   }
 }
@@ -142,12 +133,6 @@ proof fn has_count(codes: Codes, bytes: [u8], position: Int, counts: [u16], rank
   spec field = numbers.field(codes.counts, counts[rank])
   claim bits.has_bits(bytes, position + earlier.size, field.bits())
   claim layout.counts_bits(codes, counts[..rank + 1]) == earlier + field.bits()
-
-  later = layout.counts_bits(codes, counts[rank + 1..])
-  prove counts == counts[..rank] + [counts[rank]] + counts[rank + 1..]
-  prove layout.counts_bits(codes, counts) == earlier + field.bits() + later
-  bits.has_both(bytes, position, earlier + field.bits(), later)
-  bits.has_both(bytes, position, earlier, field.bits())
 }
 
 // ## Runs of clusters
@@ -213,11 +198,7 @@ spec fn is_step(
     }
 }
 
-proof fn leads_nowhere(source: Source, at: Point) {
-  claim leads(source, at, [], at, :more)
-
-  unfold leads(source, at, [], at, :more)
-}
+proof fn leads_nowhere(source: Source, at: Point) { claim leads(source, at, [], at, :more) }
 
 proof fn leads_on(
   source: Source,
@@ -232,22 +213,17 @@ proof fn leads_on(
     is_step(source, from, before, found, to, outcome)
   claim leads(source, start, found, to, outcome)
 
-  unfold leads(source, start, before, from, :more)
   prove every sent: Remaining {
     if are_next(source, start, sent.clusters, sent.end) {
       has_led(source, sent, found, to, outcome)
     }
   } by {
-    prove has_led(source, sent, before, from, :more)
     rest = sent.clusters[before.size..]
     unfold are_next(source, from, rest, sent.end)
     if rest.size > 0 {
       prove is_next(source, from, rest[0]) and found == before + [rest[0]]
-      prove rest[1..] == sent.clusters[found.size..]
     }
   }
-
-  unfold leads(source, start, found, to, outcome)
 }
 
 proof fn leads_further(
@@ -261,23 +237,6 @@ proof fn leads_further(
 ) {
   require leads(source, start, found, from, :more), leads(source, from, more, to, outcome)
   claim leads(source, start, found + more, to, outcome)
-
-  unfold leads(source, start, found, from, :more)
-  prove every sent: Remaining {
-    if are_next(source, start, sent.clusters, sent.end) {
-      has_led(source, sent, found + more, to, outcome)
-    }
-  } by {
-    prove has_led(source, sent, found, from, :more)
-    rest = Remaining { clusters: sent.clusters[found.size..], end: sent.end }
-    leads_to(source, from, more, to, outcome, rest)
-    prove sent.clusters == found + rest.clusters
-    if outcome == :more {
-      prove rest.clusters[more.size..] == sent.clusters[found.size + more.size..]
-    }
-  }
-
-  unfold leads(source, start, found + more, to, outcome)
 }
 
 proof fn leads_to(
@@ -290,8 +249,6 @@ proof fn leads_to(
 ) {
   require leads(source, from, found, to, outcome), are_next(source, from, sent.clusters, sent.end)
   claim has_led(source, sent, found, to, outcome)
-
-  unfold leads(source, from, found, to, outcome)
 }
 
 // ## Whole layouts
@@ -338,41 +295,8 @@ proof fn clusters_are_next(
       layout.clusters_bits(source.codes, source.group.scale, clusters[..count - 1]),
       own,
     )
-    cluster_is_next(source, at, sent)
-    prove clusters[count - 1..][1..] == clusters[count..]
-    prove after(source, at, sent) == point_at(source, position, clusters[..count])
-    unfold are_next(source, at, clusters[count - 1..], end)
     clusters_are_next(source, position, clusters, count - 1, end)
   }
-}
-
-proof fn cluster_is_next(source: Source, at: Point, sent: layout.Cluster) {
-  spec own =
-    layout.cluster_bits(source.codes, source.group.scale, gap_of(at, sent), sent.shape, sent.counts)
-
-  require 0 <= at.next_slot <= sent.slot,
-    at.position <= 8 * source.bytes.size,
-    layout.are_in_group(source.group.members, [sent])
-  require bits.has_bits(source.bytes, at.position, own)
-
-  claim is_next(source, at, sent) and after(source, at, sent).position == at.position + own.size
-
-  steps = steps_of(source, at, sent).bits()
-  remainder = remainder_of(source, at, sent).bits()
-  shape = layout.shape_field(source.codes, sent.shape).bits()
-  prove own == steps + remainder + shape + written_counts(source, sent) by {
-    unfold layout.cluster_bits(
-      source.codes,
-      source.group.scale,
-      gap_of(at, sent),
-      sent.shape,
-      sent.counts,
-    )
-  }
-
-  bits.has_both(source.bytes, at.position, steps + remainder + shape, written_counts(source, sent))
-  bits.has_both(source.bytes, at.position, steps + remainder, shape)
-  bits.has_both(source.bytes, at.position, steps, remainder)
 }
 
 proof fn group_is_next(source: Source, position: Int, clusters: [layout.Cluster]) {
@@ -384,20 +308,6 @@ proof fn group_is_next(source: Source, position: Int, clusters: [layout.Cluster]
 
   claim are_next(source, Point { position, next_slot: 0 }, clusters, position + written.size)
 
-  at = point_at(source, position, clusters)
-  unfold layout.group_bits(source.codes, source.group, clusters)
-  prove end_of(source, at) == layout.end_field(source.codes, source.group, clusters) by {
-    unfold end_steps(source, at)
-  }
-
-  bits.has_both(
-    source.bytes,
-    position,
-    layout.clusters_bits(source.codes, source.group.scale, clusters),
-    end_of(source, at).bits(),
-  )
-  unfold are_next(source, at, [], position + written.size)
-  prove clusters[clusters.size..] == [] and clusters[..clusters.size] == clusters
   clusters_are_next(source, position, clusters, clusters.size, position + written.size)
 }
 
@@ -412,8 +322,6 @@ proof fn has_group(scheme: Scheme, reader: Reader, sent: Layout, number: Int, co
   )
   claim sent.bits(scheme, number + 1).size <= sent.bits(scheme, count).size
 
-  last = layout.group_bits(scheme.codes, scheme.groups[count - 1], sent.groups[count - 1])
-  bits.has_both(reader.bytes, reader.position, sent.bits(scheme, count - 1), last)
   if number < count - 1 { has_group(scheme, reader, sent, number, count - 1) }
 }
 
@@ -452,14 +360,7 @@ proof fn skips_group(
         and layout.group_bits(scheme.codes, scheme.groups[number], sent.groups[number]) == []
     }
   } by {
-    unfold is_written(scheme, start.bytes, start.position, sent)
     prove layout.are_in_group([], sent.groups[number])
-    if sent.groups[number].size > 0 {
-      prove scheme.groups[number].members.get(Int(sent.groups[number][0].slot) / region_area)
-        is not none
-    }
-
-    unfold layout.group_bits(scheme.codes, scheme.groups[number], sent.groups[number])
   }
 }
 
@@ -501,18 +402,12 @@ proof fn follows_layout(
         }
     }
   } by {
-    unfold is_written(scheme, start.bytes, start.position, sent)
     has_group(scheme, start, sent, number, scheme.groups.size)
     group_is_next(source, from.position, sent.groups[number])
     leads_to(source, from, found + more, to, outcome, Remaining {
       clusters: sent.groups[number],
       end: start.position + sent.bits(scheme, number + 1).size,
     })
-
-    prove all_fit(sent.groups[number]) and (found + more).is_prefix_of(sent.groups[number])
-    prove every at in 0..more.size {
-      more[at] == (found + more)[found.size + at] == sent.groups[number][found.size + at]
-    }
   }
 }
 
@@ -521,7 +416,6 @@ proof fn has_all_groups(scheme: Scheme, start: Reader, clusters: [layout.Cluster
   claim every sent: Layout {
     if is_written(scheme, start.bytes, start.position, sent) { all_fit(clusters) }
   } by {
-    unfold is_written(scheme, start.bytes, start.position, sent)
     prove every count in 0..scheme.groups.size + 1 { all_fit(sent.clusters(count)) }
   }
 }
@@ -580,9 +474,6 @@ proof fn unpacks_one_more(
   claim unpacked(clusters[..size + 1], long_counts, group)
     == unpacked(before[..size], long_before, group)
       + [unpack(last.slot, Int(last.shape), last.counts, long_counts[long_before.size..], group)]
-
-  has_long_counts(clusters, size)
-  unfold unpacked(clusters[..size + 1], long_counts, group)
 }
 
 proof fn unpacks_at(clusters: [Cluster], long_counts: [u16], group: Group, at: Int) {
@@ -600,9 +491,6 @@ proof fn unpacks_at(clusters: [Cluster], long_counts: [u16], group: Group, at: I
   )
 
   earlier = clusters[..clusters.size - 1]
-  has_long_counts(clusters, at)
-  has_long_counts(clusters, earlier.size)
-  unfold unpacked(clusters, long_counts, group)
   if at < earlier.size {
     unpacks_at(earlier, long_counts[..long_total(earlier)], group, at)
   }
@@ -664,8 +552,6 @@ proof fn listed_leads_on(
       from.position,
       word,
     )
-    passes_end(source, from)
-    prove tables.token(word).steps == end_steps(source, from)
     prove false
   }
 
@@ -707,7 +593,6 @@ proof fn listed_is_sent(
     word,
   )
   prove token.steps == gap_of(at, sent) >> scale and token.width == steps_of(source, at, sent).width
-  low_bits.right_shift_matches(word, source.bytes, at.position, bits.max_field, token.width)
   rest_reads_back(source, at, sent, word >> Int(token.width))
 
   rest = word >> scale >> Int(token.width)
@@ -718,24 +603,8 @@ proof fn listed_is_sent(
     and code.width == layout.shape_field(source.codes, sent.shape).width
   if shapes.has_counts(sent.shape) {
     start = counts_start(source, at, sent)
-    low_bits.right_shift_matches(
-      word >> Int(token.width),
-      source.bytes,
-      at.position + token.width,
-      47,
-      scale,
-    )
-    low_bits.right_shift_matches(
-      rest,
-      source.bytes,
-      at.position + token.width + scale,
-      31,
-      code.width,
-    )
     low_bits.field_is_number(rest >> Int(code.width), source.bytes, start, 0, lookups.count_bits)
     low_bits.number_is_in_word(source.bytes, start, 0, lookups.count_bits)
-    prove tables.next_counts(rest >> Int(code.width))
-      == tables.next_counts(low_bits.word_at(source.bytes, start))
     lookups.counts_are_right(tables, scheme, low_bits.word_at(source.bytes, start))
     counts_are_sent(
       source,
@@ -767,10 +636,8 @@ proof fn counts_are_sent(
 
   if size > 1 { counts_are_sent(source, position, listed, counts, size - 1) }
   start = layout.counts_bits(source.codes, counts[..size - 1]).size
-  prove start == (if size == 1 { 0 } else { Int(listed.ends[size - 2]) }) and start < 8
   has_count(source.codes, source.bytes, position, counts, size - 1)
   low_bits.word_at_matches(source.bytes, position)
-  low_bits.right_shift_matches(word, source.bytes, position, 64, start)
   bits.starts_word(
     numbers.field(source.codes.counts, counts[size - 1]),
     source.bytes,

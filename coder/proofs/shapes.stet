@@ -64,11 +64,6 @@ proof fn takes_bits(row: u32, taken: u32, other: u32, at: Int) {
   } by bits
 }
 
-proof fn empties_row(row: u32, taken: u32) {
-  require taken & row == taken
-  claim (row ^ taken == 0) == (row == 0 or row == taken) by bits
-}
-
 proof fn stays_busy(busy: u32, y: Int, first: Bool, second: Bool, third: Bool, row: Int) {
   require 0 <= y < region_side, 0 <= row < region_side
   claim has_bit(busy & ~((u32(first) + 2 * u32(second) + 4 * u32(third)) <<% y), row)
@@ -135,12 +130,10 @@ proof fn took_cluster(
       == (before.fired[row] == 0 or before.fired[row] == row_at(rows, row - y))
   } by {
     prove row_at(rows, row - y) & before.fired[row] == row_at(rows, row - y)
-    empties_row(before.fired[row], row_at(rows, row - y))
   }
 
   prove every row in 0..region_side { has_bit(busy, row) == (after.fired[row] != 0) } by {
     stays_busy(was_busy, y, top == rows.0, middle == rows.1, bottom == rows.2, row)
-    prove has_bit(was_busy, row) == (before.fired[row] != 0)
   }
 
   prove every place in 0..region_area {
@@ -164,7 +157,6 @@ proof fn took_cluster(
     column = x + cell % 4 - 1
     rows_have_cells(cells, x, row, column)
     takes_bits(before.fired[y + row], row_at(rows, row), before.multiple[y + row], column)
-    prove has_bit(row_at(rows, row), column) and y + row < region_side
     prove has_counts(shape) or before.multiple[y + row] & row_at(rows, row) == 0
   }
 }
@@ -174,9 +166,6 @@ pub proof fn ignores_counts(shape: Shape, rank: Int) {
   claim cell_at(shape, rank) == cell_at(shape % counts_flag, rank)
 
   prove every at in 0..rank + 1 { cells_from(shape, at) == cells_from(shape % counts_flag, at) }
-
-  unfold cell_at(shape, rank)
-  unfold cell_at(shape % counts_flag, rank)
 }
 
 // Each pixel of a shape that fits is in the region.
@@ -198,8 +187,6 @@ proof fn reaches_cell(shape: Shape, cell: Int) {
 pub proof fn has_anchor(anchor: Place, shape: Shape, hits: RegionHits) {
   require is_among(anchor, shape, hits)
   claim hits.has(anchor) and covers(anchor, shape, anchor)
-
-  prove has_bit(cells_of(shape), 1)
 }
 
 // A shape fits if each of its cells is in the region.
@@ -233,9 +220,7 @@ pub spec fn rank_of(shape: Shape, cell: Int, from: Int) -> Int {
 
 pub proof fn pixels_are_inside(grid: Grid, region: Region, place: Place, shape: Shape) {
   require grid.holds(region), reach_of(shape).fits(place, region)
-  claim 0 <= grid.pixel_at(region, place) < grid.pixel_count() by {
-    pixel_is_inside(grid, region, place, shape, 0)
-  }
+  claim 0 <= grid.pixel_at(region, place) < grid.pixel_count()
 
   claim every rank in 0..cell_count(shape) {
     0
@@ -254,9 +239,7 @@ proof fn pixel_is_inside(grid: Grid, region: Region, place: Place, shape: Shape,
     < grid.band_end(region)
     <= grid.pixel_count()
 
-  cell = cell_at(shape, rank)
   fits_inside(shape, place, region, rank)
-  is_inside(grid, region, place % region_side + cell % 4 - 1, place / region_side + cell / 4)
 }
 
 // ## How many hits are left, which says how much room their codes could need
@@ -288,18 +271,12 @@ pub proof fn busy_rows_have_all(hits: RegionHits, busy: u32, rows: Int) {
 proof fn one_more_row(busy: u32, y: Int) {
   require 0 <= y < region_side
   claim bits.lowest(busy, y + 1).count_ones()
-      == bits.lowest(busy, y).count_ones() + Int(has_bit(busy, y)) by {
-    cases y
-  }
+    == bits.lowest(busy, y).count_ones() + Int(has_bit(busy, y))
 }
 
 proof fn cells_ascend(shape: Shape, rank: Int) {
   require 0 < rank < cell_count(shape)
   claim cell_at(shape, rank - 1) < cell_at(shape, rank)
-
-  unfold cell_at(shape, rank - 1)
-  unfold cell_at(shape, rank)
-  cells_left(shape, rank)
 }
 
 proof fn stay_taken(before: RegionHits, after: RegionHits, start: Int, end: Int) {

@@ -44,20 +44,6 @@ spec fn cluster_at(
   Cluster { region, slot, shape, counts }
 }
 
-proof fn joins_group(
-  grid: Grid,
-  members: [Region],
-  region: Region,
-  clusters: [Cluster],
-  exposure: [u16],
-) {
-  require layout.are_true_of(grid, members, clusters, exposure)
-  claim layout.are_true_of(grid, members + [region], clusters, exposure)
-
-  unfold layout.are_true_of(grid, members, clusters, exposure)
-  unfold layout.are_true_of(grid, members + [region], clusters, exposure)
-}
-
 proof fn adds_cluster(
   grid: Grid,
   members: [Region],
@@ -76,14 +62,6 @@ proof fn adds_cluster(
   claim shapes.reach_of(cluster.shape).fits(cluster.anchor(), cluster.region)
 
   anchor = cluster.anchor()
-  prove every cell in 0..12 {
-    if has_bit(shapes.cells_of(cluster.shape), cell) {
-      0 <= anchor % region_side + cell % 4 - 1 < cluster.region.width
-        and anchor / region_side + cell / 4 < cluster.region.height
-    }
-  } by {
-    cell_is_hit(grid, cluster.region, anchor, cluster.shape, cell, found, exposure)
-  }
 
   shapes.fits_if_inside(cluster.shape, anchor, cluster.region)
   prove every rank in 0..cluster.counts.size {
@@ -99,10 +77,6 @@ proof fn adds_cluster(
       exposure,
     )
   }
-
-  unfold cluster.is_true_of(grid, exposure)
-  unfold layout.are_true_of(grid, members, clusters, exposure)
-  unfold layout.are_true_of(grid, members, clusters + [cluster], exposure)
 }
 
 proof fn cell_is_hit(
@@ -120,31 +94,6 @@ proof fn cell_is_hit(
     and anchor / region_side + cell / 4 < region.height
   claim shapes.has_counts(shape)
     or exposure.get(grid.pixel_at(region, anchor) + cell / 4 * grid.width + cell % 4 - 1) == 1
-
-  place = anchor + cell / 4 * region_side + cell % 4 - 1
-  prove found.has(place) and grid.count_at(region, exposure, place) > 0
-  prove place / region_side == anchor / region_side + cell / 4
-  prove place % region_side == anchor % region_side + cell % 4 - 1
-}
-
-proof fn takes_cluster(
-  first: [Cluster],
-  clusters: [Cluster],
-  cluster: Cluster,
-  found: RegionHits,
-  before: RegionHits,
-  after: RegionHits,
-) {
-  require have_taken(first, clusters, cluster.region, found, before)
-  require every place in 0..region_area {
-    after.has(place)
-      == (before.has(place) and not shapes.covers(cluster.anchor(), cluster.shape, place))
-  }
-
-  claim have_taken(first, clusters + [cluster], cluster.region, found, after)
-
-  prove (clusters + [cluster])[clusters.size] == cluster
-  prove every at in 0..clusters.size { (clusters + [cluster])[at] == clusters[at] }
 }
 
 // Whether the parts have all the hits of the first few regions.
@@ -175,10 +124,6 @@ proof fn parts_start(scheme: Scheme, hot_stream: hot.Stream, parts: [Part], expo
   }
 
   claim have_regions(scheme, hot_stream, parts, exposure, 0)
-
-  unfold layout.are_true_of(scheme.grid, [], [], exposure)
-  unfold layout.have_every_hit(hot_stream, [], [], exposure)
-  unfold have_regions(scheme, hot_stream, parts, exposure, 0)
 }
 
 proof fn region_starts(
@@ -207,7 +152,6 @@ proof fn region_starts(
     not scheme.grid.counts_in(number, exposure).all(count => count == 0)
   }
 
-  unfold have_regions(scheme, hot_stream, parts, exposure, number)
   if found.busy_rows() != 0 { has_count(scheme.grid, number, exposure, found.first_hit()) }
 }
 
@@ -237,8 +181,6 @@ proof fn region_ends(
 
   claim have_regions(scheme, hot_stream, after, exposure, number + 1)
 
-  unfold have_regions(scheme, hot_stream, before, exposure, number)
-  prove every place in 0..region_area { not hits.no_hits.has(place) }
   has_more_hits(
     hot_stream,
     before[scale].members,
@@ -247,7 +189,6 @@ proof fn region_ends(
     after[scale].clusters,
     exposure,
   )
-  unfold have_regions(scheme, hot_stream, after, exposure, number + 1)
 }
 
 proof fn has_more_hits(
@@ -266,11 +207,6 @@ proof fn has_more_hits(
   }
 
   claim layout.have_every_hit(hot_stream, members + [region], after, exposure)
-
-  prove every at in 0..before.size { after[at] == before[at] }
-
-  unfold layout.have_every_hit(hot_stream, members, before, exposure)
-  unfold layout.have_every_hit(hot_stream, members + [region], after, exposure)
 }
 
 proof fn parts_end(scheme: Scheme, hot_stream: hot.Stream, parts: [Part], exposure: [u16]) {
@@ -282,8 +218,6 @@ proof fn parts_end(scheme: Scheme, hot_stream: hot.Stream, parts: [Part], exposu
       and layout.have_every_hit(hot_stream, part.members, part.clusters, exposure)
       and if part.members.is_empty() { part.clusters == [] }
   }
-
-  unfold have_regions(scheme, hot_stream, parts, exposure, scheme.scales.size)
 }
 
 proof fn parts_have_bits(scheme: Scheme, coded: Coded, count: Int) {

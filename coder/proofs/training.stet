@@ -33,28 +33,14 @@ spec fn is_record_of(record: [u16], grid: Grid, region: Region, exposure: [u16])
   }
 }
 
-proof fn records_join(first: [u16], second: [u16], place: Int) {
-  require is_whole(first)
-  decreases first.size
-  claim is_whole(first + second) == is_whole(second)
-  claim firings_in(first + second, place) == firings_in(first, place) + firings_in(second, place)
-
-  if first.first() is some(word) {
-    prove (first + second)[hit_size(word)..] == first[hit_size(word)..] + second
-    records_join(first[hit_size(word)..], second, place)
-  }
-}
-
 proof fn has_one_more_hit(before: [u16], after: [u16], word: u16, count: u16) {
   spec hit = [word, count][..hit_size(word)]
 
   require is_whole(before), after == before + hit
 
-  claim is_whole(after) by { records_join(before, hit, 0) }
+  claim is_whole(after)
   claim every place in 0..region_area {
     firings_in(after, place) == firings_in(before, place) + Int(word % region_area == place)
-  } by {
-    records_join(before, hit, place)
   }
 }
 
@@ -74,31 +60,6 @@ spec fn Sample.has_record(self, grid: Grid, number: Int) -> Bool {
   start < end <= @words.size
     and @words[start] == end - start - 1
     and is_record_of(@words[start + 1..end], grid, grid.region(number), @exposure)
-}
-
-proof fn has_one_more_record(
-  grid: Grid,
-  before: Sample,
-  after: Sample,
-  number: Int,
-  record: [u16],
-) {
-  require before.has_records(grid, number),
-    number < grid.region_count(),
-    record.size <= max_record_size
-  require is_record_of(record, grid, grid.region(number), before.exposure),
-    after.exposure == before.exposure
-  require after.words == before.words + [u16(record.size)] + record,
-    after.starts == before.starts + [after.words.size]
-  claim after.has_records(grid, number + 1)
-
-  prove after.words[before.words.size + 1..after.words.size] == record
-  prove every earlier in 0..number { after.has_record(grid, earlier) } by {
-    prove before.has_record(grid, earlier)
-    start = before.starts[earlier] + 1
-    prove after.words[start..before.starts[earlier + 1]]
-      == before.words[start..before.starts[earlier + 1]]
-  }
 }
 
 spec fn firings_of(samples: [Sample], grid: Grid, region: Region, place: Int) -> Int {
@@ -130,8 +91,6 @@ proof fn have_more_firings(
     grid,
     grid.region(number),
   )
-
-  prove sample.has_record(grid, number)
 }
 
 spec fn are_hot(places: [Int], records: [[u16]], exposure_count: Int, percent: Int) -> Bool {
@@ -157,10 +116,6 @@ spec fn has_hot_pixels(
 proof fn has_no_regions(samples: Samples, percent: Int, histories: Map<Int, List<u16>>) {
   require histories.size == 0
   claim has_hot_pixels(samples, percent, histories, 0)
-
-  prove every pixel in 0..samples.grid.pixel_count() { samples.grid.number_at(pixel) >= 0 } by {
-    has_one_region(samples.grid, pixel, 0)
-  }
 }
 
 // A place that's outside its region never fires, and any other fires as its pixel does.
@@ -212,18 +167,15 @@ proof fn has_one_more_region(
   } by {
     fires_as_pixel(samples.kept, grid, region, place)
     prove places.has(place) and total_firings(records, place) > 0
-    is_inside(grid, region, place % region_side, place / region_side)
   }
 
   prove every pixel in 0..grid.pixel_count() {
     after.has(pixel)
       == (grid.number_at(pixel) <= number and fires_often(samples.exposures(), pixel, percent))
   } by {
-    has_one_region(grid, pixel, number)
     if grid.is_in(region, pixel) {
       own = grid.y_in(region, pixel) * region_side + grid.x_in(region, pixel)
       is_in_row(grid, region, 0, pixel)
-      prove grid.pixel_at(region, own) == pixel
       fires_as_pixel(samples.kept, grid, region, own)
       prove places.has(own) == fires_often(samples.exposures(), pixel, percent)
     }

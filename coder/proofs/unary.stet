@@ -13,8 +13,6 @@ pub proof fn codes_join(first: [u16], second: [u16]) {
 pub proof fn one_code(count: u16) {
   require count < 32
   claim codes([count]) == bits.low_bits_of(u64(1) << count, count + 1)
-
-  prove every at in 0..count + 1 { has_bit(u64(1) << count, at) == (at == count) }
 }
 
 pub proof fn codes_size(counts: [u16]) {
@@ -32,12 +30,10 @@ proof fn two_are_joined(counts: [u16], value: u32, width: u32) {
 
   claim is_joined(counts, value, width)
 
-  unfold is_joined(counts, value, width)
   if max(first, second) < limit {
     one_code(counts[0])
     one_code(counts[1])
     codes_join([counts[0]], [counts[1]])
-    prove counts == [counts[0]] + [counts[1]]
     prove u64(value) == u64(1) << counts[0] | (u64(1) << counts[1]) <<% (counts[0] + 1) by bits
     bits.joined_words(u64(1) << counts[0], counts[0] + 1, u64(1) << counts[1], counts[1] + 1)
   }
@@ -60,12 +56,8 @@ proof fn halves_are_joined(
   spec joined = joined_pair(first, second)
   claim is_joined(counts[at..at + 2 * half], joined.0, joined.1)
 
-  unfold is_joined(left, first.0, first.1)
   unfold is_joined(right, second.0, second.1)
-  prove counts[at..at + 2 * half] == left + right
-  codes_join(left, right)
   if joined.1 <= bits.max_field { bits.joined_words(first.0, first.1, second.0, second.1) }
-  unfold is_joined(left + right, joined.0, joined.1)
 }
 
 // Whether fewer than `limit` zeros come before each of the word's ones.
@@ -83,13 +75,7 @@ pub proof fn are_under_limit(word: u64, at: Int, counts: [u16]) {
   if counts.size > 0 {
     first = Int(counts[0])
     prove counts == [counts[0]] + counts[1..]
-    prove codes(counts) == zeros(first) + [1] + codes(counts[1..])
-    prove codes(counts)[first] == 1 and has_bit(word, at + first)
-    prove every bit in 0..first { codes(counts)[bit] == 0 and not has_bit(word, at + bit) }
     if first >= limit { long_run(word, at, first) }
-    prove every bit in 0..codes(counts[1..]).size {
-      codes(counts[1..])[bit] == codes(counts)[first + 1 + bit]
-    }
 
     are_under_limit(word, at + first + 1, counts[1..])
   }
@@ -116,17 +102,11 @@ fn is_entry_for(byte: u8, entry: [u16; 8]) -> Bool {
 
     count = entry[at]
     if width + count >= 8 { return false }
-    proof {
-      one_code(count)
-      codes_join(entry[..at], [count])
-      bits.joined_words(value, width, u64(1) << count, count + 1)
-    }
 
     value |= (u64(1) << count) <<% width
     width += Int(count) + 1
   }
 
-  proof bits.split_word(value, width, 8 - width)
   entry[0] <= 8 and value == byte and width + byte.leading_zeros() == 8
 }
 
@@ -134,8 +114,6 @@ proof fn entry_is_right(byte: u8) {
   claim by_byte[byte][0] <= 8
   claim codes(by_byte[byte][..byte.count_ones()]) + zeros(byte.leading_zeros())
     == bits.low_bits_of(byte, 8)
-
-  prove is_entry_for(byte, by_byte[byte])
 }
 
 // One pass of `split`'s loop.
@@ -180,16 +158,11 @@ proof fn ends_at_last_one(field: u64, counts: [u16], run: Int) {
   all = codes(counts) + zeros(run)
   if counts.size > 0 {
     codes_join(counts[..counts.size - 1], [counts[counts.size - 1]])
-    prove counts == counts[..counts.size - 1] + [counts[counts.size - 1]]
     prove all[size - 1] == 1 and has_bit(field, size - 1)
     prove field.bit_width() >= size
   }
 
   if field != 0 {
     prove has_bit(field, field.bit_width() - 1) and field.bit_width() <= bits.max_field by bits
-    prove all[field.bit_width() - 1] == 1
   }
-
-  prove field.bit_width() == size
-  prove every at in 0..size { codes(counts)[at] == all[at] }
 }

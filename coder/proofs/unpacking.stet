@@ -37,13 +37,3 @@ spec fn can_wait(scheme: Scheme, waiting: [(Size, Batch)]) -> Bool {
       and batch.next_slot <= scheme.groups[number].members.size * region_area
   }
 }
-
-proof fn has_long_counts(clusters: [Cluster], at: Int) {
-  require 0 <= at < clusters.size
-  claim long_total(clusters[..at + 1])
-    == long_total(clusters[..at]) + long_total([clusters[at]])
-    <= long_total(clusters)
-
-  prove clusters == clusters[..at + 1] + clusters[at + 1..]
-  prove long_total(clusters) == long_total(clusters[..at + 1]) + long_total(clusters[at + 1..])
-}
