@@ -84,25 +84,44 @@ and is trained on 500. The large one has 400 of 5760 × 4092, and is trained on 
 | Large | 0.3 | 1.8 | 1.1 | 2.2 | 1.1 |
 
 ## What's proved
-- Given how often each pixel fired, exactly those that reach the chosen share are picked as hot.
-  Counting the firings is only tested.
-- A packet is decoded only if its checksum is right for the model's fingerprint. If it's wrong,
-  `decode_into` leaves your buffer alone. A decoded exposure has one count for each pixel.
-- Three steps lose nothing, for any count: a hot pixel's difference from its usual count, the split
-  of a number into a bucket and low bits, and one pixel's Rice code in dense coding. The faster code
-  that stands in for the last two is only tested: the decoder's tables of common counts, and the
-  writing and reading of many small dense counts at once.
+These hold of the code that runs, with its tables and fast paths, for a detector of any size.
+
+- **Every count comes back.** With any model, `encode` accepts every exposure of the right size, and
+  `decode` returns just that exposure. So does `decode_into`, whatever its buffer held.
+- **A saved model loads as the very same model,** so a receiver needs only that and a packet.
+- **A pixel is hot exactly when it fired often enough.** `hot_pixels` has just those whose count was
+  over 0 in at least the chosen share of the exposures that were added.
+- **A packet is dense exactly when that takes fewer bytes** than the encoder's sparse coding, where
+  dense coding has each region's cheapest mode. That the sparse coding is small is only tested.
+- **A packet is never larger** than the raw counts, plus half a byte for each region, plus 5 bytes.
+- **No bytes can crash or hang the decoder.** `from_bytes`, `decode` and `decode_into` return a result
+  or an error for any bytes, with any model that loads. `encode` does for any exposure. This assumes
+  that there's enough memory, and a forged model can ask for an exposure of 8 GiB.
+- **Nothing is decoded or loaded unless its checksum is right,** which for a packet starts from the
+  model's fingerprint. If it's wrong, `decode_into` leaves your buffer alone.
+- **A commoner shape's code is never longer,** given how often each shape was seen. Counting the
+  shapes, and passing those counts on to make the model's code, are only tested.
+
+The claims are in proved.stet and electrons.stet, apart from the last, which is on `Code.learn` in
+coder/prefix.stet. They rely on the claims of `std` and `cursor`, and on two constant tables that the
+build checks. The lemmas are in proofs/ and coder/proofs/. To read a file without its claims and
+proofs, run `stet doc FILE --code`.
 
 ## What's only tested
-- **Whole exposures come back exactly,** with the trained model or a saved copy, on generated
-  exposures, on a detector of 5760 × 4092, and at the limit of each side.
-- Packets match a plain encoder written from FORMAT.md, byte for byte, and are dense exactly when
-  that's smaller.
-- Training, and decoding of real and forged packets, give the same answers as plain versions. The two
+- **Training finishes, without a panic.** What's proved of it holds when it returns. Its indexes and
+  sums are checked at run time, as is that each code is complete and the hot pixels are in order.
+  `to_bytes` has no claim of its own that it returns, either.
+- **What else training learns:** the rates, the shapes' counts and the usual counts are those of a
+  plain version. A mistake there would make packets larger, and never inexact. Random hits take within
+  6% of their entropy in a test with two rates.
+- **The bytes are those of FORMAT.md.** The proofs show that the encoder and the decoder agree, and
+  leave open which hits form a cluster, which bits each prefix code has, and which of two equal modes
+  is picked. Packets match a plain encoder written from FORMAT.md, byte for byte, and the two
   recordings give the same model and packets as this package's first version did.
-- A commoner shape's code is never longer, and random hits take within 6% of their entropy in a test
-  with two rates.
-- Damaged packets and models, and another model's packets, are refused. That rests on a 32-bit
-  checksum, which misses about one random change in four billion and doesn't stop forgery.
-- Forged packets and models cause no panic. Indexes and sums that aren't proved safe are checked at
-  run time.
+- **Damaged packets and models, and another model's packets, are refused.** That rests on a 32-bit
+  checksum, which misses about one random change in four billion and doesn't stop forgery. Where the
+  checksum is right and the format isn't, refusing is only tested, on cases made by hand and on forged
+  packets that a plain decoder also reads.
+
+The tests also try what's proved: on generated exposures, on a detector of 5760 × 4092, at the limit of
+each side, and on both sides of the fast paths' limits.
