@@ -191,6 +191,14 @@ test "a model's hot pixels have to be in order, with none twice" {
   }
 }
 
+// If it loaded, saving it again would change its fingerprint, and its packets would be refused.
+test "a model whose number of hot pixels is padded is refused" {
+  model = sample_model()
+  body = model_file.body(model.scheme, model.hot_stream)
+  expect body[15] == 2
+  expect Model.from_bytes(sealed(0, concat([body[..15], [0x82, 0], body[16..]]))) fails :damaged
+}
+
 // One that's coded sparsely, and one that's coded densely.
 fn sample_exposures() -> [List<u16>; 2] {
   [sample_exposure(9), exposure_with(40, 6, [:noise(200, 1)])]
