@@ -152,6 +152,12 @@ pub fn Model.from_bytes(bytes: [u8]) -> Model fails BadModel {
   claim never panics
   claim terminates
   claim if succeeds { model_file.has_checksum(bytes) }
+
+  // Just what `to_bytes` writes is loaded, so a model's fingerprint is always its file's checksum.
+  claim if succeeds {
+    result.is_saved_as(bytes) and bytes.le32(bytes.size - checksum_size) == result.fingerprint
+  }
+
   claim every model: Model {
     if model.is_saved_as(bytes) { succeeds and identical(result, model) }
   }
