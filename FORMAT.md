@@ -11,7 +11,7 @@ the right and bottom edges may be smaller.
 | 5 | `SECC`, and the version, 1 |
 | 4, 4 | The width and the height, each from 1 to 65,536 |
 | 1 for each region | Its *scale*, from 0 to 16 |
-| LEB128 | The number of hot pixels |
+| LEB128 | The number of hot pixels, in as few bytes as it takes |
 | 2, 2, 2 for each | Its x, its y and its usual count. They're in order of y and then x |
 | 17, 1025, 33, 33 | The codes for tokens, shapes, counts and hot pixels, whose symbols have 5, 11, 6 and 6 bits |
 | 4 | The checksum of all the above, which is the model's *fingerprint* |

@@ -75,7 +75,10 @@ pub spec fn can_save(scheme: Scheme, hot_stream: hot.Stream) -> Bool {
 
 pub fn load(bytes: [u8]) -> (Scheme, hot.Stream) fails BadModel {
   claim never panics
-  claim if succeeds { has_checksum(bytes) and can_save(result.0, result.1) }
+  claim if succeeds {
+    is_file_of(bytes, result.0, result.1) and can_save(result.0, result.1)
+  }
+
   claim every scheme: Scheme, hot_stream: hot.Stream {
     if can_save(scheme, hot_stream) and is_file_of(bytes, scheme, hot_stream) {
       succeeds and result.0 == scheme and result.1 == hot_stream
@@ -95,7 +98,10 @@ pub fn load(bytes: [u8]) -> (Scheme, hot.Stream) fails BadModel {
 // Nothing is allocated for a size until the bytes that it describes are known to be there.
 fn read_fields(fields: [u8]) -> (Scheme, hot.Stream) {
   claim never panics
-  claim if succeeds { can_save(result.0, result.1) }
+  claim if succeeds {
+    fields == fields_of(result.0, result.1) and can_save(result.0, result.1)
+  }
+
   claim every scheme: Scheme, hot_stream: hot.Stream {
     if can_save(scheme, hot_stream) and fields == fields_of(scheme, hot_stream) {
       succeeds and result.0 == scheme and result.1 == hot_stream
@@ -124,7 +130,8 @@ fn read_fields(fields: [u8]) -> (Scheme, hot.Stream) {
 }
 
 // Each part has a spec function that gives its bytes. Its writer claims to append those, and its
-// reader claims that if they come next, it returns the same value and moves past them.
+// reader claims that if they come next, it returns the same value and moves past them. The reader
+// also claims to accept no other bytes.
 
 spec fn fields_of(scheme: Scheme, hot_stream: hot.Stream) -> [u8] {
   grid_bytes(scheme.grid)
@@ -140,6 +147,7 @@ spec fn grid_bytes(detector: Grid) -> [u8] {
 
 fn read_grid(edit input: Cursor) -> Grid {
   claim never panics
+  claim if succeeds { old input.rest == grid_bytes(result) + input.rest }
   claim every detector: Grid {
     if (old input.rest).starts_with(grid_bytes(detector)) {
       succeeds and result == detector and old input.rest == grid_bytes(detector) + input.rest
@@ -155,6 +163,7 @@ spec fn side_bytes(side: Side) -> [u8] {
 
 fn read_side(edit input: Cursor) -> Side {
   claim never panics
+  claim if succeeds { old input.rest == side_bytes(result) + input.rest }
   claim every side: Side {
     if (old input.rest).starts_with(side_bytes(side)) {
       succeeds and result == side and old input.rest == side_bytes(side) + input.rest
@@ -173,6 +182,7 @@ fn put_scales(scales: [Scale], edit out: List<u8>) {
 
 fn read_scales(count: Size, edit input: Cursor) -> List<Scale> {
   claim never panics
+  claim if succeeds { old input.rest == result + input.rest }
   claim if succeeds { result.size == count }
   claim every scales: List<Scale> {
     if scales.size == count and (old input.rest).starts_with(scales) {
@@ -219,6 +229,7 @@ fn put_pixels(pixels: [HotPixel], edit out: List<u8>) {
 
 inline fn read_pixel(edit input: Cursor) -> HotPixel {
   claim never panics
+  claim if succeeds { old input.rest == pixel_bytes(result) + input.rest }
   claim every pixel: HotPixel {
     if (old input.rest).starts_with(pixel_bytes(pixel)) {
       succeeds and result == pixel and old input.rest == pixel_bytes(pixel) + input.rest
@@ -228,17 +239,35 @@ inline fn read_pixel(edit input: Cursor) -> HotPixel {
   HotPixel { x: input.le16(), y: input.le16(), usual: input.le16() }
 }
 
+// LEB128 allows padding, but a model would lose that when it's saved, and its fingerprint with it.
+fn read_size(edit input: Cursor) -> Size {
+  claim never panics
+  claim if succeeds { old input.rest == leb128.encoding(result) + input.rest }
+  claim every size: Size {
+    if (old input.rest).starts_with(leb128.encoding(size)) { succeeds and result == size }
+  }
+
+  start = input.rest
+  found = input.varint_size()
+  var shortest = List<u8>()
+  leb128.put(edit shortest, u64(found))
+  if not start.starts_with(shortest) { fail BadModel.damaged }
+  found
+}
+
 fn read_pixels(edit input: Cursor) -> List<HotPixel> {
   claim never panics
+  claim if succeeds { old input.rest == pixels_bytes(result) + input.rest }
   claim every pixels: List<HotPixel> {
     if (old input.rest).starts_with(pixels_bytes(pixels)) {
       succeeds and result == pixels and old input.rest == pixels_bytes(pixels) + input.rest
     }
   }
 
-  count = input.varint_size()
+  count = read_size(edit input)
   var found = List<HotPixel>()
   for rank in 0..count {
+    invariant old input.rest == leb128.encoding(count) + found.flat_map(pixel_bytes) + input.rest
     invariant every pixels: List<HotPixel> {
       if (old input.rest).starts_with(pixels_bytes(pixels)) {
         count == pixels.size
@@ -281,6 +310,7 @@ fn put_code(code: Code, edit out: List<u8>) {
 
 fn read_code(symbol_width: SymbolWidth, edit input: Cursor) -> Code {
   claim never panics
+  claim if succeeds { old input.rest == code_bytes(result) + input.rest }
   claim if succeeds {
     result.symbol_width == symbol_width and result.is_canonical()
   }
@@ -309,6 +339,7 @@ spec fn codes_bytes(codes: Codes) -> [u8] {
 
 fn read_codes(edit input: Cursor) -> Codes {
   claim never panics
+  claim if succeeds { old input.rest == codes_bytes(result) + input.rest }
   claim if succeeds { result.are_canonical() }
   claim every codes: Codes {
     if codes.are_canonical() and (old input.rest).starts_with(codes_bytes(codes)) {
