@@ -1,4 +1,5 @@
 import random
+import tasks
 import ./helpers
 
 // The plain version, which keeps whole exposures and counts every pixel's firings at once.
@@ -51,4 +52,24 @@ test "a region that's full of large counts is kept whole" {
   (_, hot_stream) = samples.learn(100)
   expect hot_stream.pixels.map(pixel => 0xffff - Int(pixel.usual))
     == List.filled_by(33 * 32, n => n)
+}
+
+// Returns the number of hot pixels. It stops the test if learning takes more than this many bytes.
+fn learn_within(memory: Size, samples: Samples, percent: hot.Percent) -> Size {
+  tasks.isolated(limits: tasks.Limits { memory }, () => samples.learn(percent).1.pixels.size)
+}
+
+test "hot pixels that seldom fire take no memory for the exposures in which they don't" {
+  set_time_limit(120s)
+  grid = Grid { width: 100, height: 32 }
+  var samples = Samples.new(grid)
+  for number in 0..2000 {
+    var exposure = List.filled(grid.pixel_count(), u16(0))
+    for y in 0..grid.height { exposure[y * grid.width + number % 100] = 1 }
+    samples.add(exposure)
+  }
+
+  // The hits take 128 KB, and the exposures 12.8 MB. At 1 percent, every pixel is hot.
+  expect learn_within(2 << 20, samples, 50) == 0
+  expect learn_within(2 << 20, samples, 1) == grid.pixel_count()
 }
