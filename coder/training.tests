@@ -73,3 +73,25 @@ test "hot pixels that seldom fire take no memory for the exposures in which they
   expect learn_within(2 << 20, samples, 50) == 0
   expect learn_within(2 << 20, samples, 1) == grid.pixel_count()
 }
+
+test "learning takes memory in proportion to what was kept, at any share" (seed: Int) {
+  set_time_limit(120s)
+  var rng = random.new(seed)
+  grid = Grid { width: rng.between(40, 100), height: rng.between(30, 50) }
+
+  // A pixel fires about once in this many exposures, and the share is on either side of that.
+  period = rng.between(1, 100)
+  percent = rng.between(1, min(200 / period, 100))
+  (exposure_count, hit_count) = (6 * period, grid.pixel_count() / period)
+  var samples = Samples.new(grid)
+  for _ in 0..exposure_count {
+    var exposure = List.filled(grid.pixel_count(), u16(0))
+    for _ in 0..hit_count { exposure[rng.below(exposure.size)] += 1 }
+    samples.add(exposure)
+  }
+
+  // Besides that, the codes take a fixed amount, and so does each hot pixel.
+  kept = samples.kept.sum(sample => 2 * sample.words.size)
+  hot_count = samples.learn(percent).1.pixels.size
+  expect learn_within(4 * kept + 1_500_000 + 200 * hot_count, samples, percent) == hot_count
+}
