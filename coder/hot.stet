@@ -70,9 +70,9 @@ pub fn find(firings: [Size], exposure_count: Size, percent: Percent) -> List<Int
   found
 }
 
-// Learns from each hot pixel's index, and its count in every training exposure. Neither has to be
-// in order.
-pub fn Stream.learn(grid: Grid, histories: Map<Int, List<u16>>) -> Stream {
+// Learns from each hot pixel's index, and its counts in the training exposures. Neither has to be
+// in order. A history may leave out the exposures in which its pixel didn't fire.
+pub fn Stream.learn(grid: Grid, histories: Map<Int, List<u16>>, exposure_count: Size) -> Stream {
   claim result.grid == grid and result.code.is_canonical()
   claim every index: Int { result.has(index) == histories.has(index) }
 
@@ -84,8 +84,11 @@ pub fn Stream.learn(grid: Grid, histories: Map<Int, List<u16>>) -> Stream {
         == (histories.has(other) and not _rest.has(other))
     }
 
-    median = counts.sorted()[counts.size / 2]
+    zero_count = Size(exposure_count - counts.size)
+    middle = exposure_count / 2
+    median = if middle < zero_count { 0 } else { counts.sorted()[middle - zero_count] }
     pixels.push(HotPixel { x: u16(index % grid.width), y: u16(index / grid.width), usual: median })
+    weights[numbers.bucket_of(distance(0, median))] += zero_count
     for count in counts { weights[numbers.bucket_of(distance(count, median))] += 1 }
   }
 

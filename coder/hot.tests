@@ -7,7 +7,7 @@ fn learned() -> Stream {
   var histories = Map<Int, List<u16>>()
   histories[3] = [0xffff, 0xffff, 0xffff, 0xffff, 0xffff]
   histories[75] = [9, 0, 11, 10, 5000]
-  Stream.learn(small, histories)
+  Stream.learn(small, histories, 5)
 }
 
 test "the share is exact, and a tie is hot" {
@@ -52,5 +52,5 @@ test "only the hot pixels are taken out of the hits" {
   var exposure = List.filled_by(80, pixel => u16(pixel + 1))
   (rows, counts) = taken_out(exposure, learned().places())
   (exposure[3], exposure[75]) = (0, 0)
-  expect rows == taken_out(exposure, Stream.learn(small, Map()).places()).0 and counts == [4, 76]
+  expect rows == taken_out(exposure, Stream.learn(small, Map(), 1).places()).0 and counts == [4, 76]
 }

@@ -5,7 +5,7 @@ import ./helpers
 import ./lookups { Lookups }
 import ./unpacking
 
-fn no_hot_places(grid: Grid) -> hot.Places { hot.Stream.learn(grid, Map()).places() }
+fn no_hot_places(grid: Grid) -> hot.Places { hot.Stream.learn(grid, Map(), 1).places() }
 
 fn learned_from(grid: Grid, exposures: [List<u16>]) -> Scheme {
   var tally = Tally.new(grid)

@@ -145,13 +145,13 @@ pub simd fn Samples.learn(self, percent: hot.Percent) -> (sparse.Scheme, hot.Str
       find_hot(records, @kept.size, percent)
     }
 
-    hot_counts = tally_region(records, hot_places, @kept.size, number, edit counts, edit tally)
+    hot_counts = tally_region(records, hot_places, number, edit counts, edit tally)
     spec before = histories
     add_histories(@grid, region, hot_places, hot_counts, edit histories)
     proof has_one_more_region(self, percent, before, histories, number, records, hot_places)
   }
 
-  (tally.learn(@kept.size), hot.Stream.learn(@grid, histories))
+  (tally.learn(@kept.size), hot.Stream.learn(@grid, histories, @kept.size))
 }
 
 // Returns the places of a region's hot pixels, given its records that aren't empty.
@@ -177,20 +177,19 @@ fn find_hot(records: [[u16]], exposure_count: Size, percent: hot.Percent) -> Lis
   hot.find(firings, exposure_count, percent)
 }
 
-// Adds a region's clusters to the tally, and returns each hot pixel's count in every exposure.
+// Adds a region's clusters to the tally, and returns each hot pixel's counts that aren't 0.
 // `counts` is scratch space.
 inline fn tally_region(
   records: [[u16]],
   hot_places: [Int],
-  exposure_count: Size,
   number: Size,
   edit counts: [u16; region_area],
   edit tally: sparse.Tally,
 ) -> List<List<u16>> {
   claim tally.grid == old tally.grid
 
-  var hot_counts = hot_places.map(_ => List.filled(exposure_count, u16(0)))
-  for rank, record in records {
+  var hot_counts = hot_places.map(_ => List<u16>())
+  for record in records {
     var found = hits.no_hits, at = 0
     while at < record.size {
       (place, count, next) = hit_at(record, at)
@@ -200,7 +199,7 @@ inline fn tally_region(
     }
 
     for which, place in hot_places {
-      if found.remove(place) { hot_counts[which][rank] = counts[place] }
+      if found.remove(place) { hot_counts[which].push(counts[place]) }
     }
 
     tally.add(number, edit found, counts, one_region)

@@ -23,7 +23,7 @@ fn plain_learn(
     })
   }
 
-  (tally.learn(exposures.size), hot.Stream.learn(grid, histories))
+  (tally.learn(exposures.size), hot.Stream.learn(grid, histories, exposures.size))
 }
 
 test "what's learned is what the plain version learns" (seed: Int, percent: hot.Percent) {

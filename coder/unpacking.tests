@@ -61,7 +61,7 @@ test "real and forged bits read as the plain version's do, whatever the buffer h
   var rng = random.new(seed)
   grid = Grid { width: rng.between(1, 130), height: rng.between(1, 70) }
   rates = List.filled_by(3, _ => rng.float().powi(3))
-  no_places = hot.Stream.learn(grid, Map()).places()
+  no_places = hot.Stream.learn(grid, Map(), 1).places()
   var samples = training.Samples.new(grid)
   samples.add(exposure_of(grid, rates, edit rng))
   samples.add(exposure_of(grid, [0.0], edit rng))
