@@ -82,6 +82,8 @@ pub fn Trainer.new(width: Side, height: Side) -> Trainer {
 }
 
 pub fn Trainer.add(edit self, exposure: [u16]) fails WrongSize {
+  claim never panics
+  claim terminates
   claim fails == (exposure.size != @samples.grid.pixel_count())
     and @samples.grid == old @samples.grid
   claim @exposures()
@@ -94,6 +96,7 @@ pub fn Trainer.add(edit self, exposure: [u16]) fails WrongSize {
 // Returns a model of the exposures so far. A pixel is hot, or constantly firing, if its count was
 // over 0 in at least `hot_percent` percent of them.
 pub fn Trainer.model(self, hot_percent: Percent = 50) -> Model fails NoExposures {
+  claim terminates
   claim fails == @exposures().is_empty()
   claim if succeeds { result.scheme.grid == @samples.grid }
   claim if succeeds {
@@ -138,6 +141,8 @@ fn model_of(take scheme: sparse.Scheme, take hot_stream: hot.Stream) -> Model {
 }
 
 pub fn Model.to_bytes(self) -> List<u8> {
+  claim never panics
+  claim terminates
   claim @is_saved_as(result)
 
   model_file.save(@scheme, @hot_stream)
@@ -173,6 +178,10 @@ pub fn Model.height(self) -> Side { @scheme.grid.height }
 pub fn Model.hot_pixels(self) -> List<(Int, Int)> {
   claim never panics
   claim every (x, y) in result { 0 <= x < @width() and 0 <= y < @height() }
+  claim every at in 1..result.size {
+    result[at - 1].1 * @width() + result[at - 1].0 < result[at].1 * @width() + result[at].0
+  }
+
   claim every y in 0..@height(), x in 0..@width() {
     result.has((x, y)) == @hot_stream.has(y * @width() + x)
   }
@@ -321,6 +330,7 @@ pub fn Model.decode_into(self, packet: [u8], edit exposure: [u16]) fails BadPack
   claim terminates
   claim if succeeds { @has_checksum(packet) }
   claim if not @has_checksum(packet) { exposure == old exposure }
+  claim if exposure.size != @width() * @height() { fails WrongSize and exposure == old exposure }
   claim every sent: List<u16> {
     if @is_coding_of(packet, sent) and exposure.size == sent.size { succeeds and exposure == sent }
   } by {

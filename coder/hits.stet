@@ -231,6 +231,7 @@ pub inline fn RegionHits.take_first(edit self, edit busy: u32) -> (Size, Size) {
   proved require busy != 0 and @are_busy(busy)
   spec taken = result.1 * region_side + result.0
   claim result.0 < region_side and (old self).has(taken) and @are_busy(busy)
+  claim every place in 0..taken { not (old self).has(place) }
   claim every place in 0..region_area { @has(place) == ((old self).has(place) and place != taken) }
 
   y = busy.trailing_zeros()

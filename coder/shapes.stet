@@ -126,7 +126,11 @@ pub inline fn take_clusters(edit hits: RegionHits, visit: fn(Place, Shape)) {
 
   var busy = hits.busy_rows()
   while busy != 0 {
+    decreases hits_before(hits, region_area)
+
+    spec before = hits
     (anchor, shape) = take_cluster(edit hits, edit busy)
+    proof takes_cells(before, hits, anchor, shape, cell_count(shape) - 1)
     visit(anchor, shape)
   }
 }

@@ -86,6 +86,11 @@ simd fn write_record(
   pixels = exposure[Int(region.first)..]
   var busy = found.busy_rows(), size = 0
   while busy != 0 {
+    // A hit takes at most two words, so those that are left have room.
+    invariant every place in 0..region_area {
+      if found.has(place) { size <= 2 * place }
+    }
+
     invariant every place in 0..region_area {
       firings_in(record[..size], place) + Int(found.has(place)) == Int((old found).has(place))
     }
