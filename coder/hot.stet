@@ -180,7 +180,11 @@ pub inline fn Places.take_out(
   claim never panics
   claim hits.multiple == old hits.multiple and hits.has_spare_rows() == (old hits).has_spare_rows()
 
-  // Nothing is taken out but a hot pixel.
+  // Every hot pixel is taken out, and nothing else is.
+  claim every pixel in @stream.pixels {
+    if pixel.region_number(@stream.grid) == number { not hits.has(pixel.place()) }
+  }
+
   claim has_all_but_hot(@stream, region, old hits, hits)
   claim every rank, pixel in @stream.pixels {
     if pixel.region_number(@stream.grid) == number {
@@ -199,6 +203,7 @@ pub inline fn Places.take_out(
     invariant every rank, pixel in @stream.pixels {
       if regions[rank] == number and slot_of(regions, rank) < @starts[number] + at {
         pixels.get(pixel.index(@stream.grid) - region.first) == counts[rank]
+          and not hits.has(pixel.place())
       } else {
         counts[rank] == (old counts)[rank]
       }
@@ -303,6 +308,8 @@ pub simd fn Stream.read(self, edit reader: Reader) -> List<Hit>? {
 pub inline fn HotPixel.region_number(self, grid: Grid) -> Int {
   Int(@y) / region_side * grid.regions_across() + Int(@x) / region_side
 }
+
+spec fn HotPixel.place(self) -> Int { @y % region_side * region_side + @x % region_side }
 
 pub inline fn HotPixel.index(self, grid: Grid) -> Int { Int(@y) * grid.width + Int(@x) }
 
