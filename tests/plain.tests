@@ -1,5 +1,6 @@
 // A slow and obvious encoder, written from FORMAT.md. It uses nothing of the package but a saved
-// model's bytes. A round trip would still pass if the encoder and decoder shared a mistake.
+// model's bytes. A round trip would still pass if the encoder and decoder shared a mistake, or if
+// training counted wrongly.
 
 import crc
 import cursor { Cursor }
@@ -29,10 +30,21 @@ fn read_code(symbol_width: Int, edit input: Cursor) -> List<Bits> {
   })
 }
 
-fn number_bits(code: [Bits], number: Int) -> Bits {
+fn dropped_from(number: Int) -> Int {
   var dropped = 0
   while number >> dropped >= 8 { dropped += 1 }
-  code[4 * dropped + (number >> dropped)] + bits_of(number, dropped)
+  dropped
+}
+
+fn symbol_of(number: Int) -> Int { 4 * dropped_from(number) + (number >> dropped_from(number)) }
+
+fn number_bits(code: [Bits], number: Int) -> Bits {
+  code[symbol_of(number)] + bits_of(number, dropped_from(number))
+}
+
+fn hot_number(count: Int, usual: Int) -> Int {
+  difference = (count - usual + 32_768).floor_mod(65_536) - 32_768
+  if difference >= 0 { 2 * difference } else { -2 * difference - 1 }
 }
 
 data Plain {
@@ -113,24 +125,30 @@ fn take_cluster(x: Int, y: Int, edit free: Map<(Int, Int), Int>) -> (Int, List<I
   (if counts.any(count => count > 1) { shape + 1024 } else { shape }, counts)
 }
 
+// Returns each cluster's anchor, shape and counts.
+fn Plain.clusters_in(self, region: Int, exposure: [u16]) -> List<(Int, Int, List<Int>)> {
+  var free = @pixels_of(region), clusters = List<(Int, Int, List<Int>)>()
+  free.retain((_, pixel) => exposure[pixel] > 0 and not @usual_counts.has(pixel))
+  for place in free.keys() { free[place] = exposure[free[place]] }
+  for (x, y) in free.keys() {
+    if not free.has((x, y)) { continue }
+    (shape, counts) = take_cluster(x, y, edit free)
+    clusters.push((32 * y + x, shape, counts))
+  }
+
+  clusters
+}
+
 fn Plain.sparse_bits(self, exposure: [u16]) -> Bits {
   var out: Bits = [0]
-  for pixel, usual in @usual_counts {
-    difference = (Int(exposure[pixel]) - usual + 32_768).floor_mod(65_536) - 32_768
-    out += number_bits(@hot, if difference >= 0 { 2 * difference } else { -2 * difference - 1 })
-  }
+  for pixel, usual in @usual_counts { out += number_bits(@hot, hot_number(exposure[pixel], usual)) }
 
   for scale in Set.of(@scales.sorted()) {
     var first_slot = 0, last_anchor = -1
     for region, its_scale in @scales {
       if its_scale != scale { continue }
-      var free = @pixels_of(region)
-      free.retain((_, pixel) => exposure[pixel] > 0 and not @usual_counts.has(pixel))
-      for place in free.keys() { free[place] = exposure[free[place]] }
-      for (x, y) in free.keys() {
-        if not free.has((x, y)) { continue }
-        (shape, counts) = take_cluster(x, y, edit free)
-        gap = first_slot + 32 * y + x - last_anchor - 1
+      for (anchor, shape, counts) in @clusters_in(region, exposure) {
+        gap = first_slot + anchor - last_anchor - 1
         last_anchor += gap + 1
         out += @step_bits(gap >> scale, shape) + bits_of(gap, scale)
         if shape != 0 { out += @shapes[shape] }
@@ -224,4 +242,79 @@ test "generated packets are the plain version's" (seed: Int) {
   (width, height) = (rng.between(1, 70), rng.between(1, 40))
   (trained, actual) = (rng.float().powi(4), rng.float().powi(3))
   expect matches_plain_version(width, height, trained, actual, rng.between(1, 16), seed)
+}
+
+// How often each thing is in some training exposures.
+data Seen { by_region: List<Int>, shapes: List<Int>, counts: List<Int>, hot: List<Int> }
+
+fn Plain.seen_in(self, exposures: [List<u16>]) -> Seen {
+  var seen = Seen {
+    by_region: List.filled(@scales.size, 0),
+    shapes: List.filled(2048, 0),
+    counts: List.filled(64, 0),
+    hot: List.filled(64, 0),
+  }
+
+  for exposure in exposures {
+    for pixel, usual in @usual_counts {
+      seen.hot[symbol_of(hot_number(exposure[pixel], usual))] += 1
+    }
+
+    for region in 0..@scales.size {
+      for (_, shape, counts) in @clusters_in(region, exposure) {
+        seen.by_region[region] += 1
+        seen.shapes[shape] += 1
+        if shape < 1024 { continue }
+        for count in counts { seen.counts[symbol_of(count)] += 1 }
+      }
+    }
+  }
+
+  seen
+}
+
+// Whether a commoner symbol's code is never longer, among those seen at least `least` times.
+fn follows(code: [Bits], seen: [Int], least: Int) -> Bool {
+  symbols = List.filled_by(code.size, symbol => (-seen[symbol], code[symbol].size))
+  symbols.filter(each => -each.0 >= least).sorted().map(each => each.1).is_sorted()
+}
+
+test "a saved model has what a plain count of its exposures finds" (seed: Int) {
+  set_time_limit(120s)
+  var rng = random.new(seed)
+  (width, height, percent) = (rng.between(1, 70), rng.between(1, 40), rng.between(1, 100))
+  (density, count_width) = (rng.float().powi(3), rng.between(1, 16))
+  exposures = List.filled_by(rng.between(1, 6), _ => {
+    exposure_of(width, height, density, count_width, edit rng)
+  })
+
+  var trainer = electrons.Trainer.new(width, height)
+  for exposure in exposures { trainer.add(exposure) }
+  plain = read_model(trainer.model(percent).to_bytes())
+
+  var medians = Map<Int, Int>()
+  for pixel in 0..width * height {
+    counts = exposures.map(exposure => Int(exposure[pixel])).sorted()
+    if counts.count(count => count > 0) * 100 >= percent * counts.size {
+      medians[pixel] = counts[counts.size / 2]
+    }
+  }
+
+  expect plain.usual_counts == medians
+
+  // A step is from a quarter to half of the mean gap, with one gap of the whole detector's added.
+  seen = plain.seen_in(exposures)
+  slots = exposures.size * 1024
+  overall_gap = slots * plain.scales.size / (seen.by_region.sum() + 1)
+  for region, scale in plain.scales {
+    steps = ((slots + overall_gap) / (seen.by_region[region] + 1)) >> scale
+    expect (steps >= 2 or scale == 0) and (steps < 4 or scale == 16)
+  }
+
+  expect follows(plain.shapes[1..], seen.shapes[1..], 0)
+  expect follows(plain.tokens[..2], [seen.shapes[0], seen.shapes[1..].sum()], 0)
+
+  // A very rare number is an escape and 6 bits, which may be less than another's own code.
+  expect follows(plain.counts, seen.counts, seen.counts.sum() / 2048 + 1)
+  expect follows(plain.hot, seen.hot, seen.hot.sum() / 2048 + 1)
 }
