@@ -119,6 +119,8 @@ test "an exposure of pure noise is hardly larger than its counts" {
   expect coding_of(packet) == :dense and packet.size == 2 * 64 * 64 + 3 + checksum_size
 }
 
+test "an empty packet has no coding" { expect coding_of([]) is none }
+
 // It has two regions with different scales, two hot pixels, and some shapes and counts.
 fn sample_model() -> Model {
   trained(40, 6, List.filled_by(4, n => sample_exposure(u16(n))))

@@ -59,6 +59,20 @@ test "a code for a count over 65,535 is refused" {
   expect decoded(grid, [14, 0b1_0000, 0, 0]) is none
 }
 
+test "a count over 65,535 is refused in either half of a pair, and after the last pair" {
+  (at, zeros) = (each(0..3), each(7, 8))
+  var writer = Writer.with_room(100), counts = List.filled(3, u16(0))
+  writer.put(Field { value: 14, width: mode_width })
+  for pixel in 0..3 {
+    run = if pixel == at { zeros } else { 0 }
+    writer.put(Field { value: u64(1) << run, width: run + 14 })
+  }
+
+  counts[at] = 57_344
+  found = decoded(Grid { width: 3, height: 1 }, writer.finish())
+  if zeros == 7 { expect found == counts } else { expect found is none }
+}
+
 // The plain versions, which take one count at a time.
 fn plain_encoded(grid: Grid, exposure: [u16]) -> List<u8> {
   var writer = Writer.with_room(20 * exposure.size + 4)

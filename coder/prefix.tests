@@ -40,6 +40,19 @@ test "nothing seen, one symbol seen, and all seen alike" {
   expect reads_every_symbol(code_for(max_symbol_width, List.filled(2048, 7)))
 }
 
+// No claim rules out the panic in `Code.learn`, so this gives it ties, zeros and whole alphabets.
+test "any weights make a complete code" (seed: Int) {
+  set_time_limit(120s)
+  var rng = random.new(seed)
+  symbol_width = [5, 6, max_symbol_width][rng.below(3)]
+  (least, widest, seen_share) = (rng.below(3), rng.between(0, 40), rng.float().powi(3))
+  weights = List.filled_by(1 << symbol_width, _ => {
+    Size(least + if rng.chance(seen_share) { rng.below(1 << rng.between(0, widest)) } else { 0 })
+  })
+
+  expect reads_every_symbol(Code.learn(symbol_width, weights))
+}
+
 test "lengths are Huffman's, up to the limit" {
   expect best_lengths([1, 1, 2, 4, 8]) == [4, 4, 3, 2, 1]
   expect best_lengths([5, 5, 5, 6]) == [2, 2, 2, 2]

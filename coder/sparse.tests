@@ -82,6 +82,21 @@ test "a cluster that sticks out of the grid is refused" {
   expect learned_from(Grid { width: 4, height: 1 }, []).decoded(bytes) is none
 }
 
+test "a cluster's count over 65,535 is refused" {
+  scheme = column_scheme(1, 10)
+  bucket = each(59, 60, 63)
+  var writer = Writer.with_room(200)
+  writer.put(gaps.steps_field(scheme.codes.tokens, 0, false))
+  writer.put(Field { value: 0, width: 10 })
+  writer.put(scheme.codes.shapes.field(shapes.counts_flag))
+  writer.put(scheme.codes.counts.field(bucket))
+  writer.put(Field { value: 0, width: bucket / 4 - 1 })
+  writer.put(gaps.steps_field(scheme.codes.tokens, 1, true))
+
+  count = scheme.decoded(writer.finish()).map(exposure => exposure[0])
+  if bucket == 59 { expect count == 57_344 } else { expect count is none }
+}
+
 // Returns a code in which every symbol but the first twelve takes as many bits as any can.
 fn longest_code(symbol_width: prefix.SymbolWidth) -> Code {
   var lengths = List.filled((1 << symbol_width) + 1, u8(0))
