@@ -128,7 +128,6 @@ pub simd fn Samples.learn(self, percent: hot.Percent) -> (sparse.Scheme, hot.Str
   var tally = sparse.Tally.new(@grid), histories = Map<Int, List<u16>>()
   var starts = List.filled(@kept.size, 0), records = List<[u16]>()
   var counts = [u16(0); region_area]
-  proof has_no_regions(self, percent, histories)
   for number in 0..@grid.region_count() {
     invariant every at, sample in @kept { starts[at] == sample.starts[number] }
 

@@ -67,10 +67,11 @@ pub fn read(
   largest = scheme.groups.find_max_by(group => group.members.size) else never
   var batch = Batch {}, waiting = List<(Size, Batch)>()
   spec var earlier: List<layout.Cluster> = []
-  proof shows_nothing(scheme.grid, buffer, exposure)
   for number, group in scheme.groups {
     invariant reader.bytes == old reader.bytes and reader.position < max_position
     invariant can_wait(scheme, waiting) and buffer.hot_hits == old buffer.hot_hits
+
+    // The groups so far have been read, and each of their clusters is drawn or is waiting.
     invariant has_groups(scheme, old reader, number, earlier, reader.position)
     invariant shows(scheme.grid, buffer, exposure, late_clusters(scheme, waiting), earlier)
 
@@ -83,11 +84,8 @@ pub fn read(
     spec source = source_of(scheme, group, reader)
     spec start = batch.point(reader)
     spec var found: List<layout.Cluster> = []
-    proof leads_nowhere(source, start)
     loop {
-      invariant reader.bytes == old reader.bytes and reader.position < max_position
-      invariant can_wait(scheme, waiting) and buffer.hot_hits == old buffer.hot_hits
-      invariant batch.next_slot <= group.slot_count()
+      // `found` has this group's clusters, as far as the reader has got.
       invariant leads(source, start, found, batch.point(reader), :more)
       invariant shows(
         scheme.grid,
@@ -98,7 +96,7 @@ pub fn read(
       )
       decreases group.slot_count() - batch.next_slot
 
-      spec before = (batch.point(reader), buffer, exposure, earlier + found)
+      spec before = (batch.point(reader), earlier + found)
       outcome = batch.refill(scheme, tables, group, edit reader, edit buffer, edit exposure)
       spec more = batch.unpacked(group)
       proof {
@@ -114,23 +112,13 @@ pub fn read(
           batch.point(reader),
           outcome,
         )
-        still_shows(
-          scheme.grid,
-          before.1,
-          before.2,
-          buffer,
-          exposure,
-          late_clusters(scheme, waiting),
-          before.3,
-        )
       }
 
       spec found = found + more
-      prove earlier + found == before.3 + more
       if outcome == :invalid { return false }
       if batch.size == 0 { break }
       if number < largest {
-        proof shows_later(scheme, buffer, exposure, waiting, before.3, number, batch)
+        proof shows_later(scheme, buffer, exposure, waiting, before.1, number, batch)
         waiting.push((number, batch))
       } else {
         spec unprepared = (buffer, exposure)
@@ -140,9 +128,9 @@ pub fn read(
         if not batch.draw(scheme, tables, group, edit exposure) { return false }
         proof {
           spec late = late_clusters(scheme, waiting)
-          shows_prepared(scheme.grid, unprepared.0, unprepared.1, buffer, prepared, late, before.3)
+          shows_prepared(scheme.grid, unprepared.0, unprepared.1, buffer, prepared, late, before.1)
           are_above(scheme, number, batch)
-          shows_drawn(scheme.grid, buffer, prepared, exposure, late, before.3, more)
+          shows_drawn(scheme.grid, buffer, prepared, exposure, late, before.1, more)
         }
       }
 
@@ -165,6 +153,7 @@ pub fn read(
   )
   proof has_all_groups(scheme, old reader, earlier, reader.position)
   for at, (number, late) in waiting {
+    // Only the batches from this one on are still to be drawn.
     invariant shows(scheme.grid, buffer, exposure, late_clusters(scheme, waiting[at..]), earlier)
 
     spec before = exposure
@@ -413,7 +402,6 @@ inline fn Batch.read_listed(
   (bytes, slot_count) = (reader.bytes, group.slot_count())
   var next_byte = reader.position / 8, word: u64 = 0, held = 0
   if next_byte + 8 > bytes.size { return }
-  proof low_bits.empty_buffer_is_valid(bytes, 8 * next_byte)
   low_bits.refill(bytes, edit next_byte, edit word, edit held)
   proof low_bits.shift_keeps_buffer(word, bytes, 8 * next_byte - held, held, reader.position % 8)
   word >>= reader.position % 8

@@ -187,6 +187,5 @@ proof fn cell_is_restored(
   prove detector.pixel_at(cluster.region, anchor)
       + shapes.offset_at(cluster.shape, rank, detector.width)
     == pixel
-  unfold cluster.is_true_of(detector, sent)
   prove cluster.counts[rank] == sent[pixel]
 }

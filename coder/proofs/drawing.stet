@@ -94,7 +94,6 @@ proof fn adds_one_more(
       canvas.improves(sent, first, after) and all_true(grid, clusters + [cluster], after)
     }
   } by {
-    prove cluster.is_true_of(grid, sent)
     all_stay_true(grid, clusters, sent, before, after)
   }
 }
@@ -140,26 +139,6 @@ spec fn shows(
       shows_for(grid, buffer, exposure, late, clusters, sent)
     }
   }
-}
-
-proof fn shows_nothing(grid: Grid, buffer: Canvas, exposure: [u16]) {
-  require exposure.size == grid.pixel_count(),
-    buffer.hot_drawn == 0,
-    buffer.view(exposure).all(count => count == 0)
-  claim shows(grid, buffer, exposure, [], [])
-}
-
-proof fn still_shows(
-  grid: Grid,
-  earlier: Canvas,
-  before: [u16],
-  buffer: Canvas,
-  exposure: [u16],
-  late: [layout.Cluster],
-  clusters: [layout.Cluster],
-) {
-  require shows(grid, earlier, before, late, clusters), buffer.looks_like(exposure, earlier, before)
-  claim shows(grid, buffer, exposure, late, clusters)
 }
 
 proof fn shows_prepared(

@@ -201,8 +201,6 @@ proof fn assigned_one(
   } by {
     code_takes_next_strings(used, length, at)
   }
-
-  prove has_codes(lengths, fields, lookup, used + (lookup_size >> length), length, symbol + 1)
 }
 
 proof fn assigned_length(

@@ -198,8 +198,6 @@ spec fn is_step(
     }
 }
 
-proof fn leads_nowhere(source: Source, at: Point) { claim leads(source, at, [], at, :more) }
-
 proof fn leads_on(
   source: Source,
   start: Point,

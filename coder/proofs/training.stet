@@ -113,11 +113,6 @@ spec fn has_hot_pixels(
   }
 }
 
-proof fn has_no_regions(samples: Samples, percent: Int, histories: Map<Int, List<u16>>) {
-  require histories.size == 0
-  claim has_hot_pixels(samples, percent, histories, 0)
-}
-
 // A place that's outside its region never fires, and any other fires as its pixel does.
 proof fn fires_as_pixel(samples: [Sample], grid: Grid, region: Region, place: Place) {
   decreases samples.size

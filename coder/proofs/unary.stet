@@ -56,7 +56,6 @@ proof fn halves_are_joined(
   spec joined = joined_pair(first, second)
   claim is_joined(counts[at..at + 2 * half], joined.0, joined.1)
 
-  unfold is_joined(right, second.0, second.1)
   if joined.1 <= bits.max_field { bits.joined_words(first.0, first.1, second.0, second.1) }
 }
 
@@ -155,10 +154,8 @@ proof fn ends_at_last_one(field: u64, counts: [u16], run: Int) {
   claim codes(counts) == bits.low_bits_of(field, field.bit_width())
 
   size = codes(counts).size
-  all = codes(counts) + zeros(run)
   if counts.size > 0 {
     codes_join(counts[..counts.size - 1], [counts[counts.size - 1]])
-    prove all[size - 1] == 1 and has_bit(field, size - 1)
     prove field.bit_width() >= size
   }
 
