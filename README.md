@@ -49,10 +49,12 @@ That prints `7 bytes, exact: true, hot: [(7, 0)]`.
 | `coding_of(packet)` | Says whether a packet is `:sparse` or `:dense` |
 
 - Train on a few dozen exposures or more. A poor model makes packets larger, and never inexact.
+- Train on typical exposures. Rates are means, so one crowded exposure can outweigh many faint ones.
 - A packet doesn't hold its own length, so store that beside it in a file or a stream.
 - A model never changes, so to use every core, write `parallel.map(exposures, e => model.encode(e))`.
 - A decoded exposure takes 2,048 bytes for each region, which is one byte of a saved model. So check
-  the width and height of a model that you don't trust.
+  the width and height of a model that you don't trust. A forged packet for such a model can make the
+  decoder use over 100 times the packet's size as well, before it's refused.
 
 The demo and the benchmarks use a simulated detector:
 
@@ -89,16 +91,19 @@ These hold of the code that runs, with its tables and fast paths, for a detector
 - **Every count comes back.** With any model, `encode` accepts every exposure of the right size, and
   `decode` returns just that exposure. So does `decode_into`, whatever its buffer held.
 - **A saved model loads as the very same model,** so a receiver needs only that and a packet.
+- **Nothing else loads.** Any bytes that `from_bytes` accepts are just what `to_bytes` writes for that
+  model, so loading and saving a model never changes its fingerprint.
 - **A pixel is hot exactly when it fired often enough.** `hot_pixels` has just those whose count was
   over 0 in at least the chosen share of the exposures that were added.
 - **A packet is dense exactly when that takes fewer bytes** than the encoder's sparse coding, where
   dense coding has each region's cheapest mode. That the sparse coding is small is only tested.
 - **A packet is never larger** than the raw counts, plus half a byte for each region, plus 5 bytes.
 - **No bytes can crash or hang the decoder.** `from_bytes`, `decode` and `decode_into` return a result
-  or an error for any bytes, with any model that loads. `encode` does for any exposure. This assumes
-  that there's enough memory, and a forged model can ask for an exposure of 8 GiB.
+  or an error for any bytes, with any model that loads. `encode` and `Trainer.add` do for any
+  exposure, and `to_bytes` for any model. This assumes that there's enough memory, and a forged model
+  can ask for an exposure of 8 GiB.
 - **Nothing is decoded or loaded unless its checksum is right,** which for a packet starts from the
-  model's fingerprint. If it's wrong, `decode_into` leaves your buffer alone.
+  model's fingerprint. If it's wrong, or the buffer's size is, `decode_into` leaves your buffer alone.
 - **A commoner shape's code is never longer,** given how often each shape was seen. Counting the
   shapes, and passing those counts on to make the model's code, are only tested.
 
@@ -108,20 +113,21 @@ build checks. The lemmas are in proofs/ and coder/proofs/. To read a file withou
 proofs, run `stet doc FILE --code`.
 
 ## What's only tested
-- **Training finishes, without a panic.** What's proved of it holds when it returns. Its indexes and
-  sums are checked at run time, as is that each code is complete and the hot pixels are in order.
-  `to_bytes` has no claim of its own that it returns, either.
-- **What else training learns:** the rates, the shapes' counts and the usual counts are those of a
-  plain version. A mistake there would make packets larger, and never inexact. Random hits take within
-  6% of their entropy in a test with two rates.
+- **`Trainer.model` doesn't panic,** and takes memory in proportion to the hits and the hot pixels.
+  It's proved not to hang, and the rest of what's proved holds when it returns. Its indexes and sums
+  are checked at run time, as is that each code is complete and the hot pixels are in order.
+- **What else training learns:** the rates, the usual counts and the order of the codes' lengths agree
+  with a plain count of the exposures. A mistake there would make packets larger, and never inexact.
+  Random hits take within 6% of their entropy in a test with two rates.
 - **The bytes are those of FORMAT.md.** The proofs show that the encoder and the decoder agree, and
   leave open which hits form a cluster, which bits each prefix code has, and which of two equal modes
   is picked. Packets match a plain encoder written from FORMAT.md, byte for byte, and the two
   recordings give the same model and packets as this package's first version did.
 - **Damaged packets and models, and another model's packets, are refused.** That rests on a 32-bit
-  checksum, which misses about one random change in four billion and doesn't stop forgery. Where the
-  checksum is right and the format isn't, refusing is only tested, on cases made by hand and on forged
-  packets that a plain decoder also reads.
+  checksum, which misses about one random change in four billion and doesn't stop forgery.
+- **A packet that can't be read is refused, even with the right checksum:** one with too few bits or
+  too many, a count over 65,535, or a cluster outside its region. Some others that no encoder would
+  write are accepted, as NOTES.md says.
 
 The tests also try what's proved: on generated exposures, on a detector of 5760 × 4092, at the limit of
 each side, and on both sides of the fast paths' limits.
