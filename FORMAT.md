@@ -65,3 +65,32 @@ encoder picks the lowest mode that takes the fewest bits.
 | 0 | Is 0, and isn't written |
 | 1 to 14 | With k as the mode minus 1, is `count >> k` zeros, a one, and its lowest k bits. If that would be 12 zeros or more, it's 12 zeros and then its 16 bits |
 | 15 | Is its 16 bits |
+
+## A recording
+A recording is a row of *steps*: a start, then any exposures and switches, and then perhaps a finish.
+Each step is a header and then a *payload*.
+
+| Kind | Step | Payload |
+|-|-|-|
+| 0 | An exposure | Its packet, made with the model of the latest start or switch |
+| 1 | The start | A model |
+| 2 | A switch | A model of the same width and height |
+| 3 | The finish | Nothing |
+
+| Bits | The header |
+|-|-|
+| 8 | The *mark*, 0xd7 |
+| 2 | The kind |
+| 1 | 1 if the step is *long*, which a writer makes it if the payload has 2^21 bytes or more |
+| 21 | The low bits of the payload's size in bytes |
+| 32 | The step's *number*, which is how many exposures come before it |
+| 32, if it's long | The rest of the size |
+| 32 | The *check*, which is the digest plus the step's offset in the recording, modulo 2^32 - 5 |
+| 32, unless it's an exposure | The digest |
+
+So an exposure's header has 12 bytes, and another step's has 16, or 4 more if the step is long.
+
+For the **digest**, take the checksum of the header's bytes before the check, followed by the
+payload's last four bytes, if it has any. Those are the payload's own checksum, which covers the rest
+of it. Then mix that as MurmurHash3 does, in 32 bits: `h ^= h >> 16`, `h *= 0x85ebca6b`,
+`h ^= h >> 13`, `h *= 0xc2b2ae35`, `h ^= h >> 16`.

@@ -1,0 +1,85 @@
+// Frames the steps of a recording, as FORMAT.md describes.
+
+import crc
+
+// A header has its kind's position in this list.
+pub type Kind = exposure | start | switch | finish
+
+// Each step starts with this byte, so that a search can skip most others.
+pub const mark = 0xd7
+
+// A header's first word has the mark, the kind, a flag and the low bits of the payload's size. With
+// the flag, the size's other bits have a word of their own.
+const long_flag = 1 << 10
+const short_limit = 1 << 21
+
+// Offsets are kept modulo a prime, so that bytes that have moved by 4 GiB don't seem to be in
+// place.
+pub const modulus = 0xffff_fffb
+
+pub type Offset = Int where 0 <= it < modulus
+
+// Returns the bytes of a step that's written at this offset. `number` is how many exposures come
+// before it.
+pub fn write(kind: Kind, number: u32, payload: [u8], offset: Offset) -> List<u8> {
+  var out = List<u8>()
+  out.reserve(24 + payload.size)
+  put_fields(kind, number, payload.size, edit out)
+  digest = digest_of(out, payload)
+  out.put_le32(u32((Int(digest) + offset) % modulus))
+  if kind != :exposure { out.put_le32(digest) }
+  out.extend(payload)
+  out
+}
+
+fn put_fields(kind: Kind, number: u32, size: Size, edit out: List<u8>) {
+  is_long = size >= short_limit
+  flag = if is_long { long_flag } else { 0 }
+  out.put_le32(u32(mark + 256 * Int(kind) + flag + 2048 * (size % short_limit)))
+  out.put_le32(number)
+  if is_long { out.put_le32(u32(size / short_limit)) }
+}
+
+// A payload ends with its own checksum, so those four bytes tie all of it to the header. Leaving
+// out the rest lets a search test each offset in constant time.
+fn digest_of(fields: [u8], payload: [u8]) -> u32 {
+  mixed(crc.crc32c(crc.crc32c(0, fields), payload.last_items(4)))
+}
+
+// MurmurHash3's finalizer. A CRC is linear, so without this the same damage to two headers could
+// make them agree on how far they've moved.
+fn mixed(word: u32) -> u32 {
+  first = (word ^ (word >> 16)) *% 0x85eb_ca6b
+  second = (first ^ (first >> 13)) *% 0xc2b2_ae35
+  second ^ (second >> 16)
+}
+
+// A step's bytes are from `start` to `end`, and end with its payload. `shift` is how far they are
+// from where they were written. An exposure whose header is damaged seems to have moved at random.
+pub data Step {
+  kind: Kind,
+  number: u32,
+  start: Size,
+  payload_start: Size,
+  end: Size,
+  shift: Offset,
+}
+
+// Returns the step that the bytes at this offset seem to be, if all of it is there.
+pub fn step_at(bytes: [u8], start: Size) -> Step? {
+  word = Int(try bytes.le32(start))
+  if word % 256 != mark { return none }
+  kind = Kind.all[word / 256 % 4]
+  number = try bytes.le32(start + 4)
+  is_long = word / long_flag % 2 == 1
+  size = word / 2048 + if is_long { short_limit * Int(try bytes.le32(start + 8)) } else { 0 }
+
+  fields_end = start + if is_long { 12 } else { 8 }
+  payload_start = fields_end + if kind == :exposure { 4 } else { 8 }
+  payload = try bytes.slice(payload_start, payload_start + size)
+  digest = digest_of(bytes[start..fields_end], payload)
+  if kind != :exposure and bytes.load_le32(fields_end + 4) != digest { return none }
+
+  shift = (Int(digest) + start - Int(bytes.load_le32(fields_end))).floor_mod(modulus)
+  Step { kind, number, start, payload_start, end: payload_start + size, shift }
+}
