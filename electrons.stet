@@ -10,7 +10,7 @@
 
 pub module
 
-part proofs/packets
+part recorder, proofs/packets
 
 import crc
 import ./coder/bits { Field, Reader, Writer }
@@ -23,6 +23,7 @@ import ./coder/lookups { Lookups }
 import ./coder/model_file
 import ./coder/shapes
 import ./coder/sparse
+import ./coder/steps
 import ./coder/training
 import ./coder/unpacking
 

@@ -314,3 +314,13 @@ test "failures say what went wrong" {
   expect "{BadModel.damaged}" == "the model is damaged"
   expect "{BadModel.unknown_version(2)}" == "the model is of version 2, and only 1 can be read"
 }
+
+test "a full recording refuses exposures, and can still be finished" {
+  model = sample_model()
+  var (recorder, _) = Recorder.start(model)
+  recorder.count = max_exposures - 1
+  _ = recorder.add(sample_exposure(0))
+  expect recorder.add(sample_exposure(0)) fails :full
+  expect recorder.add_packet(model.encode(sample_exposure(0))) fails :full
+  expect steps.step_at(recorder.finish(), 0)?.number == 4_294_967_295
+}

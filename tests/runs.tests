@@ -1,0 +1,38 @@
+// The models, exposures and recording that the tests of recordings share.
+
+import electrons { Model, Recorder, Side, Trainer }
+
+pub fn trained(width: Side, height: Side, exposures: [List<u16>]) -> Model {
+  var trainer = Trainer.new(width, height)
+  for exposure in exposures { trainer.add(exposure) }
+  trainer.model()
+}
+
+pub fn blank() -> List<u16> { List.filled(64 * 64, u16(0)) }
+
+// Pixel 7 is stuck.
+pub fn with_hit(pixel: Int, count: u16) -> List<u16> {
+  var counts = blank()
+  (counts[7], counts[pixel]) = (65_535, count)
+  counts
+}
+
+pub fn model_a() -> Model {
+  trained(64, 64, List.filled_by(30, n => with_hit(100 * (n + 1), 1)))
+}
+
+pub fn model_b() -> Model { trained(64, 64, List.filled(30, blank())) }
+pub fn exposure(number: Int) -> List<u16> { with_hit(1000 + number, u16(number + 1)) }
+
+// Each step's bytes: the start with A, E0, E1, E2, the switch to B, E3, E4 and the finish.
+pub fn sample_steps() -> List<List<u8>> {
+  var (recorder, start) = Recorder.start(model_a())
+  var steps: List<List<u8>> = [start]
+  for number in 0..5 {
+    if number == 3 { steps.push(recorder.switch(model_b())) }
+    steps.push(recorder.add(exposure(number)))
+  }
+
+  steps.push(recorder.finish())
+  steps
+}
