@@ -10,7 +10,7 @@
 
 pub module
 
-part recorder, proofs/packets
+part recorder, recording, proofs/packets
 
 import crc
 import ./coder/bits { Field, Reader, Writer }
@@ -23,7 +23,8 @@ import ./coder/lookups { Lookups }
 import ./coder/model_file
 import ./coder/shapes
 import ./coder/sparse
-import ./coder/steps
+import ./coder/search
+import ./coder/steps { Step }
 import ./coder/training
 import ./coder/unpacking
 

@@ -83,3 +83,13 @@ pub fn step_at(bytes: [u8], start: Size) -> Step? {
   shift = (Int(digest) + start - Int(bytes.load_le32(fields_end))).floor_mod(modulus)
   Step { kind, number, start, payload_start, end: payload_start + size, shift }
 }
+
+pub fn Step.payload(self, bytes: [u8]) -> [u8] {
+  from bytes
+  require @end <= bytes.size
+
+  bytes[@payload_start..@end]
+}
+
+// How many exposures had been added once it was written.
+pub fn Step.count_after(self) -> Size { Int(@number) + Int(@kind == :exposure) }

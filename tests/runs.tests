@@ -1,6 +1,6 @@
 // The models, exposures and recording that the tests of recordings share.
 
-import electrons { Model, Recorder, Side, Trainer }
+import electrons { Model, Recorder, Recording, Side, Trainer }
 
 pub fn trained(width: Side, height: Side, exposures: [List<u16>]) -> Model {
   var trainer = Trainer.new(width, height)
@@ -35,4 +35,24 @@ pub fn sample_steps() -> List<List<u8>> {
 
   steps.push(recorder.finish())
   steps
+}
+
+// Opens the bytes, and has a digit for each number that gives `exposure` of that digit, an x for
+// one that's damaged, and a ? for any other picture. A period follows if the recording is finished.
+pub fn outline(bytes: [u8]) -> Text {
+  recording = Recording.open(bytes) catch _ { return "refused" }
+  if (recording.width(), recording.height()) != (64, 64) { return "another detector" }
+
+  var text = ""
+  for number in 0..recording.exposure_count() {
+    counts = recording.read(number) catch e {
+      text.add(if e == :damaged { "x" } else { "?" })
+      continue
+    }
+
+    digit = Int(counts.sum()) - 65_536
+    text.add(if 0 <= digit <= 9 and counts == exposure(digit) { "{digit}" } else { "?" })
+  }
+
+  if recording.is_finished() { text + "." } else { text }
 }

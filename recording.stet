@@ -1,0 +1,98 @@
+// Reads any exposure of a recording, even one that's cut or damaged.
+
+part of electrons
+
+pub data NotARecording {}
+
+NotARecording is Shown {
+  fn text(self) -> Text { "the bytes hold no undamaged start or switch of a recording" }
+}
+
+// `:out_of_range` means that the recording has no such number. `:damaged` means that it does, but
+// that the exposure's bytes or its model's are lost.
+pub type BadExposure = out_of_range | damaged
+
+BadExposure is Shown {
+  fn text(self) -> Text {
+    match self {
+      :out_of_range => "the recording has no exposure of that number"
+      :damaged => "the exposure or its model is damaged"
+    }
+  }
+}
+
+// An index of a recording's bytes, which it borrows. It never changes, so many threads can read at
+// once.
+pub type Recording {
+  grid: Grid,
+  count: Size,
+  has_finish: Bool,
+  models: List<Model>,
+
+  // It isn't a list by number, since a few bytes can say that there are billions of exposures.
+  entries: Map<Int, Entry>,
+}
+
+// `model` is a position in the recording's models.
+type Entry { model: Size, packet: [u8] }
+
+pub fn Recording.open(bytes: [u8]) -> Recording fails NotARecording {
+  found = search.steps_in_place(bytes)
+  var shelf = Shelf {}, entries = Map<Int, Entry>(), current: Size? = none, count = 0
+  for step in found {
+    payload = step.payload(bytes)
+    count = max(count, step.count_after())
+    match step.kind {
+      :start | :switch => current = shelf.load(payload)
+      :exposure => if current is some(model) {
+        entries[step.number] = Entry { model, packet: payload }
+      }
+      :finish => {}
+    }
+  }
+
+  detector = (shelf.models.first() else fail NotARecording {}).scheme.grid
+  has_finish = found.last()?.kind == :finish
+  Recording { grid: detector, count, has_finish, models: take shelf.models, entries }
+}
+
+// A recording's models. Each takes some 100 KB once it's loaded, so one that recurs is shared.
+type Shelf { models: List<Model> = [], positions: Map<List<u8>, Size> = Map() }
+
+// Returns the model's position, or none if it's damaged or isn't for the same detector as the
+// first.
+fn Shelf.load(edit self, saved: [u8]) -> Size? {
+  if @positions.get(saved) is some(position) { return position }
+  model = Model.from_bytes(saved) catch _ { return none }
+  if @models.first() is some(first) and first.sides() != model.sides() { return none }
+
+  position = @models.size
+  @positions[copy saved] = position
+  @models.push(model)
+  position
+}
+
+pub fn Recording.width(self) -> Side { @grid.width }
+pub fn Recording.height(self) -> Side { @grid.height }
+
+// It counts those that are damaged too.
+pub fn Recording.exposure_count(self) -> Size { @count }
+pub fn Recording.is_finished(self) -> Bool { @has_finish }
+
+pub fn Recording.read(self, number: Int) -> List<u16> fails BadExposure {
+  entry = @entry(number)
+  @models[entry.model].decode(entry.packet) catch _ { fail BadExposure.damaged }
+}
+
+// Reads into a buffer that's reused, whatever it held. A failure leaves the buffer alone, unless
+// the packet is malformed despite a right checksum.
+pub fn Recording.read_into(self, number: Int, edit exposure: [u16]) fails BadExposure | WrongSize {
+  check_size(@grid, exposure)
+  entry = @entry(number)
+  @models[entry.model].decode_into(entry.packet, edit exposure) catch _ { fail BadExposure.damaged }
+}
+
+fn Recording.entry(self, number: Int) -> Entry fails BadExposure {
+  if number < 0 or number >= @count { fail :out_of_range }
+  @entries.get(number) else fail :damaged
+}
