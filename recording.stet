@@ -30,7 +30,7 @@ pub type Recording {
   models: List<Model>,
 
   // It isn't a list by number, since a few bytes can say that there are billions of exposures.
-  entries: Map<Int, Entry>,
+  entries: Map<Int, Entry?>,
 }
 
 // `model` is a position in the recording's models.
@@ -38,14 +38,14 @@ type Entry { model: Size, packet: [u8] }
 
 pub fn Recording.open(bytes: [u8]) -> Recording fails NotARecording {
   found = search.steps_in_place(bytes)
-  var shelf = Shelf {}, entries = Map<Int, Entry>(), current: Size? = none, count = 0
+  var shelf = Shelf {}, entries = Map<Int, Entry?>(), current: Size? = none, count = 0
   for step in found {
     payload = step.payload(bytes)
     count = max(count, step.count_after())
     match step.kind {
       :start | :switch => current = shelf.load(payload)
-      :exposure => if current is some(model) {
-        entries[step.number] = Entry { model, packet: payload }
+      :exposure => if current is some(model) and shelf.models[model].owns(payload) {
+        enter(step.number, Entry { model, packet: payload }, edit entries)
       }
       :finish => {}
     }
@@ -54,6 +54,19 @@ pub fn Recording.open(bytes: [u8]) -> Recording fails NotARecording {
   detector = (shelf.models.first() else fail NotARecording {}).scheme.grid
   has_finish = found.last()?.kind == :finish
   Recording { grid: detector, count, has_finish, models: take shelf.models, entries }
+}
+
+fn Model.owns(self, packet: [u8]) -> Bool {
+  @check_checksum(packet) catch _ { return false }
+  true
+}
+
+// Two packets that differ can't both be right, so then their number gives neither.
+fn enter(number: Int, entry: Entry, edit entries: Map<Int, Entry?>) {
+  from entry
+
+  edit known = entries.get_or_insert(number, entry)
+  if known != entry { known = none }
 }
 
 // A recording's models. Each takes some 100 KB once it's loaded, so one that recurs is shared.
@@ -94,5 +107,6 @@ pub fn Recording.read_into(self, number: Int, edit exposure: [u16]) fails BadExp
 
 fn Recording.entry(self, number: Int) -> Entry fails BadExposure {
   if number < 0 or number >= @count { fail :out_of_range }
-  @entries.get(number) else fail :damaged
+  some(some(entry)) = @entries.get(number) else fail :damaged
+  entry
 }
