@@ -94,3 +94,20 @@ For the **digest**, take the checksum of the header's bytes before the check, fo
 payload's last four bytes, if it has any. Those are the payload's own checksum, which covers the rest
 of it. Then mix that as MurmurHash3 does, in 32 bits: `h ^= h >> 16`, `h *= 0x85ebca6b`,
 `h ^= h >> 13`, `h *= 0xc2b2ae35`, `h ^= h >> 16`.
+
+### Finding the steps
+A step's check says where it was written, so a reader can work out how far it has *moved*. A header
+that's damaged seems to have moved at random. A step that isn't all there, or whose digest is stored
+and is wrong, isn't a step.
+
+1. From offset 0, take each step that hasn't moved, and go on from its end. Where there's none, try
+   the next byte. Stop at a finish. If that finds nothing, take the first start or switch anywhere.
+2. Without a finish, steps may have been dropped or repeated. So search again from the last step that
+   was taken, for those that have moved as far as the last. Also follow the headers that come end to
+   end from there. Among those, take any switch or finish. Take an exposure if its number isn't the
+   next in turn, and the step after it has moved just as far. Stop at a finish, or at a start that
+   doesn't follow a start, since that's another run.
+
+The recording has as many exposures as the highest number among those steps implies. One is damaged
+unless its packet's checksum is right for the latest start or switch that was taken before it, and no
+such packet under the same number differs.

@@ -37,7 +37,7 @@ pub type Recording {
 type Entry { model: Size, packet: [u8] }
 
 pub fn Recording.open(bytes: [u8]) -> Recording fails NotARecording {
-  found = search.steps_in_place(bytes)
+  found = search.find_steps(bytes)
   var shelf = Shelf {}, entries = Map<Int, Entry?>(), current: Size? = none, count = 0
   for step in found {
     payload = step.payload(bytes)
@@ -49,6 +49,11 @@ pub fn Recording.open(bytes: [u8]) -> Recording fails NotARecording {
       }
       :finish => {}
     }
+  }
+
+  // A model that has moved still gives the width and height.
+  if shelf.models.is_empty() {
+    _ = search.model_steps(bytes).any(step => shelf.load(step.payload(bytes)) is not none)
   }
 
   detector = (shelf.models.first() else fail NotARecording {}).scheme.grid

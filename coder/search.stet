@@ -2,9 +2,30 @@
 
 import ./steps { Step }
 
+// Returns the recording's steps in the order of their bytes. Only the last can be a finish.
+pub fn find_steps(bytes: [u8]) -> List<Step> {
+  var found = steps_in_place(bytes)
+  if found.is_empty() and next_step(bytes, 0, has_model) is some(first) { found.push(first) }
+  if found.last() is some(last) and last.kind != :finish { found += moved_steps(bytes, last) }
+  found
+}
+
+// Returns every start and switch, wherever it was written.
+pub fn model_steps(bytes: [u8]) -> List<Step> {
+  var found = List<Step>(), at = 0
+  while next_step(bytes, at, has_model) is some(step) {
+    found.push(step)
+    at = step.end
+  }
+
+  found
+}
+
+fn has_model(step: Step) -> Bool { step.kind is :start | :switch }
+
 // Returns the steps that are where they were written, up to the first finish. Damage can't hide
 // one, or slip in a copy of a step from anywhere else.
-pub fn steps_in_place(bytes: [u8]) -> List<Step> {
+fn steps_in_place(bytes: [u8]) -> List<Step> {
   var found = List<Step>(), at = 0
   while next_step(bytes, at, step => step.shift == 0) is some(step) {
     found.push(step)
@@ -13,6 +34,37 @@ pub fn steps_in_place(bytes: [u8]) -> List<Step> {
   }
 
   found
+}
+
+// Returns the steps after this one, although some were dropped or repeated and the rest have moved.
+// That happens between one step and the next. Steps that turn up in the midst of damage, and
+// haven't moved as far as those before it, are debris.
+fn moved_steps(bytes: [u8], last: Step) -> List<Step> {
+  var found = List<Step>(), previous = last, shift = last.shift, at = last.end
+  while next_step(bytes, at, step => step.shift == shift or step.start == previous.end)
+      is some(step) {
+    // It's another run, unless the start was written twice.
+    if step.kind == :start and previous.kind != :start { break }
+
+    if step.shift == shift or has_moved(bytes, previous, step) {
+      found.push(step)
+      if step.kind == :finish { break }
+      (shift, at) = (step.shift, step.end)
+    } else {
+      at = step.start + 1
+    }
+
+    previous = step
+  }
+
+  found
+}
+
+// Whether a step that's out of place is whole. An exposure's header can't show that alone, so the
+// next step has to have moved as far, and the numbers have to show that a step is missing or extra.
+fn has_moved(bytes: [u8], previous: Step, step: Step) -> Bool {
+  if step.kind != :exposure { return true }
+  step.number != previous.count_after() and steps.step_at(bytes, step.end)?.shift == step.shift
 }
 
 // Returns the first step that's wanted, of those that start at `from` or later.

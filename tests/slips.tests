@@ -1,0 +1,79 @@
+// Recordings whose steps were dropped, repeated or swapped.
+
+import electrons { Recorder }
+import ./runs { exposure, model_a, outline, sample_steps }
+
+// The sample's steps in this order. S is the start, W is the switch and F is the finish.
+fn arranged(order: Str) -> List<u8> {
+  steps = sample_steps()
+  order.bytes.flat_map(name => steps["S012W34F".find(name) else panic("no such step")])
+}
+
+fn outline_of(order: Str) -> Text { outline(arranged(order)) }
+
+test outline_of {
+  "S021W34F"  => "0xx34."
+  "S02W34F"   => "0x234."
+  "S0112W34F" => "01234."
+  "S011W34F"  => "01x34."
+  "S02W34"    => "0x234"
+  "S02W4F"    => "0x2x4."
+  "S012W3F"   => "0123x."
+  "S01234F"   => "012xx."
+  "S012WW34F" => "01234."
+  "SS012W34F" => "01234."
+  "012W34F"   => "xxx34."
+  "W12S34F"   => "xxx"
+  "0S12"      => "xxx"
+  "S012W3F4"  => "0123x."
+  "01234F"    => "refused"
+}
+
+test "damage after a slip costs only what it touches" {
+  var bytes = arranged("S02W34F")
+  bytes[bytes.size - 16 - 28 - 28] ^= 1
+  expect outline(bytes) == "0x2x4."
+}
+
+test "a recording that has lost its first bytes is read from its switch" {
+  expect outline(sample_steps().flatten()[each(1, 1160)..]) == "xxx34."
+}
+
+test "another run after a finish that has moved is ignored" {
+  var (recorder, other) = Recorder.start(model_a())
+  for _ in 0..7 { other += recorder.add(exposure(9)) }
+  expect outline(arranged("S02W34F") + other) == "0x234."
+  expect outline(arranged("S02W34") + other) == "0x234"
+}
+
+test "the same damage to the last headers isn't taken for a slip" {
+  var (recorder, whole) = Recorder.start(model_a())
+  for number in 0..4 { whole += recorder.add(exposure(number)) }
+  for bit in 0..8 * 12 {
+    var bytes = copy whole
+    for start in [1171, 1192, 1213] { bytes[start + bit / 8] ^= u8(1) << (bit % 8) }
+    expect whole[1213] == 0xd7 and outline(bytes) == "0"
+  }
+}
+
+type Position = Int where 0 <= it < 8
+type Slip = drop(Position) | repeat(Position, Position) | swap(Position, Position)
+type Slips = List<Slip> where it.size <= 7
+
+test "however the steps slip, each number gives its own exposure or an error" (slips: Slips) {
+  var order = copy "S012W34F".bytes
+  for slip in slips {
+    match slip {
+      :drop(at) => _ = order.remove(at % order.size)
+      :repeat(from, to) => order.insert(to % order.size, order[from % order.size])
+      :swap(first, second) => order.swap(first % order.size, second % order.size)
+    }
+  }
+
+  found = outline_of(order.utf8_lossy())
+  expect (found == "refused") == not (order.has('S') or order.has('W'))
+  if found == "refused" { return }
+  for number, seen in found.trim_suffix(".").bytes {
+    expect number < 5 and (seen == 'x' or seen == '0' + number)
+  }
+}
