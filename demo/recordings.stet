@@ -144,10 +144,30 @@ fn Recording.run(self) {
     if buffer != exposure { panic("an exposure didn't come back") }
   }
 
+  @time_as_one(model, exposures)
+
   var checksum = crc.crc32(0, saved)
   for packet in packets { checksum = crc.crc32(checksum, packet) }
   size = packets.sum(packet => packet.size)
   Console.print("{@name}: {size} bytes, checksum {checksum}, sample {sample}")
+}
+
+// The same work with one recording, in place of loose packets.
+fn Recording.time_as_one(self, model: electrons.Model, exposures: [List<u16>]) {
+  var (recorder, bytes) = electrons.Recorder.start(model)
+  @timed("record", () => {
+    for number in 0..@exposure_count { bytes += recorder.add(exposures[number % exposures.size]) }
+  })
+
+  opened = @timed("open", () => electrons.Recording.open(bytes))
+  var buffer = List.filled(@width * @height, u16(0))
+  @timed("read_into", () => {
+    for number in 0..@exposure_count { opened.read_into(number, edit buffer) }
+  })
+
+  if buffer != exposures[(@exposure_count - 1) % exposures.size] {
+    panic("the run didn't come back")
+  }
 }
 
 fn Recording.timed<R, E>(self, step: Str, work: fn() -> R fails E) -> R fails E {

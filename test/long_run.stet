@@ -1,0 +1,111 @@
+// Records a run of a real size, damages it, and opens bytes that are made to be slow.
+
+import electrons { Model, Recorder, Recording, Side, Trainer }
+import random
+import ../coder/steps
+
+fn exposure_of(side: Side, hit_count: Int, edit rng: random.Rng) -> List<u16> {
+  var counts = List.filled(side * side, u16(0))
+  for _ in 0..hit_count { counts[rng.below(counts.size)] += 1 }
+  counts
+}
+
+fn trained(side: Side, exposures: [List<u16>]) -> Model {
+  var trainer = Trainer.new(side, side)
+  for exposure in exposures { trainer.add(exposure) }
+  trainer.model()
+}
+
+fn check_bad_block() {
+  var rng = random.new(1)
+  exposures = List.filled_by(211, _ => exposure_of(576, 300, edit rng))
+  model = trained(576, exposures[..50])
+  var (recorder, whole) = Recorder.start(model)
+  var ends: List<Int> = [whole.size], loose_size = model.to_bytes().size
+  packet_sizes = exposures.map(exposure => model.encode(exposure).size)
+  for number in 0..50_000 {
+    whole += recorder.add(exposures[number % exposures.size])
+    ends.push(whole.size)
+    loose_size += packet_sizes[number % exposures.size]
+  }
+
+  whole += recorder.finish()
+  if whole.size - loose_size > 600_128 { panic("the recording is too large") }
+
+  var bytes = copy whole
+  bytes[whole.size / 2..][..4096].fill(0)
+  recording = Recording.open(bytes)
+  if not recording.is_finished() or recording.exposure_count() != 50_000 {
+    panic("the bad block changed the run's length")
+  }
+
+  var buffer = List.filled(576 * 576, u16(0)), lost = 0
+  for number in 0..50_000 {
+    (start, end) = (ends[number], ends[number + 1])
+    is_changed = bytes[start..end] != whole[start..end]
+    recording.read_into(number, edit buffer) catch electrons.BadExposure(reason) {
+      if reason != :damaged or not is_changed { panic("an untouched exposure is lost") }
+      lost += 1
+      continue
+    }
+
+    if is_changed { panic("a damaged exposure was read") }
+    if buffer != exposures[number % exposures.size] { panic("an exposure didn't come back") }
+  }
+
+  Console.print(
+    "{whole.size - loose_size} bytes of headers, and a bad block costs {lost} exposures"
+  )
+}
+
+fn check_long_packet() {
+  var rng = random.new(2)
+  faint = exposure_of(4096, 1000, edit rng)
+  noise = List.filled_by(faint.size, _ => u16(rng.below(65_536)))
+  model = trained(4096, [faint])
+  var (recorder, bytes) = Recorder.start(model)
+  step = recorder.add(noise)
+  if step.size != model.encode(noise).size + 16 { panic("a long packet's header isn't 16 bytes") }
+
+  bytes += step + recorder.add(faint)
+  recording = Recording.open(bytes)
+  if recording.read(0) != noise or recording.read(1) != faint { panic("a long packet is lost") }
+}
+
+// Each would take hours if a search read a payload, or followed a row of headers, from every
+// offset.
+fn check_slow_bytes() {
+  model = trained(1, [[0]])
+  (_, start) = Recorder.start(model)
+  size = 32 << 20
+  open_quickly("marks", start + List.filled(size, u8(steps.mark)))
+
+  // Each of these says that it has a megabyte.
+  header = copy steps.write(:exposure, 7, List.filled(1 << 20, u8(0)), 0)[..12]
+  open_quickly("large headers", start + header.repeat(size / 12))
+  open_quickly("repeats", start + steps.write(:exposure, 7, [], 0).repeat(size / 12))
+  open_quickly("starts", start.repeat(size / start.size))
+  open_quickly("bad models", steps.write(:switch, 0, "SECC", 0).repeat(size / 20) + start)
+
+  var scattered = copy start, rng = random.new(3)
+  packet = model.encode([0])
+  while scattered.size < size {
+    scattered += steps.write(:exposure, u32(rng.below(1 << 32)), packet, scattered.size)
+  }
+
+  open_quickly("scattered numbers", scattered)
+}
+
+fn open_quickly(name: Str, bytes: [u8]) {
+  start = Clock.monotonic()
+  count = Recording.open(bytes).exposure_count()
+  taken = Clock.monotonic() - start
+  if taken > 30s { panic("opening took too long") }
+  Console.print("{name}: {count} exposures, opened in {taken.ms()} ms")
+}
+
+fn main() {
+  check_bad_block()
+  check_long_packet()
+  check_slow_bytes()
+}
