@@ -31,6 +31,11 @@ pub type Recorder { model: Model, count: u32, offset: steps.Offset, is_finished:
 
 // Returns a recorder, and the recording's first bytes.
 pub fn Recorder.start(take model: Model) -> (Recorder, List<u8>) {
+  claim never panics
+  claim terminates
+  claim identical(result.0.model, model) and result.0.count == 0 and not result.0.is_finished
+  claim result.1.size <= model.to_bytes().size + 64
+
   saved = model.to_bytes()
   var recorder = Recorder { model, count: 0, offset: 0, is_finished: false }
   bytes = recorder.write(:start, saved)
@@ -41,12 +46,29 @@ pub fn Recorder.start(take model: Model) -> (Recorder, List<u8>) {
 pub fn Recorder.exposure_count(self) -> Size { @count }
 
 pub fn Recorder.add(edit self, exposure: [u16]) -> List<u8> fails Closed | WrongSize {
+  claim never panics
+  claim terminates
+  claim succeeds == ((old self).has_room() and exposure.size == @model.width() * @model.height())
+  claim if fails { identical(self, old self) }
+
   @check_room()
   @write_packet(@model.encode(exposure))
 }
 
 // Adds an exposure that the current model has already encoded, and gives the same bytes as `add`.
 pub fn Recorder.add_packet(edit self, packet: [u8]) -> List<u8> fails Closed | BadPacket {
+  claim never panics
+  claim terminates
+  claim succeeds == ((old self).has_room() and @model.has_checksum(packet))
+  claim if fails { identical(self, old self) }
+  claim if succeeds {
+    @count == old @count + 1 and identical(@model, old @model) and not @is_finished
+  }
+
+  claim if succeeds {
+    result.size <= packet.size + if packet.size <= 1 << 20 { 12 } else { 16 }
+  }
+
   @check_room()
   @model.check_checksum(packet)
   @write_packet(packet)
@@ -54,6 +76,16 @@ pub fn Recorder.add_packet(edit self, packet: [u8]) -> List<u8> fails Closed | B
 
 // Uses another model for the exposures that follow.
 pub fn Recorder.switch(edit self, take model: Model) -> List<u8> fails Closed | WrongDetector {
+  claim never panics
+  claim terminates
+  claim succeeds == (not old @is_finished and model.scheme.grid == old @model.scheme.grid)
+  claim if fails { identical(self, old self) }
+  claim if succeeds {
+    identical(@model, model) and @count == old @count and not @is_finished
+  }
+
+  claim if succeeds { result.size <= model.to_bytes().size + 64 }
+
   if @is_finished { fail Closed.finished }
   (expected, actual) = (@model.sides(), model.sides())
   if actual != expected { fail WrongDetector { expected, actual } }
@@ -63,12 +95,19 @@ pub fn Recorder.switch(edit self, take model: Model) -> List<u8> fails Closed | 
 }
 
 pub fn Recorder.finish(edit self) -> List<u8> fails Closed {
+  claim never panics
+  claim terminates
+  claim fails == old @is_finished and @is_finished
+  claim if fails { identical(self, old self) } else { result.size <= 64 }
+
   if @is_finished { fail Closed.finished }
   @is_finished = true
   @write(:finish, [])
 }
 
 fn Model.sides(self) -> (Side, Side) { (@width(), @height()) }
+
+spec fn Recorder.has_room(self) -> Bool { not @is_finished and @count < (1 << 32) - 1 }
 
 fn Recorder.check_room(self) fails Closed {
   if @is_finished { fail :finished }

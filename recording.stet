@@ -32,11 +32,18 @@ pub type Recording {
   // It isn't a list by number, since a few bytes can say that there are billions of exposures.
   entries: Map<Int, Entry?>,
 }
+  claim every model in @models { model.scheme.grid == @grid }
+  claim every _, known in @entries {
+    if known is some(entry) { entry.model < @models.size }
+  }
 
 // `model` is a position in the recording's models.
 type Entry { model: Size, packet: [u8] }
 
 pub fn Recording.open(bytes: [u8]) -> Recording fails NotARecording {
+  claim never panics
+  claim terminates
+
   found = search.find_steps(bytes)
   var shelf = Shelf {}, entries = Map<Int, Entry?>(), current: Size? = none, count = 0
   for step in found {
@@ -76,10 +83,22 @@ fn enter(number: Int, entry: Entry, edit entries: Map<Int, Entry?>) {
 
 // A recording's models. Each takes some 100 KB once it's loaded, so one that recurs is shared.
 type Shelf { models: List<Model> = [], positions: Map<List<u8>, Size> = Map() }
+  claim every model in @models { model.scheme.grid == @models[0].scheme.grid }
+  claim every saved, position in @positions {
+    position < @models.size and @models[position].is_saved_as(saved)
+  }
 
 // Returns the model's position, or none if it's damaged or isn't for the same detector as the
 // first.
 fn Shelf.load(edit self, saved: [u8]) -> Size? {
+  claim never panics
+  claim terminates
+  claim @models.size >= old @models.size
+  claim every position, model in old @models { identical(@models[position], model) }
+  claim if result is some(position) {
+    position < @models.size and @models[position].is_saved_as(saved)
+  }
+
   if @positions.get(saved) is some(position) { return position }
   model = Model.from_bytes(saved) catch _ { return none }
   if @models.first() is some(first) and first.sides() != model.sides() { return none }
@@ -98,6 +117,11 @@ pub fn Recording.exposure_count(self) -> Size { @count }
 pub fn Recording.is_finished(self) -> Bool { @has_finish }
 
 pub fn Recording.read(self, number: Int) -> List<u16> fails BadExposure {
+  claim never panics
+  claim terminates
+  claim (fails :out_of_range) == not (0 <= number < @exposure_count())
+  claim if succeeds { result.size == @width() * @height() }
+
   entry = @entry(number)
   @models[entry.model].decode(entry.packet) catch _ { fail BadExposure.damaged }
 }
@@ -105,6 +129,14 @@ pub fn Recording.read(self, number: Int) -> List<u16> fails BadExposure {
 // Reads into a buffer that's reused, whatever it held. A failure leaves the buffer alone, unless
 // the packet is malformed despite a right checksum.
 pub fn Recording.read_into(self, number: Int, edit exposure: [u16]) fails BadExposure | WrongSize {
+  claim never panics
+  claim terminates
+  claim if exposure.size != @width() * @height() {
+    fails WrongSize and exposure == old exposure
+  } else {
+    (fails :out_of_range) == not (0 <= number < @exposure_count())
+  }
+
   check_size(@grid, exposure)
   entry = @entry(number)
   @models[entry.model].decode_into(entry.packet, edit exposure) catch _ { fail BadExposure.damaged }

@@ -4,6 +4,10 @@ import ./steps { Step }
 
 // Returns the recording's steps in the order of their bytes. Only the last can be a finish.
 pub fn find_steps(bytes: [u8]) -> List<Step> {
+  claim never panics
+  claim terminates
+  claim every step in result { is_there(bytes, step) }
+
   var found = steps_in_place(bytes)
   if found.is_empty() and next_step(bytes, 0, has_model) is some(first) { found.push(first) }
   if found.last() is some(last) and last.kind != :finish { found += moved_steps(bytes, last) }
@@ -12,6 +16,10 @@ pub fn find_steps(bytes: [u8]) -> List<Step> {
 
 // Returns every start and switch, wherever it was written.
 pub fn model_steps(bytes: [u8]) -> List<Step> {
+  claim never panics
+  claim terminates
+  claim every step in result { is_there(bytes, step) }
+
   var found = List<Step>(), at = 0
   while next_step(bytes, at, has_model) is some(step) {
     found.push(step)
@@ -21,11 +29,19 @@ pub fn model_steps(bytes: [u8]) -> List<Step> {
   found
 }
 
+pub spec fn is_there(bytes: [u8], step: Step) -> Bool {
+  step.end <= bytes.size and steps.step_at(bytes, step.start) == step
+}
+
 fn has_model(step: Step) -> Bool { step.kind is :start | :switch }
 
 // Returns the steps that are where they were written, up to the first finish. Damage can't hide
 // one, or slip in a copy of a step from anywhere else.
 fn steps_in_place(bytes: [u8]) -> List<Step> {
+  claim never panics
+  claim terminates
+  claim every step in result { is_there(bytes, step) }
+
   var found = List<Step>(), at = 0
   while next_step(bytes, at, step => step.shift == 0) is some(step) {
     found.push(step)
@@ -40,6 +56,10 @@ fn steps_in_place(bytes: [u8]) -> List<Step> {
 // That happens between one step and the next. Steps that turn up in the midst of damage, and
 // haven't moved as far as those before it, are debris.
 fn moved_steps(bytes: [u8], last: Step) -> List<Step> {
+  claim never panics
+  claim terminates
+  claim every step in result { is_there(bytes, step) }
+
   var found = List<Step>(), previous = last, shift = last.shift, at = last.end
   while next_step(bytes, at, step => step.shift == shift or step.start == previous.end)
       is some(step) {
@@ -69,6 +89,9 @@ fn has_moved(bytes: [u8], previous: Step, step: Step) -> Bool {
 
 // Returns the first step that's wanted, of those that start at `from` or later.
 fn next_step(bytes: [u8], from: Size, is_wanted: fn(Step) -> Bool) -> Step? {
+  claim terminates
+  claim if result is some(step) { from <= step.start and is_there(bytes, step) }
+
   var at = from
   while at < bytes.size {
     at += try bytes[at..].find(steps.mark)

@@ -22,6 +22,10 @@ pub type Offset = Int where 0 <= it < modulus
 // Returns the bytes of a step that's written at this offset. `number` is how many exposures come
 // before it.
 pub fn write(kind: Kind, number: u32, payload: [u8], offset: Offset) -> List<u8> {
+  claim never panics
+  claim terminates
+  claim result.size == header_size(kind, payload.size) + payload.size
+
   var out = List<u8>()
   out.reserve(24 + payload.size)
   put_fields(kind, number, payload.size, edit out)
@@ -30,6 +34,10 @@ pub fn write(kind: Kind, number: u32, payload: [u8], offset: Offset) -> List<u8>
   if kind != :exposure { out.put_le32(digest) }
   out.extend(payload)
   out
+}
+
+pub spec fn header_size(kind: Kind, payload_size: Int) -> Int {
+  (if kind == :exposure { 12 } else { 16 }) + if payload_size < 1 << 21 { 0 } else { 4 }
 }
 
 fn put_fields(kind: Kind, number: u32, size: Size, edit out: List<u8>) {
@@ -63,10 +71,16 @@ pub data Step {
   payload_start: Size,
   end: Size,
   shift: Offset,
-}
+} where start < payload_start <= end
 
 // Returns the step that the bytes at this offset seem to be, if all of it is there.
 pub fn step_at(bytes: [u8], start: Size) -> Step? {
+  claim never panics
+  claim terminates
+  claim if result is some(step) {
+    step.start == start and step.end <= bytes.size and bytes[start] == mark
+  }
+
   word = Int(try bytes.le32(start))
   if word % 256 != mark { return none }
   kind = Kind.all[word / 256 % 4]
