@@ -35,6 +35,8 @@ pub fn Recorder.start(take model: Model) -> (Recorder, List<u8>) {
   claim terminates
   claim identical(result.0.model, model) and result.0.count == 0 and not result.0.is_finished
   claim result.1.size <= model.to_bytes().size + 64
+  claim steps.is_step_of(result.1, :start, 0, model.to_bytes(), 0)
+    and result.0.offset == result.1.size % steps.modulus
 
   saved = model.to_bytes()
   var recorder = Recorder { model, count: 0, offset: 0, is_finished: false }
@@ -50,6 +52,13 @@ pub fn Recorder.add(edit self, exposure: [u16]) -> List<u8> fails Closed | Wrong
   claim terminates
   claim succeeds == ((old self).has_room() and exposure.size == @model.width() * @model.height())
   claim if fails { identical(self, old self) }
+  claim if succeeds {
+    @count == old @count + 1 and identical(@model, old @model) and not @is_finished
+  }
+
+  claim if succeeds {
+    @has_written(old self, result, :exposure, @model.encode(exposure))
+  }
 
   @check_room()
   @write_packet(@model.encode(exposure))
@@ -69,6 +78,8 @@ pub fn Recorder.add_packet(edit self, packet: [u8]) -> List<u8> fails Closed | B
     result.size <= packet.size + if packet.size <= 1 << 20 { 12 } else { 16 }
   }
 
+  claim if succeeds { @has_written(old self, result, :exposure, packet) }
+
   @check_room()
   @model.check_checksum(packet)
   @write_packet(packet)
@@ -85,6 +96,7 @@ pub fn Recorder.switch(edit self, take model: Model) -> List<u8> fails Closed | 
   }
 
   claim if succeeds { result.size <= model.to_bytes().size + 64 }
+  claim if succeeds { @has_written(old self, result, :switch, model.to_bytes()) }
 
   if @is_finished { fail Closed.finished }
   (expected, actual) = (@model.sides(), model.sides())
@@ -99,6 +111,7 @@ pub fn Recorder.finish(edit self) -> List<u8> fails Closed {
   claim terminates
   claim fails == old @is_finished and @is_finished
   claim if fails { identical(self, old self) } else { result.size <= 64 }
+  claim if succeeds { @has_written(old self, result, :finish, []) }
 
   if @is_finished { fail Closed.finished }
   @is_finished = true
@@ -106,6 +119,18 @@ pub fn Recorder.finish(edit self) -> List<u8> fails Closed {
 }
 
 fn Model.sides(self) -> (Side, Side) { (@width(), @height()) }
+
+// Whether these bytes are the step that follows what was written before.
+spec fn Recorder.has_written(
+  self,
+  before: Recorder,
+  bytes: [u8],
+  kind: steps.Kind,
+  payload: [u8],
+) -> Bool {
+  steps.is_step_of(bytes, kind, before.count, payload, before.offset)
+    and @offset == (before.offset + bytes.size) % steps.modulus
+}
 
 spec fn Recorder.has_room(self) -> Bool { not @is_finished and @count < (1 << 32) - 1 }
 

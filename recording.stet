@@ -44,9 +44,35 @@ pub fn Recording.open(bytes: [u8]) -> Recording fails NotARecording {
   claim never panics
   claim terminates
 
+  // Each packet is from a step with its number, and has the model that was saved last before it.
+  claim if succeeds {
+    every number, known in result.entries {
+      if known is some(entry) {
+        is_recorded(
+          bytes,
+          search.find_steps(bytes),
+          number,
+          result.models[entry.model],
+          entry.packet,
+        )
+      }
+    }
+  }
+
   found = search.find_steps(bytes)
   var shelf = Shelf {}, entries = Map<Int, Entry?>(), current: Size? = none, count = 0
-  for step in found {
+  for at, step in found {
+    invariant if current is some(model) {
+      model < shelf.models.size and shelf.models[model].is_saved_as(saved_before(bytes, found, at))
+    }
+
+    invariant every number, known in entries {
+      if known is some(entry) {
+        entry.model < shelf.models.size
+          and is_recorded(bytes, found, number, shelf.models[entry.model], entry.packet)
+      }
+    }
+
     payload = step.payload(bytes)
     count = max(count, step.count_after())
     match step.kind {
@@ -66,6 +92,32 @@ pub fn Recording.open(bytes: [u8]) -> Recording fails NotARecording {
   detector = (shelf.models.first() else fail NotARecording {}).scheme.grid
   has_finish = found.last()?.kind == :finish
   Recording { grid: detector, count, has_finish, models: take shelf.models, entries }
+}
+
+// The payload of the last start or switch among the first steps.
+spec fn saved_before(bytes: [u8], found: [Step], count: Int) -> [u8] {
+  claim result.size <= bytes.size
+
+  step = found.get(count - 1) else return []
+  if search.has_model(step) {
+    payload_of(bytes, step)
+  } else {
+    saved_before(bytes, found, count - 1)
+  }
+}
+
+spec fn payload_of(bytes: [u8], step: Step) -> [u8] {
+  bytes.slice(step.payload_start, step.end) else []
+}
+
+spec fn is_recorded(bytes: [u8], found: [Step], number: Int, model: Model, packet: [u8]) -> Bool {
+  any at, step in found {
+    step.kind == :exposure
+      and step.number == number
+      and payload_of(bytes, step) == packet
+      and model.is_saved_as(saved_before(bytes, found, at))
+      and model.has_checksum(packet)
+  }
 }
 
 fn Model.owns(self, packet: [u8]) -> Bool {

@@ -7,6 +7,7 @@ pub fn find_steps(bytes: [u8]) -> List<Step> {
   claim never panics
   claim terminates
   claim every step in result { is_there(bytes, step) }
+  claim every start in 0..bytes.size { is_covered(bytes, result, start) }
 
   var found = steps_in_place(bytes)
   if found.is_empty() and next_step(bytes, 0, has_model) is some(first) { found.push(first) }
@@ -33,7 +34,14 @@ pub spec fn is_there(bytes: [u8], step: Step) -> Bool {
   step.end <= bytes.size and steps.step_at(bytes, step.start) == step
 }
 
-fn has_model(step: Step) -> Bool { step.kind is :start | :switch }
+// A step that's in place is found, unless it starts inside another that is, or after a finish.
+pub spec fn is_covered(bytes: [u8], found: [Step], start: Size) -> Bool {
+  steps.step_at(bytes, start)?.shift != 0 or any step in found {
+    step.shift == 0 and step.start <= start and (start < step.end or step.kind == :finish)
+  }
+}
+
+pub fn has_model(step: Step) -> Bool { step.kind is :start | :switch }
 
 // Returns the steps that are where they were written, up to the first finish. Damage can't hide
 // one, or slip in a copy of a step from anywhere else.
@@ -41,9 +49,12 @@ fn steps_in_place(bytes: [u8]) -> List<Step> {
   claim never panics
   claim terminates
   claim every step in result { is_there(bytes, step) }
+  claim every start in 0..bytes.size { is_covered(bytes, result, start) }
 
   var found = List<Step>(), at = 0
   while next_step(bytes, at, step => step.shift == 0) is some(step) {
+    invariant at <= bytes.size and every start in 0..at { is_covered(bytes, found, start) }
+
     found.push(step)
     if step.kind == :finish { break }
     at = step.end
@@ -88,12 +99,22 @@ fn has_moved(bytes: [u8], previous: Step, step: Step) -> Bool {
 }
 
 // Returns the first step that's wanted, of those that start at `from` or later.
-fn next_step(bytes: [u8], from: Size, is_wanted: fn(Step) -> Bool) -> Step? {
+fn next_step(bytes: [u8], from: Size, is_wanted: pure fn(Step) -> Bool) -> Step? {
   claim terminates
-  claim if result is some(step) { from <= step.start and is_there(bytes, step) }
+  claim if result is some(step) {
+    from <= step.start and is_there(bytes, step) and is_wanted(step)
+  }
+
+  claim every start in from..(result?.start else bytes.size) {
+    if steps.step_at(bytes, start) is some(step) { not is_wanted(step) }
+  }
 
   var at = from
   while at < bytes.size {
+    invariant from <= at and every start in from..at {
+      if steps.step_at(bytes, start) is some(step) { not is_wanted(step) }
+    }
+
     at += try bytes[at..].find(steps.mark)
     if steps.step_at(bytes, at) is some(step) and is_wanted(step) { return step }
     at += 1

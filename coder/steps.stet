@@ -25,6 +25,7 @@ pub fn write(kind: Kind, number: u32, payload: [u8], offset: Offset) -> List<u8>
   claim never panics
   claim terminates
   claim result.size == header_size(kind, payload.size) + payload.size
+  claim is_step_of(result, kind, number, payload, offset)
 
   var out = List<u8>()
   out.reserve(24 + payload.size)
@@ -40,7 +41,51 @@ pub spec fn header_size(kind: Kind, payload_size: Int) -> Int {
   (if kind == :exposure { 12 } else { 16 }) + if payload_size < 1 << 21 { 0 } else { 4 }
 }
 
+// Whether these bytes are just that step, written at that offset.
+pub spec fn is_step_of(written: [u8], kind: Kind, number: Int, payload: [u8], offset: Int) -> Bool {
+  size = payload.size
+  if written.size != header_size(kind, size) + size or written.size > 1 << 48 { return false }
+  fields_end = if size < 1 << 21 { 8 } else { 12 }
+  digest = digest_of(written[..fields_end], payload)
+  has_fields(written, kind, number, size)
+    and written.load_le32(fields_end) == (digest + offset) % modulus
+    and (kind == :exposure or written.load_le32(fields_end + 4) == digest)
+    and written[header_size(kind, size)..] == payload
+}
+
+spec fn has_fields(written: [u8], kind: Kind, number: Int, size: Int) -> Bool {
+  is_long = size >= 1 << 21
+  written.size >= (if is_long { 12 } else { 8 })
+    and written.load_le32(0)
+      == mark + 256 * Int(kind) + 1024 * Int(is_long) + 2048 * (size % (1 << 21))
+    and written.load_le32(4) == number
+    and (not is_long or written.load_le32(8) == size / (1 << 21))
+}
+
+// A step is read back whatever is around it, and hasn't moved if it's where it was written.
+pub proof fn reads_back(
+  bytes: [u8],
+  start: Size,
+  end: Size,
+  kind: Kind,
+  number: u32,
+  payload: [u8],
+) {
+  require start <= end <= bytes.size <= 1 << 48,
+    is_step_of(bytes[start..end], kind, number, payload, start % modulus)
+  claim step_at(bytes, start) is some(step)
+    and step.kind == kind
+    and step.number == number
+    and step.end == end
+    and step.shift == 0
+    and bytes[step.payload_start..end] == payload
+}
+
 fn put_fields(kind: Kind, number: u32, size: Size, edit out: List<u8>) {
+  proved require out.is_empty() and size <= 1 << 48
+  claim out.size == if size < 1 << 21 { 8 } else { 12 }
+  claim has_fields(out, kind, number, size)
+
   is_long = size >= short_limit
   flag = if is_long { long_flag } else { 0 }
   out.put_le32(u32(mark + 256 * Int(kind) + flag + 2048 * (size % short_limit)))
