@@ -10,7 +10,7 @@
 
 pub module
 
-part recorder, recording, proofs/packets
+part recorder, recording, proofs/packets, proofs/recordings
 
 import crc
 import ./coder/bits { Field, Reader, Writer }

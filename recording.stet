@@ -46,30 +46,40 @@ pub fn Recording.open(bytes: [u8]) -> Recording fails NotARecording {
 
   // Each packet is from a step with its number, and has the model that was saved last before it.
   claim if succeeds {
-    every number, known in result.entries {
-      if known is some(entry) {
-        is_recorded(
-          bytes,
-          search.find_steps(bytes),
-          number,
-          result.models[entry.model],
-          entry.packet,
-        )
-      }
+    are_recorded(bytes, search.find_steps(bytes), result.models, result.entries)
+  }
+
+  // Such a packet is always there, unless another step has its number or its model is for another
+  // detector.
+  claim every number: Int, model: Model, packet: List<u8> {
+    if is_recorded(bytes, search.find_steps(bytes), number, model, packet)
+        and is_unique(search.find_steps(bytes), number) {
+      succeeds and (model.scheme.grid != result.grid or result.holds(number, model, packet))
     }
   }
 
   found = search.find_steps(bytes)
   var shelf = Shelf {}, entries = Map<Int, Entry?>(), current: Size? = none, count = 0
   for at, step in found {
-    invariant if current is some(model) {
-      model < shelf.models.size and shelf.models[model].is_saved_as(saved_before(bytes, found, at))
+    invariant shelf.has_at(current, saved_before(bytes, found, at))
+    invariant are_recorded(bytes, found, shelf.models, entries)
+    invariant every number: Int {
+      if entries.has(number) {
+        number < count and any before in 0..at { is_numbered(found[before], number) }
+      }
     }
 
-    invariant every number, known in entries {
-      if known is some(entry) {
-        entry.model < shelf.models.size
-          and is_recorded(bytes, found, number, shelf.models[entry.model], entry.packet)
+    invariant every before in 0..at, model: Model {
+      if is_readable(bytes, found, before, model) {
+        shelf.models.size > 0
+          and (not shelf.suits(model)
+            or is_entered(
+              shelf.models,
+              entries,
+              found[before].number,
+              model,
+              payload_of(bytes, found[before]),
+            ))
       }
     }
 
@@ -94,33 +104,9 @@ pub fn Recording.open(bytes: [u8]) -> Recording fails NotARecording {
   Recording { grid: detector, count, has_finish, models: take shelf.models, entries }
 }
 
-// The payload of the last start or switch among the first steps.
-spec fn saved_before(bytes: [u8], found: [Step], count: Int) -> [u8] {
-  claim result.size <= bytes.size
-
-  step = found.get(count - 1) else return []
-  if search.has_model(step) {
-    payload_of(bytes, step)
-  } else {
-    saved_before(bytes, found, count - 1)
-  }
-}
-
-spec fn payload_of(bytes: [u8], step: Step) -> [u8] {
-  bytes.slice(step.payload_start, step.end) else []
-}
-
-spec fn is_recorded(bytes: [u8], found: [Step], number: Int, model: Model, packet: [u8]) -> Bool {
-  any at, step in found {
-    step.kind == :exposure
-      and step.number == number
-      and payload_of(bytes, step) == packet
-      and model.is_saved_as(saved_before(bytes, found, at))
-      and model.has_checksum(packet)
-  }
-}
-
 fn Model.owns(self, packet: [u8]) -> Bool {
+  claim result == @has_checksum(packet)
+
   @check_checksum(packet) catch _ { return false }
   true
 }
@@ -128,6 +114,11 @@ fn Model.owns(self, packet: [u8]) -> Bool {
 // Two packets that differ can't both be right, so then their number gives neither.
 fn enter(number: Int, entry: Entry, edit entries: Map<Int, Entry?>) {
   from entry
+  claim entries.has(number)
+    and if entries[number] is some(known) { known == entry } else { (old entries).has(number) }
+  claim every other: Int {
+    other == number or entries.get(other) == (old entries).get(other)
+  }
 
   edit known = entries.get_or_insert(number, entry)
   if known != entry { known = none }
@@ -137,7 +128,9 @@ fn enter(number: Int, entry: Entry, edit entries: Map<Int, Entry?>) {
 type Shelf { models: List<Model> = [], positions: Map<List<u8>, Size> = Map() }
   claim every model in @models { model.scheme.grid == @models[0].scheme.grid }
   claim every saved, position in @positions {
-    position < @models.size and @models[position].is_saved_as(saved)
+    position < @models.size and @models[position].is_saved_as(saved) and every model: Model {
+      if model.is_saved_as(saved) { identical(@models[position], model) }
+    }
   }
 
 // Returns the model's position, or none if it's damaged or isn't for the same detector as the
@@ -147,9 +140,7 @@ fn Shelf.load(edit self, saved: [u8]) -> Size? {
   claim terminates
   claim @models.size >= old @models.size
   claim every position, model in old @models { identical(@models[position], model) }
-  claim if result is some(position) {
-    position < @models.size and @models[position].is_saved_as(saved)
-  }
+  claim @has_at(result, saved)
 
   if @positions.get(saved) is some(position) { return position }
   model = Model.from_bytes(saved) catch _ { return none }
@@ -173,6 +164,12 @@ pub fn Recording.read(self, number: Int) -> List<u16> fails BadExposure {
   claim terminates
   claim (fails :out_of_range) == not (0 <= number < @exposure_count())
   claim if succeeds { result.size == @width() * @height() }
+  claim if succeeds { @entries.get(number) is some(some(_)) }
+  claim every model: Model, packet: List<u8>, sent: List<u16> {
+    if @holds(number, model, packet) and model.is_coding_of(packet, sent) {
+      succeeds and result == sent
+    }
+  }
 
   entry = @entry(number)
   @models[entry.model].decode(entry.packet) catch _ { fail BadExposure.damaged }
@@ -187,6 +184,15 @@ pub fn Recording.read_into(self, number: Int, edit exposure: [u16]) fails BadExp
     fails WrongSize and exposure == old exposure
   } else {
     (fails :out_of_range) == not (0 <= number < @exposure_count())
+  }
+
+  claim if succeeds { @entries.get(number) is some(some(_)) }
+  claim every model: Model, packet: List<u8>, sent: List<u16> {
+    if @holds(number, model, packet)
+        and model.is_coding_of(packet, sent)
+        and exposure.size == sent.size {
+      succeeds and exposure == sent
+    }
   }
 
   check_size(@grid, exposure)

@@ -8,6 +8,7 @@ pub fn find_steps(bytes: [u8]) -> List<Step> {
   claim terminates
   claim every step in result { is_there(bytes, step) }
   claim every start in 0..bytes.size { is_covered(bytes, result, start) }
+  claim are_in_order(result)
 
   var found = steps_in_place(bytes)
   if found.is_empty() and next_step(bytes, 0, has_model) is some(first) { found.push(first) }
@@ -34,6 +35,12 @@ pub spec fn is_there(bytes: [u8], step: Step) -> Bool {
   step.end <= bytes.size and steps.step_at(bytes, step.start) == step
 }
 
+spec fn are_in_order(found: [Step]) -> Bool {
+  every at in 1..found.size {
+    found[at - 1].end <= found[at].start and found[at - 1].kind != :finish
+  }
+}
+
 // A step that's in place is found, unless it starts inside another that is, or after a finish.
 pub spec fn is_covered(bytes: [u8], found: [Step], start: Size) -> Bool {
   steps.step_at(bytes, start)?.shift != 0 or any step in found {
@@ -50,10 +57,13 @@ fn steps_in_place(bytes: [u8]) -> List<Step> {
   claim terminates
   claim every step in result { is_there(bytes, step) }
   claim every start in 0..bytes.size { is_covered(bytes, result, start) }
+  claim are_in_order(result)
 
   var found = List<Step>(), at = 0
   while next_step(bytes, at, step => step.shift == 0) is some(step) {
     invariant at <= bytes.size and every start in 0..at { is_covered(bytes, found, start) }
+    invariant are_in_order(found)
+      and every earlier in found { earlier.end <= at and earlier.kind != :finish }
 
     found.push(step)
     if step.kind == :finish { break }
@@ -70,10 +80,19 @@ fn moved_steps(bytes: [u8], last: Step) -> List<Step> {
   claim never panics
   claim terminates
   claim every step in result { is_there(bytes, step) }
+  claim are_in_order(result) and every step in result { step.start >= last.end }
 
   var found = List<Step>(), previous = last, shift = last.shift, at = last.end
   while next_step(bytes, at, step => step.shift == shift or step.start == previous.end)
       is some(step) {
+    invariant at >= last.end and are_in_order(found)
+    invariant every earlier in found {
+      is_there(bytes, earlier)
+        and last.end <= earlier.start
+        and earlier.end <= at
+        and earlier.kind != :finish
+    }
+
     // It's another run, unless the start was written twice.
     if step.kind == :start and previous.kind != :start { break }
 
