@@ -1,7 +1,7 @@
 // The package's promises that take several calls to state. This file has no `pub module` line, so
 // the package's users can't import it.
 
-import ./electrons { Model }
+import ./electrons { Model, Recorder }
 
 // Every count comes back, from any model, however unlike its training the exposure is.
 pub fn round_trip(model: Model, exposure: [u16]) -> List<u16> {
@@ -32,4 +32,13 @@ pub fn sent_with_model(model: Model, exposure: [u16]) -> List<u16> {
   claim succeeds and result == exposure
 
   reloaded(model).decode(model.encode(exposure))
+}
+
+// Adding an exposure's packet gives the same bytes as adding the exposure, at any point in a run.
+pub fn added_both_ways(take recorder: Recorder, model: Model, exposure: [u16]) -> Bool {
+  claim if succeeds { result }
+
+  _ = recorder.switch(model)
+  var twin = copy recorder
+  recorder.add(exposure) == twin.add_packet(model.encode(exposure))
 }
