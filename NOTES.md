@@ -3,9 +3,9 @@
 ## Open questions about the spec
 - **Should a recording carry a name for its run?** The same steps always give the same bytes, so only
   a step's place in the file ties it to its run. Another recording's steps can pass for this one's if
-  they lie at the very offsets where they were written, as an older file's stale disk block might, or
-  are spliced on exactly at the end of this one's last good step. That's treated as forgery. A number
-  that the caller gives each run would expose it.
+  they lie at the very offsets where they were written, as an older file's stale disk block might, if
+  they're spliced on exactly at the end of this one's last good step, or if none of this one's steps is
+  left in place. That's treated as forgery. A number that the caller gives each run would expose it.
 
 ## Rules that must always hold
 1. I get back every pixel's count exactly, even from a faulty pixel, and however unlike the training

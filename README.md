@@ -4,7 +4,9 @@ A lossless coder for nearly empty electron microscope exposures, as a Stet packa
 It learns a model from training exposures: each region's hit rate, the common shapes of clusters of
 hits, and which pixels fire constantly. Each exposure then becomes a packet of gaps and shapes, with
 a separate stream for those *hot* pixels. A crowded exposure is coded densely whenever that's
-smaller. Any packet can be decoded with the model alone. FORMAT.md describes the bytes.
+smaller. Any packet can be decoded with the model alone. A whole run can be kept as one
+*recording*, which needs nothing else to be read and survives cuts and damage. FORMAT.md describes the
+bytes.
 
 ## Using it
 Add it to your program with `stet add PATH lab/electrons`, where PATH is this folder.
@@ -50,12 +52,64 @@ That prints `7 bytes, exact: true, hot: [(7, 0)]`.
 
 - Train on a few dozen exposures or more. A poor model makes packets larger, and never inexact.
 - Train on typical exposures. Rates are means, so one crowded exposure can outweigh many faint ones.
-- A packet doesn't hold its own length, so store that beside it in a file or a stream.
+- A packet doesn't hold its own length, so store that beside it, or use a recording.
 - A model never changes, so to use every core, write `parallel.map(exposures, e => model.encode(e))`.
 - A decoded exposure takes 2,048 bytes for each region, which is one byte of a saved model. So check
   the width and height of a model that you don't trust. A forged packet for such a model can make the
   decoder use over 100 times the packet's size as well, before it's refused.
 
+## Keeping a run as a recording
+With `exposure_with_hit` from above:
+
+```stet
+fn record_and_read(model: electrons.Model) {
+  // Each step returns bytes to append to your file, for which this list stands in.
+  var (recorder, file) = electrons.Recorder.start(model)
+  for n in 0..3 { file += recorder.add(exposure_with_hit(1000 + n)) }
+  file += recorder.finish()
+
+  file[1180] ^= 1  // This damages exposure 1.
+
+  recording = electrons.Recording.open(file)
+  for n in 0..recording.exposure_count() {
+    exposure = recording.read(n) catch e {
+      Console.print("{n}: {e}")
+      continue
+    }
+
+    Console.print("{n}: exact: {exposure == exposure_with_hit(1000 + n)}")
+  }
+}
+```
+With the model from above, that prints:
+
+    0: exact: true
+    1: the exposure or its model is damaged
+    2: exact: true
+
+| Call | What it does |
+|-|-|
+| `Recorder.start(model)` | Returns a recorder and the first bytes |
+| `recorder.add(exposure)` | Adds the next exposure, numbered from 0. Fails with `WrongSize` |
+| `recorder.add_packet(packet)` | The same, from its packet, so that you can encode on every core. Fails with `BadPacket` if the checksum isn't right for the current model |
+| `recorder.switch(model)` | Uses that model from here on. Fails with `WrongDetector` for another width or height |
+| `recorder.finish()` | Ends the recording. Every later step fails with `Closed`, as does an exposure after 4,294,967,295 |
+| `Recording.open(bytes)` | Indexes the bytes, which it borrows. Fails with `NotARecording` if they hold no undamaged start or switch |
+| `recording.width()`, `height()`, `exposure_count()`, `is_finished()` | Say what it holds. The count includes damaged exposures |
+| `recording.read(number)` | Returns the exposure. Fails with `BadExposure`, which is `:out_of_range` or `:damaged` |
+| `recording.read_into(number, edit buffer)` | The same, into a buffer that you reuse. Also fails with `WrongSize` |
+
+- Start each recording at the beginning of its own file, since each step is tied to its offset.
+- An exposure takes 12 bytes beyond its packet, and each other step takes 16 beyond its model. A packet
+  or a model of 2 MiB or more takes 4 more.
+- A recording never changes once it's open, so many threads can read it.
+- A dropped or repeated step usually costs no other exposure, unless it had their model. Swapped steps
+  may cost those between them.
+- Opening loads each different model, at about 100 KB and 0.1 ms for a small detector. So bytes that
+  are all different models take about 100 times their size. Check the width and height of a recording
+  that you don't trust before you read it.
+
+## Demos
 The demo and the benchmarks use a simulated detector:
 
     stet build demo/main.stet -o tmp/demo && tmp/demo
@@ -77,13 +131,17 @@ runs differ by a third or more. Nothing has been measured on a real microscope's
 
 A crowded exposure is slower to encode because it's coded sparsely first, to find which is smaller.
 
-Two whole recordings take these times, in seconds. The small one has 50,000 exposures of 576 × 576,
+Two whole runs take these times, in seconds. The small one has 50,000 exposures of 576 × 576,
 and is trained on 500. The large one has 400 of 5760 × 4092, and is trained on 40.
 
-| Recording | Training | `encode` | `decode_into` | `decode` | Just reading the exposures |
+| Run | Training | `encode` | `decode_into` | `decode` | Just reading the exposures |
 |-|-:|-:|-:|-:|-:|
 | Small | 0.03 | 3.0 | 1.3 | 1.6 | 2.0 |
 | Large | 0.3 | 1.8 | 1.1 | 2.2 | 1.1 |
+
+Kept as one recording, they're written and read as fast as that, within the noise. Opening the small
+one's 125 MB takes 0.03 seconds, and the slowest bytes that were tried, apart from many different
+models, take 0.02 seconds a megabyte.
 
 ## What's proved
 These hold of the code that runs, with its tables and fast paths, for a detector of any size.
@@ -107,10 +165,25 @@ These hold of the code that runs, with its tables and fast paths, for a detector
 - **A commoner shape's code is never longer,** given how often each shape was seen. Counting the
   shapes, and passing those counts on to make the model's code, are only tested.
 
-The claims are in proved.stet and electrons.stet, apart from the last, which is on `Code.learn` in
-coder/prefix.stet. They rely on the claims of `std` and `cursor`, and on two constant tables that the
-build checks. The lemmas are in proofs/ and coder/proofs/. To read a file without its claims and
-proofs, run `stet doc FILE --code`.
+These hold of recordings:
+
+- **No bytes can crash or hang opening or reading,** given enough memory, and no step of writing can.
+- **A step is refused just when it should be, and then changes nothing.** That's for an exposure of the
+  wrong size, a packet whose checksum is wrong for the current model, a model of another width or
+  height, an exposure when the recording is full, and anything after the finish.
+- **Each step has its number and its packet or model,** within 12 bytes an exposure (16 for a packet
+  over a megabyte) and 64 for another step. Adding a packet gives the same bytes as adding its exposure.
+- **A step whose bytes are untouched and in place is found,** whatever the other bytes are, unless an
+  earlier header that passes its check there covers it or is a finish.
+- **A number gives only a packet that was found under that number,** and whose checksum is right for
+  the last model found before it. If it's the only step found with that number, and the model has the
+  recording's width and height, then `read` and `read_into` return exactly the exposure that was encoded.
+- **A number is out of range** exactly when it's negative or not below `exposure_count`.
+
+The claims are in proved.stet, electrons.stet, recorder.stet, recording.stet, coder/steps.stet and
+coder/search.stet, and the one on shapes is on `Code.learn` in coder/prefix.stet. They rely on the
+claims of `std` and `cursor`, and on two constant tables that the build checks. The lemmas are in
+proofs/ and coder/proofs/. To read a file without its claims and proofs, run `stet doc FILE --code`.
 
 ## What's only tested
 - **`Trainer.model` doesn't panic,** and takes memory in proportion to the hits and the hot pixels.
@@ -122,12 +195,20 @@ proofs, run `stet doc FILE --code`.
 - **The bytes are those of FORMAT.md.** The proofs show that the encoder and the decoder agree, and
   leave open which hits form a cluster, which bits each prefix code has, and which of two equal modes
   is picked. Packets match a plain encoder written from FORMAT.md, byte for byte, and the two
-  recordings give the same model and packets as this package's first version did.
+  runs give the same model and packets as this package's first version did.
 - **Damaged packets and models, and another model's packets, are refused.** That rests on a 32-bit
   checksum, which misses about one random change in four billion and doesn't stop forgery.
 - **A packet that can't be read is refused, even with the right checksum:** one with too few bits or
   too many, a count over 65,535, or a cluster outside its region. Some others that no encoder would
   write are accepted, as NOTES.md says.
+- **Damage to a recording doesn't pass for a step.** So that it costs only what it touches, and never
+  gives another picture, rests on 32-bit checks too. The tests cut a recording at every length, flip
+  bits, overwrite it with zeros, noise and its own bytes, and drop, repeat and swap its steps. Another
+  recording's steps can pass in the ways that NOTES.md gives.
+- **What opening reports:** the width and height, the count, whether it's finished, and that it's
+  refused only for want of a model. So is that it takes time in proportion to the bytes, on 32 MiB that
+  are made to be slow. Its memory, and the writer's, were measured by hand.
+- **A recording's bytes are those of FORMAT.md,** by a plain writer for steps under 2 MiB.
 
 The tests also try what's proved: on generated exposures, on a detector of 5760 × 4092, at the limit of
 each side, and on both sides of the fast paths' limits.

@@ -6,7 +6,8 @@
 //     packet = model.encode(exposure)
 //     restored = model.decode(packet)
 //
-// An exposure is each pixel's count, row by row from the top left.
+// An exposure is each pixel's count, row by row from the top left. To keep a whole run as one
+// recording, write it with a `Recorder`, and read it with `Recording.open`.
 
 pub module
 
