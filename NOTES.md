@@ -1,11 +1,14 @@
 # Notes
 
 ## Open questions about the spec
-- **Should a recording carry a name for its run?** The same steps always give the same bytes, so only
-  a step's place in the file ties it to its run. Another recording's steps can pass for this one's if
-  they lie at the very offsets where they were written, as an older file's stale disk block might, if
-  they're spliced on exactly at the end of this one's last good step, or if none of this one's steps is
-  left in place. That's treated as forgery. A number that the caller gives each run would expose it.
+- **Should a recording whose latest model is damaged go on with an earlier one?** Today resuming it is
+  refused, since the writer is to have the latest model.
+- **Is it acceptable that damage could complete a step that was cut off?** Resuming can't remove that
+  step, and mustn't refuse it. If later damage writes just the bytes that it lacked, it counts again,
+  against rule 8. No one flipped bit does that, but if it lacked one byte, noise there does one time in
+  256. An exposure then makes its number an error, or takes it back if the new one is lost too. A switch
+  costs the exposures up to the next, and a finish all that follow. To stop that, a reader would have to
+  doubt a finish because of the bytes after it.
 
 ## Rules that must always hold
 1. I get back every pixel's count exactly, even from a faulty pixel, and however unlike the training
@@ -21,7 +24,10 @@
 7. Exposure n of a recording is exactly the one that I added under that number, or an error, and
    never another picture.
 8. A cut or damage costs me only the exposures whose own bytes, or whose model's bytes, it touched.
-9. No bytes can crash or hang opening or reading a recording.
+9. No bytes can crash or hang opening, reading or resuming a recording.
+10. Resuming only appends. I never have to change or remove a byte that's already in my file.
+11. A recording that's never resumed has the same bytes as before there was resuming, and is written
+    and read as fast.
 
 ## Other rules
 - By default a pixel is hot if it fired in at least half of the training exposures.
@@ -42,3 +48,11 @@
 - Opening is refused only if the bytes hold no undamaged start or switch, and takes time and memory in
   proportion to the bytes.
 - If steps' bytes are dropped, repeated or swapped, each number gives its own exposure or an error.
+- A recording carries no name for its run. Each is started in a new or emptied file, and another
+  recording's steps within it count as forgery. They can pass for its own if they lie at the very offsets
+  where they were written, if they're spliced on exactly at the end of its last good step, or if none of
+  its steps is left in place.
+- Resuming goes by what opening finds. So the numbers of last exposures whose damage looks like a cut
+  are given out again, and if the last switch's header is lost, the model before it is the latest.
+- A recording whose steps were dropped, repeated or swapped is resumed, unless new steps wouldn't be found.
+- A full recording can be resumed, to switch or finish.
