@@ -126,6 +126,19 @@ pub fn step_at(bytes: [u8], start: Size) -> Step? {
     step.start == start and step.end <= bytes.size and bytes[start] == mark
   }
 
+  Fields { kind, number, fields_end, payload_start, end } = try fields_at(bytes, start)
+  payload = try bytes.slice(payload_start, end)
+  digest = digest_of(bytes[start..fields_end], payload)
+  if kind != :exposure and bytes.load_le32(fields_end + 4) != digest { return none }
+
+  shift = (Int(digest) + start - Int(bytes.load_le32(fields_end))).floor_mod(modulus)
+  Step { kind, number, start, payload_start, end, shift }
+}
+
+// What a header says before its check. The rest of the step needn't be there.
+pub data Fields { kind: Kind, number: u32, fields_end: Int, payload_start: Int, end: Int }
+
+pub inline fn fields_at(bytes: [u8], start: Size) -> Fields? {
   word = Int(try bytes.le32(start))
   if word % 256 != mark { return none }
   kind = Kind.all[word / 256 % 4]
@@ -135,12 +148,7 @@ pub fn step_at(bytes: [u8], start: Size) -> Step? {
 
   fields_end = start + if is_long { 12 } else { 8 }
   payload_start = fields_end + if kind == :exposure { 4 } else { 8 }
-  payload = try bytes.slice(payload_start, payload_start + size)
-  digest = digest_of(bytes[start..fields_end], payload)
-  if kind != :exposure and bytes.load_le32(fields_end + 4) != digest { return none }
-
-  shift = (Int(digest) + start - Int(bytes.load_le32(fields_end))).floor_mod(modulus)
-  Step { kind, number, start, payload_start, end: payload_start + size, shift }
+  Fields { kind, number, fields_end, payload_start, end: payload_start + size }
 }
 
 pub fn Step.payload(self, bytes: [u8]) -> [u8] {

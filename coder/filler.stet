@@ -1,0 +1,63 @@
+// Chooses the bytes that go between a step that was cut off and the steps of a resumed recording.
+//
+// A step that lacks only a byte or two could be completed by whatever comes next. It would then
+// hide the next step, and take its number or finish the recording.
+
+import ./steps { Offset, Step }
+
+// A step that lacks more than this has all 32 bits of its check still to meet.
+const size = 4
+
+// No byte is within a bit of both, so a step that was cut off can rule out only one of them.
+const choices: [[u8; size]; 2] = [[0; size], [255; size]]
+
+// Returns the bytes to append, given the last step that was found. It's none only for forged
+// headers.
+pub fn choose(bytes: [u8], last: Step) -> List<u8>? {
+  require last.end <= bytes.size
+
+  if last.end == bytes.size { return List<u8>() }
+  starts = nearly_whole(bytes, last.end)
+  for filler in choices {
+    if is_safe(bytes, starts, filler, last.shift) { return copy filler[..] }
+  }
+
+  none
+}
+
+// Returns the start of each header, from this offset on, whose step may end within a filler.
+fn nearly_whole(bytes: [u8], from: Size) -> List<Size> {
+  var starts = List<Size>(), at = from
+  while at < bytes.size {
+    at += bytes[at..].find(steps.mark) else break
+    may_end = steps.fields_at(bytes, at).map(fields => 0 < fields.end - bytes.size <= size)
+    if may_end != false { starts.push(at) }
+    at += 1
+  }
+
+  starts
+}
+
+// Whether the filler completes none of these steps, even if any one of its bits is flipped later.
+fn is_safe(bytes: [u8], starts: [Size], filler: [u8; size], shift: Offset) -> Bool {
+  base = starts.first() else return true
+  var tail = concat([bytes[base..], filler])
+  if has_step(tail, base, starts, shift) { return false }
+  for at in tail.size - size..tail.size {
+    for bit in 0..8 {
+      tail[at] ^= u8(1) << bit
+      if has_step(tail, base, starts, shift) { return false }
+      tail[at] ^= u8(1) << bit
+    }
+  }
+
+  true
+}
+
+// Whether a header at one of these starts passes its check. `tail` is the file from `base` on.
+fn has_step(tail: [u8], base: Size, starts: [Size], shift: Offset) -> Bool {
+  starts.any(start => {
+    step = steps.step_at(tail, start - base) else return false
+    step.kind != :exposure or (step.shift + base) % steps.modulus == shift
+  })
+}
