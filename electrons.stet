@@ -17,6 +17,7 @@ import crc
 import ./coder/bits { Field, Reader, Writer }
 import ./coder/canvas { Canvas }
 import ./coder/dense
+import ./coder/filler
 import ./coder/grid { Grid }
 import ./coder/hot
 import ./coder/layout { Layout }

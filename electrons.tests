@@ -324,3 +324,19 @@ test "a full recording refuses exposures, and can still be finished" {
   expect recorder.add_packet(model.encode(sample_exposure(0))) fails :full
   expect steps.step_at(recorder.finish(), 0)?.number == 4_294_967_295
 }
+
+test "a full recording can be resumed and finished, unless it's forged to have an exposure more" {
+  model = sample_model()
+  var (recorder, bytes) = Recorder.start(model)
+  recorder.count = max_exposures - 1
+  bytes += recorder.add(sample_exposure(0))
+
+  var (resumed, first_bytes) = Recorder.resume(bytes)
+  expect resumed.exposure_count() == 4_294_967_295
+  expect resumed.add(sample_exposure(0)) fails :full
+  finished = concat([bytes, first_bytes, resumed.finish()])
+  expect Recording.open(finished).is_finished()
+
+  bytes += steps.write(:exposure, max_exposures, model.encode(sample_exposure(0)), bytes.size)
+  expect Recorder.resume(bytes) fails :full
+}

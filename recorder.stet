@@ -26,6 +26,18 @@ WrongDetector is Shown {
   }
 }
 
+// Why damage keeps a recording from being resumed, though it opens.
+pub type TooDamaged = model_lost | out_of_step
+
+TooDamaged is Shown {
+  fn text(self) -> Text {
+    match self {
+      :model_lost => "the recording's latest model is damaged"
+      :out_of_step => "the recording ends in stray steps, which would hide new ones"
+    }
+  }
+}
+
 // Each step returns the bytes to append to the recording. One that fails changes nothing.
 pub type Recorder { model: Model, count: u32, offset: steps.Offset, is_finished: Bool }
 
@@ -44,7 +56,23 @@ pub fn Recorder.start(take model: Model) -> (Recorder, List<u8>) {
   (recorder, bytes)
 }
 
-// How many exposures have been added, which is the next one's number.
+// Goes on with the unfinished recording that's in these bytes, which are its whole file. Returns a
+// recorder, and the bytes to append before its first step's.
+pub fn Recorder.resume(bytes: [u8]) -> (Recorder, List<u8>)
+    fails NotARecording | Closed | TooDamaged {
+  recording = Recording.open(bytes)
+  if recording.is_finished() { fail Closed.finished }
+  count = u32.of(recording.count) else fail Closed.full
+  (some(last), some(latest)) =
+    (recording.last_step, recording.latest_model) else fail TooDamaged.model_lost
+  if last.shift != 0 { fail TooDamaged.out_of_step }
+
+  first_bytes = filler.choose(bytes, last) else fail TooDamaged.out_of_step
+  offset = (bytes.size + first_bytes.size) % steps.modulus
+  (Recorder { model: recording.models[latest], count, offset, is_finished: false }, first_bytes)
+}
+
+// How many exposures the recording has, which is the next one's number.
 pub fn Recorder.exposure_count(self) -> Size { @count }
 
 pub fn Recorder.add(edit self, exposure: [u16]) -> List<u8> fails Closed | WrongSize {

@@ -26,13 +26,17 @@ BadExposure is Shown {
 pub type Recording {
   grid: Grid,
   count: Size,
-  has_finish: Bool,
+  last_step: Step?,
   models: List<Model>,
+
+  // The position of the last start or switch's model, unless that's lost.
+  latest_model: Size?,
 
   // It isn't a list by number, since a few bytes can say that there are billions of exposures.
   entries: Map<Int, Entry?>,
 }
   claim every model in @models { model.scheme.grid == @grid }
+  claim if @latest_model is some(position) { position < @models.size }
   claim every _, known in @entries {
     if known is some(entry) { entry.model < @models.size }
   }
@@ -100,8 +104,14 @@ pub fn Recording.open(bytes: [u8]) -> Recording fails NotARecording {
   }
 
   detector = (shelf.models.first() else fail NotARecording {}).scheme.grid
-  has_finish = found.last()?.kind == :finish
-  Recording { grid: detector, count, has_finish, models: take shelf.models, entries }
+  Recording {
+    grid: detector,
+    count,
+    last_step: found.last(),
+    models: take shelf.models,
+    latest_model: current,
+    entries,
+  }
 }
 
 fn Model.owns(self, packet: [u8]) -> Bool {
@@ -157,7 +167,7 @@ pub fn Recording.height(self) -> Side { @grid.height }
 
 // It counts those that are damaged too.
 pub fn Recording.exposure_count(self) -> Size { @count }
-pub fn Recording.is_finished(self) -> Bool { @has_finish }
+pub fn Recording.is_finished(self) -> Bool { @last_step?.kind == :finish }
 
 pub fn Recording.read(self, number: Int) -> List<u16> fails BadExposure {
   claim never panics

@@ -37,6 +37,13 @@ pub fn sample_steps() -> List<List<u8>> {
   steps
 }
 
+// Resumes the file, and appends the bytes that come first.
+pub fn resume(edit file: List<u8>) -> Recorder {
+  (recorder, first_bytes) = Recorder.resume(file)
+  file += first_bytes
+  recorder
+}
+
 // Opens the bytes, and has a digit for each number that gives `exposure` of that digit, an x for
 // one that's damaged, and a ? for any other picture. A period follows if the recording is finished.
 pub fn outline(bytes: [u8]) -> Text {
