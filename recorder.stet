@@ -65,10 +65,15 @@ pub fn Recorder.resume(bytes: [u8]) -> (Recorder, List<u8>)
   count = u32.of(recording.count) else fail Closed.full
   (some(last), some(latest)) =
     (recording.last_step, recording.latest_model) else fail TooDamaged.model_lost
-  if last.shift != 0 { fail TooDamaged.out_of_step }
 
   first_bytes = filler.choose(bytes, last) else fail TooDamaged.out_of_step
-  offset = (bytes.size + first_bytes.size) % steps.modulus
+  if last.shift != 0 and not search.would_go_on(bytes, last, first_bytes) {
+    fail TooDamaged.out_of_step
+  }
+
+  // New steps have to seem to have moved as far as the last. One that's in place would hide all
+  // those before it that have moved.
+  offset = (bytes.size + first_bytes.size - last.shift).floor_mod(steps.modulus)
   (Recorder { model: recording.models[latest], count, offset, is_finished: false }, first_bytes)
 }
 

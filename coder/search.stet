@@ -31,6 +31,18 @@ pub fn model_steps(bytes: [u8]) -> List<Step> {
   found
 }
 
+// Whether the search would go straight from its last step, which has moved, to one that has moved
+// as far and is appended after this filler. A stray start between them would stop it.
+pub fn would_go_on(bytes: [u8], last: Step, filler: [u8]) -> Bool {
+  require last.end <= bytes.size
+
+  var trial = concat([bytes[last.start..], filler])
+  offset = (last.start + trial.size - last.shift).floor_mod(steps.modulus)
+  trial += steps.write(:finish, 0, [], offset)
+  first = steps.step_at(trial, 0) else return false
+  moved_steps(trial, first).first()?.end == trial.size
+}
+
 pub spec fn is_there(bytes: [u8], step: Step) -> Bool {
   step.end <= bytes.size and steps.step_at(bytes, step.start) == step
 }

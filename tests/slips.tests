@@ -1,7 +1,7 @@
 // Recordings whose steps were dropped, repeated or swapped.
 
-import electrons { Recorder }
-import ./runs { exposure, model_a, outline, sample_steps }
+import electrons { NotARecording, Recorder, TooDamaged }
+import ./runs { exposure, model_a, outline, resume, sample_steps }
 
 // The sample's steps in this order. S is the start, W is the switch and F is the finish.
 fn arranged(order: Str) -> List<u8> {
@@ -60,7 +60,7 @@ type Position = Int where 0 <= it < 8
 type Slip = drop(Position) | repeat(Position, Position) | swap(Position, Position)
 type Slips = List<Slip> where it.size <= 7
 
-test "however the steps slip, each number gives its own exposure or an error" (slips: Slips) {
+fn order_after(slips: Slips) -> Text {
   var order = copy "S012W34F".bytes
   for slip in slips {
     match slip {
@@ -70,10 +70,61 @@ test "however the steps slip, each number gives its own exposure or an error" (s
     }
   }
 
-  found = outline_of(order.utf8_lossy())
+  order.utf8_lossy()
+}
+
+test "however the steps slip, each number gives its own exposure or an error" (slips: Slips) {
+  order = order_after(slips)
+  found = outline_of(order)
   expect (found == "refused") == not (order.has('S') or order.has('W'))
   if found == "refused" { return }
   for number, seen in found.trim_suffix(".").bytes {
     expect number < 5 and (seen == 'x' or seen == '0' + number)
   }
+}
+
+// Resumes those steps, adds exposure 9 and finishes.
+fn outline_once_resumed(order: Str) -> Text {
+  var file = arranged(order)
+  var recorder = resume(edit file)
+  outline(concat([file, recorder.add(exposure(9)), recorder.finish()]))
+}
+
+test outline_once_resumed {
+  "S02W34"   => "0x2349."
+  "S0112W34" => "012349."
+  "S021W34"  => "0xx349."
+  "S011"     => "019."
+  "SS"       => "9."
+  "S01S"     => "019."
+  "012W34"   => "xxx349."
+}
+
+test "slipped steps aren't resumed if they're finished, or new ones couldn't be read" {
+  expect Recorder.resume(arranged("S02W34F")) fails :finished
+  expect Recorder.resume(arranged("0S12")) fails :model_lost
+  expect Recorder.resume(arranged("S02W34S")) fails :out_of_step
+}
+
+test "however the steps slip and are cut, resuming loses no exposure, old or new" (
+  slips: Slips,
+  lost: u8,
+) {
+  var file = arranged(order_after(slips).replace("F", ""))
+  file.truncate(max(0, file.size - lost))
+  before = outline(file)
+  var recorder = resume(edit file) catch e {
+    expect if before == "refused" {
+      e is NotARecording(_)
+    } else {
+      e is TooDamaged(_) and not slips.is_empty()
+    }
+
+    return
+  }
+
+  expect recorder.exposure_count() == before.size and outline(file) == before
+  file += recorder.add(exposure(9))
+  expect outline(file) == "{before}9"
+  expect outline(file + recorder.finish()) == "{before}9."
 }
