@@ -1,4 +1,5 @@
-// Records a run of a real size, damages it, and opens bytes that are made to be slow.
+// Records a run of a real size, damages it and resumes it, and tries bytes that are made to be
+// slow.
 
 import electrons { Model, Recorder, Recording, Side, Trainer }
 import random
@@ -58,6 +59,31 @@ fn check_bad_block() {
   )
 }
 
+fn check_resuming() {
+  var rng = random.new(4)
+  exposures = List.filled_by(211, _ => exposure_of(576, 300, edit rng))
+  var (first, bytes) = Recorder.start(trained(576, exposures[..50]))
+  for number in 0..50_000 { bytes += first.add(exposures[number % exposures.size]) }
+  open_quickly("a long run", bytes)
+
+  var (second, first_bytes) = Recorder.resume(bytes)
+  if second.exposure_count() != 50_000 { panic("the run is resumed at another number") }
+  bytes += first_bytes
+  for number in 50_000..51_000 { bytes += second.add(exposures[number % exposures.size]) }
+  bytes += second.finish()
+
+  recording = Recording.open(bytes)
+  if not recording.is_finished() or recording.exposure_count() != 51_000 {
+    panic("the resumed run has another length")
+  }
+
+  var buffer = List.filled(576 * 576, u16(0))
+  for number in 0..51_000 {
+    recording.read_into(number, edit buffer)
+    if buffer != exposures[number % exposures.size] { panic("an exposure didn't come back") }
+  }
+}
+
 fn check_long_packet() {
   var rng = random.new(2)
   faint = exposure_of(4096, 1000, edit rng)
@@ -70,6 +96,14 @@ fn check_long_packet() {
   bytes += step + recorder.add(faint)
   recording = Recording.open(bytes)
   if recording.read(0) != noise or recording.read(1) != faint { panic("a long packet is lost") }
+
+  // Its header will say that it covers the steps that follow.
+  bytes.truncate(bytes.size - (1 << 20))
+  open_quickly("a cut long packet", bytes)
+  var (resumed, first_bytes) = Recorder.resume(bytes)
+  bytes += concat([first_bytes, resumed.add(faint), resumed.add(noise)])
+  reopened = Recording.open(bytes)
+  if reopened.read(0) != faint or reopened.read(1) != noise { panic("a cut packet hides others") }
 }
 
 // Each would take hours if a search read a payload, or followed a row of headers, from every
@@ -94,6 +128,18 @@ fn check_slow_bytes() {
   }
 
   open_quickly("scattered numbers", scattered)
+
+  // Each of these lacks just its last byte, so resuming has to try its filler on them all.
+  var waiting = copy start
+  while waiting.size < size {
+    payload_size = size + 100 - waiting.size - 15
+    waiting.put_le32(u32(steps.mark + 1024 + 2048 * (payload_size % (1 << 21))))
+    waiting.put_le32(0)
+    waiting.put_le32(u32(payload_size >> 21))
+  }
+
+  waiting.grow_to(size + 100, 0)
+  open_quickly("nearly whole steps", waiting)
 }
 
 fn open_quickly(name: Str, bytes: [u8]) {
@@ -101,11 +147,16 @@ fn open_quickly(name: Str, bytes: [u8]) {
   count = Recording.open(bytes).exposure_count()
   taken = Clock.monotonic() - start
   if taken > 30s { panic("opening took too long") }
-  Console.print("{name}: {count} exposures, opened in {taken.ms()} ms")
+
+  _ = Recorder.resume(bytes) catch electrons.TooDamaged(_) {}
+  resuming = Clock.monotonic() - start - taken
+  if resuming > 30s { panic("resuming took too long") }
+  Console.print("{name}: {count} exposures, {taken.ms()} ms to open and {resuming.ms()} to resume")
 }
 
 fn main() {
   check_bad_block()
+  check_resuming()
   check_long_packet()
   check_slow_bytes()
 }
