@@ -60,6 +60,34 @@ pub fn Recorder.start(take model: Model) -> (Recorder, List<u8>) {
 // recorder, and the bytes to append before its first step's.
 pub fn Recorder.resume(bytes: [u8]) -> (Recorder, List<u8>)
     fails NotARecording | Closed | TooDamaged {
+  claim never panics
+  claim terminates
+  claim if succeeds {
+    result.0.exposure_count() == Recording.open(bytes).exposure_count()
+      and not result.0.is_finished
+      and result.1.size <= 4
+  }
+
+  spec found = search.find_steps(bytes)
+  claim if succeeds {
+    result.0.model.is_saved_as(saved_before(bytes, found, found.size))
+  }
+
+  claim fails NotARecording or (fails :finished) == (found.last()?.kind == :finish)
+
+  // It isn't refused if it ends with a step that's in place, and its latest model loads.
+  claim every model: Model {
+    if ends_between_steps(bytes, found)
+        and model.is_saved_as(saved_before(bytes, found, found.size)) {
+      succeeds or not Recording.open(bytes).could_take(model)
+    }
+  }
+
+  // If the last step is in place, so is the next.
+  claim if succeeds and found.last()?.shift == 0 {
+    result.0.offset == (bytes.size + result.1.size) % steps.modulus
+  }
+
   recording = Recording.open(bytes)
   if recording.is_finished() { fail Closed.finished }
   count = u32.of(recording.count) else fail Closed.full

@@ -62,6 +62,13 @@ pub fn Recording.open(bytes: [u8]) -> Recording fails NotARecording {
     }
   }
 
+  spec all = search.find_steps(bytes)
+  claim if succeeds {
+    result.ends_as(bytes, all)
+  } else {
+    every model: Model { not model.is_saved_as(saved_before(bytes, all, all.size)) }
+  }
+
   found = search.find_steps(bytes)
   var shelf = Shelf {}, entries = Map<Int, Entry?>(), current: Size? = none, count = 0
   for at, step in found {

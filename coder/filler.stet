@@ -15,6 +15,13 @@ const choices: [[u8; size]; 2] = [[0; size], [255; size]]
 // headers.
 pub fn choose(bytes: [u8], last: Step) -> List<u8>? {
   require last.end <= bytes.size
+  claim never panics
+  claim terminates
+  claim if last.end == bytes.size {
+    result is some([])
+  } else if result is some(filler) {
+    filler.size == 4
+  }
 
   if last.end == bytes.size { return List<u8>() }
   starts = nearly_whole(bytes, last.end)
@@ -27,6 +34,10 @@ pub fn choose(bytes: [u8], last: Step) -> List<u8>? {
 
 // Returns the start of each header, from this offset on, whose step may end within a filler.
 fn nearly_whole(bytes: [u8], from: Size) -> List<Size> {
+  claim never panics
+  claim terminates
+  claim every start in result { result[0] <= start < bytes.size }
+
   var starts = List<Size>(), at = from
   while at < bytes.size {
     at += bytes[at..].find(steps.mark) else break

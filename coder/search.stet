@@ -35,6 +35,8 @@ pub fn model_steps(bytes: [u8]) -> List<Step> {
 // as far and is appended after this filler. A stray start between them would stop it.
 pub fn would_go_on(bytes: [u8], last: Step, filler: [u8]) -> Bool {
   require last.end <= bytes.size
+  claim never panics
+  claim terminates
 
   var trial = concat([bytes[last.start..], filler])
   offset = (last.start + trial.size - last.shift).floor_mod(steps.modulus)

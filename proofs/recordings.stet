@@ -78,6 +78,24 @@ spec fn Recording.holds(self, number: Int, model: Model, packet: [u8]) -> Bool {
   0 <= number < @count and is_entered(@models, @entries, number, model, packet)
 }
 
+// Whether it has the last of these steps, and its latest model is the one that was saved last.
+// That's lost only if it's damaged or for another detector.
+spec fn Recording.ends_as(self, bytes: [u8], found: [Step]) -> Bool {
+  saved = saved_before(bytes, found, found.size)
+  if @last_step != found.last() or saved.size > 1 << 48 { return false }
+  if @latest_model is some(position) { return @models[position].is_saved_as(saved) }
+  every model: Model { not model.is_saved_as(saved) or model.scheme.grid != @grid }
+}
+
+spec fn ends_between_steps(bytes: [u8], found: [Step]) -> Bool {
+  found.last() is some(last) and last.kind != :finish and last.shift == 0 and last.end == bytes.size
+}
+
+// Only forgery makes this false of a recording's own model.
+spec fn Recording.could_take(self, model: Model) -> Bool {
+  model.scheme.grid == @grid and @count < 1 << 32
+}
+
 spec fn Shelf.suits(self, model: Model) -> Bool {
   @models.size > 0 and model.scheme.grid == @models[0].scheme.grid
 }
