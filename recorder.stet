@@ -83,6 +83,13 @@ pub fn Recorder.resume(bytes: [u8]) -> (Recorder, List<u8>)
     }
   }
 
+  // Its first bytes never complete a step that was cut off.
+  claim every file: List<u8> {
+    if succeeds and file == bytes + result.1 and found.last() is some(last) {
+      filler.completes_nothing(file, bytes.size, last)
+    }
+  }
+
   // If the last step is in place, so is the next.
   claim if succeeds and found.last()?.shift == 0 {
     result.0.offset == (bytes.size + result.1.size) % steps.modulus

@@ -23,6 +23,12 @@ pub fn choose(bytes: [u8], last: Step) -> List<u8>? {
     filler.size == 4
   }
 
+  claim every file: List<u8> {
+    if result is some(filler) and file == bytes + filler {
+      completes_nothing(file, bytes.size, last)
+    }
+  }
+
   if last.end == bytes.size { return List<u8>() }
   starts = nearly_whole(bytes, last.end)
   for filler in choices {
@@ -32,14 +38,44 @@ pub fn choose(bytes: [u8], last: Step) -> List<u8>? {
   none
 }
 
+// Whether no header that passes its check starts between the last step and the cut, and ends beyond
+// it.
+pub spec fn completes_nothing(file: [u8], cut: Size, last: Step) -> Bool {
+  every start in last.end..cut {
+    if steps.step_at(file, start) is some(step) and step.end > cut {
+      not passes(file, start, last.shift)
+    }
+  }
+}
+
+spec fn passes(file: [u8], start: Size, shift: Offset) -> Bool {
+  steps.step_at(file, start) is some(step) and (step.kind != :exposure or step.shift == shift)
+}
+
+spec fn is_nearly_whole(bytes: [u8], start: Size) -> Bool {
+  bytes.get(start) == steps.mark
+    and if steps.fields_at(bytes, start) is some(fields) {
+      0 < fields.end - bytes.size <= 4
+    } else {
+      true
+    }
+}
+
 // Returns the start of each header, from this offset on, whose step may end within a filler.
 fn nearly_whole(bytes: [u8], from: Size) -> List<Size> {
   claim never panics
   claim terminates
   claim every start in result { result[0] <= start < bytes.size }
+  claim every start in from..bytes.size {
+    if is_nearly_whole(bytes, start) { result.has(start) }
+  }
 
   var starts = List<Size>(), at = from
   while at < bytes.size {
+    invariant every start in from..at {
+      if is_nearly_whole(bytes, start) { starts.has(start) }
+    }
+
     at += bytes[at..].find(steps.mark) else break
     may_end = steps.fields_at(bytes, at).map(fields => 0 < fields.end - bytes.size <= size)
     if may_end != false { starts.push(at) }
@@ -51,6 +87,12 @@ fn nearly_whole(bytes: [u8], from: Size) -> List<Size> {
 
 // Whether the filler completes none of these steps, even if any one of its bits is flipped later.
 fn is_safe(bytes: [u8], starts: [Size], filler: [u8; size], shift: Offset) -> Bool {
+  claim every file: List<u8> {
+    if result and file == bytes + filler[..] {
+      every start in starts { not passes(file, start, shift) }
+    }
+  }
+
   base = starts.first() else return true
   var tail = concat([bytes[base..], filler])
   if has_step(tail, base, starts, shift) { return false }
@@ -67,6 +109,18 @@ fn is_safe(bytes: [u8], starts: [Size], filler: [u8; size], shift: Offset) -> Bo
 
 // Whether a header at one of these starts passes its check. `tail` is the file from `base` on.
 fn has_step(tail: [u8], base: Size, starts: [Size], shift: Offset) -> Bool {
+  claim every file: List<u8>, start: Size {
+    if not result
+        and starts.has(start)
+        and base <= start
+        and base <= file.size
+        and file[base..] == tail {
+      not passes(file, start, shift)
+    }
+  } by {
+    steps.reads_in_tail(file, base, tail, start)
+  }
+
   starts.any(start => {
     step = steps.step_at(tail, start - base) else return false
     step.kind != :exposure or (step.shift + base) % steps.modulus == shift

@@ -81,6 +81,16 @@ pub proof fn reads_back(
     and bytes[step.payload_start..end] == payload
 }
 
+// A step is still there if bytes before it are left out, and has moved back that far.
+pub proof fn reads_in_tail(bytes: [u8], base: Size, tail: [u8], start: Size) {
+  require base <= start, base <= bytes.size <= 1 << 48, bytes[base..] == tail
+  claim if step_at(bytes, start) is some(step) {
+    step_at(tail, start - base) is some(moved)
+      and moved.kind == step.kind
+      and (moved.shift + base) % modulus == step.shift
+  }
+}
+
 fn put_fields(kind: Kind, number: u32, size: Size, edit out: List<u8>) {
   proved require out.is_empty() and size <= 1 << 48
   claim out.size == if size < 1 << 21 { 8 } else { 12 }
