@@ -95,6 +95,15 @@ payload's last four bytes, if it has any. Those are the payload's own checksum, 
 of it. Then mix that as MurmurHash3 does, in 32 bits: `h ^= h >> 16`, `h *= 0x85ebca6b`,
 `h ^= h >> 13`, `h *= 0xc2b2ae35`, `h ^= h >> 16`.
 
+### Resuming
+A writer that resumes a recording goes on at the file's end, with the next number and the latest model.
+If the last step that's found has moved, as described below, it takes that distance off its offsets.
+
+If there are any bytes after that step, it first writes a *filler*, so that a step that was cut off isn't
+completed by the next one's bytes. That's four bytes of 0, or of 255 if zeros would complete a step,
+either as they are or with any one bit flipped. A reader passes over the cut step and the filler as it
+does over damage.
+
 ### Finding the steps
 A step's check says where it was written, so a reader can work out how far it has *moved*. A header
 that's damaged seems to have moved at random. A step that isn't all there, or whose digest is stored

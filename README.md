@@ -5,8 +5,8 @@ It learns a model from training exposures: each region's hit rate, the common sh
 hits, and which pixels fire constantly. Each exposure then becomes a packet of gaps and shapes, with
 a separate stream for those *hot* pixels. A crowded exposure is coded densely whenever that's
 smaller. Any packet can be decoded with the model alone. A whole run can be kept as one
-*recording*, which needs nothing else to be read and survives cuts and damage. FORMAT.md describes the
-bytes.
+*recording*, which needs nothing else to be read, survives cuts and damage, and can be resumed after a
+crash. FORMAT.md describes the bytes.
 
 ## Using it
 Add it to your program with `stet add PATH lab/electrons`, where PATH is this folder.
@@ -99,7 +99,7 @@ With the model from above, that prints:
 | `recording.read(number)` | Returns the exposure. Fails with `BadExposure`, which is `:out_of_range` or `:damaged` |
 | `recording.read_into(number, edit buffer)` | The same, into a buffer that you reuse. Also fails with `WrongSize` |
 
-- Start each recording at the beginning of its own file, since each step is tied to its offset.
+- Start each recording at the beginning of a new or emptied file, since each step is tied to its offset.
 - An exposure takes 12 bytes beyond its packet, and each other step takes 16 beyond its model. A packet
   or a model of 2 MiB or more takes 4 more.
 - A recording never changes once it's open, so many threads can read it.
@@ -108,6 +108,50 @@ With the model from above, that prints:
 - Opening loads each different model, at about 100 KB and 0.1 ms for a small detector. So bytes that
   are all different models take about 100 times their size. Check the width and height of a recording
   that you don't trust before you read it.
+
+## Resuming a recording
+```stet
+fn crash_and_resume(model: electrons.Model) {
+  var (first, file) = electrons.Recorder.start(model)
+  for n in 0..3 { file += first.add(exposure_with_hit(1000 + n)) }
+  file.truncate(file.size - 5)  // The program dies while it's writing exposure 2.
+
+  var (recorder, first_bytes) = electrons.Recorder.resume(file)
+  file += first_bytes
+  next = recorder.exposure_count()
+  for n in next..5 { file += recorder.add(exposure_with_hit(1000 + n)) }
+  file += recorder.finish()
+
+  recording = electrons.Recording.open(file)
+  Console.print("resumed at {next}, and finished with {recording.exposure_count()}")
+}
+```
+That prints `resumed at 2, and finished with 5`.
+
+**Start each recording in a new or emptied file.** A recording carries no name for its run, so another
+recording's steps within it count as forgery, and can give you the other run's pictures with no error.
+If you write 40 exposures over an old file of 100 with the same model, it can open as finished, with 60
+of the old pictures, and then you can't resume it. If the old one wasn't finished, you'd resume at 100.
+
+| Call | What it does |
+|-|-|
+| `Recorder.resume(bytes)` | Returns a recorder with the latest model, and the bytes to append first. It keeps none of your bytes |
+| `recorder.exposure_count()` | Gives the next exposure's number |
+
+| `resume` fails with | If |
+|-|-|
+| `NotARecording` | The bytes don't open |
+| `Closed.finished` | The recording is finished |
+| `TooDamaged.model_lost` | Its latest model is damaged |
+| `TooDamaged.out_of_step` | Its steps have moved or are forged, and stray ones at its end would hide new ones |
+| `Closed.full` | It's forged to have more than 4,294,967,295 exposures |
+
+- Pass the whole file, and append the first bytes once, before any step's. Otherwise the new steps aren't
+  at their offsets, and can't be read. For the same reason, only one recorder may write to a file.
+- If the file ends with a whole step, there are no first bytes, and the recording is the same as if it
+  had never stopped. Otherwise there are 4, and the step that was cut off stays in the file, unread.
+- Go by `exposure_count`, and not by what you think you wrote. Damage to the last exposures may look like
+  a cut, and then their numbers are given out again.
 
 ## Demos
 The demo and the benchmarks use a simulated detector:
@@ -141,7 +185,9 @@ and is trained on 500. The large one has 400 of 5760 × 4092, and is trained on 
 
 Kept as one recording, they're written and read as fast as that, within the noise. Opening the small
 one's 125 MB takes 0.03 seconds, and the slowest bytes that were tried, apart from many different
-models, take 0.02 seconds a megabyte.
+models, take 0.02 seconds a megabyte. Resuming takes as long as opening, and up to half as long again if
+most of the file comes after its last whole step. Bytes that were forged to slow it took 0.05 seconds a
+megabyte.
 
 ## What's proved
 These hold of the code that runs, with its tables and fast paths, for a detector of any size.
@@ -167,7 +213,8 @@ These hold of the code that runs, with its tables and fast paths, for a detector
 
 These hold of recordings:
 
-- **No bytes can crash or hang opening or reading,** given enough memory, and no step of writing can.
+- **No bytes can crash or hang opening, reading or resuming,** given enough memory, and no step of
+  writing can.
 - **A step is refused just when it should be, and then changes nothing.** That's for an exposure of the
   wrong size, a packet whose checksum is wrong for the current model, a model of another width or
   height, an exposure when the recording is full, and anything after the finish.
@@ -179,11 +226,19 @@ These hold of recordings:
   the last model found before it. If it's the only step found with that number, and the model has the
   recording's width and height, then `read` and `read_into` return exactly the exposure that was encoded.
 - **A number is out of range** exactly when it's negative or not below `exposure_count`.
+- **A resumed recorder goes on from what opening finds:** with that count, with the last model found, and,
+  if the last step is in place, at the file's end. What's proved of each step holds for it too.
+- **Resuming's first bytes, 4 at most, complete no step** that was cut off after the last one found,
+  unless it's an exposure that has moved by another distance.
+- **A recording that opens is refused as finished exactly when a finish is found.** An unfinished one is
+  never refused if it ends with a whole step in place, its latest model loads and is for its detector,
+  and its count is within the limit. That one cut inside a step is never refused is only tested.
 
-The claims are in proved.stet, electrons.stet, recorder.stet, recording.stet, coder/steps.stet and
-coder/search.stet, and the one on shapes is on `Code.learn` in coder/prefix.stet. They rely on the
-claims of `std` and `cursor`, and on two constant tables that the build checks. The lemmas are in
-proofs/ and coder/proofs/. To read a file without its claims and proofs, run `stet doc FILE --code`.
+The claims are in proved.stet, electrons.stet, recorder.stet, recording.stet, coder/steps.stet,
+coder/search.stet and coder/filler.stet, and the one on shapes is on `Code.learn` in coder/prefix.stet.
+They rely on the claims of `std` and `cursor`, and on two constant tables that the build checks. The
+lemmas are in proofs/ and coder/proofs/. To read a file without its claims and proofs, run
+`stet doc FILE --code`.
 
 ## What's only tested
 - **`Trainer.model` doesn't panic,** and takes memory in proportion to the hits and the hot pixels.
@@ -205,6 +260,10 @@ proofs/ and coder/proofs/. To read a file without its claims and proofs, run `st
   gives another picture, rests on 32-bit checks too. The tests cut a recording at every length, flip
   bits, overwrite it with zeros, noise and its own bytes, and drop, repeat and swap its steps. Another
   recording's steps can pass in the ways that NOTES.md gives.
+- **A resumed file opens as one recording,** with every exposure that it had and each new one. The tests
+  resume at every length, after repeated crashes, with damage before and after, and with steps dropped,
+  repeated and swapped. Later damage that writes just the bytes that a cut step lacked brings that step
+  back, which can cost later exposures, as NOTES.md says. No one flipped bit of the first bytes does that.
 - **What opening reports:** the width and height, the count, whether it's finished, and that it's
   refused only for want of a model. So is that it takes time in proportion to the bytes, on 32 MiB that
   are made to be slow. Its memory, and the writer's, were measured by hand.

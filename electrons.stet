@@ -7,7 +7,8 @@
 //     restored = model.decode(packet)
 //
 // An exposure is each pixel's count, row by row from the top left. To keep a whole run as one
-// recording, write it with a `Recorder`, and read it with `Recording.open`.
+// recording, write it with a `Recorder`, and read it with `Recording.open`. After a crash, go on
+// with `Recorder.resume`.
 
 pub module
 

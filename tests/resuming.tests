@@ -92,6 +92,20 @@ test "resuming is refused if the latest model is damaged, and not for an earlier
   expect outline(file) == "xxx345"
 }
 
+// README.md gives this limit.
+test "an old run that wasn't emptied from the file passes for the rest of the new one" {
+  var (old_recorder, file) = Recorder.start(model_a())
+  for _ in 0..100 { file += old_recorder.add(exposure(1)) }
+  var (new_recorder, written) = Recorder.start(model_a())
+  for _ in 0..40 { written += new_recorder.add(exposure(2)) }
+  file[..written.size].copy_from(written)
+  expect resume(edit file).exposure_count() == 100
+
+  file += old_recorder.finish()
+  expect outline(file) == "{"2".repeat(40)}{"1".repeat(60)}."
+  expect Recorder.resume(file) fails :finished
+}
+
 test "the failures of resuming say what went wrong" {
   expect "{TooDamaged.model_lost}" == "the recording's latest model is damaged"
   expect "{TooDamaged.out_of_step}"
