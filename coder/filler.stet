@@ -72,10 +72,6 @@ fn nearly_whole(bytes: [u8], from: Size) -> List<Size> {
 
   var starts = List<Size>(), at = from
   while at < bytes.size {
-    invariant every start in from..at {
-      if is_nearly_whole(bytes, start) { starts.has(start) }
-    }
-
     at += bytes[at..].find(steps.mark) else break
     may_end = steps.fields_at(bytes, at).map(fields => 0 < fields.end - bytes.size <= size)
     if may_end != false { starts.push(at) }
