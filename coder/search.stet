@@ -38,10 +38,19 @@ pub fn would_go_on(bytes: [u8], last: Step, filler: [u8]) -> Bool {
   claim never panics
   claim terminates
 
-  var trial = concat([bytes[last.start..], filler])
-  offset = (last.start + trial.size - last.shift).floor_mod(steps.modulus)
-  trial += steps.write(:finish, 0, [], offset)
-  first = steps.step_at(trial, 0) else return false
+  // The trial leaves out all that's before the last step.
+  base = last.start
+  shift = (last.shift - base).floor_mod(steps.modulus)
+  first = Step {
+    ..last,
+    start: 0,
+    payload_start: last.payload_start - base,
+    end: last.end - base,
+    shift,
+  }
+
+  var trial = concat([bytes[base..], filler])
+  trial += steps.write(:finish, 0, [], (trial.size - shift).floor_mod(steps.modulus))
   moved_steps(trial, first).first()?.end == trial.size
 }
 
