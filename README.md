@@ -211,7 +211,10 @@ These hold of the code that runs, with its tables and fast paths, for a detector
 - **A commoner shape's code is never longer,** given how often each shape was seen. Counting the
   shapes, and passing those counts on to make the model's code, are only tested.
 
-These hold of recordings:
+These hold of recordings. A *step* is a start, an exposure, a switch or a finish. It's *in place* if it's
+at the offset that its header was made for. Steps aren't in place once bytes before them are dropped or
+added, or if they were written by resuming after a step that wasn't in place, as a switch with a damaged
+header may not be. Finding those is only tested, and can fail, as REVIEWS.md shows.
 
 - **No bytes can crash or hang opening, reading or resuming,** given enough memory, and no step of
   writing can.
@@ -220,19 +223,21 @@ These hold of recordings:
   height, an exposure when the recording is full, and anything after the finish.
 - **Each step has its number and its packet or model,** within 12 bytes an exposure (16 for a packet
   over a megabyte) and 64 for another step. Adding a packet gives the same bytes as adding its exposure.
-- **A step whose bytes are untouched and in place is found,** whatever the other bytes are, unless an
-  earlier header that passes its check there covers it or is a finish.
+- **A step whose bytes are untouched and in place is found,** unless earlier bytes pass for a step
+  that overlaps it, or for a finish.
 - **A number gives only a packet that was found under that number,** and whose checksum is right for
   the last model found before it. If it's the only step found with that number, and the model has the
   recording's width and height, then `read` and `read_into` return exactly the exposure that was encoded.
 - **A number is out of range** exactly when it's negative or not below `exposure_count`.
 - **A resumed recorder goes on from what opening finds:** with that count, with the last model found, and,
   if the last step is in place, at the file's end. What's proved of each step holds for it too.
-- **Resuming's first bytes, 4 at most, complete no step** that was cut off after the last one found,
-  unless it's an exposure that has moved by another distance.
-- **A recording that opens is refused as finished exactly when a finish is found.** An unfinished one is
-  never refused if it ends with a whole step in place, its latest model loads and is for its detector,
-  and its count is within the limit. That one cut inside a step is never refused is only tested.
+- **Resuming's first bytes, 4 at most, never complete a step that was cut off** in place, after the last
+  one found. That the new steps' bytes don't complete it rests on its 32-bit check, and is only tested.
+- **A recording whose finish is found is never resumed,** and no other is refused as finished. That the
+  reason given is `Closed.finished`, and not `NotARecording`, is only tested.
+- **An unfinished recording that ends with a whole step in place can be resumed,** unless its latest model
+  is damaged or for another detector, or its count is over the limit. That one cut inside a step can be
+  resumed is only tested.
 
 The claims are in proved.stet, electrons.stet, recorder.stet, recording.stet, coder/steps.stet,
 coder/search.stet and coder/filler.stet, and the one on shapes is on `Code.learn` in coder/prefix.stet.
@@ -259,7 +264,8 @@ lemmas are in proofs/ and coder/proofs/. To read a file without its claims and p
 - **Damage to a recording doesn't pass for a step.** So that it costs only what it touches, and never
   gives another picture, rests on 32-bit checks too. The tests cut a recording at every length, flip
   bits, overwrite it with zeros, noise and its own bytes, and drop, repeat and swap its steps. Another
-  recording's steps can pass in the ways that NOTES.md gives.
+  recording's steps can pass in the ways that NOTES.md gives. Damage can cost all the later exposures if
+  their steps aren't in place.
 - **A resumed file opens as one recording,** with every exposure that it had and each new one. The tests
   resume at every length, after repeated crashes, with damage before and after, and with steps dropped,
   repeated and swapped. Later damage that writes just the bytes that a cut step lacked brings that step
