@@ -213,8 +213,8 @@ These hold of the code that runs, with its tables and fast paths, for a detector
 
 These hold of recordings. A *step* is a start, an exposure, a switch or a finish. It's *in place* if it's
 at the offset that its header was made for. Steps aren't in place once bytes before them are dropped or
-added, or if they were written by resuming after a step that wasn't in place, as a switch with a damaged
-header may not be. Finding those is only tested, and can fail, as REVIEWS.md shows.
+added. New steps may not be either, if you resume such a file, or one that ends in a damaged switch.
+Finding steps that aren't in place is only tested, and can fail, as REVIEWS.md shows.
 
 - **No bytes can crash or hang opening, reading or resuming,** given enough memory, and no step of
   writing can.
@@ -231,8 +231,9 @@ header may not be. Finding those is only tested, and can fail, as REVIEWS.md sho
 - **A number is out of range** exactly when it's negative or not below `exposure_count`.
 - **A resumed recorder goes on from what opening finds:** with that count, with the last model found, and,
   if the last step is in place, at the file's end. What's proved of each step holds for it too.
-- **Resuming's first bytes, 4 at most, never complete a step that was cut off** in place, after the last
-  one found. That the new steps' bytes don't complete it rests on its 32-bit check, and is only tested.
+- **Resuming's first bytes, 4 at most, never complete a step that was cut off** after the last one found,
+  if both are in place. That the new steps' bytes don't complete it rests on its 32-bit check, and is only
+  tested.
 - **A recording whose finish is found is never resumed,** and no other is refused as finished. That the
   reason given is `Closed.finished`, and not `NotARecording`, is only tested.
 - **An unfinished recording that ends with a whole step in place can be resumed,** unless its latest model
