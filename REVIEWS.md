@@ -50,3 +50,62 @@ Each was seen, and none is counted as a bug.
 - Noise as the only training exposure, at 65,536 × 1, 1 × 65,536, 65,536 × 33 and 5760 × 4092, then cut
   and resumed. The last trained in 4.5 s, opened in 0.63 s and resumed in 0.73 s.
 - A million training exposures (0.6 s), and a million steps with equal or far-spaced numbers (0.1 s).
+
+## 2027-01-08, again, at 13a5537
+Two more bugs, both in resuming a damaged recording. The code is the same as above, and so are A, B, R, En
+and *flip*. Xp has pixel 7 at 65,535 and pixel p at 1.
+
+### Bugs
+3. **After one flipped bit and a cut, resuming succeeds, and nothing that's written afterward can be read.**
+   Unlike bug 1, it takes no damage after the resume, and it can give a wrong picture.
+   - Input: write R as far as the switch to B, add X133, and cut its last byte, which leaves 2,383. Flip byte
+     1,221. Resume, which gives number 3, and append the first bytes. Add E3 to E1002, and finish.
+   - Right answer: finished, with E0 to E1002, as it is with X134 or without the flip. The ticket says that
+     the file opens as one recording, and by rule 8 the new steps, which nothing touched, can't be lost.
+   - What it did: it opened as unfinished, with 4 exposures, of which number 3 is damaged. Resuming again
+     gave out number 4. Any bit of bytes 1,221 to 1,224 does that, and so do 16 of the 4,088 Xp tried.
+   - With a switch to A in place of B, and X384, **number 3 gives the abandoned X384**, with no error, and
+     not E3. That's against rule 7.
+   - Misplaced steps do it too, with no flip. Swap E2's step with the switch, and the same 1,000 are lost. Or
+     record E0 to E3 and X384 with A, put the steps in the order 0, 2, 3, 1, 4, and cut the last byte. Resume,
+     add E4 to E1003, and finish. Those are all lost, number 4 gives X384, and E2 and E3, which read before
+     the resume, no longer do.
+   - A milder case: record E0 to E5 and X384 with A, drop E1's and E4's steps, and cut the last byte.
+     Resuming is refused as `out_of_step`, though with X385 it goes on and all the new exposures read.
+4. **Damage before a resume, and a flip within that same damage after it, lose all the new exposures.** It's
+   like bug 1, but has no switch.
+   - Input: record E0 to E5 with A, which takes 1,276 bytes. Overwrite the last 42 with bytes 1,171 to 1,212.
+     Resume, which gives number 4, add E4 to E1003, and finish. All 1,004 read back. Now flip byte 1,234.
+   - Right answer: still finished, with all 1,004, by rule 8. That byte is no exposure's own, nor a model's.
+   - What it did: it opened as unfinished, with 4 exposures and no error. A flip at any of 1,213 to 1,216,
+     1,234 to 1,237 or 1,255 to 1,258 loses the new exposures too.
+
+### For the owner to decide
+Each was seen, and none is counted as a bug.
+- **Should a whole, undamaged exposure's number be given out again?** Record E0 to E2 and X384 with A, and
+  drop E2's step. It opens with 2, and resuming gives 2. Add E2 to E9 and finish, and all 10 read. If E1's
+  step is then repeated, it opens as unfinished with 4, and number 3 gives X384, with no error.
+- **Should two slips far apart cost all that's between them?** Record E0 to E999 with A, and finish. Drop
+  E600's step and repeat E990's, which is as long, and 390 are damaged. README.md says that such a step
+  "usually costs no other exposure".
+- **Should a block that a copy skipped cost the rest of the run?** Remove bytes 4,096 to 8,191 of that
+  recording, as it was written. It opens as unfinished with 134, and nothing shows that more are there.
+- **Is a 32-bit check enough for "a recording that was merely cut off is never refused"?** README.md names
+  this gap. I searched for the numbers here, and chance would meet such a case one time in four billion.
+  Train on one empty exposure of 1024 × 1024, record 44,893 empty ones, and write 8 bytes of the finish.
+  Resume, and write 100 bytes of an exposure whose pixels are 2 below 9,928, and then 1 below 131,072.
+  Resuming is now refused as finished.
+- **Do very narrow detectors matter?** The same 300 random hits take 355 bytes at 256 × 256, 466 at
+  16,384 × 4, and 542 at 65,536 × 1. They're exact in each.
+
+### Tried, with nothing more found
+All of it was from a separate program that added the package by `stet add`.
+- README.md's three examples, which print what it says.
+- A recording of over 4 GiB, cut and resumed at 12 lengths around 2^32. It took 0.7 s to open or to resume.
+- Packets of 2 MiB and a byte either side, and a model of 6 MB, cut and resumed at 141 lengths near their ends.
+- Training, recording and resuming at 65,536 × 65,536, with a stuck column.
+- Training on 40 crowded exposures of 5760 × 4092. The model took 37 s and 4 GB, and saved as 137 MB.
+- 60,000 random runs with 782,613 resumes, which mixed cuts and switches with flips, zeros, 255s, noise and
+  copies of the file's own bytes, against a plain list of the steps. 31 broke rule 7 or 8. In 27, the file's
+  own steps had been copied over it, as in bug 4. In 3, a second flip undid the first after a resume, and in
+  1, damage completed a cut step, as NOTES.md says it can.
