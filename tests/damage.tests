@@ -1,6 +1,6 @@
 import electrons { Model, Recorder, Recording }
 import random
-import ./runs { blank, exposure, model_a, model_b, outline, sample_steps, trained }
+import ./runs { blank, exposure, model_a, model_b, outline, sample_steps, steps_of, trained }
 
 // The sample, with other bytes for one of its steps.
 fn sample_with(position: Int, bytes: [u8]) -> List<u8> {
@@ -63,12 +63,6 @@ test "an exposure that's overwritten with another, or with another's packet, is 
 test "a stray copy of the finish doesn't end the recording" {
   steps = sample_steps()
   expect outline(sample_with(2, steps[7] + steps[2][steps[7].size..])) == "0x234."
-}
-
-// An unfinished recording, step by step.
-fn steps_of(model: Model, exposures: [List<u16>]) -> List<List<u8>> {
-  var (recorder, start) = Recorder.start(model)
-  [start] + exposures.map(counts => recorder.add(counts))
 }
 
 fn noise() -> List<u16> {

@@ -1,7 +1,7 @@
 import electrons { NotARecording, Recorder, TooDamaged, WrongDetector, WrongSize }
-import ./runs { blank, exposure, model_a, model_b, outline, resume, sample_steps, trained }
-
-fn sample_up_to(size: Int) -> List<u8> { copy sample_steps().flatten()[..size] }
+import ./runs {
+  blank, exposure, model_a, model_b, outline, resume, sample_steps, sample_up_to, trained,
+}
 
 test "a recording that's resumed between steps has the bytes of one that never stopped" {
   var file = sample_up_to(1192)

@@ -37,6 +37,14 @@ pub fn sample_steps() -> List<List<u8>> {
   steps
 }
 
+// An unfinished recording, step by step.
+pub fn steps_of(model: Model, exposures: [List<u16>]) -> List<List<u8>> {
+  var (recorder, start) = Recorder.start(model)
+  [start] + exposures.map(counts => recorder.add(counts))
+}
+
+pub fn sample_up_to(size: Int) -> List<u8> { copy sample_steps().flatten()[..size] }
+
 // Resumes the file, and appends the bytes that come first.
 pub fn resume(edit file: List<u8>) -> Recorder {
   (recorder, first_bytes) = Recorder.resume(file)

@@ -1,0 +1,88 @@
+// Recordings that were damaged, or whose steps slipped, before they were resumed.
+
+import electrons { Recorder, Recording }
+import ./runs { exposure, model_a, model_b, outline, resume, sample_up_to, steps_of, with_hit }
+
+// The steps that add `exposure` of each next number, up to this count, and then finish.
+fn rest_of_run(edit recorder: Recorder, count: Int) -> List<u8> {
+  var bytes = List<u8>()
+  for number in recorder.exposure_count()..count { bytes += recorder.add(exposure(number)) }
+  bytes + recorder.finish()
+}
+
+// Opens a finished run of this many exposures, and returns the numbers that are damaged.
+fn damaged_numbers(bytes: [u8], count: Int) -> List<Int> {
+  recording = Recording.open(bytes)
+  expect recording.is_finished() and recording.exposure_count() == count
+
+  var damaged = List<Int>()
+  for number in 0..count {
+    counts = recording.read(number) catch _ {
+      damaged.push(number)
+      continue
+    }
+
+    expect counts == exposure(number)
+  }
+
+  damaged
+}
+
+// The sample as far as a switch whose check has a bit flipped, and then an exposure without its
+// last byte, which is 0.
+fn cut_after_bad_switch(is_to_b: Bool, bit: Int) -> List<u8> {
+  var file = sample_up_to(1213)
+  var recorder = resume(edit file)
+  file += recorder.switch(if is_to_b { model_b() } else { model_a() })
+  file += recorder.add(with_hit(if is_to_b { 133 } else { 384 }, 1))
+  expect file.pop() == 0
+  file[1221 + bit / 8] ^= u8(1) << (bit % 8)
+  file
+}
+
+test "a run goes on after a switch with a damaged header and a cut exposure" {
+  set_time_limit(120s)
+  is_to_b = each(true, false)
+  for bit in 0..32 {
+    var file = cut_after_bad_switch(is_to_b, bit)
+    var recorder = resume(edit file)
+    expect recorder.exposure_count() == 3
+
+    count = if bit == 0 { 1003 } else { 6 }
+    file += recorder.add_packet((if is_to_b { model_b() } else { model_a() }).encode(exposure(3)))
+    expect damaged_numbers(file + rest_of_run(edit recorder, count), count) == []
+  }
+}
+
+test "swapped steps and a cut exposure aren't resumed, since new steps would hide them" {
+  steps = steps_of(model_a(), List.filled_by(4, exposure) + [with_hit(384, 1)])
+  var file = [0, 1, 3, 4, 2, 5].flat_map(at => steps[at])
+  _ = file.pop()
+  expect outline(file) == "0x23"
+  expect Recorder.resume(file) fails :out_of_step
+}
+
+test "what's added after a switch with a damaged header doesn't depend on earlier exposures" {
+  set_time_limit(120s)
+  var file = sample_up_to(2359)
+  file[1221] ^= 1
+  var recorder = resume(edit file)
+  expect recorder.exposure_count() == 3
+
+  file += recorder.switch(model_a())
+  file += rest_of_run(edit recorder, 1003)
+  file[1192] ^= 1
+  expect damaged_numbers(file, 1003) == [2]
+}
+
+test "what's added after copies of earlier steps doesn't depend on them" {
+  set_time_limit(120s)
+  whole = steps_of(model_a(), List.filled_by(6, exposure)).flatten()
+  var file = concat([whole[..1234], whole[1171..1213]])
+  var recorder = resume(edit file)
+  expect whole.size == 1276 and recorder.exposure_count() == 4
+
+  file += rest_of_run(edit recorder, 1004)
+  file[1234] ^= 1
+  expect damaged_numbers(file, 1004) == []
+}
