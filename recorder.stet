@@ -90,10 +90,8 @@ pub fn Recorder.resume(bytes: [u8]) -> (Recorder, List<u8>)
     }
   }
 
-  // If the last step is in place, so is the next.
-  claim if succeeds and found.last()?.shift == 0 {
-    result.0.offset == (bytes.size + result.1.size) % steps.modulus
-  }
+  // The next step is in place, so it's found whatever becomes of the others.
+  claim if succeeds { result.0.offset == (bytes.size + result.1.size) % steps.modulus }
 
   recording = Recording.open(bytes)
   if recording.is_finished() { fail Closed.finished }

@@ -1,7 +1,9 @@
 // Recordings that were damaged, or whose steps slipped, before they were resumed.
 
 import electrons { Recorder, Recording }
-import ./runs { exposure, model_a, model_b, outline, resume, sample_up_to, steps_of, with_hit }
+import ./runs {
+  blank, exposure, model_a, model_b, outline, resume, sample_up_to, steps_of, trained, with_hit,
+}
 
 // The steps that add `exposure` of each next number, up to this count, and then finish.
 fn rest_of_run(edit recorder: Recorder, count: Int) -> List<u8> {
@@ -85,4 +87,90 @@ test "what's added after copies of earlier steps doesn't depend on them" {
   file += rest_of_run(edit recorder, 1004)
   file[1234] ^= 1
   expect damaged_numbers(file, 1004) == []
+}
+
+// Each names a step by how far it is from the last.
+type Position = Int where 0 <= it < 6
+
+type Mishap =
+  | flip(Position, u8)
+  | flip_check(Position)
+  | copy_over_end(Position, Position)
+  | drop(Position)
+  | repeat(Position, Position)
+  | swap(Position, Position)
+
+type Mishaps = List<Mishap> where it.size <= 3
+
+// Returns an unfinished run after these mishaps. Flips leave each byte's top bit alone.
+fn run_after(mishaps: Mishaps, switch_before: Position) -> List<u8> {
+  var (recorder, start) = Recorder.start(trained(64, 64, List.filled_by(3, exposure)))
+  var steps: List<List<u8>> = [start]
+  for number in 0..5 {
+    if number == 5 - switch_before { steps.push(recorder.switch(trained(64, 64, [blank()]))) }
+    steps.push(recorder.add(exposure(number)))
+  }
+
+  if switch_before == 0 { steps.push(recorder.switch(trained(64, 64, [blank()]))) }
+  for mishap in mishaps {
+    last = steps.size - 1
+    match mishap {
+      :flip(back, bit) => {
+        edit step = steps[last - back % steps.size]
+        step[bit / 7 % step.size] ^= u8(1) << (bit % 7)
+      }
+      :flip_check(back) => steps[last - back % steps.size][8] ^= 1
+      :copy_over_end(from, back) => {
+        source = steps[last - from % steps.size..].flatten()
+        kept = last - back % steps.size
+        for at in kept..=last {
+          for offset in 0..steps[at].size {
+            steps[at][offset] =
+              source[(steps[kept..at].sum(step => step.size) + offset) % source.size]
+          }
+        }
+      }
+      :drop(back) => _ = steps.remove(last - back % steps.size)
+      :repeat(from, back) =>
+        steps.insert(steps.size - back % steps.size, steps[last - from % steps.size])
+      :swap(first, second) => steps.swap(last - first % steps.size, last - second % steps.size)
+    }
+  }
+
+  steps.flatten()
+}
+
+test "whatever befell a file that's resumed, it loses nothing, and new steps depend on no old one" (
+  mishaps: Mishaps,
+  switch_before: Position,
+  lost: Position,
+) {
+  set_time_limit(120s)
+  var file = run_after(mishaps, switch_before)
+  file.truncate(file.size - lost)
+  (before, old_size) = (outline(file), file.size)
+  var recorder = resume(edit file) catch _ {
+    expect not mishaps.is_empty()
+    return
+  }
+
+  expect recorder.exposure_count() == before.size and outline(file) == before
+  file += recorder.add(exposure(8))
+  file += recorder.switch(trained(64, 64, [blank()]))
+  file += recorder.add(exposure(9)) + recorder.finish()
+
+  // A number that was damaged may have become readable.
+  after = outline(file)
+  expect after[before.size..] == "89."
+  for number, seen in before.bytes { expect after[number] == seen or seen == 'x' }
+
+  // Each old header is destroyed in turn. Exposure 8 may have its model there.
+  for at in 0..old_size {
+    if file[at] != 0xd7 { continue }
+    has_model = file[at + 1] % 4 is 1 | 2
+    file[at] ^= 128
+    seen = outline(file)[before.size..]
+    expect seen == "89." or (has_model and seen == "x9.")
+    file[at] ^= 128
+  }
 }
