@@ -97,12 +97,15 @@ of it. Then mix that as MurmurHash3 does, in 32 bits: `h ^= h >> 16`, `h *= 0x85
 
 ### Resuming
 A writer that resumes a recording goes on at the file's end, with the next number and the latest model.
-If the last step that's found has moved, as described below, it takes that distance off its offsets.
+It writes each step for its true offset, which hides any earlier ones that have moved, as described below.
+So it refuses a recording in which only a step that has moved gives some exposure.
 
-If there are any bytes after that step, it first writes a *filler*, so that a step that was cut off isn't
-completed by the next one's bytes. That's four bytes of 0, or of 255 if zeros would complete a step,
-either as they are or with any one bit flipped. A reader passes over the cut step and the filler as it
-does over damage.
+If there are any bytes after the last step that's found, it first writes a *filler*, so that a step that
+was cut off isn't completed by the next one's bytes. That's four bytes of 0, or of 255 if zeros would
+complete a step, either as they are or with any one bit flipped. A reader passes over the cut step and
+the filler as it does over damage.
+
+If the latest start or switch has moved, the writer then adds a switch to the same model.
 
 ### Finding the steps
 A step's check says where it was written, so a reader can work out how far it has *moved*. A header

@@ -28,6 +28,10 @@
 10. Resuming only appends. I never have to change or remove a byte that's already in my file.
 11. A recording that's never resumed has the same bytes as before there was resuming, and is written
     and read as fast.
+12. Once resuming accepts my file, every exposure that read before still reads, and each one that I add
+    reads back exactly. Rule 8 holds for the new ones, whatever befell the file before.
+13. A recording that was merely cut off is never refused, however often it has been resumed.
+14. Files that earlier versions wrote or resumed still give every exposure that they rightly gave.
 
 ## Other rules
 - By default a pixel is hot if it fired in at least half of the training exposures.
@@ -54,5 +58,4 @@
   its steps is left in place.
 - Resuming goes by what opening finds. So the numbers of last exposures whose damage looks like a cut
   are given out again, and if the last switch's header is lost, the model before it is the latest.
-- A recording whose steps were dropped, repeated or swapped is resumed, unless new steps wouldn't be found.
 - A full recording can be resumed, to switch or finish.

@@ -143,13 +143,17 @@ of the old pictures, and then you can't resume it. If the old one wasn't finishe
 | `NotARecording` | The bytes don't open |
 | `Closed.finished` | The recording is finished |
 | `TooDamaged.model_lost` | Its latest model is damaged |
-| `TooDamaged.out_of_step` | Its steps have moved or are forged, and stray ones at its end would hide new ones |
+| `TooDamaged.out_of_step` | Going on could lose exposures whose steps are out of place, as below, or its last steps are forged |
 | `Closed.full` | It's forged to have more than 4,294,967,295 exposures |
 
 - Pass the whole file, and append the first bytes once, before any step's. Otherwise the new steps aren't
   at their offsets, and can't be read. For the same reason, only one recorder may write to a file.
 - If the file ends with a whole step, there are no first bytes, and the recording is the same as if it
   had never stopped. Otherwise there are 4, and the step that was cut off stays in the file, unread.
+  If the latest model's step has moved, or seems to have, the first bytes also give that model again.
+- New steps would hide an exposure that reads only from a step that has moved, so such a file is refused.
+  That's usual once a step has been dropped or repeated. It's also so if an earlier version resumed the file
+  after a damaged switch or copied steps. It opens as before, and you go on in a new file.
 - Go by `exposure_count`, and not by what you think you wrote. Damage to the last exposures may look like
   a cut, and then their numbers are given out again.
 
@@ -213,8 +217,7 @@ These hold of the code that runs, with its tables and fast paths, for a detector
 
 These hold of recordings. A *step* is a start, an exposure, a switch or a finish. It's *in place* if it's
 at the offset that its header was made for. Steps aren't in place once bytes before them are dropped or
-added. New steps may not be either, if you resume such a file, or one that ends in a damaged switch.
-Finding steps that aren't in place is only tested, and can fail, as REVIEWS.md shows.
+added. Finding steps that aren't in place is only tested, and can fail.
 
 - **No bytes can crash or hang opening, reading or resuming,** given enough memory, and no step of
   writing can.
@@ -229,11 +232,13 @@ Finding steps that aren't in place is only tested, and can fail, as REVIEWS.md s
   the last model found before it. If it's the only step found with that number, and the model has the
   recording's width and height, then `read` and `read_into` return exactly the exposure that was encoded.
 - **A number is out of range** exactly when it's negative or not below `exposure_count`.
-- **A resumed recorder goes on from what opening finds:** with that count, with the last model found, and,
-  if the last step is in place, at the file's end. What's proved of each step holds for it too.
-- **Resuming's first bytes, 4 at most, never complete a step that was cut off** after the last one found,
-  if both are in place. That the new steps' bytes don't complete it rests on its 32-bit check, and is only
-  tested.
+- **A resumed recorder goes on from what opening finds:** with that count, and with the last model found.
+  What's proved of each step holds for it too.
+- **Its steps are in place, and so is its model,** which is either the last one found or is in the first
+  bytes. It's refused unless each number that reads has a step in place too.
+- **The 4 bytes that resuming puts after a cut never complete a step that was cut off,** if that's in place
+  and after the last one found. That the new steps' bytes don't complete it rests on its 32-bit check, and
+  is only tested.
 - **A recording whose finish is found is never resumed,** and no other is refused as finished. That the
   reason given is `Closed.finished`, and not `NotARecording`, is only tested.
 - **An unfinished recording that ends with a whole step in place can be resumed,** unless its latest model

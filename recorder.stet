@@ -33,7 +33,7 @@ TooDamaged is Shown {
   fn text(self) -> Text {
     match self {
       :model_lost => "the recording's latest model is damaged"
-      :out_of_step => "the recording ends in stray steps, which would hide new ones"
+      :out_of_step => "the recording has steps out of place, which going on could lose"
     }
   }
 }
@@ -65,7 +65,7 @@ pub fn Recorder.resume(bytes: [u8]) -> (Recorder, List<u8>)
   claim if succeeds {
     result.0.exposure_count() == Recording.open(bytes).exposure_count()
       and not result.0.is_finished
-      and result.1.size <= 4
+      and result.1.size <= result.0.model.to_bytes().size + 64
   }
 
   spec found = search.find_steps(bytes)
@@ -83,31 +83,46 @@ pub fn Recorder.resume(bytes: [u8]) -> (Recorder, List<u8>)
     }
   }
 
-  // Its first bytes never complete a step that was cut off.
+  // Its filler never completes a step that was cut off.
   claim every file: List<u8> {
-    if succeeds and file == bytes + result.1 and found.last() is some(last) {
+    if succeeds and file == bytes + result.1.first_items(4) and found.last() is some(last) {
       filler.completes_nothing(file, bytes.size, last)
     }
   }
 
   // The next step is in place, so it's found whatever becomes of the others.
-  claim if succeeds { result.0.offset == (bytes.size + result.1.size) % steps.modulus }
+  claim if succeeds {
+    result.0.offset == (bytes.size + result.1.size) % steps.modulus
+  }
+
+  // So is its model, which the first bytes give again if it has moved.
+  claim if succeeds {
+    if found.last_where(search.has_model)?.shift == 0 {
+      result.1.size <= 4
+    } else {
+      result.0.has_switched(bytes.size, result.1)
+    }
+  }
+
+  // So is each exposure that reads.
+  claim if succeeds { are_in_place(found, Recording.open(bytes).entries) }
 
   recording = Recording.open(bytes)
   if recording.is_finished() { fail Closed.finished }
   count = u32.of(recording.count) else fail Closed.full
   (some(last), some(latest)) =
-    (recording.last_step, recording.latest_model) else fail TooDamaged.model_lost
+    (recording.found.last(), recording.latest_model) else fail TooDamaged.model_lost
 
-  first_bytes = filler.choose(bytes, last) else fail TooDamaged.out_of_step
-  if last.shift != 0 and not search.would_go_on(bytes, last, first_bytes) {
-    fail TooDamaged.out_of_step
+  // A step that's in place hides all those before it that have moved.
+  if recording.has_moved_exposure { fail TooDamaged.out_of_step }
+  var first_bytes = filler.choose(bytes, last) else fail TooDamaged.out_of_step
+  offset = (bytes.size + first_bytes.size) % steps.modulus
+  var recorder = Recorder { model: recording.models[latest], count, offset, is_finished: false }
+  if recording.found.last_where(search.has_model)?.shift != 0 {
+    first_bytes += recorder.write(:switch, recorder.model.to_bytes())
   }
 
-  // New steps have to seem to have moved as far as the last. One that's in place would hide all
-  // those before it that have moved.
-  offset = (bytes.size + first_bytes.size - last.shift).floor_mod(steps.modulus)
-  (Recorder { model: recording.models[latest], count, offset, is_finished: false }, first_bytes)
+  (recorder, first_bytes)
 }
 
 // How many exposures the recording has, which is the next one's number.
@@ -196,6 +211,14 @@ spec fn Recorder.has_written(
 ) -> Bool {
   steps.is_step_of(bytes, kind, before.count, payload, before.offset)
     and @offset == (before.offset + bytes.size) % steps.modulus
+}
+
+// Whether these bytes, at this offset, are any filler and then a switch to the recorder's model.
+spec fn Recorder.has_switched(self, offset: Int, bytes: [u8]) -> Bool {
+  saved = @model.to_bytes()
+  start = bytes.size - steps.header_size(:switch, saved.size) - saved.size
+  0 <= start <= 4
+    and steps.is_step_of(bytes[start..], :switch, @count, saved, (offset + start) % steps.modulus)
 }
 
 spec fn Recorder.has_room(self) -> Bool { not @is_finished and @count < (1 << 32) - 1 }

@@ -26,7 +26,7 @@ BadExposure is Shown {
 pub type Recording {
   grid: Grid,
   count: Size,
-  last_step: Step?,
+  found: List<Step>,
   models: List<Model>,
 
   // The position of the last start or switch's model, unless that's lost.
@@ -34,6 +34,9 @@ pub type Recording {
 
   // It isn't a list by number, since a few bytes can say that there are billions of exposures.
   entries: Map<Int, Entry?>,
+
+  // Whether some number has its packet only from a step that has moved.
+  has_moved_exposure: Bool,
 }
   claim every model in @models { model.scheme.grid == @grid }
   claim if @latest_model is some(position) { position < @models.size }
@@ -69,8 +72,17 @@ pub fn Recording.open(bytes: [u8]) -> Recording fails NotARecording {
     every model: Model { not model.is_saved_as(saved_before(bytes, all, all.size)) }
   }
 
+  claim if succeeds {
+    if result.has_moved_exposure {
+      any step in all { step.shift != 0 }
+    } else {
+      are_in_place(all, result.entries)
+    }
+  }
+
   found = search.find_steps(bytes)
   var shelf = Shelf {}, entries = Map<Int, Entry?>(), current: Size? = none, count = 0
+  var has_moved_exposure = false
   for at, step in found {
     invariant shelf.has_at(current, saved_before(bytes, found, at))
     invariant are_recorded(bytes, found, shelf.models, entries)
@@ -99,6 +111,7 @@ pub fn Recording.open(bytes: [u8]) -> Recording fails NotARecording {
     match step.kind {
       :start | :switch => current = shelf.load(payload)
       :exposure => if current is some(model) and shelf.models[model].owns(payload) {
+        if step.shift != 0 and not entries.has(step.number) { has_moved_exposure = true }
         enter(step.number, Entry { model, packet: payload }, edit entries)
       }
       :finish => {}
@@ -114,10 +127,11 @@ pub fn Recording.open(bytes: [u8]) -> Recording fails NotARecording {
   Recording {
     grid: detector,
     count,
-    last_step: found.last(),
+    found,
     models: take shelf.models,
     latest_model: current,
     entries,
+    has_moved_exposure,
   }
 }
 
@@ -174,7 +188,7 @@ pub fn Recording.height(self) -> Side { @grid.height }
 
 // It counts those that are damaged too.
 pub fn Recording.exposure_count(self) -> Size { @count }
-pub fn Recording.is_finished(self) -> Bool { @last_step?.kind == :finish }
+pub fn Recording.is_finished(self) -> Bool { @found.last()?.kind == :finish }
 
 pub fn Recording.read(self, number: Int) -> List<u16> fails BadExposure {
   claim never panics

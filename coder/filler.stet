@@ -31,8 +31,11 @@ pub fn choose(bytes: [u8], last: Step) -> List<u8>? {
 
   if last.end == bytes.size { return List<u8>() }
   starts = nearly_whole(bytes, last.end)
+
+  // A step that's in place is always found, and so is one that has moved as far as the last.
+  shifts = Set<Offset>.of([0, last.shift])
   for filler in choices {
-    if is_safe(bytes, starts, filler, last.shift) { return copy filler[..] }
+    if is_safe(bytes, starts, filler, shifts) { return copy filler[..] }
   }
 
   none
@@ -43,7 +46,7 @@ pub fn choose(bytes: [u8], last: Step) -> List<u8>? {
 pub spec fn completes_nothing(file: [u8], cut: Size, last: Step) -> Bool {
   every start in last.end..cut {
     if steps.step_at(file, start) is some(step) and step.end > cut {
-      not passes(file, start, last.shift)
+      not passes(file, start, 0) and not passes(file, start, last.shift)
     }
   }
 }
@@ -82,20 +85,20 @@ fn nearly_whole(bytes: [u8], from: Size) -> List<Size> {
 }
 
 // Whether the filler completes none of these steps, even if any one of its bits is flipped later.
-fn is_safe(bytes: [u8], starts: [Size], filler: [u8; size], shift: Offset) -> Bool {
-  claim every file: List<u8> {
-    if result and file == bytes + filler[..] {
+fn is_safe(bytes: [u8], starts: [Size], filler: [u8; size], shifts: Set<Offset>) -> Bool {
+  claim every file: List<u8>, shift: Offset {
+    if result and file == bytes + filler[..] and shifts.has(shift) {
       every start in starts { not passes(file, start, shift) }
     }
   }
 
   base = starts.first() else return true
   var tail = concat([bytes[base..], filler])
-  if has_step(tail, base, starts, shift) { return false }
+  if has_step(tail, base, starts, shifts) { return false }
   for at in tail.size - size..tail.size {
     for bit in 0..8 {
       tail[at] ^= u8(1) << bit
-      if has_step(tail, base, starts, shift) { return false }
+      if has_step(tail, base, starts, shifts) { return false }
       tail[at] ^= u8(1) << bit
     }
   }
@@ -104,9 +107,10 @@ fn is_safe(bytes: [u8], starts: [Size], filler: [u8; size], shift: Offset) -> Bo
 }
 
 // Whether a header at one of these starts passes its check. `tail` is the file from `base` on.
-fn has_step(tail: [u8], base: Size, starts: [Size], shift: Offset) -> Bool {
-  claim every file: List<u8>, start: Size {
+fn has_step(tail: [u8], base: Size, starts: [Size], shifts: Set<Offset>) -> Bool {
+  claim every file: List<u8>, start: Size, shift: Offset {
     if not result
+        and shifts.has(shift)
         and starts.has(start)
         and base <= start
         and base <= file.size
@@ -119,6 +123,6 @@ fn has_step(tail: [u8], base: Size, starts: [Size], shift: Offset) -> Bool {
 
   starts.any(start => {
     step = steps.step_at(tail, start - base) else return false
-    step.kind != :exposure or (step.shift + base) % steps.modulus == shift
+    step.kind != :exposure or shifts.has((step.shift + base) % steps.modulus)
   })
 }

@@ -10,6 +10,13 @@ pub fn find_steps(bytes: [u8]) -> List<Step> {
   claim every start in 0..bytes.size { is_covered(bytes, result, start) }
   claim are_in_order(result)
 
+  // None that has moved comes before one that's in place.
+  claim every at, step in result {
+    if step.shift == 0 {
+      every before in 0..at { result[before].shift == 0 }
+    }
+  }
+
   var found = steps_in_place(bytes)
   if found.is_empty() and next_step(bytes, 0, has_model) is some(first) { found.push(first) }
   if found.last() is some(last) and last.kind != :finish { found += moved_steps(bytes, last) }
@@ -29,29 +36,6 @@ pub fn model_steps(bytes: [u8]) -> List<Step> {
   }
 
   found
-}
-
-// Whether the search would go straight from its last step, which has moved, to one that has moved
-// as far and is appended after this filler. A stray start between them would stop it.
-pub fn would_go_on(bytes: [u8], last: Step, filler: [u8]) -> Bool {
-  require last.end <= bytes.size
-  claim never panics
-  claim terminates
-
-  // The trial leaves out all that's before the last step.
-  base = last.start
-  shift = (last.shift - base).floor_mod(steps.modulus)
-  first = Step {
-    ..last,
-    start: 0,
-    payload_start: last.payload_start - base,
-    end: last.end - base,
-    shift,
-  }
-
-  var trial = concat([bytes[base..], filler])
-  trial += steps.write(:finish, 0, [], (trial.size - shift).floor_mod(steps.modulus))
-  moved_steps(trial, first).first()?.end == trial.size
 }
 
 pub spec fn is_there(bytes: [u8], step: Step) -> Bool {
@@ -78,7 +62,7 @@ pub fn has_model(step: Step) -> Bool { step.kind is :start | :switch }
 fn steps_in_place(bytes: [u8]) -> List<Step> {
   claim never panics
   claim terminates
-  claim every step in result { is_there(bytes, step) }
+  claim every step in result { is_there(bytes, step) and step.shift == 0 }
   claim every start in 0..bytes.size { is_covered(bytes, result, start) }
   claim are_in_order(result)
 

@@ -52,6 +52,15 @@ spec fn are_recorded(
   }
 }
 
+// Whether each number that has an entry has a step in place.
+spec fn are_in_place(found: [Step], entries: Map<Int, Entry?>) -> Bool {
+  every number: Int {
+    if entries.has(number) {
+      any step in found { is_numbered(step, number) and step.shift == 0 }
+    }
+  }
+}
+
 // Whether the step at this position is the only one with its number, and is this model's packet.
 spec fn is_readable(bytes: [u8], found: [Step], at: Int, model: Model) -> Bool {
   step = found.get(at) else return false
@@ -78,11 +87,11 @@ spec fn Recording.holds(self, number: Int, model: Model, packet: [u8]) -> Bool {
   0 <= number < @count and is_entered(@models, @entries, number, model, packet)
 }
 
-// Whether it has the last of these steps, and its latest model is the one that was saved last.
+// Whether it has these steps, and its latest model is the one that was saved last.
 // That's lost only if it's damaged or for another detector.
 spec fn Recording.ends_as(self, bytes: [u8], found: [Step]) -> Bool {
   saved = saved_before(bytes, found, found.size)
-  if @last_step != found.last() or saved.size > 1 << 48 { return false }
+  if @found != found or saved.size > 1 << 48 { return false }
   if @latest_model is some(position) { return @models[position].is_saved_as(saved) }
   every model: Model { not model.is_saved_as(saved) or model.scheme.grid != @grid }
 }

@@ -1,6 +1,7 @@
 // Recordings that were damaged, or whose steps slipped, before they were resumed.
 
 import electrons { Recorder, Recording }
+import ../coder/steps { modulus, step_at, write }
 import ./runs {
   blank, exposure, model_a, model_b, outline, resume, sample_up_to, steps_of, trained, with_hit,
 }
@@ -173,4 +174,32 @@ test "whatever befell a file that's resumed, it loses nothing, and new steps dep
     expect seen == "89." or (has_model and seen == "x9.")
     file[at] ^= 128
   }
+}
+
+test "a crash while the first bytes give the model again is resumed too" {
+  set_time_limit(120s)
+  var once = cut_after_bad_switch(true, 0)
+  old_size = once.size
+  _ = resume(edit once)
+  for size in old_size..=once.size {
+    if old_size + 24 < size < once.size - 8 { continue }
+    var file = copy once[..size]
+    var recorder = resume(edit file)
+    file += recorder.add_packet(model_b().encode(exposure(3)))
+    expect outline(file) == "0123"
+  }
+}
+
+// An earlier version wrote new steps as if they had moved as far as the last one that it found.
+test "exposures that were written out of place still read, and aren't hidden by resuming" {
+  var file = sample_up_to(2359)
+  file[1221] ^= 1
+  shift = (try step_at(file, 1213)).shift
+  for number in 3..6 {
+    offset = (file.size - shift).floor_mod(modulus)
+    file += write(:exposure, u32(number), model_b().encode(exposure(number)), offset)
+  }
+
+  expect outline(file) == "012345"
+  expect Recorder.resume(file) fails :out_of_step
 }

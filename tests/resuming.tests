@@ -109,5 +109,5 @@ test "an old run that wasn't emptied from the file passes for the rest of the ne
 test "the failures of resuming say what went wrong" {
   expect "{TooDamaged.model_lost}" == "the recording's latest model is damaged"
   expect "{TooDamaged.out_of_step}"
-    == "the recording ends in stray steps, which would hide new ones"
+    == "the recording has steps out of place, which going on could lose"
 }

@@ -91,19 +91,22 @@ fn outline_once_resumed(order: Str) -> Text {
 }
 
 test outline_once_resumed {
-  "S02W34"   => "0x2349."
-  "S0112W34" => "012349."
-  "S021W34"  => "0xx349."
-  "S011"     => "019."
-  "SS"       => "9."
-  "S01S"     => "019."
-  "012W34"   => "xxx349."
+  "S021W34" => "0xx349."
+  "S01201"  => "0129."
+  "S01W"    => "01x9."
+  "S011"    => "019."
+  "SS"      => "9."
+  "S01S"    => "019."
 }
 
 test "slipped steps aren't resumed if they're finished, or new ones couldn't be read" {
   expect Recorder.resume(arranged("S02W34F")) fails :finished
   expect Recorder.resume(arranged("0S12")) fails :model_lost
-  expect Recorder.resume(arranged("S02W34S")) fails :out_of_step
+}
+
+test "slipped steps aren't resumed if new ones would hide an exposure that has moved" {
+  order = each("S02W34", "S0112W34", "012W34", "S02W34S")
+  expect Recorder.resume(arranged(order)) fails :out_of_step
 }
 
 test "however the steps slip and are cut, resuming loses no exposure, old or new" (
