@@ -113,3 +113,12 @@ test "however often a run crashes, it has just the exposures that were written w
   expect recording.is_finished() and recording.exposure_count() == added.size
   for number, (_, counts) in added { expect recording.read(number) == counts }
 }
+
+test "an exposure that's cut off at the same byte again and again doesn't take a number" {
+  var file = copy sample_steps().flatten()[..1171]
+  for _ in 0..4 {
+    var recorder = resume(edit file)
+    expect recorder.exposure_count() == 1 and outline(file) == "0"
+    file += recorder.add(exposure(1))[..17]
+  }
+}
