@@ -1,7 +1,10 @@
 // Recordings that were cut inside a step and resumed, and then cut again or damaged.
 
 import electrons { Recorder, Recording }
-import ./runs { blank, exposure, model_a, outline, resume, sample_steps, trained, with_hit }
+import ../coder/steps { Kind }
+import ./runs {
+  blank, exposure, model_a, outline, resume, sample_steps, sample_up_to, trained, with_hit,
+}
 
 test "an exposure that lacks its last byte never comes back, whatever that byte is" {
   set_time_limit(120s)
@@ -115,10 +118,35 @@ test "however often a run crashes, it has just the exposures that were written w
 }
 
 test "an exposure that's cut off at the same byte again and again doesn't take a number" {
-  var file = copy sample_steps().flatten()[..1171]
+  var file = sample_up_to(1171)
   for _ in 0..4 {
     var recorder = resume(edit file)
     expect recorder.exposure_count() == 1 and outline(file) == "0"
     file += recorder.add(exposure(1))[..17]
+  }
+}
+
+// Equal steps that are cut alike agree on their checks, where different ones would only by chance.
+test "however the same step is cut each time it's tried, the recording is as it was" {
+  set_time_limit(120s)
+  (size, kept) = each((1152, ""), (1171, "0"))
+  (model, kind) = (model_a(), each(Kind.exposure, :switch, :finish))
+  var files: List<List<u8>> = [sample_up_to(size)]
+  for _ in 0..5 {
+    var longer = List<List<u8>>()
+    for edit file in files {
+      var recorder = resume(edit file)
+      expect recorder.exposure_count() == kept.size and outline(file) == kept
+
+      step = match kind {
+        :exposure => recorder.add(exposure(1))
+        :switch => recorder.switch(model)
+        else => recorder.finish()
+      }
+
+      for lost in [1, 4, 8, 12] { longer.push(file + step[..step.size - lost]) }
+    }
+
+    files = longer
   }
 }
