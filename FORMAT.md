@@ -118,7 +118,8 @@ and is wrong, isn't a step.
    was taken, for those that have moved as far as the last. Also follow the headers that come end to
    end from there. Among those, take any switch or finish. Take an exposure if its number isn't the
    next in turn, and the step after it has moved just as far. Stop at a finish, or at a start that
-   doesn't follow a start, since that's another run.
+   doesn't follow a start, since that's another run. Then leave out any of these exposures that ends
+   with a filler, since it was cut off.
 
 The recording has as many exposures as the highest number among those steps implies. One is damaged
 unless its packet's checksum is right for the latest start or switch that was taken before it, and no

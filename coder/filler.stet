@@ -11,6 +11,8 @@ const size = 4
 // No byte is within a bit of both, so a step that was cut off can rule out only one of them.
 const choices: [[u8; size]; 2] = [[0; size], [255; size]]
 
+pub fn is_at_end_of(bytes: [u8]) -> Bool { choices.any(filler => bytes.ends_with(filler)) }
+
 // Returns the bytes to append, given the last step that was found. It's none only for forged
 // headers.
 pub fn choose(bytes: [u8], last: Step) -> List<u8>? {

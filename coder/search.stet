@@ -1,5 +1,6 @@
 // Finds a recording's steps among bytes that may be cut or damaged.
 
+import ./filler
 import ./steps { Step }
 
 // Returns the recording's steps in the order of their bytes. Only the last can be a finish.
@@ -104,7 +105,8 @@ fn moved_steps(bytes: [u8], last: Step) -> List<Step> {
     if step.kind == :start and previous.kind != :start { break }
 
     if step.shift == shift or has_moved(bytes, previous, step) {
-      found.push(step)
+      // Cut copies of one exposure seem to have moved equally far, once fillers make up their size.
+      if step.kind != :exposure or not filler.is_at_end_of(step.payload(bytes)) { found.push(step) }
       if step.kind == :finish { break }
       (shift, at) = (step.shift, step.end)
     } else {
