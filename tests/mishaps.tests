@@ -203,3 +203,10 @@ test "exposures that were written out of place still read, and aren't hidden by 
   expect outline(file) == "012345"
   expect Recorder.resume(file) fails :out_of_step
 }
+
+test "a cut exposure isn't completed when it and the one before it have moved" {
+  steps = steps_of(model_a(), List.filled_by(3, exposure) + [with_hit(384, 1)])
+  var file = [0, 1, 3, 4].flat_map(at => steps[at])
+  expect file.pop() == 0 and outline(file) == "0"
+  expect resume(edit file).exposure_count() == 1 and outline(file) == "0"
+}
