@@ -210,3 +210,25 @@ test "a cut exposure isn't completed when it and the one before it have moved" {
   expect file.pop() == 0 and outline(file) == "0"
   expect resume(edit file).exposure_count() == 1 and outline(file) == "0"
 }
+
+test "whichever steps come before a cut one, no filler brings it back, even with a bit flipped" {
+  set_time_limit(120s)
+  steps = steps_of(model_a(), List.filled_by(3, exposure) + [with_hit(384, 1)])
+
+  // There are up to three, each of which is any of the whole exposures.
+  for choice in 0..64 {
+    middle =
+      [choice % 4, choice / 4 % 4, choice / 16].filter(at => at > 0).flat_map(at => steps[at])
+    var file = concat([steps[0], middle, steps[4]])
+    expect file.pop() == 0
+    (before, cut) = (outline(file), file.size)
+    _ = resume(edit file) catch :out_of_step { continue }
+
+    expect outline(file) == before
+    for bit in 0..8 {
+      file[cut] ^= u8(1) << bit
+      expect outline(file) == before
+      file[cut] ^= u8(1) << bit
+    }
+  }
+}
