@@ -34,8 +34,9 @@ pub fn choose(bytes: [u8], last: Step) -> List<u8>? {
   if last.end == bytes.size { return List<u8>() }
   starts = nearly_whole(bytes, last.end)
 
-  // A step that's in place is always found, and so is one that has moved as far as the last.
-  shifts = Set<Offset>.of([0, last.shift])
+  // A step is found if it's in place, or has moved as far as the last or as the one just before it.
+  var shifts = Set<Offset>.of([0, last.shift])
+  if not starts.is_empty() { shifts.extend(shifts_before_cut(bytes, last.end)) }
   for filler in choices {
     if is_safe(bytes, starts, filler, shifts) { return copy filler[..] }
   }
@@ -84,6 +85,27 @@ fn nearly_whole(bytes: [u8], from: Size) -> List<Size> {
   }
 
   starts
+}
+
+// Returns how far each step from this offset on has moved, if the next in turn is cut off.
+fn shifts_before_cut(bytes: [u8], from: Size) -> List<Offset> {
+  claim never panics
+  claim terminates
+
+  var shifts = List<Offset>(), at = from
+  while at < bytes.size {
+    at += bytes[at..].find(steps.mark) else break
+    if steps.step_at(bytes, at) is some(step)
+        and steps.fields_at(bytes, step.end) is some(next)
+        and next.number == step.count_after()
+        and next.end > bytes.size {
+      shifts.push(step.shift)
+    }
+
+    at += 1
+  }
+
+  shifts
 }
 
 // Whether the filler completes none of these steps, even if any one of its bits is flipped later.
