@@ -1,7 +1,8 @@
 // Recordings that lost or gained bytes, so that whole exposures lie beyond what opening finds.
 
 import electrons { Recorder, Recording }
-import ./runs { exposure, model_a }
+import ../coder/search
+import ./runs { blank, exposure, model_a, outline, resume, sample_up_to, trained }
 
 test "a run isn't resumed if a copy skipped a block, or a step was begun twice" {
   set_time_limit(120s)
@@ -16,4 +17,73 @@ test "a run isn't resumed if a copy skipped a block, or a step was begun twice" 
   expect not recording.is_finished() and recording.exposure_count() == count
   for number in 0..count { expect recording.read(number) == exposure(number) }
   expect Recorder.resume(file) fails :out_of_step
+}
+
+// Whether two of these steps, of exposures from 0 on, are end to end beyond what opening finds,
+// with numbers that it doesn't count.
+fn has_uncounted_pair(file: [u8], exposures: [List<u8>]) -> Bool {
+  rest = file[found_end(file)..]
+  uncounted = exposures[Recording.open(file).exposure_count()..]
+  uncounted.any(first => uncounted.any(second => rest.contains(first + second)))
+}
+
+fn found_end(file: [u8]) -> Size { search.find_steps(file).last()?.end else panic("it opens") }
+
+type Number = Int where 0 <= it < 5
+type Numbers = List<Number> where it.size <= 4
+
+test "in any order, two whole exposures end to end never have their numbers given out again" (
+  kept: Number,
+  torn: u8,
+  has_switch: Bool,
+  order: Numbers,
+) {
+  set_time_limit(120s)
+  var (recorder, file) = Recorder.start(trained(64, 64, [blank()]))
+  var exposures = List.filled_by(kept, number => recorder.add(exposure(number)))
+  file += exposures.flatten()
+
+  // Part of a step may keep opening from following the others.
+  exposures.push(recorder.add(exposure(kept)))
+  file += exposures[kept][..torn % exposures[kept].size]
+  if has_switch { file += recorder.switch(trained(64, 64, [exposure(0)])) }
+  for number in kept + 1..kept + 6 { exposures.push(recorder.add(exposure(number))) }
+  file += order.flat_map(number => exposures[kept + 1 + number])
+
+  if has_uncounted_pair(file, exposures) { expect Recorder.resume(file) fails :out_of_step }
+}
+
+test "a run that lost bytes, and its switch with them, is refused just if such a pair is left" {
+  set_time_limit(120s)
+  var (recorder, start) = Recorder.start(model_a())
+  var exposures = List.filled_by(3, number => recorder.add(exposure(number)))
+  before_switch = start + exposures.flatten()
+  switch = recorder.switch(trained(64, 64, [blank()]))
+  exposures += List.filled_by(3, number => recorder.add(exposure(3 + number)))
+  whole = concat([before_switch, switch, exposures[3..].flatten()])
+
+  // The bytes end inside an exposure's header, and go on from up to 90 before the end.
+  for end in [1153, 1160, 1176, 1197] {
+    for restart in whole.size - 90..=whole.size {
+      file = concat([whole[..end], whole[restart..]])
+      is_refused = {
+        _ = Recorder.resume(file)
+        false
+      } catch :out_of_step {
+        true
+      }
+
+      expect is_refused == has_uncounted_pair(file, exposures)
+    }
+  }
+}
+
+test "last exposures that are damaged still look like a cut" {
+  var file = sample_up_to(2415)
+  file[2411] ^= 1
+  (also, expected) = each((false, "01239."), (true, "0129."))
+  if also { file[2383] ^= 1 }
+
+  var recorder = resume(edit file)
+  expect outline(concat([file, recorder.add(exposure(9)), recorder.finish()])) == expected
 }
