@@ -100,6 +100,11 @@ A writer that resumes a recording goes on at the file's end, with the next numbe
 It writes each step for its true offset, which hides any earlier ones that have moved, as described below.
 So it refuses a recording in which only a step that has moved gives some exposure.
 
+It also refuses one in which two whole exposures lie end to end after the last step that's found, and
+neither number is below the count. They're whole if they've moved equally far and their numbers are in a
+row, or if both packets' checksums are right for the last model before them. So that forged headers can't
+slow it, it checks such packets only up to four times the bytes that follow that last step.
+
 If there are any bytes after the last step that's found, it first writes a *filler*, so that a step that
 was cut off isn't completed by the next one's bytes. That's four bytes of 0, or of 255 if zeros would
 complete a step, either as they are or with any one bit flipped. A reader passes over the cut step and

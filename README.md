@@ -154,6 +154,10 @@ of the old pictures, and then you can't resume it. If the old one wasn't finishe
 - New steps would hide an exposure that reads only from a step that has moved, so such a file is refused.
   That's usual once a step has been dropped or repeated. It's also so if an earlier version resumed the file
   after a damaged switch or copied steps. It opens as before, and you go on in a new file.
+- A file that lost a block may open as if it were cut there. It's refused if two whole exposures lie end to
+  end after the last step that opening finds, with numbers that would be given out again. They stay unread,
+  since they could be another run's. A lone one doesn't count. Nor do two that weren't written in a row, unless
+  both were made with the last model before them in the file.
 - Go by `exposure_count`, and not by what you think you wrote. Damage to the last exposures may look like
   a cut, and then their numbers are given out again.
 

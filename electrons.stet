@@ -22,6 +22,7 @@ import ./coder/filler
 import ./coder/grid { Grid }
 import ./coder/hot
 import ./coder/layout { Layout }
+import ./coder/leftovers
 import ./coder/lookups { Lookups }
 import ./coder/model_file
 import ./coder/shapes

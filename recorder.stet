@@ -115,11 +115,16 @@ pub fn Recorder.resume(bytes: [u8]) -> (Recorder, List<u8>)
 
   // A step that's in place hides all those before it that have moved.
   if recording.has_moved_exposure { fail TooDamaged.out_of_step }
+  model = recording.models[latest]
+  if leftovers.has_uncounted_pair(bytes, last.end, count, model.fingerprint) {
+    fail TooDamaged.out_of_step
+  }
+
   var first_bytes = filler.choose(bytes, last) else fail TooDamaged.out_of_step
   offset = (bytes.size + first_bytes.size) % steps.modulus
-  var recorder = Recorder { model: recording.models[latest], count, offset, is_finished: false }
+  var recorder = Recorder { model, count, offset, is_finished: false }
   if recording.found.last_where(search.has_model)?.shift != 0 {
-    first_bytes += recorder.write(:switch, recorder.model.to_bytes())
+    first_bytes += recorder.write(:switch, model.to_bytes())
   }
 
   (recorder, first_bytes)

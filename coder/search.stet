@@ -127,7 +127,7 @@ fn has_moved(bytes: [u8], previous: Step, step: Step) -> Bool {
 }
 
 // Returns the first step that's wanted, of those that start at `from` or later.
-fn next_step(bytes: [u8], from: Size, is_wanted: pure fn(Step) -> Bool) -> Step? {
+pub fn next_step(bytes: [u8], from: Size, is_wanted: pure fn(Step) -> Bool) -> Step? {
   claim terminates
   claim if result is some(step) {
     from <= step.start and is_there(bytes, step) and is_wanted(step)

@@ -129,6 +129,10 @@ fn check_slow_bytes() {
 
   open_quickly("scattered numbers", scattered)
 
+  // Each of these ends where another starts, so resuming has to look at them as a pair.
+  paired = copy steps.write(:exposure, 7, List.filled(12 << 16, u8(0)), 0)[..12]
+  open_quickly("pairs", start + paired.repeat(size / 12))
+
   // Each of these lacks just its last byte, so resuming has to try its filler on them all.
   var waiting = copy start
   while waiting.size < size {
