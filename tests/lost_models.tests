@@ -1,7 +1,10 @@
 // Recordings whose last switch is damaged, or was cut off.
 
 import electrons { Recorder }
-import ./runs { exposure, model_a, outline, resume, sample_up_to }
+import random
+import ./runs {
+  blank, exposure, model_a, model_b, outline, resume, sample_up_to, trained, with_hit,
+}
 
 test "resuming is refused if a bit is flipped in the latest model's last four bytes" {
   var file = sample_up_to(each(2359, 2387, 2415))
@@ -21,4 +24,100 @@ test "a switch that was cut off isn't a damaged model, even once it has been res
   }
 
   expect outline(file) == "01234"
+}
+
+fn is_model_lost(file: [u8]) -> Bool {
+  _ = Recorder.resume(file) catch :model_lost { return true }
+  false
+}
+
+test "a flipped bit stops resuming just if it's in the latest model" {
+  set_time_limit(120s)
+
+  // The file ends with the switch, inside the next exposure, or after another.
+  var file = sample_up_to(each(2359, 2386, 2415))
+  for at in 1192..file.size {
+    for bit in 0..8 {
+      if 1233 <= at < 2351 and at % 64 != 8 * bit { continue }
+      file[at] ^= u8(1) << bit
+      expect is_model_lost(file) == (1229 <= at < 2359)
+      file[at] ^= u8(1) << bit
+    }
+  }
+}
+
+type Filling = zeros | ones | noise
+type After = nothing | exposures | cut_switch
+
+test "an overwritten model is never passed over, unless a cut could have left those bytes" (
+  is_checksum_hit: Bool,
+  back: u8,
+  length: u8,
+  filling: Filling,
+  after: After,
+) {
+  set_time_limit(120s)
+  (older, newer) = (trained(64, 64, [exposure(0)]), trained(64, 64, [blank()]))
+  var (recorder, whole) = Recorder.start(older)
+  whole += recorder.switch(newer)
+  end = whole.size - if is_checksum_hit { back % 4 } else { back }
+  model_end = whole.size
+  if after != :nothing {
+    whole += recorder.add(exposure(0)) + recorder.add(exposure(1))
+  }
+
+  if after == :cut_switch { whole += recorder.switch(older)[..100] }
+
+  var file = copy whole, rng = random.new(length)
+  for at in end - 1 - length..end {
+    file[at] = match filling {
+      :zeros => 0
+      :ones => 255
+      :noise => u8(rng.between(1, 254))
+    }
+  }
+
+  // A cut leaves fillers at the end, and no exposures of the new model.
+  could_be_cut = filling != :noise and end == model_end and after == :nothing
+  expect is_model_lost(file) == (file != whole and not could_be_cut)
+}
+
+test "a flip is told from a cut, even if it makes the model end as a filler does" {
+  last_byte = each(u8(1), 254)
+  var pixel = 0
+  while trained(64, 64, [with_hit(pixel, 1)]).to_bytes().last() != last_byte { pixel += 1 }
+
+  var (recorder, file) = Recorder.start(model_a())
+  file += recorder.switch(trained(64, 64, [with_hit(pixel, 1)]))
+  file[file.size - 1] ^= 1
+  expect is_model_lost(file)
+}
+
+test "a damaged switch to the same model is refused, as for its other bytes" {
+  var (recorder, file) = Recorder.start(model_a())
+  file += recorder.switch(model_a())
+  file[file.size - each(1, 4, 5)] ^= 1
+  expect is_model_lost(file + recorder.add(exposure(0)))
+}
+
+test "damage to a filler, or to what follows, doesn't make a cut switch the latest model" {
+  set_time_limit(120s)
+  var file = sample_up_to(2359 - each(1, 4, 5))
+  cut = file.size
+  var recorder = resume(edit file)
+  file += recorder.add(exposure(3)) + recorder.add(exposure(4))
+  for at in cut..file.size {
+    file[at] ^= 1
+    expect not is_model_lost(file)
+    file[at] ^= 1
+  }
+}
+
+test "a model that's damaged doesn't stop resuming once there's a later one" {
+  var file = sample_up_to(2415)
+  var recorder = resume(edit file)
+  file += recorder.switch(model_b())
+  file[2358] ^= 1
+  recorder = resume(edit file)
+  expect outline(file + recorder.add_packet(model_b().encode(exposure(5)))) == "012xx5"
 }
