@@ -105,6 +105,13 @@ neither number is below the count. They're whole if they've moved equally far an
 row, or if both packets' checksums are right for the last model before them. So that forged headers can't
 slow it, it checks such packets only up to four times the bytes that follow that last step.
 
+It refuses a damaged latest model, even if the switch isn't found because its last four bytes are wrong.
+Such a switch's check is still its digest plus its offset, and the digest still gives the fingerprint. If
+it lies between the steps that were found, it's damaged when a later packet is right for it, and was cut
+off when one is right for the model before. Failing that, it was cut off if fillers could account for its
+wrong bytes, and they're wrong by more than one bit. Otherwise it's damaged, unless it may be the header
+that's wrong: the model's own checksum is right, or neither its other bytes nor a next mark bear it out.
+
 If there are any bytes after the last step that's found, it first writes a *filler*, so that a step that
 was cut off isn't completed by the next one's bytes. That's four bytes of 0, or of 255 if zeros would
 complete a step, either as they are or with any one bit flipped. A reader passes over the cut step and

@@ -154,6 +154,9 @@ of the old pictures, and then you can't resume it. If the old one wasn't finishe
 - New steps would hide an exposure that reads only from a step that has moved, so such a file is refused.
   That's usual once a step has been dropped or repeated. It's also so if an earlier version resumed the file
   after a damaged switch or copied steps. It opens as before, and you go on in a new file.
+- Where damage can't be told from a switch that was cut off, resuming goes on with the model before. That's
+  so if a model's last bytes became 0 or 255, as a crash leaves them, and no later exposure was made with it.
+  It also goes on with the model before if the switch's header is lost. One flipped bit in a model is always told.
 - A file that lost a block may open as if it were cut there. It's refused if two whole exposures lie end to
   end after the last step that opening finds, with numbers that would be given out again. They stay unread,
   since they could be another run's. A lone one doesn't count. Nor do two that weren't written in a row, unless
@@ -246,8 +249,8 @@ added. Finding steps that aren't in place is only tested, and can fail.
 - **A recording whose finish is found is never resumed,** and no other is refused as finished. That the
   reason given is `Closed.finished`, and not `NotARecording`, is only tested.
 - **An unfinished recording that ends with a whole step in place can be resumed,** unless its latest model
-  is damaged or for another detector, or its count is over the limit. That one cut inside a step can be
-  resumed is only tested.
+  is damaged or for another detector, a later switch is damaged or was cut off, or its count is over the
+  limit. That one cut inside a step can be resumed is only tested, and so is one with a cut switch.
 
 The claims are in proved.stet, electrons.stet, recorder.stet, recording.stet, coder/steps.stet,
 coder/search.stet and coder/filler.stet, and the one on shapes is on `Code.learn` in coder/prefix.stet.

@@ -75,9 +75,11 @@ pub fn Recorder.resume(bytes: [u8]) -> (Recorder, List<u8>)
 
   claim fails NotARecording or (fails :finished) == (found.last()?.kind == :finish)
 
-  // It isn't refused if it ends with a step that's in place, and its latest model loads.
+  // It isn't refused if it ends with a step that's in place, and the last switch whose header
+  // is whole has a model that loads.
   claim every model: Model {
     if ends_between_steps(bytes, found)
+        and not leftovers.passes_over_switch(bytes, found)
         and model.is_saved_as(saved_before(bytes, found, found.size)) {
       succeeds or not Recording.open(bytes).could_take(model)
     }
@@ -113,9 +115,13 @@ pub fn Recorder.resume(bytes: [u8]) -> (Recorder, List<u8>)
   (some(last), some(latest)) =
     (recording.found.last(), recording.latest_model) else fail TooDamaged.model_lost
 
+  model = recording.models[latest]
+  if leftovers.has_damaged_switch(bytes, recording.found, model.fingerprint) {
+    fail TooDamaged.model_lost
+  }
+
   // A step that's in place hides all those before it that have moved.
   if recording.has_moved_exposure { fail TooDamaged.out_of_step }
-  model = recording.models[latest]
   if leftovers.has_uncounted_pair(bytes, last.end, count, model.fingerprint) {
     fail TooDamaged.out_of_step
   }

@@ -13,6 +13,24 @@ const choices: [[u8; size]; 2] = [[0; size], [255; size]]
 
 pub fn is_at_end_of(bytes: [u8]) -> Bool { choices.any(filler => bytes.ends_with(filler)) }
 
+// Whether these could all be fillers' bytes, since a crash may cut a filler too.
+pub fn could_fill(bytes: [u8]) -> Bool {
+  bytes.all(byte => choices.any(filler => filler[0] == byte))
+}
+
+// Returns the offset of the first mark that follows a filler.
+pub fn find_next_step(bytes: [u8]) -> Size? {
+  claim never panics
+  claim terminates
+  claim if result is some(at) { 0 < at < bytes.size }
+
+  for at in size..bytes.size {
+    if bytes[at] == steps.mark and is_at_end_of(bytes[..at]) { return at }
+  }
+
+  none
+}
+
 // Returns the bytes to append, given the last step that was found. It's none only for forged
 // headers.
 pub fn choose(bytes: [u8], last: Step) -> List<u8>? {

@@ -117,6 +117,24 @@ fn mixed(word: u32) -> u32 {
   second ^ (second >> 16)
 }
 
+// Undoes `digest_of`, and returns the payload's last four bytes.
+fn checksum_from(fields: [u8], digest: u32) -> u32 {
+  second = (digest ^ (digest >> 16)) *% 0x7ed1_b41d
+  first = (second ^ (second >> 13) ^ (second >> 26)) *% 0xa5cb_9243
+
+  // This runs CRC-32C backward, a bit at a time.
+  var register = ~(first ^ (first >> 16))
+  for _ in 0..32 {
+    register = if register >> 31 == 1 {
+      ((register ^ 0x82f6_3b78) <<% 1) | 1
+    } else {
+      register <<% 1
+    }
+  }
+
+  register ^ ~crc.crc32c(0, fields)
+}
+
 // A step's bytes are from `start` to `end`, and end with its payload. `shift` is how far they are
 // from where they were written. An exposure whose header is damaged seems to have moved at random.
 pub data Step {
@@ -159,6 +177,26 @@ pub inline fn fields_at(bytes: [u8], start: Size) -> Fields? {
   fields_end = start + if is_long { 12 } else { 8 }
   payload_start = fields_end + if kind == :exposure { 4 } else { 8 }
   Fields { kind, number, fields_end, payload_start, end: payload_start + size }
+}
+
+// A switch, and the fingerprint that its header says the model had.
+pub data Switch { step: Step, fingerprint: u32 }
+
+// Returns the switch whose header is in place at this offset, whatever its payload holds now.
+pub fn switch_at(bytes: [u8], start: Size) -> Switch? {
+  claim never panics
+  claim terminates
+  claim if result is some(Switch { step, .. }) {
+    step.start == start and step.payload_start + 4 <= step.end <= bytes.size
+  }
+
+  Fields { kind, number, fields_end, payload_start, end } = try fields_at(bytes, start)
+  if kind != :switch or not (payload_start + 4 <= end <= bytes.size) { return none }
+  digest = bytes.load_le32(fields_end + 4)
+  if bytes.load_le32(fields_end) != (Int(digest) + start) % modulus { return none }
+
+  step = Step { kind, number, start, payload_start, end, shift: 0 }
+  Switch { step, fingerprint: checksum_from(bytes[start..fields_end], digest) }
 }
 
 pub fn Step.payload(self, bytes: [u8]) -> [u8] {

@@ -43,3 +43,15 @@ test "a step isn't in place if a bit of its header or of its payload's checksum 
     expect step_at(changed, 0)?.shift != 0
   }
 }
+
+test "a switch's header gives its model's fingerprint, whatever became of the model" (
+  number: u32,
+  fingerprint: u32,
+  before: List<u8>,
+) {
+  var bytes =
+    before + write(:switch, number, concat(["a model", fingerprint.le_bytes()]), before.size)
+  bytes[before.size + 16..].fill(7)
+  expect switch_at(bytes, before.size)?.fingerprint == fingerprint
+  expect switch_at(concat([[0], bytes]), before.size + 1) is none
+}

@@ -93,6 +93,16 @@ test "a flip is told from a cut, even if it makes the model end as a filler does
   expect is_model_lost(file)
 }
 
+test "a flip is told from a cut, even if the model has a filler's bytes and then a mark" {
+  model = trained(64, 64, [with_hit(0, 0xd7)])
+  expect model.to_bytes().contains([0, 0, 0, 0, 0xd7])
+
+  var (recorder, file) = Recorder.start(model_a())
+  file += recorder.switch(model)
+  file[file.size - 1] ^= 1
+  expect is_model_lost(file)
+}
+
 test "a damaged switch to the same model is refused, as for its other bytes" {
   var (recorder, file) = Recorder.start(model_a())
   file += recorder.switch(model_a())
