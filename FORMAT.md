@@ -102,8 +102,9 @@ So it refuses a recording in which only a step that has moved gives some exposur
 
 It also refuses one in which two whole exposures lie end to end after the last step that's found, and
 neither number is below the count. They're whole if they've moved equally far and their numbers are in a
-row, or if both packets' checksums are right for the last model before them. So that forged headers can't
-slow it, it checks such packets only up to four times the bytes that follow that last step.
+row, or if both packets' checksums are right for the last model before them. But they're just damaged if
+one flipped bit in each header would put them in place and in a row. So that forged headers can't slow it,
+it checks such packets only up to four times the bytes that follow that last step.
 
 It refuses a damaged latest model, even if the switch isn't found because its last four bytes are wrong.
 Such a switch's check is still its digest plus its offset, and the digest still gives the fingerprint. If

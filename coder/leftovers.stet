@@ -30,7 +30,12 @@ pub fn has_uncounted_pair(bytes: [u8], from: Size, count: Size, latest: u32) -> 
 
     if second.end - first.start > allowance { continue }
     allowance -= second.end - first.start
-    if [first, second].all(step => is_packet_of(fingerprint, step.payload(bytes))) { return true }
+    if not [first, second].all(step => is_packet_of(fingerprint, step.payload(bytes))) { continue }
+
+    // They haven't moved if a flipped bit in each header accounts for them.
+    (some(number), some(next)) =
+      (first.number_before_flip(bytes), second.number_before_flip(bytes)) else return true
+    if next != Int(number) + 1 { return true }
   }
 
   false

@@ -31,7 +31,7 @@ pub fn write(kind: Kind, number: u32, payload: [u8], offset: Offset) -> List<u8>
   out.reserve(24 + payload.size)
   put_fields(kind, number, payload.size, edit out)
   digest = digest_of(out, payload)
-  out.put_le32(u32((Int(digest) + offset) % modulus))
+  out.put_le32(check_of(digest, offset))
   if kind != :exposure { out.put_le32(digest) }
   out.extend(payload)
   out
@@ -109,6 +109,8 @@ fn digest_of(fields: [u8], payload: [u8]) -> u32 {
   mixed(crc.crc32c(crc.crc32c(0, fields), payload.last_items(4)))
 }
 
+fn check_of(digest: u32, offset: Size) -> u32 { u32((Int(digest) + offset) % modulus) }
+
 // MurmurHash3's finalizer. A CRC is linear, so without this the same damage to two headers could
 // make them agree on how far they've moved.
 fn mixed(word: u32) -> u32 {
@@ -179,6 +181,29 @@ pub inline fn fields_at(bytes: [u8], start: Size) -> Fields? {
   Fields { kind, number, fields_end, payload_start, end: payload_start + size }
 }
 
+// Returns an exposure's true number, if it would be in place but for one bit of its number or
+// check.
+pub fn Step.number_before_flip(self, bytes: [u8]) -> u32? {
+  require @end <= bytes.size
+  claim never panics
+  claim terminates
+
+  var fields = copy try bytes.slice(@start, @payload_start - 4)
+  check = try bytes.le32(@payload_start - 4)
+  if fields.size < 8 { return none }
+  if (check ^ check_of(digest_of(fields, @payload(bytes)), @start)).count_ones() == 1 {
+    return @number
+  }
+
+  for bit in 0..32 {
+    number = @number ^ (u32(1) << bit)
+    fields.store_le32(4, number)
+    if check == check_of(digest_of(fields, @payload(bytes)), @start) { return number }
+  }
+
+  none
+}
+
 // A switch, and the fingerprint that its header says the model had.
 pub data Switch { step: Step, fingerprint: u32 }
 
@@ -193,7 +218,7 @@ pub fn switch_at(bytes: [u8], start: Size) -> Switch? {
   Fields { kind, number, fields_end, payload_start, end } = try fields_at(bytes, start)
   if kind != :switch or not (payload_start + 4 <= end <= bytes.size) { return none }
   digest = bytes.load_le32(fields_end + 4)
-  if bytes.load_le32(fields_end) != (Int(digest) + start) % modulus { return none }
+  if bytes.load_le32(fields_end) != check_of(digest, start) { return none }
 
   step = Step { kind, number, start, payload_start, end, shift: 0 }
   Switch { step, fingerprint: checksum_from(bytes[start..fields_end], digest) }

@@ -87,3 +87,10 @@ test "last exposures that are damaged still look like a cut" {
   var recorder = resume(edit file)
   expect outline(concat([file, recorder.add(exposure(9)), recorder.finish()])) == expected
 }
+
+test "two last exposures with a flipped bit in each header aren't taken for ones that moved" {
+  var file = sample_up_to(2415)
+  file[2359 + each(4, 7, 8, 11)] ^= 4
+  file[2387 + each(4, 7, 8, 11)] ^= 8
+  expect resume(edit file).exposure_count() == 3
+}
