@@ -66,6 +66,10 @@ fn check_resuming() {
   for number in 0..50_000 { bytes += first.add(exposures[number % exposures.size]) }
   open_quickly("a long run", bytes)
 
+  skipped = concat([bytes[..1 << 20], bytes[(1 << 20) + 4096..]])
+  open_quickly("a skipped block", skipped)
+  if refusal_of(skipped) != :out_of_step { panic("a run that lost a block is resumed") }
+
   var (second, first_bytes) = Recorder.resume(bytes)
   if second.exposure_count() != 50_000 { panic("the run is resumed at another number") }
   bytes += first_bytes
@@ -82,6 +86,25 @@ fn check_resuming() {
     recording.read_into(number, edit buffer)
     if buffer != exposures[number % exposures.size] { panic("an exposure didn't come back") }
   }
+}
+
+fn refusal_of(bytes: [u8]) -> electrons.TooDamaged? {
+  _ = Recorder.resume(bytes) catch electrons.TooDamaged(reason) { return reason }
+  none
+}
+
+fn check_long_model() {
+  hot = List.filled(700 * 700, u16(1))
+  var (recorder, bytes) = Recorder.start(trained(700, [List.filled(hot.size, u16(0))]))
+  switch = recorder.switch(trained(700, [hot]))
+  if switch.size < 2 << 20 { panic("the model isn't long") }
+
+  bytes += switch
+  var cut = copy bytes[..bytes.size - 2]
+  cut += Recorder.resume(cut).1
+  if refusal_of(cut) is not none { panic("a long switch that was cut is refused") }
+  bytes[bytes.size - 2] ^= 3
+  if refusal_of(bytes) != :model_lost { panic("a long model that's damaged is passed over") }
 }
 
 fn check_long_packet() {
@@ -133,6 +156,27 @@ fn check_slow_bytes() {
   paired = copy steps.write(:exposure, 7, List.filled(12 << 16, u8(0)), 0)[..12]
   open_quickly("pairs", start + paired.repeat(size / 12))
 
+  // Each of these is a whole exposure with a bit of its number flipped, which takes a search to
+  // find.
+  var flipped = copy start
+  while flipped.size < size {
+    var step = steps.write(:exposure, u32(flipped.size / (12 + packet.size)), packet, flipped.size)
+    step[7] ^= 128
+    flipped += step
+  }
+
+  open_quickly("flipped numbers", flipped)
+
+  // Each of these is a switch's header that's in place, and says that it has a megabyte.
+  var switches = copy start
+  switch = copy steps.write(:switch, 0, List.filled(1 << 20, u8(1)), 0)[..16]
+  while switches.size < size {
+    check = u32((Int(switch.load_le32(12)) + switches.size) % steps.modulus)
+    switches += concat([switch[..8], check.le_bytes(), switch[12..]])
+  }
+
+  open_quickly("damaged switches", switches)
+
   // Each of these lacks just its last byte, so resuming has to try its filler on them all.
   var waiting = copy start
   while waiting.size < size {
@@ -152,7 +196,7 @@ fn open_quickly(name: Str, bytes: [u8]) {
   taken = Clock.monotonic() - start
   if taken > 30s { panic("opening took too long") }
 
-  _ = Recorder.resume(bytes) catch electrons.TooDamaged(_) {}
+  _ = refusal_of(bytes)
   resuming = Clock.monotonic() - start - taken
   if resuming > 30s { panic("resuming took too long") }
   Console.print("{name}: {count} exposures, {taken.ms()} ms to open and {resuming.ms()} to resume")
@@ -161,6 +205,7 @@ fn open_quickly(name: Str, bytes: [u8]) {
 fn main() {
   check_bad_block()
   check_resuming()
+  check_long_model()
   check_long_packet()
   check_slow_bytes()
 }
