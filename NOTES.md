@@ -1,14 +1,12 @@
 # Notes
 
 ## Open questions about the spec
-- **Should a recording whose latest model is damaged go on with an earlier one?** Today resuming it is
-  refused, since the writer is to have the latest model.
-- **Is it acceptable that damage could complete a step that was cut off?** Resuming can't remove that
-  step, and mustn't refuse it. If later damage writes just the bytes that it lacked, it counts again,
-  against rule 8. No one flipped bit does that, but if it lacked one byte, noise there does one time in
-  256. An exposure then makes its number an error, or takes it back if the new one is lost too. A switch
-  costs the exposures up to the next, and a finish all that follow. To stop that, a reader would have to
-  doubt a finish because of the bytes after it.
+- **Should a cut exposure whose counts spell out two whole steps be resumed?** It's merely cut, so rule 13
+  says yes. But its bytes are just those of a run that lost a block, which has to be refused. Today it
+  counts as forgery, and is refused. Counts do that only if they're made to.
+- **Is it acceptable to refuse a file that an earlier version resumed out of place?** That version did so
+  after a damaged switch header or copied steps. Such a file reads as before, but new steps in place would
+  hide those exposures. To go on with it, opening would have to trust moved steps between ones in place.
 
 ## Rules that must always hold
 1. I get back every pixel's count exactly, even from a faulty pixel, and however unlike the training
@@ -22,8 +20,12 @@
 6. A shape never has a longer code than one that was rarer in training. (A lone hit isn't a shape,
    and is told by its gap's code.)
 7. Exposure n of a recording is exactly the one that I added under that number, or an error, and
-   never another picture.
+   never another picture. The one exception is an abandoned step, which comes back if later damage or a
+   slip restores just the bytes or the place that it lacked. Its number may then give the exposure that
+   was first added under it. No single flipped bit brings back a step that was cut off.
 8. A cut or damage costs me only the exposures whose own bytes, or whose model's bytes, it touched.
+   Damage means bytes that are overwritten. The one exception is rule 7's: an exposure that comes back
+   may cost the new one with its number, and a switch or a finish may cost later ones.
 9. No bytes can crash or hang opening, reading or resuming a recording.
 10. Resuming only appends. I never have to change or remove a byte that's already in my file.
 11. A recording that's never resumed has the same bytes as before there was resuming, and is written
@@ -56,6 +58,4 @@
   recording's steps within it count as forgery. They can pass for its own if they lie at the very offsets
   where they were written, if they're spliced on exactly at the end of its last good step, or if none of
   its steps is left in place.
-- Resuming goes by what opening finds. So the numbers of last exposures whose damage looks like a cut
-  are given out again, and if the last switch's header is lost, the model before it is the latest.
 - A full recording can be resumed, to switch or finish.

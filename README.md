@@ -52,6 +52,7 @@ That prints `7 bytes, exact: true, hot: [(7, 0)]`.
 
 - Train on a few dozen exposures or more. A poor model makes packets larger, and never inexact.
 - Train on typical exposures. Rates are means, so one crowded exposure can outweigh many faint ones.
+- A detector that's only a few pixels wide or high may code larger than a square one.
 - A packet doesn't hold its own length, so store that beside it, or use a recording.
 - A model never changes, so to use every core, write `parallel.map(exposures, e => model.encode(e))`.
 - A decoded exposure takes 2,048 bytes for each region, which is one byte of a saved model. So check
@@ -103,8 +104,12 @@ With the model from above, that prints:
 - An exposure takes 12 bytes beyond its packet, and each other step takes 16 beyond its model. A packet
   or a model of 2 MiB or more takes 4 more.
 - A recording never changes once it's open, so many threads can read it.
-- A dropped or repeated step usually costs no other exposure, unless it had their model. Swapped steps
-  may cost those between them.
+- *Damage* means bytes that are overwritten. It costs only the exposures whose own bytes, or whose model's,
+  it touched, with one exception after resuming, which is below.
+- A *slip* is a step that's dropped, repeated or swapped. One dropped or repeated step usually costs no other
+  exposure, unless it had their model. Swapped steps may cost those between them.
+- Bytes that are lost or added inside a step, or several slips, or a slip beside damage, may cost later
+  exposures, and look like a cut.
 - Opening loads each different model, at about 100 KB and 0.1 ms for a small detector. So bytes that
   are all different models take about 100 times their size. Check the width and height of a recording
   that you don't trust before you read it.
@@ -151,18 +156,30 @@ of the old pictures, and then you can't resume it. If the old one wasn't finishe
 - If the file ends with a whole step, there are no first bytes, and the recording is the same as if it
   had never stopped. Otherwise there are 4, and the step that was cut off stays in the file, unread.
   If the latest model's step has moved, or seems to have, the first bytes also give that model again.
-- New steps would hide an exposure that reads only from a step that has moved, so such a file is refused.
-  That's usual once a step has been dropped or repeated. It's also so if an earlier version resumed the file
-  after a damaged switch or copied steps. It opens as before, and you go on in a new file.
-- Where damage can't be told from a switch that was cut off, resuming goes on with the model before. That's
-  so if a model's last bytes became 0 or 255, as a crash leaves them, and no later exposure was made with it.
-  It also goes on with the model before if the switch's header is lost. One flipped bit in a model is always told.
-- A file that lost a block may open as if it were cut there. It's refused if two whole exposures lie end to
-  end after the last step that opening finds, with numbers that would be given out again. They stay unread,
-  since they could be another run's. A lone one doesn't count. Nor do two that weren't written in a row, unless
-  both were made with the last model before them in the file.
 - Go by `exposure_count`, and not by what you think you wrote. Damage to the last exposures may look like
   a cut, and then their numbers are given out again.
+
+### What resuming promises, and its limits
+Once it accepts your file, every exposure that read before still reads, and each one that you add reads back
+exactly. Later damage costs a new exposure only if it touches its own bytes or its model's. A recording that
+was merely cut off is never refused, however often it has been resumed.
+
+- **An abandoned step can come back,** if later damage or a slip restores just the bytes or the place that it
+  lacked. Its number may then give the exposure that was first added under it, or an error, and a switch or a
+  finish that comes back may cost later exposures. No single flipped bit brings back a step that was cut off.
+- **It all rests on 32-bit checks,** which miss about one case in four billion, and don't stop forgery. A cut
+  exposure whose counts were made to spell out steps may be refused.
+- **A file with a slip is usually refused,** since new steps would hide any exposure that reads only from a
+  step that has moved. So is one that an earlier version resumed after a damaged switch header or copied
+  steps. It opens as before, and you go on in a new file.
+- **A file that lost a block may open as if it were cut there.** It's refused if two whole exposures lie end to
+  end after the last step that opening finds, with numbers that would be given out again. They stay unread,
+  since they could be another run's. A lone one's number is given out again. So are those of two that weren't
+  written in a row, unless both were made with the last model before them in the file.
+- **A damaged latest model is refused, unless that can't be told from a switch that was cut off.** Then resuming
+  goes on with the model before. That's so if the model's last bytes became 0 or 255, as resuming leaves them
+  after a cut, and no later exposure was made with it. It also goes on with the model before if the switch's
+  header is lost, or if the latest exposures were made with that one.
 
 ## Demos
 The demo and the benchmarks use a simulated detector:
@@ -197,8 +214,8 @@ and is trained on 500. The large one has 400 of 5760 × 4092, and is trained on 
 Kept as one recording, they're written and read as fast as that, within the noise. Opening the small
 one's 125 MB takes 0.03 seconds, and the slowest bytes that were tried, apart from many different
 models, take 0.02 seconds a megabyte. Resuming takes as long as opening, and up to twice as long if
-most of the file comes after its last whole step. Bytes that were forged to slow it took 0.05 seconds a
-megabyte.
+most of the file comes after its last whole step. Bytes that were forged to slow it took up to 0.1 seconds
+a megabyte.
 
 ## What's proved
 These hold of the code that runs, with its tables and fast paths, for a detector of any size.
@@ -253,9 +270,9 @@ added. Finding steps that aren't in place is only tested, and can fail.
   limit. That one cut inside a step can be resumed is only tested, and so is one with a cut switch.
 
 The claims are in proved.stet, electrons.stet, recorder.stet, recording.stet, coder/steps.stet,
-coder/search.stet and coder/filler.stet, and the one on shapes is on `Code.learn` in coder/prefix.stet.
-They rely on the claims of `std` and `cursor`, and on two constant tables that the build checks. The
-lemmas are in proofs/ and coder/proofs/. To read a file without its claims and proofs, run
+coder/search.stet, coder/filler.stet and coder/leftovers.stet, and the one on shapes is on `Code.learn` in
+coder/prefix.stet. They rely on the claims of `std` and `cursor`, and on two constant tables that the build
+checks. The lemmas are in proofs/ and coder/proofs/. To read a file without its claims and proofs, run
 `stet doc FILE --code`.
 
 ## What's only tested
@@ -281,8 +298,9 @@ lemmas are in proofs/ and coder/proofs/. To read a file without its claims and p
   their steps aren't in place.
 - **A resumed file opens as one recording,** with every exposure that it had and each new one. The tests
   resume at every length, after repeated crashes, with damage before and after, and with steps dropped,
-  repeated and swapped. Later damage that writes just the bytes that a cut step lacked brings that step
-  back, which can cost later exposures, as NOTES.md says. No one flipped bit of the first bytes does that.
+  repeated and swapped. They also check that no one flipped bit brings back a step that was cut off.
+- **Resuming refuses a run that lost a block, and a model whose last four bytes are damaged,** and takes no
+  mere cut for either. The tests compare the first with a plain search, and flip and overwrite the second.
 - **What opening reports:** the width and height, the count, whether it's finished, and that it's
   refused only for want of a model. So is that it takes time in proportion to the bytes, on 32 MiB that
   are made to be slow. Its memory, and the writer's, were measured by hand.

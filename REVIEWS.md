@@ -109,3 +109,7 @@ All of it was from a separate program that added the package by `stet add`.
   copies of the file's own bytes, against a plain list of the steps. 31 broke rule 7 or 8. In 27, the file's
   own steps had been copied over it, as in bug 4. In 3, a second flip undid the first after a resume, and in
   1, damage completed a cut step, as NOTES.md says it can.
+
+## 2027-01-08, since those reviews
+Bugs 1 to 4 are fixed, and their inputs are in tests/mishaps.tests and tests/lost_models.tests. The owner has
+settled the questions above, and README.md and NOTES.md have the answers.

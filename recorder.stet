@@ -75,8 +75,8 @@ pub fn Recorder.resume(bytes: [u8]) -> (Recorder, List<u8>)
 
   claim fails NotARecording or (fails :finished) == (found.last()?.kind == :finish)
 
-  // It isn't refused if it ends with a step that's in place, and the last switch whose header
-  // is whole has a model that loads.
+  // It isn't refused if it ends with a step that's in place, its latest model loads, and no later
+  // switch was passed over.
   claim every model: Model {
     if ends_between_steps(bytes, found)
         and not leftovers.passes_over_switch(bytes, found)
