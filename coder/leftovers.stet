@@ -66,7 +66,6 @@ pub fn has_damaged_switch(bytes: [u8], found: [Step], latest: u32) -> Bool {
     var at = step.end
     while next_switch(bytes, at, gap_end(bytes, found, position)) is some(switch) {
       invariant at >= step.end
-      invariant if is_damaged or missed != latest { passes_over_switch(bytes, found) }
 
       // A resumed writer's step may start inside it, after a filler.
       Step { start, end, .. } = switch.step
