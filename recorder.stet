@@ -122,9 +122,7 @@ pub fn Recorder.resume(bytes: [u8]) -> (Recorder, List<u8>)
 
   // A step that's in place hides all those before it that have moved.
   if recording.has_moved_exposure { fail TooDamaged.out_of_step }
-  if leftovers.has_uncounted_pair(bytes, last.end, count, model.fingerprint) {
-    fail TooDamaged.out_of_step
-  }
+  if leftovers.has_uncounted_pair(bytes, last.end, count) { fail TooDamaged.out_of_step }
 
   var first_bytes = filler.choose(bytes, last) else fail TooDamaged.out_of_step
   offset = (bytes.size + first_bytes.size) % steps.modulus

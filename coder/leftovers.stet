@@ -6,21 +6,16 @@ import ./search
 import ./steps { Step, Switch }
 
 // Whether two whole exposures lie end to end from this offset on, with numbers of at least `count`.
-// `latest` is the fingerprint of the last model before that offset.
-pub fn has_uncounted_pair(bytes: [u8], from: Size, count: Size, latest: u32) -> Bool {
+pub fn has_uncounted_pair(bytes: [u8], from: Size, count: Size) -> Bool {
   claim never panics
   claim terminates
   claim if from >= bytes.size { not result }
 
   // Real packets don't overlap, so they need half of this at most. Bytes that only look like
   // headers could otherwise have all that follows them read again and again.
-  var allowance = 4 * (bytes.size - from), fingerprint = latest, at = from
+  var allowance = 4 * (bytes.size - from), models = List<Step>(), at = from
   while search.next_step(bytes, at, _ => true) is some(first) {
     at = first.start + 1
-    if search.has_model(first) {
-      fingerprint = checksum_of(first.payload(bytes)) else fingerprint
-    }
-
     if not is_uncounted(first, count) { continue }
     second = steps.step_at(bytes, first.end) else continue
     if not is_uncounted(second, count) { continue }
@@ -30,6 +25,12 @@ pub fn has_uncounted_pair(bytes: [u8], from: Size, count: Size, latest: u32) -> 
 
     if second.end - first.start > allowance { continue }
     allowance -= second.end - first.start
+
+    // Their model may be one that opening passed over. Few files get this far, so it's sought only
+    // now.
+    if models.is_empty() { models = search.model_steps(bytes) }
+    model = models.get(models.partition_point(step => step.start < first.start) - 1) else continue
+    fingerprint = bytes.le32(model.end - 4) else continue
     if not [first, second].all(step => is_packet_of(fingerprint, step.payload(bytes))) { continue }
 
     // They haven't moved if a flipped bit in each header accounts for them.
@@ -134,9 +135,8 @@ fn has_damaged_end(bytes: [u8], switch: Switch, has_filler_inside: Bool) -> Bool
 }
 
 fn is_uncounted(step: Step, count: Size) -> Bool { step.kind == :exposure and step.number >= count }
-fn checksum_of(payload: [u8]) -> u32? { payload.le32(payload.size - 4) }
 
 fn is_packet_of(fingerprint: u32, payload: [u8]) -> Bool {
   body = payload.slice(0, payload.size - 4) else return false
-  checksum_of(payload) == crc.crc32c(fingerprint, body)
+  payload.load_le32(body.size) == crc.crc32c(fingerprint, body)
 }

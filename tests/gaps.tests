@@ -53,6 +53,16 @@ test "in any order, two whole exposures end to end never have their numbers give
   if has_uncounted_pair(file, exposures) { expect Recorder.resume(file) fails :out_of_step }
 }
 
+test "a pair is seen even if its switch was passed over, before a step that's in place by chance" {
+  var (recorder, file) = Recorder.start(trained(64, 64, [blank()]))
+  file += recorder.add(exposure(0))[..2]
+  file += recorder.switch(trained(64, 64, [exposure(0)]))
+  later = List.filled_by(3, number => recorder.add(exposure(number + 1)))
+  file += [0, 0, 2, 1].flat_map(at => later[at])
+  expect outline(file) == "xx"
+  expect Recorder.resume(file) fails :out_of_step
+}
+
 test "a run that lost bytes, and its switch with them, is refused just if such a pair is left" {
   set_time_limit(120s)
   var (recorder, start) = Recorder.start(model_a())
