@@ -213,7 +213,7 @@ and is trained on 500. The large one has 400 of 5760 × 4092, and is trained on 
 
 Kept as one recording, they're written and read as fast as that, within the noise. Opening the small
 one's 125 MB takes 0.03 seconds, and the slowest bytes that were tried, apart from many different
-models, take 0.02 seconds a megabyte. Resuming takes as long as opening, and up to twice as long if
+models, take 0.02 seconds a megabyte. Resuming takes as long as opening, and up to three times as long if
 most of the file comes after its last whole step. Bytes that were forged to slow it took up to 0.1 seconds
 a megabyte.
 
