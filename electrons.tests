@@ -1,11 +1,6 @@
 import parallel
 import random
-
-fn trained(width: Side, height: Side, exposures: [List<u16>], hot_percent: Percent = 50) -> Model {
-  var trainer = Trainer.new(width, height)
-  for exposure in exposures { trainer.add(exposure) }
-  trainer.model(hot_percent)
-}
+import ./tests/helpers/common { flipped, trained }
 
 // Something that lands on a detector. A position wraps around at the last pixel.
 type Mark = pixel(u16, u16) | patch(u16, u8) | noise(u8, u8)
@@ -149,9 +144,7 @@ test "a saved model that's cut short, extended or changed is refused" {
   expect Model.from_bytes(concat([bytes, [0]])) fails :damaged
   for size in 4..bytes.size { expect Model.from_bytes(bytes[..size]) fails :damaged }
   for at in 5..bytes.size {
-    var changed = copy bytes
-    changed[at] ^= u8(1) << (at % 8)
-    expect Model.from_bytes(changed) fails :damaged
+    expect Model.from_bytes(flipped(bytes, at, at % 8)) fails :damaged
   }
 }
 
@@ -214,9 +207,7 @@ test "a packet that's cut short, extended or has a bit flipped is refused" {
     expect model.decode(concat([packet, [0]])) fails :wrong_checksum
     for size in 0..packet.size { expect model.decode(packet[..size]) fails :wrong_checksum }
     for bit in 0..8 * packet.size {
-      var changed = copy packet
-      changed[bit / 8] ^= u8(1) << (bit % 8)
-      expect model.decode(changed) fails :wrong_checksum
+      expect model.decode(flipped(packet, bit: bit)) fails :wrong_checksum
     }
   }
 }

@@ -1,3 +1,5 @@
+import ../tests/helpers/common { flipped }
+
 test "a step reads back, and says how far it has moved" (
   kind: Kind,
   number: u32,
@@ -38,8 +40,7 @@ test "a step that's cut short isn't there" {
 test "a step isn't in place if a bit of its header or of its payload's checksum is flipped" {
   bytes = write(each(Kind.all), 3, "csum", 0)
   for bit in 0..8 * bytes.size {
-    var changed = concat([bytes, List.filled(100, u8(0))])
-    changed[bit / 8] ^= u8(1) << (bit % 8)
+    changed = flipped(bytes, bit: bit) + List.filled(100, u8(0))
     expect step_at(changed, 0)?.shift != 0
   }
 }

@@ -1,9 +1,10 @@
 // Records a run of a real size, damages it and resumes it, and tries bytes that are made to be
 // slow.
 
-import electrons { Model, Recorder, Recording, Side, Trainer }
+import electrons { Model, Recorder, Recording, Side }
 import random
 import ../coder/steps
+import ../tests/helpers/common { flip, trained }
 
 fn exposure_of(side: Side, hit_count: Int, edit rng: random.Rng) -> List<u16> {
   var counts = List.filled(side * side, u16(0))
@@ -11,16 +12,10 @@ fn exposure_of(side: Side, hit_count: Int, edit rng: random.Rng) -> List<u16> {
   counts
 }
 
-fn trained(side: Side, exposures: [List<u16>]) -> Model {
-  var trainer = Trainer.new(side, side)
-  for exposure in exposures { trainer.add(exposure) }
-  trainer.model()
-}
-
 fn check_bad_block() {
   var rng = random.new(1)
   exposures = List.filled_by(211, _ => exposure_of(576, 300, edit rng))
-  model = trained(576, exposures[..50])
+  model = trained(576, 576, exposures[..50])
   var (recorder, whole) = Recorder.start(model)
   var ends: List<Int> = [whole.size], loose_size = model.to_bytes().size
   packet_sizes = exposures.map(exposure => model.encode(exposure).size)
@@ -62,7 +57,7 @@ fn check_bad_block() {
 fn check_resuming() {
   var rng = random.new(4)
   exposures = List.filled_by(211, _ => exposure_of(576, 300, edit rng))
-  var (first, bytes) = Recorder.start(trained(576, exposures[..50]))
+  var (first, bytes) = Recorder.start(trained(576, 576, exposures[..50]))
   for number in 0..50_000 { bytes += first.add(exposures[number % exposures.size]) }
   open_quickly("a long run", bytes)
 
@@ -95,15 +90,15 @@ fn refusal_of(bytes: [u8]) -> electrons.TooDamaged? {
 
 fn check_long_model() {
   hot = List.filled(700 * 700, u16(1))
-  var (recorder, bytes) = Recorder.start(trained(700, [List.filled(hot.size, u16(0))]))
-  switch = recorder.switch(trained(700, [hot]))
+  var (recorder, bytes) = Recorder.start(trained(700, 700, [List.filled(hot.size, u16(0))]))
+  switch = recorder.switch(trained(700, 700, [hot]))
   if switch.size < 2 << 20 { panic("the model isn't long") }
 
   bytes += switch
   var cut = copy bytes[..bytes.size - 2]
   cut += Recorder.resume(cut).1
   if refusal_of(cut) is not none { panic("a long switch that was cut is refused") }
-  bytes[bytes.size - 2] ^= 3
+  for bit in 0..2 { flip(edit bytes, bytes.size - 2, bit) }
   if refusal_of(bytes) != :model_lost { panic("a long model that's damaged is passed over") }
 }
 
@@ -111,7 +106,7 @@ fn check_long_packet() {
   var rng = random.new(2)
   faint = exposure_of(4096, 1000, edit rng)
   noise = List.filled_by(faint.size, _ => u16(rng.below(65_536)))
-  model = trained(4096, [faint])
+  model = trained(4096, 4096, [faint])
   var (recorder, bytes) = Recorder.start(model)
   step = recorder.add(noise)
   if step.size != model.encode(noise).size + 16 { panic("a long packet's header isn't 16 bytes") }
@@ -132,7 +127,7 @@ fn check_long_packet() {
 // Each would take hours if a search read a payload, or followed a row of headers, from every
 // offset.
 fn check_slow_bytes() {
-  model = trained(1, [[0]])
+  model = trained(1, 1, [[0]])
   (_, start) = Recorder.start(model)
   size = 32 << 20
   open_quickly("marks", start + List.filled(size, u8(steps.mark)))
@@ -161,7 +156,7 @@ fn check_slow_bytes() {
   var flipped = copy start
   while flipped.size < size {
     var step = steps.write(:exposure, u32(flipped.size / (12 + packet.size)), packet, flipped.size)
-    step[7] ^= 128
+    flip(edit step, 4, 31)
     flipped += step
   }
 

@@ -2,8 +2,9 @@
 
 import electrons { Recorder, Recording }
 import ../coder/steps { Kind }
-import ./runs {
-  blank, exposure, model_a, outline, resume, sample_steps, sample_up_to, trained, with_hit,
+import ./helpers/common { flipped, trained }
+import ./helpers/runs {
+  blank, exposure, model_a, outline, resume, sample_steps, sample_up_to, with_hit,
 }
 
 test "an exposure that lacks its last byte never comes back, whatever that byte is" {
@@ -54,9 +55,8 @@ test "a flipped bit in a cut step's end or its filler costs nothing, and in the 
   file += recorder.add(exposure(9))
 
   for bit in 8 * (end - 16)..8 * new_end {
-    var bytes = copy file
-    bytes[bit / 8] ^= u8(1) << (bit % 8)
-    expect outline(bytes) == if bit / 8 < new_start { "{kept}89" } else { "{kept}x9" }
+    expected = if bit / 8 < new_start { "{kept}89" } else { "{kept}x9" }
+    expect outline(flipped(file, bit: bit)) == expected
   }
 }
 

@@ -1,6 +1,7 @@
 import electrons { Model, Recorder, Recording }
 import random
-import ./runs { blank, exposure, model_a, model_b, outline, sample_steps, steps_of, trained }
+import ./helpers/common { flip, flipped, trained }
+import ./helpers/runs { blank, exposure, model_a, model_b, outline, sample_steps, steps_of }
 
 // The sample, with other bytes for one of its steps.
 fn sample_with(position: Int, bytes: [u8]) -> List<u8> {
@@ -13,11 +14,7 @@ test "damage to an exposure costs just that one, with or without the finish" {
   steps = sample_steps()
   (before, own, after) = (steps[..2].flatten(), steps[2], steps[3..7].flatten())
   var changes: List<List<u8>> = [own.map(_ => u8(0)), own.map(_ => u8(255))]
-  for bit in 0..8 * own.size {
-    var changed = copy own
-    changed[bit / 8] ^= u8(1) << (bit % 8)
-    changes.push(changed)
-  }
+  for bit in 0..8 * own.size { changes.push(flipped(own, bit: bit)) }
 
   for changed in changes {
     expect outline(concat([before, changed, after, steps[7]])) == "0x234."
@@ -27,29 +24,26 @@ test "damage to an exposure costs just that one, with or without the finish" {
 
 test "damage to a model costs just its exposures" {
   (position, expected) = each((0, "xxx34."), (4, "012xx."))
-  var steps = sample_steps()
-  own = copy steps[position]
+  own = sample_steps()[position]
   expect outline(sample_with(position, own.map(_ => u8(0)))) == expected
 
   // These are in the header, and at the start, the middle and the end of the model.
   for at in [0, 1, 2, 3, 4, 16, 500, own.size - 1] {
-    steps[position][at] ^= 1
-    expect outline(steps.flatten()) == expected
-    steps[position] = own
+    expect outline(sample_with(position, flipped(own, at))) == expected
   }
 }
 
 test "a damaged exposure leaves the buffer alone" {
   var bytes = sample_steps().flatten(), buffer = exposure(9)
-  bytes[1152 + 12] ^= 1
+  flip(edit bytes, 1152 + 12)
   expect Recording.open(bytes).read_into(0, edit buffer) fails :damaged
   expect buffer == exposure(9)
 }
 
 test "a recording with no undamaged model is refused" {
   var steps = sample_steps()
-  steps[0][500] ^= 1
-  steps[4][500] ^= 1
+  flip(edit steps[0], 500)
+  flip(edit steps[4], 500)
   expect outline(steps.flatten()) == "refused"
 }
 

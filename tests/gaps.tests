@@ -2,7 +2,8 @@
 
 import electrons { Recorder, Recording }
 import ../coder/search
-import ./runs { blank, exposure, model_a, outline, resume, sample_up_to, trained }
+import ./helpers/common { flip, trained }
+import ./helpers/runs { blank, exposure, model_a, outline, resume, sample_up_to }
 
 test "a run isn't resumed if a copy skipped a block, or a step was begun twice" {
   set_time_limit(120s)
@@ -90,9 +91,9 @@ test "a run that lost bytes, and its switch with them, is refused just if such a
 
 test "last exposures that are damaged still look like a cut" {
   var file = sample_up_to(2415)
-  file[2411] ^= 1
+  flip(edit file, 2411)
   (also, expected) = each((false, "01239."), (true, "0129."))
-  if also { file[2383] ^= 1 }
+  if also { flip(edit file, 2383) }
 
   var recorder = resume(edit file)
   expect outline(concat([file, recorder.add(exposure(9)), recorder.finish()])) == expected
@@ -100,7 +101,7 @@ test "last exposures that are damaged still look like a cut" {
 
 test "two last exposures with a flipped bit in each header aren't taken for ones that moved" {
   var file = sample_up_to(2415)
-  file[2359 + each(4, 7, 8, 11)] ^= 4
-  file[2387 + each(4, 7, 8, 11)] ^= 8
+  flip(edit file, 2359 + each(4, 7, 8, 11), 2)
+  flip(edit file, 2387 + each(4, 7, 8, 11), 3)
   expect resume(edit file).exposure_count() == 3
 }

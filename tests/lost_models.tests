@@ -2,16 +2,13 @@
 
 import electrons { Recorder }
 import random
-import ./runs {
-  blank, exposure, model_a, model_b, outline, resume, sample_up_to, trained, with_hit,
-}
+import ./helpers/common { flip, flipped, trained }
+import ./helpers/runs { blank, exposure, model_a, model_b, outline, resume, sample_up_to, with_hit }
 
 test "resuming is refused if a bit is flipped in the latest model's last four bytes" {
-  var file = sample_up_to(each(2359, 2387, 2415))
-  for bit in 8 * 2355..8 * 2359 {
-    file[bit / 8] ^= u8(1) << (bit % 8)
-    expect Recorder.resume(file) fails :model_lost
-    file[bit / 8] ^= u8(1) << (bit % 8)
+  file = sample_up_to(each(2359, 2387, 2415))
+  for bit in 0..32 {
+    expect Recorder.resume(flipped(file, 2355, bit)) fails :model_lost
   }
 }
 
@@ -35,13 +32,11 @@ test "a flipped bit stops resuming just if it's in the latest model" {
   set_time_limit(120s)
 
   // The file ends with the switch, inside the next exposure, or after another.
-  var file = sample_up_to(each(2359, 2386, 2415))
+  file = sample_up_to(each(2359, 2386, 2415))
   for at in 1192..file.size {
     for bit in 0..8 {
       if 1233 <= at < 2351 and at % 64 != 8 * bit { continue }
-      file[at] ^= u8(1) << bit
-      expect is_model_lost(file) == (1229 <= at < 2359)
-      file[at] ^= u8(1) << bit
+      expect is_model_lost(flipped(file, at, bit)) == (1229 <= at < 2359)
     }
   }
 }
@@ -89,8 +84,7 @@ test "a flip is told from a cut, even if it makes the model end as a filler does
 
   var (recorder, file) = Recorder.start(model_a())
   file += recorder.switch(trained(64, 64, [with_hit(pixel, 1)]))
-  file[file.size - 1] ^= 1
-  expect is_model_lost(file)
+  expect is_model_lost(flipped(file, file.size - 1))
 }
 
 test "a flip is told from a cut, even if the model has a filler's bytes and then a mark" {
@@ -99,14 +93,13 @@ test "a flip is told from a cut, even if the model has a filler's bytes and then
 
   var (recorder, file) = Recorder.start(model_a())
   file += recorder.switch(model)
-  file[file.size - 1] ^= 1
-  expect is_model_lost(file)
+  expect is_model_lost(flipped(file, file.size - 1))
 }
 
 test "a damaged switch to the same model is refused, as for its other bytes" {
   var (recorder, file) = Recorder.start(model_a())
   file += recorder.switch(model_a())
-  file[file.size - each(1, 4, 5)] ^= 1
+  flip(edit file, file.size - each(1, 4, 5))
   expect is_model_lost(file + recorder.add(exposure(0)))
 }
 
@@ -116,18 +109,14 @@ test "damage to a filler, or to what follows, doesn't make a cut switch the late
   cut = file.size
   var recorder = resume(edit file)
   file += recorder.add(exposure(3)) + recorder.add(exposure(4))
-  for at in cut..file.size {
-    file[at] ^= 1
-    expect not is_model_lost(file)
-    file[at] ^= 1
-  }
+  for at in cut..file.size { expect not is_model_lost(flipped(file, at)) }
 }
 
 test "a model that's damaged doesn't stop resuming once there's a later one" {
   var file = sample_up_to(2415)
   var recorder = resume(edit file)
   file += recorder.switch(model_b())
-  file[2358] ^= 1
+  flip(edit file, 2358)
   recorder = resume(edit file)
   expect outline(file + recorder.add_packet(model_b().encode(exposure(5)))) == "012xx5"
 }

@@ -2,8 +2,9 @@
 
 import electrons { Recorder, Recording }
 import ../coder/steps { modulus, step_at, write }
-import ./runs {
-  blank, exposure, model_a, model_b, outline, resume, sample_up_to, steps_of, trained, with_hit,
+import ./helpers/common { flip, flipped, trained }
+import ./helpers/runs {
+  blank, exposure, model_a, model_b, outline, resume, sample_up_to, steps_of, with_hit,
 }
 
 // The steps that add `exposure` of each next number, up to this count, and then finish.
@@ -39,8 +40,7 @@ fn cut_after_bad_switch(is_to_b: Bool, bit: Int) -> List<u8> {
   file += recorder.switch(if is_to_b { model_b() } else { model_a() })
   file += recorder.add(with_hit(if is_to_b { 133 } else { 384 }, 1))
   expect file.pop() == 0
-  file[1221 + bit / 8] ^= u8(1) << (bit % 8)
-  file
+  flipped(file, 1221, bit)
 }
 
 test "a run goes on after a switch with a damaged header and a cut exposure" {
@@ -68,13 +68,13 @@ test "swapped steps and a cut exposure aren't resumed, since new steps would hid
 test "what's added after a switch with a damaged header doesn't depend on earlier exposures" {
   set_time_limit(120s)
   var file = sample_up_to(2359)
-  file[1221] ^= 1
+  flip(edit file, 1221)
   var recorder = resume(edit file)
   expect recorder.exposure_count() == 3
 
   file += recorder.switch(model_a())
   file += rest_of_run(edit recorder, 1003)
-  file[1192] ^= 1
+  flip(edit file, 1192)
   expect damaged_numbers(file, 1003) == [2]
 }
 
@@ -86,7 +86,7 @@ test "what's added after copies of earlier steps doesn't depend on them" {
   expect whole.size == 1276 and recorder.exposure_count() == 4
 
   file += rest_of_run(edit recorder, 1004)
-  file[1234] ^= 1
+  flip(edit file, 1234)
   expect damaged_numbers(file, 1004) == []
 }
 
@@ -118,9 +118,9 @@ fn run_after(mishaps: Mishaps, switch_before: Position) -> List<u8> {
     match mishap {
       :flip(back, bit) => {
         edit step = steps[last - back % steps.size]
-        step[bit / 7 % step.size] ^= u8(1) << (bit % 7)
+        flip(edit step, bit / 7 % step.size, bit % 7)
       }
-      :flip_check(back) => steps[last - back % steps.size][8] ^= 1
+      :flip_check(back) => flip(edit steps[last - back % steps.size], 8)
       :copy_over_end(from, back) => {
         source = steps[last - from % steps.size..].flatten()
         kept = last - back % steps.size
@@ -169,10 +169,8 @@ test "whatever befell a file that's resumed, it loses nothing, and new steps dep
   for at in 0..old_size {
     if file[at] != 0xd7 { continue }
     has_model = file[at + 1] % 4 is 1 | 2
-    file[at] ^= 128
-    seen = outline(file)[before.size..]
+    seen = outline(flipped(file, at, 7))[before.size..]
     expect seen == "89." or (has_model and seen == "x9.")
-    file[at] ^= 128
   }
 }
 
@@ -193,7 +191,7 @@ test "a crash while the first bytes give the model again is resumed too" {
 // An earlier version wrote new steps as if they had moved as far as the last one that it found.
 test "exposures that were written out of place still read, and aren't hidden by resuming" {
   var file = sample_up_to(2359)
-  file[1221] ^= 1
+  flip(edit file, 1221)
   shift = (try step_at(file, 1213)).shift
   for number in 3..6 {
     offset = (file.size - shift).floor_mod(modulus)
@@ -225,10 +223,6 @@ test "whichever steps come before a cut one, no filler brings it back, even with
     _ = resume(edit file) catch :out_of_step { continue }
 
     expect outline(file) == before
-    for bit in 0..8 {
-      file[cut] ^= u8(1) << bit
-      expect outline(file) == before
-      file[cut] ^= u8(1) << bit
-    }
+    for bit in 0..8 { expect outline(flipped(file, cut, bit)) == before }
   }
 }

@@ -1,6 +1,6 @@
 import electrons { BadExposure, NotARecording, Recorder, Recording, WrongSize }
 import parallel
-import ./runs { exposure, model_a, model_b, outline, sample_steps }
+import ./helpers/runs { exposure, model_a, model_b, outline, sample_steps }
 
 test "exposures are read in any order into one buffer, whatever follows the finish" {
   whole = sample_steps().flatten()

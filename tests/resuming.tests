@@ -1,6 +1,7 @@
 import electrons { NotARecording, Recorder, TooDamaged, WrongDetector, WrongSize }
-import ./runs {
-  blank, exposure, model_a, model_b, outline, resume, sample_steps, sample_up_to, trained,
+import ./helpers/common { flip, trained }
+import ./helpers/runs {
+  blank, exposure, model_a, model_b, outline, resume, sample_steps, sample_up_to,
 }
 
 test "a recording that's resumed between steps has the bytes of one that never stopped" {
@@ -81,12 +82,12 @@ test "a recording that's cut anywhere goes on from its last whole step" {
 
 test "resuming is refused if the latest model is damaged, and not for an earlier one" {
   var file = sample_up_to(2415)
-  file[2000] ^= 1
+  flip(edit file, 2000)
   expect outline(file) == "012xx"
   expect Recorder.resume(file) fails :model_lost
 
-  file[2000] ^= 1
-  file[500] ^= 1
+  flip(edit file, 2000)
+  flip(edit file, 500)
   var recorder = resume(edit file)
   file += recorder.add(exposure(5))
   expect outline(file) == "xxx345"

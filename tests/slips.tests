@@ -1,7 +1,8 @@
 // Recordings whose steps were dropped, repeated or swapped.
 
 import electrons { NotARecording, Recorder, TooDamaged }
-import ./runs { exposure, model_a, outline, resume, sample_steps }
+import ./helpers/common { flip }
+import ./helpers/runs { exposure, model_a, outline, resume, sample_steps }
 
 // The sample's steps in this order. S is the start, W is the switch and F is the finish.
 fn arranged(order: Str) -> List<u8> {
@@ -31,7 +32,7 @@ test outline_of {
 
 test "damage after a slip costs only what it touches" {
   var bytes = arranged("S02W34F")
-  bytes[bytes.size - 16 - 28 - 28] ^= 1
+  flip(edit bytes, bytes.size - 16 - 28 - 28)
   expect outline(bytes) == "0x2x4."
 }
 
@@ -51,7 +52,7 @@ test "the same damage to the last headers isn't taken for a slip" {
   for number in 0..4 { whole += recorder.add(exposure(number)) }
   for bit in 0..8 * 12 {
     var bytes = copy whole
-    for start in [1171, 1192, 1213] { bytes[start + bit / 8] ^= u8(1) << (bit % 8) }
+    for start in [1171, 1192, 1213] { flip(edit bytes, start, bit) }
     expect whole[1213] == 0xd7 and outline(bytes) == "0"
   }
 }

@@ -1,7 +1,8 @@
 import crc
 import electrons { Closed, Recorder, WrongDetector, WrongSize }
 import parallel
-import ./runs { blank, exposure, model_a, model_b, sample_steps, trained }
+import ./helpers/common { flipped, trained }
+import ./helpers/runs { blank, exposure, model_a, model_b, sample_steps }
 
 // Written from FORMAT.md, for a step that isn't long.
 fn plain_step(kind: Int, number: u32, payload: [u8], offset: Int) -> List<u8> {
@@ -52,9 +53,7 @@ test "a refused step leaves the recording as it was" {
   expect recorder.add_packet([]) fails :wrong_checksum
   packet = a.encode(exposure(2))
   for bit in 0..8 * packet.size {
-    var changed = copy packet
-    changed[bit / 8] ^= u8(1) << (bit % 8)
-    expect recorder.add_packet(changed) fails :wrong_checksum
+    expect recorder.add_packet(flipped(packet, bit: bit)) fails :wrong_checksum
   }
 
   bytes += recorder.add_packet(packet)

@@ -1,12 +1,7 @@
 // The models, exposures and recording that the tests of recordings share.
 
-import electrons { Model, Recorder, Recording, Side, Trainer }
-
-pub fn trained(width: Side, height: Side, exposures: [List<u16>]) -> Model {
-  var trainer = Trainer.new(width, height)
-  for exposure in exposures { trainer.add(exposure) }
-  trainer.model()
-}
+import electrons { Model, Recorder, Recording }
+import ./common { trained }
 
 pub fn blank() -> List<u16> { List.filled(64 * 64, u16(0)) }
 
