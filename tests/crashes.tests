@@ -3,9 +3,8 @@
 import electrons { Recorder, Recording }
 import ../coder/steps { Kind }
 import ./helpers/common { flipped, trained }
-import ./helpers/runs {
-  blank, exposure, model_a, outline, resume, sample_steps, sample_up_to, with_hit,
-}
+import ./helpers/runs { blank, exposure, model_a, outline, resume, with_hit }
+import ./helpers/sample
 
 test "an exposure that lacks its last byte never comes back, whatever that byte is" {
   set_time_limit(120s)
@@ -29,8 +28,9 @@ test "an exposure that lacks its last byte never comes back, whatever that byte 
 
 test "a second cut, in the filler or in the step after it, is resumed too" {
   set_time_limit(120s)
-  (end, kept) = each((1213, "01"), (2359, "012"), (2431, "01234"))
-  whole = sample_steps().flatten()
+  (end, kept) =
+    each((sample.e2.end, "01"), (sample.switch.end, "012"), (sample.finish.end, "01234"))
+  whole = sample.whole()
   for size in end - 15..end {
     var once = copy whole[..size]
     var first = resume(edit once)
@@ -46,8 +46,9 @@ test "a second cut, in the filler or in the step after it, is resumed too" {
 
 test "a flipped bit in a cut step's end or its filler costs nothing, and in the next step only that" {
   set_time_limit(120s)
-  (end, kept) = each((1213, "01"), (2359, "012"), (2431, "01234"))
-  var file = copy sample_steps().flatten()[..end - each(1, 2, 5)]
+  (end, kept) =
+    each((sample.e2.end, "01"), (sample.switch.end, "012"), (sample.finish.end, "01234"))
+  var file = sample.up_to(end - each(1, 2, 5))
   var recorder = resume(edit file)
   new_start = file.size
   file += recorder.add(exposure(8))
@@ -62,18 +63,18 @@ test "a flipped bit in a cut step's end or its filler costs nothing, and in the 
 
 // Zeros that part of the unfinished sample, resumes it, and adds exposure 9.
 fn resumed_after_damage(start: Int, end: Int) -> Text {
-  var file = sample_steps()[..7].flatten()
+  var file = sample.up_to(sample.e4.end)
   file[start..end].fill(0)
   var recorder = resume(edit file)
   outline(file + recorder.add(exposure(9)))
 }
 
 test resumed_after_damage {
-  0, 1152    => "xxx349"  // The start.
-  1171, 1192 => "0x2349"  // E1.
-  1213, 2359 => "012xx9"  // The switch, so that the latest model is the start's.
-  2399, 2411 => "0123x9"  // E4's packet, without its checksum.
-  2387, 2415 => "01239"   // All of E4, which looks like a cut.
+  0, sample.start.end                    => "xxx349"
+  sample.e1.start, sample.e1.end         => "0x2349"
+  sample.switch.start, sample.switch.end => "012xx9"  // The latest model is then the start's.
+  sample.e4.payload, sample.e4.checksum  => "0123x9"
+  sample.e4.start, sample.e4.end         => "01239"  // This looks like a cut.
 }
 
 // A crash loses that many of the last bytes, which may be a finish's.
@@ -118,7 +119,7 @@ test "however often a run crashes, it has just the exposures that were written w
 }
 
 test "an exposure that's cut off at the same byte again and again doesn't take a number" {
-  var file = sample_up_to(1171)
+  var file = sample.up_to(sample.e0.end)
   for _ in 0..4 {
     var recorder = resume(edit file)
     expect recorder.exposure_count() == 1 and outline(file) == "0"
@@ -129,9 +130,9 @@ test "an exposure that's cut off at the same byte again and again doesn't take a
 // Equal steps that are cut alike agree on their checks, where different ones would only by chance.
 test "however the same step is cut each time it's tried, the recording is as it was" {
   set_time_limit(120s)
-  (size, kept) = each((1152, ""), (1171, "0"))
+  (size, kept) = each((sample.start.end, ""), (sample.e0.end, "0"))
   (model, kind) = (model_a(), each(Kind.exposure, :switch, :finish))
-  var files: List<List<u8>> = [sample_up_to(size)]
+  var files: List<List<u8>> = [sample.up_to(size)]
   for _ in 0..5 {
     var longer = List<List<u8>>()
     for edit file in files {

@@ -1,62 +1,60 @@
 import electrons { Model, Recorder, Recording }
 import random
 import ./helpers/common { flip, flipped, trained }
-import ./helpers/runs { blank, exposure, model_a, model_b, outline, sample_steps, steps_of }
-
-// The sample, with other bytes for one of its steps.
-fn sample_with(position: Int, bytes: [u8]) -> List<u8> {
-  var steps = sample_steps()
-  steps[position] = copy bytes
-  steps.flatten()
-}
+import ./helpers/runs { blank, exposure, exposure_header_size, model_a, model_b, outline, steps_of }
+import ./helpers/sample
 
 test "damage to an exposure costs just that one, with or without the finish" {
-  steps = sample_steps()
-  (before, own, after) = (steps[..2].flatten(), steps[2], steps[3..7].flatten())
+  own = sample.step(sample.e1)
   var changes: List<List<u8>> = [own.map(_ => u8(0)), own.map(_ => u8(255))]
   for bit in 0..8 * own.size { changes.push(flipped(own, bit: bit)) }
 
+  var bytes = sample.whole()
   for changed in changes {
-    expect outline(concat([before, changed, after, steps[7]])) == "0x234."
-    expect outline(concat([before, changed, after])) == "0x234"
+    bytes[sample.e1.start..sample.e1.end].copy_from(changed)
+    expect outline(bytes) == "0x234."
+    expect outline(bytes[..sample.finish.start]) == "0x234"
   }
 }
 
 test "damage to a model costs just its exposures" {
-  (position, expected) = each((0, "xxx34."), (4, "012xx."))
-  own = sample_steps()[position]
-  expect outline(sample_with(position, own.map(_ => u8(0)))) == expected
+  (place, expected) = each((sample.start, "xxx34."), (sample.switch, "012xx."))
+  own = sample.step(place)
+  expect outline(sample.replacing(place, own.map(_ => u8(0)))) == expected
 
   // These are in the header, and at the start, the middle and the end of the model.
-  for at in [0, 1, 2, 3, 4, 16, 500, own.size - 1] {
-    expect outline(sample_with(position, flipped(own, at))) == expected
+  whole = sample.whole()
+  in_header = List.filled_by(5, at => place.start + at)
+  for at in in_header + [place.payload, place.start + own.size / 2, place.end - 1] {
+    expect outline(flipped(whole, at)) == expected
   }
 }
 
 test "a damaged exposure leaves the buffer alone" {
-  var bytes = sample_steps().flatten(), buffer = exposure(9)
-  flip(edit bytes, 1152 + 12)
+  var bytes = sample.whole(), buffer = exposure(9)
+  flip(edit bytes, sample.e0.payload)
   expect Recording.open(bytes).read_into(0, edit buffer) fails :damaged
   expect buffer == exposure(9)
 }
 
 test "a recording with no undamaged model is refused" {
-  var steps = sample_steps()
-  flip(edit steps[0], 500)
-  flip(edit steps[4], 500)
-  expect outline(steps.flatten()) == "refused"
+  var bytes = sample.whole()
+  flip(edit bytes, sample.in_model_a)
+  flip(edit bytes, sample.in_model_b)
+  expect outline(bytes) == "refused"
 }
 
 test "an exposure that's overwritten with another, or with another's packet, is an error" {
-  steps = sample_steps()
-  expect outline(sample_with(3, steps[2])) == "01x34."
-  expect outline(sample_with(3, steps[3][..12] + steps[2][12..])) == "01x34."
-  expect outline(sample_with(3, steps[2][..12] + steps[3][12..])) == "01x34."
+  (own, other) = (sample.step(sample.e2), sample.step(sample.e1))
+  split = exposure_header_size
+  for bytes in [other, own[..split] + other[split..], other[..split] + own[split..]] {
+    expect outline(sample.replacing(sample.e2, bytes)) == "01x34."
+  }
 }
 
 test "a stray copy of the finish doesn't end the recording" {
-  steps = sample_steps()
-  expect outline(sample_with(2, steps[7] + steps[2][steps[7].size..])) == "0x234."
+  (own, finish) = (sample.step(sample.e1), sample.step(sample.finish))
+  expect outline(sample.replacing(sample.e1, finish + own[finish.size..])) == "0x234."
 }
 
 fn noise() -> List<u16> {
@@ -78,15 +76,14 @@ test "a recording that's inside an exposure's counts is never read" {
   var steps = steps_of(model, [exposure(0), counts, exposure(2)])
   expect steps[2].contains(inner)
   expect outline(steps[..2].flatten() + steps[2][..4000]) == "0"
-  steps[2][..12].fill(0)
+  steps[2][..exposure_header_size].fill(0)
   expect outline(steps.flatten()) == "0x2" and outline(steps[..3].flatten()) == "0"
 }
 
 test "another run that's appended after a crash is ignored" {
   other = steps_of(model_a(), List.filled(6, exposure(9))).flatten()
-  steps = sample_steps()
-  expect outline(steps[..3].flatten() + other) == "01"
-  expect outline(concat([steps[..3].flatten(), steps[3][..15], other])) == "01"
+  expect outline(sample.up_to(sample.e1.end) + other) == "01"
+  expect outline(sample.up_to(sample.e2.payload + 3) + other) == "01"
 }
 
 // The first exposure is large in one run and small in the other, so their numbers are out of step.
@@ -94,7 +91,7 @@ fn with_stale_block(other_model: Model) -> List<u8> {
   var steps = steps_of(model_a(), [noise()] + List.filled_by(9, n => exposure(n + 1)))
   stale = steps_of(other_model, List.filled(9, exposure(0))).flatten()
   var bytes = steps.flatten()
-  bytes[1152..stale.size].copy_from(stale[1152..])
+  bytes[steps[0].size..stale.size].copy_from(stale[steps[0].size..])
   bytes
 }
 

@@ -3,16 +3,23 @@
 import electrons { Recorder, Recording }
 import ../coder/search
 import ./helpers/common { flip, trained }
-import ./helpers/runs { blank, exposure, model_a, outline, resume, sample_up_to }
+import ./helpers/runs { blank, exposure, model_a, outline, resume }
+import ./helpers/sample
 
 test "a run isn't resumed if a copy skipped a block, or a step was begun twice" {
   set_time_limit(120s)
   var (recorder, whole) = Recorder.start(model_a())
-  for number in 0..1000 { whole += recorder.add(exposure(number)) }
+  var starts = List<Int>()
+  for number in 0..1000 {
+    starts.push(whole.size)
+    whole += recorder.add(exposure(number))
+  }
+
   whole += recorder.finish()
   expect whole.size == 23_159
 
-  (end, restart, count) = each((4096, 8192, 134), (1363 + 5, 1363, 10))
+  block = 4096
+  (end, restart, count) = each((block, 2 * block, 134), (starts[10] + 5, starts[10], 10))
   file = concat([whole[..end], whole[restart..]])
   recording = Recording.open(file)
   expect not recording.is_finished() and recording.exposure_count() == count
@@ -74,7 +81,7 @@ test "a run that lost bytes, and its switch with them, is refused just if such a
   whole = concat([before_switch, switch, exposures[3..].flatten()])
 
   // The bytes end inside an exposure's header, and go on from up to 90 before the end.
-  for end in [1153, 1160, 1176, 1197] {
+  for end in [sample.e0.start + 1, sample.e0.check, sample.e1.number + 1, sample.e2.number + 1] {
     for restart in whole.size - 90..=whole.size {
       file = concat([whole[..end], whole[restart..]])
       is_refused = {
@@ -90,18 +97,18 @@ test "a run that lost bytes, and its switch with them, is refused just if such a
 }
 
 test "last exposures that are damaged still look like a cut" {
-  var file = sample_up_to(2415)
-  flip(edit file, 2411)
+  var file = sample.up_to(sample.e4.end)
+  flip(edit file, sample.e4.checksum)
   (also, expected) = each((false, "01239."), (true, "0129."))
-  if also { flip(edit file, 2383) }
+  if also { flip(edit file, sample.e3.checksum) }
 
   var recorder = resume(edit file)
   expect outline(concat([file, recorder.add(exposure(9)), recorder.finish()])) == expected
 }
 
 test "two last exposures with a flipped bit in each header aren't taken for ones that moved" {
-  var file = sample_up_to(2415)
-  flip(edit file, 2359 + each(4, 7, 8, 11), 2)
-  flip(edit file, 2387 + each(4, 7, 8, 11), 3)
+  var file = sample.up_to(sample.e4.end)
+  flip(edit file, each(sample.e3.number, sample.e3.check), each(2, 26))
+  flip(edit file, each(sample.e4.number, sample.e4.check), each(3, 27))
   expect resume(edit file).exposure_count() == 3
 }

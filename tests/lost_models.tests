@@ -3,17 +3,18 @@
 import electrons { Recorder }
 import random
 import ./helpers/common { flip, flipped, trained }
-import ./helpers/runs { blank, exposure, model_a, model_b, outline, resume, sample_up_to, with_hit }
+import ./helpers/runs { blank, exposure, mark, model_a, model_b, outline, resume, with_hit }
+import ./helpers/sample
 
 test "resuming is refused if a bit is flipped in the latest model's last four bytes" {
-  file = sample_up_to(each(2359, 2387, 2415))
+  file = sample.up_to(each(sample.switch.end, sample.e3.end, sample.e4.end))
   for bit in 0..32 {
-    expect Recorder.resume(flipped(file, 2355, bit)) fails :model_lost
+    expect Recorder.resume(flipped(file, sample.switch.checksum, bit)) fails :model_lost
   }
 }
 
 test "a switch that was cut off isn't a damaged model, even once it has been resumed" {
-  var file = sample_up_to(each(2351..2359))
+  var file = sample.up_to(sample.switch.end - each(1..=8))
   for number in [3, 4] {
     var recorder = resume(edit file)
     expect recorder.exposure_count() == number
@@ -32,11 +33,13 @@ test "a flipped bit stops resuming just if it's in the latest model" {
   set_time_limit(120s)
 
   // The file ends with the switch, inside the next exposure, or after another.
-  file = sample_up_to(each(2359, 2386, 2415))
-  for at in 1192..file.size {
+  file = sample.up_to(each(sample.switch.end, sample.e3.end - 1, sample.e4.end))
+  (model_start, model_end) = (sample.switch.payload, sample.switch.end)
+  for at in sample.e2.start..file.size {
     for bit in 0..8 {
-      if 1233 <= at < 2351 and at % 64 != 8 * bit { continue }
-      expect is_model_lost(flipped(file, at, bit)) == (1229 <= at < 2359)
+      // Only some of the bits in the middle of the model are tried.
+      if model_start + 4 <= at < model_end - 8 and at % 64 != 8 * bit { continue }
+      expect is_model_lost(flipped(file, at, bit)) == (model_start <= at < model_end)
     }
   }
 }
@@ -88,8 +91,8 @@ test "a flip is told from a cut, even if it makes the model end as a filler does
 }
 
 test "a flip is told from a cut, even if the model has a filler's bytes and then a mark" {
-  model = trained(64, 64, [with_hit(0, 0xd7)])
-  expect model.to_bytes().contains([0, 0, 0, 0, 0xd7])
+  model = trained(64, 64, [with_hit(0, mark)])
+  expect model.to_bytes().contains([0, 0, 0, 0, mark])
 
   var (recorder, file) = Recorder.start(model_a())
   file += recorder.switch(model)
@@ -105,7 +108,7 @@ test "a damaged switch to the same model is refused, as for its other bytes" {
 
 test "damage to a filler, or to what follows, doesn't make a cut switch the latest model" {
   set_time_limit(120s)
-  var file = sample_up_to(2359 - each(1, 4, 5))
+  var file = sample.up_to(sample.switch.end - each(1, 4, 5))
   cut = file.size
   var recorder = resume(edit file)
   file += recorder.add(exposure(3)) + recorder.add(exposure(4))
@@ -113,10 +116,10 @@ test "damage to a filler, or to what follows, doesn't make a cut switch the late
 }
 
 test "a model that's damaged doesn't stop resuming once there's a later one" {
-  var file = sample_up_to(2415)
+  var file = sample.up_to(sample.e4.end)
   var recorder = resume(edit file)
   file += recorder.switch(model_b())
-  flip(edit file, 2358)
+  flip(edit file, sample.switch.end - 1)
   recorder = resume(edit file)
   expect outline(file + recorder.add_packet(model_b().encode(exposure(5)))) == "012xx5"
 }

@@ -4,8 +4,9 @@ import electrons { Recorder, Recording }
 import ../coder/steps { modulus, step_at, write }
 import ./helpers/common { flip, flipped, trained }
 import ./helpers/runs {
-  blank, exposure, model_a, model_b, outline, resume, sample_up_to, steps_of, with_hit,
+  blank, check_offset, exposure, mark, model_a, model_b, outline, resume, steps_of, with_hit,
 }
+import ./helpers/sample
 
 // The steps that add `exposure` of each next number, up to this count, and then finish.
 fn rest_of_run(edit recorder: Recorder, count: Int) -> List<u8> {
@@ -35,12 +36,12 @@ fn damaged_numbers(bytes: [u8], count: Int) -> List<Int> {
 // The sample as far as a switch whose check has a bit flipped, and then an exposure without its
 // last byte, which is 0.
 fn cut_after_bad_switch(is_to_b: Bool, bit: Int) -> List<u8> {
-  var file = sample_up_to(1213)
+  var file = sample.up_to(sample.e2.end)
   var recorder = resume(edit file)
   file += recorder.switch(if is_to_b { model_b() } else { model_a() })
   file += recorder.add(with_hit(if is_to_b { 133 } else { 384 }, 1))
   expect file.pop() == 0
-  flipped(file, 1221, bit)
+  flipped(file, sample.switch.check, bit)
 }
 
 test "a run goes on after a switch with a damaged header and a cut exposure" {
@@ -67,26 +68,30 @@ test "swapped steps and a cut exposure aren't resumed, since new steps would hid
 
 test "what's added after a switch with a damaged header doesn't depend on earlier exposures" {
   set_time_limit(120s)
-  var file = sample_up_to(2359)
-  flip(edit file, 1221)
+  var file = sample.up_to(sample.switch.end)
+  flip(edit file, sample.switch.check)
   var recorder = resume(edit file)
   expect recorder.exposure_count() == 3
 
   file += recorder.switch(model_a())
   file += rest_of_run(edit recorder, 1003)
-  flip(edit file, 1192)
+  flip(edit file, sample.e2.start)
   expect damaged_numbers(file, 1003) == [2]
 }
 
 test "what's added after copies of earlier steps doesn't depend on them" {
   set_time_limit(120s)
-  whole = steps_of(model_a(), List.filled_by(6, exposure)).flatten()
-  var file = concat([whole[..1234], whole[1171..1213]])
+  steps = steps_of(model_a(), List.filled_by(6, exposure))
+
+  // Copies of exposures 1 and 2 have overwritten 4 and 5.
+  (kept, copies) = (steps[..5].flatten(), steps[2..4].flatten())
+  var file = kept + copies
+  expect file.size == steps.flatten().size
   var recorder = resume(edit file)
-  expect whole.size == 1276 and recorder.exposure_count() == 4
+  expect recorder.exposure_count() == 4
 
   file += rest_of_run(edit recorder, 1004)
-  flip(edit file, 1234)
+  flip(edit file, kept.size)
   expect damaged_numbers(file, 1004) == []
 }
 
@@ -120,7 +125,7 @@ fn run_after(mishaps: Mishaps, switch_before: Position) -> List<u8> {
         edit step = steps[last - back % steps.size]
         flip(edit step, bit / 7 % step.size, bit % 7)
       }
-      :flip_check(back) => flip(edit steps[last - back % steps.size], 8)
+      :flip_check(back) => flip(edit steps[last - back % steps.size], check_offset)
       :copy_over_end(from, back) => {
         source = steps[last - from % steps.size..].flatten()
         kept = last - back % steps.size
@@ -167,7 +172,7 @@ test "whatever befell a file that's resumed, it loses nothing, and new steps dep
 
   // Each old header is destroyed in turn. Exposure 8 may have its model there.
   for at in 0..old_size {
-    if file[at] != 0xd7 { continue }
+    if file[at] != mark { continue }
     has_model = file[at + 1] % 4 is 1 | 2
     seen = outline(flipped(file, at, 7))[before.size..]
     expect seen == "89." or (has_model and seen == "x9.")
@@ -190,9 +195,9 @@ test "a crash while the first bytes give the model again is resumed too" {
 
 // An earlier version wrote new steps as if they had moved as far as the last one that it found.
 test "exposures that were written out of place still read, and aren't hidden by resuming" {
-  var file = sample_up_to(2359)
-  flip(edit file, 1221)
-  shift = (try step_at(file, 1213)).shift
+  var file = sample.up_to(sample.switch.end)
+  flip(edit file, sample.switch.check)
+  shift = (try step_at(file, sample.switch.start)).shift
   for number in 3..6 {
     offset = (file.size - shift).floor_mod(modulus)
     file += write(:exposure, u32(number), model_b().encode(exposure(number)), offset)

@@ -1,9 +1,10 @@
 import electrons { BadExposure, NotARecording, Recorder, Recording, WrongSize }
 import parallel
-import ./helpers/runs { exposure, model_a, model_b, outline, sample_steps }
+import ./helpers/runs { exposure, model_a, model_b, outline }
+import ./helpers/sample
 
 test "exposures are read in any order into one buffer, whatever follows the finish" {
-  whole = sample_steps().flatten()
+  whole = sample.whole()
   bytes = whole + each([], List.filled(100, u8(0)), whole)
   recording = Recording.open(bytes)
   expect (recording.width(), recording.height()) == (64, 64)
@@ -33,7 +34,7 @@ test "a recording can have no exposures, but has to have a model" {
 }
 
 test "many threads read one recording" {
-  bytes = sample_steps().flatten()
+  bytes = sample.whole()
   recording = Recording.open(bytes)
   numbers = List.filled_by(64, n => n % 5)
   expect parallel.map(numbers, number => recording.read(number)) == numbers.map(exposure)
@@ -53,7 +54,7 @@ test "a run can switch back to a model, or twice in a row" {
 
 test "a recording that's cut anywhere has just the exposures that are all there" {
   set_time_limit(120s)
-  steps = sample_steps()
+  steps = sample.steps()
   whole = steps.flatten()
   var size = 0
   for at, expected in ["refused", "", "0", "01", "012", "012", "0123", "01234"] {

@@ -1,11 +1,10 @@
 import electrons { NotARecording, Recorder, TooDamaged, WrongDetector, WrongSize }
 import ./helpers/common { flip, trained }
-import ./helpers/runs {
-  blank, exposure, model_a, model_b, outline, resume, sample_steps, sample_up_to,
-}
+import ./helpers/runs { blank, exposure, model_a, model_b, outline, resume }
+import ./helpers/sample
 
 test "a recording that's resumed between steps has the bytes of one that never stopped" {
-  var file = sample_up_to(1192)
+  var file = sample.up_to(sample.e1.end)
   var recorder = resume(edit file)
   expect recorder.exposure_count() == 2
 
@@ -14,11 +13,11 @@ test "a recording that's resumed between steps has the bytes of one that never s
   for number in [3, 4] { file += recorder.add(exposure(number)) }
   file += recorder.finish()
   expect file.size <= 3631 and outline(file) == "01234."
-  expect file == sample_steps().flatten()
+  expect file == sample.whole()
 }
 
 test "a resumed recorder has the latest model, and refuses what any other would" {
-  var file = sample_up_to(2359)
+  var file = sample.up_to(sample.switch.end)
   var recorder = resume(edit file)
   expect recorder.exposure_count() == 3
   expect recorder.add_packet(model_a().encode(exposure(3))) fails :wrong_checksum
@@ -30,8 +29,8 @@ test "a resumed recorder has the latest model, and refuses what any other would"
 }
 
 test "a resumed recording can be finished at once" {
-  (size, expected) = each((1152, "."), (2415, "01234."))
-  var file = sample_up_to(size)
+  (size, expected) = each((sample.start.end, "."), (sample.e4.end, "01234."))
+  var file = sample.up_to(size)
   var recorder = resume(edit file)
   file += recorder.finish()
   expect outline(file) == expected
@@ -39,16 +38,16 @@ test "a resumed recording can be finished at once" {
 }
 
 test "resuming is refused for a finished recording, and for bytes that aren't one" {
-  whole = sample_steps().flatten()
+  whole = sample.whole()
   expect Recorder.resume(whole) fails :finished
   expect Recorder.resume(whole + List.filled(100, u8(0))) fails :finished
   expect Recorder.resume([]) fails NotARecording {}
   expect Recorder.resume(model_a().to_bytes()) fails NotARecording {}
-  expect Recorder.resume(whole[..1151]) fails NotARecording {}
+  expect Recorder.resume(whole[..sample.start.end - 1]) fails NotARecording {}
 }
 
 test "a recording can be resumed again and again" {
-  var file = sample_up_to(1171)
+  var file = sample.up_to(sample.e0.end)
   var first = resume(edit file)
   expect first.exposure_count() == 1
   file += first.add(exposure(1))
@@ -62,7 +61,7 @@ test "a recording can be resumed again and again" {
 
 test "a recording that's cut anywhere goes on from its last whole step" {
   set_time_limit(120s)
-  steps = sample_steps()
+  steps = sample.steps()
   whole = steps.flatten()
   packets = [model_a().encode(exposure(9)), model_b().encode(exposure(9))]
   var size = steps[0].size
@@ -81,13 +80,13 @@ test "a recording that's cut anywhere goes on from its last whole step" {
 }
 
 test "resuming is refused if the latest model is damaged, and not for an earlier one" {
-  var file = sample_up_to(2415)
-  flip(edit file, 2000)
+  var file = sample.up_to(sample.e4.end)
+  flip(edit file, sample.in_model_b)
   expect outline(file) == "012xx"
   expect Recorder.resume(file) fails :model_lost
 
-  flip(edit file, 2000)
-  flip(edit file, 500)
+  flip(edit file, sample.in_model_b)
+  flip(edit file, sample.in_model_a)
   var recorder = resume(edit file)
   file += recorder.add(exposure(5))
   expect outline(file) == "xxx345"

@@ -1,12 +1,13 @@
 // Recordings whose steps were dropped, repeated or swapped.
 
 import electrons { NotARecording, Recorder, TooDamaged }
-import ./helpers/common { flip }
-import ./helpers/runs { exposure, model_a, outline, resume, sample_steps }
+import ./helpers/common { flipped }
+import ./helpers/runs { exposure, exposure_header_size, model_a, outline, resume, steps_of }
+import ./helpers/sample
 
 // The sample's steps in this order. S is the start, W is the switch and F is the finish.
 fn arranged(order: Str) -> List<u8> {
-  steps = sample_steps()
+  steps = sample.steps()
   order.bytes.flat_map(name => steps["S012W34F".find(name) else panic("no such step")])
 }
 
@@ -31,13 +32,12 @@ test outline_of {
 }
 
 test "damage after a slip costs only what it touches" {
-  var bytes = arranged("S02W34F")
-  flip(edit bytes, bytes.size - 16 - 28 - 28)
-  expect outline(bytes) == "0x2x4."
+  e3_start = arranged("S02W").size
+  expect outline(flipped(arranged("S02W34F"), e3_start)) == "0x2x4."
 }
 
 test "a recording that has lost its first bytes is read from its switch" {
-  expect outline(sample_steps().flatten()[each(1, 1160)..]) == "xxx34."
+  expect outline(sample.whole()[each(1, sample.e0.check)..]) == "xxx34."
 }
 
 test "another run after a finish that has moved is ignored" {
@@ -48,12 +48,10 @@ test "another run after a finish that has moved is ignored" {
 }
 
 test "the same damage to the last headers isn't taken for a slip" {
-  var (recorder, whole) = Recorder.start(model_a())
-  for number in 0..4 { whole += recorder.add(exposure(number)) }
-  for bit in 0..8 * 12 {
-    var bytes = copy whole
-    for start in [1171, 1192, 1213] { flip(edit bytes, start, bit) }
-    expect whole[1213] == 0xd7 and outline(bytes) == "0"
+  steps = steps_of(model_a(), List.filled_by(4, exposure))
+  for bit in 0..8 * exposure_header_size {
+    damaged = steps[2..].flat_map(step => flipped(step, bit: bit))
+    expect outline(steps[..2].flatten() + damaged) == "0"
   }
 }
 

@@ -2,7 +2,8 @@ import crc
 import electrons { Closed, Recorder, WrongDetector, WrongSize }
 import parallel
 import ./helpers/common { flipped, trained }
-import ./helpers/runs { blank, exposure, model_a, model_b, sample_steps }
+import ./helpers/runs { blank, exposure, model_a, model_b }
+import ./helpers/sample
 
 // Written from FORMAT.md, for a step that isn't long.
 fn plain_step(kind: Int, number: u32, payload: [u8], offset: Int) -> List<u8> {
@@ -33,7 +34,7 @@ test "a recording's bytes are those of FORMAT.md" {
   }
 
   expected += plain_step(3, 5, [], expected.size)
-  expect sample_steps().flatten() == expected and expected.size <= 2575
+  expect sample.whole() == expected and expected.size <= 2575
 }
 
 test "a refused step leaves the recording as it was" {
@@ -64,7 +65,7 @@ test "a refused step leaves the recording as it was" {
   }
 
   bytes += recorder.finish()
-  expect bytes == sample_steps().flatten() and recorder.exposure_count() == 5
+  expect bytes == sample.whole() and recorder.exposure_count() == 5
 }
 
 test "nothing can follow the finish" {

@@ -1,7 +1,13 @@
-// The models, exposures and recording that the tests of recordings share.
+// The models and exposures that the tests of recordings share, and ways to write and read a run.
 
 import electrons { Model, Recorder, Recording }
 import ./common { trained }
+
+// These are from FORMAT.md, for a step that isn't long. The offsets are from its first byte.
+pub const mark = 0xd7
+pub const number_offset = 4
+pub const check_offset = 8
+pub const exposure_header_size = 12
 
 pub fn blank() -> List<u16> { List.filled(64 * 64, u16(0)) }
 
@@ -19,26 +25,11 @@ pub fn model_a() -> Model {
 pub fn model_b() -> Model { trained(64, 64, List.filled(30, blank())) }
 pub fn exposure(number: Int) -> List<u16> { with_hit(1000 + number, u16(number + 1)) }
 
-// Each step's bytes: the start with A, E0, E1, E2, the switch to B, E3, E4 and the finish.
-pub fn sample_steps() -> List<List<u8>> {
-  var (recorder, start) = Recorder.start(model_a())
-  var steps: List<List<u8>> = [start]
-  for number in 0..5 {
-    if number == 3 { steps.push(recorder.switch(model_b())) }
-    steps.push(recorder.add(exposure(number)))
-  }
-
-  steps.push(recorder.finish())
-  steps
-}
-
 // An unfinished recording, step by step.
 pub fn steps_of(model: Model, exposures: [List<u16>]) -> List<List<u8>> {
   var (recorder, start) = Recorder.start(model)
   [start] + exposures.map(counts => recorder.add(counts))
 }
-
-pub fn sample_up_to(size: Int) -> List<u8> { copy sample_steps().flatten()[..size] }
 
 // Resumes the file, and appends the bytes that come first.
 pub fn resume(edit file: List<u8>) -> Recorder {
