@@ -1,30 +1,10 @@
-// Recordings that were cut inside a step and resumed, and then cut again or damaged.
+// Resuming recordings that were merely cut off, once or again and again.
 
 import electrons { Recorder, Recording }
 import ../coder/steps { Kind }
-import ./helpers/common { flipped, trained }
-import ./helpers/runs { blank, exposure, model_a, outline, resume, with_hit }
+import ./helpers/common { trained }
+import ./helpers/runs { blank, exposure, model_a, model_b, outline, resume }
 import ./helpers/sample
-
-test "an exposure that lacks its last byte never comes back, whatever that byte is" {
-  set_time_limit(120s)
-  (started, start) = Recorder.start(model_a())
-  var last_bytes = Set<u8>()
-  for pixel in 0..4096 {
-    var first = copy started
-    var file = start + first.add(with_hit(pixel, 1))
-    last_byte = try file.pop()
-    if last_bytes.has(last_byte) { continue }
-    last_bytes.add(last_byte)
-
-    var second = resume(edit file)
-    expect outline(file) == ""
-    file += second.add(exposure(9))
-    expect outline(file) == "9"
-  }
-
-  expect last_bytes.size == 256
-}
 
 test "a second cut, in the filler or in the step after it, is resumed too" {
   set_time_limit(120s)
@@ -42,39 +22,6 @@ test "a second cut, in the filler or in the step after it, is resumed too" {
       expect outline(file) == "{kept}9"
     }
   }
-}
-
-test "a flipped bit in a cut step's end or its filler costs nothing, and in the next step only that" {
-  set_time_limit(120s)
-  (end, kept) =
-    each((sample.e2.end, "01"), (sample.switch.end, "012"), (sample.finish.end, "01234"))
-  var file = sample.up_to(end - each(1, 2, 5))
-  var recorder = resume(edit file)
-  new_start = file.size
-  file += recorder.add(exposure(8))
-  new_end = file.size
-  file += recorder.add(exposure(9))
-
-  for bit in 8 * (end - 16)..8 * new_end {
-    expected = if bit / 8 < new_start { "{kept}89" } else { "{kept}x9" }
-    expect outline(flipped(file, bit: bit)) == expected
-  }
-}
-
-// Zeros that part of the unfinished sample, resumes it, and adds exposure 9.
-fn resumed_after_damage(start: Int, end: Int) -> Text {
-  var file = sample.up_to(sample.e4.end)
-  file[start..end].fill(0)
-  var recorder = resume(edit file)
-  outline(file + recorder.add(exposure(9)))
-}
-
-test resumed_after_damage {
-  0, sample.start.end                    => "xxx349"
-  sample.e1.start, sample.e1.end         => "0x2349"
-  sample.switch.start, sample.switch.end => "012xx9"  // The latest model is then the start's.
-  sample.e4.payload, sample.e4.checksum  => "0123x9"
-  sample.e4.start, sample.e4.end         => "01239"  // This looks like a cut.
 }
 
 // A crash loses that many of the last bytes, which may be a finish's.
@@ -149,5 +96,25 @@ test "however the same step is cut each time it's tried, the recording is as it 
     }
 
     files = longer
+  }
+}
+
+test "a recording that's cut anywhere goes on from its last whole step" {
+  set_time_limit(120s)
+  steps = sample.steps()
+  whole = steps.flatten()
+  packets = [model_a().encode(exposure(9)), model_b().encode(exposure(9))]
+  var size = steps[0].size
+  for at, kept in ["", "0", "01", "012", "012", "0123", "01234"] {
+    for _ in steps[at + 1] {
+      var file = copy whole[..size]
+      var recorder = resume(edit file)
+      expect recorder.exposure_count() == kept.size and outline(file) == kept
+
+      file += recorder.add_packet(packets[Int(at >= 4)])
+      file += recorder.finish()
+      expect outline(file) == "{kept}9."
+      size += 1
+    }
   }
 }

@@ -1,3 +1,5 @@
+// Opening recordings whose bytes were overwritten, or that hold parts of another run.
+
 import electrons { Model, Recorder, Recording }
 import random
 import ./helpers/common { flip, flipped, trained }

@@ -1,4 +1,4 @@
-// Recordings whose last switch is damaged, or was cut off.
+// Resuming recordings whose latest model is damaged, or whose last switch was cut off.
 
 import electrons { Recorder }
 import random
@@ -122,4 +122,17 @@ test "a model that's damaged doesn't stop resuming once there's a later one" {
   flip(edit file, sample.switch.end - 1)
   recorder = resume(edit file)
   expect outline(file + recorder.add_packet(model_b().encode(exposure(5)))) == "012xx5"
+}
+
+test "resuming is refused if the latest model is damaged, and not for an earlier one" {
+  var file = sample.up_to(sample.e4.end)
+  flip(edit file, sample.in_model_b)
+  expect outline(file) == "012xx"
+  expect Recorder.resume(file) fails :model_lost
+
+  flip(edit file, sample.in_model_b)
+  flip(edit file, sample.in_model_a)
+  var recorder = resume(edit file)
+  file += recorder.add(exposure(5))
+  expect outline(file) == "xxx345"
 }

@@ -1,3 +1,5 @@
+// Opening and reading recordings that are whole, or merely cut off.
+
 import electrons { BadExposure, NotARecording, Recorder, Recording, WrongSize }
 import parallel
 import ./helpers/runs { exposure, model_a, model_b, outline }

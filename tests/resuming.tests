@@ -1,6 +1,8 @@
+// What resuming gives and refuses, and what it promises of any file that it accepts.
+
 import electrons { NotARecording, Recorder, TooDamaged, WrongDetector, WrongSize }
-import ./helpers/common { flip, trained }
-import ./helpers/runs { blank, exposure, model_a, model_b, outline, resume }
+import ./helpers/common { flip, flipped, trained }
+import ./helpers/runs { blank, check_offset, exposure, mark, model_a, model_b, outline, resume }
 import ./helpers/sample
 
 test "a recording that's resumed between steps has the bytes of one that never stopped" {
@@ -59,39 +61,6 @@ test "a recording can be resumed again and again" {
   expect outline(file) == "012"
 }
 
-test "a recording that's cut anywhere goes on from its last whole step" {
-  set_time_limit(120s)
-  steps = sample.steps()
-  whole = steps.flatten()
-  packets = [model_a().encode(exposure(9)), model_b().encode(exposure(9))]
-  var size = steps[0].size
-  for at, kept in ["", "0", "01", "012", "012", "0123", "01234"] {
-    for _ in steps[at + 1] {
-      var file = copy whole[..size]
-      var recorder = resume(edit file)
-      expect recorder.exposure_count() == kept.size and outline(file) == kept
-
-      file += recorder.add_packet(packets[Int(at >= 4)])
-      file += recorder.finish()
-      expect outline(file) == "{kept}9."
-      size += 1
-    }
-  }
-}
-
-test "resuming is refused if the latest model is damaged, and not for an earlier one" {
-  var file = sample.up_to(sample.e4.end)
-  flip(edit file, sample.in_model_b)
-  expect outline(file) == "012xx"
-  expect Recorder.resume(file) fails :model_lost
-
-  flip(edit file, sample.in_model_b)
-  flip(edit file, sample.in_model_a)
-  var recorder = resume(edit file)
-  file += recorder.add(exposure(5))
-  expect outline(file) == "xxx345"
-}
-
 // README.md gives this limit.
 test "an old run that wasn't emptied from the file passes for the rest of the new one" {
   var (old_recorder, file) = Recorder.start(model_a())
@@ -110,4 +79,88 @@ test "the failures of resuming say what went wrong" {
   expect "{TooDamaged.model_lost}" == "the recording's latest model is damaged"
   expect "{TooDamaged.out_of_step}"
     == "the recording has steps out of place, which going on could lose"
+}
+
+// Each names a step by how far it is from the last.
+type Position = Int where 0 <= it < 6
+
+type Mishap =
+  | flip(Position, u8)
+  | flip_check(Position)
+  | copy_over_end(Position, Position)
+  | drop(Position)
+  | repeat(Position, Position)
+  | swap(Position, Position)
+
+type Mishaps = List<Mishap> where it.size <= 3
+
+// Returns an unfinished run after these mishaps. Flips leave each byte's top bit alone.
+fn run_after(mishaps: Mishaps, switch_before: Position) -> List<u8> {
+  var (recorder, start) = Recorder.start(trained(64, 64, List.filled_by(3, exposure)))
+  var steps: List<List<u8>> = [start]
+  for number in 0..5 {
+    if number == 5 - switch_before { steps.push(recorder.switch(trained(64, 64, [blank()]))) }
+    steps.push(recorder.add(exposure(number)))
+  }
+
+  if switch_before == 0 { steps.push(recorder.switch(trained(64, 64, [blank()]))) }
+  for mishap in mishaps {
+    last = steps.size - 1
+    match mishap {
+      :flip(back, bit) => {
+        edit step = steps[last - back % steps.size]
+        flip(edit step, bit / 7 % step.size, bit % 7)
+      }
+      :flip_check(back) => flip(edit steps[last - back % steps.size], check_offset)
+      :copy_over_end(from, back) => {
+        source = steps[last - from % steps.size..].flatten()
+        kept = last - back % steps.size
+        for at in kept..=last {
+          for offset in 0..steps[at].size {
+            steps[at][offset] =
+              source[(steps[kept..at].sum(step => step.size) + offset) % source.size]
+          }
+        }
+      }
+      :drop(back) => _ = steps.remove(last - back % steps.size)
+      :repeat(from, back) =>
+        steps.insert(steps.size - back % steps.size, steps[last - from % steps.size])
+      :swap(first, second) => steps.swap(last - first % steps.size, last - second % steps.size)
+    }
+  }
+
+  steps.flatten()
+}
+
+test "whatever befell a file that's resumed, it loses nothing, and new steps depend on no old one" (
+  mishaps: Mishaps,
+  switch_before: Position,
+  lost: Position,
+) {
+  set_time_limit(120s)
+  var file = run_after(mishaps, switch_before)
+  file.truncate(file.size - lost)
+  (before, old_size) = (outline(file), file.size)
+  var recorder = resume(edit file) catch _ {
+    expect not mishaps.is_empty()
+    return
+  }
+
+  expect recorder.exposure_count() == before.size and outline(file) == before
+  file += recorder.add(exposure(8))
+  file += recorder.switch(trained(64, 64, [blank()]))
+  file += recorder.add(exposure(9)) + recorder.finish()
+
+  // A number that was damaged may have become readable.
+  after = outline(file)
+  expect after[before.size..] == "89."
+  for number, seen in before.bytes { expect after[number] == seen or seen == 'x' }
+
+  // Each old header is destroyed in turn. Exposure 8 may have its model there.
+  for at in 0..old_size {
+    if file[at] != mark { continue }
+    has_model = file[at + 1] % 4 is 1 | 2
+    seen = outline(flipped(file, at, 7))[before.size..]
+    expect seen == "89." or (has_model and seen == "x9.")
+  }
 }

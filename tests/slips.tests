@@ -1,8 +1,10 @@
-// Recordings whose steps were dropped, repeated or swapped.
+// Opening and resuming recordings whose steps were dropped, repeated or swapped.
 
 import electrons { NotARecording, Recorder, TooDamaged }
 import ./helpers/common { flipped }
-import ./helpers/runs { exposure, exposure_header_size, model_a, outline, resume, steps_of }
+import ./helpers/runs {
+  exposure, exposure_header_size, model_a, outline, resume, steps_of, with_hit,
+}
 import ./helpers/sample
 
 // The sample's steps in this order. S is the start, W is the switch and F is the finish.
@@ -129,4 +131,37 @@ test "however the steps slip and are cut, resuming loses no exposure, old or new
   file += recorder.add(exposure(9))
   expect outline(file) == "{before}9"
   expect outline(file + recorder.finish()) == "{before}9."
+}
+
+test "swapped steps and a cut exposure aren't resumed, since new steps would hide them" {
+  steps = steps_of(model_a(), List.filled_by(4, exposure) + [with_hit(384, 1)])
+  var file = [0, 1, 3, 4, 2, 5].flat_map(at => steps[at])
+  _ = file.pop()
+  expect outline(file) == "0x23"
+  expect Recorder.resume(file) fails :out_of_step
+}
+
+test "a cut exposure isn't completed when it and the one before it have moved" {
+  steps = steps_of(model_a(), List.filled_by(3, exposure) + [with_hit(384, 1)])
+  var file = [0, 1, 3, 4].flat_map(at => steps[at])
+  expect file.pop() == 0 and outline(file) == "0"
+  expect resume(edit file).exposure_count() == 1 and outline(file) == "0"
+}
+
+test "whichever steps come before a cut one, no filler brings it back, even with a bit flipped" {
+  set_time_limit(120s)
+  steps = steps_of(model_a(), List.filled_by(3, exposure) + [with_hit(384, 1)])
+
+  // There are up to three, each of which is any of the whole exposures.
+  for choice in 0..64 {
+    middle =
+      [choice % 4, choice / 4 % 4, choice / 16].filter(at => at > 0).flat_map(at => steps[at])
+    var file = concat([steps[0], middle, steps[4]])
+    expect file.pop() == 0
+    (before, cut) = (outline(file), file.size)
+    _ = resume(edit file) catch :out_of_step { continue }
+
+    expect outline(file) == before
+    for bit in 0..8 { expect outline(flipped(file, cut, bit)) == before }
+  }
 }

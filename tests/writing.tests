@@ -1,3 +1,5 @@
+// A recorder's bytes, and the steps that it refuses.
+
 import crc
 import electrons { Closed, Recorder, WrongDetector, WrongSize }
 import parallel

@@ -1,9 +1,10 @@
-// Recordings that lost or gained bytes, so that whole exposures lie beyond what opening finds.
+// Resuming recordings that lost or gained bytes, so that whole exposures lie beyond what opening
+// finds.
 
 import electrons { Recorder, Recording }
 import ../coder/search
-import ./helpers/common { flip, trained }
-import ./helpers/runs { blank, exposure, model_a, outline, resume }
+import ./helpers/common { trained }
+import ./helpers/runs { blank, exposure, model_a, outline }
 import ./helpers/sample
 
 test "a run isn't resumed if a copy skipped a block, or a step was begun twice" {
@@ -94,21 +95,4 @@ test "a run that lost bytes, and its switch with them, is refused just if such a
       expect is_refused == has_uncounted_pair(file, exposures)
     }
   }
-}
-
-test "last exposures that are damaged still look like a cut" {
-  var file = sample.up_to(sample.e4.end)
-  flip(edit file, sample.e4.checksum)
-  (also, expected) = each((false, "01239."), (true, "0129."))
-  if also { flip(edit file, sample.e3.checksum) }
-
-  var recorder = resume(edit file)
-  expect outline(concat([file, recorder.add(exposure(9)), recorder.finish()])) == expected
-}
-
-test "two last exposures with a flipped bit in each header aren't taken for ones that moved" {
-  var file = sample.up_to(sample.e4.end)
-  flip(edit file, each(sample.e3.number, sample.e3.check), each(2, 26))
-  flip(edit file, each(sample.e4.number, sample.e4.check), each(3, 27))
-  expect resume(edit file).exposure_count() == 3
 }
