@@ -17,10 +17,14 @@ pub fn trained(
 // Changes one bit. Bits count from the lowest of the byte at this offset, and run on into the bytes
 // after it.
 pub fn flip(edit bytes: [u8], at: Int = 0, bit: Int = 0) {
+  require 0 <= at + bit / 8 < bytes.size
+
   bytes[at + bit / 8] ^= u8(1) << (bit % 8)
 }
 
 pub fn flipped(bytes: [u8], at: Int = 0, bit: Int = 0) -> List<u8> {
+  require 0 <= at + bit / 8 < bytes.size
+
   var changed = copy bytes
   flip(edit changed, at, bit)
   changed
