@@ -3,6 +3,7 @@
 import electrons { Model, Recorder, Recording }
 import random
 import ./helpers/common { flip, flipped, trained }
+import ./helpers/mishaps { Filling }
 import ./helpers/runs { blank, exposure, exposure_header_size, model_a, model_b, outline, steps_of }
 import ./helpers/sample
 
@@ -108,10 +109,12 @@ test "a number that two packets claim gives neither" {
 
 type Action = add | add_blank | switch_to_a | switch_to_b
 type Actions = List<Action> where it.size <= 12
-type Filling = zeros | ones | noise | own_bytes(u16)
+
+// `:own_bytes` copies from the start of one of the recording's steps.
+type Source = filling(Filling) | own_bytes(u16)
 
 // It starts this far before a step's end, so that it's as likely to hit an exposure as a model.
-data Overwrite { step: u8, back: u8, size: u8, filling: Filling }
+data Overwrite { step: u8, back: u8, size: u8, source: Source }
 
 test "overwriting costs only the exposures whose bytes or whose model's bytes changed" (
   actions: Actions,
@@ -147,10 +150,8 @@ test "overwriting costs only the exposures whose bytes or whose model's bytes ch
   for overwrite in overwrites {
     start = max(0, ends[Int(overwrite.step) % ends.size] - overwrite.back)
     for at in start..min(start + overwrite.size, bytes.size) {
-      bytes[at] = match overwrite.filling {
-        :zeros => 0
-        :ones => 255
-        :noise => u8(rng.below(256))
+      bytes[at] = match overwrite.source {
+        :filling(filling) => filling.byte(edit rng)
         :own_bytes(step) => whole[(ends[Int(step) % ends.size] + at - start) % whole.size]
       }
     }
@@ -172,7 +173,7 @@ test "overwriting costs only the exposures whose bytes or whose model's bytes ch
   if not is_finished { expect not recording.is_finished() }
 
   // A copy of a whole step is as good as the step.
-  has_copies = overwrites.any(overwrite => overwrite.filling is :own_bytes(_))
+  has_copies = overwrites.any(overwrite => overwrite.source is :own_bytes(_))
   for number, (counts, step, its_model) in added {
     found = recording.read(number) catch _ {
       expect not is_intact[step] or not is_intact[its_model]

@@ -3,6 +3,7 @@
 import electrons { Recorder }
 import random
 import ./helpers/common { flip, flipped, trained }
+import ./helpers/mishaps { Filling }
 import ./helpers/runs { blank, exposure, mark, model_a, model_b, outline, resume, with_hit }
 import ./helpers/sample
 
@@ -44,7 +45,6 @@ test "a flipped bit stops resuming just if it's in the latest model" {
   }
 }
 
-type Filling = zeros | ones | noise
 type After = nothing | exposures | cut_switch
 
 test "an overwritten model is never passed over, unless a cut could have left those bytes" (
@@ -66,14 +66,9 @@ test "an overwritten model is never passed over, unless a cut could have left th
 
   if after == :cut_switch { whole += recorder.switch(older)[..100] }
 
+  // The noise has no byte that a filler has.
   var file = copy whole, rng = random.new(length)
-  for at in end - 1 - length..end {
-    file[at] = match filling {
-      :zeros => 0
-      :ones => 255
-      :noise => u8(rng.between(1, 254))
-    }
-  }
+  for at in end - 1 - length..end { file[at] = filling.byte(edit rng, lowest: 1, highest: 254) }
 
   // A cut leaves fillers at the end, and no exposures of the new model.
   could_be_cut = filling != :noise and end == model_end and after == :nothing

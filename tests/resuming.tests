@@ -2,6 +2,7 @@
 
 import electrons { NotARecording, Recorder, TooDamaged, WrongDetector, WrongSize }
 import ./helpers/common { flip, flipped, trained }
+import ./helpers/mishaps { Position, Slip }
 import ./helpers/runs { blank, check_offset, exposure, mark, model_a, model_b, outline, resume }
 import ./helpers/sample
 
@@ -81,64 +82,60 @@ test "the failures of resuming say what went wrong" {
     == "the recording has steps out of place, which going on could lose"
 }
 
-// Each names a step by how far it is from the last.
-type Position = Int where 0 <= it < 6
-
-type Mishap =
-  | flip(Position, u8)
-  | flip_check(Position)
-  | copy_over_end(Position, Position)
-  | drop(Position)
-  | repeat(Position, Position)
-  | swap(Position, Position)
-
+type Damage = flip(Position, u8) | flip_check(Position) | copy_over_end(Position, Position)
+type Mishap = damage(Damage) | slip(Slip)
 type Mishaps = List<Mishap> where it.size <= 3
+type Few = Int where 0 <= it < 6
 
-// Returns an unfinished run after these mishaps. Flips leave each byte's top bit alone.
-fn run_after(mishaps: Mishaps, switch_before: Position) -> List<u8> {
-  var (recorder, start) = Recorder.start(trained(64, 64, List.filled_by(3, exposure)))
-  var steps: List<List<u8>> = [start]
-  for number in 0..5 {
-    if number == 5 - switch_before { steps.push(recorder.switch(trained(64, 64, [blank()]))) }
-    steps.push(recorder.add(exposure(number)))
-  }
-
-  if switch_before == 0 { steps.push(recorder.switch(trained(64, 64, [blank()]))) }
-  for mishap in mishaps {
-    last = steps.size - 1
-    match mishap {
-      :flip(back, bit) => {
-        edit step = steps[last - back % steps.size]
-        flip(edit step, bit / 7 % step.size, bit % 7)
-      }
-      :flip_check(back) => flip(edit steps[last - back % steps.size], check_offset)
-      :copy_over_end(from, back) => {
-        source = steps[last - from % steps.size..].flatten()
-        kept = last - back % steps.size
-        for at in kept..=last {
-          for offset in 0..steps[at].size {
-            steps[at][offset] =
-              source[(steps[kept..at].sum(step => step.size) + offset) % source.size]
-          }
+// The steps are given from the last to the first. Flips leave each byte's top bit alone.
+fn Damage.apply(self, edit steps: [List<u8>]) {
+  match self {
+    :flip(at, bit) => {
+      edit step = steps[at % steps.size]
+      flip(edit step, bit / 7 % step.size, bit % 7)
+    }
+    :flip_check(at) => flip(edit steps[at % steps.size], check_offset)
+    :copy_over_end(from, to) => {
+      source = steps[..from % steps.size + 1].reversed().flatten()
+      var copied = 0
+      for at in reverse 0..to % steps.size + 1 {
+        for edit byte in steps[at] {
+          byte = source[copied % source.size]
+          copied += 1
         }
       }
-      :drop(back) => _ = steps.remove(last - back % steps.size)
-      :repeat(from, back) =>
-        steps.insert(steps.size - back % steps.size, steps[last - from % steps.size])
-      :swap(first, second) => steps.swap(last - first % steps.size, last - second % steps.size)
+    }
+  }
+}
+
+// Returns an unfinished run of five exposures after these mishaps. It switches models before the
+// last few.
+fn run_after(mishaps: Mishaps, after_switch: Few) -> List<u8> {
+  var (recorder, start) = Recorder.start(trained(64, 64, List.filled_by(3, exposure)))
+  var steps: List<List<u8>> = [start]
+  for number in 0..5 - after_switch { steps.push(recorder.add(exposure(number))) }
+  steps.push(recorder.switch(trained(64, 64, [blank()])))
+  for number in 5 - after_switch..5 { steps.push(recorder.add(exposure(number))) }
+
+  // Generated positions tend to be small, and the last steps matter most to resuming.
+  steps.reverse()
+  for mishap in mishaps {
+    match mishap {
+      :damage(damage) => damage.apply(edit steps)
+      :slip(slip) => slip.apply(edit steps)
     }
   }
 
-  steps.flatten()
+  steps.reversed().flatten()
 }
 
 test "whatever befell a file that's resumed, it loses nothing, and new steps depend on no old one" (
   mishaps: Mishaps,
-  switch_before: Position,
-  lost: Position,
+  after_switch: Few,
+  lost: Few,
 ) {
   set_time_limit(120s)
-  var file = run_after(mishaps, switch_before)
+  var file = run_after(mishaps, after_switch)
   file.truncate(file.size - lost)
   (before, old_size) = (outline(file), file.size)
   var recorder = resume(edit file) catch _ {

@@ -2,6 +2,7 @@
 
 import electrons { NotARecording, Recorder, TooDamaged }
 import ./helpers/common { flipped }
+import ./helpers/mishaps { Slip }
 import ./helpers/runs {
   exposure, exposure_header_size, model_a, outline, resume, steps_of, with_hit,
 }
@@ -57,20 +58,11 @@ test "the same damage to the last headers isn't taken for a slip" {
   }
 }
 
-type Position = Int where 0 <= it < 8
-type Slip = drop(Position) | repeat(Position, Position) | swap(Position, Position)
 type Slips = List<Slip> where it.size <= 7
 
 fn order_after(slips: Slips) -> Text {
   var order = copy "S012W34F".bytes
-  for slip in slips {
-    match slip {
-      :drop(at) => _ = order.remove(at % order.size)
-      :repeat(from, to) => order.insert(to % order.size, order[from % order.size])
-      :swap(first, second) => order.swap(first % order.size, second % order.size)
-    }
-  }
-
+  for slip in slips { slip.apply(edit order) }
   order.utf8_lossy()
 }
 
