@@ -1,6 +1,7 @@
 import parallel
 import random
 import ./tests/helpers/common { flipped, trained }
+import ./tests/helpers/runs
 
 // Something that lands on a detector. A position wraps around at the last pixel.
 type Mark = pixel(u16, u16) | patch(u16, u8) | noise(u8, u8)
@@ -79,6 +80,17 @@ test "an exposure of the wrong size is refused, and isn't learned from" {
   expect trainer.add([1, 2, 3]) fails WrongSize { expected: 4, actual: 3 }
   expect trainer.model() fails NoExposures {}
   expect trained(2, 1, [[0, 0]]).encode([]) fails WrongSize { expected: 2, actual: 0 }
+}
+
+test "training can go on after a model is taken, and doesn't change that model" {
+  var trainer = Trainer.new(64, 64)
+  for n in 1..=15 { trainer.add(runs.with_hit(100 * n, 1)) }
+  early = trainer.model()
+  packet = early.encode(runs.exposure(1))
+
+  for n in 16..=30 { trainer.add(runs.with_hit(100 * n, 1)) }
+  expect trainer.model().to_bytes() == runs.model_a().to_bytes()
+  expect early.decode(packet) == runs.exposure(1)
 }
 
 // Returns the sparse packet and the dense one.

@@ -41,3 +41,30 @@ test "a flipped bit in a cut step's end or its filler costs nothing, and in the 
     expect outline(flipped(file, bit: bit)) == expected
   }
 }
+
+test "an exposure comes back if damage restores the byte that it lacked, and costs the new one" {
+  cut = sample.e1.end - 1
+  var file = sample.up_to(cut)
+  var recorder = resume(edit file)
+  expect recorder.exposure_count() == 1
+  file += concat([recorder.add(exposure(4)), recorder.add(exposure(2)), recorder.finish()])
+  expect outline(file) == "042."
+
+  expect sample.whole()[cut] == 110
+  file[cut] = 110
+  expect outline(file) == "0x2."
+}
+
+test "a finish comes back if damage restores the byte that it lacked, and costs all after it" {
+  cut = sample.finish.end - 1
+  var file = sample.up_to(cut)
+  var recorder = resume(edit file)
+  expect recorder.exposure_count() == 5
+  for number in 5..10 { file += recorder.add(exposure(number)) }
+  file += recorder.finish()
+  expect outline(file) == "0123456789."
+
+  expect sample.whole()[cut] == 245
+  file[cut] = 245
+  expect outline(file) == "01234."
+}

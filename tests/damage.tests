@@ -1,4 +1,4 @@
-// Opening recordings whose bytes were overwritten, or that hold parts of another run.
+// Opening recordings whose bytes were overwritten, and recordings that hold parts of another run.
 
 import electrons { Model, Recorder, Recording }
 import random
@@ -65,10 +65,12 @@ fn noise() -> List<u16> {
   List.filled_by(64 * 64, _ => u16(rng.below(65_536)))
 }
 
-test "a recording that's inside an exposure's counts is never read" {
-  model = model_a()
-  inner = steps_of(model, [exposure(7), exposure(8), exposure(9)]).flatten()
+fn inner_recording() -> List<u8> {
+  steps_of(model_a(), [exposure(7), exposure(8), exposure(9)]).flatten()
+}
 
+// Returns an exposure whose packet contains these bytes.
+fn counts_holding(inner: [u8]) -> List<u16> {
   // Noise is written as it is, 5 bits into the packet, and its first region has 32 rows of 32.
   var counts = noise()
   shifted = concat([[0], inner, [0, 0, 0]])
@@ -76,11 +78,25 @@ test "a recording that's inside an exposure's counts is never read" {
     counts[word / 32 * 64 + word % 32] = u16.wrap(shifted.load_le32(2 * word) >> 5)
   }
 
-  var steps = steps_of(model, [exposure(0), counts, exposure(2)])
+  counts
+}
+
+test "a recording that's inside an exposure's counts is never read" {
+  inner = inner_recording()
+  var steps = steps_of(model_a(), [exposure(0), counts_holding(inner), exposure(2)])
   expect steps[2].contains(inner)
   expect outline(steps[..2].flatten() + steps[2][..4000]) == "0"
   steps[2][..exposure_header_size].fill(0)
   expect outline(steps.flatten()) == "0x2" and outline(steps[..3].flatten()) == "0"
+}
+
+test "a recording that's inside an exposure's counts stops resuming only if that exposure is cut" {
+  steps = steps_of(model_a(), [exposure(0), counts_holding(inner_recording())])
+  expect Recorder.resume(steps.flatten()).0.exposure_count() == 2
+
+  cut = steps[..2].flatten() + steps[2][..4000]
+  expect outline(cut) == "0"
+  expect Recorder.resume(cut) fails :out_of_step
 }
 
 test "another run that's appended after a crash is ignored" {

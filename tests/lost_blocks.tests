@@ -28,6 +28,19 @@ test "a run isn't resumed if a copy skipped a block, or a step was begun twice" 
   expect Recorder.resume(file) fails :out_of_step
 }
 
+test "a run whose first bytes were left out isn't resumed again once two exposures follow" {
+  var file = sample.up_to(sample.e2.check)
+  var (recorder, first_bytes) = Recorder.resume(file)
+  expect recorder.exposure_count() == 2 and first_bytes == [0, 0, 0, 0]
+
+  file += recorder.add(exposure(2))
+  expect outline(file) == "01" and Recorder.resume(file).0.exposure_count() == 2
+
+  file += recorder.add(exposure(3)) + recorder.add(exposure(4))
+  expect outline(file) == "01"
+  expect Recorder.resume(file) fails :out_of_step
+}
+
 // Whether two of these steps, of exposures from 0 on, are end to end beyond what opening finds,
 // with numbers that it doesn't count.
 fn has_uncounted_pair(file: [u8], exposures: [List<u8>]) -> Bool {

@@ -131,3 +131,11 @@ test "resuming is refused if the latest model is damaged, and not for an earlier
   file += recorder.add(exposure(5))
   expect outline(file) == "xxx345"
 }
+
+test "a lost model is the reason that's given, even if exposures are out of place too" {
+  whole = sample.whole()
+  file = concat([whole[..sample.e3.start + 5], whole[sample.e3.start..sample.e4.end]])
+  expect outline(file) == "012"
+  expect Recorder.resume(file) fails :out_of_step
+  expect Recorder.resume(flipped(file, sample.in_model_b)) fails :model_lost
+}

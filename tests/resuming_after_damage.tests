@@ -86,6 +86,16 @@ test "what's added after copies of earlier steps doesn't depend on them" {
   expect damaged_numbers(file, 1004) == []
 }
 
+test "the first bytes give a model again if its switch seems to have moved, and only once" {
+  file = flipped(sample.up_to(sample.switch.end), sample.switch.check)
+  (recorder, first_bytes) = Recorder.resume(file)
+  expect recorder.exposure_count() == 3 and first_bytes.size == 1146
+  expect first_bytes == write(:switch, 3, model_b().to_bytes(), file.size)
+
+  (again, more_bytes) = Recorder.resume(file + first_bytes)
+  expect again.exposure_count() == 3 and more_bytes.is_empty()
+}
+
 test "a crash while the first bytes give the model again is resumed too" {
   set_time_limit(120s)
   var once = cut_after_bad_switch(true, 0)

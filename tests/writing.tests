@@ -4,7 +4,7 @@ import crc
 import electrons { Closed, Recorder, WrongDetector, WrongSize }
 import parallel
 import ./helpers/common { flipped, trained }
-import ./helpers/runs { blank, exposure, model_a, model_b }
+import ./helpers/runs { blank, exposure, model_a, model_b, outline }
 import ./helpers/sample
 
 // Written from FORMAT.md, for a step that isn't long.
@@ -68,6 +68,22 @@ test "a refused step leaves the recording as it was" {
 
   bytes += recorder.finish()
   expect bytes == sample.whole() and recorder.exposure_count() == 5
+}
+
+test "a packet with a right checksum and no bits is recorded, and reads as damaged" {
+  model = model_a()
+  saved = model.to_bytes()
+  packet = saved.last_items(4)
+  expect model.decode(packet) fails :malformed
+
+  var (recorder, file) = Recorder.start(model)
+  file += recorder.add(exposure(0))
+  file += recorder.add_packet(packet)
+  file += recorder.add(exposure(2))
+  expect file.size == 1208 and outline(file) == "0x2"
+
+  (resumed, first_bytes) = Recorder.resume(file)
+  expect resumed.exposure_count() == 3 and first_bytes.is_empty()
 }
 
 test "nothing can follow the finish" {
