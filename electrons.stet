@@ -18,19 +18,19 @@ import crc
 import ./coder/bits { Field, Reader, Writer }
 import ./coder/canvas { Canvas }
 import ./coder/dense
-import ./coder/filler
 import ./coder/grid { Grid }
 import ./coder/hot
 import ./coder/layout { Layout }
-import ./coder/leftovers
 import ./coder/lookups { Lookups }
 import ./coder/model_file
 import ./coder/shapes
 import ./coder/sparse
-import ./coder/search
-import ./coder/steps { Step }
 import ./coder/training
 import ./coder/unpacking
+import ./recordings/filler
+import ./recordings/leftovers
+import ./recordings/search
+import ./recordings/steps { Step }
 
 // A width or a height, from 1 to 65,536 pixels.
 pub type Side = grid.Side

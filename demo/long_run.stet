@@ -3,7 +3,7 @@
 
 import electrons { Model, Recorder, Recording, Side }
 import random
-import ../coder/steps
+import ../recordings/steps
 import ../tests/helpers/common { flip, trained }
 
 fn exposure_of(side: Side, hit_count: Int, edit rng: random.Rng) -> List<u16> {

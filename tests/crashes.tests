@@ -1,7 +1,7 @@
 // Resuming recordings that were merely cut off, once or again and again.
 
 import electrons { Recorder, Recording }
-import ../coder/steps { Kind }
+import ../recordings/steps { Kind }
 import ./helpers/common { trained }
 import ./helpers/runs { blank, exposure, model_a, model_b, outline, resume }
 import ./helpers/sample

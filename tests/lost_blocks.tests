@@ -2,7 +2,7 @@
 // finds.
 
 import electrons { Recorder, Recording }
-import ../coder/search
+import ../recordings/search
 import ./helpers/common { trained }
 import ./helpers/runs { blank, exposure, model_a, outline }
 import ./helpers/sample

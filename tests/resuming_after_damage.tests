@@ -2,7 +2,7 @@
 // was hit.
 
 import electrons { Recorder, Recording }
-import ../coder/steps { modulus, step_at, write }
+import ../recordings/steps { modulus, step_at, write }
 import ./helpers/common { flip, flipped }
 import ./helpers/runs { exposure, model_a, model_b, outline, resume, steps_of, with_hit }
 import ./helpers/sample
