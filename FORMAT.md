@@ -46,14 +46,14 @@ hits, by sides or corners.
 
 Its *shape* has those bits, and bit 10 if any of its counts is over 1. Its *gap* is the number of
 slots between the last anchor, or the group's start, and its own. A cluster is written as:
-1. Its *steps*, which is `gap >> scale`, as the token `2 * min(steps, 15)`, plus 1 unless the shape is
-   0. For 15 or more, `steps - 14` follows: the position of its highest bit in 5 bits, and then the
+1. Its *hops*, which is `gap >> scale`, as the token `2 * min(hops, 15)`, plus 1 unless the shape is
+   0. For 15 or more, `hops - 14` follows: the position of its highest bit in 5 bits, and then the
    bits below that.
 2. The gap's lowest `scale` bits.
 3. The shape, unless it's 0.
 4. If the shape has bit 10, each pixel's count as a number, the anchor's first.
 
-A group ends with part 1 alone, as for shape 0, with the fewest steps that pass all its remaining
+A group ends with part 1 alone, as for shape 0, with the fewest hops that pass all its remaining
 slots.
 
 ### Dense coding

@@ -22,7 +22,7 @@ pub spec fn Cluster.anchor(self) -> Place { Int(@slot) % region_area }
 
 // Where the gap after these clusters starts.
 pub spec fn end_of(clusters: [Cluster]) -> Int {
-  claim 0 <= result <= gaps.max_steps
+  claim 0 <= result <= gaps.max_hops
 
   if clusters.last() is some(last) { Int(last.slot) + 1 } else { 0 }
 }
@@ -45,7 +45,7 @@ pub spec fn cluster_bits(
   counts: [u16],
 ) -> [Int] {
   opaque
-  gaps.steps_field(codes.tokens, Int(gap >> Int(scale)), shape == shapes.lone_hit).bits()
+  gaps.hops_field(codes.tokens, Int(gap >> Int(scale)), shape == shapes.lone_hit).bits()
     + Field { value: bits.lowest(gap, scale), width: scale }.bits()
     + shape_field(codes, shape).bits()
     + counts_bits(codes, if shapes.has_counts(shape) { counts } else { [] })
@@ -58,10 +58,10 @@ pub spec fn clusters_bits(codes: Codes, scale: Scale, clusters: [Cluster]) -> [I
   clusters_bits(codes, scale, earlier) + cluster_bits(codes, scale, gap, last.shape, last.counts)
 }
 
-// A group ends with the fewest steps that pass the slots that are left.
+// A group ends with the fewest hops that pass the slots that are left.
 pub spec fn end_field(codes: Codes, group: Group, clusters: [Cluster]) -> Field {
-  left = (group.members.size * region_area - end_of(clusters)).clamp(0, gaps.max_steps)
-  gaps.steps_field(codes.tokens, left.ceil_div(1 << Int(group.scale)), true)
+  left = (group.members.size * region_area - end_of(clusters)).clamp(0, gaps.max_hops)
+  gaps.hops_field(codes.tokens, left.ceil_div(1 << Int(group.scale)), true)
 }
 
 pub spec fn group_bits(codes: Codes, group: Group, clusters: [Cluster]) -> [Int] {

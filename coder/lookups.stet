@@ -26,7 +26,7 @@ pub const count_bits = 8
 type CodeWidth = u8 where it <= shape_bits
 
 // The width is 0 for a token that isn't listed. The mask is 0 for a lone hit, and otherwise full.
-pub data Token { width: CodeWidth = 0, steps: u8 = 0, shape_mask: ShapeMask = 0 }
+pub data Token { width: CodeWidth = 0, hops: u8 = 0, shape_mask: ShapeMask = 0 }
 
 type ShapeMask = u16 where it < 2 << shape_bits
 
@@ -131,9 +131,9 @@ fn token_at(word: u64, code: gaps.TokenCode) -> Token {
   claim never panics
 
   (token, width) = code.read(word)
-  if width > token_bits or token / 2 >= gaps.many_steps { return Token {} }
+  if width > token_bits or token / 2 >= gaps.many_hops { return Token {} }
   shape_mask = if token % 2 == 0 { 0 } else { (2 << shape_bits) - 1 }
-  Token { width: u8(width), steps: u8(token / 2), shape_mask: u16(shape_mask) }
+  Token { width: u8(width), hops: u8(token / 2), shape_mask: u16(shape_mask) }
 }
 
 fn shape_at(word: u64, code: sparse.ShapeCode) -> ShapeCode {

@@ -56,23 +56,23 @@ pub type ShapeCode = Code where it.symbol_width == shapes.shape_width
 // There's a group for each scale. Nothing is written for one that has no members.
 pub data Group { scale: Scale, members: List<Region> }
 
-// What to write, worked out ahead for every shape and for the common steps and counts. `steps` has
+// What to write, worked out ahead for every shape and for the common hops and counts. `hops` has
 // two for each number, of which a lone hit's is the first.
 data Fields {
-  steps: [ShortField; 2 * listed_steps],
+  hops: [ShortField; 2 * listed_hops],
   shapes: [ShortField; 1 << shapes.shape_width],
   counts: [ShortField; listed_counts],
 }
 
 spec fn Fields.are_for(self, codes: Codes) -> Bool {
-  (every at, each in @steps {
-    each.field() == gaps.steps_field(codes.tokens, at / 2, at % 2 == 0)
+  (every at, each in @hops {
+    each.field() == gaps.hops_field(codes.tokens, at / 2, at % 2 == 0)
   })
     and (every shape, each in @shapes { each.field() == layout.shape_field(codes, shape) })
     and every count, each in @counts { each.field() == numbers.field(codes.counts, u16(count)) }
 }
 
-const listed_steps = 128
+const listed_hops = 128
 const listed_counts = 64
 
 // Even a hit that's a cluster of its own takes no more than this.
@@ -95,13 +95,13 @@ fn fields_of(codes: Codes) -> Box<Fields> {
   claim result.are_for(codes)
 
   var fields = Box.of(Fields {
-    steps: [bits.nothing.shortened(); 2 * listed_steps],
+    hops: [bits.nothing.shortened(); 2 * listed_hops],
     shapes: [bits.nothing.shortened(); 1 << shapes.shape_width],
     counts: [bits.nothing.shortened(); listed_counts],
   })
 
-  for at, edit field in fields.steps {
-    field = gaps.steps_field(codes.tokens, at / 2, at % 2 == 0).shortened()
+  for at, edit field in fields.hops {
+    field = gaps.hops_field(codes.tokens, at / 2, at % 2 == 0).shortened()
   }
 
   for shape in 1..1 << shapes.shape_width {
@@ -201,7 +201,7 @@ pub fn Scheme.code(self, exposure: [u16], hot_places: hot.Places) -> Coded {
     proof region_ends(self, hot_stream, before.0, parts, exposure, number, scanned, before.1)
   }
 
-  // A group ends with enough steps to pass its last slot.
+  // A group ends with enough hops to pass its last slot.
   spec open = parts
   proof parts_end(self, hot_stream, open, exposure)
   for scale, group in @groups {
@@ -219,8 +219,8 @@ pub fn Scheme.code(self, exposure: [u16], hot_places: hot.Places) -> Coded {
     if group.members.is_empty() { continue }
     edit part = parts[scale]
     part.writer.make_room(gaps.max_width)
-    steps = part.passed.ceil_div(1 << Int(group.scale))
-    part.writer.put(gaps.steps_field(@codes.tokens, steps, true))
+    hops = part.passed.ceil_div(1 << Int(group.scale))
+    part.writer.put(gaps.hops_field(@codes.tokens, hops, true))
   }
 
   Coded { parts, hot_counts, busy_area }
@@ -293,7 +293,7 @@ inline fn Scheme.write_cluster(
   edit writer: Writer,
 ) {
   spec anchor_pixel = @grid.pixel_at(region, anchor)
-  proved require gap < gaps.max_steps and shapes.is_within(@grid, anchor_pixel, shape, exposure)
+  proved require gap < gaps.max_hops and shapes.is_within(@grid, anchor_pixel, shape, exposure)
   proved require writer.room() >= shapes.cell_count(shape) * max_hit_width
   claim never panics
   claim writer.room() >= (old writer).room() - shapes.cell_count(shape) * max_hit_width
@@ -302,21 +302,21 @@ inline fn Scheme.write_cluster(
     == (old writer).bits() + layout.cluster_bits(@codes, group_scale, u32(gap), shape, counts)
 
   scale = Int(group_scale)
-  steps = gap >> scale
+  hops = gap >> scale
   remainder = Field { value: bits.lowest(gap, scale), width: scale }
   rest = remainder.followed_by(@fields.shapes[shape].field())
-  token = @fields.steps[2 * Int(steps % listed_steps) + Int(shape != shapes.lone_hit)]
-  if steps < listed_steps and Int(token.width) + rest.width <= bits.max_field {
+  token = @fields.hops[2 * Int(hops % listed_hops) + Int(shape != shapes.lone_hit)]
+  if hops < listed_hops and Int(token.width) + rest.width <= bits.max_field {
     writer.put(token.field().followed_by(rest))
   } else {
-    writer.put(gaps.steps_field(@codes.tokens, Int(steps), shape == shapes.lone_hit))
+    writer.put(gaps.hops_field(@codes.tokens, Int(hops), shape == shapes.lone_hit))
     writer.put(rest)
   }
 
   spec head = writer.bits()
   prove head
     == (old writer).bits()
-      + gaps.steps_field(@codes.tokens, Int(steps), shape == shapes.lone_hit).bits()
+      + gaps.hops_field(@codes.tokens, Int(hops), shape == shapes.lone_hit).bits()
       + remainder.bits()
       + layout.shape_field(@codes, shape).bits()
   if shapes.has_counts(shape) {

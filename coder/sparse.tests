@@ -86,12 +86,12 @@ test "a cluster's count over 65,535 is refused" {
   scheme = column_scheme(1, 10)
   bucket = each(59, 60, 63)
   var writer = Writer.with_room(200)
-  writer.put(gaps.steps_field(scheme.codes.tokens, 0, false))
+  writer.put(gaps.hops_field(scheme.codes.tokens, 0, false))
   writer.put(Field { value: 0, width: 10 })
   writer.put(scheme.codes.shapes.field(shapes.counts_flag))
   writer.put(scheme.codes.counts.field(bucket))
   writer.put(Field { value: 0, width: bucket / 4 - 1 })
-  writer.put(gaps.steps_field(scheme.codes.tokens, 1, true))
+  writer.put(gaps.hops_field(scheme.codes.tokens, 1, true))
 
   count = scheme.decoded(writer.finish()).map(exposure => exposure[0])
   if bucket == 59 { expect count == 57_344 } else { expect count is none }
@@ -129,14 +129,14 @@ fn column_scheme(height: Int, scale: Scale) -> Scheme {
   Scheme.new(grid, List.filled(grid.region_count(), scale), codes)
 }
 
-test "every number of steps comes back, to just past those that are listed" {
+test "every number of hops comes back, to just past those that are listed" {
   set_time_limit(120s)
 
   // With the longest token and shape, a scale of 5 just fills a field, and one of 6 overfills it.
   (scale, count) = (each(0, 5, 6), each(u16(1), 2))
   var exposure = List<u16>()
-  for steps in 0..=listed_steps + 1 {
-    exposure.grow_by(steps << scale, 0)
+  for hops in 0..=listed_hops + 1 {
+    exposure.grow_by(hops << scale, 0)
     exposure.push(count)
   }
 

@@ -252,7 +252,14 @@ inline fn Batch.read_one(edit self, scheme: Scheme, group: Group, edit reader: R
   claim result == :invalid or (@is_sound() and @next_slot <= group.slot_count())
   claim if result == :more { @size == old @size + 1 and @next_slot > old @next_slot }
   claim if result == :ended { self == old self }
-  claim is_step(source, start, (old self).unpacked(group), @unpacked(group), @point(reader), result)
+  claim takes_in_next(
+    source,
+    start,
+    (old self).unpacked(group),
+    @unpacked(group),
+    @point(reader),
+    result,
+  )
 
   if reader.has_overrun() { return :invalid }
   (outcome, slot, shape) = read_head(scheme, group, @next_slot, edit reader)
@@ -302,30 +309,30 @@ inline fn read_head(
   }
 
   scale = Int(group.scale)
-  steps = gaps.read_steps(scheme.codes.tokens, edit reader)
+  hops = gaps.read_hops(scheme.codes.tokens, edit reader)
   proof passes_end(source, start)
   prove every sent: layout.Cluster {
     if is_next(source, start, sent) {
-      steps.count == gap_of(start, sent) >> scale
-        and steps.is_lone == (sent.shape == shapes.lone_hit)
+      hops.count == gap_of(start, sent) >> scale
+        and hops.is_lone == (sent.shape == shapes.lone_hit)
         and reader.position == remainder_start(source, start, sent)
-        and next_slot + (steps.count << scale) + bits.lowest(reader.peek(), scale) == sent.slot
-        and (steps.is_lone
-          or scheme.codes.shapes.read(steps.rest >> scale)
+        and next_slot + (hops.count << scale) + bits.lowest(reader.peek(), scale) == sent.slot
+        and (hops.is_lone
+          or scheme.codes.shapes.read(hops.rest >> scale)
             == (sent.shape, layout.shape_field(scheme.codes, sent.shape).width))
     }
   } by {
     rest_reads_back(source, start, sent, reader.peek())
-    rest_reads_back(source, start, sent, steps.rest)
+    rest_reads_back(source, start, sent, hops.rest)
   }
 
-  stepped_to = next_slot + (steps.count << scale)
-  if stepped_to >= group.slot_count() { return (:ended, 0, 0) }
-  slot = stepped_to + Int(reader.next(scale))
+  hopped_to = next_slot + (hops.count << scale)
+  if hopped_to >= group.slot_count() { return (:ended, 0, 0) }
+  slot = hopped_to + Int(reader.next(scale))
   if slot >= group.slot_count() { return (:invalid, 0, 0) }
-  if steps.is_lone { return (:more, slot, shapes.lone_hit) }
+  if hops.is_lone { return (:more, slot, shapes.lone_hit) }
 
-  (shape, width) = scheme.codes.shapes.read(steps.rest >> scale)
+  (shape, width) = scheme.codes.shapes.read(hops.rest >> scale)
   reader.skip(width)
   (:more, slot, shape)
 }
@@ -476,7 +483,7 @@ inline fn first_listed(
 
   proof lookups.token_is_right(tables, scheme, word, word)
   if token.width == 0 { return none }
-  gap = (Int(token.steps) << Int(scale)) + Int(bits.lowest(word >> Int(token.width), scale))
+  gap = (Int(token.hops) << Int(scale)) + Int(bits.lowest(word >> Int(token.width), scale))
   var rest = word >> Int(scale) >> Int(token.width)
   code = tables.shape_code(token, rest)
   proof lookups.shape_is_right(tables, scheme, token, rest)

@@ -10,16 +10,16 @@ fn plain_read(scheme: Scheme, edit reader: Reader, edit exposure: [u16]) -> Bool
     scale = Int(group.scale)
     var next_slot = 0
     loop {
-      steps = gaps.read_steps(scheme.codes.tokens, edit reader)
-      stepped_to = next_slot + (steps.count << scale)
-      if stepped_to >= group.slot_count() { break }
+      hops = gaps.read_hops(scheme.codes.tokens, edit reader)
+      hopped_to = next_slot + (hops.count << scale)
+      if hopped_to >= group.slot_count() { break }
 
-      slot = stepped_to + Int(bits.lowest(steps.rest, scale))
+      slot = hopped_to + Int(bits.lowest(hops.rest, scale))
       next_slot = slot + 1
-      (shape, shape_width) = if steps.is_lone {
+      (shape, shape_width) = if hops.is_lone {
         (shapes.lone_hit, 0)
       } else {
-        scheme.codes.shapes.read(steps.rest >> scale)
+        scheme.codes.shapes.read(hops.rest >> scale)
       }
 
       reader.skip(scale + shape_width)

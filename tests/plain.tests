@@ -97,11 +97,11 @@ fn Plain.pixels_of(self, region: Int) -> Map<(Int, Int), Int> {
   pixels
 }
 
-fn Plain.step_bits(self, steps: Int, shape: Int) -> Bits {
-  token = @tokens[2 * min(steps, 15) + Int(shape != 0)]
-  if steps < 15 { return token }
-  highest = (steps - 14).to_radix(2, 1).size - 1
-  token + bits_of(highest, 5) + bits_of(steps - 14, highest)
+fn Plain.hop_bits(self, hops: Int, shape: Int) -> Bits {
+  token = @tokens[2 * min(hops, 15) + Int(shape != 0)]
+  if hops < 15 { return token }
+  highest = (hops - 14).to_radix(2, 1).size - 1
+  token + bits_of(highest, 5) + bits_of(hops - 14, highest)
 }
 
 const window = [(1, 0), (2, 0), (-1, 1), (0, 1), (1, 1), (2, 1), (-1, 2), (0, 2), (1, 2), (2, 2)]
@@ -150,7 +150,7 @@ fn Plain.sparse_bits(self, exposure: [u16]) -> Bits {
       for (anchor, shape, counts) in @clusters_in(region, exposure) {
         gap = first_slot + anchor - last_anchor - 1
         last_anchor += gap + 1
-        out += @step_bits(gap >> scale, shape) + bits_of(gap, scale)
+        out += @hop_bits(gap >> scale, shape) + bits_of(gap, scale)
         if shape != 0 { out += @shapes[shape] }
         if shape >= 1024 { out += counts.flat_map(count => number_bits(@counts, count)) }
       }
@@ -158,7 +158,7 @@ fn Plain.sparse_bits(self, exposure: [u16]) -> Bits {
       first_slot += 1024
     }
 
-    out += @step_bits((first_slot - last_anchor - 1).ceil_div(1 << scale), 0)
+    out += @hop_bits((first_slot - last_anchor - 1).ceil_div(1 << scale), 0)
   }
 
   out
@@ -302,13 +302,13 @@ test "a saved model has what a plain count of its exposures finds" (seed: Int) {
 
   expect plain.usual_counts == medians
 
-  // A step is from a quarter to half of the mean gap, with one gap of the whole detector's added.
+  // A hop is from a quarter to half of the mean gap, with one gap of the whole detector's added.
   seen = plain.seen_in(exposures)
   slots = exposures.size * 1024
   overall_gap = slots * plain.scales.size / (seen.by_region.sum() + 1)
   for region, scale in plain.scales {
-    steps = ((slots + overall_gap) / (seen.by_region[region] + 1)) >> scale
-    expect (steps >= 2 or scale == 0) and (steps < 4 or scale == 16)
+    hops = ((slots + overall_gap) / (seen.by_region[region] + 1)) >> scale
+    expect (hops >= 2 or scale == 0) and (hops < 4 or scale == 16)
   }
 
   expect follows(plain.shapes[1..], seen.shapes[1..], 0)

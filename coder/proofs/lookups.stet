@@ -7,10 +7,10 @@ pub proof fn token_is_right(tables: Lookups, scheme: Scheme, word: u64, other: u
   spec token = tables.token(word)
   claim if token.width != 0 {
     token.width <= token_bits
-      and token.steps < gaps.many_steps
+      and token.hops < gaps.many_hops
       and (token.shape_mask == 0 or token.shape_mask == (2 << shape_bits) - 1)
       and scheme.codes.tokens.read(other)
-        == (2 * Int(token.steps) + Int(token.shape_mask != 0), Int(token.width))
+        == (2 * Int(token.hops) + Int(token.shape_mask != 0), Int(token.width))
   }
 
   index = bits.lowest(word, token_bits)

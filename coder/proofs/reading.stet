@@ -20,11 +20,11 @@ spec fn Batch.point(self, reader: Reader) -> Point {
 // ## Where a cluster's parts are
 
 spec fn gap_of(at: Point, sent: layout.Cluster) -> u32 {
-  u32.wrap(sent.slot - at.next_slot.clamp(0, gaps.max_steps))
+  u32.wrap(sent.slot - at.next_slot.clamp(0, gaps.max_hops))
 }
 
-spec fn steps_of(source: Source, at: Point, sent: layout.Cluster) -> Field {
-  gaps.steps_field(
+spec fn hops_of(source: Source, at: Point, sent: layout.Cluster) -> Field {
+  gaps.hops_field(
     source.codes.tokens,
     Int(gap_of(at, sent) >> Int(source.group.scale)),
     sent.shape == shapes.lone_hit,
@@ -40,7 +40,7 @@ spec fn written_counts(source: Source, sent: layout.Cluster) -> [Int] {
 }
 
 spec fn remainder_start(source: Source, at: Point, sent: layout.Cluster) -> Int {
-  at.position + steps_of(source, at, sent).width
+  at.position + hops_of(source, at, sent).width
 }
 
 spec fn counts_start(source: Source, at: Point, sent: layout.Cluster) -> Int {
@@ -64,7 +64,7 @@ spec fn is_next(source: Source, at: Point, sent: layout.Cluster) -> Bool {
     and source.group.members.get(Int(sent.slot) / region_area) == sent.region
     and sent.counts.size == shapes.cell_count(sent.shape)
     and (shapes.has_counts(sent.shape) or sent.counts.all(count => count == 1))
-    and bits.has_bits(source.bytes, at.position, steps_of(source, at, sent).bits())
+    and bits.has_bits(source.bytes, at.position, hops_of(source, at, sent).bits())
     and bits.has_bits(source.bytes, remainder, remainder_of(source, at, sent).bits())
     and bits.has_bits(
       source.bytes,
@@ -74,17 +74,17 @@ spec fn is_next(source: Source, at: Point, sent: layout.Cluster) -> Bool {
     and bits.has_bits(source.bytes, counts_start(source, at, sent), written_counts(source, sent))
 }
 
-spec fn end_steps(source: Source, at: Point) -> Int {
+spec fn end_hops(source: Source, at: Point) -> Int {
   opaque
 
-  claim 0 <= result <= gaps.max_steps
+  claim 0 <= result <= gaps.max_hops
 
-  left = (source.group.members.size * region_area - at.next_slot).clamp(0, gaps.max_steps)
+  left = (source.group.members.size * region_area - at.next_slot).clamp(0, gaps.max_hops)
   left.ceil_div(1 << Int(source.group.scale))
 }
 
 spec fn end_of(source: Source, at: Point) -> Field {
-  gaps.steps_field(source.codes.tokens, end_steps(source, at), true)
+  gaps.hops_field(source.codes.tokens, end_hops(source, at), true)
 }
 
 spec fn is_end(source: Source, at: Point) -> Bool {
@@ -96,11 +96,11 @@ spec fn after_end(source: Source, at: Point) -> Int { at.position + end_of(sourc
 
 proof fn passes_end(source: Source, at: Point) {
   require 0 <= at.next_slot, source.group.members.size <= 1 << 22
-  claim at.next_slot + (end_steps(source, at) << Int(source.group.scale))
+  claim at.next_slot + (end_hops(source, at) << Int(source.group.scale))
     >= source.group.members.size * region_area
 }
 
-// The remainder and the shape read back from a word that was loaded after the steps.
+// The remainder and the shape read back from a word that was loaded after the hops.
 proof fn rest_reads_back(source: Source, at: Point, sent: layout.Cluster, word: u64) {
   spec scale = Int(source.group.scale)
 
@@ -178,7 +178,7 @@ spec fn has_led(
 }
 
 // Whether going from `before` to `found` takes in the cluster or the end that's at `from`.
-spec fn is_step(
+spec fn takes_in_next(
   source: Source,
   from: Point,
   before: [layout.Cluster],
@@ -208,7 +208,7 @@ proof fn leads_on(
   outcome: Outcome,
 ) {
   require leads(source, start, before, from, :more),
-    is_step(source, from, before, found, to, outcome)
+    takes_in_next(source, from, before, found, to, outcome)
   claim leads(source, start, found, to, outcome)
 
   prove every sent: Remaining {
@@ -544,7 +544,7 @@ proof fn listed_leads_on(
   if is_end(source, from) {
     gaps.token_reads_back(
       scheme.codes.tokens,
-      end_steps(source, from),
+      end_hops(source, from),
       true,
       source.bytes,
       from.position,
@@ -590,7 +590,7 @@ proof fn listed_is_sent(
     at.position,
     word,
   )
-  prove token.steps == gap_of(at, sent) >> scale and token.width == steps_of(source, at, sent).width
+  prove token.hops == gap_of(at, sent) >> scale and token.width == hops_of(source, at, sent).width
   rest_reads_back(source, at, sent, word >> Int(token.width))
 
   rest = word >> scale >> Int(token.width)

@@ -1,6 +1,6 @@
 part of sparse
 
-const max_regions = gaps.max_steps / region_area
+const max_regions = gaps.max_hops / region_area
 
 // Whether these are some of a region's hits.
 spec fn are_among(found: RegionHits, grid: Grid, region: Region, exposure: [u16]) -> Bool {
