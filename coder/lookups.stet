@@ -30,10 +30,10 @@ pub data Token { width: CodeWidth = 0, hops: u8 = 0, shape_mask: ShapeMask = 0 }
 
 type ShapeMask = u16 where it < 2 << shape_bits
 
-// There are no cells for a shape that isn't listed.
-pub data ShapeCode { shape: ShortShape = 0, width: CodeWidth = 0, cell_count: CellCount = 0 }
+// What the next bits say of a shape. There are no cells for one that isn't listed.
+pub data ShapeEntry { shape: ShortShape = 0, width: CodeWidth = 0, cell_count: CellCount = 0 }
 
-const lone_code = ShapeCode { shape: u16(shapes.lone_hit), width: 0, cell_count: 1 }
+const lone_entry = ShapeEntry { shape: u16(shapes.lone_hit), width: 0, cell_count: 1 }
 
 type CellCount = u8 where it <= short_cells
 
@@ -50,7 +50,7 @@ pub type Lookups {
   tokens: [Token; 1 << token_bits],
 
   // The lone hit is first, and the upper half has the codes.
-  shape_codes: [ShapeCode; 2 << shape_bits],
+  shape_entries: [ShapeEntry; 2 << shape_bits],
   counts: [Counts; 1 << count_bits],
   stamps: [Stamp; counts_flag],
 }
@@ -60,9 +60,9 @@ pub type Lookups {
 pub spec fn Lookups.is_for(self, scheme: Scheme) -> Bool {
   opaque
   (every at, entry in @tokens { entry == token_at(u64(at), scheme.codes.tokens) })
-    and @shape_codes[0] == lone_code
+    and @shape_entries[0] == lone_entry
     and (every at in 0..1 << shape_bits {
-      @shape_codes[(1 << shape_bits) + at] == shape_at(u64(at), scheme.codes.shapes)
+      @shape_entries[(1 << shape_bits) + at] == shape_at(u64(at), scheme.codes.shapes)
     })
     and (every at, entry in @counts { entry.is_start_of(u64(at), scheme.codes.counts) })
     and every shape, entry in @stamps { entry.is_for(shape, scheme.grid) }
@@ -94,8 +94,8 @@ pub inline fn Lookups.token(self, word: u64) -> Token {
 }
 
 // It has no branch, since whether a hit is alone is hard to predict.
-pub inline fn Lookups.shape_code(self, token: Token, word: u64) -> ShapeCode {
-  @shape_codes[Int((word | 1 << shape_bits) & u64(token.shape_mask))]
+pub inline fn Lookups.shape_entry(self, token: Token, word: u64) -> ShapeEntry {
+  @shape_entries[Int((word | 1 << shape_bits) & u64(token.shape_mask))]
 }
 
 pub inline fn Lookups.next_counts(self, word: u64) -> Counts {
@@ -111,14 +111,14 @@ pub fn Lookups.of(scheme: Scheme) -> Box<Lookups> {
 
   var lookups = Box.of(Lookups {
     tokens: [Token {}; 1 << token_bits],
-    shape_codes: [ShapeCode {}; 2 << shape_bits],
+    shape_entries: [ShapeEntry {}; 2 << shape_bits],
     counts: [Counts {}; 1 << count_bits],
     stamps: [stamp_of(shapes.lone_hit, scheme.grid); counts_flag],
   })
 
   for word, edit entry in lookups.tokens { entry = token_at(u64(word), scheme.codes.tokens) }
-  lookups.shape_codes[0] = lone_code
-  for word, edit entry in lookups.shape_codes[1 << shape_bits..] {
+  lookups.shape_entries[0] = lone_entry
+  for word, edit entry in lookups.shape_entries[1 << shape_bits..] {
     entry = shape_at(u64(word), scheme.codes.shapes)
   }
 
@@ -136,13 +136,13 @@ fn token_at(word: u64, code: gaps.TokenCode) -> Token {
   Token { width: u8(width), hops: u8(token / 2), shape_mask: u16(shape_mask) }
 }
 
-fn shape_at(word: u64, code: sparse.ShapeCode) -> ShapeCode {
+fn shape_at(word: u64, code: sparse.ShapeCode) -> ShapeEntry {
   claim never panics
 
   (shape, width) = code.read(word)
   cell_count = shapes.cell_count(shape)
-  if width > shape_bits or cell_count > short_cells { return ShapeCode {} }
-  ShapeCode { shape: u16(shape), width: u8(width), cell_count: u8(cell_count) }
+  if width > shape_bits or cell_count > short_cells { return ShapeEntry {} }
+  ShapeEntry { shape: u16(shape), width: u8(width), cell_count: u8(cell_count) }
 }
 
 fn counts_at(word: u64, code: numbers.NumberCode) -> Counts {

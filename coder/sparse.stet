@@ -359,13 +359,13 @@ pub fn Tally.new(grid: Grid) -> Tally {
 }
 
 // Takes the clusters out of a region's hits. Its counts are in `pixels`, from the first one on, in
-// rows as wide as `layout`'s.
+// rows as wide as `pixel_grid`'s.
 pub simd fn Tally.add(
   edit self,
   number: Size,
   edit found: RegionHits,
   pixels: [u16],
-  layout: Grid,
+  pixel_grid: Grid,
 ) {
   proved require found.has_spare_rows()
 
@@ -374,7 +374,7 @@ pub simd fn Tally.add(
     cluster_count += 1
     @clusters_by_shape[shape] += 1
     if shapes.has_counts(shape) {
-      shapes.each_pixel(shape, layout.offset_of(anchor), layout, (_, pixel) => {
+      shapes.each_pixel(shape, pixel_grid.offset_of(anchor), pixel_grid, (_, pixel) => {
         @counts_by_bucket[numbers.bucket_of(pixels[pixel])] += 1
       })
     }

@@ -485,24 +485,24 @@ inline fn first_listed(
   if token.width == 0 { return none }
   gap = (Int(token.hops) << Int(scale)) + Int(bits.lowest(word >> Int(token.width), scale))
   var rest = word >> Int(scale) >> Int(token.width)
-  code = tables.shape_code(token, rest)
+  entry = tables.shape_entry(token, rest)
   proof lookups.shape_is_right(tables, scheme, token, rest)
-  if code.cell_count == 0 { return none }
+  if entry.cell_count == 0 { return none }
 
-  var width = Int(token.width) + scale + Int(code.width), counts = ones
-  rest >>= Int(code.width)
+  var width = Int(token.width) + scale + Int(entry.width), counts = ones
+  rest >>= Int(entry.width)
   prove rest == word >> width by bits
-  if shapes.has_counts(Int(code.shape)) {
+  if shapes.has_counts(Int(entry.shape)) {
     listed = tables.next_counts(rest)
     proof lookups.counts_are_right(tables, scheme, rest)
-    counts_width = Int(listed.ends[code.cell_count - 1])
+    counts_width = Int(listed.ends[entry.cell_count - 1])
     if counts_width == 0 { return none }
     counts = listed.counts
     width += counts_width
     rest >>= counts_width
   }
 
-  Listed { gap, shape: code.shape, counts, width, rest }
+  Listed { gap, shape: entry.shape, counts, width, rest }
 }
 
 // Returns false if a cluster is outside its region.

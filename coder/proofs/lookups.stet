@@ -21,17 +21,17 @@ pub proof fn token_is_right(tables: Lookups, scheme: Scheme, word: u64, other: u
 pub proof fn shape_is_right(tables: Lookups, scheme: Scheme, token: Token, word: u64) {
   require tables.is_for(scheme), token.shape_mask == 0 or token.shape_mask == (2 << shape_bits) - 1
 
-  spec code = tables.shape_code(token, word)
-  claim if code.cell_count != 0 {
-    code.cell_count == shapes.cell_count(Int(code.shape))
-      and (Int(code.shape), Int(code.width))
+  spec entry = tables.shape_entry(token, word)
+  claim if entry.cell_count != 0 {
+    entry.cell_count == shapes.cell_count(Int(entry.shape))
+      and (Int(entry.shape), Int(entry.width))
         == if token.shape_mask == 0 { (0, 0) } else { scheme.codes.shapes.read(word) }
   }
 
   index = bits.lowest(word, shape_bits)
   if token.shape_mask != 0 {
     prove (word | 1 << shape_bits) & u64(token.shape_mask) == (1 << shape_bits) + index
-    if code.cell_count != 0 { prefix.ignores_later_bits(scheme.codes.shapes, index, word) }
+    if entry.cell_count != 0 { prefix.ignores_later_bits(scheme.codes.shapes, index, word) }
   }
 }
 

@@ -595,19 +595,19 @@ proof fn listed_is_sent(
 
   rest = word >> scale >> Int(token.width)
   prove rest == word >> Int(token.width) >> scale by bits
-  code = tables.shape_code(token, rest)
+  entry = tables.shape_entry(token, rest)
   lookups.shape_is_right(tables, scheme, token, rest)
-  prove code.shape == sent.shape
-    and code.width == layout.shape_field(source.codes, sent.shape).width
+  prove entry.shape == sent.shape
+    and entry.width == layout.shape_field(source.codes, sent.shape).width
   if shapes.has_counts(sent.shape) {
     start = counts_start(source, at, sent)
-    low_bits.field_is_number(rest >> Int(code.width), source.bytes, start, 0, lookups.count_bits)
+    low_bits.field_is_number(rest >> Int(entry.width), source.bytes, start, 0, lookups.count_bits)
     low_bits.number_is_in_word(source.bytes, start, 0, lookups.count_bits)
     lookups.counts_are_right(tables, scheme, low_bits.word_at(source.bytes, start))
     counts_are_sent(
       source,
       start,
-      tables.next_counts(rest >> Int(code.width)),
+      tables.next_counts(rest >> Int(entry.width)),
       sent.counts,
       sent.counts.size,
     )
