@@ -1,14 +1,16 @@
-// Times two whole recordings on one core. Each is trained, encoded exposure by exposure, and then
-// decoded with a saved copy of the model. Name `small` or `large` to run just that one.
+// Times two simulated runs on one core. Each is trained, encoded exposure by exposure and decoded
+// with a saved copy of the model, and then kept as one recording. Name `small` or `large` to time
+// just that one.
 //
-// The sizes and checksums go to standard output, so that two builds can be compared, and the times
-// go to standard error.
+// The sizes and checksums go to standard output, where test/recordings.sh checks them, and the
+// times go to standard error.
 
 import crc
 import electrons
 import random
 
-data Recording {
+// A detector, and the exposures that it's made to take.
+data SimulatedRun {
   name: Text,
   width: electrons.Side,
   height: electrons.Side,
@@ -26,8 +28,8 @@ data Recording {
   exposure_count: Size,
 }
 
-const recordings = [
-  Recording {
+const runs = [
+  SimulatedRun {
     name: "small",
     width: 576,
     height: 576,
@@ -40,7 +42,7 @@ const recordings = [
     distinct_count: 300,
     exposure_count: 50_000,
   },
-  Recording {
+  SimulatedRun {
     name: "large",
     width: 5760,
     height: 4092,
@@ -58,7 +60,7 @@ const recordings = [
 const neighbors = [(1, 0), (0, 1), (1, 1), (-1, 0), (0, -1), (-1, 1), (1, -1), (-1, -1)]
 
 // Fills the buffer with the exposure that has this number.
-fn Recording.expose(self, number: Int, edit counts: [u16]) {
+fn SimulatedRun.expose(self, number: Int, edit counts: [u16]) {
   var rng = random.new(number)
   (fewest, most) = if number % 100 == 99 {
     @crowded_range else @electron_range
@@ -90,7 +92,7 @@ fn Recording.expose(self, number: Int, edit counts: [u16]) {
   }
 }
 
-fn Recording.landing_place(self, edit rng: random.Rng) -> (Int, Int) {
+fn SimulatedRun.landing_place(self, edit rng: random.Rng) -> (Int, Int) {
   if not rng.chance(@disk_share) { return (rng.below(@width), rng.below(@height)) }
   radius = @width / 8
   loop {
@@ -99,7 +101,7 @@ fn Recording.landing_place(self, edit rng: random.Rng) -> (Int, Int) {
   }
 }
 
-fn Recording.train(self) -> electrons.Model {
+fn SimulatedRun.train(self) -> electrons.Model {
   var trainer = electrons.Trainer.new(@width, @height), adding = 0s
   var counts = List.filled(@width * @height, u16(0))
   for number in 0..@training_count {
@@ -113,7 +115,7 @@ fn Recording.train(self) -> electrons.Model {
   @timed("model", () => trainer.model())
 }
 
-fn Recording.run(self) {
+fn SimulatedRun.measure(self) {
   model = @train()
   exposures = List.filled_by(@distinct_count, number => {
     var counts = List.filled(@width * @height, u16(0))
@@ -153,7 +155,7 @@ fn Recording.run(self) {
 }
 
 // The same work with one recording, in place of loose packets.
-fn Recording.time_as_one(self, model: electrons.Model, exposures: [List<u16>]) {
+fn SimulatedRun.time_as_one(self, model: electrons.Model, exposures: [List<u16>]) {
   var (recorder, bytes) = electrons.Recorder.start(model)
   @timed("record", () => {
     for number in 0..@exposure_count { bytes += recorder.add(exposures[number % exposures.size]) }
@@ -170,7 +172,7 @@ fn Recording.time_as_one(self, model: electrons.Model, exposures: [List<u16>]) {
   }
 }
 
-fn Recording.timed<R, E>(self, step: Str, work: fn() -> R fails E) -> R fails E {
+fn SimulatedRun.timed<R, E>(self, step: Str, work: fn() -> R fails E) -> R fails E {
   start = Clock.monotonic()
   answer = work()
   Log.line("{@name}: {step} {(Clock.monotonic() - start).ms()} ms")
@@ -179,7 +181,7 @@ fn Recording.timed<R, E>(self, step: Str, work: fn() -> R fails E) -> R fails E 
 
 fn main() {
   names = Env.args()
-  for recording in recordings {
-    if names.is_empty() or names.any(name => name == recording.name) { recording.run() }
+  for run in runs {
+    if names.is_empty() or names.any(name => name == run.name) { run.measure() }
   }
 }

@@ -1,5 +1,5 @@
 #!/bin/sh
-# Runs the benchmark's two recordings at full size. The checksums cover the saved model and every
+# Runs the benchmark's two runs at full size. The checksums cover the saved model and every
 # packet, and are those of the package's first version, so its data still opens.
 set -e
 folder=$(mktemp -d)
