@@ -3,5 +3,5 @@
 set -e
 folder=$(mktemp -d)
 trap 'rm -r "$folder"' EXIT
-stet build demo/long_run.stet -o "$folder/long_run" > /dev/null
+stet build tests/long_run.stet -o "$folder/long_run" > /dev/null
 "$folder/long_run"

@@ -2,9 +2,9 @@
 
 import electrons { Model, Recorder, Recording }
 import random
-import ./helpers/common { flip, flipped, trained }
+import ./helpers/common { exposure_header_size, flip, flipped, trained }
 import ./helpers/mishaps { Filling }
-import ./helpers/runs { blank, exposure, exposure_header_size, model_a, model_b, outline, steps_of }
+import ./helpers/runs { blank, exposure, model_a, model_b, outline, steps_of }
 import ./helpers/sample
 
 test "damage to an exposure costs just that one, with or without the finish" {

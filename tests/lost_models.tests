@@ -2,9 +2,9 @@
 
 import electrons { Recorder }
 import random
-import ./helpers/common { flip, flipped, trained }
+import ./helpers/common { flip, flipped, mark, trained }
 import ./helpers/mishaps { Filling }
-import ./helpers/runs { blank, exposure, mark, model_a, model_b, outline, resume, with_hit }
+import ./helpers/runs { blank, exposure, model_a, model_b, outline, resume, with_hit }
 import ./helpers/sample
 
 test "resuming is refused if a bit is flipped in the latest model's last four bytes" {

@@ -1,9 +1,9 @@
 // What resuming gives and refuses, and what it promises of any file that it accepts.
 
 import electrons { NotARecording, Recorder, TooDamaged, WrongDetector, WrongSize }
-import ./helpers/common { flip, flipped, trained }
+import ./helpers/common { check_offset, flip, flipped, mark, trained }
 import ./helpers/mishaps { Position, Slip }
-import ./helpers/runs { blank, check_offset, exposure, mark, model_a, model_b, outline, resume }
+import ./helpers/runs { blank, exposure, model_a, model_b, outline, resume }
 import ./helpers/sample
 
 test "a recording that's resumed between steps has the bytes of one that never stopped" {

@@ -1,11 +1,9 @@
 // Opening and resuming recordings whose steps were dropped, repeated or swapped.
 
 import electrons { NotARecording, Recorder, TooDamaged }
-import ./helpers/common { flipped }
+import ./helpers/common { exposure_header_size, flipped }
 import ./helpers/mishaps { Slip }
-import ./helpers/runs {
-  exposure, exposure_header_size, model_a, outline, resume, steps_of, with_hit,
-}
+import ./helpers/runs { exposure, model_a, outline, resume, steps_of, with_hit }
 import ./helpers/sample
 
 // The sample's steps in this order. S is the start, W is the switch and F is the finish.

@@ -1,7 +1,13 @@
-// Helpers that tests of every kind share. This isn't a .tests file, so that the programs in test/
-// can import it too.
+// Helpers that tests of every kind share. This isn't a .tests file, so that long_run.stet can
+// import it too.
 
 import ../../electrons { Model, Percent, Side, Trainer }
+
+// These are from FORMAT.md, for a step that isn't long. The offsets are from its first byte.
+pub const mark = 0xd7
+pub const number_offset = 4
+pub const check_offset = 8
+pub const exposure_header_size = 12
 
 pub fn trained(
   width: Side,

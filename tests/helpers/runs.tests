@@ -3,12 +3,6 @@
 import electrons { Model, Recorder, Recording }
 import ./common { trained }
 
-// These are from FORMAT.md, for a step that isn't long. The offsets are from its first byte.
-pub const mark = 0xd7
-pub const number_offset = 4
-pub const check_offset = 8
-pub const exposure_header_size = 12
-
 pub fn blank() -> List<u16> { List.filled(64 * 64, u16(0)) }
 
 // Pixel 7 is stuck.

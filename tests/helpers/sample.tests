@@ -3,7 +3,8 @@
 // It starts with model A, has exposures 0 to 2, switches to model B, has 3 and 4, and is finished.
 
 import electrons { Recorder }
-import ./runs { check_offset, exposure, exposure_header_size, model_a, model_b, number_offset }
+import ./common { check_offset, exposure_header_size, number_offset }
+import ./runs { exposure, model_a, model_b }
 
 // The offsets at which a step and its fields start, and at which it ends. `checksum` is the last
 // four bytes of its packet or its model.

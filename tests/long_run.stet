@@ -1,10 +1,10 @@
 // Records a run of a real size, damages it and resumes it, and tries bytes that are made to be
-// slow.
+// slow. test/long_run.sh builds and runs it. Directly in test/, it would be run without optimizing.
 
 import electrons { Model, Recorder, Recording, Side }
 import random
 import ../recordings/steps
-import ../tests/helpers/common { flip, trained }
+import ./helpers/common { exposure_header_size, flip, number_offset, trained }
 
 fn exposure_of(side: Side, hit_count: Int, edit rng: random.Rng) -> List<u16> {
   var counts = List.filled(side * side, u16(0))
@@ -59,10 +59,10 @@ fn check_resuming() {
   exposures = List.filled_by(211, _ => exposure_of(576, 300, edit rng))
   var (first, bytes) = Recorder.start(trained(576, 576, exposures[..50]))
   for number in 0..50_000 { bytes += first.add(exposures[number % exposures.size]) }
-  open_quickly("a long run", bytes)
+  time_opening_and_resuming("a long run", bytes)
 
   skipped = concat([bytes[..1 << 20], bytes[(1 << 20) + 4096..]])
-  open_quickly("a skipped block", skipped)
+  time_opening_and_resuming("a skipped block", skipped)
   if refusal_of(skipped) != :out_of_step { panic("a run that lost a block is resumed") }
 
   var (second, first_bytes) = Recorder.resume(bytes)
@@ -117,7 +117,7 @@ fn check_long_packet() {
 
   // Its header will say that it covers the steps that follow.
   bytes.truncate(bytes.size - (1 << 20))
-  open_quickly("a cut long packet", bytes)
+  time_opening_and_resuming("a cut long packet", bytes)
   var (resumed, first_bytes) = Recorder.resume(bytes)
   bytes += concat([first_bytes, resumed.add(faint), resumed.add(noise)])
   reopened = Recording.open(bytes)
@@ -130,14 +130,20 @@ fn check_slow_bytes() {
   model = trained(1, 1, [[0]])
   (_, start) = Recorder.start(model)
   size = 32 << 20
-  open_quickly("marks", start + List.filled(size, u8(steps.mark)))
+  time_opening_and_resuming("marks", start + List.filled(size, u8(steps.mark)))
 
   // Each of these says that it has a megabyte.
-  header = copy steps.write(:exposure, 7, List.filled(1 << 20, u8(0)), 0)[..12]
-  open_quickly("large headers", start + header.repeat(size / 12))
-  open_quickly("repeats", start + steps.write(:exposure, 7, [], 0).repeat(size / 12))
-  open_quickly("starts", start.repeat(size / start.size))
-  open_quickly("bad models", steps.write(:switch, 0, "SECC", 0).repeat(size / 20) + start)
+  header = copy steps.write(:exposure, 7, List.filled(1 << 20, u8(0)), 0)[..exposure_header_size]
+  time_opening_and_resuming("large headers", start + header.repeat(size / exposure_header_size))
+  time_opening_and_resuming(
+    "repeats",
+    start + steps.write(:exposure, 7, [], 0).repeat(size / exposure_header_size),
+  )
+  time_opening_and_resuming("starts", start.repeat(size / start.size))
+  time_opening_and_resuming(
+    "bad models",
+    steps.write(:switch, 0, "SECC", 0).repeat(size / 20) + start,
+  )
 
   var scattered = copy start, rng = random.new(3)
   packet = model.encode([0])
@@ -145,22 +151,32 @@ fn check_slow_bytes() {
     scattered += steps.write(:exposure, u32(rng.below(1 << 32)), packet, scattered.size)
   }
 
-  open_quickly("scattered numbers", scattered)
+  time_opening_and_resuming("scattered numbers", scattered)
 
   // Each of these ends where another starts, so resuming has to look at them as a pair.
-  paired = copy steps.write(:exposure, 7, List.filled(12 << 16, u8(0)), 0)[..12]
-  open_quickly("pairs", start + paired.repeat(size / 12))
+  paired = copy steps.write(
+    :exposure,
+    7,
+    List.filled(exposure_header_size << 16, u8(0)),
+    0,
+  )[..exposure_header_size]
+  time_opening_and_resuming("pairs", start + paired.repeat(size / exposure_header_size))
 
   // Each of these is a whole exposure with a bit of its number flipped, which takes a search to
   // find.
   var flipped = copy start
   while flipped.size < size {
-    var step = steps.write(:exposure, u32(flipped.size / (12 + packet.size)), packet, flipped.size)
-    flip(edit step, 4, 31)
+    var step = steps.write(
+      :exposure,
+      u32(flipped.size / (exposure_header_size + packet.size)),
+      packet,
+      flipped.size,
+    )
+    flip(edit step, number_offset, 31)
     flipped += step
   }
 
-  open_quickly("flipped numbers", flipped)
+  time_opening_and_resuming("flipped numbers", flipped)
 
   // Each of these is a switch's header that's in place, and says that it has a megabyte.
   var switches = copy start
@@ -170,7 +186,7 @@ fn check_slow_bytes() {
     switches += concat([switch[..8], check.le_bytes(), switch[12..]])
   }
 
-  open_quickly("damaged switches", switches)
+  time_opening_and_resuming("damaged switches", switches)
 
   // Each of these lacks just its last byte, so resuming has to try its filler on them all.
   var waiting = copy start
@@ -182,10 +198,11 @@ fn check_slow_bytes() {
   }
 
   waiting.grow_to(size + 100, 0)
-  open_quickly("nearly whole steps", waiting)
+  time_opening_and_resuming("nearly whole steps", waiting)
 }
 
-fn open_quickly(name: Str, bytes: [u8]) {
+// Panics if either takes too long. Resuming may refuse the bytes.
+fn time_opening_and_resuming(name: Str, bytes: [u8]) {
   start = Clock.monotonic()
   count = Recording.open(bytes).exposure_count()
   taken = Clock.monotonic() - start
