@@ -17,6 +17,7 @@ part recorder, recording, proofs/packets, proofs/recordings
 import crc
 import ./coder/bits { Field, Reader, Writer }
 import ./coder/canvas { Canvas }
+import ./coder/checksum
 import ./coder/dense
 import ./coder/grid { Grid }
 import ./coder/hot
@@ -42,7 +43,6 @@ pub type Percent = hot.Percent
 pub type Coding = sparse | dense
 
 const coding_width = 1
-const checksum_size = 4
 
 // An exposure doesn't have one count for each of the detector's pixels.
 pub data WrongSize { expected: Size, actual: Size }
@@ -130,13 +130,13 @@ pub type Model {
   // All of it follows from what's saved.
   claim model_file.can_save(@scheme, @hot_stream)
   claim @tables == Lookups.of(@scheme) and @hot_places == @hot_stream.places()
-  claim @fingerprint == model_file.checksum(@scheme, @hot_stream)
+  claim @fingerprint == model_file.fingerprint(@scheme, @hot_stream)
 
 fn model_of(take scheme: sparse.Scheme, take hot_stream: hot.Stream) -> Model {
   proved require model_file.can_save(scheme, hot_stream)
   claim result.scheme == scheme and result.hot_stream == hot_stream
 
-  fingerprint = model_file.checksum(scheme, hot_stream)
+  fingerprint = model_file.fingerprint(scheme, hot_stream)
   Model {
     tables: Lookups.of(scheme),
     hot_places: hot_stream.places(),
@@ -166,7 +166,7 @@ pub fn Model.from_bytes(bytes: [u8]) -> Model fails BadModel {
 
   // Just what `to_bytes` writes is loaded, so a model's fingerprint is always its file's checksum.
   claim if succeeds {
-    result.is_saved_as(bytes) and bytes.le32(bytes.size - checksum_size) == result.fingerprint
+    result.is_saved_as(bytes) and bytes.le32(bytes.size - checksum.size) == result.fingerprint
   }
 
   claim every model: Model {
@@ -259,7 +259,7 @@ fn Model.sparse_coding(self, exposure: [u16]) -> SparseCoding {
 }
 
 fn Model.sparse_packet(self, coded: SparseCoding) -> List<u8> {
-  claim @is_packet_of(result, coded.bits())
+  claim @has_just_bits(result, coded.bits())
   claim coding_of(result) == :sparse by { starts_with_coding(result, coded.bits()) }
 
   var writer = start_packet(:sparse, coded.bit_count())
@@ -276,7 +276,7 @@ spec fn Model.dense_bits(self, exposure: [u16], modes: [dense.Mode]) -> [Int] {
 
 fn Model.dense_packet(self, plan: dense.Plan, exposure: [u16]) -> List<u8> {
   proved require plan.is_for(@scheme.grid, exposure) and plan.bit_count < 1 << 40
-  claim @is_packet_of(result, @dense_bits(exposure, plan.modes))
+  claim @has_just_bits(result, @dense_bits(exposure, plan.modes))
   claim @is_coding_of(result, exposure) by { codes_densely(self, result, exposure, plan.modes) }
   claim coding_of(result) == :dense by {
     starts_with_coding(result, @dense_bits(exposure, plan.modes))
@@ -298,10 +298,10 @@ fn start_packet(coding: Coding, bit_count: Size) -> Writer {
 }
 
 fn Model.finish_packet(self, take writer: Writer) -> List<u8> {
-  claim @is_packet_of(result, writer.bits())
+  claim @has_just_bits(result, writer.bits())
 
   var packet = writer.finish()
-  packet.put_le32(crc.crc32c(@fingerprint, packet))
+  checksum.append(@fingerprint, edit packet)
   packet
 }
 
@@ -348,13 +348,15 @@ pub fn Model.decode_into(self, packet: [u8], edit exposure: [u16]) fails BadPack
   @read_packet(packet, edit exposure, is_blank: false)
 }
 
+// This and the next two spell out FORMAT.md's checksum of 4 bytes, so that they share no mistake
+// with coder/checksum.stet.
 spec fn Model.has_checksum(self, packet: [u8]) -> Bool {
   packet.size >= 4
     and packet.le32(packet.size - 4) == crc.crc32c(@fingerprint, packet[..packet.size - 4])
 }
 
 // Whether a packet is just these bits, the zeros that fill a byte, and the checksum.
-spec fn Model.is_packet_of(self, packet: [u8], written: [Int]) -> Bool {
+spec fn Model.has_just_bits(self, packet: [u8], written: [Int]) -> Bool {
   @has_checksum(packet) and bits.is_padded(packet[..packet.size - 4], written)
 }
 
@@ -372,7 +374,7 @@ spec fn Model.is_coding_of(self, packet: [u8], exposure: [u16]) -> Bool {
 spec fn Model.is_dense_coding(self, packet: [u8], exposure: [u16], modes: [dense.Mode]) -> Bool {
   opaque
   dense.can_use(@scheme.grid, exposure, modes)
-    and @is_packet_of(packet, @dense_bits(exposure, modes))
+    and @has_just_bits(packet, @dense_bits(exposure, modes))
 }
 
 spec fn Model.is_sparse_coding(
@@ -385,7 +387,7 @@ spec fn Model.is_sparse_coding(
   opaque
   @hot_stream.has_counts(hot_counts, exposure, @scheme.grid.region_count())
     and clusters.is_true_of(@scheme, @hot_stream, exposure)
-    and @is_packet_of(
+    and @has_just_bits(
       packet,
       [0] + @hot_stream.bits(hot_counts) + clusters.bits(@scheme, @scheme.groups.size),
     )
@@ -394,8 +396,14 @@ spec fn Model.is_sparse_coding(
 fn Model.check_checksum(self, packet: [u8]) fails BadPacket {
   claim fails == not @has_checksum(packet)
 
-  body = packet.slice(0, packet.size - checksum_size) else fail :wrong_checksum
-  if packet.load_le32(body.size) != crc.crc32c(@fingerprint, body) { fail :wrong_checksum }
+  if not @owns(packet) { fail :wrong_checksum }
+}
+
+// Whether a packet's checksum is right for this model.
+fn Model.owns(self, packet: [u8]) -> Bool {
+  claim result == @has_checksum(packet)
+
+  checksum.is_right(@fingerprint, packet)
 }
 
 // `is_blank` says that the exposure has only zeros, and needn't be cleared.
@@ -409,7 +417,7 @@ fn Model.read_packet(self, packet: [u8], edit exposure: [u16], is_blank: Bool) f
     unfold @is_coding_of(packet, sent)
   }
 
-  body = packet[..packet.size - checksum_size]
+  body = packet[..packet.size - checksum.size]
   var reader = Reader.new(body)
   reader.skip(coding_width)
   proof starts_reading(self, packet, reader)

@@ -123,7 +123,7 @@ test "as an exposure fills up, it's dense exactly when that's smaller" {
 test "an exposure of pure noise is hardly larger than its counts" {
   model = trained(64, 64, [List.filled(64 * 64, u16(0))])
   packet = model.encode(exposure_with(64, 64, [:noise(255, 15)]))
-  expect coding_of(packet) == :dense and packet.size == 2 * 64 * 64 + 3 + checksum_size
+  expect coding_of(packet) == :dense and packet.size == 2 * 64 * 64 + 3 + checksum.size
 }
 
 test "an empty packet has no coding" { expect coding_of([]) is none }
@@ -147,7 +147,7 @@ fn sample_exposure(n: u16) -> List<u16> {
 // Adds the checksum that makes these bytes look undamaged.
 fn sealed(seed: u32, body: [u8]) -> List<u8> { concat([body, crc.crc32c(seed, body).le_bytes()]) }
 
-fn body_of(packet: [u8]) -> List<u8> { copy packet[..packet.size - checksum_size] }
+fn body_of(packet: [u8]) -> List<u8> { copy packet[..packet.size - checksum.size] }
 
 test "a saved model that's cut short, extended or changed is refused" {
   bytes = sample_model().to_bytes()

@@ -87,7 +87,9 @@ pub fn Recorder.resume(bytes: [u8]) -> (Recorder, List<u8>)
 
   // Its filler never completes a step that was cut off.
   claim every file: List<u8> {
-    if succeeds and file == bytes + result.1.first_items(4) and found.last() is some(last) {
+    if succeeds
+        and file == bytes + result.1.first_items(filler.size)
+        and found.last() is some(last) {
       filler.completes_nothing(file, bytes.size, last)
     }
   }
@@ -100,7 +102,7 @@ pub fn Recorder.resume(bytes: [u8]) -> (Recorder, List<u8>)
   // So is its model, which the first bytes give again if it has moved.
   claim if succeeds {
     if found.last_where(search.has_model)?.shift == 0 {
-      result.1.size <= 4
+      result.1.size <= filler.size
     } else {
       result.0.has_switched(bytes.size, result.1)
     }
@@ -226,7 +228,7 @@ spec fn Recorder.has_written(
 spec fn Recorder.has_switched(self, offset: Int, bytes: [u8]) -> Bool {
   saved = @model.to_bytes()
   start = bytes.size - steps.header_size(:switch, saved.size) - saved.size
-  0 <= start <= 4
+  0 <= start <= filler.size
     and steps.is_step_of(bytes[start..], :switch, @count, saved, (offset + start) % steps.modulus)
 }
 

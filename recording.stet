@@ -135,13 +135,6 @@ pub fn Recording.open(bytes: [u8]) -> Recording fails NotARecording {
   }
 }
 
-fn Model.owns(self, packet: [u8]) -> Bool {
-  claim result == @has_checksum(packet)
-
-  @check_checksum(packet) catch _ { return false }
-  true
-}
-
 // Two packets that differ can't both be right, so then their number gives neither.
 fn enter(number: Int, entry: Entry, edit entries: Map<Int, Entry?>) {
   from entry

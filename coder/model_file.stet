@@ -3,6 +3,7 @@
 import crc
 import cursor { Cursor }
 import leb128
+import ./checksum
 import ./gaps { Scale }
 import ./grid { Grid, Side }
 import ./hot { HotPixel }
@@ -44,18 +45,18 @@ pub fn body(scheme: Scheme, hot_stream: hot.Stream) -> List<u8> {
 }
 
 // Returns the checksum that ends the file.
-pub fn checksum(scheme: Scheme, hot_stream: hot.Stream) -> u32 {
+pub fn fingerprint(scheme: Scheme, hot_stream: hot.Stream) -> u32 {
   claim never panics
   claim terminates
 
-  crc.crc32c(0, body(scheme, hot_stream))
+  crc.crc32c(checksum.model_seed, body(scheme, hot_stream))
 }
 
 pub fn save(scheme: Scheme, hot_stream: hot.Stream) -> List<u8> {
   claim is_file_of(result, scheme, hot_stream)
 
   var out = body(scheme, hot_stream)
-  out.put_le32(crc.crc32c(0, out))
+  checksum.append(checksum.model_seed, edit out)
   out
 }
 
@@ -64,6 +65,7 @@ pub spec fn is_file_of(bytes: [u8], scheme: Scheme, hot_stream: hot.Stream) -> B
     and bytes[..bytes.size - 4] == magic.bytes + [version] + fields_of(scheme, hot_stream)
 }
 
+// This spells out FORMAT.md's rule, so that it shares no mistake with checksum.stet.
 pub spec fn has_checksum(bytes: [u8]) -> Bool {
   bytes.size >= 4 and bytes.le32(bytes.size - 4) == crc.crc32c(0, bytes[..bytes.size - 4])
 }
@@ -89,9 +91,8 @@ pub fn load(bytes: [u8]) -> (Scheme, hot.Stream) fails BadModel {
   found_version = bytes.get(magic.size) else fail :damaged
   if found_version != version { fail :unknown_version(found_version) }
 
-  end = bytes.size - 4
-  fields = bytes.slice(magic.size + 1, end) else fail :damaged
-  if bytes.load_le32(end) != crc.crc32c(0, bytes[..end]) { fail :damaged }
+  fields = bytes.slice(magic.size + 1, bytes.size - checksum.size) else fail :damaged
+  if not checksum.is_right(checksum.model_seed, bytes) { fail :damaged }
   read_fields(fields) catch _ { fail :damaged }
 }
 

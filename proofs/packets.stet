@@ -3,13 +3,15 @@
 part of electrons
 
 proof fn starts_with_coding(packet: [u8], written: [Int]) {
-  require written.size > 0, packet.size >= 4, bits.is_padded(packet[..packet.size - 4], written)
-  claim packet.size > 4 and packet[0] & 1 == written[0]
+  require written.size > 0,
+    packet.size >= checksum.size,
+    bits.is_padded(packet[..packet.size - checksum.size], written)
+  claim packet.size > checksum.size and packet[0] & 1 == written[0]
 }
 
 proof fn codes_densely(model: Model, packet: [u8], exposure: [u16], modes: List<dense.Mode>) {
   require dense.can_use(model.scheme.grid, exposure, modes),
-    model.is_packet_of(packet, model.dense_bits(exposure, modes))
+    model.has_just_bits(packet, model.dense_bits(exposure, modes))
   claim model.is_coding_of(packet, exposure)
 }
 
@@ -48,8 +50,8 @@ spec fn Model.is_sparse_next(
 
 // What follows a packet's first bit.
 proof fn starts_reading(model: Model, packet: [u8], reader: Reader) {
-  require packet.size >= 4,
-    reader.bytes == packet[..packet.size - 4],
+  require packet.size >= checksum.size,
+    reader.bytes == packet[..packet.size - checksum.size],
     reader.position == coding_width
   claim every sent: List<u16>, modes: List<dense.Mode> {
     if model.is_dense_coding(packet, sent, modes) {

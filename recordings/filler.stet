@@ -6,7 +6,7 @@
 import ./steps { Offset, Step }
 
 // A step that lacks more than this has all 32 bits of its check still to meet.
-const size = 4
+pub const size = 4
 
 // No byte is within a bit of both, so a step that was cut off can rule out only one of them.
 const choices: [[u8; size]; 2] = [[0; size], [255; size]]
@@ -40,7 +40,7 @@ pub fn choose(bytes: [u8], last: Step) -> List<u8>? {
   claim if last.end == bytes.size {
     result is some([])
   } else if result is some(filler) {
-    filler.size == 4
+    filler.size == 4  // This is FORMAT.md's number, so that the claim checks `size`.
   }
 
   claim every file: List<u8> {
@@ -79,7 +79,7 @@ spec fn passes(file: [u8], start: Size, shift: Offset) -> Bool {
 spec fn is_nearly_whole(bytes: [u8], start: Size) -> Bool {
   bytes.get(start) == steps.mark
     and if steps.fields_at(bytes, start) is some(fields) {
-      0 < fields.end - bytes.size <= 4
+      0 < fields.end - bytes.size <= size
     } else {
       true
     }

@@ -1,6 +1,6 @@
 // Looks among the bytes that opening passed over for signs of something that resuming would lose.
 
-import crc
+import ../coder/checksum
 import ./filler
 import ./search
 import ./steps { Step, Switch }
@@ -30,8 +30,10 @@ pub fn has_uncounted_pair(bytes: [u8], from: Size, count: Size) -> Bool {
     // now.
     if models.is_empty() { models = search.model_steps(bytes) }
     model = models.get(models.partition_point(step => step.start < first.start) - 1) else continue
-    fingerprint = bytes.le32(model.end - 4) else continue
-    if not [first, second].all(step => is_packet_of(fingerprint, step.payload(bytes))) { continue }
+    fingerprint = checksum.stored(bytes[..model.end]) else continue
+    if not [first, second].all(step => checksum.is_right(fingerprint, step.payload(bytes))) {
+      continue
+    }
 
     // They haven't moved if a flipped bit in each header accounts for them.
     (some(number), some(next)) =
@@ -60,8 +62,8 @@ pub fn has_damaged_switch(bytes: [u8], found: [Step], latest: u32) -> Bool {
 
     // An exposure shows which model the writer went on with.
     if missed != latest and bytes.slice(step.payload_start, step.end) is some(packet) {
-      if is_packet_of(missed, packet) { is_damaged = true }
-      if is_packet_of(latest, packet) { (is_damaged, missed) = (false, latest) }
+      if checksum.is_right(missed, packet) { is_damaged = true }
+      if checksum.is_right(latest, packet) { (is_damaged, missed) = (false, latest) }
     }
 
     var at = step.end
@@ -99,7 +101,7 @@ fn next_switch(bytes: [u8], from: Size, to: Size) -> Switch? {
   claim terminates
   claim if result is some(Switch { step, .. }) {
     from <= step.start < to
-      and step.payload_start + 4 <= step.end <= bytes.size
+      and step.payload_start + checksum.size <= step.end <= bytes.size
       and steps.switch_at(bytes, step.start) == result
   }
 
@@ -115,28 +117,25 @@ fn next_switch(bytes: [u8], from: Size, to: Size) -> Switch? {
 
 // Whether a switch's model ends in bytes that no cut and fillers would leave.
 fn has_damaged_end(bytes: [u8], switch: Switch, has_filler_inside: Bool) -> Bool {
-  require switch.step.payload_start + 4 <= switch.step.end <= bytes.size
+  require switch.step.payload_start + checksum.size <= switch.step.end <= bytes.size
 
   end = switch.step.end
-  stored = bytes.load_le32(end - 4)
+  stored = bytes.load_le32(end - checksum.size)
   wrong_bits = stored ^ switch.fingerprint
 
   // A filler is never within a bit of what it stands in for.
   if wrong_bits.count_ones() == 1 { return true }
   if has_filler_inside { return false }
-  for kept in 0..=min(3, wrong_bits.trailing_zeros() / 8) {
-    if filler.could_fill(bytes[end - 4 + kept..].first_items(4)) { return false }
+  for kept in 0..=min(checksum.size - 1, wrong_bits.trailing_zeros() / 8) {
+    if filler.could_fill(bytes[end - checksum.size + kept..].first_items(filler.size)) {
+      return false
+    }
   }
 
   // Damage to the header's number leaves a whole model, and to its size a wrong end.
-  actual = crc.crc32c(0, bytes[switch.step.payload_start..end - 4])
+  actual = checksum.expected(checksum.model_seed, switch.step.payload(bytes))
   actual == switch.fingerprint
     or (actual != stored and (end == bytes.size or bytes[end] == steps.mark))
 }
 
 fn is_uncounted(step: Step, count: Size) -> Bool { step.kind == :exposure and step.number >= count }
-
-fn is_packet_of(fingerprint: u32, payload: [u8]) -> Bool {
-  body = payload.slice(0, payload.size - 4) else return false
-  payload.load_le32(body.size) == crc.crc32c(fingerprint, body)
-}
