@@ -78,8 +78,8 @@ spec fn passes(file: [u8], start: Size, shift: Offset) -> Bool {
 
 spec fn is_nearly_whole(bytes: [u8], start: Size) -> Bool {
   bytes.get(start) == steps.mark
-    and if steps.fields_at(bytes, start) is some(fields) {
-      0 < fields.end - bytes.size <= size
+    and if steps.header_at(bytes, start) is some(header) {
+      0 < header.end - bytes.size <= size
     } else {
       true
     }
@@ -97,7 +97,7 @@ fn nearly_whole(bytes: [u8], from: Size) -> List<Size> {
   var starts = List<Size>(), at = from
   while at < bytes.size {
     at += bytes[at..].find(steps.mark) else break
-    may_end = steps.fields_at(bytes, at).map(fields => 0 < fields.end - bytes.size <= size)
+    may_end = steps.header_at(bytes, at).map(header => 0 < header.end - bytes.size <= size)
     if may_end != false { starts.push(at) }
     at += 1
   }
@@ -114,7 +114,7 @@ fn shifts_before_cut(bytes: [u8], from: Size) -> List<Offset> {
   while at < bytes.size {
     at += bytes[at..].find(steps.mark) else break
     if steps.step_at(bytes, at) is some(step)
-        and steps.fields_at(bytes, step.end) is some(next)
+        and steps.header_at(bytes, step.end) is some(next)
         and next.number == step.count_after()
         and next.end > bytes.size {
       shifts.push(step.shift)

@@ -36,8 +36,10 @@ pub fn has_uncounted_pair(bytes: [u8], from: Size, count: Size) -> Bool {
     }
 
     // They haven't moved if a flipped bit in each header accounts for them.
-    (some(number), some(next)) =
-      (first.number_before_flip(bytes), second.number_before_flip(bytes)) else return true
+    (some(number), some(next)) = (
+      steps.number_before_flip(bytes, first.start),
+      steps.number_before_flip(bytes, second.start),
+    ) else return true
     if next != Int(number) + 1 { return true }
   }
 

@@ -1,6 +1,7 @@
 // Frames the steps of a recording, as FORMAT.md describes.
 
-import crc
+import ../coder/checksum
+import ./digests
 
 // A header has its kind's position in this list.
 pub type Kind = exposure | start | switch | finish
@@ -8,9 +9,24 @@ pub type Kind = exposure | start | switch | finish
 // Each step starts with this byte, so that a search can skip most others.
 pub const mark = 0xd7
 
-// A header's first word has the mark, the kind, a flag and the low bits of the payload's size. With
-// the flag, the size's other bits have a word of their own.
+// A header is a row of words. First are its *fields*, then its check, and then its digest unless
+// it's an exposure's.
+const word_size = 4
+const check_size = word_size
+const digest_size = word_size
+const max_header_size = long_fields_size + check_size + digest_size
+
+// The fields are the first word, the number and, in a long step, the high bits of the payload's
+// size.
+const number_offset = word_size
+const short_fields_size = 2 * word_size
+const long_fields_size = 3 * word_size
+
+// From its lowest bit, the first word has the mark, the kind, the flag for a long step, and the low
+// bits of the payload's size.
+const kind_unit = 1 << 8
 const long_flag = 1 << 10
+const size_unit = 1 << 11
 const short_limit = 1 << 21
 
 // Offsets are kept modulo a prime, so that bytes that have moved by 4 GiB don't seem to be in
@@ -28,15 +44,17 @@ pub fn write(kind: Kind, number: u32, payload: [u8], offset: Offset) -> List<u8>
   claim is_step_of(result, kind, number, payload, offset)
 
   var out = List<u8>()
-  out.reserve(24 + payload.size)
+  out.reserve(max_header_size + payload.size)
   put_fields(kind, number, payload.size, edit out)
-  digest = digest_of(out, payload)
+  digest = digests.of(out, payload)
   out.put_le32(check_of(digest, offset))
   if kind != :exposure { out.put_le32(digest) }
   out.extend(payload)
   out
 }
 
+// This and the next two spell out FORMAT.md's numbers, so that they share no mistake with the
+// constants above.
 pub spec fn header_size(kind: Kind, payload_size: Int) -> Int {
   (if kind == :exposure { 12 } else { 16 }) + if payload_size < 1 << 21 { 0 } else { 4 }
 }
@@ -46,7 +64,7 @@ pub spec fn is_step_of(written: [u8], kind: Kind, number: Int, payload: [u8], of
   size = payload.size
   if written.size != header_size(kind, size) + size or written.size > 1 << 48 { return false }
   fields_end = if size < 1 << 21 { 8 } else { 12 }
-  digest = digest_of(written[..fields_end], payload)
+  digest = digests.of(written[..fields_end], payload)
   has_fields(written, kind, number, size)
     and written.load_le32(fields_end) == (digest + offset) % modulus
     and (kind == :exposure or written.load_le32(fields_end + 4) == digest)
@@ -93,49 +111,17 @@ pub proof fn reads_in_tail(bytes: [u8], base: Size, tail: [u8], start: Size) {
 
 fn put_fields(kind: Kind, number: u32, size: Size, edit out: List<u8>) {
   proved require out.is_empty() and size <= 1 << 48
-  claim out.size == if size < 1 << 21 { 8 } else { 12 }
+  claim out.size == if size < short_limit { short_fields_size } else { long_fields_size }
   claim has_fields(out, kind, number, size)
 
   is_long = size >= short_limit
   flag = if is_long { long_flag } else { 0 }
-  out.put_le32(u32(mark + 256 * Int(kind) + flag + 2048 * (size % short_limit)))
+  out.put_le32(u32(mark + kind_unit * Int(kind) + flag + size_unit * (size % short_limit)))
   out.put_le32(number)
   if is_long { out.put_le32(u32(size / short_limit)) }
 }
 
-// A payload ends with its own checksum, so those four bytes tie all of it to the header. Leaving
-// out the rest lets a search test each offset in constant time.
-fn digest_of(fields: [u8], payload: [u8]) -> u32 {
-  mixed(crc.crc32c(crc.crc32c(0, fields), payload.last_items(4)))
-}
-
 fn check_of(digest: u32, offset: Size) -> u32 { u32((Int(digest) + offset) % modulus) }
-
-// MurmurHash3's finalizer. A CRC is linear, so without this the same damage to two headers could
-// make them agree on how far they've moved.
-fn mixed(word: u32) -> u32 {
-  first = (word ^ (word >> 16)) *% 0x85eb_ca6b
-  second = (first ^ (first >> 13)) *% 0xc2b2_ae35
-  second ^ (second >> 16)
-}
-
-// Undoes `digest_of`, and returns the payload's last four bytes.
-fn checksum_from(fields: [u8], digest: u32) -> u32 {
-  second = (digest ^ (digest >> 16)) *% 0x7ed1_b41d
-  first = (second ^ (second >> 13) ^ (second >> 26)) *% 0xa5cb_9243
-
-  // This runs CRC-32C backward, a bit at a time.
-  var register = ~(first ^ (first >> 16))
-  for _ in 0..32 {
-    register = if register >> 31 == 1 {
-      ((register ^ 0x82f6_3b78) <<% 1) | 1
-    } else {
-      register <<% 1
-    }
-  }
-
-  register ^ ~crc.crc32c(0, fields)
-}
 
 // A step's bytes are from `start` to `end`, and end with its payload. `shift` is how far they are
 // from where they were written. An exposure whose header is damaged seems to have moved at random.
@@ -156,49 +142,77 @@ pub fn step_at(bytes: [u8], start: Size) -> Step? {
     step.start == start and step.end <= bytes.size and bytes[start] == mark
   }
 
-  Fields { kind, number, fields_end, payload_start, end } = try fields_at(bytes, start)
-  payload = try bytes.slice(payload_start, end)
-  digest = digest_of(bytes[start..fields_end], payload)
-  if kind != :exposure and bytes.load_le32(fields_end + 4) != digest { return none }
+  header = try header_at(bytes, start)
+  payload = try bytes.slice(header.payload_start, header.end)
+  digest = digests.of(header.fields(bytes), payload)
+  if header.kind != :exposure and header.digest(bytes) != digest { return none }
 
-  shift = (Int(digest) + start - Int(bytes.load_le32(fields_end))).floor_mod(modulus)
-  Step { kind, number, start, payload_start, end, shift }
+  header.step(shift: (Int(digest) + start - Int(header.check(bytes))).floor_mod(modulus))
 }
 
-// What a header says before its check. The rest of the step needn't be there.
-pub data Fields { kind: Kind, number: u32, fields_end: Int, payload_start: Int, end: Int }
+// What a header's fields say, and so where the rest of its step should be. That needn't be there.
+pub data Header {
+  kind: Kind,
+  number: u32,
+  start: Int,
+  check_start: Int,
+  payload_start: Int,
+  end: Int,
+}
 
-pub inline fn fields_at(bytes: [u8], start: Size) -> Fields? {
+pub inline fn header_at(bytes: [u8], start: Size) -> Header? {
   word = Int(try bytes.le32(start))
-  if word % 256 != mark { return none }
-  kind = Kind.all[word / 256 % 4]
-  number = try bytes.le32(start + 4)
+  if word % kind_unit != mark { return none }
+  kind = Kind.all[word / kind_unit % Kind.all.size]
+  number = try bytes.le32(start + number_offset)
   is_long = word / long_flag % 2 == 1
-  size = word / 2048 + if is_long { short_limit * Int(try bytes.le32(start + 8)) } else { 0 }
+  high_bits = if is_long { Int(try bytes.le32(start + short_fields_size)) } else { 0 }
+  size = word / size_unit + short_limit * high_bits
 
-  fields_end = start + if is_long { 12 } else { 8 }
-  payload_start = fields_end + if kind == :exposure { 4 } else { 8 }
-  Fields { kind, number, fields_end, payload_start, end: payload_start + size }
+  check_start = start + if is_long { long_fields_size } else { short_fields_size }
+  payload_start = check_start + check_size + if kind == :exposure { 0 } else { digest_size }
+  Header { kind, number, start, check_start, payload_start, end: payload_start + size }
 }
 
-// Returns an exposure's true number, if it would be in place but for one bit of its number or
-// check.
-pub fn Step.number_before_flip(self, bytes: [u8]) -> u32? {
-  require @end <= bytes.size
+// These three need the bytes to have all of the header.
+inline fn Header.fields(self, bytes: [u8]) -> [u8] {
+  from bytes
+
+  bytes[@start..@check_start]
+}
+
+inline fn Header.check(self, bytes: [u8]) -> u32 { bytes.load_le32(@check_start) }
+inline fn Header.digest(self, bytes: [u8]) -> u32 { bytes.load_le32(@check_start + check_size) }
+
+inline fn Header.step(self, shift: Offset) -> Step {
+  Step {
+    kind: @kind,
+    number: @number,
+    start: @start,
+    payload_start: @payload_start,
+    end: @end,
+    shift,
+  }
+}
+
+// Returns the true number of the step at this offset, if it would be in place but for one bit of
+// its number or its check.
+pub fn number_before_flip(bytes: [u8], start: Size) -> u32? {
   claim never panics
   claim terminates
 
-  var fields = copy try bytes.slice(@start, @payload_start - 4)
-  check = try bytes.le32(@payload_start - 4)
-  if fields.size < 8 { return none }
-  if (check ^ check_of(digest_of(fields, @payload(bytes)), @start)).count_ones() == 1 {
-    return @number
+  header = try header_at(bytes, start)
+  payload = try bytes.slice(header.payload_start, header.end)
+  check = header.check(bytes)
+  var fields = copy header.fields(bytes)
+  if (check ^ check_of(digests.of(fields, payload), start)).count_ones() == 1 {
+    return header.number
   }
 
   for bit in 0..32 {
-    number = @number ^ (u32(1) << bit)
-    fields.store_le32(4, number)
-    if check == check_of(digest_of(fields, @payload(bytes)), @start) { return number }
+    number = header.number ^ (u32(1) << bit)
+    fields.store_le32(number_offset, number)
+    if check == check_of(digests.of(fields, payload), start) { return number }
   }
 
   none
@@ -212,16 +226,17 @@ pub fn switch_at(bytes: [u8], start: Size) -> Switch? {
   claim never panics
   claim terminates
   claim if result is some(Switch { step, .. }) {
-    step.start == start and step.payload_start + 4 <= step.end <= bytes.size
+    step.start == start and step.payload_start + checksum.size <= step.end <= bytes.size
   }
 
-  Fields { kind, number, fields_end, payload_start, end } = try fields_at(bytes, start)
-  if kind != :switch or not (payload_start + 4 <= end <= bytes.size) { return none }
-  digest = bytes.load_le32(fields_end + 4)
-  if bytes.load_le32(fields_end) != check_of(digest, start) { return none }
+  header = try header_at(bytes, start)
+  if header.kind != :switch { return none }
+  if not (header.payload_start + checksum.size <= header.end <= bytes.size) { return none }
+  digest = header.digest(bytes)
+  if header.check(bytes) != check_of(digest, start) { return none }
 
-  step = Step { kind, number, start, payload_start, end, shift: 0 }
-  Switch { step, fingerprint: checksum_from(bytes[start..fields_end], digest) }
+  fingerprint = digests.checksum_from(header.fields(bytes), digest)
+  Switch { step: header.step(shift: 0), fingerprint }
 }
 
 pub fn Step.payload(self, bytes: [u8]) -> [u8] {
