@@ -18,14 +18,14 @@ pub fn could_fill(bytes: [u8]) -> Bool {
   bytes.all(byte => choices.any(filler => filler[0] == byte))
 }
 
-// Returns the offset of the first mark that follows a filler.
-pub fn find_next_step(bytes: [u8]) -> Size? {
+// Returns the offset of the first mark that comes right after a filler.
+pub fn find_mark_after(bytes: [u8]) -> Size? {
   claim never panics
   claim terminates
   claim if result is some(at) { 0 < at < bytes.size }
 
-  for at in size..bytes.size {
-    if bytes[at] == steps.mark and is_at_end_of(bytes[..at]) { return at }
+  for at in steps.marks(bytes, size) {
+    if is_at_end_of(bytes[..at]) { return at }
   }
 
   none
@@ -94,12 +94,10 @@ fn nearly_whole(bytes: [u8], from: Size) -> List<Size> {
     if is_nearly_whole(bytes, start) { result.has(start) }
   }
 
-  var starts = List<Size>(), at = from
-  while at < bytes.size {
-    at += bytes[at..].find(steps.mark) else break
-    may_end = steps.header_at(bytes, at).map(header => 0 < header.end - bytes.size <= size)
-    if may_end != false { starts.push(at) }
-    at += 1
+  var starts = List<Size>()
+  for start in steps.marks(bytes, from) {
+    may_end = steps.header_at(bytes, start).map(header => 0 < header.end - bytes.size <= size)
+    if may_end != false { starts.push(start) }
   }
 
   starts
@@ -110,17 +108,14 @@ fn shifts_before_cut(bytes: [u8], from: Size) -> List<Offset> {
   claim never panics
   claim terminates
 
-  var shifts = List<Offset>(), at = from
-  while at < bytes.size {
-    at += bytes[at..].find(steps.mark) else break
-    if steps.step_at(bytes, at) is some(step)
+  var shifts = List<Offset>()
+  for start in steps.marks(bytes, from) {
+    if steps.step_at(bytes, start) is some(step)
         and steps.header_at(bytes, step.end) is some(next)
         and next.number == step.count_after()
         and next.end > bytes.size {
       shifts.push(step.shift)
     }
-
-    at += 1
   }
 
   shifts

@@ -74,7 +74,7 @@ pub fn has_damaged_switch(bytes: [u8], found: [Step], latest: u32) -> Bool {
 
       // A resumed writer's step may start inside it, after a filler.
       Step { start, end, .. } = switch.step
-      resumed_after = filler.find_next_step(bytes[start..end])
+      resumed_after = filler.find_mark_after(bytes[start..end])
       if has_damaged_end(bytes, switch, resumed_after is not none) { is_damaged = true }
       missed = switch.fingerprint
       at = start + (resumed_after else end - start)
@@ -107,11 +107,8 @@ fn next_switch(bytes: [u8], from: Size, to: Size) -> Switch? {
       and steps.switch_at(bytes, step.start) == result
   }
 
-  var at = from
-  while at < to {
-    at += try bytes.slice(at, to)?.find(steps.mark)
-    if steps.switch_at(bytes, at) is some(switch) and switch.step.end <= to { return switch }
-    at += 1
+  for start in steps.marks(bytes.first_items(to), from) {
+    if steps.switch_at(bytes, start) is some(switch) and switch.step.end <= to { return switch }
   }
 
   none

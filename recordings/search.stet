@@ -137,15 +137,12 @@ pub fn next_step(bytes: [u8], from: Size, is_wanted: pure fn(Step) -> Bool) -> S
     if steps.step_at(bytes, start) is some(step) { not is_wanted(step) }
   }
 
-  var at = from
-  while at < bytes.size {
-    invariant from <= at and every start in from..at {
-      if steps.step_at(bytes, start) is some(step) { not is_wanted(step) }
+  for start in steps.marks(bytes, from) {
+    invariant from <= _rest.at and every passed in from.._rest.at {
+      if steps.step_at(bytes, passed) is some(step) { not is_wanted(step) }
     }
 
-    at += try bytes[at..].find(steps.mark)
-    if steps.step_at(bytes, at) is some(step) and is_wanted(step) { return step }
-    at += 1
+    if steps.step_at(bytes, start) is some(step) and is_wanted(step) { return step }
   }
 
   none

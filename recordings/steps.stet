@@ -123,6 +123,24 @@ fn put_fields(kind: Kind, number: u32, size: Size, edit out: List<u8>) {
 
 fn check_of(digest: u32, offset: Size) -> u32 { u32((Int(digest) + offset) % modulus) }
 
+// The offsets of the marks from `at` on, which are the only places where a step can start.
+pub data Marks { bytes: [u8], at: Size }
+
+pub fn marks(bytes: [u8], from: Size) -> Marks {
+  from bytes
+
+  Marks { bytes, at: from }
+}
+
+pub Marks is Iterator {
+  inline fn next(edit self) -> Size? {
+    if @at >= @bytes.size { return none }
+    found = @at + try @bytes[@at..].find(mark)
+    @at = found + 1
+    found
+  }
+}
+
 // A step's bytes are from `start` to `end`, and end with its payload. `shift` is how far they are
 // from where they were written. An exposure whose header is damaged seems to have moved at random.
 pub data Step {

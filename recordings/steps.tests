@@ -56,3 +56,9 @@ test "a switch's header gives its model's fingerprint, whatever became of the mo
   expect switch_at(bytes, before.size)?.fingerprint == fingerprint
   expect switch_at(concat([[0], bytes]), before.size + 1) is none
 }
+
+test "the marks are those that a plain search finds" (is_mark: List<Bool>, from: u8) {
+  bytes = is_mark.map(it_is => if it_is { u8(mark) } else { 0 })
+  offsets = List.filled_by(bytes.size, at => at)
+  expect marks(bytes, from).list() == offsets.filter(at => at >= from and is_mark[at])
+}
