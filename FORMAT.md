@@ -100,12 +100,6 @@ A writer that resumes a recording goes on at the file's end, with the next numbe
 It writes each step for its true offset, which hides any earlier ones that have moved, as described below.
 So it refuses a recording in which only a step that has moved gives some exposure.
 
-It also refuses one in which two whole exposures lie end to end after the last step that's found, and
-neither number is below the count. They're whole if they've moved equally far and their numbers are in a
-row, or if both packets' checksums are right for the last model before them. But they're just damaged if
-one flipped bit in each header would put them in place and in a row. So that forged headers can't slow it,
-it checks such packets only up to four times the bytes that follow that last step.
-
 It refuses a damaged latest model, even if the switch isn't found because its last four bytes are wrong.
 Such a switch's check is still its digest plus its offset, and the digest still gives the fingerprint. If
 it lies between the steps that were found, it's damaged when a later packet is right for it, and was cut
@@ -119,6 +113,17 @@ complete a step, either as they are or with any one bit flipped. A reader passes
 the filler as it does over damage.
 
 If the latest start or switch has moved, the writer then adds a switch to the same model.
+
+#### An uncounted pair
+A writer refuses a recording in which two whole exposures lie end to end after the last step that's found,
+and neither number is below the count. The names are those in recordings/pairs.stet.
+
+- They're whole if they've moved equally far and their numbers are in a row (`has_moved_together`).
+- They're also whole if both packets' checksums are right for the last model before them
+  (`has_right_checksums`), unless one flipped bit in each header would put them in place and in a row
+  (`has_flipped_headers`). Then they're just damaged.
+- So that forged headers can't slow it, the writer checks such packets only up to four times the bytes that
+  follow that last step (`Allowance`).
 
 ### Finding the steps
 A step's check says where it was written, so a reader can work out how far it has *moved*. A header

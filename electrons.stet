@@ -29,9 +29,10 @@ import ./coder/sparse
 import ./coder/training
 import ./coder/unpacking
 import ./recordings/filler
-import ./recordings/leftovers
+import ./recordings/pairs
 import ./recordings/search
 import ./recordings/steps { Step }
+import ./recordings/switches
 
 // A width or a height, from 1 to 65,536 pixels.
 pub type Side = grid.Side

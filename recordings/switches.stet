@@ -5,47 +5,6 @@ import ./filler
 import ./search
 import ./steps { Step, Switch }
 
-// Whether two whole exposures lie end to end from this offset on, with numbers of at least `count`.
-pub fn has_uncounted_pair(bytes: [u8], from: Size, count: Size) -> Bool {
-  claim never panics
-  claim terminates
-  claim if from >= bytes.size { not result }
-
-  // Real packets don't overlap, so they need half of this at most. Bytes that only look like
-  // headers could otherwise have all that follows them read again and again.
-  var allowance = 4 * (bytes.size - from), models = List<Step>(), at = from
-  while search.next_step(bytes, at, _ => true) is some(first) {
-    at = first.start + 1
-    if not is_uncounted(first, count) { continue }
-    second = steps.step_at(bytes, first.end) else continue
-    if not is_uncounted(second, count) { continue }
-
-    // Steps that were written in a row vouch for each other, even if their model is gone.
-    if second.shift == first.shift and second.number == first.count_after() { return true }
-
-    if second.end - first.start > allowance { continue }
-    allowance -= second.end - first.start
-
-    // Their model may be one that opening passed over. Few files get this far, so it's sought only
-    // now.
-    if models.is_empty() { models = search.model_steps(bytes) }
-    model = models.get(models.partition_point(step => step.start < first.start) - 1) else continue
-    fingerprint = checksum.stored(bytes[..model.end]) else continue
-    if not [first, second].all(step => checksum.is_right(fingerprint, step.payload(bytes))) {
-      continue
-    }
-
-    // They haven't moved if a flipped bit in each header accounts for them.
-    (some(number), some(next)) = (
-      steps.number_before_flip(bytes, first.start),
-      steps.number_before_flip(bytes, second.start),
-    ) else return true
-    if next != Int(number) + 1 { return true }
-  }
-
-  false
-}
-
 // Whether a switch after the last model that was found is damaged, and not just cut off. `latest`
 // is that model's fingerprint. A search misses a switch whose last four bytes are wrong.
 pub fn has_damaged_switch(bytes: [u8], found: [Step], latest: u32) -> Bool {
@@ -136,5 +95,3 @@ fn has_damaged_end(bytes: [u8], switch: Switch, has_filler_inside: Bool) -> Bool
   actual == switch.fingerprint
     or (actual != stored and (end == bytes.size or bytes[end] == steps.mark))
 }
-
-fn is_uncounted(step: Step, count: Size) -> Bool { step.kind == :exposure and step.number >= count }
