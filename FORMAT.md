@@ -100,19 +100,28 @@ A writer that resumes a recording goes on at the file's end, with the next numbe
 It writes each step for its true offset, which hides any earlier ones that have moved, as described below.
 So it refuses a recording in which only a step that has moved gives some exposure.
 
-It refuses a damaged latest model, even if the switch isn't found because its last four bytes are wrong.
-Such a switch's check is still its digest plus its offset, and the digest still gives the fingerprint. If
-it lies between the steps that were found, it's damaged when a later packet is right for it, and was cut
-off when one is right for the model before. Failing that, it was cut off if fillers could account for its
-wrong bytes, and they're wrong by more than one bit. Otherwise it's damaged, unless it may be the header
-that's wrong: the model's own checksum is right, or neither its other bytes nor a next mark bear it out.
-
 If there are any bytes after the last step that's found, it first writes a *filler*, so that a step that
 was cut off isn't completed by the next one's bytes. That's four bytes of 0, or of 255 if zeros would
 complete a step, either as they are or with any one bit flipped. A reader passes over the cut step and
 the filler as it does over damage.
 
 If the latest start or switch has moved, the writer then adds a switch to the same model.
+
+#### A switch that was passed over
+A writer refuses a damaged latest model, even if the switch isn't found because its last four bytes are
+wrong. Such a switch's check is still its digest plus its offset, and the digest still gives the fingerprint.
+It counts if it comes after the last model that's found, and overlaps no step that's found. The first of these
+rules that applies decides whether it's damaged. The names are those in recordings/switches.stet.
+
+1. A later packet shows which model the writer went on with, unless the two are the same (`weigh_packet`). If
+   it's right for the last switch that was passed over, that's damaged. If it's right for the model that was
+   found, those switches were all cut off.
+2. It's damaged if its last four bytes are wrong by just one bit (`is_one_bit_off`).
+3. It was cut off if a filler and then a mark lie inside it (`was_resumed_inside`), or if a filler could
+   account for its wrong bytes (`ends_in_filler`).
+4. It's ignored if it may be the header that's wrong (`may_have_wrong_header`). That's so if the model's other
+   bytes don't give the fingerprint, and either its own checksum is right or a byte that isn't a mark follows.
+5. Otherwise it's damaged.
 
 #### An uncounted pair
 A writer refuses a recording in which two whole exposures lie end to end after the last step that's found,

@@ -79,7 +79,7 @@ pub fn Recorder.resume(bytes: [u8]) -> (Recorder, List<u8>)
   // switch was passed over.
   claim every model: Model {
     if ends_between_steps(bytes, found)
-        and not switches.passes_over_switch(bytes, found)
+        and not switches.passes_over_one(bytes, found)
         and model.is_saved_as(saved_before(bytes, found, found.size)) {
       succeeds or not Recording.open(bytes).could_take(model)
     }
@@ -118,9 +118,7 @@ pub fn Recorder.resume(bytes: [u8]) -> (Recorder, List<u8>)
     (recording.found.last(), recording.latest_model) else fail TooDamaged.model_lost
 
   model = recording.models[latest]
-  if switches.has_damaged_switch(bytes, recording.found, model.fingerprint) {
-    fail TooDamaged.model_lost
-  }
+  if switches.has_damaged(bytes, recording.found, model.fingerprint) { fail TooDamaged.model_lost }
 
   // A step that's in place hides all those before it that have moved.
   if recording.has_moved_exposure { fail TooDamaged.out_of_step }

@@ -238,6 +238,7 @@ pub fn number_before_flip(bytes: [u8], start: Size) -> u32? {
 
 // A switch, and the fingerprint that its header says the model had.
 pub data Switch { step: Step, fingerprint: u32 }
+  where step.payload_start + checksum.size <= step.end
 
 // Returns the switch whose header is in place at this offset, whatever its payload holds now.
 pub fn switch_at(bytes: [u8], start: Size) -> Switch? {

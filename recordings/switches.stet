@@ -1,4 +1,5 @@
-// Looks among the bytes that opening passed over for signs of something that resuming would lose.
+// Tells a damaged switch from one that was cut off, since opening passes over both if their last
+// four bytes are wrong. FORMAT.md gives the rules, under "A switch that was passed over".
 
 import ../coder/checksum
 import ./filler
@@ -6,26 +7,19 @@ import ./search
 import ./steps { Step, Switch }
 
 // Whether a switch after the last model that was found is damaged, and not just cut off. `latest`
-// is that model's fingerprint. A search misses a switch whose last four bytes are wrong.
-pub fn has_damaged_switch(bytes: [u8], found: [Step], latest: u32) -> Bool {
+// is that model's fingerprint.
+pub fn has_damaged(bytes: [u8], found: [Step], latest: u32) -> Bool {
   claim never panics
   claim terminates
-  claim if result { passes_over_switch(bytes, found) }
+  claim if result { passes_over_one(bytes, found) }
 
   first = found.find_last_where(search.has_model) else return false
-
-  // `missed` is the fingerprint of the last switch that was passed over.
-  var is_damaged = false, missed = latest
+  var verdict = Verdict { latest }
   for position in first..found.size {
-    invariant if is_damaged or missed != latest { passes_over_switch(bytes, found) }
+    invariant if verdict.is_damaged or verdict.missed is not none { passes_over_one(bytes, found) }
 
     step = found[position]
-
-    // An exposure shows which model the writer went on with.
-    if missed != latest and bytes.slice(step.payload_start, step.end) is some(packet) {
-      if checksum.is_right(missed, packet) { is_damaged = true }
-      if checksum.is_right(latest, packet) { (is_damaged, missed) = (false, latest) }
-    }
+    if bytes.slice(step.payload_start, step.end) is some(packet) { verdict.weigh_packet(packet) }
 
     var at = step.end
     while next_switch(bytes, at, gap_end(bytes, found, position)) is some(switch) {
@@ -34,17 +28,89 @@ pub fn has_damaged_switch(bytes: [u8], found: [Step], latest: u32) -> Bool {
       // A resumed writer's step may start inside it, after a filler.
       Step { start, end, .. } = switch.step
       resumed_after = filler.find_mark_after(bytes[start..end])
-      if has_damaged_end(bytes, switch, resumed_after is not none) { is_damaged = true }
-      missed = switch.fingerprint
+      verdict.weigh_switch(bytes, switch, was_resumed_inside: resumed_after is not none)
       at = start + (resumed_after else end - start)
     }
   }
 
-  is_damaged
+  verdict.is_damaged
+}
+
+// What the bytes so far show of the switches that were passed over.
+type Verdict {
+  // The fingerprint of the last model that was found.
+  latest: u32,
+
+  // That of the last switch that was passed over, as long as a packet could show it to be damaged.
+  missed: u32? = none,
+  is_damaged: Bool = false,
+}
+
+// An exposure shows which model the writer went on with.
+inline fn Verdict.weigh_packet(edit self, packet: [u8]) {
+  missed = @missed else return
+  if checksum.is_right(missed, packet) { @is_damaged = true }
+  if checksum.is_right(@latest, packet) { (@is_damaged, @missed) = (false, none) }
+}
+
+inline fn Verdict.weigh_switch(edit self, bytes: [u8], switch: Switch, was_resumed_inside: Bool) {
+  if has_damaged_end(bytes, switch, was_resumed_inside) { @is_damaged = true }
+
+  // After a switch to the same model, packets are alike whether or not the writer went on with it.
+  @missed = if switch.fingerprint == @latest { none } else { switch.fingerprint }
+}
+
+// Whether a switch is damaged, to judge by its own bytes.
+fn has_damaged_end(bytes: [u8], switch: Switch, was_resumed_inside: Bool) -> Bool {
+  require switch.step.end <= bytes.size
+
+  is_one_bit_off(bytes, switch)
+    or not (was_resumed_inside
+      or ends_in_filler(bytes, switch)
+      or may_have_wrong_header(bytes, switch))
+}
+
+// No cut leaves that, since a filler is never within a bit of what it stands in for.
+fn is_one_bit_off(bytes: [u8], switch: Switch) -> Bool {
+  require switch.step.end <= bytes.size
+
+  wrong_bits(bytes, switch).count_ones() == 1
+}
+
+// Whether the model's checksum is right up to some byte, and a filler could start there.
+fn ends_in_filler(bytes: [u8], switch: Switch) -> Bool {
+  require switch.step.end <= bytes.size
+
+  checksum_start = switch.step.end - checksum.size
+  right_size = wrong_bits(bytes, switch).trailing_zeros() / 8
+  for kept in 0..=min(right_size, checksum.size - 1) {
+    if filler.could_fill(bytes[checksum_start + kept..].first_items(filler.size)) { return true }
+  }
+
+  false
+}
+
+// Damage to a header's number leaves a whole model, and damage to its size gives a wrong end. But
+// the header is right if the model's other bytes give its fingerprint.
+fn may_have_wrong_header(bytes: [u8], switch: Switch) -> Bool {
+  require switch.step.end <= bytes.size
+
+  saved = switch.step.payload(bytes)
+  expected = checksum.expected(checksum.model_seed, saved)
+  is_model_whole = checksum.stored(saved) == expected
+  is_end_wrong = bytes.get(switch.step.end) is some(next) and next != steps.mark
+  expected != switch.fingerprint and (is_model_whole or is_end_wrong)
+}
+
+// The bits in which the model's last four bytes differ from the fingerprint that its header gives.
+fn wrong_bits(bytes: [u8], switch: Switch) -> u32 {
+  require switch.step.end <= bytes.size
+
+  bytes.load_le32(switch.step.end - checksum.size) ^ switch.fingerprint
 }
 
 // Whether a switch's header is in place in a gap after the last model that was found.
-pub spec fn passes_over_switch(bytes: [u8], found: [Step]) -> Bool {
+pub spec fn passes_over_one(bytes: [u8], found: [Step]) -> Bool {
   found.find_last_where(search.has_model) is some(first) and any position in first..found.size {
     any start in found[position].end..gap_end(bytes, found, position) {
       steps.switch_at(bytes, start) is not none
@@ -62,7 +128,7 @@ fn next_switch(bytes: [u8], from: Size, to: Size) -> Switch? {
   claim terminates
   claim if result is some(Switch { step, .. }) {
     from <= step.start < to
-      and step.payload_start + checksum.size <= step.end <= bytes.size
+      and step.end <= bytes.size
       and steps.switch_at(bytes, step.start) == result
   }
 
@@ -71,27 +137,4 @@ fn next_switch(bytes: [u8], from: Size, to: Size) -> Switch? {
   }
 
   none
-}
-
-// Whether a switch's model ends in bytes that no cut and fillers would leave.
-fn has_damaged_end(bytes: [u8], switch: Switch, has_filler_inside: Bool) -> Bool {
-  require switch.step.payload_start + checksum.size <= switch.step.end <= bytes.size
-
-  end = switch.step.end
-  stored = bytes.load_le32(end - checksum.size)
-  wrong_bits = stored ^ switch.fingerprint
-
-  // A filler is never within a bit of what it stands in for.
-  if wrong_bits.count_ones() == 1 { return true }
-  if has_filler_inside { return false }
-  for kept in 0..=min(checksum.size - 1, wrong_bits.trailing_zeros() / 8) {
-    if filler.could_fill(bytes[end - checksum.size + kept..].first_items(filler.size)) {
-      return false
-    }
-  }
-
-  // Damage to the header's number leaves a whole model, and to its size a wrong end.
-  actual = checksum.expected(checksum.model_seed, switch.step.payload(bytes))
-  actual == switch.fingerprint
-    or (actual != stored and (end == bytes.size or bytes[end] == steps.mark))
 }
