@@ -137,16 +137,19 @@ and neither number is below the count. The names are those in recordings/pairs.s
 ### Finding the steps
 A step's check says where it was written, so a reader can work out how far it has *moved*. A header
 that's damaged seems to have moved at random. A step that isn't all there, or whose digest is stored
-and is wrong, isn't a step.
+and is wrong, isn't a step. The names below are those in recordings/search.stet.
 
-1. From offset 0, take each step that hasn't moved, and go on from its end. Where there's none, try
-   the next byte. Stop at a finish. If that finds nothing, take the first start or switch anywhere.
+1. From offset 0, take each step that hasn't moved, and go on from its end (`steps_in_place`). Where
+   there's none, try the next byte. Stop at a finish. If that finds nothing, take the first start or
+   switch anywhere.
 2. Without a finish, steps may have been dropped or repeated. So search again from the last step that
-   was taken, for those that have moved as far as the last. Also follow the headers that come end to
-   end from there. Among those, take any switch or finish. Take an exposure if its number isn't the
-   next in turn, and the step after it has moved just as far. Stop at a finish, or at a start that
-   doesn't follow a start, since that's another run. Then leave out any of these exposures that ends
-   with a filler, since it was cut off.
+   was taken, for those that have moved as far as the last (`moved_steps`).
+   - Also follow the headers that come end to end from there. Among those, take any switch or finish.
+     Take an exposure if its number isn't the next in turn, and the step after it has moved just as
+     far (`has_moved`).
+   - Stop at a finish, or at a start that doesn't follow a start (`starts_another_run`).
+   - Then leave out any of these exposures that ends with a filler (`is_cut_exposure`). The search has
+     still gone on from it, since earlier versions resumed with steps that had moved as far as it had.
 
 The recording has as many exposures as the highest number among those steps implies. One is damaged
 unless its packet's checksum is right for the latest start or switch that was taken before it, and no

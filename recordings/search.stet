@@ -84,6 +84,9 @@ fn steps_in_place(bytes: [u8]) -> List<Step> {
 // Returns the steps after this one, although some were dropped or repeated and the rest have moved.
 // That happens between one step and the next. Steps that turn up in the midst of damage, and
 // haven't moved as far as those before it, are debris.
+//
+// A cut exposure is left out, but the search still follows it. Earlier versions resumed after one
+// by writing steps that had moved just as far, and those would otherwise be lost.
 fn moved_steps(bytes: [u8], last: Step) -> List<Step> {
   claim never panics
   claim terminates
@@ -101,12 +104,9 @@ fn moved_steps(bytes: [u8], last: Step) -> List<Step> {
         and earlier.kind != :finish
     }
 
-    // It's another run, unless the start was written twice.
-    if step.kind == :start and previous.kind != :start { break }
-
+    if starts_another_run(previous, step) { break }
     if step.shift == shift or has_moved(bytes, previous, step) {
-      // Cut copies of one exposure seem to have moved equally far, once fillers make up their size.
-      if step.kind != :exposure or not filler.is_at_end_of(step.payload(bytes)) { found.push(step) }
+      if not is_cut_exposure(bytes, step) { found.push(step) }
       if step.kind == :finish { break }
       (shift, at) = (step.shift, step.end)
     } else {
@@ -117,6 +117,19 @@ fn moved_steps(bytes: [u8], last: Step) -> List<Step> {
   }
 
   found
+}
+
+// A start that follows a start was just written twice.
+fn starts_another_run(previous: Step, step: Step) -> Bool {
+  step.kind == :start and previous.kind != :start
+}
+
+// Whether an exposure was cut off, and a filler made up its size. Copies of one that were cut alike
+// seem to have moved equally far, so they would pass for whole.
+fn is_cut_exposure(bytes: [u8], step: Step) -> Bool {
+  require step.end <= bytes.size
+
+  step.kind == :exposure and filler.is_at_end_of(step.payload(bytes))
 }
 
 // Whether a step that's out of place is whole. An exposure's header can't show that alone, so the
