@@ -33,19 +33,23 @@ pub type Recording {
   latest_model: Size?,
 
   // It isn't a list by number, since a few bytes can say that there are billions of exposures.
-  entries: Map<Int, Entry?>,
+  entries: Map<Int, Entry>,
 
   // Whether some number has its packet only from a step that has moved.
   has_moved_exposure: Bool,
 }
   claim every model in @models { model.scheme.grid == @grid }
   claim if @latest_model is some(position) { position < @models.size }
-  claim every _, known in @entries {
-    if known is some(entry) { entry.model < @models.size }
+  claim every _, entry in @entries {
+    if entry is :agreed(packet) { packet.model < @models.size }
   }
 
+// What was found under a number. Two packets that differ can't both be right, so then the number is
+// `:disputed`, and gives neither. It has no entry if no packet with a right checksum was found.
+type Entry = agreed(Packet) | disputed
+
 // `model` is a position in the recording's models.
-type Entry { model: Size, packet: [u8] }
+type Packet { model: Size, bytes: [u8] }
 
 pub fn Recording.open(bytes: [u8]) -> Recording fails NotARecording {
   claim never panics
@@ -81,7 +85,7 @@ pub fn Recording.open(bytes: [u8]) -> Recording fails NotARecording {
   }
 
   found = search.find_steps(bytes)
-  var shelf = Shelf {}, entries = Map<Int, Entry?>(), current: Size? = none, count = 0
+  var shelf = Shelf {}, entries = Map<Int, Entry>(), current: Size? = none, count = 0
   var has_moved_exposure = false
   for at, step in found {
     invariant shelf.has_at(current, saved_before(bytes, found, at))
@@ -112,7 +116,7 @@ pub fn Recording.open(bytes: [u8]) -> Recording fails NotARecording {
       :start | :switch => current = shelf.load(payload)
       :exposure => if current is some(model) and shelf.models[model].owns(payload) {
         if step.shift != 0 and not entries.has(step.number) { has_moved_exposure = true }
-        enter(step.number, Entry { model, packet: payload }, edit entries)
+        enter(step.number, Packet { model, bytes: payload }, edit entries)
       }
       :finish => {}
     }
@@ -135,17 +139,16 @@ pub fn Recording.open(bytes: [u8]) -> Recording fails NotARecording {
   }
 }
 
-// Two packets that differ can't both be right, so then their number gives neither.
-fn enter(number: Int, entry: Entry, edit entries: Map<Int, Entry?>) {
-  from entry
+fn enter(number: Int, packet: Packet, edit entries: Map<Int, Entry>) {
+  from packet
   claim entries.has(number)
-    and if entries[number] is some(known) { known == entry } else { (old entries).has(number) }
+    and if entries[number] is :agreed(known) { known == packet } else { (old entries).has(number) }
   claim every other: Int {
     other == number or entries.get(other) == (old entries).get(other)
   }
 
-  edit known = entries.get_or_insert(number, entry)
-  if known != entry { known = none }
+  edit entry = entries.get_or_insert(number, :agreed(packet))
+  if entry != :agreed(packet) { entry = :disputed }
 }
 
 // A recording's models. Each takes some 100 KB once it's loaded, so one that recurs is shared.
@@ -188,15 +191,15 @@ pub fn Recording.read(self, number: Int) -> List<u16> fails BadExposure {
   claim terminates
   claim (fails :out_of_range) == not (0 <= number < @exposure_count())
   claim if succeeds { result.size == @width() * @height() }
-  claim if succeeds { @entries.get(number) is some(some(_)) }
+  claim if succeeds { @entries.get(number) is some(:agreed(_)) }
   claim every model: Model, packet: List<u8>, sent: List<u16> {
     if @holds(number, model, packet) and model.is_coding_of(packet, sent) {
       succeeds and result == sent
     }
   }
 
-  entry = @entry(number)
-  @models[entry.model].decode(entry.packet) catch _ { fail BadExposure.damaged }
+  found = @packet(number)
+  @models[found.model].decode(found.bytes) catch _ { fail BadExposure.damaged }
 }
 
 // Reads into a buffer that's reused, whatever it held. A failure leaves the buffer alone, unless
@@ -210,7 +213,7 @@ pub fn Recording.read_into(self, number: Int, edit exposure: [u16]) fails BadExp
     (fails :out_of_range) == not (0 <= number < @exposure_count())
   }
 
-  claim if succeeds { @entries.get(number) is some(some(_)) }
+  claim if succeeds { @entries.get(number) is some(:agreed(_)) }
   claim every model: Model, packet: List<u8>, sent: List<u16> {
     if @holds(number, model, packet)
         and model.is_coding_of(packet, sent)
@@ -220,12 +223,12 @@ pub fn Recording.read_into(self, number: Int, edit exposure: [u16]) fails BadExp
   }
 
   check_size(@grid, exposure)
-  entry = @entry(number)
-  @models[entry.model].decode_into(entry.packet, edit exposure) catch _ { fail BadExposure.damaged }
+  found = @packet(number)
+  @models[found.model].decode_into(found.bytes, edit exposure) catch _ { fail BadExposure.damaged }
 }
 
-fn Recording.entry(self, number: Int) -> Entry fails BadExposure {
+fn Recording.packet(self, number: Int) -> Packet fails BadExposure {
   if number < 0 or number >= @count { fail :out_of_range }
-  some(some(entry)) = @entries.get(number) else fail :damaged
-  entry
+  some(:agreed(packet)) = @entries.get(number) else fail :damaged
+  packet
 }

@@ -42,18 +42,18 @@ spec fn are_recorded(
   bytes: [u8],
   found: [Step],
   models: [Model],
-  entries: Map<Int, Entry?>,
+  entries: Map<Int, Entry>,
 ) -> Bool {
-  every number, known in entries {
-    if known is some(entry) {
-      entry.model < models.size
-        and is_recorded(bytes, found, number, models[entry.model], entry.packet)
+  every number, entry in entries {
+    if entry is :agreed(packet) {
+      packet.model < models.size
+        and is_recorded(bytes, found, number, models[packet.model], packet.bytes)
     }
   }
 }
 
 // Whether each number that has an entry has a step in place.
-spec fn are_in_place(found: [Step], entries: Map<Int, Entry?>) -> Bool {
+spec fn are_in_place(found: [Step], entries: Map<Int, Entry>) -> Bool {
   every number: Int {
     if entries.has(number) {
       any step in found { is_numbered(step, number) and step.shift == 0 }
@@ -72,15 +72,15 @@ spec fn is_readable(bytes: [u8], found: [Step], at: Int, model: Model) -> Bool {
 
 spec fn is_entered(
   models: [Model],
-  entries: Map<Int, Entry?>,
+  entries: Map<Int, Entry>,
   number: Int,
   model: Model,
   packet: [u8],
 ) -> Bool {
-  entries.get(number) is some(some(entry))
-    and entry.model < models.size
-    and identical(models[entry.model], model)
-    and entry.packet == packet
+  entries.get(number) is some(:agreed(known))
+    and known.model < models.size
+    and identical(models[known.model], model)
+    and known.bytes == packet
 }
 
 spec fn Recording.holds(self, number: Int, model: Model, packet: [u8]) -> Bool {
