@@ -111,23 +111,24 @@ pub fn Recorder.resume(bytes: [u8]) -> (Recorder, List<u8>)
   // So is each exposure that reads.
   claim if succeeds { are_in_place(found, Recording.open(bytes).entries) }
 
-  recording = Recording.open(bytes)
+  survey = Survey.of(bytes)
+  recording = survey.recording
   if recording.is_finished() { fail Closed.finished }
   count = u32.of(recording.count) else fail Closed.full
   (some(last), some(latest)) =
-    (recording.found.last(), recording.latest_model) else fail TooDamaged.model_lost
+    (survey.found.last(), survey.latest_model) else fail TooDamaged.model_lost
 
   model = recording.models[latest]
-  if switches.has_damaged(bytes, recording.found, model.fingerprint) { fail TooDamaged.model_lost }
+  if switches.has_damaged(bytes, survey.found, model.fingerprint) { fail TooDamaged.model_lost }
 
   // A step that's in place hides all those before it that have moved.
-  if recording.has_moved_exposure { fail TooDamaged.out_of_step }
+  if survey.has_moved_exposure { fail TooDamaged.out_of_step }
   if pairs.has_uncounted(bytes, last.end, count) { fail TooDamaged.out_of_step }
 
   var first_bytes = filler.choose(bytes, last) else fail TooDamaged.out_of_step
   offset = (bytes.size + first_bytes.size) % steps.modulus
   var recorder = Recorder { model, count, offset, is_finished: false }
-  if recording.found.last_where(search.has_model)?.shift != 0 {
+  if survey.found.last_where(search.has_model)?.shift != 0 {
     first_bytes += recorder.write(:switch, model.to_bytes())
   }
 

@@ -26,20 +26,13 @@ BadExposure is Shown {
 pub type Recording {
   grid: Grid,
   count: Size,
-  found: List<Step>,
+  has_finish: Bool,
   models: List<Model>,
-
-  // The position of the last start or switch's model, unless that's lost.
-  latest_model: Size?,
 
   // It isn't a list by number, since a few bytes can say that there are billions of exposures.
   entries: Map<Int, Entry>,
-
-  // Whether some number has its packet only from a step that has moved.
-  has_moved_exposure: Bool,
 }
   claim every model in @models { model.scheme.grid == @grid }
-  claim if @latest_model is some(position) { position < @models.size }
   claim every _, entry in @entries {
     if entry is :agreed(packet) { packet.model < @models.size }
   }
@@ -52,35 +45,45 @@ type Entry = agreed(Packet) | disputed
 type Packet { model: Size, bytes: [u8] }
 
 pub fn Recording.open(bytes: [u8]) -> Recording fails NotARecording {
+  spec found = search.find_steps(bytes)
   claim never panics
   claim terminates
+  claim if succeeds { result.is_index_of(bytes, found) } else { has_nothing_to_read(bytes, found) }
 
-  // Each packet is from a step with its number, and has the model that was saved last before it.
-  claim if succeeds {
-    are_recorded(bytes, search.find_steps(bytes), result.models, result.entries)
-  }
+  Survey { recording, .. } = Survey.of(bytes)
+  recording
+}
 
-  // Such a packet is always there, unless another step has its number or its model is for another
-  // detector.
-  claim every number: Int, model: Model, packet: List<u8> {
-    if is_recorded(bytes, search.find_steps(bytes), number, model, packet)
-        and is_unique(search.find_steps(bytes), number) {
-      succeeds and (model.scheme.grid != result.grid or result.holds(number, model, packet))
-    }
-  }
+// What one pass over a recording's steps finds. Opening keeps only the recording. The rest is for
+// `Recorder.resume`, which could otherwise learn it only by checking every packet again.
+type Survey {
+  recording: Recording,
+  found: List<Step>,
 
+  // The position of the last start or switch's model among the recording's, unless that's lost.
+  latest_model: Size?,
+
+  // Whether some number has its packet only from a step that has moved.
+  has_moved_exposure: Bool,
+}
+  claim if @latest_model is some(position) { position < @recording.models.size }
+
+fn Survey.of(bytes: [u8]) -> Survey fails NotARecording {
   spec all = search.find_steps(bytes)
+  claim never panics
+  claim terminates
   claim if succeeds {
-    result.ends_as(bytes, all)
+    result.recording.is_index_of(bytes, all)
   } else {
-    every model: Model { not model.is_saved_as(saved_before(bytes, all, all.size)) }
+    has_nothing_to_read(bytes, all)
   }
 
+  claim if succeeds { result.ends_as(bytes, all) }
   claim if succeeds {
     if result.has_moved_exposure {
       any step in all { step.shift != 0 }
     } else {
-      are_in_place(all, result.entries)
+      are_in_place(all, result.recording.entries)
     }
   }
 
@@ -128,15 +131,32 @@ pub fn Recording.open(bytes: [u8]) -> Recording fails NotARecording {
   }
 
   detector = (shelf.models.first() else fail NotARecording {}).scheme.grid
-  Recording {
-    grid: detector,
-    count,
-    found,
-    models: take shelf.models,
-    latest_model: current,
-    entries,
-    has_moved_exposure,
-  }
+  has_finish = found.last()?.kind == :finish
+  recording = Recording { grid: detector, count, has_finish, models: take shelf.models, entries }
+  Survey { recording, found, latest_model: current, has_moved_exposure }
+}
+
+spec fn Recording.is_index_of(self, bytes: [u8], found: [Step]) -> Bool {
+  @has_finish == (found.last()?.kind == :finish)
+    // Each packet is from a step with its number, and has the model that was saved last before it.
+    and are_recorded(bytes, found, @models, @entries)
+    // Such a packet is always there, unless another step has its number or its model is for another
+    // detector.
+    and every number: Int, model: Model, packet: List<u8> {
+      if is_recorded(bytes, found, number, model, packet) and is_unique(found, number) {
+        model.scheme.grid != @grid or @holds(number, model, packet)
+      }
+    }
+}
+
+// Whether the latest model is damaged, and so is that of any number that has just one step.
+spec fn has_nothing_to_read(bytes: [u8], found: [Step]) -> Bool {
+  (every model: Model {
+    not model.is_saved_as(saved_before(bytes, found, found.size))
+  })
+    and every number: Int, model: Model, packet: List<u8> {
+      not (is_recorded(bytes, found, number, model, packet) and is_unique(found, number))
+    }
 }
 
 fn enter(number: Int, packet: Packet, edit entries: Map<Int, Entry>) {
@@ -184,7 +204,7 @@ pub fn Recording.height(self) -> Side { @grid.height }
 
 // It counts those that are damaged too.
 pub fn Recording.exposure_count(self) -> Size { @count }
-pub fn Recording.is_finished(self) -> Bool { @found.last()?.kind == :finish }
+pub fn Recording.is_finished(self) -> Bool { @has_finish }
 
 pub fn Recording.read(self, number: Int) -> List<u16> fails BadExposure {
   claim never panics

@@ -89,11 +89,13 @@ spec fn Recording.holds(self, number: Int, model: Model, packet: [u8]) -> Bool {
 
 // Whether it has these steps, and its latest model is the one that was saved last.
 // That's lost only if it's damaged or for another detector.
-spec fn Recording.ends_as(self, bytes: [u8], found: [Step]) -> Bool {
+spec fn Survey.ends_as(self, bytes: [u8], found: [Step]) -> Bool {
   saved = saved_before(bytes, found, found.size)
   if @found != found or saved.size > 1 << 48 { return false }
-  if @latest_model is some(position) { return @models[position].is_saved_as(saved) }
-  every model: Model { not model.is_saved_as(saved) or model.scheme.grid != @grid }
+  if @latest_model is some(position) { return @recording.models[position].is_saved_as(saved) }
+  every model: Model {
+    not model.is_saved_as(saved) or model.scheme.grid != @recording.grid
+  }
 }
 
 spec fn ends_between_steps(bytes: [u8], found: [Step]) -> Bool {
