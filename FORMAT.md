@@ -98,14 +98,15 @@ of it. Then mix that as MurmurHash3 does, in 32 bits: `h ^= h >> 16`, `h *= 0x85
 ### Resuming
 A writer that resumes a recording goes on at the file's end, with the next number and the latest model.
 It writes each step for its true offset, which hides any earlier ones that have moved, as described below.
-So it refuses a recording in which only a step that has moved gives some exposure.
+So it refuses a recording in which only a step that has moved gives some exposure (`has_moved_exposure`).
 
 If there are any bytes after the last step that's found, it first writes a *filler*, so that a step that
 was cut off isn't completed by the next one's bytes. That's four bytes of 0, or of 255 if zeros would
 complete a step, either as they are or with any one bit flipped. A reader passes over the cut step and
-the filler as it does over damage.
+the filler as it does over damage (`filler.choose`).
 
-If the latest start or switch has moved, the writer then adds a switch to the same model.
+If the latest start or switch has moved, the writer then adds a switch to the same model
+(`repeat_model_if_moved`).
 
 #### A switch that was passed over
 A writer refuses a damaged latest model, even if the switch isn't found because its last four bytes are

@@ -269,8 +269,8 @@ added. Finding steps that aren't in place is only tested, and can fail.
   is damaged or for another detector, a later switch is damaged or was cut off, or its count is over the
   limit. That one cut inside a step can be resumed is only tested, and so is one with a cut switch.
 
-The claims are in proved.stet, electrons.stet, recorder.stet, recording.stet and the modules in
-recordings/, and the one on shapes is on `Code.learn` in
+The claims are in proved.stet, electrons.stet, recorder.stet, recording.stet, resuming.stet and the
+modules in recordings/, and the one on shapes is on `Code.learn` in
 coder/prefix.stet. They rely on the claims of `std` and `cursor`, and on two constant tables that the build
 checks. The lemmas are in proofs/ and coder/proofs/. To read a file without its claims and proofs, run
 `stet doc FILE --code`.

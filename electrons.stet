@@ -12,7 +12,7 @@
 
 pub module
 
-part recorder, recording, proofs/packets, proofs/recordings
+part recorder, recording, resuming, proofs/packets, proofs/recordings
 
 import crc
 import ./coder/bits { Field, Reader, Writer }

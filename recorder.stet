@@ -26,18 +26,6 @@ WrongDetector is Shown {
   }
 }
 
-// Why damage keeps a recording from being resumed, though it opens.
-pub type TooDamaged = model_lost | out_of_step
-
-TooDamaged is Shown {
-  fn text(self) -> Text {
-    match self {
-      :model_lost => "the recording's latest model is damaged"
-      :out_of_step => "the recording has steps out of place, which going on could lose"
-    }
-  }
-}
-
 // Each step returns the bytes to append to the recording. One that fails changes nothing.
 pub type Recorder { model: Model, count: u32, offset: steps.Offset, is_finished: Bool }
 
@@ -54,85 +42,6 @@ pub fn Recorder.start(take model: Model) -> (Recorder, List<u8>) {
   var recorder = Recorder { model, count: 0, offset: 0, is_finished: false }
   bytes = recorder.write(:start, saved)
   (recorder, bytes)
-}
-
-// Goes on with the unfinished recording that's in these bytes, which are its whole file. Returns a
-// recorder, and the bytes to append before its first step's.
-pub fn Recorder.resume(bytes: [u8]) -> (Recorder, List<u8>)
-    fails NotARecording | Closed | TooDamaged {
-  claim never panics
-  claim terminates
-  claim if succeeds {
-    result.0.exposure_count() == Recording.open(bytes).exposure_count()
-      and not result.0.is_finished
-      and result.1.size <= result.0.model.to_bytes().size + 64
-  }
-
-  spec found = search.find_steps(bytes)
-  claim if succeeds {
-    result.0.model.is_saved_as(saved_before(bytes, found, found.size))
-  }
-
-  claim fails NotARecording or (fails :finished) == (found.last()?.kind == :finish)
-
-  // It isn't refused if it ends with a step that's in place, its latest model loads, and no later
-  // switch was passed over.
-  claim every model: Model {
-    if ends_between_steps(bytes, found)
-        and not switches.passes_over_one(bytes, found)
-        and model.is_saved_as(saved_before(bytes, found, found.size)) {
-      succeeds or not Recording.open(bytes).could_take(model)
-    }
-  }
-
-  // Its filler never completes a step that was cut off.
-  claim every file: List<u8> {
-    if succeeds
-        and file == bytes + result.1.first_items(filler.size)
-        and found.last() is some(last) {
-      filler.completes_nothing(file, bytes.size, last)
-    }
-  }
-
-  // The next step is in place, so it's found whatever becomes of the others.
-  claim if succeeds {
-    result.0.offset == (bytes.size + result.1.size) % steps.modulus
-  }
-
-  // So is its model, which the first bytes give again if it has moved.
-  claim if succeeds {
-    if found.last_where(search.has_model)?.shift == 0 {
-      result.1.size <= filler.size
-    } else {
-      result.0.has_switched(bytes.size, result.1)
-    }
-  }
-
-  // So is each exposure that reads.
-  claim if succeeds { are_in_place(found, Recording.open(bytes).entries) }
-
-  survey = Survey.of(bytes)
-  recording = survey.recording
-  if recording.is_finished() { fail Closed.finished }
-  count = u32.of(recording.count) else fail Closed.full
-  (some(last), some(latest)) =
-    (survey.found.last(), survey.latest_model) else fail TooDamaged.model_lost
-
-  model = recording.models[latest]
-  if switches.has_damaged(bytes, survey.found, model.fingerprint) { fail TooDamaged.model_lost }
-
-  // A step that's in place hides all those before it that have moved.
-  if survey.has_moved_exposure { fail TooDamaged.out_of_step }
-  if pairs.has_uncounted(bytes, last.end, count) { fail TooDamaged.out_of_step }
-
-  var first_bytes = filler.choose(bytes, last) else fail TooDamaged.out_of_step
-  offset = (bytes.size + first_bytes.size) % steps.modulus
-  var recorder = Recorder { model, count, offset, is_finished: false }
-  if survey.found.last_where(search.has_model)?.shift != 0 {
-    first_bytes += recorder.write(:switch, model.to_bytes())
-  }
-
-  (recorder, first_bytes)
 }
 
 // How many exposures the recording has, which is the next one's number.
@@ -221,14 +130,6 @@ spec fn Recorder.has_written(
 ) -> Bool {
   steps.is_step_of(bytes, kind, before.count, payload, before.offset)
     and @offset == (before.offset + bytes.size) % steps.modulus
-}
-
-// Whether these bytes, at this offset, are any filler and then a switch to the recorder's model.
-spec fn Recorder.has_switched(self, offset: Int, bytes: [u8]) -> Bool {
-  saved = @model.to_bytes()
-  start = bytes.size - steps.header_size(:switch, saved.size) - saved.size
-  0 <= start <= filler.size
-    and steps.is_step_of(bytes[start..], :switch, @count, saved, (offset + start) % steps.modulus)
 }
 
 spec fn Recorder.has_room(self) -> Bool { not @is_finished and @count < (1 << 32) - 1 }

@@ -98,15 +98,6 @@ spec fn Survey.ends_as(self, bytes: [u8], found: [Step]) -> Bool {
   }
 }
 
-spec fn ends_between_steps(bytes: [u8], found: [Step]) -> Bool {
-  found.last() is some(last) and last.kind != :finish and last.shift == 0 and last.end == bytes.size
-}
-
-// Only forgery makes this false of a recording's own model.
-spec fn Recording.could_take(self, model: Model) -> Bool {
-  model.scheme.grid == @grid and @count < 1 << 32
-}
-
 spec fn Shelf.suits(self, model: Model) -> Bool {
   @models.size > 0 and model.scheme.grid == @models[0].scheme.grid
 }
