@@ -135,9 +135,8 @@ pub fn marks(bytes: [u8], from: Size) -> Marks {
 pub Marks is Iterator {
   inline fn next(edit self) -> Size? {
     if @at >= @bytes.size { return none }
-    found = @at + try @bytes[@at..].find(mark)
-    @at = found + 1
-    found
+    @at += 1 + try @bytes[@at..].find(mark)
+    @at - 1
   }
 }
 
@@ -161,8 +160,8 @@ pub fn step_at(bytes: [u8], start: Size) -> Step? {
   }
 
   header = try header_at(bytes, start)
-  payload = try bytes.slice(header.payload_start, header.end)
-  digest = digests.of(header.fields(bytes), payload)
+  if header.end > bytes.size { return none }
+  digest = digests.of(header.fields(bytes), header.payload(bytes))
   if header.kind != :exposure and header.digest(bytes) != digest { return none }
 
   header.step(shift: (Int(digest) + start - Int(header.check(bytes))).floor_mod(modulus))
@@ -184,19 +183,27 @@ pub inline fn header_at(bytes: [u8], start: Size) -> Header? {
   kind = Kind.all[word / kind_unit % Kind.all.size]
   number = try bytes.le32(start + number_offset)
   is_long = word / long_flag % 2 == 1
-  high_bits = if is_long { Int(try bytes.le32(start + short_fields_size)) } else { 0 }
-  size = word / size_unit + short_limit * high_bits
+  var size = word / size_unit
+  if is_long {
+    size += short_limit * Int(try bytes.le32(start + short_fields_size))
+  }
 
   check_start = start + if is_long { long_fields_size } else { short_fields_size }
   payload_start = check_start + check_size + if kind == :exposure { 0 } else { digest_size }
   Header { kind, number, start, check_start, payload_start, end: payload_start + size }
 }
 
-// These three need the bytes to have all of the header.
+// These four need the bytes to have that part of the step.
 inline fn Header.fields(self, bytes: [u8]) -> [u8] {
   from bytes
 
   bytes[@start..@check_start]
+}
+
+inline fn Header.payload(self, bytes: [u8]) -> [u8] {
+  from bytes
+
+  bytes[@payload_start..@end]
 }
 
 inline fn Header.check(self, bytes: [u8]) -> u32 { bytes.load_le32(@check_start) }
@@ -220,7 +227,8 @@ pub fn number_before_flip(bytes: [u8], start: Size) -> u32? {
   claim terminates
 
   header = try header_at(bytes, start)
-  payload = try bytes.slice(header.payload_start, header.end)
+  if header.end > bytes.size { return none }
+  payload = header.payload(bytes)
   check = header.check(bytes)
   var fields = copy header.fields(bytes)
   if (check ^ check_of(digests.of(fields, payload), start)).count_ones() == 1 {

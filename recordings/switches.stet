@@ -19,7 +19,7 @@ pub fn has_damaged(bytes: [u8], found: [Step], latest: u32) -> Bool {
     invariant if verdict.is_damaged or verdict.missed is not none { passes_over_one(bytes, found) }
 
     step = found[position]
-    if bytes.slice(step.payload_start, step.end) is some(packet) { verdict.weigh_packet(packet) }
+    verdict.weigh_packet(bytes, step)
 
     var at = step.end
     while next_switch(bytes, at, gap_end(bytes, found, position)) is some(switch) {
@@ -47,8 +47,9 @@ type Verdict {
 }
 
 // An exposure shows which model the writer went on with.
-inline fn Verdict.weigh_packet(edit self, packet: [u8]) {
+inline fn Verdict.weigh_packet(edit self, bytes: [u8], step: Step) {
   missed = @missed else return
+  packet = bytes.slice(step.payload_start, step.end) else return
   if checksum.is_right(missed, packet) { @is_damaged = true }
   if checksum.is_right(@latest, packet) { (@is_damaged, @missed) = (false, none) }
 }
