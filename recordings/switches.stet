@@ -22,7 +22,7 @@ pub fn has_damaged(bytes: [u8], found: [Step], latest: u32) -> Bool {
     verdict.weigh_packet(bytes, step)
 
     var at = step.end
-    while next_switch(bytes, at, gap_end(bytes, found, position)) is some(switch) {
+    while next_switch(bytes, at, next_start(bytes, found, position)) is some(switch) {
       invariant at >= step.end
 
       // A resumed writer's step may start inside it, after a filler.
@@ -110,16 +110,17 @@ fn wrong_bits(bytes: [u8], switch: Switch) -> u32 {
   bytes.load_le32(switch.step.end - checksum.size) ^ switch.fingerprint
 }
 
-// Whether a switch's header is in place in a gap after the last model that was found.
+// Whether a switch's header is in place among the bytes passed over since the last model found.
 pub spec fn passes_over_one(bytes: [u8], found: [Step]) -> Bool {
   found.find_last_where(search.has_model) is some(first) and any position in first..found.size {
-    any start in found[position].end..gap_end(bytes, found, position) {
+    any start in found[position].end..next_start(bytes, found, position) {
       steps.switch_at(bytes, start) is not none
     }
   }
 }
 
-fn gap_end(bytes: [u8], found: [Step], position: Size) -> Size {
+// Where the step after the one at this position starts, or else where the bytes end.
+fn next_start(bytes: [u8], found: [Step], position: Size) -> Size {
   found.get(position + 1)?.start else bytes.size
 }
 

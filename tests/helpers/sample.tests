@@ -8,7 +8,7 @@ import ./runs { exposure, model_a, model_b }
 
 // The offsets at which a step and its fields start, and at which it ends. `checksum` is the last
 // four bytes of its packet or its model.
-pub data Place { start: Int, number: Int, check: Int, payload: Int, checksum: Int, end: Int }
+pub data Offsets { start: Int, number: Int, check: Int, payload: Int, checksum: Int, end: Int }
 
 pub const start = place(0, 1152, has_digest: true)
 pub const e0 = place(start.end, 1171)
@@ -23,8 +23,8 @@ pub const finish = place(e4.end, 2431, has_digest: true)
 pub const in_model_a = 500
 pub const in_model_b = 2000
 
-fn place(from: Int, end: Int, has_digest: Bool = false) -> Place {
-  Place {
+fn place(from: Int, end: Int, has_digest: Bool = false) -> Offsets {
+  Offsets {
     start: from,
     number: from + number_offset,
     check: from + check_offset,
@@ -51,10 +51,10 @@ pub fn whole() -> List<u8> { steps().flatten() }
 pub fn up_to(size: Int) -> List<u8> { copy whole()[..size] }
 
 // The bytes of one of its steps.
-pub fn step(at: Place) -> List<u8> { copy whole()[at.start..at.end] }
+pub fn step(at: Offsets) -> List<u8> { copy whole()[at.start..at.end] }
 
 // The whole of it, with other bytes for one of its steps.
-pub fn replacing(at: Place, bytes: [u8]) -> List<u8> {
+pub fn replacing(at: Offsets, bytes: [u8]) -> List<u8> {
   all = whole()
   concat([all[..at.start], bytes, all[at.end..]])
 }
