@@ -1,15 +1,22 @@
 # electrons
-A lossless coder for nearly empty electron microscope exposures, as a Stet package.
+This Stet package compresses the exposures of an electron microscope without losing anything. It's for
+programs that take thousands of brief exposures in which almost every pixel is zero. On a simulated
+detector of 576 × 576, an exposure of 300 electrons shrinks from 663,552 bytes to about 470, and one core
+encodes about 20,000 of them a second.
 
-It learns a model from training exposures: each region's hit rate, the common shapes of clusters of
-hits, and which pixels fire constantly. Each exposure then becomes a packet of gaps and shapes, with
-a separate stream for those *hot* pixels. A crowded exposure is coded densely whenever that's
-smaller. Any packet can be decoded with the model alone. A whole run can be kept as one
-*recording*, which needs nothing else to be read, survives cuts and damage, and can be resumed after a
-crash. FORMAT.md describes the bytes.
+You first train a *model* on a few dozen typical exposures. It learns how often each region is hit, which
+shapes the hits make, and which faulty, or *hot*, pixels fire constantly. The model then turns any exposure
+into a small *packet*, and turns the packet back into exactly the same counts. You can store packets
+yourself, or keep a whole run as one *recording*, which survives damage and can be resumed after a crash.
 
-## Using it
-Add it to your program with `stet add PATH lab/electrons`, where PATH is this folder.
+## Compressing an exposure
+Make a program and add the package to it, where PATH is this folder:
+
+    stet new camera tool empty
+    cd camera
+    stet add PATH lab/electrons
+
+Put this in src/main.stet, and run it with `stet run src/main.stet`:
 
 ```stet
 import lab/electrons
@@ -36,31 +43,16 @@ fn main() {
   Console.print("{packet.size} bytes, exact: {is_exact}, hot: {model.hot_pixels()}")
 }
 ```
-That prints `7 bytes, exact: true, hot: [(7, 0)]`.
-
-| Call | What it does |
-|-|-|
-| `Trainer.new(width, height)` | Starts training. Each side is from 1 to 65,536 |
-| `trainer.add(exposure)` | Keeps the exposure's hits, at 2 bytes each (4 for a count over 62), and 2 bytes for each region. Fails with `WrongSize` |
-| `trainer.model(hot_percent: 50)` | Learns a model. A pixel is hot if it fired in at least that share of the exposures. Fails with `NoExposures` |
-| `model.encode(exposure)` | Returns a packet. Fails with `WrongSize` |
-| `model.decode(packet)` | Returns the exposure. Fails with `BadPacket` if the packet is damaged or is another model's |
-| `model.decode_into(packet, edit buffer)` | The same, into a buffer that you reuse, which is faster |
-| `model.to_bytes()`, `Model.from_bytes(bytes)` | Saves and loads a model. Loading fails with `BadModel` |
-| `model.width()`, `height()`, `hot_pixels()` | Say what it was trained on, and what it found |
-| `coding_of(packet)` | Says whether a packet is `:sparse` or `:dense` |
-
-- Train on a few dozen exposures or more. A poor model makes packets larger, and never inexact.
-- Train on typical exposures. Rates are means, so one crowded exposure can outweigh many faint ones.
-- A detector that's only a few pixels wide or high may code larger than a square one.
-- A packet doesn't hold its own length, so store that beside it, or use a recording.
-- A model never changes, so to use every core, write `parallel.map(exposures, e => model.encode(e))`.
-- A decoded exposure takes 2,048 bytes for each region, which is one byte of a saved model. So check
-  the width and height of a model that you don't trust. A forged packet for such a model can make the
-  decoder use over 100 times the packet's size as well, before it's refused.
+It prints `7 bytes, exact: true, hot: [(7, 0)]`. The exposure's 8,192 bytes became 7 and came back exactly,
+and the model found the stuck pixel.
 
 ## Keeping a run as a recording
-With `exposure_with_hit` from above:
+A recording holds its models and its packets, so it needs nothing else to be read. It's written in *steps*:
+a start, the exposures, any switches to another model, and a finish. The package does no input or output, so
+each step gives you bytes to append to your file. **Start each recording in a new or emptied file,** or an
+old run's pictures can pass for the new one's.
+
+Add this function to the program above, and call `record_and_read(model)` at the end of `main`:
 
 ```stet
 fn record_and_read(model: electrons.Model) {
@@ -82,39 +74,16 @@ fn record_and_read(model: electrons.Model) {
   }
 }
 ```
-With the model from above, that prints:
+It prints the lines below, since the damage cost only the exposure that it touched.
 
     0: exact: true
     1: the exposure or its model is damaged
     2: exact: true
 
-| Call | What it does |
-|-|-|
-| `Recorder.start(model)` | Returns a recorder and the first bytes |
-| `recorder.add(exposure)` | Adds the next exposure, numbered from 0. Fails with `WrongSize` |
-| `recorder.add_packet(packet)` | The same, from its packet, so that you can encode on every core. Fails with `BadPacket` if the checksum isn't right for the current model |
-| `recorder.switch(model)` | Uses that model from here on. Fails with `WrongDetector` for another width or height |
-| `recorder.finish()` | Ends the recording. Every later step fails with `Closed`, as does an exposure after 4,294,967,295 |
-| `Recording.open(bytes)` | Indexes the bytes, which it borrows. Fails with `NotARecording` if they hold no undamaged start or switch |
-| `recording.width()`, `height()`, `exposure_count()`, `is_finished()` | Say what it holds. The count includes damaged exposures |
-| `recording.read(number)` | Returns the exposure. Fails with `BadExposure`, which is `:out_of_range` or `:damaged` |
-| `recording.read_into(number, edit buffer)` | The same, into a buffer that you reuse. Also fails with `WrongSize` |
+## Resuming after a crash
+Give `Recorder.resume` the whole file, and append the bytes that it returns before any others. The recorder
+then tells you which exposure comes next. Add this function too, and call `crash_and_resume(model)`:
 
-- Start each recording at the beginning of a new or emptied file, since each step is tied to its offset.
-- An exposure takes 12 bytes beyond its packet, and each other step takes 16 beyond its model. A packet
-  or a model of 2 MiB or more takes 4 more.
-- A recording never changes once it's open, so many threads can read it.
-- *Damage* means bytes that are overwritten. It costs only the exposures whose own bytes, or whose model's,
-  it touched, with one exception after resuming, which is below.
-- A *slip* is a step that's dropped, repeated or swapped. One dropped or repeated step usually costs no other
-  exposure, unless it had their model. Swapped steps may cost those between them.
-- Bytes that are lost or added inside a step, or several slips, or a slip beside damage, may cost later
-  exposures, and look like a cut.
-- Opening loads each different model, at about 100 KB and 0.1 ms for a small detector. So bytes that
-  are all different models take about 100 times their size. Check the width and height of a recording
-  that you don't trust before you read it.
-
-## Resuming a recording
 ```stet
 fn crash_and_resume(model: electrons.Model) {
   var (first, file) = electrons.Recorder.start(model)
@@ -131,13 +100,77 @@ fn crash_and_resume(model: electrons.Model) {
   Console.print("resumed at {next}, and finished with {recording.exposure_count()}")
 }
 ```
-That prints `resumed at 2, and finished with 5`.
+It prints `resumed at 2, and finished with 5`.
 
-**Start each recording in a new or emptied file.** A recording carries no name for its run, so another
-recording's steps within it count as forgery, and can give you the other run's pictures with no error.
-If you write 40 exposures over an old file of 100 with the same model, it can open as finished, with 60
-of the old pictures, and then you can't resume it. If the old one wasn't finished, you'd resume at 100.
+## What's proved, and what's only tested
+Stet's compiler proves these for every input. [The claims in full](#the-claims-in-full) gives their conditions.
 
+- Every count comes back exactly from its packet, with any model, and with a saved copy of that model.
+- A pixel is hot exactly when it fired often enough in training.
+- An exposure is coded densely, pixel by pixel, exactly when that's smaller than listing its hits. So no
+  packet is much larger than the raw counts.
+- Given enough memory, no bytes can crash or hang loading a model, decoding a packet, or opening, reading or
+  resuming a recording.
+- Nothing is decoded or loaded unless its checksum is right.
+- A recording gives an exposure only from a packet that was found under that number.
+
+These are only tested. [The tests in full](#the-tests-in-full) says how.
+
+- Training doesn't crash, and the models that it learns make packets small.
+- Damaged bytes and another model's packets are refused. That rests on 32-bit checks, which miss about one
+  case in four billion, and don't stop deliberate forgery.
+- Overwritten bytes cost a recording only the exposures that they touch, or whose model they touch. There's
+  one rare exception after resuming.
+- A recording that was cut off anywhere can be resumed, and then has every exposure that was written whole,
+  and each new one.
+- The bytes are those that FORMAT.md describes.
+
+That's all that you need to begin. The rest of this page is for reference.
+
+## The calls
+### Models and packets
+| Call | What it does |
+|-|-|
+| `Trainer.new(width, height)` | Starts training. Each side is from 1 to 65,536 |
+| `trainer.add(exposure)` | Keeps the exposure's hits, at 2 bytes each (4 for a count over 62), and 2 bytes for each region. Fails with `WrongSize` |
+| `trainer.model(hot_percent: 50)` | Learns a model. A pixel is hot if it fired in at least that share of the exposures. Fails with `NoExposures` |
+| `model.encode(exposure)` | Returns a packet. Fails with `WrongSize` |
+| `model.decode(packet)` | Returns the exposure. Fails with `BadPacket` if the packet is damaged or is another model's |
+| `model.decode_into(packet, edit buffer)` | The same, into a buffer that you reuse, which is faster |
+| `model.to_bytes()`, `Model.from_bytes(bytes)` | Saves and loads a model. Loading fails with `BadModel` |
+| `model.width()`, `height()`, `hot_pixels()` | Say what it was trained on, and what it found |
+| `coding_of(packet)` | Says whether a packet is `:sparse` or `:dense` |
+
+- Train on a few dozen exposures or more. A poor model makes packets larger, and never inexact.
+- Train on typical exposures. Rates are means, so one crowded exposure can outweigh many faint ones.
+- A detector that's only a few pixels wide or high may code larger than a square one.
+- A packet doesn't hold its own length, so store that beside it, or use a recording.
+- A model never changes, so to use every core, write `parallel.map(exposures, e => model.encode(e))`.
+- A decoded exposure takes 2,048 bytes for each region, which is one byte of a saved model. So check
+  the width and height of a model that you don't trust. A forged packet for such a model can make the
+  decoder use over 100 times the packet's size as well, before it's refused.
+
+### Recordings
+| Call | What it does |
+|-|-|
+| `Recorder.start(model)` | Returns a recorder and the first bytes |
+| `recorder.add(exposure)` | Adds the next exposure, numbered from 0. Fails with `WrongSize` |
+| `recorder.add_packet(packet)` | The same, from its packet, so that you can encode on every core. Fails with `BadPacket` if the checksum isn't right for the current model |
+| `recorder.switch(model)` | Uses that model from here on. Fails with `WrongDetector` for another width or height |
+| `recorder.finish()` | Ends the recording. Every later step fails with `Closed`, as does an exposure after 4,294,967,295 |
+| `Recording.open(bytes)` | Indexes the bytes, which it borrows. Fails with `NotARecording` if they hold no undamaged start or switch |
+| `recording.width()`, `height()`, `exposure_count()`, `is_finished()` | Say what it holds. The count includes damaged exposures |
+| `recording.read(number)` | Returns the exposure. Fails with `BadExposure`, which is `:out_of_range` or `:damaged` |
+| `recording.read_into(number, edit buffer)` | The same, into a buffer that you reuse. Also fails with `WrongSize` |
+
+- An exposure takes 12 bytes beyond its packet, and each other step takes 16 beyond its model. A packet
+  or a model of 2 MiB or more takes 4 more.
+- A recording never changes once it's open, so many threads can read it.
+- Opening loads each different model, at about 100 KB and 0.1 ms for a small detector. So bytes that
+  are all different models take about 100 times their size. Check the width and height of a recording
+  that you don't trust before you read it.
+
+### Resuming
 | Call | What it does |
 |-|-|
 | `Recorder.resume(bytes)` | Returns a recorder with the latest model, and the bytes to append first. It keeps none of your bytes |
@@ -148,7 +181,7 @@ of the old pictures, and then you can't resume it. If the old one wasn't finishe
 | `NotARecording` | The bytes don't open |
 | `Closed.finished` | The recording is finished |
 | `TooDamaged.model_lost` | Its latest model is damaged |
-| `TooDamaged.out_of_step` | Going on could lose exposures whose steps are out of place, as below, or its last steps are forged |
+| `TooDamaged.out_of_step` | Going on could lose exposures whose steps are out of place, as the limits below say, or its last steps are forged |
 | `Closed.full` | It's forged to have more than 4,294,967,295 exposures |
 
 - Pass the whole file, and append the first bytes once, before any step's. Otherwise the new steps aren't
@@ -158,6 +191,21 @@ of the old pictures, and then you can't resume it. If the old one wasn't finishe
   If the latest model's step has moved, or seems to have, the first bytes also give that model again.
 - Go by `exposure_count`, and not by what you think you wrote. Damage to the last exposures may look like
   a cut, and then their numbers are given out again.
+
+## The limits of recordings
+Each step is tied to its offset, so a recording has to start at the beginning of a new or emptied file. It
+carries no name for its run, so another recording's steps within it count as forgery, and can give you the
+other run's pictures with no error. If you write 40 exposures over an old file of 100 with the same model,
+it can open as finished, with 60 of the old pictures, and then you can't resume it. If the old one wasn't
+finished, you'd resume at 100.
+
+### Damage and slips
+- *Damage* means bytes that are overwritten. It costs only the exposures whose own bytes, or whose model's,
+  it touched, with one exception after resuming, which is below.
+- A *slip* is a step that's dropped, repeated or swapped. One dropped or repeated step usually costs no other
+  exposure, unless it had their model. Swapped steps may cost those between them.
+- Bytes that are lost or added inside a step, or several slips, or a slip beside damage, may cost later
+  exposures, and look like a cut.
 
 ### What resuming promises, and its limits
 Once it accepts your file, every exposure that read before still reads, and each one that you add reads back
@@ -181,16 +229,15 @@ was merely cut off is never refused, however often it has been resumed.
   after a cut, and no later exposure was made with it. It also goes on with the model before if the switch's
   header is lost, or if the latest exposures were made with that one.
 
-## Demos
-The demo and the benchmarks use a simulated detector:
+## Size and speed
+The demo and the two benchmarks use a simulated detector. Run them from this folder:
 
     stet build demo/main.stet -o tmp/demo && tmp/demo
     stet build demo/bench.stet -o tmp/bench && tmp/bench
     stet build demo/recordings.stet -o tmp/recordings && tmp/recordings
 
-## Size and speed
-These are from the benchmarks, on one core of a shared server that reads memory at about 16 GB/s. Its
-runs differ by a third or more. Nothing has been measured on a real microscope's data.
+These numbers are from the benchmarks, on one core of a shared server that reads memory at about 16 GB/s.
+Its runs differ by a third or more. Nothing has been measured on a real microscope's data.
 
 | Detector | Electrons | Raw bytes | Packet bytes | Encoded a second | Decoded a second |
 |-|-:|-:|-:|-:|-:|
@@ -217,7 +264,7 @@ models, take 0.02 seconds a megabyte. Resuming takes as long as opening, and up 
 most of the file comes after its last whole step. Bytes that were forged to slow it took up to 0.1 seconds
 a megabyte.
 
-## What's proved
+## The claims in full
 These hold of the code that runs, with its tables and fast paths, for a detector of any size.
 
 - **Every count comes back.** With any model, `encode` accepts every exposure of the right size, and
@@ -239,9 +286,9 @@ These hold of the code that runs, with its tables and fast paths, for a detector
 - **A commoner shape's code is never longer,** given how often each shape was seen. Counting the
   shapes, and passing those counts on to make the model's code, are only tested.
 
-These hold of recordings. A *step* is a start, an exposure, a switch or a finish. It's *in place* if it's
-at the offset that its header was made for. Steps aren't in place once bytes before them are dropped or
-added. Finding steps that aren't in place is only tested, and can fail.
+These hold of recordings. A step is *in place* if it's at the offset that its header was made for. Steps
+aren't in place once bytes before them are dropped or added. Finding steps that aren't in place is only
+tested, and can fail.
 
 - **No bytes can crash or hang opening, reading or resuming,** given enough memory, and no step of
   writing can.
@@ -269,13 +316,13 @@ added. Finding steps that aren't in place is only tested, and can fail.
   is damaged or for another detector, a later switch is damaged or was cut off, or its count is over the
   limit. That one cut inside a step can be resumed is only tested, and so is one with a cut switch.
 
-The claims are in proved.stet, electrons.stet, recorder.stet, recording.stet, resuming.stet and the
-modules in recordings/, and the one on shapes is on `Code.learn` in
-coder/prefix.stet. They rely on the claims of `std` and `cursor`, and on two constant tables that the build
-checks. The lemmas are in proofs/ and coder/proofs/. To read a file without its claims and proofs, run
-`stet doc FILE --code`.
+The claims are in proved.stet, electrons.stet and its parts, and the modules in recordings/. The one on
+shapes is on `Code.learn` in coder/prefix.stet. They rely on the claims of `std` and `cursor`, and on two
+constant tables that the build checks.
 
-## What's only tested
+## The tests in full
+The following are tested, and not proved.
+
 - **`Trainer.model` doesn't panic,** and takes memory in proportion to the hits and the hot pixels.
   It's proved not to hang, and the rest of what's proved holds when it returns. Its indexes and sums
   are checked at run time, as is that each code is complete and the hot pixels are in order.
@@ -308,3 +355,20 @@ checks. The lemmas are in proofs/ and coder/proofs/. To read a file without its 
 
 The tests also try what's proved: on generated exposures, on a detector of 5760 × 4092, at the limit of
 each side, and on both sides of the fast paths' limits.
+
+## Working on the package
+Check a change with `stet prove --thorough`, and then `stet test --thorough --scripts`. NOTES.md has the rules
+that must always hold, and FORMAT.md describes the bytes. To read a file without its claims and proofs, run
+`stet doc FILE --code`.
+
+| Where | What's there |
+|-|-|
+| electrons.stet | What callers import, with training, encoding and decoding |
+| recorder.stet, recording.stet, resuming.stet | Its parts that write, read and resume a recording |
+| coder/ | The modules for models and packets |
+| recordings/ | The modules that frame a recording's steps, find them again, and decide whether resuming is safe |
+| proved.stet | The promises that take several calls to state |
+| proofs/, coder/proofs/ | The lemmas |
+| tests/ | The tests of the whole package, which `stet test` runs. A module's own tests are beside it |
+| test/ | The scripts that try it at full size, which only `stet test --scripts` runs |
+| demo/ | The demo and the benchmarks |
