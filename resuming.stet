@@ -67,7 +67,7 @@ fn Survey.undamaged_model(self, bytes: [u8]) -> read Model fails TooDamaged {
 
 // Returns the filler after which new steps can go, unless they could cost an exposure.
 fn Survey.safe_filler(self, bytes: [u8]) -> List<u8> fails TooDamaged {
-  last = @found.last() else panic("the latest model has a step")
+  last = @found.last() else fail :model_lost  // Without any step, there's no latest model.
 
   // A step that's in place hides all those before it that have moved.
   if @has_moved_exposure { fail :out_of_step }
