@@ -68,6 +68,7 @@ pub fn read(
   var batch = Batch {}, waiting = List<(Size, Batch)>()
   spec var earlier: List<layout.Cluster> = []
   for number, group in scheme.groups {
+    // The reader only moves on through the same bytes, and never far enough to overflow.
     invariant reader.bytes == old reader.bytes and reader.position < max_position
     invariant can_wait(scheme, waiting) and buffer.hot_hits == old buffer.hot_hits
 

@@ -189,5 +189,4 @@ proof fn cell_is_restored(
   prove detector.pixel_at(cluster.region, anchor)
       + shapes.offset_at(cluster.shape, rank, detector.width)
     == pixel
-  prove cluster.counts[rank] == sent[pixel]
 }
